@@ -1,0 +1,1 @@
+// Decides where each returned book should go, and which branch should pull a copy.
