@@ -1,0 +1,127 @@
+// The requests for one title, oldest first, and the copy that's committed to each.
+//
+// This module keeps the rules, and chooses nothing. However its callers choose to route copies,
+// they can only change a queue through the methods here.
+import ./ids { Book, Branch, Request }
+
+// How far a committed copy has got.
+pub type Progress = pulling | traveling | set_aside
+
+// A copy that's promised to a request, and the branch where it was last seen.
+pub data Commitment { book: Book, branch: Branch, progress: Progress }
+
+pub type Stage = waiting | suspended | committed(Commitment)
+
+// An open request. `passes` is how often it has been passed over.
+pub data Hold { request: Request, pickup: Branch, passes: Size = 0, stage: Stage = :waiting }
+
+pub fn Hold.book(self) -> Book? {
+  if @stage is :committed(commitment) { commitment.book } else { none }
+}
+
+pub type Queue { pub readonly max_passes: Size, pub readonly holds: List<Hold> = [] }
+  // A request is listed once, so it has at most one copy.
+  claim every i in 0..@holds.size {
+    every j in 0..i { @holds[j].request != @holds[i].request }
+  }
+  // A copy is committed to at most one request.
+  claim every i in 0..@holds.size {
+    every j in 0..i {
+      @holds[i].book() is none or @holds[j].book() != @holds[i].book()
+    }
+  }
+  // Nobody is passed over more than the allowed number of times.
+  claim every hold in @holds { hold.passes <= @max_passes }
+  claim every method { @max_passes == old @max_passes }
+  // Nobody's place changes, unless somebody joins or leaves.
+  claim every method except [join, leave] { same_places(old @holds, @holds) }
+  // Only `commit`, which counts the passes, can give a request a copy.
+  claim every method except [join, leave, commit] {
+    every i in 0..@holds.size {
+      @holds[i].passes == (old @holds)[i].passes
+        and (@holds[i].book() is none or @holds[i].book() == (old @holds)[i].book())
+    }
+  }
+
+// The same requests, for the same branches, in the same order.
+pub spec fn same_places(before: [Hold], after: [Hold]) -> Bool {
+  after.size == before.size and every i in 0..before.size {
+    after[i].request == before[i].request and after[i].pickup == before[i].pickup
+  }
+}
+
+pub fn Queue.new(max_passes: Size) -> Queue { Queue { max_passes } }
+
+pub fn Queue.find(self, request: Request) -> Int? {
+  @holds.find_where(hold => hold.request == request)
+}
+
+// Returns the position of the request that this copy is committed to.
+pub fn Queue.find_holder(self, book: Book) -> Int? {
+  @holds.find_where(hold => hold.book() == book)
+}
+
+// Returns how many requests, from the front, may be given a copy. The rest are behind a reader who
+// can't be passed over again.
+pub fn Queue.reach(self) -> Size {
+  claim result <= @holds.size
+  claim every i in 0..result - 1 {
+    @holds[i].stage is not :waiting or @holds[i].passes < @max_passes
+  }
+
+  claim result == @holds.size
+    or (result > 0
+      and @holds[result - 1].stage is :waiting
+      and @holds[result - 1].passes == @max_passes)
+
+  at = @holds.find_where(hold => hold.stage is :waiting and hold.passes == @max_passes)
+    else return @holds.size
+  at + 1
+}
+
+pub fn Queue.join(edit self, request: Request, pickup: Branch) {
+  proved require every hold in @holds { hold.request != request }
+  claim @holds == old @holds + [Hold { request, pickup }]
+
+  @holds.push(Hold { request, pickup })
+}
+
+pub fn Queue.leave(edit self, at: Int) {
+  require 0 <= at < @holds.size
+  claim @holds == (old @holds)[..at] + (old @holds)[at + 1..]
+
+  @holds.remove(at)
+}
+
+// Gives a request a copy, in place of any that it had.
+pub fn Queue.commit(edit self, at: Int, commitment: Commitment) {
+  require 0 <= at < @holds.size
+  proved require at < @reach() and @holds[at].stage is not :suspended
+  proved require every hold in @holds { hold.book() != commitment.book }
+  claim @holds[at] == Hold { ..(old @holds)[at], stage: :committed(commitment) }
+
+  // Each reader who's waiting ahead of it is passed over once, and nobody else is.
+  claim every i in 0..@holds.size {
+    spec was = (old @holds)[i]
+    i == at
+      or (@holds[i].stage == was.stage
+        and @holds[i].passes == was.passes + if i < at and was.stage is :waiting { 1 } else { 0 })
+  }
+
+  for i in 0..at {
+    if @holds[i].stage is :waiting { @holds[i].passes += 1 }
+  }
+
+  @holds[at].stage = :committed(commitment)
+}
+
+// Changes a request's stage, without giving it a copy that it doesn't already have.
+pub fn Queue.set_stage(edit self, at: Int, stage: Stage) {
+  require 0 <= at < @holds.size
+  proved require if stage is :committed(commitment) { @holds[at].book() == commitment.book }
+  claim every i in 0..@holds.size {
+    @holds[i] == if i == at { Hold { ..(old @holds)[i], stage } } else { (old @holds)[i] }
+  }
+
+  @holds[at].stage = stage
+}
