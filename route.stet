@@ -1,0 +1,23 @@
+// The van's route, which is a loop that it drives in one direction.
+import ./ids { Branch }
+
+pub type BadRoute = empty | repeated_branch
+
+pub type Route { branches: List<Branch> }
+
+pub fn Route.new(branches: [Branch]) -> Route fails BadRoute {
+  if branches.is_empty() { fail :empty }
+  if Set.of(branches).size < branches.size { fail :repeated_branch }
+  Route { branches }
+}
+
+pub fn Route.has(self, branch: Branch) -> Bool { @branches.has(branch) }
+
+// Returns how many stops a copy rides on the van to get from one branch to another.
+pub fn Route.stops(self, from: Branch, to: Branch) -> Int {
+  (@position(to) - @position(from)).floor_mod(@branches.size)
+}
+
+fn Route.position(self, branch: Branch) -> Int {
+  @branches.find(branch) else panic("a branch is checked against the route when it's reported")
+}
