@@ -1,0 +1,15 @@
+// What the router tells the circulation system to do.
+import ./ids { Book, Branch, Request }
+
+pub type Action =
+  // Put the copy on the open shelves at the branch.
+  | shelve
+  // Put the copy on the branch's hold shelf, and tell the reader.
+  | set_aside
+  // Fetch the copy from the branch's shelves, and scan it.
+  | pull
+  // Put the copy on the van, bound for the branch.
+  | ship
+
+// `request` is the one that the copy is committed to, if there is one.
+pub data Order { action: Action, book: Book, branch: Branch, request: Request? = none }

@@ -1,0 +1,113 @@
+// Routes the copies of one title among the readers who want it.
+import ./ids { Book, Branch, Request }
+import ./orders { Order }
+import ./queue { Commitment, Hold, Queue }
+import ./route { Route }
+
+// `shelved` has the copies that are free to be pulled. A copy that's neither there nor committed,
+// such as one on loan, is unknown until its next scan.
+//
+// Each event changes the queue and the shelves, and then calls `settle`. They're only out of
+// balance in between, so the helpers take the two fields and not a Stock.
+pub type Stock { pub readonly queue: Queue, pub readonly shelved: Map<Book, Branch> = Map() }
+  claim are_apart(@queue, @shelved)
+  // Nobody waits while a copy sits unclaimed on a shelf.
+  claim @shelved.is_empty() or every hold in @queue.holds { hold.stage is not :waiting }
+
+// No copy is both committed and free.
+spec fn are_apart(queue: Queue, shelved: Map<Book, Branch>) -> Bool {
+  every hold in queue.holds {
+    if hold.book() is some(book) { not shelved.has(book) }
+  }
+}
+
+pub fn Stock.new(max_passes: Size) -> Stock { Stock { queue: Queue.new(max_passes) } }
+
+pub fn Stock.request(edit self, route: Route, request: Request, pickup: Branch) -> List<Order> {
+  proved require every hold in @queue.holds { hold.request != request }
+
+  var orders = List<Order>()
+  @queue.join(request, pickup)
+  settle(edit @queue, edit @shelved, route, edit orders)
+  orders
+}
+
+pub fn Stock.scan(edit self, book: Book, branch: Branch, home: Branch?) -> List<Order> {
+  @shelved.swap_remove(book)
+  if @queue.find_holder(book) is some(at) {
+    commitment = in_hand(book, branch, @queue.holds[at].pickup)
+    @queue.set_stage(at, :committed(commitment))
+    return [order_for(@queue.holds[at], commitment)]
+  }
+
+  if choose_reader(@queue, branch) is some(at) {
+    commitment = in_hand(book, branch, @queue.holds[at].pickup)
+    @queue.commit(at, commitment)
+    return [order_for(@queue.holds[at], commitment)]
+  }
+
+  if home is some(owner) and owner != branch {
+    return [Order { action: :ship, book, branch: owner }]
+  }
+
+  @shelved[book] = branch
+  [Order { action: :shelve, book, branch }]
+}
+
+// Chooses who gets a free copy at this branch. A reader who picks up here saves a van trip, and so
+// goes first if those ahead can still be passed over.
+fn choose_reader(queue: Queue, branch: Branch) -> Int? {
+  eligible = queue.holds[..queue.reach()]
+  eligible.find_where(hold => hold.stage is :waiting and hold.pickup == branch)
+    else eligible.find_where(hold => hold.stage is :waiting)
+}
+
+// Has free copies pulled until there are none left, or nobody is waiting.
+fn settle(
+  edit queue: Queue,
+  edit shelved: Map<Book, Branch>,
+  route: Route,
+  edit orders: List<Order>,
+) {
+  proved require are_apart(queue, shelved)
+  claim are_apart(queue, shelved)
+  claim shelved.is_empty() or every hold in queue.holds { hold.stage is not :waiting }
+
+  loop {
+    invariant are_apart(queue, shelved)
+    decreases shelved.size
+
+    first = queue.holds.first_where(hold => hold.stage is :waiting) else return
+    book = nearest_book(shelved, route, first.pickup) else return
+    branch = shelved[book]
+    at = choose_reader(queue, branch) else panic("somebody is waiting")
+    commitment = Commitment { book, branch, progress: :pulling }
+    shelved.swap_remove(book)
+    queue.commit(at, commitment)
+    orders.push(order_for(queue.holds[at], commitment))
+  }
+}
+
+// Returns the free copy with the shortest ride to this branch, and of those the lowest numbered.
+fn nearest_book(shelved: Map<Book, Branch>, route: Route, pickup: Branch) -> Book? {
+  claim (result is none) == shelved.is_empty()
+  claim if result is some(book) { shelved.has(book) }
+
+  books = shelved.keys()
+  books.min_by(book => (route.stops(shelved[book], pickup), book))
+}
+
+// The commitment of a copy that has just been scanned at `branch`.
+fn in_hand(book: Book, branch: Branch, pickup: Branch) -> Commitment {
+  Commitment { book, branch, progress: if branch == pickup { :set_aside } else { :traveling } }
+}
+
+fn order_for(hold: Hold, commitment: Commitment) -> Order {
+  book = commitment.book
+  request = hold.request
+  match commitment.progress {
+    :pulling => Order { action: :pull, book, branch: commitment.branch, request }
+    :traveling => Order { action: :ship, book, branch: hold.pickup, request }
+    :set_aside => Order { action: :set_aside, book, branch: hold.pickup, request }
+  }
+}

@@ -1,0 +1,67 @@
+import ./orders { Action }
+
+// The van goes 1, 2, 3, 4 and back to 1. Requests are numbered from 10, and copies from 100.
+const van = Route.new([1, 2, 3, 4]) catch _ { panic("this route is valid") }
+
+fn order(action: Action, book: Book, branch: Branch, request: Request? = none) -> Order {
+  Order { action, book, branch, request }
+}
+
+fn Stock.passes(self) -> List<Size> { @queue.holds.map(hold => hold.passes) }
+
+// Has a request waiting at each of these branches, in order.
+fn waiting_at(pickups: [Branch], max_passes: Size = 2) -> Stock {
+  var stock = Stock.new(max_passes)
+  for at, pickup in pickups { _ = stock.request(van, Request(10 + at), pickup) }
+  stock
+}
+
+test "a copy that nobody wants is shelved, unless its home is elsewhere" {
+  var stock = Stock.new(2)
+  expect stock.scan(100, 1, none) == [order(:shelve, 100, 1)]
+  expect stock.scan(101, 1, 3) == [order(:ship, 101, 3)]
+  expect stock.scan(101, 3, 3) == [order(:shelve, 101, 3)]
+}
+
+test "a copy is pulled, shipped and set aside" {
+  var stock = Stock.new(2)
+  _ = stock.scan(100, 1, none)
+  expect stock.request(van, 10, 3) == [order(:pull, 100, 1, 10)]
+  expect stock.request(van, 11, 2) == []
+  expect stock.scan(100, 1, none) == [order(:ship, 100, 3, 10)]
+
+  // It stays with its request, even at a branch where somebody else is waiting.
+  expect stock.scan(100, 2, none) == [order(:ship, 100, 3, 10)]
+  expect stock.scan(100, 3, none) == [order(:set_aside, 100, 3, 10)]
+  expect stock.scan(100, 3, none) == [order(:set_aside, 100, 3, 10)]
+}
+
+test "the branch with the shortest ride pulls" {
+  var stock = Stock.new(2)
+  for (book, branch) in [(100, 3), (101, 4), (103, 1), (102, 1), (104, 2)] {
+    _ = stock.scan(Book(book), Branch(branch), none)
+  }
+
+  expect stock.request(van, 10, 2) == [order(:pull, 104, 2, 10)]
+  expect stock.request(van, 11, 2) == [order(:pull, 102, 1, 11)]
+  expect stock.request(van, 12, 2) == [order(:pull, 103, 1, 12)]
+  expect stock.request(van, 13, 2) == [order(:pull, 101, 4, 13)]
+  expect stock.request(van, 14, 2) == [order(:pull, 100, 3, 14)]
+}
+
+test "local readers go first until a distant one has been passed over enough" {
+  var stock = waiting_at([4, 1, 1, 1])
+  expect stock.scan(100, 1, none) == [order(:set_aside, 100, 1, 11)]
+  expect stock.scan(101, 1, none) == [order(:set_aside, 101, 1, 12)]
+  expect stock.scan(102, 1, none) == [order(:ship, 102, 4, 10)]
+  expect stock.scan(103, 1, none) == [order(:set_aside, 103, 1, 13)]
+  expect stock.passes() == [2, 0, 0, 0]
+}
+
+test "nobody is passed over when no trip is saved, or no pass is allowed" {
+  var stock = waiting_at([4, 2])
+  expect stock.scan(100, 1, none) == [order(:ship, 100, 4, 10)]
+
+  var strict = waiting_at([4, 1], max_passes: 0)
+  expect strict.scan(100, 1, none) == [order(:ship, 100, 4, 10)]
+}
