@@ -1,1 +1,82 @@
 // Decides where each returned book should go, and which branch should pull a copy.
+import ./ids { Book, Branch, Request, Title }
+import ./orders { Order }
+import ./queue { Hold }
+import ./route { BadRoute, Route }
+import ./stock { Stock }
+
+// Why a report was refused. A refused report changes nothing.
+pub type Refusal =
+  // The branch isn't on the van's route.
+  | unknown_branch
+  // A request with this number is already open.
+  | duplicate_request
+  // The copy was last scanned as another title.
+  | wrong_title
+
+pub type Router {
+  route: Route,
+  max_passes: Size,
+  stocks: Map<Title, Stock> = Map(),
+  request_titles: Map<Request, Title> = Map(),
+  book_titles: Map<Book, Title> = Map(),
+}
+  // Each request and each copy belongs to one title, so what holds in every queue holds overall.
+  claim every title, stock in @stocks { is_filed(stock, title, @request_titles, @book_titles) }
+  claim every _, stock in @stocks { stock.queue.max_passes == @max_passes }
+
+spec fn is_filed(
+  stock: Stock,
+  title: Title,
+  request_titles: Map<Request, Title>,
+  book_titles: Map<Book, Title>,
+) -> Bool {
+  (every hold in stock.queue.holds { request_titles.get(hold.request) == title })
+    and (every hold in stock.queue.holds {
+      if hold.book() is some(book) { book_titles.get(book) == title }
+    })
+    and (every book, _ in stock.shelved { book_titles.get(book) == title })
+}
+
+// `branches` is the van's loop, in the order that it's driven. `max_passes` is how many times a
+// reader may be passed over for someone nearer.
+export fn Router.new(branches: [Branch], max_passes: Size) -> Router fails BadRoute {
+  Router { route: Route.new(branches), max_passes }
+}
+
+// Puts a request at the back of its title's queue.
+export fn Router.request(edit self, request: Request, title: Title, pickup: Branch) -> List<Order>
+    fails Refusal {
+  claim if fails { identical(self, old self) }
+
+  if not @route.has(pickup) { fail :unknown_branch }
+  if @request_titles.has(request) { fail :duplicate_request }
+
+  @request_titles[request] = title
+  @stocks.get_or_insert(title, Stock.new(@max_passes)).request(@route, request, pickup)
+}
+
+// Routes a copy that's in hand at a branch, whether it was returned, pulled, taken off the van or
+// newly bought. If nobody wants it, it goes to `home`, or with no home it stays where it is.
+export fn Router.scan(
+  edit self,
+  book: Book,
+  title: Title,
+  branch: Branch,
+  home: Branch?,
+) -> List<Order> fails Refusal {
+  claim if fails { identical(self, old self) }
+
+  if not @route.has(branch) { fail :unknown_branch }
+  if home is some(owner) and not @route.has(owner) { fail :unknown_branch }
+  if @book_titles.get(book) is some(known) and known != title { fail :wrong_title }
+
+  @book_titles[book] = title
+  @stocks.get_or_insert(title, Stock.new(@max_passes)).scan(book, branch, home)
+}
+
+// Returns a title's open requests, oldest first.
+export fn Router.holds(self, title: Title) -> List<Hold> {
+  stock = @stocks.get(title) else return []
+  stock.queue.holds
+}

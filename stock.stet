@@ -1,7 +1,7 @@
 // Routes the copies of one title among the readers who want it.
 import ./ids { Book, Branch, Request }
 import ./orders { Order }
-import ./queue { Commitment, Hold, Queue }
+import ./queue { Commitment, Hold, Queue, same_places }
 import ./route { Route }
 
 // `shelved` has the copies that are free to be pulled. A copy that's neither there nor committed,
@@ -13,6 +13,19 @@ pub type Stock { pub readonly queue: Queue, pub readonly shelved: Map<Book, Bran
   claim are_apart(@queue, @shelved)
   // Nobody waits while a copy sits unclaimed on a shelf.
   claim @shelved.is_empty() or every hold in @queue.holds { hold.stage is not :waiting }
+  claim every method { @queue.max_passes == old @queue.max_passes }
+  // Only a scan brings in a copy.
+  claim every method except [scan] {
+    every book: Book {
+      if @knows(book) { (old self).knows(book) }
+    }
+  }
+
+pub spec fn Stock.knows(self, book: Book) -> Bool { is_known(@queue, @shelved, book) }
+
+spec fn is_known(queue: Queue, shelved: Map<Book, Branch>, book: Book) -> Bool {
+  shelved.has(book) or any hold in queue.holds { hold.book() == book }
+}
 
 // No copy is both committed and free.
 spec fn are_apart(queue: Queue, shelved: Map<Book, Branch>) -> Bool {
@@ -25,6 +38,7 @@ pub fn Stock.new(max_passes: Size) -> Stock { Stock { queue: Queue.new(max_passe
 
 pub fn Stock.request(edit self, route: Route, request: Request, pickup: Branch) -> List<Order> {
   proved require every hold in @queue.holds { hold.request != request }
+  claim same_places(old @queue.holds + [Hold { request, pickup }], @queue.holds)
 
   var orders = List<Order>()
   @queue.join(request, pickup)
@@ -33,6 +47,11 @@ pub fn Stock.request(edit self, route: Route, request: Request, pickup: Branch) 
 }
 
 pub fn Stock.scan(edit self, book: Book, branch: Branch, home: Branch?) -> List<Order> {
+  claim same_places(old @queue.holds, @queue.holds)
+  claim every other: Book {
+    if other != book and @knows(other) { (old self).knows(other) }
+  }
+
   @shelved.swap_remove(book)
   if @queue.find_holder(book) is some(at) {
     commitment = in_hand(book, branch, @queue.holds[at].pickup)
@@ -72,9 +91,18 @@ fn settle(
   proved require are_apart(queue, shelved)
   claim are_apart(queue, shelved)
   claim shelved.is_empty() or every hold in queue.holds { hold.stage is not :waiting }
+  claim queue.max_passes == old queue.max_passes and same_places(old queue.holds, queue.holds)
+  claim every book: Book {
+    if is_known(queue, shelved, book) { is_known(old queue, old shelved, book) }
+  }
 
   loop {
     invariant are_apart(queue, shelved)
+    invariant queue.max_passes == old queue.max_passes and same_places(old queue.holds, queue.holds)
+    invariant every book: Book {
+      if is_known(queue, shelved, book) { is_known(old queue, old shelved, book) }
+    }
+
     decreases shelved.size
 
     first = queue.holds.first_where(hold => hold.stage is :waiting) else return

@@ -1,0 +1,29 @@
+import ./orders { Action }
+
+// Branches are numbered from 1, titles from 7, requests from 10 and copies from 100.
+fn new_router() -> Router { Router.new([1, 2, 3, 4], 2) }
+
+fn order(action: Action, book: Book, branch: Branch, request: Request? = none) -> Order {
+  Order { action, book, branch, request }
+}
+
+test "each title has its own queue and copies" {
+  var router = new_router()
+  expect router.request(10, 7, 2) == []
+  expect router.scan(100, 8, 2, none) == [order(:shelve, 100, 2)]
+  expect router.scan(101, 7, 1, none) == [order(:ship, 101, 2, 10)]
+  expect router.request(11, 8, 3) == [order(:pull, 100, 2, 11)]
+  expect router.holds(7).map(hold => hold.request) == [10]
+  expect router.holds(9) == []
+}
+
+test "a report that contradicts what's known is refused" {
+  var router = new_router()
+  _ = router.request(10, 7, 2)
+  _ = router.scan(100, 7, 1, none)
+  expect router.request(11, 7, 5) fails :unknown_branch
+  expect router.request(10, 8, 1) fails :duplicate_request
+  expect router.scan(101, 7, 5, none) fails :unknown_branch
+  expect router.scan(101, 7, 1, 5) fails :unknown_branch
+  expect router.scan(100, 8, 1, none) fails :wrong_title
+}
