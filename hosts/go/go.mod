@@ -1,0 +1,3 @@
+module holdrouter
+
+go 1.24

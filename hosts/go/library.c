@@ -1,0 +1,2 @@
+#include "lib/holdrouter_rt.c"
+#include "lib/holdrouter_try.c"

@@ -1,0 +1,162 @@
+// Package holdrouter decides where each returned book should go, and which branch should pull a
+// copy. Report each event to a Router, and carry out the orders that it returns, in order.
+package holdrouter
+
+// #cgo LDFLAGS: ${SRCDIR}/lib/libholdrouter.a
+// #include <stdlib.h>
+// #include "lib/holdrouter.h"
+import "C"
+
+import (
+	_ "embed"
+	"fmt"
+	"runtime"
+	"sync"
+	"unsafe"
+)
+
+// Embedding the archive makes Go's build cache notice when it changes.
+//
+//go:embed lib/libholdrouter.a
+var _ string
+
+// A Router holds every queue in the city. Any number of goroutines may call it, and their calls
+// take turns. Close it to free its memory.
+type Router struct {
+	mutex  sync.Mutex
+	heap   *C.holdrouter_Heap // Owns all of the library's memory, and is nil once that's freed.
+	handle *C.holdrouter_Router
+}
+
+// New returns a router with no requests or copies. The route is the van's loop, in the order that
+// it's driven. A reader may be passed over for someone nearer maxPasses times.
+func New(route []Branch, maxPasses int) (*Router, error) {
+	if maxPasses < 0 || maxPasses > 1<<56 {
+		return nil, ErrBadMaxPasses
+	}
+	branches := C.holdrouter_IntSlice{
+		data: (*C.int64_t)(unsafe.Pointer(unsafe.SliceData(route))),
+		size: C.size_t(len(route)),
+	}
+	return open(func(r *Router) error {
+		var result C.holdrouter_RouterOrBadRoute
+		if err := r.check(C.holdrouter_try_Router_new(r.heap, branches, C.int64_t(maxPasses), &result)); err != nil {
+			return err
+		}
+		if result.kind != C.holdrouter_RouterOrBadRoute_ok {
+			return lookUp(routeErrors, *(*C.holdrouter_BadRoute)(unsafe.Pointer(&result.anon0)))
+		}
+		*r.handle = *(*C.holdrouter_Router)(unsafe.Pointer(&result.anon0))
+		return nil
+	})
+}
+
+// Close frees the router. Later calls return ErrClosed.
+func (r *Router) Close() {
+	r.mutex.Lock()
+	defer r.mutex.Unlock()
+	r.free()
+}
+
+// Request puts a request at the back of its title's queue.
+func (r *Router) Request(request Request, title Title, pickup Branch) ([]Order, error) {
+	return r.report(func(result *outcome) status {
+		return C.holdrouter_try_Router_request(r.heap, r.handle, C.int64_t(request), C.int64_t(title), C.int64_t(pickup), result)
+	})
+}
+
+// Scan routes a copy that's in hand at a branch, whether it was returned, pulled, taken off the van
+// or newly bought. If nobody wants it, it goes home, or with a nil home it stays where it is.
+func (r *Router) Scan(book Book, title Title, at Branch, home *Branch) ([]Order, error) {
+	return r.report(func(result *outcome) status {
+		return C.holdrouter_try_Router_scan(r.heap, r.handle, C.int64_t(book), C.int64_t(title), C.int64_t(at), optionalToC(home), result)
+	})
+}
+
+// Holds returns a title's open requests, oldest first.
+func (r *Router) Holds(title Title) ([]Hold, error) {
+	var holds []Hold
+	err := r.locked(func() error {
+		var list C.holdrouter_HoldList
+		if err := r.check(C.holdrouter_try_Router_holds(r.heap, r.handle, C.int64_t(title), &list)); err != nil {
+			return err
+		}
+		for _, hold := range unsafe.Slice(list.data, list.size) {
+			holds = append(holds, holdFromC(hold))
+		}
+		return r.check(C.holdrouter_try_drop_HoldList(r.heap, &list))
+	})
+	return holds, err
+}
+
+type (
+	status  = C.holdrouter_TryStatus
+	outcome = C.holdrouter_OrderListOrRefusal
+)
+
+// report makes a call that reports an event, and copies its orders out of the library.
+func (r *Router) report(call func(*outcome) status) ([]Order, error) {
+	var orders []Order
+	err := r.locked(func() error {
+		var result outcome
+		if err := r.check(call(&result)); err != nil {
+			return err
+		}
+		if result.kind != C.holdrouter_OrderListOrRefusal_ok {
+			return lookUp(refusals, *(*C.holdrouter_Refusal)(unsafe.Pointer(&result.anon0)))
+		}
+		list := (*C.holdrouter_OrderList)(unsafe.Pointer(&result.anon0))
+		for _, order := range unsafe.Slice(list.data, list.size) {
+			orders = append(orders, orderFromC(order))
+		}
+		return r.check(C.holdrouter_try_drop_OrderList(r.heap, list))
+	})
+	return orders, err
+}
+
+// open allocates a router, and has build fill in its handle.
+func open(build func(*Router) error) (*Router, error) {
+	r := &Router{
+		heap:   (*C.holdrouter_Heap)(C.malloc(C.sizeof_holdrouter_Heap)),
+		handle: (*C.holdrouter_Router)(C.malloc(C.sizeof_holdrouter_Router)),
+	}
+	*r.heap = C.holdrouter_Heap{}
+	if err := r.locked(func() error { return build(r) }); err != nil {
+		r.Close()
+		return nil, err
+	}
+	return r, nil
+}
+
+// locked runs calls to the library one at a time. It stays on one thread, since that's where the
+// library keeps the reason that a call stopped.
+func (r *Router) locked(calls func() error) error {
+	r.mutex.Lock()
+	defer r.mutex.Unlock()
+	if r.heap == nil {
+		return ErrClosed
+	}
+	runtime.LockOSThread()
+	defer runtime.UnlockOSThread()
+	return calls()
+}
+
+// check closes the router if a call stopped, since everything in its heap is then lost.
+func (r *Router) check(result status) error {
+	if result == C.holdrouter_RETURNED {
+		return nil
+	}
+	err := fmt.Errorf("%w: %s", ErrStopped, C.GoString(C.holdrouter_stopped()))
+	r.free()
+	return err
+}
+
+func (r *Router) free() {
+	if r.heap == nil {
+		return
+	}
+	C.holdrouter_free_heap(r.heap)
+	C.free(unsafe.Pointer(r.heap))
+	C.free(unsafe.Pointer(r.handle))
+	r.heap, r.handle = nil, nil
+}

@@ -1,0 +1,89 @@
+package holdrouter_test
+
+import (
+	"errors"
+	"slices"
+	"testing"
+
+	. "holdrouter"
+)
+
+// Branches are numbered from 1, titles from 7, requests from 10 and copies from 100.
+func newRouter(t *testing.T) *Router {
+	t.Helper()
+	router, err := New([]Branch{1, 2, 3, 4}, 2)
+	if err != nil {
+		t.Fatal(err)
+	}
+	t.Cleanup(router.Close)
+	return router
+}
+
+// gives returns a function that checks a report's orders, so that a call can be passed to it.
+func gives(t *testing.T, want ...string) func([]Order, error) {
+	return func(orders []Order, err error) {
+		t.Helper()
+		var got []string
+		for _, order := range orders {
+			got = append(got, order.String())
+		}
+		if err != nil || !slices.Equal(got, want) {
+			t.Fatalf("got %q and error %v, want %q", got, err, want)
+		}
+	}
+}
+
+func refused(t *testing.T, want error) func(any, error) {
+	return func(_ any, err error) {
+		t.Helper()
+		if !errors.Is(err, want) {
+			t.Fatalf("got error %v, want %v", err, want)
+		}
+	}
+}
+
+func wantHolds(t *testing.T, router *Router, title Title, want ...Hold) {
+	t.Helper()
+	if got, err := router.Holds(title); err != nil || !slices.Equal(got, want) {
+		t.Fatalf("got %+v and error %v, want %+v", got, err, want)
+	}
+}
+
+func TestACopyIsPulledShippedAndSetAside(t *testing.T) {
+	router := newRouter(t)
+	gives(t, "shelve copy 100 at branch 1")(router.Scan(100, 7, 1, nil))
+	gives(t, "pull copy 100 at branch 1 (request 10)")(router.Request(10, 7, 3))
+	wantHolds(t, router, 7, Hold{Request: 10, Pickup: 3, Stage: Pulling, Book: 100, LastSeen: 1})
+	gives(t, "ship copy 100 to branch 3 (request 10)")(router.Scan(100, 7, 1, nil))
+	wantHolds(t, router, 7, Hold{Request: 10, Pickup: 3, Stage: Traveling, Book: 100, LastSeen: 1})
+	gives(t, "set aside copy 100 at branch 3 (request 10)")(router.Scan(100, 7, 3, nil))
+	wantHolds(t, router, 7, Hold{Request: 10, Pickup: 3, Stage: Ready, Book: 100, LastSeen: 3})
+}
+
+func TestACopyThatNobodyWantsGoesHome(t *testing.T) {
+	home := Branch(4)
+	gives(t, "ship copy 100 to branch 4")(newRouter(t).Scan(100, 7, 1, &home))
+}
+
+func TestBadSettingsAreRefused(t *testing.T) {
+	refused(t, ErrEmptyRoute)(New(nil, 2))
+	refused(t, ErrRepeatedBranch)(New([]Branch{1, 2, 1}, 2))
+	refused(t, ErrBadMaxPasses)(New([]Branch{1}, -1))
+}
+
+func TestBadReportsAreRefused(t *testing.T) {
+	router := newRouter(t)
+	gives(t)(router.Request(10, 7, 2))
+	gives(t, "shelve copy 100 at branch 1")(router.Scan(100, 8, 1, nil))
+	refused(t, ErrUnknownBranch)(router.Request(11, 7, 5))
+	refused(t, ErrDuplicateRequest)(router.Request(10, 7, 2))
+	refused(t, ErrWrongTitle)(router.Scan(100, 7, 1, nil))
+	wantHolds(t, router, 7, Hold{Request: 10, Pickup: 2, Stage: Waiting})
+}
+
+func TestAClosedRouterRefusesCalls(t *testing.T) {
+	router := newRouter(t)
+	router.Close()
+	refused(t, ErrClosed)(router.Request(10, 7, 2))
+	refused(t, ErrClosed)(router.Holds(7))
+}

@@ -1,0 +1,151 @@
+package holdrouter
+
+// #include "lib/holdrouter.h"
+import "C"
+
+import (
+	"errors"
+	"fmt"
+	"unsafe"
+)
+
+// These are the circulation system's own numbers. The router only compares them.
+type (
+	Branch  int64
+	Title   int64
+	Request int64
+	Book    int64 // One physical copy of a title.
+)
+
+// An Action is what an Order asks for.
+type Action uint8
+
+const (
+	// Shelve puts the copy on the open shelves at the branch.
+	Shelve Action = C.holdrouter_Action_shelve
+	// SetAside puts the copy on the branch's hold shelf. Tell the reader.
+	SetAside Action = C.holdrouter_Action_set_aside
+	// Pull has the copy fetched from the branch's shelves, and scanned.
+	Pull Action = C.holdrouter_Action_pull
+	// Ship puts the copy on the van, bound for the branch.
+	Ship Action = C.holdrouter_Action_ship
+)
+
+// An Order is something for the circulation system to do with a copy.
+type Order struct {
+	Action     Action
+	Book       Book
+	Branch     Branch
+	Request    Request // Only set if ForRequest is.
+	ForRequest bool
+}
+
+var actionFormats = map[Action]string{
+	Shelve:   "shelve copy %d at branch %d",
+	SetAside: "set aside copy %d at branch %d",
+	Pull:     "pull copy %d at branch %d",
+	Ship:     "ship copy %d to branch %d",
+}
+
+func (o Order) String() string {
+	text := fmt.Sprintf(actionFormats[o.Action], o.Book, o.Branch)
+	if o.ForRequest {
+		text += fmt.Sprintf(" (request %d)", o.Request)
+	}
+	return text
+}
+
+// A Stage is how far a request has got.
+type Stage uint8
+
+const (
+	Waiting   Stage = iota // It has no copy yet.
+	Suspended              // It keeps its place, and is given no copy.
+	Pulling                // Its copy has to be fetched from a shelf.
+	Traveling              // Its copy has been shipped.
+	Ready                  // Its copy is on the hold shelf.
+)
+
+// A Hold is an open request.
+type Hold struct {
+	Request  Request
+	Pickup   Branch
+	Passes   int // How often it has been passed over.
+	Stage    Stage
+	Book     Book   // Only set if HasBook is true.
+	LastSeen Branch // Where Book was last scanned.
+}
+
+// HasBook reports whether a copy is committed to the request.
+func (h Hold) HasBook() bool { return h.Stage != Waiting && h.Stage != Suspended }
+
+// A call that returns one of these has changed nothing.
+var (
+	ErrEmptyRoute       = errors.New("holdrouter: the van's route has no branches")
+	ErrRepeatedBranch   = errors.New("holdrouter: a branch is on the van's route twice")
+	ErrBadMaxPasses     = errors.New("holdrouter: the allowed number of passes is out of range")
+	ErrUnknownBranch    = errors.New("holdrouter: the branch isn't on the van's route")
+	ErrDuplicateRequest = errors.New("holdrouter: the request is already open")
+	ErrWrongTitle       = errors.New("holdrouter: the copy belongs to another title")
+	ErrClosed           = errors.New("holdrouter: the router is closed")
+)
+
+// ErrStopped means that the library hit a bug or ran out of memory. The router is then closed.
+var ErrStopped = errors.New("holdrouter: the library stopped")
+
+var routeErrors = map[C.holdrouter_BadRoute]error{
+	C.holdrouter_BadRoute_empty:           ErrEmptyRoute,
+	C.holdrouter_BadRoute_repeated_branch: ErrRepeatedBranch,
+}
+
+var refusals = map[C.holdrouter_Refusal]error{
+	C.holdrouter_Refusal_unknown_branch:    ErrUnknownBranch,
+	C.holdrouter_Refusal_duplicate_request: ErrDuplicateRequest,
+	C.holdrouter_Refusal_wrong_title:       ErrWrongTitle,
+}
+
+var committedStages = map[C.holdrouter_Progress]Stage{
+	C.holdrouter_Progress_pulling:   Pulling,
+	C.holdrouter_Progress_traveling: Traveling,
+	C.holdrouter_Progress_set_aside: Ready,
+}
+
+// lookUp panics if the library has gained a case that this package doesn't know. A plain lookup
+// would turn a new refusal into a nil error.
+func lookUp[K comparable, V any](table map[K]V, key K) V {
+	value, ok := table[key]
+	if !ok {
+		panic(fmt.Sprintf("holdrouter: unknown case %v from the library", key))
+	}
+	return value
+}
+
+func orderFromC(order C.holdrouter_Order) Order {
+	result := Order{Action: Action(order.action), Book: Book(order.book), Branch: Branch(order.branch)}
+	if order.request.is_some {
+		result.Request, result.ForRequest = Request(order.request.value), true
+	}
+	return result
+}
+
+func holdFromC(hold C.holdrouter_Hold) Hold {
+	result := Hold{Request: Request(hold.request), Pickup: Branch(hold.pickup), Passes: int(hold.passes)}
+	switch hold.stage.kind {
+	case C.holdrouter_Stage_waiting:
+		result.Stage = Waiting
+	case C.holdrouter_Stage_suspended:
+		result.Stage = Suspended
+	case C.holdrouter_Stage_committed:
+		commitment := (*C.holdrouter_Commitment)(unsafe.Pointer(&hold.stage.anon0))
+		result.Stage = lookUp(committedStages, commitment.progress)
+		result.Book, result.LastSeen = Book(commitment.book), Branch(commitment.branch)
+	}
+	return result
+}
+
+func optionalToC[T ~int64](value *T) C.holdrouter_IntOrNone {
+	if value == nil {
+		return C.holdrouter_IntOrNone{}
+	}
+	return C.holdrouter_IntOrNone{is_some: true, value: C.int64_t(*value)}
+}
