@@ -72,7 +72,7 @@ export fn Router.scan(
   if @book_titles.get(book) is some(known) and known != title { fail :wrong_title }
 
   @book_titles[book] = title
-  @stocks.get_or_insert(title, Stock.new(@max_passes)).scan(book, branch, home)
+  @stocks.get_or_insert(title, Stock.new(@max_passes)).scan(@route, book, branch, home)
 }
 
 // Returns a title's open requests, oldest first.

@@ -46,7 +46,13 @@ pub fn Stock.request(edit self, route: Route, request: Request, pickup: Branch) 
   orders
 }
 
-pub fn Stock.scan(edit self, book: Book, branch: Branch, home: Branch?) -> List<Order> {
+pub fn Stock.scan(
+  edit self,
+  route: Route,
+  book: Book,
+  branch: Branch,
+  home: Branch?,
+) -> List<Order> {
   claim same_places(old @queue.holds, @queue.holds)
   claim every other: Book {
     if other != book and @knows(other) { (old self).knows(other) }
@@ -59,10 +65,15 @@ pub fn Stock.scan(edit self, book: Book, branch: Branch, home: Branch?) -> List<
     return [order_for(@queue.holds[at], commitment)]
   }
 
-  if choose_reader(@queue, branch) is some(at) {
-    commitment = in_hand(book, branch, @queue.holds[at].pickup)
+  if choose_reader(@queue, branch, can_take_return) is some(at) {
+    var orders = List<Order>()
+    hold = @queue.holds[at]
+    commitment = in_hand(book, branch, hold.pickup)
     @queue.commit(at, commitment)
-    return [order_for(@queue.holds[at], commitment)]
+    free_book_of(hold, edit @shelved, edit orders)
+    orders.push(order_for(hold, commitment))
+    settle(edit @queue, edit @shelved, route, edit orders)
+    return orders
   }
 
   if home is some(owner) and owner != branch {
@@ -73,12 +84,30 @@ pub fn Stock.scan(edit self, book: Book, branch: Branch, home: Branch?) -> List<
   [Order { action: :shelve, book, branch }]
 }
 
-// Chooses who gets a free copy at this branch. A reader who picks up here saves a van trip, and so
-// goes first if those ahead can still be passed over.
-fn choose_reader(queue: Queue, branch: Branch) -> Int? {
+// Chooses who gets a free copy at this branch. A reader who picks up here and `can_take` it needs
+// no van, and so goes first if those ahead can still be passed over.
+fn choose_reader(queue: Queue, branch: Branch, can_take: fn(Hold) -> Bool) -> Int? {
   eligible = queue.holds[..queue.reach()]
-  eligible.find_where(hold => hold.stage is :waiting and hold.pickup == branch)
-    else eligible.find_where(hold => hold.stage is :waiting)
+  eligible.find_where(hold => hold.pickup == branch and can_take(hold))
+    else eligible.find_where(is_waiting)
+}
+
+fn is_waiting(hold: Hold) -> Bool { hold.stage is :waiting }
+
+// A copy that's in hand at the pickup branch beats one that has yet to be pulled or delivered.
+fn can_take_return(hold: Hold) -> Bool {
+  match hold.stage {
+    :waiting => true
+    :suspended => false
+    :committed(commitment) => commitment.progress is not :set_aside
+  }
+}
+
+// Frees any copy that `hold` had, once the queue has stopped recording that commitment.
+fn free_book_of(hold: Hold, edit shelved: Map<Book, Branch>, edit orders: List<Order>) {
+  :committed(Commitment { book, branch, progress }) = hold.stage else return
+  orders.push(Order { action: :release, book, branch, request: hold.request })
+  if progress is :pulling { shelved[book] = branch }
 }
 
 // Has free copies pulled until there are none left, or nobody is waiting.
@@ -105,10 +134,10 @@ fn settle(
 
     decreases shelved.size
 
-    first = queue.holds.first_where(hold => hold.stage is :waiting) else return
+    first = queue.holds.first_where(is_waiting) else return
     book = nearest_book(shelved, route, first.pickup) else return
     branch = shelved[book]
-    at = choose_reader(queue, branch) else panic("somebody is waiting")
+    at = choose_reader(queue, branch, is_waiting) else panic("somebody is waiting")
     commitment = Commitment { book, branch, progress: :pulling }
     shelved.swap_remove(book)
     queue.commit(at, commitment)

@@ -18,28 +18,28 @@ fn waiting_at(pickups: [Branch], max_passes: Size = 2) -> Stock {
 
 test "a copy that nobody wants is shelved, unless its home is elsewhere" {
   var stock = Stock.new(2)
-  expect stock.scan(100, 1, none) == [order(:shelve, 100, 1)]
-  expect stock.scan(101, 1, 3) == [order(:ship, 101, 3)]
-  expect stock.scan(101, 3, 3) == [order(:shelve, 101, 3)]
+  expect stock.scan(van, 100, 1, none) == [order(:shelve, 100, 1)]
+  expect stock.scan(van, 101, 1, 3) == [order(:ship, 101, 3)]
+  expect stock.scan(van, 101, 3, 3) == [order(:shelve, 101, 3)]
 }
 
 test "a copy is pulled, shipped and set aside" {
   var stock = Stock.new(2)
-  _ = stock.scan(100, 1, none)
+  _ = stock.scan(van, 100, 1, none)
   expect stock.request(van, 10, 3) == [order(:pull, 100, 1, 10)]
   expect stock.request(van, 11, 2) == []
-  expect stock.scan(100, 1, none) == [order(:ship, 100, 3, 10)]
+  expect stock.scan(van, 100, 1, none) == [order(:ship, 100, 3, 10)]
 
   // It stays with its request, even at a branch where somebody else is waiting.
-  expect stock.scan(100, 2, none) == [order(:ship, 100, 3, 10)]
-  expect stock.scan(100, 3, none) == [order(:set_aside, 100, 3, 10)]
-  expect stock.scan(100, 3, none) == [order(:set_aside, 100, 3, 10)]
+  expect stock.scan(van, 100, 2, none) == [order(:ship, 100, 3, 10)]
+  expect stock.scan(van, 100, 3, none) == [order(:set_aside, 100, 3, 10)]
+  expect stock.scan(van, 100, 3, none) == [order(:set_aside, 100, 3, 10)]
 }
 
 test "the branch with the shortest ride pulls" {
   var stock = Stock.new(2)
   for (book, branch) in [(100, 3), (101, 4), (103, 1), (102, 1), (104, 2)] {
-    _ = stock.scan(Book(book), Branch(branch), none)
+    _ = stock.scan(van, Book(book), Branch(branch), none)
   }
 
   expect stock.request(van, 10, 2) == [order(:pull, 104, 2, 10)]
@@ -51,17 +51,49 @@ test "the branch with the shortest ride pulls" {
 
 test "local readers go first until a distant one has been passed over enough" {
   var stock = waiting_at([4, 1, 1, 1])
-  expect stock.scan(100, 1, none) == [order(:set_aside, 100, 1, 11)]
-  expect stock.scan(101, 1, none) == [order(:set_aside, 101, 1, 12)]
-  expect stock.scan(102, 1, none) == [order(:ship, 102, 4, 10)]
-  expect stock.scan(103, 1, none) == [order(:set_aside, 103, 1, 13)]
+  expect stock.scan(van, 100, 1, none) == [order(:set_aside, 100, 1, 11)]
+  expect stock.scan(van, 101, 1, none) == [order(:set_aside, 101, 1, 12)]
+  expect stock.scan(van, 102, 1, none) == [order(:ship, 102, 4, 10)]
+  expect stock.scan(van, 103, 1, none) == [order(:set_aside, 103, 1, 13)]
   expect stock.passes() == [2, 0, 0, 0]
 }
 
 test "nobody is passed over when no trip is saved, or no pass is allowed" {
   var stock = waiting_at([4, 2])
-  expect stock.scan(100, 1, none) == [order(:ship, 100, 4, 10)]
+  expect stock.scan(van, 100, 1, none) == [order(:ship, 100, 4, 10)]
 
   var strict = waiting_at([4, 1], max_passes: 0)
-  expect strict.scan(100, 1, none) == [order(:ship, 100, 4, 10)]
+  expect strict.scan(van, 100, 1, none) == [order(:ship, 100, 4, 10)]
+}
+
+test "a local return replaces a traveling copy, which is redirected at its next scan" {
+  var stock = waiting_at([3, 4])
+  expect stock.scan(van, 100, 1, none) == [order(:ship, 100, 3, 10)]
+  expect stock.scan(van, 101, 3, none)
+    == [order(:release, 100, 1, 10), order(:set_aside, 101, 3, 10)]
+  expect stock.scan(van, 100, 2, none) == [order(:ship, 100, 4, 11)]
+}
+
+test "a local return calls off a pull, and that copy goes to the next reader" {
+  var stock = Stock.new(2)
+  _ = stock.scan(van, 100, 1, none)
+  _ = stock.request(van, 10, 3)
+  _ = stock.request(van, 11, 2)
+  expect stock.scan(van, 101, 3, none)
+    == [order(:release, 100, 1, 10), order(:set_aside, 101, 3, 10), order(:pull, 100, 1, 11)]
+}
+
+test "a copy on the hold shelf isn't replaced" {
+  var stock = waiting_at([3])
+  _ = stock.scan(van, 100, 3, none)
+  expect stock.scan(van, 101, 3, none) == [order(:shelve, 101, 3)]
+}
+
+test "replacing a copy passes over those who wait ahead, so the limit applies" {
+  var stock = waiting_at([4, 1], max_passes: 1)
+  _ = stock.scan(van, 100, 1, none)
+
+  // Request 11's copy is carried off by mistake, and has to be shipped back.
+  expect stock.scan(van, 100, 2, none) == [order(:ship, 100, 1, 11)]
+  expect stock.scan(van, 101, 1, none) == [order(:ship, 101, 4, 10)]
 }

@@ -60,6 +60,18 @@ func TestACopyIsPulledShippedAndSetAside(t *testing.T) {
 	wantHolds(t, router, 7, Hold{Request: 10, Pickup: 3, Stage: Ready, Book: 100, LastSeen: 3})
 }
 
+func TestALocalReturnReplacesATravelingCopy(t *testing.T) {
+	router := newRouter(t)
+	gives(t)(router.Request(10, 7, 3))
+	gives(t)(router.Request(11, 7, 4))
+	gives(t, "ship copy 100 to branch 3 (request 10)")(router.Scan(100, 7, 1, nil))
+	gives(t,
+		"release copy 100, last seen at branch 1 (request 10)",
+		"set aside copy 101 at branch 3 (request 10)",
+	)(router.Scan(101, 7, 3, nil))
+	gives(t, "ship copy 100 to branch 4 (request 11)")(router.Scan(100, 7, 2, nil))
+}
+
 func TestACopyThatNobodyWantsGoesHome(t *testing.T) {
 	home := Branch(4)
 	gives(t, "ship copy 100 to branch 4")(newRouter(t).Scan(100, 7, 1, &home))

@@ -29,6 +29,9 @@ const (
 	Pull Action = C.holdrouter_Action_pull
 	// Ship puts the copy on the van, bound for the branch.
 	Ship Action = C.holdrouter_Action_ship
+	// Release says that the copy is no longer for the request, so withdraw any pull slip or pickup
+	// notice. If it's on the van, it's redirected at its next scan.
+	Release Action = C.holdrouter_Action_release
 )
 
 // An Order is something for the circulation system to do with a copy.
@@ -45,6 +48,7 @@ var actionFormats = map[Action]string{
 	SetAside: "set aside copy %d at branch %d",
 	Pull:     "pull copy %d at branch %d",
 	Ship:     "ship copy %d to branch %d",
+	Release:  "release copy %d, last seen at branch %d",
 }
 
 func (o Order) String() string {
