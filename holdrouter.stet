@@ -1,7 +1,7 @@
 // Decides where each returned book should go, and which branch should pull a copy.
 import ./ids { Book, Branch, Request, Title }
 import ./orders { Order }
-import ./queue { Hold }
+import ./queue { Hold, same_places }
 import ./route { BadRoute, Route }
 import ./stock { Stock }
 
@@ -11,6 +11,8 @@ pub type Refusal =
   | unknown_branch
   // A request with this number is already open.
   | duplicate_request
+  // No request with this number is open.
+  | unknown_request
   // The copy was last scanned as another title.
   | wrong_title
 
@@ -24,6 +26,15 @@ pub type Router {
   // Each request and each copy belongs to one title, so what holds in every queue holds overall.
   claim every title, stock in @stocks { is_filed(stock, title, @request_titles, @book_titles) }
   claim every _, stock in @stocks { stock.queue.max_passes == @max_passes }
+  claim every method { @max_passes == old @max_passes }
+  // A refused report changes nothing.
+  claim every method {
+    if fails { identical(self, old self) }
+  }
+  // Nobody's place changes, unless somebody joins or leaves.
+  claim every method except [request] {
+    every title: Title { same_places((old self).holds(title), @holds(title)) }
+  }
 
 spec fn is_filed(
   stock: Stock,
@@ -47,8 +58,6 @@ export fn Router.new(branches: [Branch], max_passes: Size) -> Router fails BadRo
 // Puts a request at the back of its title's queue.
 export fn Router.request(edit self, request: Request, title: Title, pickup: Branch) -> List<Order>
     fails Refusal {
-  claim if fails { identical(self, old self) }
-
   if not @route.has(pickup) { fail :unknown_branch }
   if @request_titles.has(request) { fail :duplicate_request }
 
@@ -65,14 +74,24 @@ export fn Router.scan(
   branch: Branch,
   home: Branch?,
 ) -> List<Order> fails Refusal {
-  claim if fails { identical(self, old self) }
-
   if not @route.has(branch) { fail :unknown_branch }
   if home is some(owner) and not @route.has(owner) { fail :unknown_branch }
   if @book_titles.get(book) is some(known) and known != title { fail :wrong_title }
 
   @book_titles[book] = title
   @stocks.get_or_insert(title, Stock.new(@max_passes)).scan(@route, book, branch, home)
+}
+
+// Stops giving a request copies, and releases any that it has. It keeps its place.
+export fn Router.suspend(edit self, request: Request) -> List<Order> fails Refusal {
+  title = @request_titles.get(request) else fail :unknown_request
+  @stocks[title].suspend(@route, request)
+}
+
+// Ends a request's suspension, if it's suspended.
+export fn Router.resume(edit self, request: Request) -> List<Order> fails Refusal {
+  title = @request_titles.get(request) else fail :unknown_request
+  @stocks[title].resume(@route, request)
 }
 
 // Returns a title's open requests, oldest first.

@@ -23,6 +23,8 @@ test "a report that contradicts what's known is refused" {
   _ = router.scan(100, 7, 1, none)
   expect router.request(11, 7, 5) fails :unknown_branch
   expect router.request(10, 8, 1) fails :duplicate_request
+  expect router.suspend(11) fails :unknown_request
+  expect router.resume(11) fails :unknown_request
   expect router.scan(101, 7, 5, none) fails :unknown_branch
   expect router.scan(101, 7, 1, 5) fails :unknown_branch
   expect router.scan(100, 8, 1, none) fails :wrong_title

@@ -6,7 +6,8 @@ pub type Action =
   | shelve
   // Put the copy on the branch's hold shelf, and tell the reader.
   | set_aside
-  // Fetch the copy from the branch's shelves, and scan it.
+  // Fetch the copy from the branch's open shelves, and scan it. With no request, it's a copy that
+  // was released on the hold shelf.
   | pull
   // Put the copy on the van, bound for the branch.
   | ship

@@ -14,6 +14,7 @@ pub type Stock { pub readonly queue: Queue, pub readonly shelved: Map<Book, Bran
   // Nobody waits while a copy sits unclaimed on a shelf.
   claim @shelved.is_empty() or every hold in @queue.holds { hold.stage is not :waiting }
   claim every method { @queue.max_passes == old @queue.max_passes }
+  claim every method except [request] { same_places(old @queue.holds, @queue.holds) }
   // Only a scan brings in a copy.
   claim every method except [scan] {
     every book: Book {
@@ -53,7 +54,6 @@ pub fn Stock.scan(
   branch: Branch,
   home: Branch?,
 ) -> List<Order> {
-  claim same_places(old @queue.holds, @queue.holds)
   claim every other: Book {
     if other != book and @knows(other) { (old self).knows(other) }
   }
@@ -84,6 +84,28 @@ pub fn Stock.scan(
   [Order { action: :shelve, book, branch }]
 }
 
+pub fn Stock.suspend(edit self, route: Route, request: Request) -> List<Order> {
+  var orders = List<Order>()
+  at = position(@queue, request)
+  hold = @queue.holds[at]
+  @queue.set_stage(at, :suspended)
+  free_book_of(hold, edit @shelved, edit orders)
+  settle(edit @queue, edit @shelved, route, edit orders)
+  orders
+}
+
+pub fn Stock.resume(edit self, route: Route, request: Request) -> List<Order> {
+  var orders = List<Order>()
+  at = position(@queue, request)
+  if @queue.holds[at].stage is :suspended { @queue.set_stage(at, :waiting) }
+  settle(edit @queue, edit @shelved, route, edit orders)
+  orders
+}
+
+fn position(queue: Queue, request: Request) -> Int {
+  queue.find(request) else panic("the router only passes on a request that it filed here")
+}
+
 // Chooses who gets a free copy at this branch. A reader who picks up here and `can_take` it needs
 // no van, and so goes first if those ahead can still be passed over.
 fn choose_reader(queue: Queue, branch: Branch, can_take: fn(Hold) -> Bool) -> Int? {
@@ -107,7 +129,13 @@ fn can_take_return(hold: Hold) -> Bool {
 fn free_book_of(hold: Hold, edit shelved: Map<Book, Branch>, edit orders: List<Order>) {
   :committed(Commitment { book, branch, progress }) = hold.stage else return
   orders.push(Order { action: :release, book, branch, request: hold.request })
-  if progress is :pulling { shelved[book] = branch }
+  match progress {
+    :pulling => shelved[book] = branch
+
+    // These two aren't on the open shelves, so they're routed at their next scan.
+    :traveling => {}
+    :set_aside => orders.push(Order { action: :pull, book, branch })
+  }
 }
 
 // Has free copies pulled until there are none left, or nobody is waiting.

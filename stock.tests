@@ -97,3 +97,38 @@ test "replacing a copy passes over those who wait ahead, so the limit applies" {
   expect stock.scan(van, 100, 2, none) == [order(:ship, 100, 1, 11)]
   expect stock.scan(van, 101, 1, none) == [order(:ship, 101, 4, 10)]
 }
+
+test "a suspended request is skipped without a pass, and resumes in its place" {
+  var stock = waiting_at([2, 3, 4], max_passes: 0)
+  expect stock.suspend(van, 10) == []
+  expect stock.suspend(van, 10) == []
+  expect stock.scan(van, 100, 1, none) == [order(:ship, 100, 3, 11)]
+  expect stock.resume(van, 10) == []
+  expect stock.scan(van, 101, 4, none) == [order(:ship, 101, 2, 10)]
+  expect stock.resume(van, 10) == []
+  expect stock.queue.holds[0].book() == 101
+}
+
+test "suspending doesn't forget earlier passes" {
+  var stock = waiting_at([4, 1, 1], max_passes: 1)
+  _ = stock.scan(van, 100, 1, none)
+  _ = stock.suspend(van, 10)
+  _ = stock.resume(van, 10)
+  expect stock.scan(van, 101, 1, none) == [order(:ship, 101, 4, 10)]
+}
+
+test "suspending releases a copy, wherever it has got to" {
+  var stock = Stock.new(2)
+  _ = stock.scan(van, 100, 1, none)
+  _ = stock.request(van, 10, 2)
+  _ = stock.request(van, 11, 3)
+  expect stock.suspend(van, 10) == [order(:release, 100, 1, 10), order(:pull, 100, 1, 11)]
+
+  _ = stock.scan(van, 100, 1, none)
+  expect stock.suspend(van, 11) == [order(:release, 100, 1, 11)]
+  expect stock.scan(van, 100, 3, none) == [order(:shelve, 100, 3)]
+
+  expect stock.resume(van, 11) == [order(:pull, 100, 3, 11)]
+  _ = stock.scan(van, 100, 3, none)
+  expect stock.suspend(van, 11) == [order(:release, 100, 3, 11), order(:pull, 100, 3)]
+}

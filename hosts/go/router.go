@@ -73,6 +73,20 @@ func (r *Router) Scan(book Book, title Title, at Branch, home *Branch) ([]Order,
 	})
 }
 
+// Suspend stops giving a request copies, and releases any that it has. It keeps its place.
+func (r *Router) Suspend(request Request) ([]Order, error) {
+	return r.report(func(result *outcome) status {
+		return C.holdrouter_try_Router_suspend(r.heap, r.handle, C.int64_t(request), result)
+	})
+}
+
+// Resume ends a request's suspension, if it's suspended.
+func (r *Router) Resume(request Request) ([]Order, error) {
+	return r.report(func(result *outcome) status {
+		return C.holdrouter_try_Router_resume(r.heap, r.handle, C.int64_t(request), result)
+	})
+}
+
 // Holds returns a title's open requests, oldest first.
 func (r *Router) Holds(title Title) ([]Hold, error) {
 	var holds []Hold

@@ -72,6 +72,22 @@ func TestALocalReturnReplacesATravelingCopy(t *testing.T) {
 	gives(t, "ship copy 100 to branch 4 (request 11)")(router.Scan(100, 7, 2, nil))
 }
 
+func TestASuspendedRequestKeepsItsPlace(t *testing.T) {
+	router := newRouter(t)
+	gives(t)(router.Request(10, 7, 2))
+	gives(t)(router.Request(11, 7, 3))
+	gives(t)(router.Request(12, 7, 4))
+	gives(t)(router.Suspend(10))
+	gives(t, "set aside copy 100 at branch 4 (request 12)")(router.Scan(100, 7, 4, nil))
+	wantHolds(t, router, 7,
+		Hold{Request: 10, Pickup: 2, Stage: Suspended},
+		Hold{Request: 11, Pickup: 3, Stage: Waiting, Passes: 1},
+		Hold{Request: 12, Pickup: 4, Stage: Ready, Book: 100, LastSeen: 4},
+	)
+	gives(t)(router.Resume(10))
+	gives(t, "ship copy 101 to branch 2 (request 10)")(router.Scan(101, 7, 1, nil))
+}
+
 func TestACopyThatNobodyWantsGoesHome(t *testing.T) {
 	home := Branch(4)
 	gives(t, "ship copy 100 to branch 4")(newRouter(t).Scan(100, 7, 1, &home))
@@ -89,6 +105,7 @@ func TestBadReportsAreRefused(t *testing.T) {
 	gives(t, "shelve copy 100 at branch 1")(router.Scan(100, 8, 1, nil))
 	refused(t, ErrUnknownBranch)(router.Request(11, 7, 5))
 	refused(t, ErrDuplicateRequest)(router.Request(10, 7, 2))
+	refused(t, ErrUnknownRequest)(router.Suspend(11))
 	refused(t, ErrWrongTitle)(router.Scan(100, 7, 1, nil))
 	wantHolds(t, router, 7, Hold{Request: 10, Pickup: 2, Stage: Waiting})
 }

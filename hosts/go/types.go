@@ -25,7 +25,8 @@ const (
 	Shelve Action = C.holdrouter_Action_shelve
 	// SetAside puts the copy on the branch's hold shelf. Tell the reader.
 	SetAside Action = C.holdrouter_Action_set_aside
-	// Pull has the copy fetched from the branch's shelves, and scanned.
+	// Pull has the copy fetched from the branch's open shelves, and scanned. With no request, it's
+	// a copy that was released on the hold shelf.
 	Pull Action = C.holdrouter_Action_pull
 	// Ship puts the copy on the van, bound for the branch.
 	Ship Action = C.holdrouter_Action_ship
@@ -90,6 +91,7 @@ var (
 	ErrBadMaxPasses     = errors.New("holdrouter: the allowed number of passes is out of range")
 	ErrUnknownBranch    = errors.New("holdrouter: the branch isn't on the van's route")
 	ErrDuplicateRequest = errors.New("holdrouter: the request is already open")
+	ErrUnknownRequest   = errors.New("holdrouter: the request isn't open")
 	ErrWrongTitle       = errors.New("holdrouter: the copy belongs to another title")
 	ErrClosed           = errors.New("holdrouter: the router is closed")
 )
@@ -105,6 +107,7 @@ var routeErrors = map[C.holdrouter_BadRoute]error{
 var refusals = map[C.holdrouter_Refusal]error{
 	C.holdrouter_Refusal_unknown_branch:    ErrUnknownBranch,
 	C.holdrouter_Refusal_duplicate_request: ErrDuplicateRequest,
+	C.holdrouter_Refusal_unknown_request:   ErrUnknownRequest,
 	C.holdrouter_Refusal_wrong_title:       ErrWrongTitle,
 }
 
