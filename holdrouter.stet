@@ -1,7 +1,7 @@
 // Decides where each returned book should go, and which branch should pull a copy.
 import ./ids { Book, Branch, Request, Title }
 import ./orders { Order }
-import ./queue { Hold, same_places }
+import ./queue { Hold, same_places, same_places_without }
 import ./route { BadRoute, Route }
 import ./stock { Stock }
 
@@ -13,7 +13,7 @@ pub type Refusal =
   | duplicate_request
   // No request with this number is open.
   | unknown_request
-  // The copy was last scanned as another title.
+  // The copy was last scanned as another title, and hasn't been lent or reported missing since.
   | wrong_title
 
 pub type Router {
@@ -32,7 +32,7 @@ pub type Router {
     if fails { identical(self, old self) }
   }
   // Nobody's place changes, unless somebody joins or leaves.
-  claim every method except [request] {
+  claim every method except [request, cancel, fill] {
     every title: Title { same_places((old self).holds(title), @holds(title)) }
   }
 
@@ -58,6 +58,14 @@ export fn Router.new(branches: [Branch], max_passes: Size) -> Router fails BadRo
 // Puts a request at the back of its title's queue.
 export fn Router.request(edit self, request: Request, title: Title, pickup: Branch) -> List<Order>
     fails Refusal {
+  claim if succeeds {
+    same_places((old self).holds(title) + [Hold { request, pickup }], @holds(title))
+  }
+
+  claim every other: Title {
+    other == title or same_places((old self).holds(other), @holds(other))
+  }
+
   if not @route.has(pickup) { fail :unknown_branch }
   if @request_titles.has(request) { fail :duplicate_request }
 
@@ -76,7 +84,7 @@ export fn Router.scan(
 ) -> List<Order> fails Refusal {
   if not @route.has(branch) { fail :unknown_branch }
   if home is some(owner) and not @route.has(owner) { fail :unknown_branch }
-  if @book_titles.get(book) is some(known) and known != title { fail :wrong_title }
+  if @is_other_title(book, title) { fail :wrong_title }
 
   @book_titles[book] = title
   @stocks.get_or_insert(title, Stock.new(@max_passes)).scan(@route, book, branch, home)
@@ -94,8 +102,54 @@ export fn Router.resume(edit self, request: Request) -> List<Order> fails Refusa
   @stocks[title].resume(@route, request)
 }
 
+// Closes a request that's no longer wanted, or wasn't collected, and releases any copy that it has.
+export fn Router.cancel(edit self, request: Request) -> List<Order> fails Refusal {
+  claim if succeeds {
+    every title: Title {
+      same_places_without(request, (old self).holds(title), @holds(title))
+    }
+  }
+
+  title = @request_titles.get(request) else fail :unknown_request
+  orders = @stocks[title].cancel(@route, request)
+  @request_titles.swap_remove(request)
+  orders
+}
+
+// Closes a request whose reader has borrowed this copy, which needn't be the one committed to it.
+export fn Router.fill(edit self, request: Request, book: Book) -> List<Order> fails Refusal {
+  claim if succeeds {
+    every title: Title {
+      same_places_without(request, (old self).holds(title), @holds(title))
+    }
+  }
+
+  title = @request_titles.get(request) else fail :unknown_request
+  if @is_other_title(book, title) { fail :wrong_title }
+
+  orders = @stocks[title].fill(@route, request, book)
+  @request_titles.swap_remove(request)
+  prove every other, stock in @stocks { is_filed(stock, other, @request_titles, @book_titles) }
+  prove every _, stock in @stocks { not stock.knows(book) }
+  @book_titles.swap_remove(book)
+  orders
+}
+
+// Does without a copy until its next scan, because it's missing, withdrawn, or lent to somebody
+// with no request. A request that had it goes back to waiting, in its place.
+export fn Router.remove_book(edit self, book: Book) -> List<Order> fails Refusal {
+  title = @book_titles.get(book) else return []
+  orders = @stocks[title].remove_book(@route, book)
+  @book_titles.swap_remove(book)
+  orders
+}
+
 // Returns a title's open requests, oldest first.
 export fn Router.holds(self, title: Title) -> List<Hold> {
   stock = @stocks.get(title) else return []
   stock.queue.holds
+}
+
+fn Router.is_other_title(self, book: Book, title: Title) -> Bool {
+  @book_titles.get(book) is some(known) and known != title
 }

@@ -29,3 +29,17 @@ test "a report that contradicts what's known is refused" {
   expect router.scan(101, 7, 1, 5) fails :unknown_branch
   expect router.scan(100, 8, 1, none) fails :wrong_title
 }
+
+test "a number is free again once its request is closed, or its copy is gone" {
+  var router = new_router()
+  _ = router.request(10, 7, 2)
+  _ = router.scan(100, 7, 2, none)
+  _ = router.scan(101, 8, 2, none)
+  expect router.fill(10, 101) fails :wrong_title
+  expect router.fill(10, 100) == [order(:release, 100, 2, 10)]
+  expect router.cancel(10) fails :unknown_request
+  expect router.fill(10, 100) fails :unknown_request
+  expect router.remove_book(101) == [] and router.remove_book(101) == []
+  expect router.request(10, 9, 2) == []
+  expect router.scan(101, 9, 2, none) == [order(:set_aside, 101, 2, 10)]
+}

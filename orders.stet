@@ -11,8 +11,8 @@ pub type Action =
   | pull
   // Put the copy on the van, bound for the branch.
   | ship
-  // The copy is no longer for this request, so withdraw any pull slip or pickup notice. If it's on
-  // the van, it's redirected at its next scan.
+  // The copy is no longer held for this request, so withdraw any pull slip or pickup notice. If
+  // it's on the van, it's redirected at its next scan.
   | release
 
 // `request` is the one that the copy is committed to or released from, if there is one.

@@ -50,6 +50,12 @@ pub spec fn same_places(before: [Hold], after: [Hold]) -> Bool {
   }
 }
 
+// The same places, apart from this request's, which is gone.
+pub spec fn same_places_without(request: Request, before: [Hold], after: [Hold]) -> Bool {
+  at = before.find_where(hold => hold.request == request) else return same_places(before, after)
+  same_places(before[..at] + before[at + 1..], after)
+}
+
 pub fn Queue.new(max_passes: Size) -> Queue { Queue { max_passes } }
 
 pub fn Queue.find(self, request: Request) -> Int? {

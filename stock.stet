@@ -1,7 +1,7 @@
 // Routes the copies of one title among the readers who want it.
 import ./ids { Book, Branch, Request }
 import ./orders { Order }
-import ./queue { Commitment, Hold, Queue, same_places }
+import ./queue { Commitment, Hold, Queue, same_places, same_places_without }
 import ./route { Route }
 
 // `shelved` has the copies that are free to be pulled. A copy that's neither there nor committed,
@@ -14,7 +14,7 @@ pub type Stock { pub readonly queue: Queue, pub readonly shelved: Map<Book, Bran
   // Nobody waits while a copy sits unclaimed on a shelf.
   claim @shelved.is_empty() or every hold in @queue.holds { hold.stage is not :waiting }
   claim every method { @queue.max_passes == old @queue.max_passes }
-  claim every method except [request] { same_places(old @queue.holds, @queue.holds) }
+  claim every method except [request, cancel, fill] { same_places(old @queue.holds, @queue.holds) }
   // Only a scan brings in a copy.
   claim every method except [scan] {
     every book: Book {
@@ -23,6 +23,10 @@ pub type Stock { pub readonly queue: Queue, pub readonly shelved: Map<Book, Bran
   }
 
 pub spec fn Stock.knows(self, book: Book) -> Bool { is_known(@queue, @shelved, book) }
+
+pub spec fn Stock.lists(self, request: Request) -> Bool {
+  any hold in @queue.holds { hold.request == request }
+}
 
 spec fn is_known(queue: Queue, shelved: Map<Book, Branch>, book: Book) -> Bool {
   shelved.has(book) or any hold in queue.holds { hold.book() == book }
@@ -102,6 +106,67 @@ pub fn Stock.resume(edit self, route: Route, request: Request) -> List<Order> {
   orders
 }
 
+pub fn Stock.cancel(edit self, route: Route, request: Request) -> List<Order> {
+  claim same_places_without(request, old @queue.holds, @queue.holds)
+  claim every hold in @queue.holds { hold.request != request and (old self).lists(hold.request) }
+
+  var orders = List<Order>()
+  close(edit @queue, edit @shelved, request, edit orders)
+  settle(edit @queue, edit @shelved, route, edit orders)
+  orders
+}
+
+// Closes a request whose reader has borrowed this copy, which needn't be the one committed to it.
+pub fn Stock.fill(edit self, route: Route, request: Request, book: Book) -> List<Order> {
+  claim same_places_without(request, old @queue.holds, @queue.holds)
+  claim every hold in @queue.holds { hold.request != request and (old self).lists(hold.request) }
+  claim not @knows(book)
+
+  var orders = List<Order>()
+  forget(edit @queue, edit @shelved, book, edit orders)
+  close(edit @queue, edit @shelved, request, edit orders)
+  settle(edit @queue, edit @shelved, route, edit orders)
+  orders
+}
+
+// Does without a copy that's missing, or lent to somebody with no request.
+pub fn Stock.remove_book(edit self, route: Route, book: Book) -> List<Order> {
+  claim not @knows(book)
+
+  var orders = List<Order>()
+  forget(edit @queue, edit @shelved, book, edit orders)
+  settle(edit @queue, edit @shelved, route, edit orders)
+  orders
+}
+
+fn close(
+  edit queue: Queue,
+  edit shelved: Map<Book, Branch>,
+  request: Request,
+  edit orders: List<Order>,
+) {
+  at = position(queue, request)
+  hold = queue.holds[at]
+  queue.leave(at)
+  free_book_of(hold, edit shelved, edit orders)
+}
+
+// Forgets a copy. A request that had it goes back to waiting, in its place.
+fn forget(
+  edit queue: Queue,
+  edit shelved: Map<Book, Branch>,
+  book: Book,
+  edit orders: List<Order>,
+) {
+  shelved.swap_remove(book)
+  at = queue.find_holder(book) else return
+  if queue.holds[at].stage is :committed(commitment) {
+    orders.push(release_order(queue.holds[at], commitment))
+  }
+
+  queue.set_stage(at, :waiting)
+}
+
 fn position(queue: Queue, request: Request) -> Int {
   queue.find(request) else panic("the router only passes on a request that it filed here")
 }
@@ -127,8 +192,9 @@ fn can_take_return(hold: Hold) -> Bool {
 
 // Frees any copy that `hold` had, once the queue has stopped recording that commitment.
 fn free_book_of(hold: Hold, edit shelved: Map<Book, Branch>, edit orders: List<Order>) {
-  :committed(Commitment { book, branch, progress }) = hold.stage else return
-  orders.push(Order { action: :release, book, branch, request: hold.request })
+  :committed(commitment) = hold.stage else return
+  orders.push(release_order(hold, commitment))
+  Commitment { book, branch, progress } = commitment
   match progress {
     :pulling => shelved[book] = branch
 
@@ -194,5 +260,14 @@ fn order_for(hold: Hold, commitment: Commitment) -> Order {
     :pulling => Order { action: :pull, book, branch: commitment.branch, request }
     :traveling => Order { action: :ship, book, branch: hold.pickup, request }
     :set_aside => Order { action: :set_aside, book, branch: hold.pickup, request }
+  }
+}
+
+fn release_order(hold: Hold, commitment: Commitment) -> Order {
+  Order {
+    action: :release,
+    book: commitment.book,
+    branch: commitment.branch,
+    request: hold.request,
   }
 }

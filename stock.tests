@@ -132,3 +132,38 @@ test "suspending releases a copy, wherever it has got to" {
   _ = stock.scan(van, 100, 3, none)
   expect stock.suspend(van, 11) == [order(:release, 100, 3, 11), order(:pull, 100, 3)]
 }
+
+test "a missing copy is replaced by the next nearest" {
+  var stock = Stock.new(2)
+  _ = stock.scan(van, 100, 1, none)
+  _ = stock.scan(van, 101, 4, none)
+  _ = stock.scan(van, 102, 3, none)
+  expect stock.remove_book(van, 101) == []
+  expect stock.request(van, 10, 2) == [order(:pull, 100, 1, 10)]
+  expect stock.remove_book(van, 100) == [order(:release, 100, 1, 10), order(:pull, 102, 3, 10)]
+}
+
+test "a request whose copy is missing keeps its place, and the copy may turn up" {
+  var stock = waiting_at([2, 3])
+  _ = stock.scan(van, 100, 2, none)
+  expect stock.remove_book(van, 100) == [order(:release, 100, 2, 10)]
+  expect stock.scan(van, 100, 1, none) == [order(:ship, 100, 2, 10)]
+}
+
+test "a copy that isn't collected goes to the next reader" {
+  var stock = waiting_at([2, 3])
+  _ = stock.scan(van, 100, 2, none)
+  expect stock.cancel(van, 10) == [order(:release, 100, 2, 10), order(:pull, 100, 2)]
+  expect stock.scan(van, 100, 2, none) == [order(:ship, 100, 3, 11)]
+}
+
+test "a reader who borrows somebody else's copy frees their own for that reader" {
+  var stock = Stock.new(2)
+  _ = stock.scan(van, 100, 1, none)
+  _ = stock.scan(van, 101, 2, none)
+  _ = stock.request(van, 10, 1)
+  _ = stock.request(van, 11, 3)
+  _ = stock.request(van, 12, 4)
+  expect stock.fill(van, 11, 100)
+    == [order(:release, 100, 1, 10), order(:release, 101, 2, 11), order(:pull, 101, 2, 10)]
+}

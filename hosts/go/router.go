@@ -87,6 +87,29 @@ func (r *Router) Resume(request Request) ([]Order, error) {
 	})
 }
 
+// Cancel closes a request that's no longer wanted, or wasn't collected, and releases any copy that
+// it has.
+func (r *Router) Cancel(request Request) ([]Order, error) {
+	return r.report(func(result *outcome) status {
+		return C.holdrouter_try_Router_cancel(r.heap, r.handle, C.int64_t(request), result)
+	})
+}
+
+// Fill closes a request whose reader has borrowed this copy, which needn't be the one committed to it.
+func (r *Router) Fill(request Request, book Book) ([]Order, error) {
+	return r.report(func(result *outcome) status {
+		return C.holdrouter_try_Router_fill(r.heap, r.handle, C.int64_t(request), C.int64_t(book), result)
+	})
+}
+
+// RemoveBook does without a copy until its next scan, because it's missing, withdrawn, or lent to somebody
+// with no request. A request that had it goes back to waiting, in its place.
+func (r *Router) RemoveBook(book Book) ([]Order, error) {
+	return r.report(func(result *outcome) status {
+		return C.holdrouter_try_Router_remove_book(r.heap, r.handle, C.int64_t(book), result)
+	})
+}
+
 // Holds returns a title's open requests, oldest first.
 func (r *Router) Holds(title Title) ([]Hold, error) {
 	var holds []Hold

@@ -88,6 +88,22 @@ func TestASuspendedRequestKeepsItsPlace(t *testing.T) {
 	gives(t, "ship copy 101 to branch 2 (request 10)")(router.Scan(101, 7, 1, nil))
 }
 
+func TestRequestsEndAndCopiesGoMissing(t *testing.T) {
+	router := newRouter(t)
+	gives(t)(router.Request(10, 7, 2))
+	gives(t)(router.Request(11, 7, 2))
+	gives(t, "set aside copy 100 at branch 2 (request 10)")(router.Scan(100, 7, 2, nil))
+	gives(t, "release copy 100, last seen at branch 2 (request 10)")(router.RemoveBook(100))
+	gives(t, "set aside copy 101 at branch 2 (request 10)")(router.Scan(101, 7, 2, nil))
+	gives(t,
+		"release copy 101, last seen at branch 2 (request 10)",
+		"pull copy 101 at branch 2",
+	)(router.Cancel(10))
+	gives(t, "set aside copy 101 at branch 2 (request 11)")(router.Scan(101, 7, 2, nil))
+	gives(t, "release copy 101, last seen at branch 2 (request 11)")(router.Fill(11, 101))
+	wantHolds(t, router, 7)
+}
+
 func TestACopyThatNobodyWantsGoesHome(t *testing.T) {
 	home := Branch(4)
 	gives(t, "ship copy 100 to branch 4")(newRouter(t).Scan(100, 7, 1, &home))

@@ -30,8 +30,8 @@ const (
 	Pull Action = C.holdrouter_Action_pull
 	// Ship puts the copy on the van, bound for the branch.
 	Ship Action = C.holdrouter_Action_ship
-	// Release says that the copy is no longer for the request, so withdraw any pull slip or pickup
-	// notice. If it's on the van, it's redirected at its next scan.
+	// Release says that the copy is no longer held for the request, so withdraw any pull slip or
+	// pickup notice. If it's on the van, it's redirected at its next scan.
 	Release Action = C.holdrouter_Action_release
 )
 
