@@ -1,7 +1,7 @@
 // Decides where each returned book should go, and which branch should pull a copy.
 import ./ids { Book, Branch, Request, Title }
 import ./orders { Order }
-import ./queue { Hold, same_places, same_places_without }
+import ./queue { Hold, passes_are_counted, same_places, same_places_without }
 import ./route { BadRoute, Route }
 import ./stock { Stock }
 
@@ -31,6 +31,10 @@ pub type Router {
   claim every method {
     if fails { identical(self, old self) }
   }
+  // No reader is passed over without it being counted.
+  claim every method {
+    every title: Title { passes_are_counted((old self).holds(title), @holds(title)) }
+  }
   // Nobody's place changes, unless somebody joins or leaves.
   claim every method except [request, cancel, fill] {
     every title: Title { same_places((old self).holds(title), @holds(title)) }
@@ -52,6 +56,8 @@ spec fn is_filed(
 // `branches` is the van's loop, in the order that it's driven. `max_passes` is how many times a
 // reader may be passed over for someone nearer.
 export fn Router.new(branches: [Branch], max_passes: Size) -> Router fails BadRoute {
+  claim if succeeds { result.max_passes == max_passes }
+
   Router { route: Route.new(branches), max_passes }
 }
 
@@ -152,4 +158,18 @@ export fn Router.holds(self, title: Title) -> List<Hold> {
 
 fn Router.is_other_title(self, book: Book, title: Title) -> Bool {
   @book_titles.get(book) is some(known) and known != title
+}
+
+// Across all titles, no request is open twice and no copy is committed twice.
+pub proof fn commitments_are_exclusive(router: Router, a: Title, i: Int, b: Title, j: Int) {
+  require 0 <= i < router.holds(a).size and 0 <= j < router.holds(b).size
+  require a != b or i != j
+
+  claim router.holds(a)[i].request != router.holds(b)[j].request
+  claim router.holds(a)[i].book() is none or router.holds(a)[i].book() != router.holds(b)[j].book()
+}
+
+// Every count of passes is within the limit that the router was made with.
+pub proof fn passes_are_limited(router: Router, title: Title) {
+  claim every hold in router.holds(title) { hold.passes <= router.max_passes }
 }

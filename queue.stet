@@ -56,6 +56,27 @@ pub spec fn same_places_without(request: Request, before: [Hold], after: [Hold])
   same_places(before[..at] + before[at + 1..], after)
 }
 
+// Nobody's count of passes fell, and it rose for each reader who's left waiting ahead of a request
+// that gained a copy. Counts have a limit, so this limits how often that can happen to anyone.
+pub spec fn passes_are_counted(before: [Hold], after: [Hold]) -> Bool {
+  every i in 0..after.size {
+    every was in before {
+      if was.request == after[i].request {
+        after[i].passes >= was.passes and every j in i + 1..after.size {
+          if after[i].stage is :waiting and gained_book(before, after[j]) {
+            after[i].passes > was.passes
+          }
+        }
+      }
+    }
+  }
+}
+
+spec fn gained_book(before: [Hold], hold: Hold) -> Bool {
+  hold.book() is not none
+    and every was in before { was.request != hold.request or was.book() != hold.book() }
+}
+
 pub fn Queue.new(max_passes: Size) -> Queue { Queue { max_passes } }
 
 pub fn Queue.find(self, request: Request) -> Int? {

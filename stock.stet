@@ -1,7 +1,7 @@
 // Routes the copies of one title among the readers who want it.
 import ./ids { Book, Branch, Request }
 import ./orders { Order }
-import ./queue { Commitment, Hold, Queue, same_places, same_places_without }
+import ./queue { Commitment, Hold, Queue, passes_are_counted, same_places, same_places_without }
 import ./route { Route }
 
 // `shelved` has the copies that are free to be pulled. A copy that's neither there nor committed,
@@ -15,6 +15,7 @@ pub type Stock { pub readonly queue: Queue, pub readonly shelved: Map<Book, Bran
   claim @shelved.is_empty() or every hold in @queue.holds { hold.stage is not :waiting }
   claim every method { @queue.max_passes == old @queue.max_passes }
   claim every method except [request, cancel, fill] { same_places(old @queue.holds, @queue.holds) }
+  claim every method { passes_are_counted(old @queue.holds, @queue.holds) }
   // Only a scan brings in a copy.
   claim every method except [scan] {
     every book: Book {
@@ -215,6 +216,7 @@ fn settle(
   claim are_apart(queue, shelved)
   claim shelved.is_empty() or every hold in queue.holds { hold.stage is not :waiting }
   claim queue.max_passes == old queue.max_passes and same_places(old queue.holds, queue.holds)
+  claim only_served(old queue.holds, queue.holds)
   claim every book: Book {
     if is_known(queue, shelved, book) { is_known(old queue, old shelved, book) }
   }
@@ -222,6 +224,7 @@ fn settle(
   loop {
     invariant are_apart(queue, shelved)
     invariant queue.max_passes == old queue.max_passes and same_places(old queue.holds, queue.holds)
+    invariant only_served(old queue.holds, queue.holds)
     invariant every book: Book {
       if is_known(queue, shelved, book) { is_known(old queue, old shelved, book) }
     }
@@ -236,6 +239,20 @@ fn settle(
     shelved.swap_remove(book)
     queue.commit(at, commitment)
     orders.push(order_for(queue.holds[at], commitment))
+  }
+}
+
+// The only changes are that waiting requests got copies, and those ahead counted a pass.
+spec fn only_served(before: [Hold], after: [Hold]) -> Bool {
+  after.size == before.size and every i in 0..after.size {
+    after[i].passes >= before[i].passes
+      and (after[i].stage == before[i].stage
+        or (before[i].stage is :waiting and after[i].stage is :committed(_)))
+      and every j in i + 1..after.size {
+        if after[i].stage is :waiting and after[j].stage != before[j].stage {
+          after[i].passes > before[i].passes
+        }
+      }
   }
 }
 
