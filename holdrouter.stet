@@ -1,6 +1,6 @@
 // Decides where each returned book should go, and which branch should pull a copy.
 import ./ids { Book, Branch, Request, Title }
-import ./orders { Order }
+import ./orders { Order, follow_commitments }
 import ./queue { Hold, passes_are_counted, same_places, same_places_without }
 import ./route { BadRoute, Route }
 import ./stock { Stock }
@@ -64,6 +64,8 @@ export fn Router.new(branches: [Branch], max_passes: Size) -> Router fails BadRo
 // Puts a request at the back of its title's queue.
 export fn Router.request(edit self, request: Request, title: Title, pickup: Branch) -> List<Order>
     fails Refusal {
+  claim if succeeds { follow_commitments(result, @holds(title)) }
+  claim fails == (not @route.has(pickup) or (old @request_titles).has(request))
   claim if succeeds {
     same_places((old self).holds(title) + [Hold { request, pickup }], @holds(title))
   }
@@ -76,6 +78,7 @@ export fn Router.request(edit self, request: Request, title: Title, pickup: Bran
   if @request_titles.has(request) { fail :duplicate_request }
 
   @request_titles[request] = title
+  prove every other, stock in @stocks { is_filed(stock, other, @request_titles, @book_titles) }
   @stocks.get_or_insert(title, Stock.new(@max_passes)).request(@route, request, pickup)
 }
 
@@ -88,28 +91,47 @@ export fn Router.scan(
   branch: Branch,
   home: Branch?,
 ) -> List<Order> fails Refusal {
+  claim if succeeds { follow_commitments(result, @holds(title)) }
+
   if not @route.has(branch) { fail :unknown_branch }
   if home is some(owner) and not @route.has(owner) { fail :unknown_branch }
   if @is_other_title(book, title) { fail :wrong_title }
 
   @book_titles[book] = title
+  prove every other, stock in @stocks { is_filed(stock, other, @request_titles, @book_titles) }
   @stocks.get_or_insert(title, Stock.new(@max_passes)).scan(@route, book, branch, home)
 }
 
 // Stops giving a request copies, and releases any that it has. It keeps its place.
 export fn Router.suspend(edit self, request: Request) -> List<Order> fails Refusal {
+  claim if succeeds {
+    follow_commitments(result, @holds((old @request_titles)[request]))
+  }
+
+  claim fails == not (old @request_titles).has(request)
+
   title = @request_titles.get(request) else fail :unknown_request
   @stocks[title].suspend(@route, request)
 }
 
 // Ends a request's suspension, if it's suspended.
 export fn Router.resume(edit self, request: Request) -> List<Order> fails Refusal {
+  claim if succeeds {
+    follow_commitments(result, @holds((old @request_titles)[request]))
+  }
+
+  claim fails == not (old @request_titles).has(request)
+
   title = @request_titles.get(request) else fail :unknown_request
   @stocks[title].resume(@route, request)
 }
 
 // Closes a request that's no longer wanted, or wasn't collected, and releases any copy that it has.
 export fn Router.cancel(edit self, request: Request) -> List<Order> fails Refusal {
+  claim if succeeds {
+    follow_commitments(result, @holds((old @request_titles)[request]))
+  }
+
   claim if succeeds {
     every title: Title {
       same_places_without(request, (old self).holds(title), @holds(title))
@@ -124,6 +146,10 @@ export fn Router.cancel(edit self, request: Request) -> List<Order> fails Refusa
 
 // Closes a request whose reader has borrowed this copy, which needn't be the one committed to it.
 export fn Router.fill(edit self, request: Request, book: Book) -> List<Order> fails Refusal {
+  claim if succeeds {
+    follow_commitments(result, @holds((old @request_titles)[request]))
+  }
+
   claim if succeeds {
     every title: Title {
       same_places_without(request, (old self).holds(title), @holds(title))
@@ -142,10 +168,16 @@ export fn Router.fill(edit self, request: Request, book: Book) -> List<Order> fa
 }
 
 // Does without a copy until its next scan, because it's missing, withdrawn, or lent to somebody
-// with no request. A request that had it goes back to waiting, in its place.
+// with no request. A request that had it goes back to waiting, in its place. It's never refused,
+// and lists a failure only so that every event has one result type in C.
 export fn Router.remove_book(edit self, book: Book) -> List<Order> fails Refusal {
+  claim succeeds
+    and (result.is_empty() or follow_commitments(result, @holds((old @book_titles)[book])))
+
   title = @book_titles.get(book) else return []
   orders = @stocks[title].remove_book(@route, book)
+  prove every other, stock in @stocks { is_filed(stock, other, @request_titles, @book_titles) }
+  prove every _, stock in @stocks { not stock.knows(book) }
   @book_titles.swap_remove(book)
   orders
 }

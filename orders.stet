@@ -1,5 +1,6 @@
 // What the router tells the circulation system to do.
 import ./ids { Book, Branch, Request }
+import ./queue { Hold }
 
 pub type Action =
   // Put the copy on the open shelves at the branch.
@@ -17,3 +18,12 @@ pub type Action =
 
 // `request` is the one that the copy is committed to or released from, if there is one.
 pub data Order { action: Action, book: Book, branch: Branch, request: Request? = none }
+
+// Each order to pull, ship or set aside a copy for a request is for the one that it's committed to.
+pub spec fn follow_commitments(orders: [Order], holds: [Hold]) -> Bool {
+  every order in orders {
+    order.action is :release
+      or order.request is none
+      or any hold in holds { hold.request == order.request and hold.book() == order.book }
+  }
+}

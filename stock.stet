@@ -1,6 +1,6 @@
 // Routes the copies of one title among the readers who want it.
 import ./ids { Book, Branch, Request }
-import ./orders { Order }
+import ./orders { Order, follow_commitments }
 import ./queue { Commitment, Hold, Queue, passes_are_counted, same_places, same_places_without }
 import ./route { Route }
 
@@ -44,6 +44,7 @@ pub fn Stock.new(max_passes: Size) -> Stock { Stock { queue: Queue.new(max_passe
 
 pub fn Stock.request(edit self, route: Route, request: Request, pickup: Branch) -> List<Order> {
   proved require every hold in @queue.holds { hold.request != request }
+  claim follow_commitments(result, @queue.holds)
   claim same_places(old @queue.holds + [Hold { request, pickup }], @queue.holds)
 
   var orders = List<Order>()
@@ -59,6 +60,7 @@ pub fn Stock.scan(
   branch: Branch,
   home: Branch?,
 ) -> List<Order> {
+  claim follow_commitments(result, @queue.holds)
   claim every other: Book {
     if other != book and @knows(other) { (old self).knows(other) }
   }
@@ -90,6 +92,8 @@ pub fn Stock.scan(
 }
 
 pub fn Stock.suspend(edit self, route: Route, request: Request) -> List<Order> {
+  claim follow_commitments(result, @queue.holds)
+
   var orders = List<Order>()
   at = position(@queue, request)
   hold = @queue.holds[at]
@@ -100,6 +104,8 @@ pub fn Stock.suspend(edit self, route: Route, request: Request) -> List<Order> {
 }
 
 pub fn Stock.resume(edit self, route: Route, request: Request) -> List<Order> {
+  claim follow_commitments(result, @queue.holds)
+
   var orders = List<Order>()
   at = position(@queue, request)
   if @queue.holds[at].stage is :suspended { @queue.set_stage(at, :waiting) }
@@ -108,6 +114,7 @@ pub fn Stock.resume(edit self, route: Route, request: Request) -> List<Order> {
 }
 
 pub fn Stock.cancel(edit self, route: Route, request: Request) -> List<Order> {
+  claim follow_commitments(result, @queue.holds)
   claim same_places_without(request, old @queue.holds, @queue.holds)
   claim every hold in @queue.holds { hold.request != request and (old self).lists(hold.request) }
 
@@ -119,6 +126,7 @@ pub fn Stock.cancel(edit self, route: Route, request: Request) -> List<Order> {
 
 // Closes a request whose reader has borrowed this copy, which needn't be the one committed to it.
 pub fn Stock.fill(edit self, route: Route, request: Request, book: Book) -> List<Order> {
+  claim follow_commitments(result, @queue.holds)
   claim same_places_without(request, old @queue.holds, @queue.holds)
   claim every hold in @queue.holds { hold.request != request and (old self).lists(hold.request) }
   claim not @knows(book)
@@ -132,6 +140,7 @@ pub fn Stock.fill(edit self, route: Route, request: Request, book: Book) -> List
 
 // Does without a copy that's missing, or lent to somebody with no request.
 pub fn Stock.remove_book(edit self, route: Route, book: Book) -> List<Order> {
+  claim follow_commitments(result, @queue.holds)
   claim not @knows(book)
 
   var orders = List<Order>()
@@ -212,8 +221,8 @@ fn settle(
   route: Route,
   edit orders: List<Order>,
 ) {
-  proved require are_apart(queue, shelved)
-  claim are_apart(queue, shelved)
+  proved require are_apart(queue, shelved) and follow_commitments(orders, queue.holds)
+  claim are_apart(queue, shelved) and follow_commitments(orders, queue.holds)
   claim shelved.is_empty() or every hold in queue.holds { hold.stage is not :waiting }
   claim queue.max_passes == old queue.max_passes and same_places(old queue.holds, queue.holds)
   claim only_served(old queue.holds, queue.holds)
@@ -222,7 +231,7 @@ fn settle(
   }
 
   loop {
-    invariant are_apart(queue, shelved)
+    invariant are_apart(queue, shelved) and follow_commitments(orders, queue.holds)
     invariant queue.max_passes == old queue.max_passes and same_places(old queue.holds, queue.holds)
     invariant only_served(old queue.holds, queue.holds)
     invariant every book: Book {
