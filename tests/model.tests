@@ -1,0 +1,175 @@
+// A slow, plain router, written from the rules in README.md. It shares the real one's data types,
+// and calls none of its code. All titles are in one list, and nothing is indexed.
+import ../holdrouter { Refusal }
+import ../ids { Book, Branch, Request, Title }
+import ../orders { Action, Order }
+import ../queue { Commitment, Hold, Progress }
+
+pub type Event =
+  | request(Request, Title, Branch)
+  | scan(Book, Title, Branch, Branch?)
+  | suspend(Request)
+  | resume(Request)
+  | cancel(Request)
+  | fill(Request, Book)
+  | remove_book(Book)
+
+data Reader { title: Title, hold: Hold }
+data Copy { book: Book, title: Title, shelved_at: Branch? = none }
+
+pub type Model {
+  route: List<Branch>,
+  max_passes: Int,
+  readers: List<Reader> = [],
+  copies: List<Copy> = [],
+  orders: List<Order> = [],
+}
+
+pub fn Model.new(route: [Branch], max_passes: Int) -> Model { Model { route, max_passes } }
+
+pub fn Model.holds(self, title: Title) -> List<Hold> {
+  @readers.filter(reader => reader.title == title).map(reader => reader.hold)
+}
+
+pub fn Model.report(edit self, event: Event) -> List<Order> fails Refusal {
+  match event {
+    :request(request, title, pickup) => {
+      if not @route.has(pickup) { fail :unknown_branch }
+      if @readers.any(reader => reader.hold.request == request) { fail :duplicate_request }
+      @readers.push(Reader { title, hold: Hold { request, pickup } })
+    }
+    :scan(book, title, branch, home) => {
+      if not @route.has(branch) or not @route.has(home else branch) { fail :unknown_branch }
+      @check_title(book, title)
+      @scan(book, title, branch, home else branch)
+    }
+    :suspend(request) => {
+      at = @find(request)
+      @release(at)
+      @readers[at].hold.stage = :suspended
+    }
+    :resume(request) => {
+      edit hold = @readers[@find(request)].hold
+      if hold.stage is :suspended { hold.stage = :waiting }
+    }
+    :cancel(request) => @close(@find(request))
+    :fill(request, book) => {
+      at = @find(request)
+      @check_title(book, @readers[at].title)
+      @remove_book(book)
+      @close(at)
+    }
+    :remove_book(book) => @remove_book(book)
+  }
+
+  for at in 0..@readers.size { @pull_for(at) }
+  replace(edit @orders, [])
+}
+
+fn Model.find(self, request: Request) -> Int fails Refusal {
+  @readers.find_where(reader => reader.hold.request == request) else fail :unknown_request
+}
+
+fn Model.check_title(self, book: Book, title: Title) fails Refusal {
+  if @copies.any(known => known.book == book and known.title != title) { fail :wrong_title }
+}
+
+fn Model.holder(self, book: Book) -> Int? {
+  @readers.find_where(reader => reader.hold.stage is :committed(held) and held.book == book)
+}
+
+fn Model.is_waiting(self, at: Int, title: Title) -> Bool {
+  @readers[at].title == title and @readers[at].hold.stage is :waiting
+}
+
+fn Model.scan(edit self, book: Book, title: Title, branch: Branch, home: Branch) {
+  @copies.retain(known => known.book != book)
+  @copies.push(Copy { book, title })
+
+  var taker = @holder(book)
+  if taker is none {
+    taker = @choose(title, branch, is_in_hand: true)
+    if taker is some(at) { @release(at) }
+  }
+
+  if taker is some(at) {
+    pickup = @readers[at].hold.pickup
+    if pickup == branch {
+      @commit(at, Commitment { book, branch, progress: :set_aside }, :set_aside, pickup)
+    } else {
+      @commit(at, Commitment { book, branch, progress: :traveling }, :ship, pickup)
+    }
+  } else if home == branch {
+    @put_on_shelf(book, branch)
+    @orders.push(Order { action: :shelve, book, branch })
+  } else {
+    @orders.push(Order { action: :ship, book, branch: home })
+  }
+}
+
+// Chooses a reader for a copy at this branch, and counts a pass for each who's waiting ahead.
+fn Model.choose(edit self, title: Title, branch: Branch, is_in_hand: Bool) -> Int? {
+  var skipped = List<Int>()
+  for at in 0..@readers.size {
+    reader = @readers[at]
+    if reader.title != title { continue }
+    is_coming = reader.hold.stage is :committed(held) and held.progress is :pulling | :traveling
+    if reader.hold.pickup == branch and (@is_waiting(at, title) or (is_in_hand and is_coming)) {
+      for each_at in skipped { @readers[each_at].hold.passes += 1 }
+      return at
+    }
+
+    if @is_waiting(at, title) {
+      skipped.push(at)
+      if reader.hold.passes >= @max_passes { break }
+    }
+  }
+
+  skipped.first()
+}
+
+// Walks back along the van's route from a waiting reader, to the first branch with a free copy.
+fn Model.pull_for(edit self, at: Int) {
+  title = @readers[at].title
+  start = @route.find(@readers[at].hold.pickup) else panic("a pickup branch is on the route")
+  for back in 0..@route.size {
+    branch = @route[(start + @route.size - back) % @route.size]
+    free = @copies.filter(known => known.title == title and known.shelved_at == branch)
+    for book in free.map(known => known.book).sorted() {
+      if not @is_waiting(at, title) { return }
+      taker = @choose(title, branch, is_in_hand: false) else panic("somebody is waiting")
+      @put_on_shelf(book, none)
+      @commit(taker, Commitment { book, branch, progress: :pulling }, :pull, branch)
+    }
+  }
+}
+
+fn Model.commit(edit self, at: Int, commitment: Commitment, action: Action, branch: Branch) {
+  @readers[at].hold.stage = :committed(commitment)
+  @orders.push(Order { action, book: commitment.book, branch, request: @readers[at].hold.request })
+}
+
+fn Model.put_on_shelf(edit self, book: Book, branch: Branch?) {
+  for edit known in @copies {
+    if known.book == book { known.shelved_at = branch }
+  }
+}
+
+fn Model.release(edit self, at: Int, is_gone: Bool = false) {
+  :committed(Commitment { book, branch, progress }) = @readers[at].hold.stage else return
+  @readers[at].hold.stage = :waiting
+  @orders.push(Order { action: :release, book, branch, request: @readers[at].hold.request })
+  if is_gone { return }
+  if progress is :pulling { @put_on_shelf(book, branch) }
+  if progress is :set_aside { @orders.push(Order { action: :pull, book, branch }) }
+}
+
+fn Model.close(edit self, at: Int) {
+  @release(at)
+  @readers.remove(at)
+}
+
+fn Model.remove_book(edit self, book: Book) {
+  if @holder(book) is some(at) { @release(at, is_gone: true) }
+  @copies.retain(known => known.book != book)
+}
