@@ -1,4 +1,6 @@
 // Decides where each returned book should go, and which branch should pull a copy.
+import bytes { Bytes }
+import crc
 import ./ids { Book, Branch, Request, Title }
 import ./orders { Order, follow_commitments }
 import ./queue { Hold, passes_are_counted, same_places, same_places_without }
@@ -15,6 +17,9 @@ pub type Refusal =
   | unknown_request
   // The copy was last scanned as another title, and hasn't been lent or reported missing since.
   | wrong_title
+
+// The bytes aren't a whole snapshot, or what they describe breaks a rule.
+pub type BadSnapshot = damaged
 
 pub type Router {
   route: Route,
@@ -39,6 +44,8 @@ pub type Router {
   claim every method except [request, cancel, fill] {
     every title: Title { same_places((old self).holds(title), @holds(title)) }
   }
+
+Router is Bytes
 
 spec fn is_filed(
   stock: Stock,
@@ -186,6 +193,22 @@ export fn Router.remove_book(edit self, book: Book) -> List<Order> fails Refusal
 export fn Router.holds(self, title: Title) -> List<Hold> {
   stock = @stocks.get(title) else return []
   stock.queue.holds
+}
+
+// Returns everything that the router knows, so that places and passes can outlast a restart.
+export fn Router.save(self) -> List<u8> {
+  var snapshot = bytes.encode(self)
+  snapshot.put_be32(crc.crc32(0, snapshot))
+  snapshot
+}
+
+// Restores a saved router. The checksum catches damage that would still decode, such as a changed
+// number, and decoding tests the claims on Router and the types inside it.
+export fn Router.load(snapshot: [u8]) -> Router fails BadSnapshot {
+  size = snapshot.size - 4
+  checksum = snapshot.be32(size) else fail :damaged
+  if crc.crc32(0, snapshot[..size]) != checksum { fail :damaged }
+  bytes.try_decode<Router>(snapshot[..size]) else fail :damaged
 }
 
 fn Router.is_other_title(self, book: Book, title: Title) -> Bool {

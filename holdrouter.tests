@@ -43,3 +43,37 @@ test "a number is free again once its request is closed, or its copy is gone" {
   expect router.request(10, 9, 2) == []
   expect router.scan(101, 9, 2, none) == [order(:set_aside, 101, 2, 10)]
 }
+
+fn busy_router() -> Router {
+  var router = new_router()
+  _ = router.request(10, 7, 2)
+  _ = router.request(11, 7, 3)
+  _ = router.scan(100, 7, 3, none)
+  _ = router.scan(101, 8, 1, none)
+  router
+}
+
+test "a snapshot that's cut short or damaged is refused" {
+  var snapshot = busy_router().save()
+  expect Router.load(snapshot) == busy_router()
+  for at in 0..snapshot.size {
+    expect Router.load(snapshot[..at]) fails :damaged
+    snapshot[at] ^= 1
+    expect Router.load(snapshot) fails :damaged
+    snapshot[at] ^= 1
+  }
+}
+
+test "a snapshot that commits a copy twice is refused, even with a good checksum" {
+  var router = busy_router()
+  _ = router.scan(123, 7, 2, none)
+
+  // Turns copy 123 into copy 100 in the queue.
+  var forged = bytes.encode(router)
+  queue_at =
+    forged.find_bytes(bytes.encode(router.stocks[7].queue)) else panic("the queue is saved")
+  at = forged[queue_at..].find_bytes(bytes.encode(123)) else panic("the copy is saved")
+  forged[queue_at + at + 1] = 100
+  forged.put_be32(crc.crc32(0, forged))
+  expect Router.load(forged) fails :damaged
+}

@@ -2,6 +2,7 @@
 //
 // This module keeps the rules, and chooses nothing. However its callers choose to route copies,
 // they can only change a queue through the methods here.
+import bytes { Bytes }
 import ./ids { Book, Branch, Request }
 
 // How far a committed copy has got.
@@ -21,10 +22,12 @@ pub fn Hold.book(self) -> Book? {
 
 pub type Queue { pub readonly max_passes: Size, pub readonly holds: List<Hold> = [] }
   // A request is listed once, so it has at most one copy.
+  // allow(slow-guard): only loading a snapshot runs this, and a bestseller has a few thousand holds.
   claim every i in 0..@holds.size {
     every j in 0..i { @holds[j].request != @holds[i].request }
   }
   // A copy is committed to at most one request.
+  // allow(slow-guard): only loading a snapshot runs this, and a bestseller has a few thousand holds.
   claim every i in 0..@holds.size {
     every j in 0..i {
       @holds[i].book() is none or @holds[j].book() != @holds[i].book()
@@ -42,6 +45,8 @@ pub type Queue { pub readonly max_passes: Size, pub readonly holds: List<Hold> =
         and (@holds[i].book() is none or @holds[i].book() == (old @holds)[i].book())
     }
   }
+
+pub Queue is Bytes
 
 // The same requests, for the same branches, in the same order.
 pub spec fn same_places(before: [Hold], after: [Hold]) -> Bool {

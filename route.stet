@@ -1,9 +1,11 @@
 // The van's route, which is a loop that it drives in one direction.
+import bytes { Bytes }
 import ./ids { Branch }
 
 pub type BadRoute = empty | repeated_branch
 
 pub type Route { branches: List<Branch> }
+pub Route is Bytes
 
 pub fn Route.new(branches: [Branch]) -> Route fails BadRoute {
   if branches.is_empty() { fail :empty }

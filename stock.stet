@@ -1,4 +1,5 @@
 // Routes the copies of one title among the readers who want it.
+import bytes { Bytes }
 import ./ids { Book, Branch, Request }
 import ./orders { Order, follow_commitments }
 import ./queue { Commitment, Hold, Queue, passes_are_counted, same_places, same_places_without }
@@ -22,6 +23,8 @@ pub type Stock { pub readonly queue: Queue, pub readonly shelved: Map<Book, Bran
       if @knows(book) { (old self).knows(book) }
     }
   }
+
+pub Stock is Bytes
 
 pub spec fn Stock.knows(self, book: Book) -> Bool { is_known(@queue, @shelved, book) }
 

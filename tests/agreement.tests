@@ -57,6 +57,9 @@ test "the router agrees with a plain model" (
   var router = Router.new(van, max_passes)
   var model = Model.new(van, max_passes)
   for _ in 0..200 {
+    // A restart mustn't change any answer.
+    if rng.below(20) == 0 { router = Router.load(router.save()) }
+
     event = draw_event(edit rng, requests, books)
     actual = Outcome.orders(report(edit router, event)) catch refusal { :refused(refusal) }
     expected = Outcome.orders(model.report(event)) catch refusal { :refused(refusal) }

@@ -8,6 +8,7 @@ package holdrouter
 import "C"
 
 import (
+	"bytes"
 	_ "embed"
 	"fmt"
 	"runtime"
@@ -49,6 +50,36 @@ func New(route []Branch, maxPasses int) (*Router, error) {
 		*r.handle = *(*C.holdrouter_Router)(unsafe.Pointer(&result.anon0))
 		return nil
 	})
+}
+
+// Load restores a router from what Save returned.
+func Load(snapshot []byte) (*Router, error) {
+	input := C.holdrouter_Bytes{data: (*C.uint8_t)(unsafe.SliceData(snapshot)), size: C.size_t(len(snapshot))}
+	return open(func(r *Router) error {
+		var result C.holdrouter_RouterOrBadSnapshot
+		if err := r.check(C.holdrouter_try_Router_load(r.heap, input, &result)); err != nil {
+			return err
+		}
+		if result.kind != C.holdrouter_RouterOrBadSnapshot_ok {
+			return ErrBadSnapshot
+		}
+		*r.handle = *(*C.holdrouter_Router)(unsafe.Pointer(&result.anon0))
+		return nil
+	})
+}
+
+// Save returns everything that the router knows, so that places and passes can outlast a restart.
+func (r *Router) Save() ([]byte, error) {
+	var snapshot []byte
+	err := r.locked(func() error {
+		var list C.holdrouter_U8List
+		if err := r.check(C.holdrouter_try_Router_save(r.heap, r.handle, &list)); err != nil {
+			return err
+		}
+		snapshot = bytes.Clone(unsafe.Slice((*byte)(list.data), list.size))
+		return r.check(C.holdrouter_try_drop_U8List(r.heap, &list))
+	})
+	return snapshot, err
 }
 
 // Close frees the router. Later calls return ErrClosed.

@@ -109,6 +109,31 @@ func TestACopyThatNobodyWantsGoesHome(t *testing.T) {
 	gives(t, "ship copy 100 to branch 4")(newRouter(t).Scan(100, 7, 1, &home))
 }
 
+func TestPlacesAndPassesOutlastARestart(t *testing.T) {
+	router := newRouter(t)
+	gives(t)(router.Request(10, 7, 2))
+	gives(t)(router.Request(11, 7, 3))
+	gives(t, "set aside copy 100 at branch 3 (request 11)")(router.Scan(100, 7, 3, nil))
+	snapshot, err := router.Save()
+	if err != nil {
+		t.Fatal(err)
+	}
+	router.Close()
+
+	refused(t, ErrBadSnapshot)(Load(nil))
+	refused(t, ErrBadSnapshot)(Load(snapshot[1:]))
+	restored, err := Load(snapshot)
+	if err != nil {
+		t.Fatal(err)
+	}
+	defer restored.Close()
+	clear(snapshot)
+	wantHolds(t, restored, 7,
+		Hold{Request: 10, Pickup: 2, Stage: Waiting, Passes: 1},
+		Hold{Request: 11, Pickup: 3, Stage: Ready, Book: 100, LastSeen: 3},
+	)
+}
+
 func TestBadSettingsAreRefused(t *testing.T) {
 	refused(t, ErrEmptyRoute)(New(nil, 2))
 	refused(t, ErrRepeatedBranch)(New([]Branch{1, 2, 1}, 2))

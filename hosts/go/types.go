@@ -93,6 +93,7 @@ var (
 	ErrDuplicateRequest = errors.New("holdrouter: the request is already open")
 	ErrUnknownRequest   = errors.New("holdrouter: the request isn't open")
 	ErrWrongTitle       = errors.New("holdrouter: the copy belongs to another title")
+	ErrBadSnapshot      = errors.New("holdrouter: the snapshot is damaged")
 	ErrClosed           = errors.New("holdrouter: the router is closed")
 )
 
