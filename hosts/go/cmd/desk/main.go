@@ -1,0 +1,85 @@
+// Desk is a small caller of the router. It reads one event from each line of its input, and prints
+// the orders. Its van drives round branches 1 to 4, and a reader may be passed over twice.
+package main
+
+import (
+	"bufio"
+	"errors"
+	"fmt"
+	"io"
+	"log"
+	"os"
+	"strconv"
+	"strings"
+
+	"holdrouter"
+)
+
+var errUsage = errors.New("expected one of: request REQUEST TITLE PICKUP, scan COPY TITLE BRANCH [HOME], " +
+	"suspend REQUEST, resume REQUEST, cancel REQUEST, fill REQUEST COPY, missing COPY, lent COPY")
+
+func main() {
+	log.SetFlags(0)
+	if err := run(os.Stdin, os.Stdout); err != nil {
+		log.Fatal(err)
+	}
+}
+
+func run(input io.Reader, output io.Writer) error {
+	router, err := holdrouter.New([]holdrouter.Branch{1, 2, 3, 4}, 2)
+	if err != nil {
+		return err
+	}
+	defer router.Close()
+
+	lines := bufio.NewScanner(input)
+	for number := 1; lines.Scan(); number++ {
+		event, _, _ := strings.Cut(lines.Text(), "#")
+		words := strings.Fields(event)
+		if len(words) == 0 {
+			continue
+		}
+		orders, err := report(router, words[0], words[1:])
+		if err != nil {
+			return fmt.Errorf("line %d: %w", number, err)
+		}
+		fmt.Fprintln(output, strings.Join(words, " "))
+		for _, order := range orders {
+			fmt.Fprintln(output, "  ->", order)
+		}
+	}
+	return lines.Err()
+}
+
+func report(router *holdrouter.Router, event string, args []string) ([]holdrouter.Order, error) {
+	var ids []int64
+	for _, arg := range args {
+		id, err := strconv.ParseInt(arg, 10, 64)
+		if err != nil {
+			return nil, err
+		}
+		ids = append(ids, id)
+	}
+
+	switch {
+	case event == "request" && len(ids) == 3:
+		return router.Request(holdrouter.Request(ids[0]), holdrouter.Title(ids[1]), holdrouter.Branch(ids[2]))
+	case event == "scan" && (len(ids) == 3 || len(ids) == 4):
+		var home *holdrouter.Branch
+		if len(ids) == 4 {
+			home = (*holdrouter.Branch)(&ids[3])
+		}
+		return router.Scan(holdrouter.Book(ids[0]), holdrouter.Title(ids[1]), holdrouter.Branch(ids[2]), home)
+	case event == "suspend" && len(ids) == 1:
+		return router.Suspend(holdrouter.Request(ids[0]))
+	case event == "resume" && len(ids) == 1:
+		return router.Resume(holdrouter.Request(ids[0]))
+	case event == "cancel" && len(ids) == 1:
+		return router.Cancel(holdrouter.Request(ids[0]))
+	case event == "fill" && len(ids) == 2:
+		return router.Fill(holdrouter.Request(ids[0]), holdrouter.Book(ids[1]))
+	case (event == "missing" || event == "lent") && len(ids) == 1:
+		return router.RemoveBook(holdrouter.Book(ids[0]))
+	}
+	return nil, errUsage
+}

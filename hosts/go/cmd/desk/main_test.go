@@ -1,0 +1,71 @@
+package main
+
+import (
+	"errors"
+	"io"
+	"log"
+	"os"
+	"strings"
+	"testing"
+
+	"holdrouter"
+)
+
+func TestABadLineStopsTheRun(t *testing.T) {
+	for input, want := range map[string]error{
+		"scan 100 7":     errUsage,
+		"renew 100":      errUsage,
+		"request 10 7 9": holdrouter.ErrUnknownBranch,
+		"scan 100 7 1 9": holdrouter.ErrUnknownBranch,
+		"cancel 10":      holdrouter.ErrUnknownRequest,
+	} {
+		if err := run(strings.NewReader(input), io.Discard); !errors.Is(err, want) {
+			t.Errorf("%q: got %v, want %v", input, err, want)
+		}
+	}
+}
+
+func Example() {
+	day, err := os.Open("day.txt")
+	if err != nil {
+		log.Fatal(err)
+	}
+	defer day.Close()
+	if err := run(day, os.Stdout); err != nil {
+		log.Fatal(err)
+	}
+	// Output:
+	// scan 100 7 1
+	//   -> shelve copy 100 at branch 1
+	// request 10 7 3
+	//   -> pull copy 100 at branch 1 (request 10)
+	// scan 100 7 1
+	//   -> ship copy 100 to branch 3 (request 10)
+	// request 11 7 4
+	// scan 101 7 3
+	//   -> release copy 100, last seen at branch 1 (request 10)
+	//   -> set aside copy 101 at branch 3 (request 10)
+	// scan 100 7 2
+	//   -> ship copy 100 to branch 4 (request 11)
+	// fill 10 101
+	//   -> release copy 101, last seen at branch 3 (request 10)
+	// missing 100
+	//   -> release copy 100, last seen at branch 2 (request 11)
+	// request 12 7 1
+	// request 13 7 1
+	// request 14 7 1
+	// scan 102 7 1
+	//   -> set aside copy 102 at branch 1 (request 12)
+	// scan 103 7 1
+	//   -> set aside copy 103 at branch 1 (request 13)
+	// scan 104 7 1
+	//   -> ship copy 104 to branch 4 (request 11)
+	// suspend 11
+	//   -> release copy 104, last seen at branch 1 (request 11)
+	// scan 104 7 1
+	//   -> set aside copy 104 at branch 1 (request 14)
+	// request 15 7 2
+	// resume 11
+	// scan 100 7 3
+	//   -> ship copy 100 to branch 4 (request 11)
+}
