@@ -4,6 +4,7 @@
 - **Who counts as "nearer"?** Taken to mean a reader who picks up at the branch where the copy is. Any other reader needs a van trip however close they are, so nobody is passed over for them. The van's route only decides which branch pulls.
 - **What counts as being passed over?** A copy is committed to a later request while yours is waiting for one. It isn't counted while your request is suspended or has a copy of its own, even if that copy later goes missing.
 - **Does a copy that nobody wants go home?** The caller says, with each scan. With no home it's shelved where it is.
+- **Can the route or the limit change?** Not once a router is made, and a snapshot keeps both. A new router can be filled from `Holds`, which keeps places but not counts of passes.
 
 ## Rules that must always hold
 1. A copy is never promised to two readers.
@@ -12,3 +13,15 @@
 4. Suspending my request never loses my place, and nor does anything else until I borrow the book or cancel.
 5. I'm never left waiting while a copy sits unclaimed on a shelf.
 6. A report that's refused changes nothing.
+
+## Other rules
+- A request can be suspended at any stage. Its copy is released, even from the hold shelf, and its count of passes stays.
+- A copy that's released on the van or the hold shelf isn't offered to anyone until its next scan.
+- A reader who resumes, or whose copy goes missing, doesn't take a copy that's already committed to a later request.
+- Every commitment ends with a `Release` order, even when its reader borrows the copy.
+- Scanning a committed copy again repeats its order, so the caller shouldn't send a second notice for it.
+- Among copies that are equally near, the one with the lowest number is pulled.
+- Suspending twice, resuming a request that isn't suspended, and removing an unknown copy do nothing.
+- A report is refused if it names a branch that's off the route, opens a request that's already open, or names one that isn't.
+- A copy is refused under a second title, until `RemoveBook` or `Fill` has taken it from the first.
+- The van's route lists each branch once, and has at least one.

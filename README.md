@@ -1,2 +1,102 @@
 # Library Hold Router
-Decides where each returned book should go and which branch should pull a copy. It's a Stet library that a circulation system in Go calls. SPEC.md is the brief, and NOTES.md has the rules.
+Decides where each returned book should go and which branch should pull a copy, cutting van trips without letting distant readers wait forever. It's a Stet library with a Go package around it. The circulation system reports each event, and gets back orders to shelve, set aside, pull or ship a copy.
+
+## Try it
+You need Stet, Go 1.24 or later, and a C compiler for cgo.
+
+    stet release holdrouter.stet --lib c -o hosts/go/lib
+    cd hosts/go
+    go run ./cmd/desk < cmd/desk/day.txt
+    go test ./...
+
+cmd/desk is a small caller, and day.txt is a day's events with comments. To use the package from your own module, add `require holdrouter v0.0.0` and `replace holdrouter => PATH/hosts/go` to its go.mod.
+
+```go
+package main
+
+import (
+	"fmt"
+	"log"
+
+	"holdrouter"
+)
+
+func main() {
+	// The van drives round branches 1, 2 and 3. A reader may be passed over twice.
+	router, err := holdrouter.New([]holdrouter.Branch{1, 2, 3}, 2)
+	if err != nil {
+		log.Fatal(err)
+	}
+	defer router.Close()
+
+	obey := func(orders []holdrouter.Order, err error) {
+		if err != nil {
+			log.Fatal(err)
+		}
+		for _, order := range orders {
+			fmt.Println(order)
+		}
+	}
+
+	const title = 7
+	obey(router.Scan(100, title, 1, nil)) // shelve copy 100 at branch 1
+	obey(router.Request(10, title, 3))    // pull copy 100 at branch 1 (request 10)
+	obey(router.Scan(100, title, 1, nil)) // ship copy 100 to branch 3 (request 10)
+	obey(router.Scan(101, title, 3, nil)) // release copy 100, ... and set aside copy 101 at branch 3
+	obey(router.Scan(100, title, 2, nil)) // shelve copy 100 at branch 2
+}
+```
+
+## Events and orders
+Branches, titles, copies and requests are your own int64 numbers. To begin, scan each copy that's on a shelf, and then report the open requests, oldest first.
+
+| Call | Report it when |
+|-|-|
+| `Request(request, title, pickup)` | A reader asks for a title. |
+| `Scan(book, title, branch, home)` | A copy is in hand: returned, pulled, off the van, found or new. |
+| `Suspend(request)`, `Resume(request)` | A reader goes away, or comes back. |
+| `Cancel(request)` | A request is withdrawn, or isn't collected. |
+| `Fill(request, book)` | A reader with a request borrows any copy of its title. |
+| `RemoveBook(book)` | A copy is missing, withdrawn, or lent to somebody with no request. |
+
+| Order | What to do |
+|-|-|
+| `Shelve` | Put the copy on the open shelves. |
+| `SetAside` | Put it on the hold shelf, and tell the reader. |
+| `Pull` | Fetch it and scan it, or report it missing. With no request, it's on the hold shelf. |
+| `Ship` | Put it on the van, bound for the order's branch. |
+| `Release` | It's no longer held for this request, so withdraw any pull slip or pickup notice. |
+
+`Holds(title)` lists a title's queue. `Save` and `Load` carry the router over a restart. The same events always give the same orders, so you can keep a log and replay what came after the last snapshot.
+
+The router has no clock. A request keeps its copy until you say otherwise, so report a pull or a shipment that's overdue as missing.
+
+## How it decides
+- **A scanned copy that's committed** stays with its request. It's set aside at the pickup branch, and shipped there from any other.
+- **Any other scanned copy** goes to the oldest request for pickup at that branch, even one whose own copy is being pulled or is on the van. That other copy is released, and one on the van is redirected at its next scan. With no such request, it's shipped to the oldest one that's waiting. If nobody is waiting, it's shelved, or shipped to its home if you gave one.
+- **Each reader who's left waiting ahead is passed over once.** While a reader who has reached the limit is waiting, nobody behind them gets a copy.
+- **A request that finds copies on the shelves** has the one with the shortest ride along the van's loop pulled. A copy whose pull is called off is offered to those waiting, with local readers first and the same limit.
+
+In the tests' simulated city, allowing 3 passes takes about 2,900 van trips for 4,950 loans, where a strict queue takes 4,100. With 2 million copies and 200,000 requests, an event takes about a microsecond, or a few on a title with 5,000 readers waiting, and a snapshot is 38 MB and loads in under half a second.
+
+## What's proved
+For every sequence of events:
+- A copy is committed to at most one request, and a request to at most one copy, across all titles. An order to pull, ship or set aside a copy for a request names the request that it's committed to.
+- No reader is passed over more than the allowed number of times. Whenever an event leaves you waiting while a later request gains a copy, your count rises. It never falls, and never exceeds the limit.
+- A new request goes to the back, and only its own `Cancel` or `Fill` takes it out. Nothing reorders a queue, so suspending a request never loses its place.
+- Nobody is waiting while the router has a copy of their title recorded as free on a shelf.
+- A refused report changes nothing.
+
+**Only tested:** which reader and which branch are chosen, the rest of what the orders say, that the record of free copies follows them, that a suspended request is given nothing, snapshots, and all of the Go code. The tests compare the router with a plain model on random events, run a simulated city until every reader is served, and call it from several goroutines at once.
+
+**Checked at run time:** `Load` tests a snapshot's checksum, and the rules on commitments and counts. The library isn't proved free of panics. If it hit one, or ran out of memory, the call would return `ErrStopped` and close the router.
+
+## Files
+| File | What it has |
+|-|-|
+| holdrouter.stet | The exports, which check each report and find its title |
+| stock.stet | The routing of one title's copies |
+| queue.stet | One title's requests, and the rules that any routing has to keep |
+| route.stet, orders.stet, ids.stet | The van's loop, the orders and the kinds of number |
+| tests/ | The plain model, and the comparison with it |
+| hosts/go/ | The Go package, its caller and its tests, which test/hosts.sh runs |
