@@ -17,6 +17,9 @@ pub type Stage = waiting | suspended | committed(Commitment)
 pub data Hold { request: Request, pickup: Branch, passes: Size = 0, stage: Stage = :waiting }
 
 pub fn Hold.book(self) -> Book? {
+  // The rules below read commitments through this, so it mustn't hide one.
+  claim if @stage is :committed(commitment) { result == commitment.book } else { result is none }
+
   if @stage is :committed(commitment) { commitment.book } else { none }
 }
 
