@@ -31,6 +31,13 @@ pub type Router {
   // Each request and each copy belongs to one title, so what holds in every queue holds overall.
   claim every title, stock in @stocks { is_filed(stock, title, @request_titles, @book_titles) }
   claim every _, stock in @stocks { stock.queue.max_passes == @max_passes }
+  // Every branch that it has recorded is on the van's route.
+  claim every _, stock in @stocks { stock.is_on(@route) }
+  // Each number that it has filed leads somewhere.
+  claim every request, title in @request_titles {
+    @stocks.get(title) is some(stock) and stock.lists(request)
+  }
+  claim every _, title in @book_titles { @stocks.has(title) }
   claim every method { @max_passes == old @max_passes }
   // A refused report changes nothing.
   claim every method {
@@ -167,9 +174,9 @@ export fn Router.fill(edit self, request: Request, book: Book) -> List<Order> fa
   if @is_other_title(book, title) { fail :wrong_title }
 
   orders = @stocks[title].fill(@route, request, book)
-  @request_titles.swap_remove(request)
   prove every other, stock in @stocks { is_filed(stock, other, @request_titles, @book_titles) }
-  prove every _, stock in @stocks { not stock.knows(book) }
+  prove every _, stock in @stocks { not stock.lists(request) and not stock.knows(book) }
+  @request_titles.swap_remove(request)
   @book_titles.swap_remove(book)
   orders
 }
@@ -203,7 +210,8 @@ export fn Router.save(self) -> List<u8> {
 }
 
 // Restores a saved router. The checksum catches damage that would still decode, such as a changed
-// number, and decoding tests the claims on Router and the types inside it.
+// number. Decoding tests the claims on Router and the types inside it, so those have to say all
+// that the events rely on.
 export fn Router.load(snapshot: [u8]) -> Router fails BadSnapshot {
   size = snapshot.size - 4
   checksum = snapshot.be32(size) else fail :damaged

@@ -1,3 +1,4 @@
+import codec
 import ./orders { Action }
 
 // Branches are numbered from 1, titles from 7, requests from 10 and copies from 100.
@@ -76,4 +77,98 @@ test "a snapshot that commits a copy twice is refused, even with a good checksum
   forged[queue_at + at + 1] = 100
   forged.put_be32(crc.crc32(0, forged))
   expect Router.load(forged) fails :damaged
+}
+
+// Has a request at each stage, a free copy, and a title whose only copy is on its way home.
+fn varied_router() -> Router {
+  var router = busy_router()
+  _ = router.scan(102, 7, 1, none)
+  _ = router.request(12, 7, 4)
+  _ = router.request(13, 7, 1)
+  _ = router.suspend(13)
+  _ = router.scan(103, 8, 2, none)
+  _ = router.request(14, 8, 3)
+  _ = router.scan(104, 9, 2, 4)
+  router
+}
+
+fn with_checksum(contents: [u8]) -> List<u8> {
+  var snapshot = copy contents
+  snapshot.put_be32(crc.crc32(0, contents))
+  snapshot
+}
+
+// Makes every kind of report about everything that a router has, and so empties it.
+fn work_through(take router: Router) {
+  var orders = List<Order>()
+  for request in router.request_titles.keys() {
+    orders += router.suspend(request)
+    orders += router.resume(request)
+  }
+
+  for title in router.stocks.keys() {
+    for hold in router.holds(title) { orders += router.cancel(hold.request) }
+    expect router.holds(title) == []
+  }
+
+  for book in router.book_titles.keys() { orders += router.remove_book(book) }
+  expect orders.all(order => router.route.has(order.branch))
+  expect router.request_titles.is_empty()
+  expect router.stocks.all((_, stock) => stock.shelved.is_empty())
+}
+
+test "a snapshot with any byte changed and a good checksum is refused, or else works" {
+  contents = bytes.encode(varied_router())
+  var accepted = 0
+  for at in 0..contents.size {
+    for byte in 0..=255 {
+      var forged = copy contents
+      forged[at] = u8(byte)
+      router = Router.load(with_checksum(forged)) catch :damaged { continue }
+      work_through(router)
+      accepted += 1
+    }
+  }
+
+  // Some changes are harmless, such as one to the limit on passes.
+  expect accepted > contents.size
+}
+
+// Is saved like a Route, and keeps none of its rules.
+data AnyRoute is Bytes { branches: List<Branch> }
+
+// Returns a router's snapshot with another route in place of its own, and a good checksum.
+fn with_route(router: Router, branches: [Branch]) -> List<u8> {
+  contents = bytes.encode(router)
+  with_checksum(contents.replace(bytes.encode(router.route), bytes.encode(AnyRoute { branches })))
+}
+
+test "a snapshot that has a branch off its route is refused" {
+  var router = new_router()
+  _ = router.request(10, 7, 1)
+  _ = router.scan(100, 7, 2, none)
+  _ = router.scan(101, 8, 3, none)
+
+  // In turn, these lose a pickup branch, a committed copy's, a free copy's, and an unused one.
+  expect Router.load(with_route(router, [2, 3, 4])) fails :damaged
+  expect Router.load(with_route(router, [1, 3, 4])) fails :damaged
+  expect Router.load(with_route(router, [1, 2, 4])) fails :damaged
+  expect Router.load(with_route(router, [1, 2, 3])).holds(7) == router.holds(7)
+}
+
+test "a snapshot whose route is empty or repeats a branch is refused" {
+  expect Router.load(with_route(new_router(), [])) fails :damaged
+  expect Router.load(with_route(new_router(), [1, 2, 1])) fails :damaged
+}
+
+test "a snapshot that the first version saved still loads" {
+  saved = [
+    "852b37bb4e0654048da1fc026a0a070b070c070d070e086a18640718650818660718670818680981060744010203",
+    "04660782674c0392822b37b77002a40477121837dd9960b0c1b66d83ac4b4e85c28f1866c0e259010a0201c1b66d",
+    "83ac4b4e85c28f1864c07c08030b0300c072e80c0400c09c380d0100600882674c0392822b37b77002a104771218",
+    "37dd9960b0c1b66d83ac4b4e85c28f1867c0a926020e0300621865010982674c0392822b37b77002606044fd2960",
+  ]
+
+  snapshot = codec.from_hex(saved.join("")) else panic("this is hex")
+  expect Router.load(snapshot) == varied_router()
 }

@@ -5,6 +5,13 @@ import ./ids { Branch }
 pub type BadRoute = empty | repeated_branch
 
 pub type Route { branches: List<Branch> }
+  claim @branches.size > 0
+  // Each branch is listed once.
+  // allow(slow-guard): only loading a snapshot runs this, and a city has a few hundred at most.
+  claim every i in 0..@branches.size {
+    every j in 0..i { @branches[j] != @branches[i] }
+  }
+
 pub Route is Bytes
 
 pub fn Route.new(branches: [Branch]) -> Route fails BadRoute {

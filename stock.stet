@@ -16,6 +16,9 @@ pub type Stock { pub readonly queue: Queue, pub readonly shelved: Map<Book, Bran
   claim @shelved.is_empty() or every hold in @queue.holds { hold.stage is not :waiting }
   claim every method { @queue.max_passes == old @queue.max_passes }
   claim every method except [request, cancel, fill] { same_places(old @queue.holds, @queue.holds) }
+  claim every method except [request, cancel, fill] {
+    every request: Request { @lists(request) == (old self).lists(request) }
+  }
   claim every method { passes_are_counted(old @queue.holds, @queue.holds) }
   // Only a scan brings in a copy.
   claim every method except [scan] {
@@ -32,6 +35,16 @@ pub spec fn Stock.lists(self, request: Request) -> Bool {
   any hold in @queue.holds { hold.request == request }
 }
 
+pub spec fn Stock.is_on(self, route: Route) -> Bool { are_on(route, @queue, @shelved) }
+
+// Every branch that's recorded is on the route.
+spec fn are_on(route: Route, queue: Queue, shelved: Map<Book, Branch>) -> Bool {
+  (every _, branch in shelved { route.has(branch) }) and every hold in queue.holds {
+    route.has(hold.pickup)
+      and if hold.stage is :committed(commitment) { route.has(commitment.branch) }
+  }
+}
+
 spec fn is_known(queue: Queue, shelved: Map<Book, Branch>, book: Book) -> Bool {
   shelved.has(book) or any hold in queue.holds { hold.book() == book }
 }
@@ -46,7 +59,9 @@ spec fn are_apart(queue: Queue, shelved: Map<Book, Branch>) -> Bool {
 pub fn Stock.new(max_passes: Size) -> Stock { Stock { queue: Queue.new(max_passes) } }
 
 pub fn Stock.request(edit self, route: Route, request: Request, pickup: Branch) -> List<Order> {
+  proved require @is_on(route) and route.has(pickup)
   proved require every hold in @queue.holds { hold.request != request }
+  claim @is_on(route)
   claim follow_commitments(result, @queue.holds)
   claim same_places(old @queue.holds + [Hold { request, pickup }], @queue.holds)
 
@@ -63,6 +78,8 @@ pub fn Stock.scan(
   branch: Branch,
   home: Branch?,
 ) -> List<Order> {
+  proved require @is_on(route) and route.has(branch)
+  claim @is_on(route)
   claim follow_commitments(result, @queue.holds)
   claim every other: Book {
     if other != book and @knows(other) { (old self).knows(other) }
@@ -95,6 +112,8 @@ pub fn Stock.scan(
 }
 
 pub fn Stock.suspend(edit self, route: Route, request: Request) -> List<Order> {
+  proved require @is_on(route) and @lists(request)
+  claim @is_on(route)
   claim follow_commitments(result, @queue.holds)
 
   var orders = List<Order>()
@@ -107,6 +126,8 @@ pub fn Stock.suspend(edit self, route: Route, request: Request) -> List<Order> {
 }
 
 pub fn Stock.resume(edit self, route: Route, request: Request) -> List<Order> {
+  proved require @is_on(route) and @lists(request)
+  claim @is_on(route)
   claim follow_commitments(result, @queue.holds)
 
   var orders = List<Order>()
@@ -117,9 +138,13 @@ pub fn Stock.resume(edit self, route: Route, request: Request) -> List<Order> {
 }
 
 pub fn Stock.cancel(edit self, route: Route, request: Request) -> List<Order> {
+  proved require @is_on(route) and @lists(request)
+  claim @is_on(route)
   claim follow_commitments(result, @queue.holds)
   claim same_places_without(request, old @queue.holds, @queue.holds)
-  claim every hold in @queue.holds { hold.request != request and (old self).lists(hold.request) }
+  claim every other: Request {
+    @lists(other) == (other != request and (old self).lists(other))
+  }
 
   var orders = List<Order>()
   close(edit @queue, edit @shelved, request, edit orders)
@@ -129,9 +154,14 @@ pub fn Stock.cancel(edit self, route: Route, request: Request) -> List<Order> {
 
 // Closes a request whose reader has borrowed this copy, which needn't be the one committed to it.
 pub fn Stock.fill(edit self, route: Route, request: Request, book: Book) -> List<Order> {
+  proved require @is_on(route) and @lists(request)
+  claim @is_on(route)
   claim follow_commitments(result, @queue.holds)
   claim same_places_without(request, old @queue.holds, @queue.holds)
-  claim every hold in @queue.holds { hold.request != request and (old self).lists(hold.request) }
+  claim every other: Request {
+    @lists(other) == (other != request and (old self).lists(other))
+  }
+
   claim not @knows(book)
 
   var orders = List<Order>()
@@ -143,6 +173,8 @@ pub fn Stock.fill(edit self, route: Route, request: Request, book: Book) -> List
 
 // Does without a copy that's missing, or lent to somebody with no request.
 pub fn Stock.remove_book(edit self, route: Route, book: Book) -> List<Order> {
+  proved require @is_on(route)
+  claim @is_on(route)
   claim follow_commitments(result, @queue.holds)
   claim not @knows(book)
 
@@ -224,7 +256,9 @@ fn settle(
   route: Route,
   edit orders: List<Order>,
 ) {
+  proved require are_on(route, queue, shelved)
   proved require are_apart(queue, shelved) and follow_commitments(orders, queue.holds)
+  claim are_on(route, queue, shelved)
   claim are_apart(queue, shelved) and follow_commitments(orders, queue.holds)
   claim shelved.is_empty() or every hold in queue.holds { hold.stage is not :waiting }
   claim queue.max_passes == old queue.max_passes and same_places(old queue.holds, queue.holds)
@@ -234,6 +268,7 @@ fn settle(
   }
 
   loop {
+    invariant are_on(route, queue, shelved)
     invariant are_apart(queue, shelved) and follow_commitments(orders, queue.holds)
     invariant queue.max_passes == old queue.max_passes and same_places(old queue.holds, queue.holds)
     invariant only_served(old queue.holds, queue.holds)

@@ -1,7 +1,10 @@
 package holdrouter_test
 
 import (
+	"bytes"
+	"encoding/binary"
 	"errors"
+	"hash/crc32"
 	"slices"
 	"testing"
 
@@ -132,6 +135,27 @@ func TestPlacesAndPassesOutlastARestart(t *testing.T) {
 		Hold{Request: 10, Pickup: 2, Stage: Waiting, Passes: 1},
 		Hold{Request: 11, Pickup: 3, Stage: Ready, Book: 100, LastSeen: 3},
 	)
+}
+
+func TestASnapshotWithABranchOffItsRouteIsRefused(t *testing.T) {
+	router := newRouter(t)
+	gives(t, "shelve copy 100 at branch 4")(router.Scan(100, 7, 4, nil))
+	snapshot, err := router.Save()
+	if err != nil {
+		t.Fatal(err)
+	}
+	withRoute := func(route ...byte) []byte {
+		forged := bytes.Replace(snapshot[:len(snapshot)-4], []byte{1, 2, 3, 4}, route, 1)
+		return binary.BigEndian.AppendUint32(forged, crc32.ChecksumIEEE(forged))
+	}
+
+	refused(t, ErrBadSnapshot)(Load(withRoute(1, 2, 3, 5)))
+	restored, err := Load(withRoute(1, 2, 5, 4))
+	if err != nil {
+		t.Fatal(err)
+	}
+	defer restored.Close()
+	gives(t, "pull copy 100 at branch 4 (request 10)")(restored.Request(10, 7, 5))
 }
 
 func TestBadSettingsAreRefused(t *testing.T) {
