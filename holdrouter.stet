@@ -1,4 +1,9 @@
 // Decides where each returned book should go, and which branch should pull a copy.
+
+// A panic would close the caller's router, and a call that never ended would hold its lock.
+must not panic
+must terminate
+
 import bytes { Bytes }
 import crc
 import ./ids { Book, Branch, Request, Title }

@@ -24,9 +24,13 @@ pub fn Route.has(self, branch: Branch) -> Bool { @branches.has(branch) }
 
 // Returns how many stops a copy rides on the van to get from one branch to another.
 pub fn Route.stops(self, from: Branch, to: Branch) -> Int {
+  proved require @has(from) and @has(to)
+
   (@position(to) - @position(from)).floor_mod(@branches.size)
 }
 
 fn Route.position(self, branch: Branch) -> Int {
+  proved require @has(branch)
+
   @branches.find(branch) else panic("a branch is checked against the route when it's reported")
 }

@@ -190,6 +190,8 @@ fn close(
   request: Request,
   edit orders: List<Order>,
 ) {
+  proved require any hold in queue.holds { hold.request == request }
+
   at = position(queue, request)
   hold = queue.holds[at]
   queue.leave(at)
@@ -213,6 +215,8 @@ fn forget(
 }
 
 fn position(queue: Queue, request: Request) -> Int {
+  proved require any hold in queue.holds { hold.request == request }
+
   queue.find(request) else panic("the router only passes on a request that it filed here")
 }
 
@@ -305,6 +309,7 @@ spec fn only_served(before: [Hold], after: [Hold]) -> Bool {
 
 // Returns the free copy with the shortest ride to this branch, and of those the lowest numbered.
 fn nearest_book(shelved: Map<Book, Branch>, route: Route, pickup: Branch) -> Book? {
+  proved require route.has(pickup) and every _, branch in shelved { route.has(branch) }
   claim (result is none) == shelved.is_empty()
   claim if result is some(book) { shelved.has(book) }
 
