@@ -43,7 +43,9 @@ pub type Router {
     @stocks.get(title) is some(stock) and stock.lists(request)
   }
   claim every _, title in @book_titles { @stocks.has(title) }
-  claim every method { @max_passes == old @max_passes }
+  claim every method { @route == old @route and @max_passes == old @max_passes }
+  // A copy's title is only recorded by a scan, and only forgotten once it's lent or missing.
+  claim every method except [scan, fill, remove_book] { @book_titles == old @book_titles }
   // A refused report changes nothing.
   claim every method {
     if fails { identical(self, old self) }
@@ -72,10 +74,27 @@ spec fn is_filed(
     and (every book, _ in stock.shelved { book_titles.get(book) == title })
 }
 
+// The request is in some title's queue.
+spec fn Router.is_open(self, request: Request) -> Bool {
+  any _, stock in @stocks { stock.lists(request) }
+}
+
+// The copy's title is now this one, or is forgotten, and every other copy's is as it was.
+spec fn files_book(before: Router, after: Router, book: Book, title: Title?) -> Bool {
+  every each: Book {
+    after.book_titles.get(each) == if each == book { title } else { before.book_titles.get(each) }
+  }
+}
+
 // `branches` is the van's loop, in the order that it's driven. `max_passes` is how many times a
 // reader may be passed over for someone nearer.
 export fn Router.new(branches: [Branch], max_passes: Size) -> Router fails BadRoute {
-  claim if succeeds { result.max_passes == max_passes }
+  claim succeeds == (branches.size > 0 and branches.all_distinct(branch => branch))
+  claim if succeeds {
+    result.route.branches == branches and result.max_passes == max_passes
+  }
+
+  claim if succeeds { result.stocks.is_empty() and result.book_titles.is_empty() }
 
   Router { route: Route.new(branches), max_passes }
 }
@@ -83,8 +102,8 @@ export fn Router.new(branches: [Branch], max_passes: Size) -> Router fails BadRo
 // Puts a request at the back of its title's queue.
 export fn Router.request(edit self, request: Request, title: Title, pickup: Branch) -> List<Order>
     fails Refusal {
+  claim succeeds == (@route.has(pickup) and not (old self).is_open(request))
   claim if succeeds { follow_commitments(result, @holds(title)) }
-  claim fails == (not @route.has(pickup) or (old @request_titles).has(request))
   claim if succeeds {
     same_places((old self).holds(title) + [Hold { request, pickup }], @holds(title))
   }
@@ -110,6 +129,11 @@ export fn Router.scan(
   branch: Branch,
   home: Branch?,
 ) -> List<Order> fails Refusal {
+  claim succeeds
+    == (@route.has(branch)
+      and @route.has(home else branch)
+      and ((old @book_titles).get(book) else title) == title)
+  claim if succeeds { files_book(old self, self, book, title) }
   claim if succeeds { follow_commitments(result, @holds(title)) }
 
   if not @route.has(branch) { fail :unknown_branch }
@@ -123,11 +147,10 @@ export fn Router.scan(
 
 // Stops giving a request copies, and releases any that it has. It keeps its place.
 export fn Router.suspend(edit self, request: Request) -> List<Order> fails Refusal {
+  claim succeeds == (old self).is_open(request)
   claim if succeeds {
     follow_commitments(result, @holds((old @request_titles)[request]))
   }
-
-  claim fails == not (old @request_titles).has(request)
 
   title = @request_titles.get(request) else fail :unknown_request
   @stocks[title].suspend(@route, request)
@@ -135,11 +158,10 @@ export fn Router.suspend(edit self, request: Request) -> List<Order> fails Refus
 
 // Ends a request's suspension, if it's suspended.
 export fn Router.resume(edit self, request: Request) -> List<Order> fails Refusal {
+  claim succeeds == (old self).is_open(request)
   claim if succeeds {
     follow_commitments(result, @holds((old @request_titles)[request]))
   }
-
-  claim fails == not (old @request_titles).has(request)
 
   title = @request_titles.get(request) else fail :unknown_request
   @stocks[title].resume(@route, request)
@@ -147,6 +169,7 @@ export fn Router.resume(edit self, request: Request) -> List<Order> fails Refusa
 
 // Closes a request that's no longer wanted, or wasn't collected, and releases any copy that it has.
 export fn Router.cancel(edit self, request: Request) -> List<Order> fails Refusal {
+  claim succeeds == (old self).is_open(request)
   claim if succeeds {
     follow_commitments(result, @holds((old @request_titles)[request]))
   }
@@ -165,6 +188,11 @@ export fn Router.cancel(edit self, request: Request) -> List<Order> fails Refusa
 
 // Closes a request whose reader has borrowed this copy, which needn't be the one committed to it.
 export fn Router.fill(edit self, request: Request, book: Book) -> List<Order> fails Refusal {
+  claim succeeds
+    == ((old self).is_open(request)
+      and (old @request_titles).get(request) is some(title)
+      and ((old @book_titles).get(book) else title) == title)
+  claim if succeeds { files_book(old self, self, book, none) }
   claim if succeeds {
     follow_commitments(result, @holds((old @request_titles)[request]))
   }
@@ -190,6 +218,7 @@ export fn Router.fill(edit self, request: Request, book: Book) -> List<Order> fa
 // with no request. A request that had it goes back to waiting, in its place. It's never refused,
 // and lists a failure only so that every event has one result type in C.
 export fn Router.remove_book(edit self, book: Book) -> List<Order> fails Refusal {
+  claim succeeds and files_book(old self, self, book, none)
   claim succeeds
     and (result.is_empty() or follow_commitments(result, @holds((old @book_titles)[book])))
 

@@ -4,7 +4,7 @@ import ./ids { Branch }
 
 pub type BadRoute = empty | repeated_branch
 
-pub type Route { branches: List<Branch> }
+pub type Route { pub readonly branches: List<Branch> }
   claim @branches.size > 0
   // Each branch is listed once.
   // allow(slow-guard): only loading a snapshot runs this, and a city has a few hundred at most.
@@ -15,12 +15,20 @@ pub type Route { branches: List<Branch> }
 pub Route is Bytes
 
 pub fn Route.new(branches: [Branch]) -> Route fails BadRoute {
+  claim succeeds == (branches.size > 0 and branches.all_distinct(branch => branch))
+  claim if succeeds { result.branches == branches }
+
   if branches.is_empty() { fail :empty }
   if Set.of(branches).size < branches.size { fail :repeated_branch }
   Route { branches }
 }
 
-pub fn Route.has(self, branch: Branch) -> Bool { @branches.has(branch) }
+pub fn Route.has(self, branch: Branch) -> Bool {
+  // The claims about refusals read the route through this.
+  claim result == any stop in @branches { stop == branch }
+
+  @branches.has(branch)
+}
 
 // Returns how many stops a copy rides on the van to get from one branch to another.
 pub fn Route.stops(self, from: Branch, to: Branch) -> Int {
