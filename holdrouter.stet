@@ -58,6 +58,10 @@ pub type Router {
   claim every method except [request, cancel, fill] {
     every title: Title { same_places((old self).holds(title), @holds(title)) }
   }
+  // No other event suspends a request, or ends its suspension.
+  claim every method except [suspend, resume, cancel, fill] {
+    every request: Request { @is_suspended(request) == (old self).is_suspended(request) }
+  }
 
 Router is Bytes
 
@@ -77,6 +81,13 @@ spec fn is_filed(
 // The request is in some title's queue.
 spec fn Router.is_open(self, request: Request) -> Bool {
   any _, stock in @stocks { stock.lists(request) }
+}
+
+// A suspended request has no copy, since `suspended` and `committed` are different stages.
+spec fn Router.is_suspended(self, request: Request) -> Bool {
+  @request_titles.get(request) is some(title)
+    and @stocks.get(title) is some(stock)
+    and stock.is_suspended(request)
 }
 
 // The copy's title is now this one, or is forgotten, and every other copy's is as it was.
@@ -149,6 +160,12 @@ export fn Router.scan(
 export fn Router.suspend(edit self, request: Request) -> List<Order> fails Refusal {
   claim succeeds == (old self).is_open(request)
   claim if succeeds {
+    every other: Request {
+      @is_suspended(other) == (other == request or (old self).is_suspended(other))
+    }
+  }
+
+  claim if succeeds {
     follow_commitments(result, @holds((old @request_titles)[request]))
   }
 
@@ -159,6 +176,12 @@ export fn Router.suspend(edit self, request: Request) -> List<Order> fails Refus
 // Ends a request's suspension, if it's suspended.
 export fn Router.resume(edit self, request: Request) -> List<Order> fails Refusal {
   claim succeeds == (old self).is_open(request)
+  claim if succeeds {
+    every other: Request {
+      @is_suspended(other) == (other != request and (old self).is_suspended(other))
+    }
+  }
+
   claim if succeeds {
     follow_commitments(result, @holds((old @request_titles)[request]))
   }
@@ -171,6 +194,12 @@ export fn Router.resume(edit self, request: Request) -> List<Order> fails Refusa
 export fn Router.cancel(edit self, request: Request) -> List<Order> fails Refusal {
   claim succeeds == (old self).is_open(request)
   claim if succeeds {
+    every other: Request {
+      @is_suspended(other) == (other != request and (old self).is_suspended(other))
+    }
+  }
+
+  claim if succeeds {
     follow_commitments(result, @holds((old @request_titles)[request]))
   }
 
@@ -182,6 +211,8 @@ export fn Router.cancel(edit self, request: Request) -> List<Order> fails Refusa
 
   title = @request_titles.get(request) else fail :unknown_request
   orders = @stocks[title].cancel(@route, request)
+  prove every other, stock in @stocks { is_filed(stock, other, @request_titles, @book_titles) }
+  prove every _, stock in @stocks { not stock.lists(request) }
   @request_titles.swap_remove(request)
   orders
 }
@@ -193,6 +224,12 @@ export fn Router.fill(edit self, request: Request, book: Book) -> List<Order> fa
       and (old @request_titles).get(request) is some(title)
       and ((old @book_titles).get(book) else title) == title)
   claim if succeeds { files_book(old self, self, book, none) }
+  claim if succeeds {
+    every other: Request {
+      @is_suspended(other) == (other != request and (old self).is_suspended(other))
+    }
+  }
+
   claim if succeeds {
     follow_commitments(result, @holds((old @request_titles)[request]))
   }

@@ -60,6 +60,7 @@ pub spec fn same_places(before: [Hold], after: [Hold]) -> Bool {
 
 // The same places, apart from this request's, which is gone.
 pub spec fn same_places_without(request: Request, before: [Hold], after: [Hold]) -> Bool {
+  opaque
   at = before.find_where(hold => hold.request == request) else return same_places(before, after)
   same_places(before[..at] + before[at + 1..], after)
 }
@@ -67,6 +68,7 @@ pub spec fn same_places_without(request: Request, before: [Hold], after: [Hold])
 // Nobody's count of passes fell, and it rose for each reader who's left waiting ahead of a request
 // that gained a copy. Counts have a limit, so this limits how often that can happen to anyone.
 pub spec fn passes_are_counted(before: [Hold], after: [Hold]) -> Bool {
+  opaque
   every i in 0..after.size {
     every was in before {
       if was.request == after[i].request {

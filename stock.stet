@@ -20,6 +20,9 @@ pub type Stock { pub readonly queue: Queue, pub readonly shelved: Map<Book, Bran
     every request: Request { @lists(request) == (old self).lists(request) }
   }
   claim every method { passes_are_counted(old @queue.holds, @queue.holds) }
+  claim every method except [suspend, resume, cancel, fill] {
+    every request: Request { @is_suspended(request) == (old self).is_suspended(request) }
+  }
   // Only a scan brings in a copy.
   claim every method except [scan] {
     every book: Book {
@@ -33,6 +36,10 @@ pub spec fn Stock.knows(self, book: Book) -> Bool { is_known(@queue, @shelved, b
 
 pub spec fn Stock.lists(self, request: Request) -> Bool {
   any hold in @queue.holds { hold.request == request }
+}
+
+pub spec fn Stock.is_suspended(self, request: Request) -> Bool {
+  any hold in @queue.holds { hold.request == request and hold.stage is :suspended }
 }
 
 pub spec fn Stock.is_on(self, route: Route) -> Bool { are_on(route, @queue, @shelved) }
@@ -114,6 +121,10 @@ pub fn Stock.scan(
 pub fn Stock.suspend(edit self, route: Route, request: Request) -> List<Order> {
   proved require @is_on(route) and @lists(request)
   claim @is_on(route)
+  claim every other: Request {
+    @is_suspended(other) == (other == request or (old self).is_suspended(other))
+  }
+
   claim follow_commitments(result, @queue.holds)
 
   var orders = List<Order>()
@@ -128,6 +139,10 @@ pub fn Stock.suspend(edit self, route: Route, request: Request) -> List<Order> {
 pub fn Stock.resume(edit self, route: Route, request: Request) -> List<Order> {
   proved require @is_on(route) and @lists(request)
   claim @is_on(route)
+  claim every other: Request {
+    @is_suspended(other) == (other != request and (old self).is_suspended(other))
+  }
+
   claim follow_commitments(result, @queue.holds)
 
   var orders = List<Order>()
@@ -140,6 +155,10 @@ pub fn Stock.resume(edit self, route: Route, request: Request) -> List<Order> {
 pub fn Stock.cancel(edit self, route: Route, request: Request) -> List<Order> {
   proved require @is_on(route) and @lists(request)
   claim @is_on(route)
+  claim every other: Request {
+    @is_suspended(other) == (other != request and (old self).is_suspended(other))
+  }
+
   claim follow_commitments(result, @queue.holds)
   claim same_places_without(request, old @queue.holds, @queue.holds)
   claim every other: Request {
@@ -156,6 +175,10 @@ pub fn Stock.cancel(edit self, route: Route, request: Request) -> List<Order> {
 pub fn Stock.fill(edit self, route: Route, request: Request, book: Book) -> List<Order> {
   proved require @is_on(route) and @lists(request)
   claim @is_on(route)
+  claim every other: Request {
+    @is_suspended(other) == (other != request and (old self).is_suspended(other))
+  }
+
   claim follow_commitments(result, @queue.holds)
   claim same_places_without(request, old @queue.holds, @queue.holds)
   claim every other: Request {
