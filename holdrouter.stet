@@ -7,7 +7,7 @@ must terminate
 import bytes { Bytes }
 import crc
 import ./ids { Book, Branch, Request, Title }
-import ./orders { Order, follow_commitments }
+import ./orders { Order, announces }
 import ./queue { Hold, passes_are_counted, same_places, same_places_without }
 import ./route { BadRoute, Route }
 import ./stock { Stock }
@@ -78,6 +78,13 @@ spec fn is_filed(
     and (every book, _ in stock.shelved { book_titles.get(book) == title })
 }
 
+// The orders announce each change to this title's commitments, and no other title has changed.
+spec fn reports(orders: [Order], before: Router, after: Router, title: Title) -> Bool {
+  announces(orders, before.holds(title), after.holds(title)) and every other: Title {
+    other == title or identical(after.stocks.get(other), before.stocks.get(other))
+  }
+}
+
 // The request is in some title's queue.
 spec fn Router.is_open(self, request: Request) -> Bool {
   any _, stock in @stocks { stock.lists(request) }
@@ -114,7 +121,7 @@ export fn Router.new(branches: [Branch], max_passes: Size) -> Router fails BadRo
 export fn Router.request(edit self, request: Request, title: Title, pickup: Branch) -> List<Order>
     fails Refusal {
   claim succeeds == (@route.has(pickup) and not (old self).is_open(request))
-  claim if succeeds { follow_commitments(result, @holds(title)) }
+  claim if succeeds { reports(result, old self, self, title) }
   claim if succeeds {
     same_places((old self).holds(title) + [Hold { request, pickup }], @holds(title))
   }
@@ -145,7 +152,7 @@ export fn Router.scan(
       and @route.has(home else branch)
       and ((old @book_titles).get(book) else title) == title)
   claim if succeeds { files_book(old self, self, book, title) }
-  claim if succeeds { follow_commitments(result, @holds(title)) }
+  claim if succeeds { reports(result, old self, self, title) }
 
   if not @route.has(branch) { fail :unknown_branch }
   if home is some(owner) and not @route.has(owner) { fail :unknown_branch }
@@ -166,7 +173,7 @@ export fn Router.suspend(edit self, request: Request) -> List<Order> fails Refus
   }
 
   claim if succeeds {
-    follow_commitments(result, @holds((old @request_titles)[request]))
+    reports(result, old self, self, (old @request_titles)[request])
   }
 
   title = @request_titles.get(request) else fail :unknown_request
@@ -183,7 +190,7 @@ export fn Router.resume(edit self, request: Request) -> List<Order> fails Refusa
   }
 
   claim if succeeds {
-    follow_commitments(result, @holds((old @request_titles)[request]))
+    reports(result, old self, self, (old @request_titles)[request])
   }
 
   title = @request_titles.get(request) else fail :unknown_request
@@ -200,7 +207,7 @@ export fn Router.cancel(edit self, request: Request) -> List<Order> fails Refusa
   }
 
   claim if succeeds {
-    follow_commitments(result, @holds((old @request_titles)[request]))
+    reports(result, old self, self, (old @request_titles)[request])
   }
 
   claim if succeeds {
@@ -231,7 +238,7 @@ export fn Router.fill(edit self, request: Request, book: Book) -> List<Order> fa
   }
 
   claim if succeeds {
-    follow_commitments(result, @holds((old @request_titles)[request]))
+    reports(result, old self, self, (old @request_titles)[request])
   }
 
   claim if succeeds {
@@ -257,7 +264,11 @@ export fn Router.fill(edit self, request: Request, book: Book) -> List<Order> fa
 export fn Router.remove_book(edit self, book: Book) -> List<Order> fails Refusal {
   claim succeeds and files_book(old self, self, book, none)
   claim succeeds
-    and (result.is_empty() or follow_commitments(result, @holds((old @book_titles)[book])))
+    and if (old @book_titles).get(book) is some(title) {
+      reports(result, old self, self, title)
+    } else {
+      result.is_empty() and identical(self, old self)
+    }
 
   title = @book_titles.get(book) else return []
   orders = @stocks[title].remove_book(@route, book)

@@ -19,11 +19,78 @@ pub type Action =
 // `request` is the one that the copy is committed to or released from, if there is one.
 pub data Order { action: Action, book: Book, branch: Branch, request: Request? = none }
 
-// Each order to pull, ship or set aside a copy for a request is for the one that it's committed to.
+// The orders tell the circulation system exactly how a queue's commitments changed.
+pub spec fn announces(orders: [Order], before: [Hold], after: [Hold]) -> Bool {
+  opaque
+  follow_commitments(orders, after)
+    and announce_beginnings(orders, before, after)
+    and announce_endings(orders, before, after)
+    and release_first(orders)
+}
+
+// Apart from releases, an order for a request is the next step for the copy that's committed to it,
+// and an order for no request is for a copy that isn't committed.
 pub spec fn follow_commitments(orders: [Order], holds: [Hold]) -> Bool {
   every order in orders {
-    order.action is :release
-      or order.request is none
-      or any hold in holds { hold.request == order.request and hold.book() == order.book }
+    if order.request is none {
+      order.action is :shelve | :pull | :ship and every hold in holds { hold.book() != order.book }
+    } else {
+      order.action is :release or any hold in holds { directs(order, hold) }
+    }
   }
+}
+
+// Each commitment that begins, or whose copy moves on, has an order.
+pub spec fn announce_beginnings(orders: [Order], before: [Hold], after: [Hold]) -> Bool {
+  every hold in after {
+    hold.book() is none
+      or (any was in before { was.request == hold.request and was.stage == hold.stage })
+      or any order in orders { directs(order, hold) }
+  }
+}
+
+// Each commitment that ends has a release, and nothing else has one.
+spec fn announce_endings(orders: [Order], before: [Hold], after: [Hold]) -> Bool {
+  (every was in before {
+    if has_ended(was, after) {
+      any order in orders { releases(order, was) }
+    }
+  })
+    and every order in orders {
+      if order.action is :release {
+        any was in before { has_ended(was, after) and releases(order, was) }
+      }
+    }
+}
+
+// No release comes after a promise, so the orders can be carried out one at a time.
+spec fn release_first(orders: [Order]) -> Bool {
+  every i in 0..orders.size {
+    every j in 0..i {
+      if orders[i].action is :release { orders[j].action is :release or orders[j].request is none }
+    }
+  }
+}
+
+spec fn has_ended(was: Hold, after: [Hold]) -> Bool {
+  was.book() is not none
+    and every hold in after { hold.request != was.request or hold.book() != was.book() }
+}
+
+// The order is to fetch this request's copy from where it is, or else to get it to the reader.
+pub spec fn directs(order: Order, hold: Hold) -> Bool {
+  :committed(commitment) = hold.stage else return false
+  order.book == commitment.book and order.request == hold.request and match commitment.progress {
+    :pulling => order.action is :pull and order.branch == commitment.branch
+    :traveling => order.action is :ship and order.branch == hold.pickup
+    :set_aside => order.action is :set_aside and order.branch == hold.pickup
+  }
+}
+
+spec fn releases(order: Order, hold: Hold) -> Bool {
+  hold.stage is :committed(commitment)
+    and order.action is :release
+    and order.book == commitment.book
+    and order.branch == commitment.branch
+    and order.request == hold.request
 }

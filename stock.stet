@@ -1,7 +1,7 @@
 // Routes the copies of one title among the readers who want it.
 import bytes { Bytes }
 import ./ids { Book, Branch, Request }
-import ./orders { Order, follow_commitments }
+import ./orders { Order, announces, directs }
 import ./queue { Commitment, Hold, Queue, passes_are_counted, same_places, same_places_without }
 import ./route { Route }
 
@@ -69,7 +69,7 @@ pub fn Stock.request(edit self, route: Route, request: Request, pickup: Branch) 
   proved require @is_on(route) and route.has(pickup)
   proved require every hold in @queue.holds { hold.request != request }
   claim @is_on(route)
-  claim follow_commitments(result, @queue.holds)
+  claim announces(result, old @queue.holds, @queue.holds)
   claim same_places(old @queue.holds + [Hold { request, pickup }], @queue.holds)
 
   var orders = List<Order>()
@@ -87,7 +87,7 @@ pub fn Stock.scan(
 ) -> List<Order> {
   proved require @is_on(route) and route.has(branch)
   claim @is_on(route)
-  claim follow_commitments(result, @queue.holds)
+  claim announces(result, old @queue.holds, @queue.holds)
   claim every other: Book {
     if other != book and @knows(other) { (old self).knows(other) }
   }
@@ -125,7 +125,7 @@ pub fn Stock.suspend(edit self, route: Route, request: Request) -> List<Order> {
     @is_suspended(other) == (other == request or (old self).is_suspended(other))
   }
 
-  claim follow_commitments(result, @queue.holds)
+  claim announces(result, old @queue.holds, @queue.holds)
 
   var orders = List<Order>()
   at = position(@queue, request)
@@ -143,7 +143,7 @@ pub fn Stock.resume(edit self, route: Route, request: Request) -> List<Order> {
     @is_suspended(other) == (other != request and (old self).is_suspended(other))
   }
 
-  claim follow_commitments(result, @queue.holds)
+  claim announces(result, old @queue.holds, @queue.holds)
 
   var orders = List<Order>()
   at = position(@queue, request)
@@ -159,7 +159,7 @@ pub fn Stock.cancel(edit self, route: Route, request: Request) -> List<Order> {
     @is_suspended(other) == (other != request and (old self).is_suspended(other))
   }
 
-  claim follow_commitments(result, @queue.holds)
+  claim announces(result, old @queue.holds, @queue.holds)
   claim same_places_without(request, old @queue.holds, @queue.holds)
   claim every other: Request {
     @lists(other) == (other != request and (old self).lists(other))
@@ -179,7 +179,7 @@ pub fn Stock.fill(edit self, route: Route, request: Request, book: Book) -> List
     @is_suspended(other) == (other != request and (old self).is_suspended(other))
   }
 
-  claim follow_commitments(result, @queue.holds)
+  claim announces(result, old @queue.holds, @queue.holds)
   claim same_places_without(request, old @queue.holds, @queue.holds)
   claim every other: Request {
     @lists(other) == (other != request and (old self).lists(other))
@@ -198,7 +198,7 @@ pub fn Stock.fill(edit self, route: Route, request: Request, book: Book) -> List
 pub fn Stock.remove_book(edit self, route: Route, book: Book) -> List<Order> {
   proved require @is_on(route)
   claim @is_on(route)
-  claim follow_commitments(result, @queue.holds)
+  claim announces(result, old @queue.holds, @queue.holds)
   claim not @knows(book)
 
   var orders = List<Order>()
@@ -284,21 +284,24 @@ fn settle(
   edit orders: List<Order>,
 ) {
   proved require are_on(route, queue, shelved)
-  proved require are_apart(queue, shelved) and follow_commitments(orders, queue.holds)
+  proved require are_apart(queue, shelved)
   claim are_on(route, queue, shelved)
-  claim are_apart(queue, shelved) and follow_commitments(orders, queue.holds)
+  claim are_apart(queue, shelved)
   claim shelved.is_empty() or every hold in queue.holds { hold.stage is not :waiting }
   claim queue.max_passes == old queue.max_passes and same_places(old queue.holds, queue.holds)
   claim only_served(old queue.holds, queue.holds)
+  claim adds_pulls(old orders, orders, old queue.holds, queue.holds, old shelved)
   claim every book: Book {
     if is_known(queue, shelved, book) { is_known(old queue, old shelved, book) }
   }
 
   loop {
     invariant are_on(route, queue, shelved)
-    invariant are_apart(queue, shelved) and follow_commitments(orders, queue.holds)
+    invariant are_apart(queue, shelved)
     invariant queue.max_passes == old queue.max_passes and same_places(old queue.holds, queue.holds)
     invariant only_served(old queue.holds, queue.holds)
+    invariant adds_pulls(old orders, orders, old queue.holds, queue.holds, old shelved)
+    invariant every book, branch in shelved { (old shelved).get(book) == branch }
     invariant every book: Book {
       if is_known(queue, shelved, book) { is_known(old queue, old shelved, book) }
     }
@@ -328,6 +331,30 @@ spec fn only_served(before: [Hold], after: [Hold]) -> Bool {
         }
       }
   }
+}
+
+// Each request that changed is having a free copy pulled, and the only new orders are those pulls.
+spec fn adds_pulls(
+  earlier: [Order],
+  orders: [Order],
+  before: [Hold],
+  after: [Hold],
+  shelved: Map<Book, Branch>,
+) -> Bool {
+  earlier.is_prefix_of(orders)
+    and after.size == before.size
+    and (every i in 0..after.size {
+      after[i].stage == before[i].stage
+        or (after[i].stage is :committed(commitment)
+          and commitment.progress is :pulling
+          and shelved.get(commitment.book) == commitment.branch
+          and any order in orders { directs(order, after[i]) })
+    })
+    and every k in earlier.size..orders.size {
+      any i in 0..after.size {
+        after[i].stage != before[i].stage and directs(orders[k], after[i])
+      }
+    }
 }
 
 // Returns the free copy with the shortest ride to this branch, and of those the lowest numbered.
