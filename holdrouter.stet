@@ -4,10 +4,12 @@
 must not panic
 must terminate
 
+part laws
+
 import bytes { Bytes }
 import crc
 import ./ids { Book, Branch, Request, Title }
-import ./orders { Order, announces }
+import ./orders { Order, announces, release_first }
 import ./queue { Hold, passes_are_counted, same_places, same_places_without }
 import ./route { BadRoute, Route }
 import ./stock { Stock }
@@ -303,18 +305,4 @@ export fn Router.load(snapshot: [u8]) -> Router fails BadSnapshot {
 
 fn Router.is_other_title(self, book: Book, title: Title) -> Bool {
   @book_titles.get(book) is some(known) and known != title
-}
-
-// Across all titles, no request is open twice and no copy is committed twice.
-pub proof fn commitments_are_exclusive(router: Router, a: Title, i: Int, b: Title, j: Int) {
-  require 0 <= i < router.holds(a).size and 0 <= j < router.holds(b).size
-  require a != b or i != j
-
-  claim router.holds(a)[i].request != router.holds(b)[j].request
-  claim router.holds(a)[i].book() is none or router.holds(a)[i].book() != router.holds(b)[j].book()
-}
-
-// Every count of passes is within the limit that the router was made with.
-pub proof fn passes_are_limited(router: Router, title: Title) {
-  claim every hold in router.holds(title) { hold.passes <= router.max_passes }
 }

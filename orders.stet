@@ -30,7 +30,7 @@ pub spec fn announces(orders: [Order], before: [Hold], after: [Hold]) -> Bool {
 
 // Apart from releases, an order for a request is the next step for the copy that's committed to it,
 // and an order for no request is for a copy that isn't committed.
-pub spec fn follow_commitments(orders: [Order], holds: [Hold]) -> Bool {
+spec fn follow_commitments(orders: [Order], holds: [Hold]) -> Bool {
   every order in orders {
     if order.request is none {
       order.action is :shelve | :pull | :ship and every hold in holds { hold.book() != order.book }
@@ -41,7 +41,7 @@ pub spec fn follow_commitments(orders: [Order], holds: [Hold]) -> Bool {
 }
 
 // Each commitment that begins, or whose copy moves on, has an order.
-pub spec fn announce_beginnings(orders: [Order], before: [Hold], after: [Hold]) -> Bool {
+spec fn announce_beginnings(orders: [Order], before: [Hold], after: [Hold]) -> Bool {
   every hold in after {
     hold.book() is none
       or (any was in before { was.request == hold.request and was.stage == hold.stage })
@@ -64,7 +64,7 @@ spec fn announce_endings(orders: [Order], before: [Hold], after: [Hold]) -> Bool
 }
 
 // No release comes after a promise, so the orders can be carried out one at a time.
-spec fn release_first(orders: [Order]) -> Bool {
+pub spec fn release_first(orders: [Order]) -> Bool {
   every i in 0..orders.size {
     every j in 0..i {
       if orders[i].action is :release { orders[j].action is :release or orders[j].request is none }

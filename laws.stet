@@ -1,0 +1,87 @@
+// What follows from the router's claims, in the words of those who rely on it.
+part of holdrouter
+
+// Across all titles, no request is open twice and no copy is committed twice.
+pub proof fn commitments_are_exclusive(router: Router, a: Title, i: Int, b: Title, j: Int) {
+  require 0 <= i < router.holds(a).size and 0 <= j < router.holds(b).size
+  require a != b or i != j
+
+  claim router.holds(a)[i].request != router.holds(b)[j].request
+  claim router.holds(a)[i].book() is none or router.holds(a)[i].book() != router.holds(b)[j].book()
+}
+
+// Every count of passes is within the limit that the router was made with.
+pub proof fn passes_are_limited(router: Router, title: Title) {
+  claim every hold in router.holds(title) { hold.passes <= router.max_passes }
+}
+
+spec fn Router.commits(self, book: Book, request: Request) -> Bool {
+  @request_titles.get(request) is some(title)
+    and any hold in @holds(title) { hold.request == request and hold.book() == book }
+}
+
+// What a caller that only sees orders believes, once it has carried these out. A release withdraws
+// a promise, and any other order for a request makes one.
+spec fn believes(start: Router, done: [Order], book: Book, request: Request) -> Bool {
+  last = done.last() else return start.commits(book, request)
+  if last.book == book and last.request == request { return last.action is not :release }
+  believes(start, done[..done.size - 1], book, request)
+}
+
+// A caller that agreed with the router before an event agrees with it afterwards.
+pub proof fn caller_keeps_up(
+  before: Router,
+  after: Router,
+  title: Title,
+  orders: [Order],
+  book: Book,
+  request: Request,
+) {
+  require reports(orders, before, after, title)
+
+  claim believes(before, orders, book, request) == after.commits(book, request)
+
+  beliefs_are_told(before, orders, book, request)
+}
+
+// However far the caller has got through an event's orders, it hasn't promised one copy to two
+// readers, or two copies to one.
+pub proof fn caller_never_promises_twice(
+  before: Router,
+  after: Router,
+  title: Title,
+  orders: [Order],
+  done: Int,
+  book: Book,
+  request: Request,
+  other_book: Book,
+  other_request: Request,
+) {
+  require reports(orders, before, after, title) and 0 <= done <= orders.size
+  require believes(before, orders[..done], book, request)
+  require believes(before, orders[..done], other_book, other_request)
+
+  claim (book == other_book) == (request == other_request)
+
+  beliefs_are_told(before, orders[..done], book, request)
+  beliefs_are_told(before, orders[..done], other_book, other_request)
+
+  // Releases come first, so the caller's promises are all old ones, or else all new ones.
+  prove (before.commits(book, request) and before.commits(other_book, other_request))
+    or (after.commits(book, request) and after.commits(other_book, other_request))
+}
+
+proof fn beliefs_are_told(start: Router, done: [Order], book: Book, request: Request) {
+  require release_first(done)
+
+  claim believes(start, done, book, request)
+    == ((any order in done {
+      order.book == book and order.request == request and order.action is not :release
+    })
+      or (start.commits(book, request)
+        and every order in done { order.book != book or order.request != request }))
+
+  if done.size > 0 {
+    beliefs_are_told(start, done[..done.size - 1], book, request)
+  }
+}
