@@ -12,7 +12,7 @@ import ./ids { Book, Branch, Request, Title }
 import ./orders { Order, announces, release_first }
 import ./queue { Hold, passes_are_counted, same_places, same_places_without }
 import ./route { BadRoute, Route }
-import ./stock { Stock }
+import ./stock { Stock, tracks_shelves }
 
 // Why a report was refused. A refused report changes nothing.
 pub type Refusal =
@@ -80,11 +80,17 @@ spec fn is_filed(
     and (every book, _ in stock.shelved { book_titles.get(book) == title })
 }
 
-// The orders announce each change to this title's commitments, and no other title has changed.
-spec fn reports(orders: [Order], before: Router, after: Router, title: Title) -> Bool {
-  announces(orders, before.holds(title), after.holds(title)) and every other: Title {
-    other == title or identical(after.stocks.get(other), before.stocks.get(other))
-  }
+// A title that has never been reported has no requests and no copies.
+spec fn Router.stock(self, title: Title) -> Stock { @stocks.get(title) else Stock.new(@max_passes) }
+
+// The orders announce each change to this title's commitments, its record of the shelves follows
+// them, and no other title has changed. `book` is the copy that the event was about, if any.
+spec fn reports(orders: [Order], before: Router, after: Router, title: Title, book: Book?) -> Bool {
+  announces(orders, before.holds(title), after.holds(title))
+    and tracks_shelves(orders, before.stock(title), after.stock(title), book)
+    and every other: Title {
+      other == title or identical(after.stocks.get(other), before.stocks.get(other))
+    }
 }
 
 // The request is in some title's queue.
@@ -123,7 +129,7 @@ export fn Router.new(branches: [Branch], max_passes: Size) -> Router fails BadRo
 export fn Router.request(edit self, request: Request, title: Title, pickup: Branch) -> List<Order>
     fails Refusal {
   claim succeeds == (@route.has(pickup) and not (old self).is_open(request))
-  claim if succeeds { reports(result, old self, self, title) }
+  claim if succeeds { reports(result, old self, self, title, none) }
   claim if succeeds {
     same_places((old self).holds(title) + [Hold { request, pickup }], @holds(title))
   }
@@ -154,7 +160,7 @@ export fn Router.scan(
       and @route.has(home else branch)
       and ((old @book_titles).get(book) else title) == title)
   claim if succeeds { files_book(old self, self, book, title) }
-  claim if succeeds { reports(result, old self, self, title) }
+  claim if succeeds { reports(result, old self, self, title, book) }
 
   if not @route.has(branch) { fail :unknown_branch }
   if home is some(owner) and not @route.has(owner) { fail :unknown_branch }
@@ -175,7 +181,7 @@ export fn Router.suspend(edit self, request: Request) -> List<Order> fails Refus
   }
 
   claim if succeeds {
-    reports(result, old self, self, (old @request_titles)[request])
+    reports(result, old self, self, (old @request_titles)[request], none)
   }
 
   title = @request_titles.get(request) else fail :unknown_request
@@ -192,7 +198,7 @@ export fn Router.resume(edit self, request: Request) -> List<Order> fails Refusa
   }
 
   claim if succeeds {
-    reports(result, old self, self, (old @request_titles)[request])
+    reports(result, old self, self, (old @request_titles)[request], none)
   }
 
   title = @request_titles.get(request) else fail :unknown_request
@@ -209,7 +215,7 @@ export fn Router.cancel(edit self, request: Request) -> List<Order> fails Refusa
   }
 
   claim if succeeds {
-    reports(result, old self, self, (old @request_titles)[request])
+    reports(result, old self, self, (old @request_titles)[request], none)
   }
 
   claim if succeeds {
@@ -240,7 +246,7 @@ export fn Router.fill(edit self, request: Request, book: Book) -> List<Order> fa
   }
 
   claim if succeeds {
-    reports(result, old self, self, (old @request_titles)[request])
+    reports(result, old self, self, (old @request_titles)[request], book)
   }
 
   claim if succeeds {
@@ -267,7 +273,7 @@ export fn Router.remove_book(edit self, book: Book) -> List<Order> fails Refusal
   claim succeeds and files_book(old self, self, book, none)
   claim succeeds
     and if (old @book_titles).get(book) is some(title) {
-      reports(result, old self, self, title)
+      reports(result, old self, self, title, book)
     } else {
       result.is_empty() and identical(self, old self)
     }

@@ -33,11 +33,12 @@ pub proof fn caller_keeps_up(
   before: Router,
   after: Router,
   title: Title,
+  reported: Book?,
   orders: [Order],
   book: Book,
   request: Request,
 ) {
-  require reports(orders, before, after, title)
+  require reports(orders, before, after, title, reported)
 
   claim believes(before, orders, book, request) == after.commits(book, request)
 
@@ -50,6 +51,7 @@ pub proof fn caller_never_promises_twice(
   before: Router,
   after: Router,
   title: Title,
+  reported: Book?,
   orders: [Order],
   done: Int,
   book: Book,
@@ -57,7 +59,7 @@ pub proof fn caller_never_promises_twice(
   other_book: Book,
   other_request: Request,
 ) {
-  require reports(orders, before, after, title) and 0 <= done <= orders.size
+  require reports(orders, before, after, title, reported) and 0 <= done <= orders.size
   require believes(before, orders[..done], book, request)
   require believes(before, orders[..done], other_book, other_request)
 
@@ -67,8 +69,18 @@ pub proof fn caller_never_promises_twice(
   beliefs_are_told(before, orders[..done], other_book, other_request)
 
   // Releases come first, so the caller's promises are all old ones, or else all new ones.
-  prove (before.commits(book, request) and before.commits(other_book, other_request))
-    or (after.commits(book, request) and after.commits(other_book, other_request))
+  if orders[..done].all(order => order.action is :release or order.request is none) {
+    prove before.commits(book, request) and before.commits(other_book, other_request)
+  } else {
+    prove every i in done..orders.size { orders[i].action is not :release }
+    beliefs_are_told(before, orders, book, request)
+    beliefs_are_told(before, orders, other_book, other_request)
+    prove believes(before, orders, book, request)
+    prove believes(before, orders, other_book, other_request)
+    caller_keeps_up(before, after, title, reported, orders, book, request)
+    caller_keeps_up(before, after, title, reported, orders, other_book, other_request)
+    prove after.commits(book, request) and after.commits(other_book, other_request)
+  }
 }
 
 proof fn beliefs_are_told(start: Router, done: [Order], book: Book, request: Request) {
@@ -84,4 +96,12 @@ proof fn beliefs_are_told(start: Router, done: [Order], book: Book, request: Req
   if done.size > 0 {
     beliefs_are_told(start, done[..done.size - 1], book, request)
   }
+}
+
+// While anybody is waiting for a title, each copy of it that's on a shelf is being pulled.
+pub proof fn no_copy_sits_unclaimed(router: Router, title: Title, book: Book, branch: Branch) {
+  require router.stock(title).has_on_shelf(book, branch)
+  require any hold in router.holds(title) { hold.stage is :waiting }
+
+  claim any hold in router.holds(title) { hold.book() == book }
 }

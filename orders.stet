@@ -72,7 +72,7 @@ pub spec fn release_first(orders: [Order]) -> Bool {
   }
 }
 
-spec fn has_ended(was: Hold, after: [Hold]) -> Bool {
+pub spec fn has_ended(was: Hold, after: [Hold]) -> Bool {
   was.book() is not none
     and every hold in after { hold.request != was.request or hold.book() != was.book() }
 }

@@ -1,7 +1,10 @@
 // Routes the copies of one title among the readers who want it.
+
+part proofs/fill
+
 import bytes { Bytes }
 import ./ids { Book, Branch, Request }
-import ./orders { Order, announces, directs }
+import ./orders { Order, announces, directs, has_ended }
 import ./queue { Commitment, Hold, Queue, passes_are_counted, same_places, same_places_without }
 import ./route { Route }
 
@@ -42,6 +45,37 @@ pub spec fn Stock.is_suspended(self, request: Request) -> Bool {
   any hold in @queue.holds { hold.request == request and hold.stage is :suspended }
 }
 
+// The copy is on the open shelves at this branch, whether it's free or has yet to be pulled.
+pub spec fn Stock.has_on_shelf(self, book: Book, branch: Branch) -> Bool {
+  is_on_shelf(@queue, @shelved, book, branch)
+}
+
+spec fn is_on_shelf(queue: Queue, shelved: Map<Book, Branch>, book: Book, branch: Branch) -> Bool {
+  shelved.get(book) == branch or any hold in queue.holds {
+    hold.stage == :committed(Commitment { book, branch, progress: :pulling })
+  }
+}
+
+// The record of what's on the shelves is what the caller was told to put there, less any copy that
+// it `reported` as in hand, lent or missing. A copy that's released on the hold shelf is sent for.
+pub spec fn tracks_shelves(orders: [Order], before: Stock, after: Stock, reported: Book?) -> Bool {
+  opaque
+  (every book: Book {
+    every branch: Branch {
+      after.has_on_shelf(book, branch)
+        == (orders.has(Order { action: :shelve, book, branch })
+          or (book != reported and before.has_on_shelf(book, branch)))
+    }
+  })
+    and every was in before.queue.holds {
+      if was.stage is :committed(Commitment { book, branch, progress: :set_aside })
+          and book != reported
+          and has_ended(was, after.queue.holds) {
+        orders.has(Order { action: :pull, book, branch })
+      }
+    }
+}
+
 pub spec fn Stock.is_on(self, route: Route) -> Bool { are_on(route, @queue, @shelved) }
 
 // Every branch that's recorded is on the route.
@@ -70,6 +104,7 @@ pub fn Stock.request(edit self, route: Route, request: Request, pickup: Branch) 
   proved require every hold in @queue.holds { hold.request != request }
   claim @is_on(route)
   claim announces(result, old @queue.holds, @queue.holds)
+  claim tracks_shelves(result, old self, self, none)
   claim same_places(old @queue.holds + [Hold { request, pickup }], @queue.holds)
 
   var orders = List<Order>()
@@ -88,6 +123,7 @@ pub fn Stock.scan(
   proved require @is_on(route) and route.has(branch)
   claim @is_on(route)
   claim announces(result, old @queue.holds, @queue.holds)
+  claim tracks_shelves(result, old self, self, book)
   claim every other: Book {
     if other != book and @knows(other) { (old self).knows(other) }
   }
@@ -126,6 +162,7 @@ pub fn Stock.suspend(edit self, route: Route, request: Request) -> List<Order> {
   }
 
   claim announces(result, old @queue.holds, @queue.holds)
+  claim tracks_shelves(result, old self, self, none)
 
   var orders = List<Order>()
   at = position(@queue, request)
@@ -144,6 +181,7 @@ pub fn Stock.resume(edit self, route: Route, request: Request) -> List<Order> {
   }
 
   claim announces(result, old @queue.holds, @queue.holds)
+  claim tracks_shelves(result, old self, self, none)
 
   var orders = List<Order>()
   at = position(@queue, request)
@@ -160,6 +198,7 @@ pub fn Stock.cancel(edit self, route: Route, request: Request) -> List<Order> {
   }
 
   claim announces(result, old @queue.holds, @queue.holds)
+  claim tracks_shelves(result, old self, self, none)
   claim same_places_without(request, old @queue.holds, @queue.holds)
   claim every other: Request {
     @lists(other) == (other != request and (old self).lists(other))
@@ -180,6 +219,7 @@ pub fn Stock.fill(edit self, route: Route, request: Request, book: Book) -> List
   }
 
   claim announces(result, old @queue.holds, @queue.holds)
+  claim tracks_shelves(result, old self, self, book)
   claim same_places_without(request, old @queue.holds, @queue.holds)
   claim every other: Request {
     @lists(other) == (other != request and (old self).lists(other))
@@ -190,7 +230,25 @@ pub fn Stock.fill(edit self, route: Route, request: Request, book: Book) -> List
   var orders = List<Order>()
   forget(edit @queue, edit @shelved, book, edit orders)
   close(edit @queue, edit @shelved, request, edit orders)
+  prove same_places_without(request, old @queue.holds, @queue.holds)
+  prove every hold in @queue.holds {
+    hold.request != request and any was in old @queue.holds { hold == without_book(was, book) }
+  }
+
+  prove every was in old @queue.holds {
+    was.request == request or any hold in @queue.holds { hold == without_book(was, book) }
+  }
+
+  prove every other: Book {
+    if is_known(@queue, @shelved, other) { other != book and (old self).knows(other) }
+  }
+
+  prove only_frees(orders, old self, @queue, @shelved, book)
+  spec freed = @queue
+  spec free = @shelved
+  spec releases = orders
   settle(edit @queue, edit @shelved, route, edit orders)
+  proof settling_is_announced(old self, freed, free, self, releases, orders, book)
   orders
 }
 
@@ -199,6 +257,7 @@ pub fn Stock.remove_book(edit self, route: Route, book: Book) -> List<Order> {
   proved require @is_on(route)
   claim @is_on(route)
   claim announces(result, old @queue.holds, @queue.holds)
+  claim tracks_shelves(result, old self, self, book)
   claim not @knows(book)
 
   var orders = List<Order>()
@@ -292,6 +351,12 @@ fn settle(
   claim only_served(old queue.holds, queue.holds)
   claim adds_pulls(old orders, orders, old queue.holds, queue.holds, old shelved)
   claim every book: Book {
+    every branch: Branch {
+      is_on_shelf(queue, shelved, book, branch) == is_on_shelf(old queue, old shelved, book, branch)
+    }
+  }
+
+  claim every book: Book {
     if is_known(queue, shelved, book) { is_known(old queue, old shelved, book) }
   }
 
@@ -301,6 +366,13 @@ fn settle(
     invariant queue.max_passes == old queue.max_passes and same_places(old queue.holds, queue.holds)
     invariant only_served(old queue.holds, queue.holds)
     invariant adds_pulls(old orders, orders, old queue.holds, queue.holds, old shelved)
+    invariant every book: Book {
+      every branch: Branch {
+        is_on_shelf(queue, shelved, book, branch)
+          == is_on_shelf(old queue, old shelved, book, branch)
+      }
+    }
+
     invariant every book, branch in shelved { (old shelved).get(book) == branch }
     invariant every book: Book {
       if is_known(queue, shelved, book) { is_known(old queue, old shelved, book) }
