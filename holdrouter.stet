@@ -12,7 +12,7 @@ import ./ids { Book, Branch, Request, Title }
 import ./orders { Order, announces, release_first }
 import ./queue { Hold, passes_are_counted, same_places, same_places_without }
 import ./route { BadRoute, Route }
-import ./stock { Stock, tracks_shelves }
+import ./stock { Stock, chooses_reader, places_copy, tracks_shelves }
 
 // Why a report was refused. A refused report changes nothing.
 pub type Refusal =
@@ -161,6 +161,10 @@ export fn Router.scan(
       and ((old @book_titles).get(book) else title) == title)
   claim if succeeds { files_book(old self, self, book, title) }
   claim if succeeds { reports(result, old self, self, title, book) }
+  claim if succeeds {
+    places_copy(result, @holds(title), book, branch, home else branch)
+      and chooses_reader((old self).holds(title), @holds(title), @max_passes, book, branch)
+  }
 
   if not @route.has(branch) { fail :unknown_branch }
   if home is some(owner) and not @route.has(owner) { fail :unknown_branch }

@@ -5,7 +5,9 @@ part proofs/fill
 import bytes { Bytes }
 import ./ids { Book, Branch, Request }
 import ./orders { Order, announces, directs, has_ended }
-import ./queue { Commitment, Hold, Queue, passes_are_counted, same_places, same_places_without }
+import ./queue {
+  Commitment, Hold, Progress, Queue, passes_are_counted, same_places, same_places_without,
+}
 import ./route { Route }
 
 // `shelved` has the copies that are free to be pulled. A copy that's neither there nor committed,
@@ -76,6 +78,56 @@ pub spec fn tracks_shelves(orders: [Order], before: Stock, after: Stock, reporte
     }
 }
 
+// A copy that's scanned at `branch` is set aside for a reader there, or shipped to one elsewhere.
+// It's only shelved or sent home if nobody is waiting.
+pub spec fn places_copy(
+  orders: [Order],
+  after: [Hold],
+  book: Book,
+  branch: Branch,
+  home: Branch,
+) -> Bool {
+  opaque
+  (any hold in after {
+    spec progress: Progress = if hold.pickup == branch { :set_aside } else { :traveling }
+    hold.stage == :committed(Commitment { book, branch, progress })
+      and any order in orders { directs(order, hold) }
+  })
+    or ((every hold in after { hold.stage is not :waiting })
+      and orders
+        == [Order { action: if home == branch { :shelve } else { :ship }, book, branch: home }])
+}
+
+// A scanned copy stays with its request. If it has none, it goes to the first reader here who has
+// nothing on the hold shelf and can be reached within the limit, or else the first who's waiting.
+pub spec fn chooses_reader(
+  before: [Hold],
+  after: [Hold],
+  limit: Int,
+  book: Book,
+  branch: Branch,
+) -> Bool {
+  opaque
+  after.size == before.size and every at in 0..before.size {
+    (after[at].book() == book)
+      == if before.any(hold => hold.book() == book) {
+        before[at].book() == book
+      } else if any i in 0..before.size { is_local_choice(before, i, limit, branch) } {
+        is_local_choice(before, at, limit, branch)
+          and every i in 0..at { not is_local_choice(before, i, limit, branch) }
+      } else {
+        before[at].stage is :waiting and every i in 0..at { before[i].stage is not :waiting }
+      }
+  }
+}
+
+spec fn is_local_choice(holds: [Hold], at: Int, limit: Int, branch: Branch) -> Bool {
+  0 <= at < holds.size
+    and holds[at].pickup == branch
+    and holds[at].stage is :waiting | :committed(Commitment { progress: :pulling | :traveling, .. })
+    and every i in 0..at { holds[i].stage is not :waiting or holds[i].passes < limit }
+}
+
 pub spec fn Stock.is_on(self, route: Route) -> Bool { are_on(route, @queue, @shelved) }
 
 // Every branch that's recorded is on the route.
@@ -124,6 +176,8 @@ pub fn Stock.scan(
   claim @is_on(route)
   claim announces(result, old @queue.holds, @queue.holds)
   claim tracks_shelves(result, old self, self, book)
+  claim places_copy(result, @queue.holds, book, branch, home else branch)
+  claim chooses_reader(old @queue.holds, @queue.holds, @queue.max_passes, book, branch)
   claim every other: Book {
     if other != book and @knows(other) { (old self).knows(other) }
   }
