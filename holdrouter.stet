@@ -12,7 +12,7 @@ import ./ids { Book, Branch, Request, Title }
 import ./orders { Order, announces, release_first }
 import ./queue { Hold, passes_are_counted, same_places, same_places_without }
 import ./route { BadRoute, Route }
-import ./stock { Stock, chooses_reader, places_copy, tracks_shelves }
+import ./stock { Stock, chooses_reader, keeps_copies, places_copy, tracks_shelves }
 
 // Why a report was refused. A refused report changes nothing.
 pub type Refusal =
@@ -83,10 +83,12 @@ spec fn is_filed(
 // A title that has never been reported has no requests and no copies.
 spec fn Router.stock(self, title: Title) -> Stock { @stocks.get(title) else Stock.new(@max_passes) }
 
-// The orders announce each change to this title's commitments, its record of the shelves follows
-// them, and no other title has changed. `book` is the copy that the event was about, if any.
+// What every event promises. Its orders announce each change to this title's commitments, none of
+// those ends without cause, the record of the shelves follows the orders, and no other title has
+// changed. `book` is the copy that the event was about, if any.
 spec fn reports(orders: [Order], before: Router, after: Router, title: Title, book: Book?) -> Bool {
   announces(orders, before.holds(title), after.holds(title))
+    and keeps_copies(before.holds(title), after.holds(title), book)
     and tracks_shelves(orders, before.stock(title), after.stock(title), book)
     and every other: Title {
       other == title or identical(after.stocks.get(other), before.stocks.get(other))

@@ -78,6 +78,26 @@ pub spec fn tracks_shelves(orders: [Order], before: Stock, after: Stock, reporte
     }
 }
 
+// A request that stays open keeps its copy, unless that's the one `reported`, or the request is
+// suspended, or its copy had yet to arrive and the reported one is set aside for it instead.
+pub spec fn keeps_copies(before: [Hold], after: [Hold], reported: Book?) -> Bool {
+  opaque
+  every was in before {
+    every hold in after {
+      if hold.request == was.request and was.stage is :committed(had) and had.book != reported {
+        match hold.stage {
+          :waiting => false
+          :suspended => true
+          :committed(has) => has == had
+            or (has.book == reported
+              and has.progress is :set_aside
+              and had.progress is not :set_aside)
+        }
+      }
+    }
+  }
+}
+
 // A copy that's scanned at `branch` is set aside for a reader there, or shipped to one elsewhere.
 // It's only shelved or sent home if nobody is waiting.
 pub spec fn places_copy(
@@ -157,6 +177,7 @@ pub fn Stock.request(edit self, route: Route, request: Request, pickup: Branch) 
   claim @is_on(route)
   claim announces(result, old @queue.holds, @queue.holds)
   claim tracks_shelves(result, old self, self, none)
+  claim keeps_copies(old @queue.holds, @queue.holds, none)
   claim same_places(old @queue.holds + [Hold { request, pickup }], @queue.holds)
 
   var orders = List<Order>()
@@ -176,6 +197,7 @@ pub fn Stock.scan(
   claim @is_on(route)
   claim announces(result, old @queue.holds, @queue.holds)
   claim tracks_shelves(result, old self, self, book)
+  claim keeps_copies(old @queue.holds, @queue.holds, book)
   claim places_copy(result, @queue.holds, book, branch, home else branch)
   claim chooses_reader(old @queue.holds, @queue.holds, @queue.max_passes, book, branch)
   claim every other: Book {
@@ -217,6 +239,7 @@ pub fn Stock.suspend(edit self, route: Route, request: Request) -> List<Order> {
 
   claim announces(result, old @queue.holds, @queue.holds)
   claim tracks_shelves(result, old self, self, none)
+  claim keeps_copies(old @queue.holds, @queue.holds, none)
 
   var orders = List<Order>()
   at = position(@queue, request)
@@ -236,6 +259,7 @@ pub fn Stock.resume(edit self, route: Route, request: Request) -> List<Order> {
 
   claim announces(result, old @queue.holds, @queue.holds)
   claim tracks_shelves(result, old self, self, none)
+  claim keeps_copies(old @queue.holds, @queue.holds, none)
 
   var orders = List<Order>()
   at = position(@queue, request)
@@ -253,6 +277,7 @@ pub fn Stock.cancel(edit self, route: Route, request: Request) -> List<Order> {
 
   claim announces(result, old @queue.holds, @queue.holds)
   claim tracks_shelves(result, old self, self, none)
+  claim keeps_copies(old @queue.holds, @queue.holds, none)
   claim same_places_without(request, old @queue.holds, @queue.holds)
   claim every other: Request {
     @lists(other) == (other != request and (old self).lists(other))
@@ -274,6 +299,7 @@ pub fn Stock.fill(edit self, route: Route, request: Request, book: Book) -> List
 
   claim announces(result, old @queue.holds, @queue.holds)
   claim tracks_shelves(result, old self, self, book)
+  claim keeps_copies(old @queue.holds, @queue.holds, book)
   claim same_places_without(request, old @queue.holds, @queue.holds)
   claim every other: Request {
     @lists(other) == (other != request and (old self).lists(other))
@@ -312,6 +338,7 @@ pub fn Stock.remove_book(edit self, route: Route, book: Book) -> List<Order> {
   claim @is_on(route)
   claim announces(result, old @queue.holds, @queue.holds)
   claim tracks_shelves(result, old self, self, book)
+  claim keeps_copies(old @queue.holds, @queue.holds, book)
   claim not @knows(book)
 
   var orders = List<Order>()
