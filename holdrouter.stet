@@ -300,6 +300,8 @@ export fn Router.holds(self, title: Title) -> List<Hold> {
 
 // Returns everything that the router knows, so that places and passes can outlast a restart.
 export fn Router.save(self) -> List<u8> {
+  claim is_snapshot_of(result, self)
+
   var snapshot = bytes.encode(self)
   snapshot.put_be32(crc.crc32(0, snapshot))
   snapshot
@@ -309,10 +311,23 @@ export fn Router.save(self) -> List<u8> {
 // number. Decoding tests the claims on Router and the types inside it, so those have to say all
 // that the events rely on.
 export fn Router.load(snapshot: [u8]) -> Router fails BadSnapshot {
+  // What was saved always loads, as the router that it was.
+  claim every saved: Router {
+    if is_snapshot_of(snapshot, saved) { succeeds and result == saved }
+  }
+
   size = snapshot.size - 4
   checksum = snapshot.be32(size) else fail :damaged
   if crc.crc32(0, snapshot[..size]) != checksum { fail :damaged }
   bytes.try_decode<Router>(snapshot[..size]) else fail :damaged
+}
+
+// A snapshot is a router's bytes, and then their checksum.
+spec fn is_snapshot_of(snapshot: [u8], router: Router) -> Bool {
+  size = snapshot.size - 4
+  size >= 0
+    and bytes.spells(snapshot[..size], router)
+    and snapshot.be32(size) == crc.crc32_of(0, snapshot[..size])
 }
 
 fn Router.is_other_title(self, book: Book, title: Title) -> Bool {
