@@ -1,6 +1,7 @@
 package holdrouter_test
 
 import (
+	"errors"
 	"slices"
 	"sync"
 	"testing"
@@ -61,6 +62,60 @@ func TestDesksReportAtTheSameTime(t *testing.T) {
 		if orders, err := router.Scan(free, 7, holds[waiting].Pickup, nil); err != nil || orders[len(orders)-1].Action == Shelve {
 			t.Fatalf("got %v and error %v while %+v waits", orders, err, holds[waiting])
 		}
+	}
+}
+
+func TestARouterIsSavedAndClosedWhileDesksReport(t *testing.T) {
+	const desks, each = 4, 500
+	router := newRouter(t)
+	var started, finished sync.WaitGroup
+	for desk := range desks {
+		started.Add(1)
+		finished.Add(1)
+		go func() {
+			defer finished.Done()
+			for i := 0; ; i++ {
+				// Once its requests are open, a desk goes on repeating them until the router closes.
+				_, err := router.Request(Request(desk*each+i%each), Title(desk), 1)
+				if i == 0 {
+					started.Done()
+				}
+				if errors.Is(err, ErrClosed) {
+					return
+				}
+				if i < each && err != nil || i >= each && !errors.Is(err, ErrDuplicateRequest) {
+					t.Errorf("desk %d got error %v on report %d", desk, err, i)
+					return
+				}
+			}
+		}()
+	}
+	defer finished.Wait()
+	defer router.Close()
+	started.Wait()
+
+	// Each snapshot has every desk's requests so far, in order.
+	for range 50 {
+		snapshot, err := router.Save()
+		if err != nil {
+			t.Fatal(err)
+		}
+		restored, err := Load(snapshot)
+		if err != nil {
+			t.Fatal(err)
+		}
+		for desk := range desks {
+			holds, err := restored.Holds(Title(desk))
+			if err != nil || len(holds) == 0 {
+				t.Fatalf("%d holds, and error %v", len(holds), err)
+			}
+			for i, hold := range holds {
+				if hold != (Hold{Request: Request(desk*each + i), Pickup: 1}) {
+					t.Fatalf("desk %d has %+v in place %d", desk, hold, i)
+				}
+			}
+		}
+		restored.Close()
 	}
 }
 

@@ -5,6 +5,7 @@ import (
 	"encoding/binary"
 	"errors"
 	"hash/crc32"
+	"math"
 	"slices"
 	"testing"
 
@@ -158,10 +159,47 @@ func TestASnapshotWithABranchOffItsRouteIsRefused(t *testing.T) {
 	gives(t, "pull copy 100 at branch 4 (request 10)")(restored.Request(10, 7, 5))
 }
 
+// Zero is also what an order has for no request, and what a nil home would become if it were lost.
+func TestAnyNumberCanNameAnything(t *testing.T) {
+	for _, n := range []int64{0, -1, math.MinInt64, math.MaxInt64} {
+		book, title, request, home := Book(n), Title(n), Request(n), Branch(n)
+		router, err := New([]Branch{1, home}, 1<<56)
+		if err != nil {
+			t.Fatal(err)
+		}
+		defer router.Close()
+		givesOrder := func(want Order) func([]Order, error) {
+			return func(got []Order, err error) {
+				t.Helper()
+				if err != nil || !slices.Equal(got, []Order{want}) {
+					t.Fatalf("got %+v and error %v, want %+v", got, err, want)
+				}
+			}
+		}
+
+		givesOrder(Order{Ship, book, home, 0, false})(router.Scan(book, title, 1, &home))
+		givesOrder(Order{Shelve, book, home, 0, false})(router.Scan(book, title, home, &home))
+		givesOrder(Order{Pull, book, home, request, true})(router.Request(request, title, home))
+
+		snapshot, err := router.Save()
+		if err != nil {
+			t.Fatal(err)
+		}
+		restored, err := Load(snapshot)
+		if err != nil {
+			t.Fatal(err)
+		}
+		defer restored.Close()
+		wantHolds(t, restored, title, Hold{Request: request, Pickup: home, Stage: Pulling, Book: book, LastSeen: home})
+		givesOrder(Order{Release, book, home, request, true})(restored.Fill(request, book))
+	}
+}
+
 func TestBadSettingsAreRefused(t *testing.T) {
 	refused(t, ErrEmptyRoute)(New(nil, 2))
 	refused(t, ErrRepeatedBranch)(New([]Branch{1, 2, 1}, 2))
 	refused(t, ErrBadMaxPasses)(New([]Branch{1}, -1))
+	refused(t, ErrBadMaxPasses)(New([]Branch{1}, 1<<56+1))
 }
 
 func TestBadReportsAreRefused(t *testing.T) {
