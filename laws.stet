@@ -70,7 +70,7 @@ pub proof fn caller_never_promises_twice(
 
   // Releases come first, so the caller's promises are all old ones, or else all new ones.
   if orders[..done].all(order => order.action is :release or order.request is none) {
-    prove before.commits(book, request) and before.commits(other_book, other_request)
+    commits_one_to_one(before, book, request, other_book, other_request)
   } else {
     prove every i in done..orders.size { orders[i].action is not :release }
     beliefs_are_told(before, orders, book, request)
@@ -79,10 +79,23 @@ pub proof fn caller_never_promises_twice(
     prove believes(before, orders, other_book, other_request)
     caller_keeps_up(before, after, title, reported, orders, book, request)
     caller_keeps_up(before, after, title, reported, orders, other_book, other_request)
-    prove after.commits(book, request) and after.commits(other_book, other_request)
+    commits_one_to_one(after, book, request, other_book, other_request)
   }
 }
 
+proof fn commits_one_to_one(
+  router: Router,
+  book: Book,
+  request: Request,
+  other_book: Book,
+  other_request: Request,
+) {
+  require router.commits(book, request) and router.commits(other_book, other_request)
+
+  claim (book == other_book) == (request == other_request)
+}
+
+// A promise stands if an order has made it, or if it stood at the start and none has withdrawn it.
 proof fn beliefs_are_told(start: Router, done: [Order], book: Book, request: Request) {
   require release_first(done)
 

@@ -442,10 +442,9 @@ fn settle(
   }
 
   loop {
-    invariant are_on(route, queue, shelved)
-    invariant are_apart(queue, shelved)
-    invariant queue.max_passes == old queue.max_passes and same_places(old queue.holds, queue.holds)
+    // Each turn gives one waiting request one of the copies that were free at the start.
     invariant only_served(old queue.holds, queue.holds)
+    invariant are_apart(queue, shelved)
     invariant adds_pulls(old orders, orders, old queue.holds, queue.holds, old shelved)
     invariant every book: Book {
       every branch: Branch {
@@ -455,9 +454,6 @@ fn settle(
     }
 
     invariant every book, branch in shelved { (old shelved).get(book) == branch }
-    invariant every book: Book {
-      if is_known(queue, shelved, book) { is_known(old queue, old shelved, book) }
-    }
 
     decreases shelved.size
 

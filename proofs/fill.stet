@@ -1,6 +1,7 @@
 // Helps to prove Stock.fill, which can end two commitments before it settles.
 part of stock
 
+// What a request becomes once this copy is gone.
 spec fn without_book(hold: Hold, book: Book) -> Hold {
   if hold.book() == book { Hold { ..hold, stage: :waiting } } else { hold }
 }
@@ -37,6 +38,7 @@ spec fn only_frees(
     }
 }
 
+// The pulls that `settle` then orders leave those announcements true.
 proof fn settling_is_announced(
   before: Stock,
   queue: Queue,
@@ -62,6 +64,4 @@ proof fn settling_is_announced(
   prove every was in before.queue.holds {
     has_ended(was, after.queue.holds) == has_ended(was, queue.holds)
   }
-
-  prove every order in earlier { orders.has(order) }
 }
