@@ -294,6 +294,9 @@ export fn Router.remove_book(edit self, book: Book) -> List<Order> fails Refusal
 
 // Returns a title's open requests, oldest first.
 export fn Router.holds(self, title: Title) -> List<Hold> {
+  // The claims above read the queues through this, so it mustn't hide or change anything.
+  claim result == @stock(title).queue.holds
+
   stock = @stocks.get(title) else return []
   stock.queue.holds
 }
