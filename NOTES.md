@@ -13,7 +13,9 @@
 4. Suspending my request never loses my place, and nor does anything else until I borrow the book or cancel.
 5. I'm never left waiting while a copy sits unclaimed on a shelf.
 6. A report that's refused changes nothing.
-7. A snapshot that loads is safe to use: it keeps these rules, and no later report stops the router.
+7. Every commitment that begins or ends is announced by an order, and a release comes before any new promise.
+8. Once I suspend my request, I'm given no copy until I resume it.
+9. A saved router loads as it was. Any snapshot that loads keeps these rules, and no later report stops the router.
 
 ## Other rules
 - A request can be suspended at any stage. Its copy is released, even from the hold shelf, and its count of passes stays.

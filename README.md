@@ -69,6 +69,8 @@ Branches, titles, copies and requests are your own int64 numbers. To begin, scan
 
 `Holds(title)` lists a title's queue. `Save` and `Load` carry the router over a restart. The same events always give the same orders, so you can keep a log and replay what came after the last snapshot.
 
+Any number of goroutines may call a router, and their calls take turns. One call's orders can undo another's, so if several report on the same title, hold a lock of your own until each call's orders are recorded.
+
 The router has no clock. A request keeps its copy until you say otherwise, so report a pull or a shipment that's overdue as missing.
 
 ## How it decides
@@ -77,19 +79,30 @@ The router has no clock. A request keeps its copy until you say otherwise, so re
 - **Each reader who's left waiting ahead is passed over once.** While a reader who has reached the limit is waiting, nobody behind them gets a copy.
 - **A request that finds copies on the shelves** has the one with the shortest ride along the van's loop pulled. A copy whose pull is called off is offered to those waiting, with local readers first and the same limit.
 
-In the tests' simulated city, allowing 3 passes takes about 2,900 van trips for 4,950 loans, where a strict queue takes 4,100. With 2 million copies and 200,000 requests, an event takes about a microsecond, or a few on a title with 5,000 readers waiting, and a snapshot is 38 MB and loads in under half a second.
+In the tests' simulated city, allowing 3 passes takes about 2,900 van trips for 4,950 loans, where a strict queue takes 4,100. With 2 million copies and 200,000 requests, an event takes about a microsecond, or a few on a title with 5,000 readers waiting, and a snapshot is 38 MB and loads in about half a second.
 
 ## What's proved
 For every sequence of events:
-- A copy is committed to at most one request, and a request to at most one copy, across all titles. An order to pull, ship or set aside a copy for a request names the request that it's committed to.
-- No reader is passed over more than the allowed number of times. Whenever an event leaves you waiting while a later request gains a copy, your count rises. It never falls, and never exceeds the limit.
-- A new request goes to the back, and only its own `Cancel` or `Fill` takes it out. Nothing reorders a queue, so suspending a request never loses its place.
-- Nobody is waiting while the router has a copy of their title recorded as free on a shelf.
-- A refused report changes nothing.
+- **No double promises.** A copy is committed to at most one request, and a request to at most one copy, across all titles.
+- **The orders tell the whole story.** Each commitment that begins or moves on has a `Pull`, `Ship` or `SetAside` for the right branch, each one that ends has a `Release`, and no other order names a request. So a caller that only follows the orders agrees with the router after each event, and even partway through one it never has a copy promised to two readers, or two copies to one.
+- **Passing over is limited.** Whenever an event leaves you waiting while a later request gains a copy, your count rises. It never falls, and never exceeds the limit.
+- **Places are kept.** A new request goes to the back, and only its own `Cancel` or `Fill` takes it out. Nothing reorders a queue, so suspending a request never loses its place.
+- **Suspension holds.** A request is suspended from its `Suspend` until it's resumed or closed, and at no other time. Meanwhile it has no copy.
+- **Your copy stays yours** until you suspend or close the request, the copy is lent or missing, or another is set aside for you before it arrives.
+- **No copy sits unclaimed.** The router has a copy as on a shelf from its `Shelve` order until it's next scanned, lent or missing, and while anybody is waiting for its title, it's being pulled. A scanned copy is only shelved or sent home if nobody is waiting, and one that's released on the hold shelf is ordered pulled, unless it's lent or missing.
+- **A scanned copy goes to the reader that "How it decides" says.**
+- **Refusals are exact.** A report is refused for the reasons in NOTES.md and no others, and then changes nothing.
+- **A restart loses nothing.** What `Save` returns always loads, as an equal router.
+- **No call into the Stet library panics or loops forever,** even on a router from a forged snapshot.
 
-**Only tested:** which reader and which branch are chosen, the rest of what the orders say, that the record of free copies follows them, that a suspended request is given nothing, snapshots, and all of the Go code. The tests compare the router with a plain model on random events, run a simulated city until every reader is served, and call it from several goroutines at once.
+**Where the proofs stop:**
+- They take the reports as true, and the orders as carried out in the order that the router gave them. A copy that's released on the van or the hold shelf is idle until you scan it, and nothing is proved about how long a reader waits.
+- They assume that memory doesn't run out. If it did, the call would return `ErrStopped` and close the router.
+- They end at the Stet library's exports.
 
-**Checked at run time:** `Load` tests a snapshot's checksum, and the rules on commitments and counts. The library isn't proved free of panics. If it hit one, or ran out of memory, the call would return `ErrStopped` and close the router.
+**Only tested:** which free copy is pulled and for which waiting reader, that a count rises by exactly the number of passes, that no needless or repeated order is given, which error a refusal has, that a damaged snapshot fails its checksum, speed, and all of the Go code. The tests compare the router with a plain model on random events, try every one-byte forgery of a snapshot, run a simulated city until every reader is served, and report, save and close from several goroutines at once.
+
+**Checked at run time:** `Load` tests a snapshot's checksum, and all that the proofs assume of a router: the rules on commitments, counts and free copies, that its route is valid and has every branch that it mentions, and that each request and copy is filed under its title. The checksum isn't a signature, so a forgery that keeps those rules is accepted.
 
 ## Files
 | File | What it has |
@@ -97,6 +110,9 @@ For every sequence of events:
 | holdrouter.stet | The exports, which check each report and find its title |
 | stock.stet | The routing of one title's copies |
 | queue.stet | One title's requests, and the rules that any routing has to keep |
-| route.stet, orders.stet, ids.stet | The van's loop, the orders and the kinds of number |
+| orders.stet | The orders, and what they have to announce |
+| route.stet, ids.stet | The van's loop, and the kinds of number |
+| laws.stet | What follows from the exports' claims, for a caller and a reader |
+| proofs/ | Lemmas for `Stock.fill`, and proofs that Stet has saved |
 | tests/ | The plain model, and the comparison with it |
 | hosts/go/ | The Go package, its caller and its tests, which test/hosts.sh runs |
