@@ -231,6 +231,7 @@ export fn Router.cancel(edit self, request: Request) -> List<Order> fails Refusa
   }
 
   title = @request_titles.get(request) else fail :unknown_request
+  proof idle_queues_count_passes(self)
   orders = @stocks[title].cancel(@route, request)
   prove every other, stock in @stocks { is_filed(stock, other, @request_titles, @book_titles) }
   prove every _, stock in @stocks { not stock.lists(request) }
@@ -264,6 +265,7 @@ export fn Router.fill(edit self, request: Request, book: Book) -> List<Order> fa
   title = @request_titles.get(request) else fail :unknown_request
   if @is_other_title(book, title) { fail :wrong_title }
 
+  proof idle_queues_count_passes(self)
   orders = @stocks[title].fill(@route, request, book)
   prove every other, stock in @stocks { is_filed(stock, other, @request_titles, @book_titles) }
   prove every _, stock in @stocks { not stock.lists(request) and not stock.knows(book) }

@@ -118,3 +118,8 @@ pub proof fn no_copy_sits_unclaimed(router: Router, title: Title, book: Book, br
 
   claim any hold in router.holds(title) { hold.book() == book }
 }
+
+// A queue that an event leaves alone has passed nobody over.
+proof fn idle_queues_count_passes(router: Router) {
+  claim every title: Title { passes_are_counted(router.holds(title), router.holds(title)) }
+}
