@@ -66,6 +66,8 @@ pub proof fn caller_never_promises_twice(
   claim (book == other_book) == (request == other_request)
 
   beliefs_are_told(before, orders[..done], book, request)
+
+  // The same goes for the other promise.
   beliefs_are_told(before, orders[..done], other_book, other_request)
 
   // Releases come first, so the caller's promises are all old ones, or else all new ones.
