@@ -1,11 +1,5 @@
 # Notes
 
-## Open questions
-- **Who counts as "nearer"?** Taken to mean a reader who picks up at the branch where the copy is. Any other reader needs a van trip however close they are, so nobody is passed over for them. The van's route only decides which branch pulls.
-- **What counts as being passed over?** A copy is committed to a later request while yours is waiting for one. It isn't counted while your request is suspended or has a copy of its own, even if that copy later goes missing.
-- **Does a copy that nobody wants go home?** The caller says, with each scan. With no home it's shelved where it is.
-- **Can the route or the limit change?** Not once a router is made, and a snapshot keeps both. A new router can be filled from `Holds`, which keeps places but not counts of passes.
-
 ## Rules that must always hold
 1. A copy is never promised to two readers.
 2. A request never has two copies.
@@ -18,6 +12,10 @@
 9. A saved router loads as it was. Any snapshot that loads keeps these rules, and no later report stops the router.
 
 ## Other rules
+- "Nearer" means picking up at the branch where the copy is. Nobody is passed over for any other reader, even one that the van reaches first. The van's route only decides which branch pulls.
+- A request is passed over when a copy is committed to a later one while it's waiting. That isn't counted while it's suspended or has a copy of its own, even if that copy later goes missing.
+- The caller says with each scan whether a copy that nobody wants goes home. With no home it's shelved where it is.
+- A router's route and limit stay as they were when it was made, and a snapshot keeps both. A new router can be filled from `Holds`, which keeps places but not counts of passes.
 - A request can be suspended at any stage. Its copy is released, even from the hold shelf, and its count of passes stays.
 - A copy that's released on the van or the hold shelf isn't offered to anyone until its next scan.
 - A reader who resumes, or whose copy goes missing, doesn't take a copy that's already committed to a later request.

@@ -15,7 +15,12 @@ import (
 // Branches are numbered from 1, titles from 7, requests from 10 and copies from 100.
 func newRouter(t *testing.T) *Router {
 	t.Helper()
-	router, err := New([]Branch{1, 2, 3, 4}, 2)
+	return newRouterOn(t, 1, 2, 3, 4)
+}
+
+func newRouterOn(t *testing.T, route ...Branch) *Router {
+	t.Helper()
+	router, err := New(route, 2)
 	if err != nil {
 		t.Fatal(err)
 	}
@@ -74,6 +79,30 @@ func TestALocalReturnReplacesATravelingCopy(t *testing.T) {
 		"set aside copy 101 at branch 3 (request 10)",
 	)(router.Scan(101, 7, 3, nil))
 	gives(t, "ship copy 100 to branch 4 (request 11)")(router.Scan(100, 7, 2, nil))
+}
+
+func TestNobodyIsPassedOverForABranchThatTheVanReachesFirst(t *testing.T) {
+	router := newRouterOn(t, 1, 2, 3)
+	gives(t)(router.Request(10, 7, 1))
+	gives(t)(router.Request(11, 7, 3))
+	gives(t, "ship copy 100 to branch 1 (request 10)")(router.Scan(100, 7, 2, nil))
+	wantHolds(t, router, 7,
+		Hold{Request: 10, Pickup: 1, Stage: Traveling, Book: 100, LastSeen: 2},
+		Hold{Request: 11, Pickup: 3, Stage: Waiting},
+	)
+}
+
+func TestARequestWithACopyIsNotPassedOver(t *testing.T) {
+	router := newRouter(t)
+	gives(t)(router.Request(10, 7, 3))
+	gives(t)(router.Request(11, 7, 1))
+	gives(t, "ship copy 100 to branch 3 (request 10)")(router.Scan(100, 7, 2, nil))
+	gives(t, "set aside copy 101 at branch 1 (request 11)")(router.Scan(101, 7, 1, nil))
+	gives(t, "release copy 100, last seen at branch 2 (request 10)")(router.RemoveBook(100))
+	wantHolds(t, router, 7,
+		Hold{Request: 10, Pickup: 3, Stage: Waiting, Passes: 0},
+		Hold{Request: 11, Pickup: 1, Stage: Ready, Book: 101, LastSeen: 1},
+	)
 }
 
 func TestASuspendedRequestKeepsItsPlace(t *testing.T) {
@@ -136,6 +165,30 @@ func TestPlacesAndPassesOutlastARestart(t *testing.T) {
 		Hold{Request: 10, Pickup: 2, Stage: Waiting, Passes: 1},
 		Hold{Request: 11, Pickup: 3, Stage: Ready, Book: 100, LastSeen: 3},
 	)
+}
+
+func TestASuspensionOutlastsARestart(t *testing.T) {
+	router := newRouterOn(t, 1, 2, 3)
+	gives(t)(router.Request(10, 7, 3))
+	gives(t)(router.Request(11, 7, 1))
+	gives(t, "set aside copy 100 at branch 1 (request 11)")(router.Scan(100, 7, 1, nil))
+	gives(t)(router.Suspend(10))
+	snapshot, err := router.Save()
+	if err != nil {
+		t.Fatal(err)
+	}
+	restored, err := Load(snapshot)
+	if err != nil {
+		t.Fatal(err)
+	}
+	defer restored.Close()
+
+	wantHolds(t, restored, 7,
+		Hold{Request: 10, Pickup: 3, Stage: Suspended, Passes: 1},
+		Hold{Request: 11, Pickup: 1, Stage: Ready, Book: 100, LastSeen: 1},
+	)
+	gives(t, "shelve copy 101 at branch 2")(restored.Scan(101, 7, 2, nil))
+	gives(t, "pull copy 101 at branch 2 (request 10)")(restored.Resume(10))
 }
 
 func TestASnapshotWithABranchOffItsRouteIsRefused(t *testing.T) {
