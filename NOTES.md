@@ -10,6 +10,8 @@
 7. Every commitment that begins or ends is announced by an order, and a release comes before any new promise.
 8. Once I suspend my request, I'm given no copy until I resume it.
 9. A saved router loads as it was. Any snapshot that loads keeps these rules, and no later report stops the router.
+10. A snapshot that an earlier version saved still loads, with every place and count of passes.
+11. I can build a release of the router from a fresh copy and use it, just as README.md says.
 
 ## Other rules
 - "Nearer" means picking up at the branch where the copy is. Nobody is passed over for any other reader, even one that the van reaches first. The van's route only decides which branch pulls.

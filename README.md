@@ -100,7 +100,7 @@ For every sequence of events:
 - They assume that memory doesn't run out. If it did, the call would return `ErrStopped` and close the router.
 - They end at the Stet library's exports.
 
-**Only tested:** which free copy is pulled and for which waiting reader, that a count rises by exactly the number of passes, that no needless or repeated order is given, which error a refusal has, that a damaged snapshot fails its checksum, speed, and all of the Go code. The tests compare the router with a plain model on random events, try every one-byte forgery of a snapshot, run a simulated city until every reader is served, and report, save and close from several goroutines at once.
+**Only tested:** which free copy is pulled and for which waiting reader, that a count rises by exactly the number of passes, that no needless or repeated order is given, which error a refusal has, that a damaged snapshot fails its checksum, that a snapshot from the first version loads, that "Try it" works on a fresh copy, speed, and all of the Go code. The tests compare the router with a plain model on random events, try every one-byte forgery of a snapshot, run a simulated city until every reader is served, and report, save and close from several goroutines at once.
 
 **Checked at run time:** `Load` tests a snapshot's checksum, and all that the proofs assume of a router: the rules on commitments, counts and free copies, that its route is valid and has every branch that it mentions, and that each request and copy is filed under its title. The checksum isn't a signature, so a forgery that keeps those rules is accepted.
 
@@ -114,5 +114,7 @@ For every sequence of events:
 | route.stet, ids.stet | The van's loop, and the kinds of number |
 | laws.stet | What follows from the exports' claims, for a caller and a reader |
 | proofs/ | Lemmas for `Stock.fill`, and proofs that Stet has saved |
+| saved/ | The types that snapshots hold, as `stet accept` recorded them. A release needs it up to date |
+| test/readme.sh | Follows "Try it" on a fresh copy. `stet test --scripts` runs it |
 | tests/ | The plain model, and the comparison with it |
 | hosts/go/ | The Go package, its caller and its tests, which test/hosts.sh runs |
