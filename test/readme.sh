@@ -52,3 +52,8 @@ END
 
 changed=$(git -C "$copy" ls-files --modified --others --exclude-standard)
 [ -z "$changed" ] || fail "following README.md left these to commit: $changed"
+
+# The example also runs if that module keeps its dependencies in vendor/.
+go mod vendor
+go run . > "$work/vendored-orders"
+diff -u "$work/orders" "$work/vendored-orders"
