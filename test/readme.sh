@@ -53,7 +53,9 @@ END
 changed=$(git -C "$copy" ls-files --modified --others --exclude-standard)
 [ -z "$changed" ] || fail "following README.md left these to commit: $changed"
 
-# The example also runs if that module keeps its dependencies in vendor/.
+# The example also runs if that module keeps its dependencies in vendor/. That has to hold all
+# that the package needs, since the machine that builds it may have no copy of this project.
 go mod vendor
+mv "$copy" "$work/elsewhere"
 go run . > "$work/vendored-orders"
 diff -u "$work/orders" "$work/vendored-orders"
