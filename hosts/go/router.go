@@ -9,17 +9,18 @@ import "C"
 
 import (
 	"bytes"
-	_ "embed"
+	"embed"
 	"fmt"
 	"runtime"
 	"sync"
 	"unsafe"
 )
 
-// Embedding the archive makes Go's build cache notice when it changes.
+// Go's tools only know of the files in lib/ if they're embedded. This has `go mod vendor` copy them,
+// and the build cache notice when they change. The linker leaves them out of the program.
 //
-//go:embed lib/libholdrouter.a
-var _ string
+//go:embed lib
+var _ embed.FS
 
 // A Router holds every queue in the city. Any number of goroutines may call it, and their calls
 // take turns. Close it to free its memory.
