@@ -25,6 +25,26 @@ func TestABadLineStopsTheRun(t *testing.T) {
 	}
 }
 
+var errDevice = errors.New("the device failed")
+
+// A fullDisk fails each write that it has no room for.
+type fullDisk struct{ room int }
+
+func (d *fullDisk) Write(data []byte) (int, error) {
+	written := min(len(data), d.room)
+	d.room -= written
+	if written < len(data) {
+		return written, errDevice
+	}
+	return written, nil
+}
+
+func TestAFullDiskStopsTheRun(t *testing.T) {
+	if err := run(strings.NewReader("scan 100 7 1\n"), &fullDisk{}); !errors.Is(err, errDevice) {
+		t.Errorf("got %v, want %v", err, errDevice)
+	}
+}
+
 func Example() {
 	day, err := os.Open("day.txt")
 	if err != nil {
