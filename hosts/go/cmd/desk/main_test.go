@@ -45,6 +45,38 @@ func TestAFullDiskStopsTheRun(t *testing.T) {
 	}
 }
 
+// day returns the events in day.txt, and what the desk prints for them if nothing fails.
+func day(t *testing.T) (events, printed string) {
+	t.Helper()
+	contents, err := os.ReadFile("day.txt")
+	if err != nil {
+		t.Fatal(err)
+	}
+	return string(contents), output(t, string(contents))
+}
+
+func output(t *testing.T, events string) string {
+	t.Helper()
+	var printed strings.Builder
+	if err := run(strings.NewReader(events), &printed); err != nil {
+		t.Fatal(err)
+	}
+	return printed.String()
+}
+
+func TestARunOnlySucceedsIfAllOfItIsPrinted(t *testing.T) {
+	events, printed := day(t)
+	for room := range len(printed) + 1 {
+		var want error
+		if room < len(printed) {
+			want = errDevice
+		}
+		if err := run(strings.NewReader(events), &fullDisk{room}); !errors.Is(err, want) {
+			t.Fatalf("with room for %d of %d bytes, got %v, want %v", room, len(printed), err, want)
+		}
+	}
+}
+
 func Example() {
 	day, err := os.Open("day.txt")
 	if err != nil {
