@@ -43,9 +43,12 @@ func run(input io.Reader, output io.Writer) error {
 		if err != nil {
 			return fmt.Errorf("line %d: %w", number, err)
 		}
-		fmt.Fprintln(output, strings.Join(words, " "))
+		text := fmt.Sprintln(strings.Join(words, " "))
 		for _, order := range orders {
-			fmt.Fprintln(output, "  ->", order)
+			text += fmt.Sprintln("  ->", order)
+		}
+		if _, err := io.WriteString(output, text); err != nil {
+			return fmt.Errorf("line %d: %w", number, err)
 		}
 	}
 	return lines.Err()
