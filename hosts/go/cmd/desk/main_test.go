@@ -7,6 +7,7 @@ import (
 	"os"
 	"strings"
 	"testing"
+	"testing/iotest"
 
 	"holdrouter"
 )
@@ -74,6 +75,20 @@ func TestARunOnlySucceedsIfAllOfItIsPrinted(t *testing.T) {
 		if err := run(strings.NewReader(events), &fullDisk{room}); !errors.Is(err, want) {
 			t.Fatalf("with room for %d of %d bytes, got %v, want %v", room, len(printed), err, want)
 		}
+	}
+}
+
+// brokenAfter reads this text, and then fails.
+func brokenAfter(text string) io.Reader {
+	return io.MultiReader(strings.NewReader(text), iotest.ErrReader(errDevice))
+}
+
+func TestHalfALineDoesNotCancelAnotherRequest(t *testing.T) {
+	const before = "request 1 7 2\nrequest 10 7 3\n"
+	var printed strings.Builder
+	err := run(brokenAfter(before+"cancel 1"), &printed) // The whole line is "cancel 10".
+	if !errors.Is(err, errDevice) || printed.String() != before {
+		t.Errorf("got %q and error %v", printed.String(), err)
 	}
 }
 
