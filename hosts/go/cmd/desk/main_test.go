@@ -92,6 +92,24 @@ func TestHalfALineDoesNotCancelAnotherRequest(t *testing.T) {
 	}
 }
 
+func TestAFailedReadStopsTheRunAfterItsLastWholeLine(t *testing.T) {
+	events, _ := day(t)
+	for size := range len(events) + 1 {
+		read := events[:size]
+		want := output(t, read[:strings.LastIndex(read, "\n")+1])
+		var printed strings.Builder
+		if err := run(brokenAfter(read), &printed); !errors.Is(err, errDevice) || printed.String() != want {
+			t.Fatalf("after %d bytes, got %q and error %v, want %q", size, printed.String(), err, want)
+		}
+	}
+}
+
+func TestTheLastLineNeedsNoNewline(t *testing.T) {
+	if got := output(t, "request 10 7 3"); got != "request 10 7 3\n" {
+		t.Errorf("got %q", got)
+	}
+}
+
 func Example() {
 	day, err := os.Open("day.txt")
 	if err != nil {
