@@ -32,9 +32,15 @@ func run(input io.Reader, output io.Writer) error {
 	}
 	defer router.Close()
 
-	lines := bufio.NewScanner(input)
-	for number := 1; lines.Scan(); number++ {
-		event, _, _ := strings.Cut(lines.Text(), "#")
+	// A bufio.Scanner would hand over half a line before it reported a failed read.
+	lines := bufio.NewReader(input)
+	for number, isLast := 1, false; !isLast; number++ {
+		line, err := lines.ReadString('\n')
+		isLast = err == io.EOF
+		if err != nil && !isLast {
+			return fmt.Errorf("line %d: %w", number, err)
+		}
+		event, _, _ := strings.Cut(line, "#")
 		words := strings.Fields(event)
 		if len(words) == 0 {
 			continue
@@ -51,7 +57,7 @@ func run(input io.Reader, output io.Writer) error {
 			return fmt.Errorf("line %d: %w", number, err)
 		}
 	}
-	return lines.Err()
+	return nil
 }
 
 func report(router *holdrouter.Router, event string, args []string) ([]holdrouter.Order, error) {
