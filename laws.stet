@@ -71,7 +71,7 @@ pub proof fn caller_never_promises_twice(
   beliefs_are_told(before, orders[..done], other_book, other_request)
 
   // Releases come first, so the caller's promises are all old ones, or else all new ones.
-  if orders[..done].all(order => order.action is :release or order.request is none) {
+  if orders[..done].all(order => order.action is :release) {
     commits_one_to_one(before, book, request, other_book, other_request)
   } else {
     prove every i in done..orders.size { orders[i].action is not :release }

@@ -63,11 +63,12 @@ spec fn announce_endings(orders: [Order], before: [Hold], after: [Hold]) -> Bool
     }
 }
 
-// No release comes after a promise, so the orders can be carried out one at a time.
+// Releases come before all other orders, so that those can be carried out one at a time. A later
+// release would leave a copy promised twice, or withdraw the slip that has just sent for it.
 pub spec fn release_first(orders: [Order]) -> Bool {
   every i in 0..orders.size {
     every j in 0..i {
-      if orders[i].action is :release { orders[j].action is :release or orders[j].request is none }
+      if orders[i].action is :release { orders[j].action is :release }
     }
   }
 }
