@@ -9,7 +9,7 @@ part laws
 import bytes { Bytes }
 import crc
 import ./ids { Book, Branch, Request, Title }
-import ./orders { Order, announces, release_first }
+import ./orders { Order, announces, handles_only, release_first }
 import ./queue { Hold, passes_are_counted, same_places, same_places_without }
 import ./route { BadRoute, Route }
 import ./stock { Stock, chooses_reader, keeps_copies, places_copy, tracks_shelves }
@@ -85,9 +85,10 @@ spec fn Router.stock(self, title: Title) -> Stock { @stocks.get(title) else Stoc
 
 // What every event promises. Its orders announce each change to this title's commitments, none of
 // those ends without cause, the record of the shelves follows the orders, and no other title has
-// changed. `book` is the copy that the event was about, if any.
+// changed. `book` is the copy that the event was about, if any. No other can be in hand.
 spec fn reports(orders: [Order], before: Router, after: Router, title: Title, book: Book?) -> Bool {
   announces(orders, before.holds(title), after.holds(title))
+    and handles_only(orders, book)
     and keeps_copies(before.holds(title), after.holds(title), book)
     and tracks_shelves(orders, before.stock(title), after.stock(title), book)
     and every other: Title {

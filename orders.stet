@@ -73,6 +73,12 @@ pub spec fn release_first(orders: [Order]) -> Bool {
   }
 }
 
+// Only the copy that's in hand is shelved, shipped or set aside. So no reader is sent for a copy
+// that's still on the van.
+pub spec fn handles_only(orders: [Order], in_hand: Book?) -> Bool {
+  every order in orders { order.action is :pull | :release or order.book == in_hand }
+}
+
 pub spec fn has_ended(was: Hold, after: [Hold]) -> Bool {
   was.book() is not none
     and every hold in after { hold.request != was.request or hold.book() != was.book() }

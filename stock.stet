@@ -4,7 +4,7 @@ part proofs/fill
 
 import bytes { Bytes }
 import ./ids { Book, Branch, Request }
-import ./orders { Order, announces, directs, has_ended }
+import ./orders { Order, announces, directs, handles_only, has_ended }
 import ./queue {
   Commitment, Hold, Progress, Queue, passes_are_counted, same_places, same_places_without,
 }
@@ -176,6 +176,7 @@ pub fn Stock.request(edit self, route: Route, request: Request, pickup: Branch) 
   proved require every hold in @queue.holds { hold.request != request }
   claim @is_on(route)
   claim announces(result, old @queue.holds, @queue.holds)
+  claim handles_only(result, none)
   claim tracks_shelves(result, old self, self, none)
   claim keeps_copies(old @queue.holds, @queue.holds, none)
   claim same_places(old @queue.holds + [Hold { request, pickup }], @queue.holds)
@@ -196,6 +197,7 @@ pub fn Stock.scan(
   proved require @is_on(route) and route.has(branch)
   claim @is_on(route)
   claim announces(result, old @queue.holds, @queue.holds)
+  claim handles_only(result, book)
   claim tracks_shelves(result, old self, self, book)
   claim keeps_copies(old @queue.holds, @queue.holds, book)
   claim places_copy(result, @queue.holds, book, branch, home else branch)
@@ -238,6 +240,7 @@ pub fn Stock.suspend(edit self, route: Route, request: Request) -> List<Order> {
   }
 
   claim announces(result, old @queue.holds, @queue.holds)
+  claim handles_only(result, none)
   claim tracks_shelves(result, old self, self, none)
   claim keeps_copies(old @queue.holds, @queue.holds, none)
 
@@ -258,6 +261,7 @@ pub fn Stock.resume(edit self, route: Route, request: Request) -> List<Order> {
   }
 
   claim announces(result, old @queue.holds, @queue.holds)
+  claim handles_only(result, none)
   claim tracks_shelves(result, old self, self, none)
   claim keeps_copies(old @queue.holds, @queue.holds, none)
 
@@ -276,6 +280,7 @@ pub fn Stock.cancel(edit self, route: Route, request: Request) -> List<Order> {
   }
 
   claim announces(result, old @queue.holds, @queue.holds)
+  claim handles_only(result, none)
   claim tracks_shelves(result, old self, self, none)
   claim keeps_copies(old @queue.holds, @queue.holds, none)
   claim same_places_without(request, old @queue.holds, @queue.holds)
@@ -298,6 +303,7 @@ pub fn Stock.fill(edit self, route: Route, request: Request, book: Book) -> List
   }
 
   claim announces(result, old @queue.holds, @queue.holds)
+  claim handles_only(result, none)
   claim tracks_shelves(result, old self, self, book)
   claim keeps_copies(old @queue.holds, @queue.holds, book)
   claim same_places_without(request, old @queue.holds, @queue.holds)
@@ -319,6 +325,11 @@ pub fn Stock.fill(edit self, route: Route, request: Request, book: Book) -> List
     was.request == request or any hold in @queue.holds { hold == without_book(was, book) }
   }
 
+  prove every other: Request {
+    (any hold in @queue.holds { hold.request == other })
+      == (other != request and (old self).lists(other))
+  }
+
   prove every other: Book {
     if is_known(@queue, @shelved, other) { other != book and (old self).knows(other) }
   }
@@ -337,6 +348,7 @@ pub fn Stock.remove_book(edit self, route: Route, book: Book) -> List<Order> {
   proved require @is_on(route)
   claim @is_on(route)
   claim announces(result, old @queue.holds, @queue.holds)
+  claim handles_only(result, none)
   claim tracks_shelves(result, old self, self, book)
   claim keeps_copies(old @queue.holds, @queue.holds, book)
   claim not @knows(book)
