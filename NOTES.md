@@ -7,17 +7,18 @@
 4. Suspending my request never loses my place, and nor does anything else until I borrow the book or cancel.
 5. I'm never left waiting while a copy sits unclaimed on a shelf.
 6. A report that's refused changes nothing.
-7. Every commitment that begins or ends is announced by an order, and a release comes before any new promise.
+7. Every commitment that begins or ends is announced by an order, and an event's releases come before its other orders.
 8. Once I suspend my request, I'm given no copy until I resume it.
 9. A saved router loads as it was. Any snapshot that loads keeps these rules, and no later report stops the router.
 10. A snapshot that an earlier version saved still loads, with every place and count of passes.
 11. I can build a release of the router from a fresh copy and use it, just as README.md says.
+12. I'm only told that my copy is ready once it has been scanned at my pickup branch.
 
 ## Other rules
 - "Nearer" means picking up at the branch where the copy is. Nobody is passed over for any other reader, even one that the van reaches first. The van's route only decides which branch pulls.
 - A request is passed over when a copy is committed to a later one while it's waiting. That isn't counted while it's suspended or has a copy of its own, even if that copy later goes missing.
 - The caller says with each scan whether a copy that nobody wants goes home. With no home it's shelved where it is.
-- A router's route and limit stay as they were when it was made, and a snapshot keeps both. A new router can be filled from `Holds`, which keeps places but not counts of passes.
+- A router's route and limit stay as they were when it was made, and a snapshot keeps both. A new router can be filled from `Holds`, which keeps places but not counts of passes. Its suspensions and copies have to be reported again.
 - A request can be suspended at any stage. Its copy is released, even from the hold shelf, and its count of passes stays.
 - A copy that's released on the van or the hold shelf isn't offered to anyone until its next scan.
 - A reader who resumes, or whose copy goes missing, doesn't take a copy that's already committed to a later request.
@@ -28,3 +29,4 @@
 - A report is refused if it names a branch that's off the route, opens a request that's already open, or names one that isn't.
 - A copy is refused under a second title, until `RemoveBook` or `Fill` has taken it from the first.
 - The van's route lists each branch once, and has at least one.
+- cmd/desk stops at the first line that's refused, or that it can't read whole or print, and exits with 1.

@@ -84,7 +84,8 @@ In the tests' simulated city, allowing 3 passes takes about 2,900 van trips for 
 ## What's proved
 For every sequence of events:
 - **No double promises.** A copy is committed to at most one request, and a request to at most one copy, across all titles.
-- **The orders tell the whole story.** Each commitment that begins or moves on has a `Pull`, `Ship` or `SetAside` for the right branch, each one that ends has a `Release`, and no other order names a request. So a caller that only follows the orders agrees with the router after each event, and even partway through one it never has a copy promised to two readers, or two copies to one.
+- **The orders tell the whole story.** Each commitment that begins or moves on has a `Pull`, `Ship` or `SetAside` for the right branch, each one that ends has a `Release`, and no other order names a request. Releases come first. So a caller that only follows the orders agrees with the router after each event, and even partway through one it never has a copy promised to two readers, or two copies to one.
+- **A reader is only sent for a copy that's there.** `SetAside` is only ordered for the copy that has just been scanned, at the reader's pickup branch.
 - **Passing over is limited.** Whenever an event leaves you waiting while a later request gains a copy, your count rises. It never falls, and never exceeds the limit.
 - **Places are kept.** A new request goes to the back, and only its own `Cancel` or `Fill` takes it out. Nothing reorders a queue, so suspending a request never loses its place.
 - **Suspension holds.** A request is suspended from its `Suspend` until it's resumed or closed, and at no other time. Meanwhile it has no copy.
@@ -100,7 +101,7 @@ For every sequence of events:
 - They assume that memory doesn't run out. If it did, the call would return `ErrStopped` and close the router.
 - They end at the Stet library's exports.
 
-**Only tested:** which free copy is pulled and for which waiting reader, that a count rises by exactly the number of passes, that no needless or repeated order is given, which error a refusal has, that a damaged snapshot fails its checksum, that a snapshot from the first version loads, that "Try it" works on a fresh copy, speed, and all of the Go code. The tests compare the router with a plain model on random events, try every one-byte forgery of a snapshot, run a simulated city until every reader is served, and report, save and close from several goroutines at once.
+**Only tested:** which free copy is pulled and for which waiting reader, that a count rises by exactly the number of passes, that no needless or repeated order is given, which error a refusal has, that a damaged snapshot fails its checksum, that a snapshot from the first version loads, that "Try it" works on a fresh copy and after `go mod vendor`, speed, and all of the Go code. The tests compare the router with a plain model on random events, try every one-byte forgery of a snapshot, run a simulated city until every reader is served, and report, save and close from several goroutines at once.
 
 **Checked at run time:** `Load` tests a snapshot's checksum, and all that the proofs assume of a router: the rules on commitments, counts and free copies, that its route is valid and has every branch that it mentions, and that each request and copy is filed under its title. The checksum isn't a signature, so a forgery that keeps those rules is accepted.
 
