@@ -1,5 +1,12 @@
 # Notes
 
+## Open questions
+1. **Should a new router be told which copies are already on the hold shelves?** There's no call for that, at the first start or when a new branch needs a new router. If requests 10 and 11 both pick up at branch 3, and copy 100 is on its hold shelf for 11, scanning it sets it aside for 10, and both readers have a notice. The way round is to report and suspend every request, resume each one that has a copy on the hold shelf and scan that copy, and then resume the rest, oldest first. The alternative is a call that restores a `Hold`, with its count of passes.
+2. **Should the router keep track of a released copy until its next scan?** Today it doesn't, and `Holds` doesn't show one. If the slip for a copy on the hold shelf is lost, the copy stays there while readers wait, and only the caller can notice. A reader who suspends and resumes before that scan has another copy sent from afar. The same goes for an overdue pull that's reported missing, though the copy is still on its shelf. The alternative is to list such copies, so that staff can chase them.
+3. **Should a copy that leaves the hold shelf withdraw its pickup notice?** If it's scanned at another branch, it's shipped back with no `Release`, so the notice stands unless the caller acts on that `Ship`. The alternative is a `Release` and then the `Ship`.
+4. **Should a copy that's freed at a reader's own branch replace their pull from afar?** Only a scanned copy does. If a `Cancel` frees a copy on branch 3's shelves while branch 1 has yet to pull for a reader at 3, the van still makes the trip. The alternative is to call that pull off.
+5. **Should a return replace a pull at the same branch?** It does, which saves no trip, and counts as a pass for those waiting ahead. If the freed copy then goes to another reader there, one return has cost them two passes, so the van is sent sooner than it need be. The alternative is to leave such a pull alone.
+
 ## Rules that must always hold
 1. A copy is never promised to two readers.
 2. A request never has two copies.
