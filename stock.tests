@@ -89,6 +89,14 @@ test "a copy on the hold shelf isn't replaced" {
   expect stock.scan(van, 101, 3, none) == [order(:shelve, 101, 3)]
 }
 
+test "a copy that leaves the hold shelf withdraws its notice, and stays with its reader" {
+  // Request 10 is waiting ahead of it, at the branch where it turns up, and is at the limit.
+  var stock = waiting_at([2, 3], max_passes: 1)
+  expect stock.scan(van, 100, 3, none) == [order(:set_aside, 100, 3, 11)]
+  expect stock.scan(van, 100, 2, none) == [order(:release, 100, 3, 11), order(:ship, 100, 3, 11)]
+  expect stock.passes() == [1, 0]
+}
+
 test "replacing a copy passes over those who wait ahead, so the limit applies" {
   var stock = waiting_at([4, 1], max_passes: 1)
   _ = stock.scan(van, 100, 1, none)

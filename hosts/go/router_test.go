@@ -81,6 +81,24 @@ func TestALocalReturnReplacesATravelingCopy(t *testing.T) {
 	gives(t, "ship copy 100 to branch 4 (request 11)")(router.Scan(100, 7, 2, nil))
 }
 
+func TestACopyThatLeavesTheHoldShelfWithdrawsItsNotice(t *testing.T) {
+	router := newRouter(t)
+	gives(t)(router.Request(10, 7, 3))
+	gives(t, "set aside copy 100 at branch 3 (request 10)")(router.Scan(100, 7, 3, nil))
+	gives(t)(router.Request(11, 7, 2))
+	gives(t,
+		"release copy 100, last seen at branch 3 (request 10)",
+		"ship copy 100 to branch 3 (request 10)",
+	)(router.Scan(100, 7, 2, nil))
+	wantHolds(t, router, 7,
+		Hold{Request: 10, Pickup: 3, Stage: Traveling, Book: 100, LastSeen: 2},
+		Hold{Request: 11, Pickup: 2, Stage: Waiting},
+	)
+	gives(t, "ship copy 100 to branch 3 (request 10)")(router.Scan(100, 7, 4, nil))
+	gives(t, "set aside copy 100 at branch 3 (request 10)")(router.Scan(100, 7, 3, nil))
+	gives(t, "set aside copy 100 at branch 3 (request 10)")(router.Scan(100, 7, 3, nil))
+}
+
 func TestNobodyIsPassedOverForABranchThatTheVanReachesFirst(t *testing.T) {
 	router := newRouterOn(t, 1, 2, 3)
 	gives(t)(router.Request(10, 7, 1))
