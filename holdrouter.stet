@@ -9,7 +9,7 @@ part laws
 import bytes { Bytes }
 import crc
 import ./ids { Book, Branch, Request, Title }
-import ./orders { Order, announces, handles_only, release_first }
+import ./orders { Order, announces, handles_only, is_ready, release_first }
 import ./queue { Hold, passes_are_counted, same_places, same_places_without }
 import ./route { BadRoute, Route }
 import ./stock { Stock, chooses_reader, keeps_copies, places_copy, tracks_shelves }

@@ -113,6 +113,57 @@ proof fn beliefs_are_told(start: Router, done: [Order], book: Book, request: Req
   }
 }
 
+spec fn Router.has_ready(self, book: Book, request: Request) -> Bool {
+  @request_titles.get(request) is some(title) and any hold in @holds(title) {
+    hold.request == request and hold.book() == book and is_ready(hold)
+  }
+}
+
+// Whether a reader has a pickup notice for this copy, once the caller has carried these orders out.
+// Setting it aside sends one, and only a release withdraws it.
+spec fn has_notice(start: Router, done: [Order], book: Book, request: Request) -> Bool {
+  last = done.last() else return start.has_ready(book, request)
+  if last.book == book and last.request == request and last.action is :set_aside | :release {
+    return last.action is :set_aside
+  }
+
+  has_notice(start, done[..done.size - 1], book, request)
+}
+
+// After any event, a reader has a notice if their copy is on the hold shelf, and only then.
+pub proof fn notices_are_true(
+  before: Router,
+  after: Router,
+  title: Title,
+  reported: Book?,
+  orders: [Order],
+  book: Book,
+  request: Request,
+) {
+  require reports(orders, before, after, title, reported)
+
+  claim has_notice(before, orders, book, request) == after.has_ready(book, request)
+
+  notices_are_told(before, orders, book, request)
+}
+
+// A notice stands if an order has sent it, or if it stood at the start and none has withdrawn it.
+proof fn notices_are_told(start: Router, done: [Order], book: Book, request: Request) {
+  require release_first(done)
+
+  claim has_notice(start, done, book, request)
+    == ((any order in done {
+      order.book == book and order.request == request and order.action is :set_aside
+    })
+      or (start.has_ready(book, request) and every order in done {
+        order.book != book or order.request != request or order.action is not :release
+      }))
+
+  if done.size > 0 {
+    notices_are_told(start, done[..done.size - 1], book, request)
+  }
+}
+
 // While anybody is waiting for a title, each copy of it that's on a shelf is being pulled.
 pub proof fn no_copy_sits_unclaimed(router: Router, title: Title, book: Book, branch: Branch) {
   require router.stock(title).has_on_shelf(book, branch)

@@ -1,6 +1,6 @@
 // What the router tells the circulation system to do.
 import ./ids { Book, Branch, Request }
-import ./queue { Hold }
+import ./queue { Commitment, Hold }
 
 pub type Action =
   // Put the copy on the open shelves at the branch.
@@ -13,7 +13,8 @@ pub type Action =
   // Put the copy on the van, bound for the branch.
   | ship
   // The copy is no longer held for this request, so withdraw any pull slip or pickup notice. If
-  // it's on the van, it's redirected at its next scan.
+  // it's on the van, it's redirected at its next scan. A copy that has strayed from the hold shelf
+  // is released too, and the next order ships it back for the same request.
   | release
 
 // `request` is the one that the copy is committed to or released from, if there is one.
@@ -49,18 +50,29 @@ spec fn announce_beginnings(orders: [Order], before: [Hold], after: [Hold]) -> B
   }
 }
 
-// Each commitment that ends has a release, and nothing else has one.
+// Each commitment that ends has a release, as does each notice that's no longer true. Nothing else
+// has one.
 spec fn announce_endings(orders: [Order], before: [Hold], after: [Hold]) -> Bool {
   (every was in before {
-    if has_ended(was, after) {
+    if needs_release(was, after) {
       any order in orders { releases(order, was) }
     }
   })
     and every order in orders {
       if order.action is :release {
-        any was in before { has_ended(was, after) and releases(order, was) }
+        any was in before { needs_release(was, after) and releases(order, was) }
       }
     }
+}
+
+spec fn needs_release(was: Hold, after: [Hold]) -> Bool {
+  has_ended(was, after)
+    or (is_ready(was) and every hold in after { hold.request != was.request or not is_ready(hold) })
+}
+
+// Its copy is on the hold shelf.
+pub spec fn is_ready(hold: Hold) -> Bool {
+  hold.stage is :committed(Commitment { progress: :set_aside, .. })
 }
 
 // Releases come before all other orders, so that those can be carried out one at a time. A later

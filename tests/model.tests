@@ -90,6 +90,11 @@ fn Model.scan(edit self, book: Book, title: Title, branch: Branch, home: Branch)
   if taker is none {
     taker = @choose(title, branch, is_in_hand: true)
     if taker is some(at) { @release(at) }
+  } else if taker is some(at) and @readers[at].hold.pickup != branch {
+    // A copy that has left the hold shelf loses its notice, and keeps its reader.
+    if @readers[at].hold.stage is :committed(held) and held.progress is :set_aside {
+      @release(at, is_gone: true)
+    }
   }
 
   if taker is some(at) {
