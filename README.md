@@ -65,7 +65,7 @@ Branches, titles, copies and requests are your own int64 numbers. To begin, scan
 | `SetAside` | Put it on the hold shelf, and tell the reader. |
 | `Pull` | Fetch it and scan it, or report it missing. With no request, it's on the hold shelf. |
 | `Ship` | Put it on the van, bound for the order's branch. |
-| `Release` | It's no longer held for this request, so withdraw any pull slip or pickup notice. |
+| `Release` | It's no longer held for this request, so withdraw any pull slip or pickup notice. If it has strayed from the hold shelf, the next order ships it back for the same request. |
 
 `Holds(title)` lists a title's queue. `Save` and `Load` carry the router over a restart. The same events always give the same orders, so you can keep a log and replay what came after the last snapshot.
 
@@ -74,7 +74,7 @@ Any number of goroutines may call a router, and their calls take turns. One call
 The router has no clock. A request keeps its copy until you say otherwise, so report a pull or a shipment that's overdue as missing.
 
 ## How it decides
-- **A scanned copy that's committed** stays with its request. It's set aside at the pickup branch, and shipped there from any other.
+- **A scanned copy that's committed** stays with its request. It's set aside at the pickup branch, and shipped there from any other. If it was on the hold shelf, a `Release` withdraws its notice before that `Ship`, and no count of passes changes.
 - **Any other scanned copy** goes to the oldest request for pickup at that branch, even one whose own copy is being pulled or is on the van. That other copy is released, and one on the van is redirected at its next scan. With no such request, it's shipped to the oldest one that's waiting. If nobody is waiting, it's shelved, or shipped to its home if you gave one.
 - **Each reader who's left waiting ahead is passed over once.** While a reader who has reached the limit is waiting, nobody behind them gets a copy.
 - **A request that finds copies on the shelves** has the one with the shortest ride along the van's loop pulled. A copy whose pull is called off is offered to those waiting, with local readers first and the same limit.
@@ -84,8 +84,8 @@ In the tests' simulated city, allowing 3 passes takes about 2,900 van trips for 
 ## What's proved
 For every sequence of events:
 - **No double promises.** A copy is committed to at most one request, and a request to at most one copy, across all titles.
-- **The orders tell the whole story.** Each commitment that begins or moves on has a `Pull`, `Ship` or `SetAside` for the right branch, each one that ends has a `Release`, and no other order names a request. Releases come first. So a caller that only follows the orders agrees with the router after each event, and even partway through one it never has a copy promised to two readers, or two copies to one.
-- **A reader is only sent for a copy that's there.** `SetAside` is only ordered for the copy that has just been scanned, at the reader's pickup branch.
+- **The orders tell the whole story.** Each commitment that begins or moves on has a `Pull`, `Ship` or `SetAside` for the right branch, each one that ends or strays from the hold shelf has a `Release`, and no other order names a request. Releases come first. So a caller that only follows the orders agrees with the router after each event, and even partway through one it never has a copy promised to two readers, or two copies to one.
+- **A reader is only sent for a copy that's there.** `SetAside` is only ordered for the copy that has just been scanned, at the reader's pickup branch. After every event, a notice stands just if the router has that copy on the hold shelf, so one that's scanned at another branch has its notice withdrawn.
 - **Passing over is limited.** Whenever an event leaves you waiting while a later request gains a copy, your count rises. It never falls, and never exceeds the limit.
 - **Places are kept.** A new request goes to the back, and only its own `Cancel` or `Fill` takes it out. Nothing reorders a queue, so suspending a request never loses its place.
 - **Suspension holds.** A request is suspended from its `Suspend` until it's resumed or closed, and at no other time. Meanwhile it has no copy.

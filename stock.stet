@@ -208,9 +208,16 @@ pub fn Stock.scan(
 
   @shelved.swap_remove(book)
   if @queue.find_holder(book) is some(at) {
-    commitment = in_hand(book, branch, @queue.holds[at].pickup)
+    hold = @queue.holds[at]
+    commitment = in_hand(book, branch, hold.pickup)
     @queue.set_stage(at, :committed(commitment))
-    return [order_for(@queue.holds[at], commitment)]
+
+    // A copy that has strayed from the hold shelf keeps its reader, whose notice is withdrawn.
+    if hold.stage is :committed(had) and had.progress is :set_aside and branch != hold.pickup {
+      return [release_order(hold, had), order_for(hold, commitment)]
+    }
+
+    return [order_for(hold, commitment)]
   }
 
   if choose_reader(@queue, branch, can_take_return) is some(at) {

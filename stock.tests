@@ -102,7 +102,7 @@ test "replacing a copy passes over those who wait ahead, so the limit applies" {
   _ = stock.scan(van, 100, 1, none)
 
   // Request 11's copy is carried off by mistake, and has to be shipped back.
-  expect stock.scan(van, 100, 2, none) == [order(:ship, 100, 1, 11)]
+  expect stock.scan(van, 100, 2, none) == [order(:release, 100, 1, 11), order(:ship, 100, 1, 11)]
   expect stock.scan(van, 101, 1, none) == [order(:ship, 101, 4, 10)]
 }
 

@@ -31,7 +31,8 @@ const (
 	// Ship puts the copy on the van, bound for the branch.
 	Ship Action = C.holdrouter_Action_ship
 	// Release says that the copy is no longer held for the request, so withdraw any pull slip or
-	// pickup notice. If it's on the van, it's redirected at its next scan.
+	// pickup notice. If it's on the van, it's redirected at its next scan. A copy that has strayed
+	// from the hold shelf is released too, and the next order ships it back for the same request.
 	Release Action = C.holdrouter_Action_release
 )
 
