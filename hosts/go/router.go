@@ -4,6 +4,7 @@ package holdrouter
 
 // #cgo LDFLAGS: ${SRCDIR}/lib/libholdrouter.a
 // #include <stdlib.h>
+// #include <string.h>
 // #include "lib/holdrouter.h"
 import "C"
 
@@ -186,16 +187,19 @@ func (r *Router) report(call func(*outcome) status) ([]Order, error) {
 // open allocates a router, and has build fill in its handle.
 func open(build func(*Router) error) (*Router, error) {
 	r := &Router{
-		heap:   (*C.holdrouter_Heap)(C.malloc(C.sizeof_holdrouter_Heap)),
-		handle: (*C.holdrouter_Router)(C.malloc(C.sizeof_holdrouter_Router)),
+		heap:   (*C.holdrouter_Heap)(zeroed(C.sizeof_holdrouter_Heap)),
+		handle: (*C.holdrouter_Router)(zeroed(C.sizeof_holdrouter_Router)),
 	}
-	*r.heap = C.holdrouter_Heap{}
 	if err := r.locked(func() error { return build(r) }); err != nil {
 		r.Close()
 		return nil, err
 	}
 	return r, nil
 }
+
+// zeroed allocates C memory that Go can write to. C has to clear it first, or the garbage collector
+// may take what was there for a Go pointer. Unlike C.calloc, C.malloc never returns nil.
+func zeroed(size C.size_t) unsafe.Pointer { return C.memset(C.malloc(size), 0, size) }
 
 // locked runs calls to the library one at a time. It stays on one thread, since that's where the
 // library keeps the reason that a call stopped.
