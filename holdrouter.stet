@@ -10,8 +10,9 @@ import bytes { Bytes }
 import crc
 import ./ids { Book, Branch, Request, Title }
 import ./orders { Order, announces, handles_only, is_ready, release_first }
-import ./queue { Hold, passes_are_counted, same_places, same_places_without }
+import ./queue { Hold, Queue, passes_are_counted, same_places, same_places_without }
 import ./route { BadRoute, Route }
+import ./start { BadStart, FreeCopy, OpenRequest, file_books, file_requests, list_by_title }
 import ./stock { Stock, chooses_reader, keeps_copies, places_copy, tracks_shelves }
 
 // Why a report was refused. A refused report changes nothing.
@@ -126,6 +127,31 @@ export fn Router.new(branches: [Branch], max_passes: Size) -> Router fails BadRo
   claim if succeeds { result.stocks.is_empty() and result.book_titles.is_empty() }
 
   Router { route: Route.new(branches), max_passes }
+}
+
+// Makes a router from work that's under way, and returns its first orders. Each title's requests
+// come oldest first. Their commitments are taken as already announced, so the only orders pull free
+// copies for waiting readers, title by title from the lowest number.
+export fn Router.start(
+  branches: [Branch],
+  max_passes: Size,
+  requests: [OpenRequest],
+  copies: [FreeCopy],
+) -> (Router, List<Order>) fails BadRoute | BadStart {
+  route = Route.new(branches)
+  request_titles = file_requests(requests, route, max_passes)
+  book_titles = file_books(requests, copies, route)
+  listings = list_by_title(requests, copies)
+
+  var stocks = Map<Title, Stock>(), orders = List<Order>()
+  for title in listings.keys().sorted() {
+    listing = listings[title]
+    (stock, pulls) = Stock.start(route, Queue.of(max_passes, listing.holds), listing.shelved)
+    stocks[title] = stock
+    orders += pulls
+  }
+
+  (Router { route, max_passes, stocks, request_titles, book_titles }, orders)
 }
 
 // Puts a request at the back of its title's queue.

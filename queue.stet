@@ -89,6 +89,9 @@ spec fn gained_book(before: [Hold], hold: Hold) -> Bool {
 
 pub fn Queue.new(max_passes: Size) -> Queue { Queue { max_passes } }
 
+// Takes over requests that already have their places, counts of passes and copies.
+pub fn Queue.of(max_passes: Size, holds: [Hold]) -> Queue { Queue { max_passes, holds } }
+
 pub fn Queue.find(self, request: Request) -> Int? {
   @holds.find_where(hold => hold.request == request)
 }

@@ -171,6 +171,19 @@ spec fn are_apart(queue: Queue, shelved: Map<Book, Branch>) -> Bool {
 
 pub fn Stock.new(max_passes: Size) -> Stock { Stock { queue: Queue.new(max_passes) } }
 
+// Takes over work that's under way, and has free copies pulled for those who are waiting.
+pub fn Stock.start(
+  route: Route,
+  take queue: Queue,
+  take shelved: Map<Book, Branch>,
+) -> (Stock, List<Order>) {
+  proved require are_on(route, queue, shelved) and are_apart(queue, shelved)
+
+  var orders = List<Order>()
+  settle(edit queue, edit shelved, route, edit orders)
+  (Stock { queue, shelved }, orders)
+}
+
 pub fn Stock.request(edit self, route: Route, request: Request, pickup: Branch) -> List<Order> {
   proved require @is_on(route) and route.has(pickup)
   proved require every hold in @queue.holds { hold.request != request }
