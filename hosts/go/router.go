@@ -34,16 +34,12 @@ type Router struct {
 // New returns a router with no requests or copies. The route is the van's loop, in the order that
 // it's driven. A reader may be passed over for someone nearer maxPasses times.
 func New(route []Branch, maxPasses int) (*Router, error) {
-	if maxPasses < 0 || maxPasses > 1<<56 {
+	if !isSize(maxPasses) {
 		return nil, ErrBadMaxPasses
-	}
-	branches := C.holdrouter_IntSlice{
-		data: (*C.int64_t)(unsafe.Pointer(unsafe.SliceData(route))),
-		size: C.size_t(len(route)),
 	}
 	return open(func(r *Router) error {
 		var result C.holdrouter_RouterOrBadRoute
-		if err := r.check(C.holdrouter_try_Router_new(r.heap, branches, C.int64_t(maxPasses), &result)); err != nil {
+		if err := r.check(C.holdrouter_try_Router_new(r.heap, routeToC(route), C.int64_t(maxPasses), &result)); err != nil {
 			return err
 		}
 		if result.kind != C.holdrouter_RouterOrBadRoute_ok {
@@ -52,6 +48,40 @@ func New(route []Branch, maxPasses int) (*Router, error) {
 		*r.handle = *(*C.holdrouter_Router)(unsafe.Pointer(&result.anon0))
 		return nil
 	})
+}
+
+// Start returns a router that takes over work that's under way, and its first orders. The route and
+// maxPasses are as for New. A title's requests come oldest first, and titles may be mixed. The free
+// copies may be in any order.
+//
+// The requests' commitments are taken as already announced, so the only orders pull free copies for
+// waiting readers, title by title from the lowest number.
+func Start(route []Branch, maxPasses int, requests []OpenRequest, free []FreeCopy) (*Router, []Order, error) {
+	if !isSize(maxPasses) {
+		return nil, nil, ErrBadMaxPasses
+	}
+	openRequests, err := requestsToC(requests)
+	if err != nil {
+		return nil, nil, err
+	}
+	var orders []Order
+	router, err := open(func(r *Router) (err error) {
+		var result C.holdrouter_RouterOrderListTupleOrBadRouteOrBadStart
+		if err := r.check(C.holdrouter_try_Router_start(r.heap, routeToC(route), C.int64_t(maxPasses), openRequests, copiesToC(free), &result)); err != nil {
+			return err
+		}
+		if result.kind != C.holdrouter_RouterOrderListTupleOrBadRouteOrBadStart_ok {
+			return startErrorFromC((*C.holdrouter_BadRouteOrBadStart)(unsafe.Pointer(&result.anon0)))
+		}
+		started := (*C.holdrouter_RouterOrderListTuple)(unsafe.Pointer(&result.anon0))
+		*r.handle = started.item0
+		orders, err = r.takeOrders(&started.item1)
+		return err
+	})
+	if err != nil {
+		return nil, nil, err
+	}
+	return router, orders, nil
 }
 
 // Load restores a router from what Save returned.
@@ -164,10 +194,10 @@ type (
 	outcome = C.holdrouter_OrderListOrRefusal
 )
 
-// report makes a call that reports an event, and copies its orders out of the library.
+// report makes a call that reports an event, and returns its orders.
 func (r *Router) report(call func(*outcome) status) ([]Order, error) {
 	var orders []Order
-	err := r.locked(func() error {
+	err := r.locked(func() (err error) {
 		var result outcome
 		if err := r.check(call(&result)); err != nil {
 			return err
@@ -175,13 +205,19 @@ func (r *Router) report(call func(*outcome) status) ([]Order, error) {
 		if result.kind != C.holdrouter_OrderListOrRefusal_ok {
 			return lookUp(refusals, *(*C.holdrouter_Refusal)(unsafe.Pointer(&result.anon0)))
 		}
-		list := (*C.holdrouter_OrderList)(unsafe.Pointer(&result.anon0))
-		for _, order := range unsafe.Slice(list.data, list.size) {
-			orders = append(orders, orderFromC(order))
-		}
-		return r.check(C.holdrouter_try_drop_OrderList(r.heap, list))
+		orders, err = r.takeOrders((*C.holdrouter_OrderList)(unsafe.Pointer(&result.anon0)))
+		return err
 	})
 	return orders, err
+}
+
+// takeOrders copies a list of orders out of the library, and frees it.
+func (r *Router) takeOrders(list *C.holdrouter_OrderList) ([]Order, error) {
+	var orders []Order
+	for _, order := range unsafe.Slice(list.data, list.size) {
+		orders = append(orders, orderFromC(order))
+	}
+	return orders, r.check(C.holdrouter_try_drop_OrderList(r.heap, list))
 }
 
 // open allocates a router, and has build fill in its handle.
@@ -232,4 +268,28 @@ func (r *Router) free() {
 	C.free(unsafe.Pointer(r.heap))
 	C.free(unsafe.Pointer(r.handle))
 	r.heap, r.handle = nil, nil
+}
+
+func routeToC(route []Branch) C.holdrouter_IntSlice {
+	return C.holdrouter_IntSlice{data: (*C.int64_t)(unsafe.Pointer(unsafe.SliceData(route))), size: C.size_t(len(route))}
+}
+
+func requestsToC(requests []OpenRequest) (C.holdrouter_OpenRequestSlice, error) {
+	list := make([]C.holdrouter_OpenRequest, len(requests))
+	for i, request := range requests {
+		hold, err := holdToC(request.Hold)
+		if err != nil {
+			return C.holdrouter_OpenRequestSlice{}, err
+		}
+		list[i] = C.holdrouter_OpenRequest{title: C.int64_t(request.Title), hold: hold}
+	}
+	return C.holdrouter_OpenRequestSlice{data: unsafe.SliceData(list), size: C.size_t(len(list))}, nil
+}
+
+func copiesToC(copies []FreeCopy) C.holdrouter_FreeCopySlice {
+	list := make([]C.holdrouter_FreeCopy, len(copies))
+	for i, free := range copies {
+		list[i] = C.holdrouter_FreeCopy{book: C.int64_t(free.Book), title: C.int64_t(free.Title), branch: C.int64_t(free.Branch)}
+	}
+	return C.holdrouter_FreeCopySlice{data: unsafe.SliceData(list), size: C.size_t(len(list))}
 }

@@ -85,6 +85,20 @@ type Hold struct {
 // HasBook reports whether a copy is committed to the request.
 func (h Hold) HasBook() bool { return h.Stage != Waiting && h.Stage != Suspended }
 
+// An OpenRequest is a request that a router starts with. Book and LastSeen are ignored if it's
+// Waiting or Suspended.
+type OpenRequest struct {
+	Title Title
+	Hold
+}
+
+// A FreeCopy is a copy that's on the open shelves at a branch, and isn't committed to a request.
+type FreeCopy struct {
+	Book   Book
+	Title  Title
+	Branch Branch
+}
+
 // A call that returns one of these has changed nothing.
 var (
 	ErrEmptyRoute       = errors.New("holdrouter: the van's route has no branches")
@@ -94,6 +108,10 @@ var (
 	ErrDuplicateRequest = errors.New("holdrouter: the request is already open")
 	ErrUnknownRequest   = errors.New("holdrouter: the request isn't open")
 	ErrWrongTitle       = errors.New("holdrouter: the copy belongs to another title")
+	ErrDuplicateBook    = errors.New("holdrouter: a copy is listed twice")
+	ErrBadPasses        = errors.New("holdrouter: a count of passes is negative or above the limit")
+	ErrUnknownStage     = errors.New("holdrouter: a request's stage is unknown")
+	ErrReadyElsewhere   = errors.New("holdrouter: a ready copy was last seen away from its pickup branch")
 	ErrBadSnapshot      = errors.New("holdrouter: the snapshot is damaged")
 	ErrClosed           = errors.New("holdrouter: the router is closed")
 )
@@ -104,6 +122,14 @@ var ErrStopped = errors.New("holdrouter: the library stopped")
 var routeErrors = map[C.holdrouter_BadRoute]error{
 	C.holdrouter_BadRoute_empty:           ErrEmptyRoute,
 	C.holdrouter_BadRoute_repeated_branch: ErrRepeatedBranch,
+}
+
+var startErrors = map[C.holdrouter_BadStart]error{
+	C.holdrouter_BadStart_unknown_branch:    ErrUnknownBranch,
+	C.holdrouter_BadStart_duplicate_request: ErrDuplicateRequest,
+	C.holdrouter_BadStart_duplicate_book:    ErrDuplicateBook,
+	C.holdrouter_BadStart_too_many_passes:   ErrBadPasses,
+	C.holdrouter_BadStart_ready_elsewhere:   ErrReadyElsewhere,
 }
 
 var refusals = map[C.holdrouter_Refusal]error{
@@ -117,6 +143,12 @@ var committedStages = map[C.holdrouter_Progress]Stage{
 	C.holdrouter_Progress_pulling:   Pulling,
 	C.holdrouter_Progress_traveling: Traveling,
 	C.holdrouter_Progress_set_aside: Ready,
+}
+
+var progressOfStages = map[Stage]C.holdrouter_Progress{
+	Pulling:   C.holdrouter_Progress_pulling,
+	Traveling: C.holdrouter_Progress_traveling,
+	Ready:     C.holdrouter_Progress_set_aside,
 }
 
 // lookUp panics if the library has gained a case that this package doesn't know. A plain lookup
@@ -150,6 +182,39 @@ func holdFromC(hold C.holdrouter_Hold) Hold {
 		result.Book, result.LastSeen = Book(commitment.book), Branch(commitment.branch)
 	}
 	return result
+}
+
+func startErrorFromC(failure *C.holdrouter_BadRouteOrBadStart) error {
+	if failure.kind == C.holdrouter_BadRouteOrBadStart_BadRoute {
+		return lookUp(routeErrors, *(*C.holdrouter_BadRoute)(unsafe.Pointer(&failure.anon0)))
+	}
+	return lookUp(startErrors, *(*C.holdrouter_BadStart)(unsafe.Pointer(&failure.anon0)))
+}
+
+// isSize reports whether the library can take n as a count. Any other number would stop the call.
+func isSize(n int) bool { return 0 <= n && n <= 1<<56 }
+
+// holdToC refuses what the library's types can't hold, and leaves the other checks to the library.
+func holdToC(hold Hold) (C.holdrouter_Hold, error) {
+	result := C.holdrouter_Hold{request: C.int64_t(hold.Request), pickup: C.int64_t(hold.Pickup), passes: C.int64_t(hold.Passes)}
+	if !isSize(hold.Passes) {
+		return result, ErrBadPasses
+	}
+	switch hold.Stage {
+	case Waiting:
+		result.stage.kind = C.holdrouter_Stage_waiting
+	case Suspended:
+		result.stage.kind = C.holdrouter_Stage_suspended
+	default:
+		progress, ok := progressOfStages[hold.Stage]
+		if !ok {
+			return result, ErrUnknownStage
+		}
+		result.stage.kind = C.holdrouter_Stage_committed
+		commitment := (*C.holdrouter_Commitment)(unsafe.Pointer(&result.stage.anon0))
+		*commitment = C.holdrouter_Commitment{book: C.int64_t(hold.Book), branch: C.int64_t(hold.LastSeen), progress: progress}
+	}
+	return result, nil
 }
 
 func optionalToC[T ~int64](value *T) C.holdrouter_IntOrNone {

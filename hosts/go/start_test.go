@@ -1,0 +1,149 @@
+package holdrouter_test
+
+import (
+	"bytes"
+	"errors"
+	"math"
+	"testing"
+
+	. "holdrouter"
+)
+
+var van = []Branch{1, 2, 3, 4}
+
+func ofTitle(title Title, holds ...Hold) []OpenRequest {
+	var requests []OpenRequest
+	for _, hold := range holds {
+		requests = append(requests, OpenRequest{Title: title, Hold: hold})
+	}
+	return requests
+}
+
+// start starts a router with a limit of 2, and checks its first orders.
+func start(t *testing.T, route []Branch, requests []OpenRequest, free []FreeCopy, want ...string) *Router {
+	t.Helper()
+	router, orders, err := Start(route, 2, requests, free)
+	gives(t, want...)(orders, err)
+	t.Cleanup(router.Close)
+	return router
+}
+
+func save(t *testing.T, router *Router) []byte {
+	t.Helper()
+	snapshot, err := router.Save()
+	if err != nil {
+		t.Fatal(err)
+	}
+	return snapshot
+}
+
+func TestACopyOnTheHoldShelfStaysWithItsReader(t *testing.T) {
+	holds := []Hold{
+		{Request: 10, Pickup: 3, Stage: Waiting, Passes: 1},
+		{Request: 11, Pickup: 3, Stage: Ready, Book: 100, LastSeen: 3},
+	}
+	router := start(t, van, ofTitle(7, holds...), nil)
+	wantHolds(t, router, 7, holds...)
+	gives(t, "set aside copy 100 at branch 3 (request 11)")(router.Scan(100, 7, 3, nil))
+	wantHolds(t, router, 7, holds...)
+	gives(t,
+		"release copy 100, last seen at branch 3 (request 11)",
+		"pull copy 100 at branch 3",
+	)(router.Cancel(11))
+}
+
+func TestTheFirstPullsKeepToTheLimit(t *testing.T) {
+	local, free := Hold{Request: 11, Pickup: 3}, []FreeCopy{{100, 7, 3}}
+	start(t, van, ofTitle(7, Hold{Request: 10, Pickup: 1, Passes: 2}, local), free,
+		"pull copy 100 at branch 3 (request 10)")
+	router := start(t, van, ofTitle(7, Hold{Request: 10, Pickup: 1, Passes: 1}, local), free,
+		"pull copy 100 at branch 3 (request 11)")
+	wantHolds(t, router, 7,
+		Hold{Request: 10, Pickup: 1, Stage: Waiting, Passes: 2},
+		Hold{Request: 11, Pickup: 3, Stage: Pulling, Book: 100, LastSeen: 3},
+	)
+}
+
+func TestAStartedRouterCarriesOnAndMovesToANewRoute(t *testing.T) {
+	router := start(t, van, ofTitle(7,
+		Hold{Request: 10, Pickup: 2, Stage: Suspended, Passes: 1},
+		Hold{Request: 11, Pickup: 3, Stage: Traveling, Book: 100, LastSeen: 1},
+		Hold{Request: 12, Pickup: 4, Stage: Pulling, Book: 101, LastSeen: 1},
+	), []FreeCopy{{102, 7, 3}})
+	refused(t, ErrWrongTitle)(router.Scan(101, 8, 1, nil))
+	refused(t, ErrWrongTitle)(router.Scan(102, 8, 1, nil))
+	refused(t, ErrDuplicateRequest)(router.Request(12, 7, 1))
+	gives(t, "pull copy 102 at branch 3 (request 10)")(router.Resume(10))
+	gives(t,
+		"release copy 100, last seen at branch 1 (request 11)",
+		"set aside copy 103 at branch 3 (request 11)",
+	)(router.Scan(103, 7, 3, nil))
+
+	holds, err := router.Holds(7)
+	if err != nil || len(holds) != 3 {
+		t.Fatalf("%d holds, and error %v", len(holds), err)
+	}
+	moved := start(t, []Branch{1, 2, 5, 3, 4}, ofTitle(7, holds...), nil)
+	restored, err := Load(save(t, moved))
+	if err != nil {
+		t.Fatal(err)
+	}
+	defer restored.Close()
+	for _, router := range []*Router{moved, restored} {
+		wantHolds(t, router, 7, holds...)
+		gives(t)(router.Request(13, 7, 5))
+		wantHolds(t, router, 7, append(holds, Hold{Request: 13, Pickup: 5})...)
+	}
+}
+
+func TestTheFirstPullsComeTitleByTitle(t *testing.T) {
+	start(t, van,
+		[]OpenRequest{{8, Hold{Request: 20, Pickup: 1}}, {7, Hold{Request: 10, Pickup: 1}}},
+		[]FreeCopy{{200, 8, 2}, {100, 7, 2}, {101, 7, 4}},
+		"pull copy 101 at branch 4 (request 10)",
+		"pull copy 200 at branch 2 (request 20)",
+	)
+}
+
+func TestTheCopyOfAWaitingOrSuspendedRequestIsIgnored(t *testing.T) {
+	router := start(t, van, ofTitle(7,
+		Hold{Request: 10, Pickup: 1, Stage: Waiting, Book: 100, LastSeen: 9},
+		Hold{Request: 11, Pickup: 2, Stage: Suspended, Book: 100, LastSeen: 9},
+	), []FreeCopy{{100, 8, 1}})
+	wantHolds(t, router, 7, Hold{Request: 10, Pickup: 1}, Hold{Request: 11, Pickup: 2, Stage: Suspended})
+}
+
+func TestAStartWithNoWorkIsANewRouter(t *testing.T) {
+	if !bytes.Equal(save(t, start(t, van, nil, nil)), save(t, newRouter(t))) {
+		t.Fatal("the snapshots differ")
+	}
+}
+
+func TestBadStartsAreRefused(t *testing.T) {
+	refuses := func(want error, route []Branch, maxPasses int, requests []OpenRequest, free ...FreeCopy) {
+		t.Helper()
+		if router, orders, err := Start(route, maxPasses, requests, free); router != nil || orders != nil || !errors.Is(err, want) {
+			t.Errorf("got %v, %v and error %v, want %v", router, orders, err, want)
+		}
+	}
+	with := func(request Request, stage Stage, lastSeen Branch) Hold {
+		return Hold{Request: request, Pickup: 3, Stage: stage, Book: 100, LastSeen: lastSeen}
+	}
+
+	refuses(ErrEmptyRoute, nil, 2, nil)
+	refuses(ErrRepeatedBranch, []Branch{1, 2, 1}, 2, nil)
+	refuses(ErrBadMaxPasses, van, -1, nil)
+	refuses(ErrBadMaxPasses, van, 1<<56+1, nil)
+	refuses(ErrUnknownBranch, van, 2, nil, FreeCopy{100, 7, 9})
+	refuses(ErrUnknownBranch, van, 2, ofTitle(7, Hold{Request: 10, Pickup: 9}))
+	refuses(ErrUnknownBranch, van, 2, ofTitle(7, with(10, Traveling, 9)))
+	refuses(ErrDuplicateRequest, van, 2, []OpenRequest{{7, with(10, Waiting, 0)}, {8, with(10, Waiting, 0)}})
+	refuses(ErrDuplicateBook, van, 2, ofTitle(7, with(10, Ready, 3)), FreeCopy{100, 8, 3})
+	refuses(ErrDuplicateBook, van, 2, ofTitle(7, with(10, Pulling, 1), with(11, Pulling, 1)))
+	refuses(ErrDuplicateBook, van, 2, nil, FreeCopy{100, 7, 1}, FreeCopy{100, 7, 1})
+	for _, passes := range []int{3, -1, math.MaxInt, math.MinInt} {
+		refuses(ErrBadPasses, van, 2, ofTitle(7, Hold{Request: 10, Pickup: 3, Passes: passes}))
+	}
+	refuses(ErrUnknownStage, van, 2, ofTitle(7, with(10, Ready+1, 3)))
+	refuses(ErrReadyElsewhere, van, 2, ofTitle(7, with(10, Ready, 2)))
+}
