@@ -3,6 +3,8 @@ import random
 import ../holdrouter { Refusal, Router }
 import ../ids { Book, Branch, Request, Title }
 import ../orders { Order }
+import ../queue { Commitment, Hold, Progress, Stage }
+import ../start { BadStart, FreeCopy, OpenRequest }
 import ./model { Event, Model }
 
 const van: List<Branch> = [2, 0, 3, 1]
@@ -21,11 +23,11 @@ fn report(edit router: Router, event: Event) -> List<Order> fails Refusal {
   }
 }
 
-// Numbers are few, so that events keep meeting. Most are for one title, so that its queue is long.
+// Numbers are few, so that events keep meeting.
 fn draw_event(edit rng: random.Rng, requests: Int, books: Int) -> Event {
   request = Request(rng.below(requests))
   book = Book(rng.below(books))
-  title = Title(if rng.below(8) == 0 { 1 } else { 0 })
+  title = draw_title(edit rng)
   branch = draw_branch(edit rng)
   match rng.below(16) {
     0..=3 => :request(request, title, branch)
@@ -37,6 +39,11 @@ fn draw_event(edit rng: random.Rng, requests: Int, books: Int) -> Event {
     14 => :fill(request, book)
     else => :remove_book(book)
   }
+}
+
+// It's mostly the same one, so that its queue is long.
+fn draw_title(edit rng: random.Rng) -> Title {
+  Title(if rng.below(8) == 0 { 1 } else { 0 })
 }
 
 // Branch 4 isn't on the route.
@@ -56,6 +63,16 @@ test "the router agrees with a plain model" (
   var rng = random.new(seed)
   var router = Router.new(van, max_passes)
   var model = Model.new(van, max_passes)
+  compare(edit router, edit model, edit rng, requests, books)
+}
+
+fn compare(
+  edit router: Router,
+  edit model: Model,
+  edit rng: random.Rng,
+  requests: Int,
+  books: Int,
+) {
   for _ in 0..200 {
     // A restart mustn't change any answer.
     if rng.below(20) == 0 { router = Router.load(router.save()) }
@@ -66,4 +83,99 @@ test "the router agrees with a plain model" (
     expect actual == expected
     expect router.holds(0) == model.holds(0) and router.holds(1) == model.holds(1)
   }
+}
+
+// Draws work that has no faults. Up to half of the copies are committed, and the rest are free.
+fn draw_work(
+  edit rng: random.Rng,
+  max_passes: Int,
+  requests: Int,
+  books: Int,
+) -> (List<OpenRequest>, List<FreeCopy>) {
+  // Each kind of place is sometimes scarce, so that copies have to travel.
+  pickups = 1 + rng.below(4)
+  shelves = 1 + rng.below(4)
+  var free = List.filled_by(books, number => FreeCopy {
+    book: Book(number),
+    title: draw_title(edit rng),
+    branch: Branch(3 - rng.below(shelves)),
+  })
+
+  rng.shuffle(edit free)
+  var open = List<OpenRequest>()
+  for number in 0..requests {
+    pickup = Branch(rng.below(pickups))
+    var stage: Stage = if rng.below(6) == 0 { :suspended } else { :waiting }
+    if rng.below(4) == 0 and free.size > books / 2 and free.pop() is some(taken) {
+      progress = Progress.all[rng.below(3)]
+      branch = if progress is :set_aside { pickup } else { taken.branch }
+      stage = :committed(Commitment { book: taken.book, branch, progress })
+    }
+
+    passes = if rng.below(3) == 0 { rng.below(max_passes + 1) } else { 0 }
+    hold = Hold { request: Request(number), pickup, passes, stage }
+    open.push(OpenRequest { title: draw_title(edit rng), hold })
+  }
+
+  rng.shuffle(edit open)
+  (open, free)
+}
+
+type Some = Int where 1 <= it <= 40
+
+test "a started router agrees with the model" (
+  seed: u64,
+  max_passes: Passes,
+  requests: Some,
+  books: Some,
+) {
+  var rng = random.new(seed)
+  (open, free) = draw_work(edit rng, max_passes, requests, books)
+  var model = Model.new(van, max_passes)
+  (started, orders) = Router.start(van, max_passes, open, free)
+  expect orders == model.start(open, free)
+  expect started.holds(0) == model.holds(0) and started.holds(1) == model.holds(1)
+
+  var router = started
+  compare(edit router, edit model, edit rng, requests, books)
+}
+
+test "a start is refused just if it has a fault, and for one that it has" (seed: u64, size: Few) {
+  var rng = random.new(seed)
+  (good_open, good_free) = draw_work(edit rng, 2, size, size)
+  var open = good_open, free = good_free
+
+  // Each of these changes may or may not make a fault.
+  edit hold = open[rng.below(size)].hold
+  book = Book(rng.below(size + 2))
+  branch = Branch(rng.below(5))
+  match rng.below(5) {
+    0 => hold.request = Request(rng.below(size + 2))
+    1 => hold.pickup = branch
+    2 => hold.passes += rng.below(4)
+    3 => hold.stage = :committed(Commitment { book, branch, progress: Progress.all[rng.below(3)] })
+    else => free.push(FreeCopy { book, title: draw_title(edit rng), branch })
+  }
+
+  faults = Model.new(van, 2).faults(open, free)
+  _ = Router.start(van, 2, open, free) catch BadStart(fault) {
+    expect faults.has(fault)
+    return
+  }
+
+  expect faults == []
+}
+
+test "moving to a new route keeps every request as it was" (seed: u64, requests: Few, books: Few) {
+  var rng = random.new(seed)
+  var router = Router.new(van, 2), model = Model.new(van, 2)
+  compare(edit router, edit model, edit rng, requests, books)
+
+  var open = List<OpenRequest>()
+  for title in [Title(1), Title(0)] {
+    open += router.holds(title).map(hold => OpenRequest { title, hold })
+  }
+
+  (moved, orders) = Router.start([0, 1, 4, 2, 3], 2, open, model.free_copies())
+  expect orders == [] and moved.holds(0) == router.holds(0) and moved.holds(1) == router.holds(1)
 }

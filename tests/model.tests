@@ -4,6 +4,7 @@ import ../holdrouter { Refusal }
 import ../ids { Book, Branch, Request, Title }
 import ../orders { Action, Order }
 import ../queue { Commitment, Hold, Progress }
+import ../start { BadStart, FreeCopy, OpenRequest }
 
 pub type Event =
   | request(Request, Title, Branch)
@@ -26,6 +27,56 @@ pub type Model {
 }
 
 pub fn Model.new(route: [Branch], max_passes: Int) -> Model { Model { route, max_passes } }
+
+// Returns everything that's wrong with a start.
+pub fn Model.faults(self, requests: [OpenRequest], copies: [FreeCopy]) -> List<BadStart> {
+  var faults = List<BadStart>()
+  var branches = copies.map(free => free.branch), books = copies.map(free => free.book)
+  for open in requests {
+    hold = open.hold
+    branches.push(hold.pickup)
+    if hold.passes > @max_passes { faults.push(:too_many_passes) }
+    if requests.count(other => other.hold.request == hold.request) > 1 {
+      faults.push(:duplicate_request)
+    }
+
+    :committed(held) = hold.stage else continue
+    branches.push(held.branch)
+    books.push(held.book)
+    if held.progress is :set_aside and held.branch != hold.pickup { faults.push(:ready_elsewhere) }
+  }
+
+  if branches.any(branch => not @route.has(branch)) { faults.push(:unknown_branch) }
+  if books.any(book => books.count(other => other == book) > 1) { faults.push(:duplicate_book) }
+  faults
+}
+
+// Starts again from work that has no faults.
+pub fn Model.start(edit self, requests: [OpenRequest], copies: [FreeCopy]) -> List<Order> {
+  @readers = requests.map(open => Reader { title: open.title, hold: open.hold })
+  @copies = copies.map(free => Copy { book: free.book, title: free.title, shelved_at: free.branch })
+  for open in requests {
+    if open.hold.stage is :committed(held) {
+      @copies.push(Copy { book: held.book, title: open.title })
+    }
+  }
+
+  for title in requests.map(open => open.title).sorted() {
+    for at in 0..@readers.size {
+      if @readers[at].title == title { @pull_for(at) }
+    }
+  }
+
+  replace(edit @orders, [])
+}
+
+pub fn Model.free_copies(self) -> List<FreeCopy> {
+  @copies.filter_map(known => known.shelved_at.map(branch => FreeCopy {
+    book: known.book,
+    title: known.title,
+    branch,
+  }))
+}
 
 pub fn Model.holds(self, title: Title) -> List<Hold> {
   @readers.filter(reader => reader.title == title).map(reader => reader.hold)
