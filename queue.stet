@@ -133,9 +133,11 @@ pub fn Queue.leave(edit self, at: Int) {
   @holds.remove(at)
 }
 
-// Gives a request a copy, in place of any that it had.
-pub fn Queue.commit(edit self, at: Int, commitment: Commitment) {
-  require 0 <= at < @holds.size
+// Gives a request a copy, in place of any that it had. A caller that knows of nobody waiting ahead
+// of position `first` can say so, to save looking there.
+pub fn Queue.commit(edit self, at: Int, commitment: Commitment, first: Size = 0) {
+  require first <= at < @holds.size
+  proved require every i in 0..first { @holds[i].stage is not :waiting }
   proved require at < @reach() and @holds[at].stage is not :suspended
   proved require every hold in @holds { hold.book() != commitment.book }
   claim @holds[at] == Hold { ..(old @holds)[at], stage: :committed(commitment) }
@@ -148,7 +150,7 @@ pub fn Queue.commit(edit self, at: Int, commitment: Commitment) {
         and @holds[i].passes == was.passes + if i < at and was.stage is :waiting { 1 } else { 0 })
   }
 
-  for i in 0..at {
+  for i in first..at {
     if @holds[i].stage is :waiting { @holds[i].passes += 1 }
   }
 

@@ -1,6 +1,6 @@
 // Routes the copies of one title among the readers who want it.
 
-part proofs/fill
+part first_pulls, proofs/fill
 
 import bytes { Bytes }
 import ./ids { Book, Branch, Request }
@@ -179,8 +179,7 @@ pub fn Stock.start(
 ) -> (Stock, List<Order>) {
   proved require are_on(route, queue, shelved) and are_apart(queue, shelved)
 
-  var orders = List<Order>()
-  settle(edit queue, edit shelved, route, edit orders)
+  orders = pull_for_all(edit queue, edit shelved, route)
   (Stock { queue, shelved }, orders)
 }
 

@@ -2,6 +2,7 @@ package holdrouter_test
 
 import (
 	"errors"
+	"math/rand/v2"
 	"slices"
 	"sync"
 	"testing"
@@ -172,4 +173,38 @@ func TestALargeCity(t *testing.T) {
 		t.Fatalf("%d holds, and error %v", len(holds), err)
 	}
 	wantHolds(t, restored, bestseller, holds...)
+}
+
+// The same 2 million copies and 200,000 waiting readers are spread over many titles, or few. Where
+// all the copies are at one branch, every pull looks for a reader there.
+func TestALargeCityStarts(t *testing.T) {
+	const branches, books, requests = 90, 2_000_000, 200_000
+	var route []Branch
+	for branch := range Branch(branches) {
+		route = append(route, branch)
+	}
+	for _, shape := range []struct{ titles, shelves int }{{400_000, branches}, {1000, branches}, {1, branches}, {1, 1}} {
+		rng := rand.New(rand.NewPCG(1, 2))
+		free := make([]FreeCopy, books)
+		for i, book := range rng.Perm(books) {
+			free[i] = FreeCopy{Book(book), Title(book % shape.titles), Branch(rng.IntN(shape.shelves))}
+		}
+		open := make([]OpenRequest, requests)
+		for i := range open {
+			hold := Hold{Request: Request(i), Pickup: Branch(rng.IntN(branches))}
+			open[i] = OpenRequest{Title(i % shape.titles), hold}
+		}
+
+		began := time.Now()
+		router, orders, err := Start(route, 3, open, free)
+		took := time.Since(began)
+		if err != nil {
+			t.Fatal(err)
+		}
+		router.Close()
+		t.Logf("%+v: %v", shape, took)
+		if len(orders) != requests || took > 20*time.Second {
+			t.Fatalf("%+v: %d orders, after %v", shape, len(orders), took)
+		}
+	}
 }
