@@ -4,15 +4,19 @@
 must not panic
 must terminate
 
-part laws
+part laws, proofs/start
 
 import bytes { Bytes }
 import crc
 import ./ids { Book, Branch, Request, Title }
 import ./orders { Order, announces, handles_only, is_ready, release_first }
-import ./queue { Hold, Queue, passes_are_counted, same_places, same_places_without }
+import ./queue { Commitment, Hold, passes_are_counted, same_places, same_places_without }
 import ./route { BadRoute, Route }
-import ./start { BadStart, FreeCopy, OpenRequest, file_books, file_requests, list_by_title }
+import ./start {
+  BadStart, FreeCopy, OpenRequest, are_first_pulls, are_sound_copies, are_sound_requests,
+  are_started, file_books, file_requests, files_books, files_requests, holds_are_listed, is_started,
+  start_stocks,
+}
 import ./stock { Stock, chooses_reader, keeps_copies, places_copy, tracks_shelves }
 
 // Why a report was refused. A refused report changes nothing.
@@ -138,19 +142,27 @@ export fn Router.start(
   requests: [OpenRequest],
   copies: [FreeCopy],
 ) -> (Router, List<Order>) fails BadRoute | BadStart {
+  claim succeeds
+    == (branches.size > 0
+      and branches.all_distinct(branch => branch)
+      and are_sound_requests(requests, branches, max_passes)
+      and are_sound_copies(requests, copies, branches))
+  claim if succeeds {
+    result.0.route.branches == branches and result.0.max_passes == max_passes
+  }
+
+  claim if succeeds { files_books(result.0.book_titles, requests, copies) }
+  claim if succeeds {
+    every title: Title { is_started(result.0.stock(title), title, requests, copies) }
+  }
+
+  claim if succeeds { are_first_pulls(result.1, result.0.stocks, requests, copies) }
+
   route = Route.new(branches)
   request_titles = file_requests(requests, route, max_passes)
   book_titles = file_books(requests, copies, route)
-  listings = list_by_title(requests, copies)
-
-  var stocks = Map<Title, Stock>(), orders = List<Order>()
-  for title in listings.keys().sorted() {
-    listing = listings[title]
-    (stock, pulls) = Stock.start(route, Queue.of(max_passes, listing.holds), listing.shelved)
-    stocks[title] = stock
-    orders += pulls
-  }
-
+  (stocks, orders) = start_stocks(route, max_passes, requests, copies)
+  proof start_is_filed(stocks, request_titles, book_titles, requests, copies)
   (Router { route, max_passes, stocks, request_titles, book_titles }, orders)
 }
 

@@ -90,7 +90,21 @@ spec fn gained_book(before: [Hold], hold: Hold) -> Bool {
 pub fn Queue.new(max_passes: Size) -> Queue { Queue { max_passes } }
 
 // Takes over requests that already have their places, counts of passes and copies.
-pub fn Queue.of(max_passes: Size, holds: [Hold]) -> Queue { Queue { max_passes, holds } }
+pub fn Queue.of(max_passes: Size, holds: [Hold]) -> Queue {
+  proved require are_distinct(holds) and every hold in holds { hold.passes <= max_passes }
+
+  Queue { max_passes, holds }
+}
+
+// No request is listed twice, and no copy is committed twice.
+pub spec fn are_distinct(holds: [Hold]) -> Bool {
+  every i in 0..holds.size {
+    every j in 0..i {
+      holds[j].request != holds[i].request
+        and (holds[i].book() is none or holds[j].book() != holds[i].book())
+    }
+  }
+}
 
 pub fn Queue.find(self, request: Request) -> Int? {
   @holds.find_where(hold => hold.request == request)

@@ -1,7 +1,9 @@
 // The work that's under way when a router starts, and what can be wrong with it.
 import ./ids { Book, Branch, Request, Title }
-import ./queue { Hold }
+import ./orders { Order, directs }
+import ./queue { Commitment, Hold, Queue, are_distinct }
 import ./route { Route }
+import ./stock { Stock, takes_over }
 
 pub data OpenRequest { title: Title, hold: Hold }
 
@@ -20,11 +22,84 @@ pub type BadStart =
   // A copy that's on the hold shelf was last seen away from its pickup branch.
   | ready_elsewhere
 
+// A title's requests, in the order that they're listed.
+pub spec fn holds_of(requests: [OpenRequest], title: Title) -> [Hold] {
+  requests.filter(open => open.title == title).map(open => open.hold)
+}
+
+// Each request is listed once, and could be in a router with this route and limit.
+pub spec fn are_sound_requests(
+  requests: [OpenRequest],
+  branches: [Branch],
+  max_passes: Int,
+) -> Bool {
+  requests.all_distinct(open => open.hold.request)
+    and every open in requests { is_sound(open.hold, branches, max_passes) }
+}
+
+spec fn is_sound(hold: Hold, branches: [Branch], max_passes: Int) -> Bool {
+  branches.has(hold.pickup)
+    and hold.passes <= max_passes
+    and if hold.stage is :committed(commitment) {
+      branches.has(commitment.branch)
+        and if commitment.progress is :set_aside { commitment.branch == hold.pickup }
+    }
+}
+
+// Each copy is listed once, whether it's committed or free, and the free ones are on the route.
+pub spec fn are_sound_copies(
+  requests: [OpenRequest],
+  copies: [FreeCopy],
+  branches: [Branch],
+) -> Bool {
+  commit_once(requests) and copies.all_distinct(free => free.book) and every free in copies {
+    branches.has(free.branch) and every open in requests { open.hold.book() != free.book }
+  }
+}
+
+spec fn commit_once(requests: [OpenRequest]) -> Bool {
+  every i in 0..requests.size {
+    every j in 0..i {
+      requests[i].hold.book() is none or requests[j].hold.book() != requests[i].hold.book()
+    }
+  }
+}
+
+// These are the titles of the copies that are listed, and of no others.
+pub spec fn files_books(
+  titles: Map<Book, Title>,
+  requests: [OpenRequest],
+  copies: [FreeCopy],
+) -> Bool {
+  (every open in requests {
+    if open.hold.book() is some(book) { titles.get(book) == open.title }
+  })
+    and (every free in copies { titles.get(free.book) == free.title })
+    and every book, title in titles {
+      (any open in requests { open.hold.book() == book and open.title == title })
+        or any free in copies { free.book == book and free.title == title }
+    }
+}
+
+// These are the titles of the requests that are listed, and of no others.
+pub spec fn files_requests(titles: Map<Request, Title>, requests: [OpenRequest]) -> Bool {
+  (every open in requests { titles.get(open.hold.request) == open.title })
+    and every request, title in titles {
+      any open in requests { open.hold.request == request and open.title == title }
+    }
+}
+
 // Checks each request and returns its title.
 pub fn file_requests(requests: [OpenRequest], route: Route, max_passes: Size) -> Map<Request, Title>
     fails BadStart {
+  claim succeeds == are_sound_requests(requests, route.branches, max_passes)
+  claim if succeeds { files_requests(result, requests) }
+
   var titles = Map<Request, Title>()
-  for open in requests {
+  for at, open in requests {
+    invariant are_sound_requests(requests[..at], route.branches, max_passes)
+    invariant files_requests(titles, requests[..at])
+
     check_hold(open.hold, route, max_passes)
     if titles.has(open.hold.request) { fail :duplicate_request }
     titles[open.hold.request] = open.title
@@ -34,6 +109,8 @@ pub fn file_requests(requests: [OpenRequest], route: Route, max_passes: Size) ->
 }
 
 fn check_hold(hold: Hold, route: Route, max_passes: Size) fails BadStart {
+  claim succeeds == is_sound(hold, route.branches, max_passes)
+
   if not route.has(hold.pickup) { fail :unknown_branch }
   if hold.passes > max_passes { fail :too_many_passes }
   :committed(commitment) = hold.stage else return
@@ -46,14 +123,22 @@ fn check_hold(hold: Hold, route: Route, max_passes: Size) fails BadStart {
 // Checks each copy, whether committed or free, and returns its title.
 pub fn file_books(requests: [OpenRequest], copies: [FreeCopy], route: Route) -> Map<Book, Title>
     fails BadStart {
+  claim succeeds == are_sound_copies(requests, copies, route.branches)
+  claim if succeeds { files_books(result, requests, copies) }
+
   var titles = Map<Book, Title>()
-  for open in requests {
+  for at, open in requests {
+    invariant commit_once(requests[..at]) and files_books(titles, requests[..at], [])
+
     book = open.hold.book() else continue
     if titles.has(book) { fail :duplicate_book }
     titles[book] = open.title
   }
 
-  for free in copies {
+  for at, free in copies {
+    invariant are_sound_copies(requests, copies[..at], route.branches)
+    invariant files_books(titles, requests, copies[..at])
+
     if not route.has(free.branch) { fail :unknown_branch }
     if titles.has(free.book) { fail :duplicate_book }
     titles[free.book] = free.title
@@ -62,18 +147,161 @@ pub fn file_books(requests: [OpenRequest], copies: [FreeCopy], route: Route) -> 
   titles
 }
 
-// One title's part of the work.
-pub data Listing { holds: List<Hold> = [], shelved: Map<Book, Branch> = Map() }
+// Makes each title's stock, and returns the first pulls, title by title from the lowest number.
+pub fn start_stocks(
+  route: Route,
+  max_passes: Size,
+  requests: [OpenRequest],
+  copies: [FreeCopy],
+) -> (Map<Title, Stock>, List<Order>) {
+  proved require are_sound_requests(requests, route.branches, max_passes)
+  proved require are_sound_copies(requests, copies, route.branches)
+  claim every _, stock in result.0 { stock.is_on(route) and stock.queue.max_passes == max_passes }
+  claim are_started(result.0, requests, copies)
+  claim are_first_pulls(result.1, result.0, requests, copies)
 
-pub fn list_by_title(requests: [OpenRequest], copies: [FreeCopy]) -> Map<Title, Listing> {
+  listings = list_by_title(requests, copies)
+  titles = listings.keys().sorted()
+  var stocks = Map<Title, Stock>(), orders = List<Order>()
+  for at, title in titles {
+    invariant every each: Title { stocks.has(each) == titles[..at].has(each) }
+    invariant every _, stock in stocks {
+      stock.is_on(route) and stock.queue.max_passes == max_passes
+    }
+
+    invariant every each, stock in stocks { is_started(stock, each, requests, copies) }
+    invariant are_first_pulls(orders, stocks, requests, copies)
+
+    proof holds_are_listed(requests, title)
+    listing = listings[title]
+    (stock, pulls) = Stock.start(route, Queue.of(max_passes, listing.holds), listing.shelved)
+    prove not stocks.has(title)
+    prove is_started(stock, title, requests, copies)
+    prove every order in pulls { is_first_pull(order, stock, title, requests, copies) }
+    prove announces_pulls(pulls, holds_of(requests, title), stock.queue.holds)
+    stocks[title] = stock
+    orders += pulls
+  }
+
+  (stocks, orders)
+}
+
+// Each title that's listed has a stock, and each stock has its title's work.
+pub spec fn are_started(
+  stocks: Map<Title, Stock>,
+  requests: [OpenRequest],
+  copies: [FreeCopy],
+) -> Bool {
+  (every open in requests { stocks.has(open.title) })
+    and (every free in copies { stocks.has(free.title) })
+    and every title, stock in stocks { is_started(stock, title, requests, copies) }
+}
+
+// The stock has taken over its title's requests. Its shelves have the copies that were listed as
+// free or as yet to be pulled, and no others.
+pub spec fn is_started(
+  stock: Stock,
+  title: Title,
+  requests: [OpenRequest],
+  copies: [FreeCopy],
+) -> Bool {
+  opaque
+  takes_over(holds_of(requests, title), stock.queue.holds) and every book: Book {
+    every branch: Branch {
+      stock.has_on_shelf(book, branch)
+        == (copies.has(FreeCopy { book, title, branch }) or any hold in holds_of(requests, title) {
+          hold.stage == :committed(Commitment { book, branch, progress: :pulling })
+        })
+    }
+  }
+}
+
+// Each commitment that begins at the start has its order, and there are no other orders.
+pub spec fn are_first_pulls(
+  orders: [Order],
+  stocks: Map<Title, Stock>,
+  requests: [OpenRequest],
+  copies: [FreeCopy],
+) -> Bool {
+  (every title, stock in stocks {
+    announces_pulls(orders, holds_of(requests, title), stock.queue.holds)
+  })
+    and every order in orders {
+      any title, stock in stocks { is_first_pull(order, stock, title, requests, copies) }
+    }
+}
+
+// Each request that isn't at the stage that it was `given` at has an order.
+spec fn announces_pulls(orders: [Order], given: [Hold], after: [Hold]) -> Bool {
+  after.size == given.size and every i in 0..after.size {
+    after[i].stage == given[i].stage or any order in orders { directs(order, after[i]) }
+  }
+}
+
+// The order pulls one of this title's free copies, for a reader who was listed as waiting for it.
+spec fn is_first_pull(
+  order: Order,
+  stock: Stock,
+  title: Title,
+  requests: [OpenRequest],
+  copies: [FreeCopy],
+) -> Bool {
+  opaque
+  order.action is :pull
+    and copies.has(FreeCopy { book: order.book, title, branch: order.branch })
+    and (any was in holds_of(requests, title) {
+      was.request == order.request and was.stage is :waiting
+    })
+    and any hold in stock.queue.holds { directs(order, hold) }
+}
+
+// One title's part of the work.
+data Listing { holds: List<Hold> = [], shelved: Map<Book, Branch> = Map() }
+
+fn list_by_title(requests: [OpenRequest], copies: [FreeCopy]) -> Map<Title, Listing> {
+  proved require copies.all_distinct(free => free.book)
+  claim lists(result, requests, copies)
+
   var listings = Map<Title, Listing>()
-  for open in requests {
+  for at, open in requests {
+    invariant lists(listings, requests[..at], [])
+
     listings.get_or_insert(open.title, Listing {}).holds.push(open.hold)
   }
 
-  for free in copies {
+  for at, free in copies {
+    invariant lists(listings, requests, copies[..at])
+
     listings.get_or_insert(free.title, Listing {}).shelved[free.book] = free.branch
   }
 
   listings
+}
+
+spec fn lists(listings: Map<Title, Listing>, requests: [OpenRequest], copies: [FreeCopy]) -> Bool {
+  (every title: Title {
+    if listings.get(title) is some(listing) {
+      listing.holds == holds_of(requests, title)
+    } else {
+      holds_of(requests, title).is_empty()
+    }
+  })
+    and (every free in copies {
+      listings.get(free.title) is some(listing) and listing.shelved.get(free.book) == free.branch
+    })
+    and every title, listing in listings {
+      every book, branch in listing.shelved { copies.has(FreeCopy { book, title, branch }) }
+    }
+}
+
+// A title's holds are those of its requests, and are distinct if the requests are.
+pub proof fn holds_are_listed(requests: [OpenRequest], title: Title) {
+  claim if requests.all_distinct(open => open.hold.request) and commit_once(requests) {
+    are_distinct(holds_of(requests, title))
+  }
+
+  claim every hold in holds_of(requests, title) { requests.has(OpenRequest { title, hold }) }
+  claim every open in requests {
+    if open.title == title { holds_of(requests, title).has(open.hold) }
+  }
 }

@@ -148,6 +148,28 @@ spec fn is_local_choice(holds: [Hold], at: Int, limit: Int, branch: Branch) -> B
     and every i in 0..at { holds[i].stage is not :waiting or holds[i].passes < limit }
 }
 
+// Everybody has the place that they were `given`, and the same suspension or copy. A reader who was
+// waiting may be having a copy pulled, and then those who are left waiting ahead have counted a
+// pass.
+pub spec fn takes_over(given: [Hold], after: [Hold]) -> Bool {
+  same_places(given, after)
+    and only_served(given, after)
+    and passes_have_cause(given, after)
+    and every i in 0..after.size {
+      after[i].stage == given[i].stage
+        or after[i].stage is :committed(Commitment { progress: :pulling, .. })
+    }
+}
+
+// A count only changes if its reader was waiting, and somebody behind them was served.
+spec fn passes_have_cause(before: [Hold], after: [Hold]) -> Bool {
+  after.size == before.size and every i in 0..after.size {
+    after[i].passes == before[i].passes
+      or (before[i].stage is :waiting
+        and any j in i + 1..after.size { after[j].stage != before[j].stage })
+  }
+}
+
 pub spec fn Stock.is_on(self, route: Route) -> Bool { are_on(route, @queue, @shelved) }
 
 // Every branch that's recorded is on the route.
@@ -178,6 +200,15 @@ pub fn Stock.start(
   take shelved: Map<Book, Branch>,
 ) -> (Stock, List<Order>) {
   proved require are_on(route, queue, shelved) and are_apart(queue, shelved)
+  claim result.0.is_on(route) and result.0.queue.max_passes == old queue.max_passes
+  claim takes_over(old queue.holds, result.0.queue.holds)
+  claim adds_pulls([], result.1, old queue.holds, result.0.queue.holds, old shelved)
+  claim every book, branch in result.0.shelved { (old shelved).get(book) == branch }
+  claim every book: Book {
+    every branch: Branch {
+      result.0.has_on_shelf(book, branch) == is_on_shelf(old queue, old shelved, book, branch)
+    }
+  }
 
   orders = pull_for_all(edit queue, edit shelved, route)
   (Stock { queue, shelved }, orders)
