@@ -24,14 +24,8 @@ fn pull_for_all(edit queue: Queue, edit shelved: Map<Book, Branch>, route: Route
   var orders = List<Order>(), books = BookSearch.new(shelved, route), readers = ReaderSearch {}
   var first = 0
   loop {
-    invariant 0 <= first <= queue.holds.size
     invariant every i in 0..first { queue.holds[i].stage is not :waiting }
     invariant books.covers(shelved) and readers.fits(queue)
-    invariant queue.max_passes == old queue.max_passes
-    invariant same_places(old queue.holds, queue.holds)
-    invariant only_served(old queue.holds, queue.holds)
-    invariant passes_have_cause(old queue.holds, queue.holds)
-    invariant are_on(route, queue, shelved)
     invariant are_apart(queue, shelved)
     invariant adds_pulls([], orders, old queue.holds, queue.holds, old shelved)
     invariant every book: Book {

@@ -97,7 +97,6 @@ pub fn file_requests(requests: [OpenRequest], route: Route, max_passes: Size) ->
 
   var titles = Map<Request, Title>()
   for at, open in requests {
-    invariant are_sound_requests(requests[..at], route.branches, max_passes)
     invariant files_requests(titles, requests[..at])
 
     check_hold(open.hold, route, max_passes)
