@@ -56,6 +56,12 @@ test "the first pulls count passes, and keep to the limit" {
   expect orders == [pull(100, 3, 11)] and router.holds(7)[0].passes == 2
 }
 
+test "a reader at the limit only blocks the first pulls for those behind" {
+  // Request 12 keeps copy 100 from request 13, but may itself pass over request 11 for copy 101.
+  requests = [open(10, 1), open(11, 3), open(12, 2, passes: 2), open(13, 4)]
+  expect start(requests, [free(100, 4), free(101, 2)]).1 == [pull(100, 4, 10), pull(101, 2, 12)]
+}
+
 test "the first pulls come title by title, lowest number first" {
   requests = [open(20, 1, title: 8), open(10, 1)]
   copies = [free(200, 2, title: 8), free(100, 2), free(101, 4)]
