@@ -23,7 +23,14 @@ import (
 
 func main() {
 	// The van drives round branches 1, 2 and 3. A reader may be passed over twice.
-	router, err := holdrouter.New([]holdrouter.Branch{1, 2, 3}, 2)
+	route, maxPasses := []holdrouter.Branch{1, 2, 3}, 2
+
+	// Copy 200 of title 8 is on the hold shelf for request 9, and copy 201 is on the open shelves.
+	ready := holdrouter.Hold{Request: 9, Pickup: 2, Stage: holdrouter.Ready, Book: 200, LastSeen: 2}
+	requests := []holdrouter.OpenRequest{{Title: 8, Hold: ready}}
+	free := []holdrouter.FreeCopy{{Book: 201, Title: 8, Branch: 1}}
+
+	router, firstOrders, err := holdrouter.Start(route, maxPasses, requests, free)
 	if err != nil {
 		log.Fatal(err)
 	}
@@ -38,6 +45,8 @@ func main() {
 		}
 	}
 
+	obey(firstOrders, nil) // There are none, since nobody is waiting.
+
 	const title = 7
 	obey(router.Scan(100, title, 1, nil)) // shelve copy 100 at branch 1
 	obey(router.Request(10, title, 3))    // pull copy 100 at branch 1 (request 10)
@@ -47,9 +56,16 @@ func main() {
 }
 ```
 
-## Events and orders
-Branches, titles, copies and requests are your own int64 numbers. To begin, scan each copy that's on a shelf, and then report the open requests, oldest first.
+## Starting, and changing the route
+Branches, titles, copies and requests are your own int64 numbers. To begin, call `Start` with the route, the limit and the work that's under way:
+- **The open requests,** each with its title, pickup branch, count of passes and stage. One that's `Pulling`, `Traveling` or `Ready` also has its copy, and where that was last seen. A title's requests come oldest first, and titles may be mixed.
+- **The free copies on the open shelves,** each with its title and branch, in any order. A copy that's being pulled goes with its request, and not here. Leave out any other copy, such as one that's on loan, or on the van for nobody, and it's routed at its next scan.
 
+Carry out the orders that it returns. They pull free copies for waiting readers, as after any event, title by title from the lowest number. The commitments that you gave are taken as already announced, so they have no orders and count no passes. If the work breaks a rule in NOTES.md, you get an error that says which, and no router. `New` is the same as a `Start` with no work.
+
+To change the route, stop reporting, and `Start` another router from each title's `Holds` and your own list of the free copies. Then close the old one. Every reader keeps their place, count of passes, suspension and copy.
+
+## Events and orders
 | Call | Report it when |
 |-|-|
 | `Request(request, title, pickup)` | A reader asks for a title. |
@@ -79,10 +95,10 @@ The router has no clock. A request keeps its copy until you say otherwise, so re
 - **Each reader who's left waiting ahead is passed over once.** While a reader who has reached the limit is waiting, nobody behind them gets a copy.
 - **A request that finds copies on the shelves** has the one with the shortest ride along the van's loop pulled. A copy whose pull is called off is offered to those waiting, with local readers first and the same limit.
 
-In the tests' simulated city, allowing 3 passes takes about 2,900 van trips for 4,950 loans, where a strict queue takes 4,100. With 2 million copies and 200,000 requests, an event takes about a microsecond, or a few on a title with 5,000 readers waiting, and a snapshot is 38 MB and loads in about half a second.
+In the tests' simulated city, allowing 3 passes takes about 2,900 van trips for 4,950 loans, where a strict queue takes 4,100. With 2 million copies and 200,000 requests, an event takes about a microsecond, or a few on a title with 5,000 readers waiting, and a snapshot is 38 MB and loads in about half a second. Starting with that many takes a second or two, even if they're all of one title. Each pass that a start counts adds to that, so it took half a minute with 200,000 readers waiting for one title, all its copies at one branch of four, and a limit too high to reach.
 
 ## What's proved
-For every sequence of events:
+For every sequence of events, whether the router came from `New`, `Start` or `Load`:
 - **No double promises.** A copy is committed to at most one request, and a request to at most one copy, across all titles.
 - **The orders tell the whole story.** Each commitment that begins or moves on has a `Pull`, `Ship` or `SetAside` for the right branch, each one that ends or strays from the hold shelf has a `Release`, and no other order names a request. Releases come first. So a caller that only follows the orders agrees with the router after each event, and even partway through one it never has a copy promised to two readers, or two copies to one.
 - **A reader is only sent for a copy that's there.** `SetAside` is only ordered for the copy that has just been scanned, at the reader's pickup branch. After every event, a notice stands just if the router has that copy on the hold shelf, so one that's scanned at another branch has its notice withdrawn.
@@ -92,16 +108,17 @@ For every sequence of events:
 - **Your copy stays yours** until you suspend or close the request, the copy is lent or missing, or another is set aside for you before it arrives.
 - **No copy sits unclaimed.** The router has a copy as on a shelf from its `Shelve` order until it's next scanned, lent or missing, and while anybody is waiting for its title, it's being pulled. A scanned copy is only shelved or sent home if nobody is waiting, and one that's released on the hold shelf is ordered pulled, unless it's lent or missing.
 - **A scanned copy goes to the reader that "How it decides" says.**
-- **Refusals are exact.** A report is refused for the reasons in NOTES.md and no others, and then changes nothing.
+- **Refusals are exact.** A report or a start is refused for the reasons in NOTES.md and no others, and then changes nothing.
+- **A start keeps what it's given.** Each request has its place, and its suspension or copy. Its count of passes only changes if it was waiting and a later request gains a copy. The shelves have just the copies that were listed as free or being pulled. Each order pulls a free copy for a reader who was waiting for its title, and each such commitment has its order.
 - **A restart loses nothing.** What `Save` returns always loads, as an equal router.
 - **No call into the Stet library panics or loops forever,** even on a router from a forged snapshot.
 
 **Where the proofs stop:**
-- They take the reports as true, and the orders as carried out in the order that the router gave them. A copy that's released on the van or the hold shelf is idle until you scan it, and nothing is proved about how long a reader waits.
+- They take the reports and the starting work as true, and the orders as carried out in the order that the router gave them. A copy that's released on the van or the hold shelf is idle until you scan it, and nothing is proved about how long a reader waits.
 - They assume that memory doesn't run out. If it did, the call would return `ErrStopped` and close the router.
-- They end at the Stet library's exports.
+- They end at the Stet library's exports. It's the Go code that refuses an unknown stage, or a limit or count that's negative or over 2^56.
 
-**Only tested:** which free copy is pulled and for which waiting reader, that a count rises by exactly the number of passes, that no needless or repeated order is given, which error a refusal has, that a damaged snapshot fails its checksum, that a snapshot from the first version loads, that "Try it" works on a fresh copy and after `go mod vendor`, speed, and all of the Go code. The tests compare the router with a plain model on random events, try every one-byte forgery of a snapshot, run a simulated city until every reader is served, and report, save and close from several goroutines at once.
+**Only tested:** which free copy is pulled and for which waiting reader, the order of a start's pulls, that a router's own `Holds` are accepted by `Start`, that a count rises by exactly the number of passes, that no needless or repeated order is given, which error a refusal has, that a damaged snapshot fails its checksum, that a snapshot from the first version loads, that "Try it" works on a fresh copy and after `go mod vendor`, speed, and all of the Go code. The tests compare the router with a plain model on random starts and events, try every one-byte forgery of a snapshot, run a simulated city until every reader is served, and report, save and close from several goroutines at once.
 
 **Checked at run time:** `Load` tests a snapshot's checksum, and all that the proofs assume of a router: the rules on commitments, counts and free copies, that its route is valid and has every branch that it mentions, and that each request and copy is filed under its title. The checksum isn't a signature, so a forgery that keeps those rules is accepted.
 
@@ -110,12 +127,14 @@ For every sequence of events:
 |-|-|
 | holdrouter.stet | The exports, which check each report and find its title |
 | stock.stet | The routing of one title's copies |
+| start.stet | The work that a router starts from, and its checks |
+| first_pulls.stet | A faster search, for the many pulls of a start |
 | queue.stet | One title's requests, and the rules that any routing has to keep |
 | orders.stet | The orders, and what they have to announce |
 | route.stet, ids.stet | The van's loop, and the kinds of number |
 | laws.stet | What follows from the exports' claims, for a caller and a reader |
-| proofs/ | Lemmas for `Stock.fill`, and proofs that Stet has saved |
+| proofs/ | Lemmas for `Stock.fill` and `Router.start`, and proofs that Stet has saved |
 | saved/ | The types that snapshots hold, as `stet accept` recorded them. A release needs it up to date |
 | test/readme.sh | Follows "Try it" on a fresh copy. `stet test --scripts` runs it |
-| tests/ | The plain model, and the comparison with it |
+| tests/ | The plain model, the comparison with it, and examples of starts |
 | hosts/go/ | The Go package, its caller and its tests, which test/hosts.sh runs |

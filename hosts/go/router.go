@@ -32,7 +32,8 @@ type Router struct {
 }
 
 // New returns a router with no requests or copies. The route is the van's loop, in the order that
-// it's driven. A reader may be passed over for someone nearer maxPasses times.
+// it's driven. A reader may be passed over for someone nearer maxPasses times. If there's work
+// under way, use Start.
 func New(route []Branch, maxPasses int) (*Router, error) {
 	if !isSize(maxPasses) {
 		return nil, ErrBadMaxPasses
