@@ -9,6 +9,7 @@ part laws, proofs/start
 import bytes { Bytes }
 import crc
 import ./ids { Book, Branch, Request, Title }
+import ./jobs { Job }
 import ./orders { Order, announces, handles_only, is_ready, release_first }
 import ./queue { Commitment, Hold, passes_are_counted, same_places, same_places_without }
 import ./route { BadRoute, Route }
@@ -340,6 +341,15 @@ export fn Router.holds(self, title: Title) -> List<Hold> {
 
   stock = @stocks.get(title) else return []
   stock.queue.holds
+}
+
+// Returns the jobs whose orders name this branch, lowest copy first.
+export fn Router.jobs(self, branch: Branch) -> List<Job> fails Refusal {
+  if not @route.has(branch) { fail :unknown_branch }
+
+  var jobs = List<Job>()
+  for title, stock in @stocks { jobs += stock.jobs(title, branch) }
+  jobs.sorted_by(job => job.order.book)
 }
 
 // Returns everything that the router knows, so that places and passes can outlast a restart.

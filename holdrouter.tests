@@ -170,5 +170,12 @@ test "a snapshot that the first version saved still loads" {
   ]
 
   snapshot = codec.from_hex(saved.join("")) else panic("this is hex")
-  expect Router.load(snapshot) == varied_router()
+  loaded = Router.load(snapshot)
+
+  // That version didn't record the shipment of copy 104, which has no request.
+  var router = varied_router()
+  expect router.jobs(4).map(job => job.order) == [order(:ship, 104, 4)]
+  _ = router.remove_book(104)
+  router.book_titles[104] = 9
+  expect loaded == router
 }

@@ -3,19 +3,25 @@
 part first_pulls, proofs/fill
 
 import bytes { Bytes }
-import ./ids { Book, Branch, Request }
+import ./ids { Book, Branch, Request, Title }
+import ./jobs { Errand, Job }
 import ./orders { Order, announces, directs, handles_only, has_ended }
 import ./queue {
   Commitment, Hold, Progress, Queue, passes_are_counted, same_places, same_places_without,
 }
 import ./route { Route }
 
-// `shelved` has the copies that are free to be pulled. A copy that's neither there nor committed,
-// such as one on loan, is unknown until its next scan.
+// `shelved` has the copies that are free to be pulled, and `errands` those that have a job with no
+// request. Any other copy that isn't committed, such as one on loan, is unknown until its next
+// scan.
 //
 // Each event changes the queue and the shelves, and then calls `settle`. They're only out of
-// balance in between, so the helpers take the two fields and not a Stock.
-pub type Stock { pub readonly queue: Queue, pub readonly shelved: Map<Book, Branch> = Map() }
+// balance in between, so the helpers take the fields and not a Stock.
+pub type Stock {
+  pub readonly queue: Queue,
+  pub readonly shelved: Map<Book, Branch> = Map(),
+  pub readonly errands: Map<Book, Errand> = Map(),
+}
   claim are_apart(@queue, @shelved)
   // Nobody waits while a copy sits unclaimed on a shelf.
   claim @shelved.is_empty() or every hold in @queue.holds { hold.stage is not :waiting }
@@ -250,6 +256,7 @@ pub fn Stock.scan(
   }
 
   @shelved.swap_remove(book)
+  @errands.swap_remove(book)
   if @queue.find_holder(book) is some(at) {
     hold = @queue.holds[at]
     commitment = in_hand(book, branch, hold.pickup)
@@ -268,13 +275,14 @@ pub fn Stock.scan(
     hold = @queue.holds[at]
     commitment = in_hand(book, branch, hold.pickup)
     @queue.commit(at, commitment)
-    free_book_of(hold, edit @shelved, edit orders)
+    free_book_of(hold, edit @shelved, edit @errands, edit orders)
     orders.push(order_for(hold, commitment))
     settle(edit @queue, edit @shelved, route, edit orders)
     return orders
   }
 
   if home is some(owner) and owner != branch {
+    @errands[book] = Errand { action: :ship, branch: owner }
     return [Order { action: :ship, book, branch: owner }]
   }
 
@@ -298,7 +306,7 @@ pub fn Stock.suspend(edit self, route: Route, request: Request) -> List<Order> {
   at = position(@queue, request)
   hold = @queue.holds[at]
   @queue.set_stage(at, :suspended)
-  free_book_of(hold, edit @shelved, edit orders)
+  free_book_of(hold, edit @shelved, edit @errands, edit orders)
   settle(edit @queue, edit @shelved, route, edit orders)
   orders
 }
@@ -339,7 +347,7 @@ pub fn Stock.cancel(edit self, route: Route, request: Request) -> List<Order> {
   }
 
   var orders = List<Order>()
-  close(edit @queue, edit @shelved, request, edit orders)
+  close(edit @queue, edit @shelved, edit @errands, request, edit orders)
   settle(edit @queue, edit @shelved, route, edit orders)
   orders
 }
@@ -364,8 +372,8 @@ pub fn Stock.fill(edit self, route: Route, request: Request, book: Book) -> List
   claim not @knows(book)
 
   var orders = List<Order>()
-  forget(edit @queue, edit @shelved, book, edit orders)
-  close(edit @queue, edit @shelved, request, edit orders)
+  forget(edit @queue, edit @shelved, edit @errands, book, edit orders)
+  close(edit @queue, edit @shelved, edit @errands, request, edit orders)
   prove same_places_without(request, old @queue.holds, @queue.holds)
   prove every hold in @queue.holds {
     hold.request != request and any was in old @queue.holds { hold == without_book(was, book) }
@@ -404,14 +412,32 @@ pub fn Stock.remove_book(edit self, route: Route, book: Book) -> List<Order> {
   claim not @knows(book)
 
   var orders = List<Order>()
-  forget(edit @queue, edit @shelved, book, edit orders)
+  forget(edit @queue, edit @shelved, edit @errands, book, edit orders)
   settle(edit @queue, edit @shelved, route, edit orders)
   orders
+}
+
+// Returns the jobs that belong to a branch, given this stock's title.
+pub fn Stock.jobs(self, title: Title, branch: Branch) -> List<Job> {
+  var jobs = List<Job>()
+  for hold in @queue.holds {
+    :committed(commitment) = hold.stage else continue
+    order = order_for(hold, commitment)
+    if order.branch == branch { jobs.push(Job { order, title }) }
+  }
+
+  for book, errand in @errands {
+    order = Order { action: errand.action, book, branch: errand.branch }
+    if order.branch == branch { jobs.push(Job { order, title }) }
+  }
+
+  jobs
 }
 
 fn close(
   edit queue: Queue,
   edit shelved: Map<Book, Branch>,
+  edit errands: Map<Book, Errand>,
   request: Request,
   edit orders: List<Order>,
 ) {
@@ -420,17 +446,19 @@ fn close(
   at = position(queue, request)
   hold = queue.holds[at]
   queue.leave(at)
-  free_book_of(hold, edit shelved, edit orders)
+  free_book_of(hold, edit shelved, edit errands, edit orders)
 }
 
 // Forgets a copy. A request that had it goes back to waiting, in its place.
 fn forget(
   edit queue: Queue,
   edit shelved: Map<Book, Branch>,
+  edit errands: Map<Book, Errand>,
   book: Book,
   edit orders: List<Order>,
 ) {
   shelved.swap_remove(book)
+  errands.swap_remove(book)
   at = queue.find_holder(book) else return
   if queue.holds[at].stage is :committed(commitment) {
     orders.push(release_order(queue.holds[at], commitment))
@@ -465,7 +493,12 @@ fn can_take_return(hold: Hold) -> Bool {
 }
 
 // Frees any copy that `hold` had, once the queue has stopped recording that commitment.
-fn free_book_of(hold: Hold, edit shelved: Map<Book, Branch>, edit orders: List<Order>) {
+fn free_book_of(
+  hold: Hold,
+  edit shelved: Map<Book, Branch>,
+  edit errands: Map<Book, Errand>,
+  edit orders: List<Order>,
+) {
   :committed(commitment) = hold.stage else return
   orders.push(release_order(hold, commitment))
   Commitment { book, branch, progress } = commitment
@@ -473,8 +506,11 @@ fn free_book_of(hold: Hold, edit shelved: Map<Book, Branch>, edit orders: List<O
     :pulling => shelved[book] = branch
 
     // These two aren't on the open shelves, so they're routed at their next scan.
-    :traveling => {}
-    :set_aside => orders.push(Order { action: :pull, book, branch })
+    :traveling => errands[book] = Errand { action: :ship, branch: hold.pickup }
+    :set_aside => {
+      errands[book] = Errand { action: :pull, branch }
+      orders.push(Order { action: :pull, book, branch })
+    }
   }
 }
 

@@ -82,6 +82,7 @@ fn compare(
     expected = Outcome.orders(model.report(event)) catch refusal { :refused(refusal) }
     expect actual == expected
     expect router.holds(0) == model.holds(0) and router.holds(1) == model.holds(1)
+    for branch in van { expect router.jobs(branch) == model.jobs_at(branch) }
   }
 }
 

@@ -2,6 +2,7 @@
 // and calls none of its code. All titles are in one list, and nothing is indexed.
 import ../holdrouter { Refusal }
 import ../ids { Book, Branch, Request, Title }
+import ../jobs { Job }
 import ../orders { Action, Order }
 import ../queue { Commitment, Hold, Progress }
 import ../start { BadStart, FreeCopy, OpenRequest }
@@ -23,6 +24,7 @@ pub type Model {
   max_passes: Int,
   readers: List<Reader> = [],
   copies: List<Copy> = [],
+  jobs: List<Job> = [],
   orders: List<Order> = [],
 }
 
@@ -58,6 +60,14 @@ pub fn Model.start(edit self, requests: [OpenRequest], copies: [FreeCopy]) -> Li
   for open in requests {
     if open.hold.stage is :committed(held) {
       @copies.push(Copy { book: held.book, title: open.title })
+      (action, branch) = match held.progress {
+        :pulling => (Action.pull, held.branch)
+        :traveling => (Action.ship, open.hold.pickup)
+        :set_aside => (Action.set_aside, open.hold.pickup)
+      }
+
+      order = Order { action, book: held.book, branch, request: open.hold.request }
+      @jobs.push(Job { order, title: open.title })
     }
   }
 
@@ -80,6 +90,10 @@ pub fn Model.free_copies(self) -> List<FreeCopy> {
 
 pub fn Model.holds(self, title: Title) -> List<Hold> {
   @readers.filter(reader => reader.title == title).map(reader => reader.hold)
+}
+
+pub fn Model.jobs_at(self, branch: Branch) -> List<Job> {
+  @jobs.filter(job => job.order.branch == branch).sorted_by(job => job.order.book)
 }
 
 pub fn Model.report(edit self, event: Event) -> List<Order> fails Refusal {
@@ -136,6 +150,7 @@ fn Model.is_waiting(self, at: Int, title: Title) -> Bool {
 fn Model.scan(edit self, book: Book, title: Title, branch: Branch, home: Branch) {
   @copies.retain(known => known.book != book)
   @copies.push(Copy { book, title })
+  @end_job(book)
 
   var taker = @holder(book)
   if taker is none {
@@ -157,9 +172,9 @@ fn Model.scan(edit self, book: Book, title: Title, branch: Branch, home: Branch)
     }
   } else if home == branch {
     @put_on_shelf(book, branch)
-    @orders.push(Order { action: :shelve, book, branch })
+    @give(Order { action: :shelve, book, branch })
   } else {
-    @orders.push(Order { action: :ship, book, branch: home })
+    @give(Order { action: :ship, book, branch: home })
   }
 }
 
@@ -202,7 +217,7 @@ fn Model.pull_for(edit self, at: Int) {
 
 fn Model.commit(edit self, at: Int, commitment: Commitment, action: Action, branch: Branch) {
   @readers[at].hold.stage = :committed(commitment)
-  @orders.push(Order { action, book: commitment.book, branch, request: @readers[at].hold.request })
+  @give(Order { action, book: commitment.book, branch, request: @readers[at].hold.request })
 }
 
 fn Model.put_on_shelf(edit self, book: Book, branch: Branch?) {
@@ -214,10 +229,10 @@ fn Model.put_on_shelf(edit self, book: Book, branch: Branch?) {
 fn Model.release(edit self, at: Int, is_gone: Bool = false) {
   :committed(Commitment { book, branch, progress }) = @readers[at].hold.stage else return
   @readers[at].hold.stage = :waiting
-  @orders.push(Order { action: :release, book, branch, request: @readers[at].hold.request })
+  @give(Order { action: :release, book, branch, request: @readers[at].hold.request })
   if is_gone { return }
   if progress is :pulling { @put_on_shelf(book, branch) }
-  if progress is :set_aside { @orders.push(Order { action: :pull, book, branch }) }
+  if progress is :set_aside { @give(Order { action: :pull, book, branch }) }
 }
 
 fn Model.close(edit self, at: Int) {
@@ -228,4 +243,22 @@ fn Model.close(edit self, at: Int) {
 fn Model.remove_book(edit self, book: Book) {
   if @holder(book) is some(at) { @release(at, is_gone: true) }
   @copies.retain(known => known.book != book)
+  @end_job(book)
 }
+
+// Gives an order. A release ends its copy's job, unless that's a shipment, and any other order but
+// one to shelve begins a job.
+fn Model.give(edit self, order: Order) {
+  @orders.push(order)
+  if order.action is :release {
+    @jobs.retain(job => job.order.book != order.book or job.order.action is :ship)
+    for edit job in @jobs {
+      if job.order.book == order.book { job.order.request = none }
+    }
+  } else if order.action is not :shelve {
+    known = @copies.first_where(each => each.book == order.book) else panic("the copy was reported")
+    @jobs.push(Job { order, title: known.title })
+  }
+}
+
+fn Model.end_job(edit self, book: Book) { @jobs.retain(job => job.order.book != book) }

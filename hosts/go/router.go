@@ -190,6 +190,27 @@ func (r *Router) Holds(title Title) ([]Hold, error) {
 	return holds, err
 }
 
+// Jobs returns the outstanding orders that name this branch, lowest copy first. So a shipment is
+// listed at its destination.
+func (r *Router) Jobs(branch Branch) ([]Job, error) {
+	var jobs []Job
+	err := r.locked(func() error {
+		var result C.holdrouter_JobListOrRefusal
+		if err := r.check(C.holdrouter_try_Router_jobs(r.heap, r.handle, C.int64_t(branch), &result)); err != nil {
+			return err
+		}
+		if result.kind != C.holdrouter_JobListOrRefusal_ok {
+			return lookUp(refusals, *(*C.holdrouter_Refusal)(unsafe.Pointer(&result.anon0)))
+		}
+		list := (*C.holdrouter_JobList)(unsafe.Pointer(&result.anon0))
+		for _, job := range unsafe.Slice(list.data, list.size) {
+			jobs = append(jobs, jobFromC(job))
+		}
+		return r.check(C.holdrouter_try_drop_JobList(r.heap, list))
+	})
+	return jobs, err
+}
+
 type (
 	status  = C.holdrouter_TryStatus
 	outcome = C.holdrouter_OrderListOrRefusal

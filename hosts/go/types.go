@@ -61,6 +61,12 @@ func (o Order) String() string {
 	return text
 }
 
+// A Job is an order that has yet to be carried out. It belongs to the branch that the order names.
+type Job struct {
+	Order Order
+	Title Title
+}
+
 // A Stage is how far a request has got.
 type Stage uint8
 
@@ -167,6 +173,10 @@ func orderFromC(order C.holdrouter_Order) Order {
 		result.Request, result.ForRequest = Request(order.request.value), true
 	}
 	return result
+}
+
+func jobFromC(job C.holdrouter_Job) Job {
+	return Job{Order: orderFromC(job.order), Title: Title(job.title)}
 }
 
 func holdFromC(hold C.holdrouter_Hold) Hold {
