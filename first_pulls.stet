@@ -45,7 +45,7 @@ fn pull_for_all(edit queue: Queue, edit shelved: Map<Book, Branch>, route: Route
     at = readers.choose(queue, first, branch)
     commitment = Commitment { book, branch, progress: :pulling }
     shelved.swap_remove(book)
-    queue.commit(at, commitment, first)
+    queue.commit(at, commitment, first: first)
     orders.push(order_for(queue.holds[at], commitment))
   }
 }

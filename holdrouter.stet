@@ -8,7 +8,7 @@ part laws, proofs/start
 
 import bytes { Bytes }
 import crc
-import ./ids { Book, Branch, Request, Title }
+import ./ids { Book, Branch, Day, Request, Title }
 import ./jobs { Job }
 import ./orders { Order, announces, handles_only, is_ready, release_first }
 import ./queue { Commitment, Hold, passes_are_counted, same_places, same_places_without }
@@ -30,6 +30,10 @@ pub type Refusal =
   | unknown_request
   // The copy was last scanned as another title, and hasn't been lent or reported missing since.
   | wrong_title
+  // A day is below 1.
+  | bad_day
+  // The day is before the last one that was reported.
+  | earlier_day
 
 // The bytes aren't a whole snapshot, or what they describe breaks a rule.
 pub type BadSnapshot = damaged
@@ -40,6 +44,8 @@ pub type Router {
   stocks: Map<Title, Stock> = Map(),
   request_titles: Map<Request, Title> = Map(),
   book_titles: Map<Book, Title> = Map(),
+  // The last day that was reported.
+  today: Day = 0,
 }
   // Each request and each copy belongs to one title, so what holds in every queue holds overall.
   claim every title, stock in @stocks { is_filed(stock, title, @request_titles, @book_titles) }
@@ -185,7 +191,7 @@ export fn Router.request(edit self, request: Request, title: Title, pickup: Bran
 
   @request_titles[request] = title
   prove every other, stock in @stocks { is_filed(stock, other, @request_titles, @book_titles) }
-  @stocks.get_or_insert(title, Stock.new(@max_passes)).request(@route, request, pickup)
+  @stocks.get_or_insert(title, Stock.new(@max_passes)).request(@route, request, pickup, @today)
 }
 
 // Routes a copy that's in hand at a branch, whether it was returned, pulled, taken off the van or
@@ -214,7 +220,7 @@ export fn Router.scan(
 
   @book_titles[book] = title
   prove every other, stock in @stocks { is_filed(stock, other, @request_titles, @book_titles) }
-  @stocks.get_or_insert(title, Stock.new(@max_passes)).scan(@route, book, branch, home)
+  @stocks.get_or_insert(title, Stock.new(@max_passes)).scan(@route, book, branch, home, @today)
 }
 
 // Stops giving a request copies, and releases any that it has. It keeps its place.
@@ -231,7 +237,7 @@ export fn Router.suspend(edit self, request: Request) -> List<Order> fails Refus
   }
 
   title = @request_titles.get(request) else fail :unknown_request
-  @stocks[title].suspend(@route, request)
+  @stocks[title].suspend(@route, request, @today)
 }
 
 // Ends a request's suspension, if it's suspended.
@@ -248,7 +254,7 @@ export fn Router.resume(edit self, request: Request) -> List<Order> fails Refusa
   }
 
   title = @request_titles.get(request) else fail :unknown_request
-  @stocks[title].resume(@route, request)
+  @stocks[title].resume(@route, request, @today)
 }
 
 // Closes a request that's no longer wanted, or wasn't collected, and releases any copy that it has.
@@ -272,7 +278,7 @@ export fn Router.cancel(edit self, request: Request) -> List<Order> fails Refusa
 
   title = @request_titles.get(request) else fail :unknown_request
   proof idle_queues_count_passes(self)
-  orders = @stocks[title].cancel(@route, request)
+  orders = @stocks[title].cancel(@route, request, @today)
   prove every other, stock in @stocks { is_filed(stock, other, @request_titles, @book_titles) }
   prove every _, stock in @stocks { not stock.lists(request) }
   @request_titles.swap_remove(request)
@@ -306,7 +312,7 @@ export fn Router.fill(edit self, request: Request, book: Book) -> List<Order> fa
   if @is_other_title(book, title) { fail :wrong_title }
 
   proof idle_queues_count_passes(self)
-  orders = @stocks[title].fill(@route, request, book)
+  orders = @stocks[title].fill(@route, request, book, @today)
   prove every other, stock in @stocks { is_filed(stock, other, @request_titles, @book_titles) }
   prove every _, stock in @stocks { not stock.lists(request) and not stock.knows(book) }
   @request_titles.swap_remove(request)
@@ -327,11 +333,20 @@ export fn Router.remove_book(edit self, book: Book) -> List<Order> fails Refusal
     }
 
   title = @book_titles.get(book) else return []
-  orders = @stocks[title].remove_book(@route, book)
+  orders = @stocks[title].remove_book(@route, book, @today)
   prove every other, stock in @stocks { is_filed(stock, other, @request_titles, @book_titles) }
   prove every _, stock in @stocks { not stock.knows(book) }
   @book_titles.swap_remove(book)
   orders
+}
+
+// Begins a day, which may be the same as the last. Each job that has no day takes this one.
+export fn Router.begin_day(edit self, day: Int) fails Refusal {
+  if day < 1 { fail :bad_day }
+  if day < @today { fail :earlier_day }
+
+  @today = day
+  for _, edit stock in @stocks { stock.begin_day(day) }
 }
 
 // Returns a title's open requests, oldest first.

@@ -3,7 +3,7 @@
 // This module keeps the rules, and chooses nothing. However its callers choose to route copies,
 // they can only change a queue through the methods here.
 import bytes { Bytes }
-import ./ids { Book, Branch, Request }
+import ./ids { Book, Branch, Day, Request }
 
 // How far a committed copy has got.
 pub type Progress = pulling | traveling | set_aside
@@ -13,8 +13,15 @@ pub data Commitment { book: Book, branch: Branch, progress: Progress }
 
 pub type Stage = waiting | suspended | committed(Commitment)
 
-// An open request. `passes` is how often it has been passed over.
-pub data Hold { request: Request, pickup: Branch, passes: Size = 0, stage: Stage = :waiting }
+// An open request. `passes` is how often it has been passed over. If it has a copy, `day` is the
+// day of that copy's job.
+pub data Hold {
+  request: Request,
+  pickup: Branch,
+  passes: Size = 0,
+  stage: Stage = :waiting,
+  day: Day = 0,
+}
 
 pub fn Hold.book(self) -> Book? {
   // The rules below read commitments through this, so it mustn't hide one.
@@ -149,18 +156,19 @@ pub fn Queue.leave(edit self, at: Int) {
 
 // Gives a request a copy, in place of any that it had. A caller that knows of nobody waiting ahead
 // of position `first` can say so, to save looking there.
-pub fn Queue.commit(edit self, at: Int, commitment: Commitment, first: Size = 0) {
+pub fn Queue.commit(edit self, at: Int, commitment: Commitment, day: Day = 0, first: Size = 0) {
   require first <= at < @holds.size
   proved require every i in 0..first { @holds[i].stage is not :waiting }
   proved require at < @reach() and @holds[at].stage is not :suspended
   proved require every hold in @holds { hold.book() != commitment.book }
-  claim @holds[at] == Hold { ..(old @holds)[at], stage: :committed(commitment) }
+  claim @holds[at] == Hold { ..(old @holds)[at], stage: :committed(commitment), day }
 
   // Each reader who's waiting ahead of it is passed over once, and nobody else is.
   claim every i in 0..@holds.size {
     spec was = (old @holds)[i]
     i == at
       or (@holds[i].stage == was.stage
+        and @holds[i].day == was.day
         and @holds[i].passes == was.passes + if i < at and was.stage is :waiting { 1 } else { 0 })
   }
 
@@ -169,15 +177,17 @@ pub fn Queue.commit(edit self, at: Int, commitment: Commitment, first: Size = 0)
   }
 
   @holds[at].stage = :committed(commitment)
+  @holds[at].day = day
 }
 
-// Changes a request's stage, without giving it a copy that it doesn't already have.
-pub fn Queue.set_stage(edit self, at: Int, stage: Stage) {
+// Changes a request's stage and day, without giving it a copy that it doesn't already have.
+pub fn Queue.set_stage(edit self, at: Int, stage: Stage, day: Day = 0) {
   require 0 <= at < @holds.size
   proved require if stage is :committed(commitment) { @holds[at].book() == commitment.book }
   claim every i in 0..@holds.size {
-    @holds[i] == if i == at { Hold { ..(old @holds)[i], stage } } else { (old @holds)[i] }
+    @holds[i] == if i == at { Hold { ..(old @holds)[i], stage, day } } else { (old @holds)[i] }
   }
 
   @holds[at].stage = stage
+  @holds[at].day = day
 }

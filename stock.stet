@@ -1,9 +1,9 @@
 // Routes the copies of one title among the readers who want it.
 
-part first_pulls, proofs/fill
+part day, first_pulls, proofs/fill
 
 import bytes { Bytes }
-import ./ids { Book, Branch, Request, Title }
+import ./ids { Book, Branch, Day, Request, Title }
 import ./jobs { Errand, Job }
 import ./orders { Order, announces, directs, handles_only, has_ended }
 import ./queue {
@@ -16,7 +16,8 @@ import ./route { Route }
 // scan.
 //
 // Each event changes the queue and the shelves, and then calls `settle`. They're only out of
-// balance in between, so the helpers take the fields and not a Stock.
+// balance in between, so the helpers take the fields and not a Stock. `today` is the day that an
+// event's new jobs have.
 pub type Stock {
   pub readonly queue: Queue,
   pub readonly shelved: Map<Book, Branch> = Map(),
@@ -220,7 +221,13 @@ pub fn Stock.start(
   (Stock { queue, shelved }, orders)
 }
 
-pub fn Stock.request(edit self, route: Route, request: Request, pickup: Branch) -> List<Order> {
+pub fn Stock.request(
+  edit self,
+  route: Route,
+  request: Request,
+  pickup: Branch,
+  today: Day = 0,
+) -> List<Order> {
   proved require @is_on(route) and route.has(pickup)
   proved require every hold in @queue.holds { hold.request != request }
   claim @is_on(route)
@@ -232,7 +239,7 @@ pub fn Stock.request(edit self, route: Route, request: Request, pickup: Branch) 
 
   var orders = List<Order>()
   @queue.join(request, pickup)
-  settle(edit @queue, edit @shelved, route, edit orders)
+  settle(edit @queue, edit @shelved, route, today, edit orders)
   orders
 }
 
@@ -242,6 +249,7 @@ pub fn Stock.scan(
   book: Book,
   branch: Branch,
   home: Branch?,
+  today: Day = 0,
 ) -> List<Order> {
   proved require @is_on(route) and route.has(branch)
   claim @is_on(route)
@@ -256,11 +264,14 @@ pub fn Stock.scan(
   }
 
   @shelved.swap_remove(book)
-  @errands.swap_remove(book)
+  errand = @errands.swap_remove(book)
   if @queue.find_holder(book) is some(at) {
     hold = @queue.holds[at]
     commitment = in_hand(book, branch, hold.pickup)
-    @queue.set_stage(at, :committed(commitment))
+
+    // A scan that repeats a job keeps its day.
+    is_repeat = hold.stage is :committed(had) and had.progress == commitment.progress
+    @queue.set_stage(at, :committed(commitment), if is_repeat { hold.day } else { today })
 
     // A copy that has strayed from the hold shelf keeps its reader, whose notice is withdrawn.
     if hold.stage is :committed(had) and had.progress is :set_aside and branch != hold.pickup {
@@ -274,15 +285,21 @@ pub fn Stock.scan(
     var orders = List<Order>()
     hold = @queue.holds[at]
     commitment = in_hand(book, branch, hold.pickup)
-    @queue.commit(at, commitment)
-    free_book_of(hold, edit @shelved, edit @errands, edit orders)
+    @queue.commit(at, commitment, today)
+    free_book_of(hold, edit @shelved, edit @errands, today, edit orders)
     orders.push(order_for(hold, commitment))
-    settle(edit @queue, edit @shelved, route, edit orders)
+    settle(edit @queue, edit @shelved, route, today, edit orders)
     return orders
   }
 
   if home is some(owner) and owner != branch {
-    @errands[book] = Errand { action: :ship, branch: owner }
+    day = if errand is some(had) and had.action is :ship and had.branch == owner {
+      had.day
+    } else {
+      today
+    }
+
+    @errands[book] = Errand { action: :ship, branch: owner, day }
     return [Order { action: :ship, book, branch: owner }]
   }
 
@@ -290,7 +307,7 @@ pub fn Stock.scan(
   [Order { action: :shelve, book, branch }]
 }
 
-pub fn Stock.suspend(edit self, route: Route, request: Request) -> List<Order> {
+pub fn Stock.suspend(edit self, route: Route, request: Request, today: Day = 0) -> List<Order> {
   proved require @is_on(route) and @lists(request)
   claim @is_on(route)
   claim every other: Request {
@@ -306,12 +323,12 @@ pub fn Stock.suspend(edit self, route: Route, request: Request) -> List<Order> {
   at = position(@queue, request)
   hold = @queue.holds[at]
   @queue.set_stage(at, :suspended)
-  free_book_of(hold, edit @shelved, edit @errands, edit orders)
-  settle(edit @queue, edit @shelved, route, edit orders)
+  free_book_of(hold, edit @shelved, edit @errands, today, edit orders)
+  settle(edit @queue, edit @shelved, route, today, edit orders)
   orders
 }
 
-pub fn Stock.resume(edit self, route: Route, request: Request) -> List<Order> {
+pub fn Stock.resume(edit self, route: Route, request: Request, today: Day = 0) -> List<Order> {
   proved require @is_on(route) and @lists(request)
   claim @is_on(route)
   claim every other: Request {
@@ -326,11 +343,11 @@ pub fn Stock.resume(edit self, route: Route, request: Request) -> List<Order> {
   var orders = List<Order>()
   at = position(@queue, request)
   if @queue.holds[at].stage is :suspended { @queue.set_stage(at, :waiting) }
-  settle(edit @queue, edit @shelved, route, edit orders)
+  settle(edit @queue, edit @shelved, route, today, edit orders)
   orders
 }
 
-pub fn Stock.cancel(edit self, route: Route, request: Request) -> List<Order> {
+pub fn Stock.cancel(edit self, route: Route, request: Request, today: Day = 0) -> List<Order> {
   proved require @is_on(route) and @lists(request)
   claim @is_on(route)
   claim every other: Request {
@@ -347,13 +364,19 @@ pub fn Stock.cancel(edit self, route: Route, request: Request) -> List<Order> {
   }
 
   var orders = List<Order>()
-  close(edit @queue, edit @shelved, edit @errands, request, edit orders)
-  settle(edit @queue, edit @shelved, route, edit orders)
+  close(edit @queue, edit @shelved, edit @errands, request, today, edit orders)
+  settle(edit @queue, edit @shelved, route, today, edit orders)
   orders
 }
 
 // Closes a request whose reader has borrowed this copy, which needn't be the one committed to it.
-pub fn Stock.fill(edit self, route: Route, request: Request, book: Book) -> List<Order> {
+pub fn Stock.fill(
+  edit self,
+  route: Route,
+  request: Request,
+  book: Book,
+  today: Day = 0,
+) -> List<Order> {
   proved require @is_on(route) and @lists(request)
   claim @is_on(route)
   claim every other: Request {
@@ -373,7 +396,7 @@ pub fn Stock.fill(edit self, route: Route, request: Request, book: Book) -> List
 
   var orders = List<Order>()
   forget(edit @queue, edit @shelved, edit @errands, book, edit orders)
-  close(edit @queue, edit @shelved, edit @errands, request, edit orders)
+  close(edit @queue, edit @shelved, edit @errands, request, today, edit orders)
   prove same_places_without(request, old @queue.holds, @queue.holds)
   prove every hold in @queue.holds {
     hold.request != request and any was in old @queue.holds { hold == without_book(was, book) }
@@ -396,13 +419,13 @@ pub fn Stock.fill(edit self, route: Route, request: Request, book: Book) -> List
   spec freed = @queue
   spec free = @shelved
   spec releases = orders
-  settle(edit @queue, edit @shelved, route, edit orders)
+  settle(edit @queue, edit @shelved, route, today, edit orders)
   proof settling_is_announced(old self, freed, free, self, releases, orders, book)
   orders
 }
 
 // Does without a copy that's missing, or lent to somebody with no request.
-pub fn Stock.remove_book(edit self, route: Route, book: Book) -> List<Order> {
+pub fn Stock.remove_book(edit self, route: Route, book: Book, today: Day = 0) -> List<Order> {
   proved require @is_on(route)
   claim @is_on(route)
   claim announces(result, old @queue.holds, @queue.holds)
@@ -413,7 +436,7 @@ pub fn Stock.remove_book(edit self, route: Route, book: Book) -> List<Order> {
 
   var orders = List<Order>()
   forget(edit @queue, edit @shelved, edit @errands, book, edit orders)
-  settle(edit @queue, edit @shelved, route, edit orders)
+  settle(edit @queue, edit @shelved, route, today, edit orders)
   orders
 }
 
@@ -423,12 +446,12 @@ pub fn Stock.jobs(self, title: Title, branch: Branch) -> List<Job> {
   for hold in @queue.holds {
     :committed(commitment) = hold.stage else continue
     order = order_for(hold, commitment)
-    if order.branch == branch { jobs.push(Job { order, title }) }
+    if order.branch == branch { jobs.push(Job { order, title, day: hold.day }) }
   }
 
   for book, errand in @errands {
     order = Order { action: errand.action, book, branch: errand.branch }
-    if order.branch == branch { jobs.push(Job { order, title }) }
+    if order.branch == branch { jobs.push(Job { order, title, day: errand.day }) }
   }
 
   jobs
@@ -439,6 +462,7 @@ fn close(
   edit shelved: Map<Book, Branch>,
   edit errands: Map<Book, Errand>,
   request: Request,
+  today: Day,
   edit orders: List<Order>,
 ) {
   proved require any hold in queue.holds { hold.request == request }
@@ -446,7 +470,7 @@ fn close(
   at = position(queue, request)
   hold = queue.holds[at]
   queue.leave(at)
-  free_book_of(hold, edit shelved, edit errands, edit orders)
+  free_book_of(hold, edit shelved, edit errands, today, edit orders)
 }
 
 // Forgets a copy. A request that had it goes back to waiting, in its place.
@@ -497,6 +521,7 @@ fn free_book_of(
   hold: Hold,
   edit shelved: Map<Book, Branch>,
   edit errands: Map<Book, Errand>,
+  today: Day,
   edit orders: List<Order>,
 ) {
   :committed(commitment) = hold.stage else return
@@ -506,9 +531,9 @@ fn free_book_of(
     :pulling => shelved[book] = branch
 
     // These two aren't on the open shelves, so they're routed at their next scan.
-    :traveling => errands[book] = Errand { action: :ship, branch: hold.pickup }
+    :traveling => errands[book] = Errand { action: :ship, branch: hold.pickup, day: hold.day }
     :set_aside => {
-      errands[book] = Errand { action: :pull, branch }
+      errands[book] = Errand { action: :pull, branch, day: today }
       orders.push(Order { action: :pull, book, branch })
     }
   }
@@ -519,6 +544,7 @@ fn settle(
   edit queue: Queue,
   edit shelved: Map<Book, Branch>,
   route: Route,
+  today: Day,
   edit orders: List<Order>,
 ) {
   proved require are_on(route, queue, shelved)
@@ -561,7 +587,7 @@ fn settle(
     at = choose_reader(queue, branch, is_waiting) else panic("somebody is waiting")
     commitment = Commitment { book, branch, progress: :pulling }
     shelved.swap_remove(book)
-    queue.commit(at, commitment)
+    queue.commit(at, commitment, today)
     orders.push(order_for(queue.holds[at], commitment))
   }
 }

@@ -20,16 +20,20 @@ fn report(edit router: Router, event: Event) -> List<Order> fails Refusal {
     :cancel(request) => router.cancel(request)
     :fill(request, book) => router.fill(request, book)
     :remove_book(book) => router.remove_book(book)
+    :begin_day(day) => {
+      router.begin_day(day)
+      []
+    }
   }
 }
 
 // Numbers are few, so that events keep meeting.
-fn draw_event(edit rng: random.Rng, requests: Int, books: Int) -> Event {
+fn draw_event(edit rng: random.Rng, requests: Int, books: Int, today: Int) -> Event {
   request = Request(rng.below(requests))
   book = Book(rng.below(books))
   title = draw_title(edit rng)
   branch = draw_branch(edit rng)
-  match rng.below(16) {
+  match rng.below(18) {
     0..=3 => :request(request, title, branch)
     4..=7 => :scan(book, title, branch, none)
     8..=9 => :scan(book, title, branch, draw_branch(edit rng))
@@ -37,6 +41,7 @@ fn draw_event(edit rng: random.Rng, requests: Int, books: Int) -> Event {
     11..=12 => :resume(request)
     13 => :cancel(request)
     14 => :fill(request, book)
+    15..=16 => :begin_day(today - 1 + rng.below(4))
     else => :remove_book(book)
   }
 }
@@ -77,7 +82,7 @@ fn compare(
     // A restart mustn't change any answer.
     if rng.below(20) == 0 { router = Router.load(router.save()) }
 
-    event = draw_event(edit rng, requests, books)
+    event = draw_event(edit rng, requests, books, model.today)
     actual = Outcome.orders(report(edit router, event)) catch refusal { :refused(refusal) }
     expected = Outcome.orders(model.report(event)) catch refusal { :refused(refusal) }
     expect actual == expected
@@ -114,7 +119,8 @@ fn draw_work(
     }
 
     passes = if rng.below(3) == 0 { rng.below(max_passes + 1) } else { 0 }
-    hold = Hold { request: Request(number), pickup, passes, stage }
+    day = if stage is :committed(_) { rng.below(6) } else { 0 }
+    hold = Hold { request: Request(number), pickup, passes, stage, day }
     open.push(OpenRequest { title: draw_title(edit rng), hold })
   }
 

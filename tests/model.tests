@@ -1,7 +1,7 @@
 // A slow, plain router, written from the rules in README.md. It shares the real one's data types,
 // and calls none of its code. All titles are in one list, and nothing is indexed.
 import ../holdrouter { Refusal }
-import ../ids { Book, Branch, Request, Title }
+import ../ids { Book, Branch, Day, Request, Title }
 import ../jobs { Job }
 import ../orders { Action, Order }
 import ../queue { Commitment, Hold, Progress }
@@ -15,6 +15,7 @@ pub type Event =
   | cancel(Request)
   | fill(Request, Book)
   | remove_book(Book)
+  | begin_day(Int)
 
 data Reader { title: Title, hold: Hold }
 data Copy { book: Book, title: Title, shelved_at: Branch? = none }
@@ -26,6 +27,9 @@ pub type Model {
   copies: List<Copy> = [],
   jobs: List<Job> = [],
   orders: List<Order> = [],
+  pub readonly today: Day = 0,
+  // The jobs that the copy being scanned had until now.
+  scanned: List<Job> = [],
 }
 
 pub fn Model.new(route: [Branch], max_passes: Int) -> Model { Model { route, max_passes } }
@@ -67,7 +71,7 @@ pub fn Model.start(edit self, requests: [OpenRequest], copies: [FreeCopy]) -> Li
       }
 
       order = Order { action, book: held.book, branch, request: open.hold.request }
-      @jobs.push(Job { order, title: open.title })
+      @jobs.push(Job { order, title: open.title, day: open.hold.day })
     }
   }
 
@@ -89,7 +93,13 @@ pub fn Model.free_copies(self) -> List<FreeCopy> {
 }
 
 pub fn Model.holds(self, title: Title) -> List<Hold> {
-  @readers.filter(reader => reader.title == title).map(reader => reader.hold)
+  @readers
+    .filter(reader => reader.title == title)
+    .map(reader => Hold { ..reader.hold, day: @day_of(reader.hold) })
+}
+
+fn Model.day_of(self, hold: Hold) -> Day {
+  @jobs.first_where(job => job.order.request == hold.request)?.day else 0
 }
 
 pub fn Model.jobs_at(self, branch: Branch) -> List<Job> {
@@ -125,10 +135,21 @@ pub fn Model.report(edit self, event: Event) -> List<Order> fails Refusal {
       @close(at)
     }
     :remove_book(book) => @remove_book(book)
+    :begin_day(day) => @begin_day(day)
   }
 
+  @scanned = []
   for at in 0..@readers.size { @pull_for(at) }
   replace(edit @orders, [])
+}
+
+fn Model.begin_day(edit self, day: Int) fails Refusal {
+  if day < 1 { fail :bad_day }
+  if day < @today { fail :earlier_day }
+  @today = day
+  for edit job in @jobs {
+    if job.day == 0 { job.day = day }
+  }
 }
 
 fn Model.find(self, request: Request) -> Int fails Refusal {
@@ -150,6 +171,7 @@ fn Model.is_waiting(self, at: Int, title: Title) -> Bool {
 fn Model.scan(edit self, book: Book, title: Title, branch: Branch, home: Branch) {
   @copies.retain(known => known.book != book)
   @copies.push(Copy { book, title })
+  @scanned = @jobs.filter(job => job.order.book == book)
   @end_job(book)
 
   var taker = @holder(book)
@@ -257,7 +279,8 @@ fn Model.give(edit self, order: Order) {
     }
   } else if order.action is not :shelve {
     known = @copies.first_where(each => each.book == order.book) else panic("the copy was reported")
-    @jobs.push(Job { order, title: known.title })
+    day = @scanned.first_where(job => job.order == order)?.day else @today
+    @jobs.push(Job { order, title: known.title, day })
   }
 }
 

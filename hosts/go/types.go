@@ -17,6 +17,9 @@ type (
 	Book    int64 // One physical copy of a title.
 )
 
+// A Day is the caller's own number for a day. They count from 1, and 0 means no day.
+type Day int64
+
 // An Action is what an Order asks for.
 type Action uint8
 
@@ -65,6 +68,7 @@ func (o Order) String() string {
 type Job struct {
 	Order Order
 	Title Title
+	Day   Day // When it was ordered.
 }
 
 // A Stage is how far a request has got.
@@ -86,13 +90,14 @@ type Hold struct {
 	Stage    Stage
 	Book     Book   // Only set if HasBook is true.
 	LastSeen Branch // Where Book was last scanned.
+	Day      Day    // The day of Book's job.
 }
 
 // HasBook reports whether a copy is committed to the request.
 func (h Hold) HasBook() bool { return h.Stage != Waiting && h.Stage != Suspended }
 
-// An OpenRequest is a request that a router starts with. Book and LastSeen are ignored if it's
-// Waiting or Suspended.
+// An OpenRequest is a request that a router starts with. Book, LastSeen and Day are ignored if
+// it's Waiting or Suspended.
 type OpenRequest struct {
 	Title Title
 	Hold
@@ -118,6 +123,8 @@ var (
 	ErrBadPasses        = errors.New("holdrouter: a count of passes is negative or above the limit")
 	ErrUnknownStage     = errors.New("holdrouter: a request's stage is unknown")
 	ErrReadyElsewhere   = errors.New("holdrouter: a ready copy was last seen away from its pickup branch")
+	ErrBadDay           = errors.New("holdrouter: a day is out of range")
+	ErrEarlierDay       = errors.New("holdrouter: the day is before the last one reported")
 	ErrBadSnapshot      = errors.New("holdrouter: the snapshot is damaged")
 	ErrClosed           = errors.New("holdrouter: the router is closed")
 )
@@ -143,6 +150,8 @@ var refusals = map[C.holdrouter_Refusal]error{
 	C.holdrouter_Refusal_duplicate_request: ErrDuplicateRequest,
 	C.holdrouter_Refusal_unknown_request:   ErrUnknownRequest,
 	C.holdrouter_Refusal_wrong_title:       ErrWrongTitle,
+	C.holdrouter_Refusal_bad_day:           ErrBadDay,
+	C.holdrouter_Refusal_earlier_day:       ErrEarlierDay,
 }
 
 var committedStages = map[C.holdrouter_Progress]Stage{
@@ -176,7 +185,7 @@ func orderFromC(order C.holdrouter_Order) Order {
 }
 
 func jobFromC(job C.holdrouter_Job) Job {
-	return Job{Order: orderFromC(job.order), Title: Title(job.title)}
+	return Job{Order: orderFromC(job.order), Title: Title(job.title), Day: Day(job.day)}
 }
 
 func holdFromC(hold C.holdrouter_Hold) Hold {
@@ -189,7 +198,7 @@ func holdFromC(hold C.holdrouter_Hold) Hold {
 	case C.holdrouter_Stage_committed:
 		commitment := (*C.holdrouter_Commitment)(unsafe.Pointer(&hold.stage.anon0))
 		result.Stage = lookUp(committedStages, commitment.progress)
-		result.Book, result.LastSeen = Book(commitment.book), Branch(commitment.branch)
+		result.Book, result.LastSeen, result.Day = Book(commitment.book), Branch(commitment.branch), Day(hold.day)
 	}
 	return result
 }
@@ -223,6 +232,10 @@ func holdToC(hold Hold) (C.holdrouter_Hold, error) {
 		result.stage.kind = C.holdrouter_Stage_committed
 		commitment := (*C.holdrouter_Commitment)(unsafe.Pointer(&result.stage.anon0))
 		*commitment = C.holdrouter_Commitment{book: C.int64_t(hold.Book), branch: C.int64_t(hold.LastSeen), progress: progress}
+		result.day = C.int64_t(hold.Day)
+	}
+	if result.day < 0 {
+		return result, ErrBadDay
 	}
 	return result, nil
 }
