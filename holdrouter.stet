@@ -30,7 +30,7 @@ pub type Refusal =
   | unknown_request
   // The copy was last scanned as another title, and hasn't been lent or reported missing since.
   | wrong_title
-  // A day is below 1.
+  // A day is below 1, or a suspension's end is negative.
   | bad_day
   // The day is before the last one that was reported.
   | earlier_day
@@ -73,7 +73,7 @@ pub type Router {
     every title: Title { same_places((old self).holds(title), @holds(title)) }
   }
   // No other event suspends a request, or ends its suspension.
-  claim every method except [suspend, resume, cancel, fill] {
+  claim every method except [suspend, resume, cancel, fill, begin_day] {
     every request: Request { @is_suspended(request) == (old self).is_suspended(request) }
   }
 
@@ -223,9 +223,10 @@ export fn Router.scan(
   @stocks.get_or_insert(title, Stock.new(@max_passes)).scan(@route, book, branch, home, @today)
 }
 
-// Stops giving a request copies, and releases any that it has. It keeps its place.
-export fn Router.suspend(edit self, request: Request) -> List<Order> fails Refusal {
-  claim succeeds == (old self).is_open(request)
+// Stops giving a request copies, and releases any that it has. It keeps its place. A report
+// of the day `end` or a later one resumes it, unless that's 0. This replaces any earlier end.
+export fn Router.suspend(edit self, request: Request, end: Int = 0) -> List<Order> fails Refusal {
+  claim succeeds == ((old self).is_open(request) and end >= 0)
   claim if succeeds {
     every other: Request {
       @is_suspended(other) == (other == request or (old self).is_suspended(other))
@@ -237,7 +238,8 @@ export fn Router.suspend(edit self, request: Request) -> List<Order> fails Refus
   }
 
   title = @request_titles.get(request) else fail :unknown_request
-  @stocks[title].suspend(@route, request, @today)
+  if end < 0 { fail :bad_day }
+  @stocks[title].suspend(@route, request, end, @today)
 }
 
 // Ends a request's suspension, if it's suspended.
@@ -340,13 +342,16 @@ export fn Router.remove_book(edit self, book: Book) -> List<Order> fails Refusal
   orders
 }
 
-// Begins a day, which may be the same as the last. Each job that has no day takes this one.
-export fn Router.begin_day(edit self, day: Int) fails Refusal {
+// Begins a day, which may be the same as the last. Each job that has no day takes this one, and
+// suspensions end, title by title from the lowest number.
+export fn Router.begin_day(edit self, day: Int) -> List<Order> fails Refusal {
   if day < 1 { fail :bad_day }
   if day < @today { fail :earlier_day }
 
   @today = day
-  for _, edit stock in @stocks { stock.begin_day(day) }
+  var orders = List<Order>()
+  for title in @stocks.keys().sorted() { orders += @stocks[title].begin_day(@route, day) }
+  orders
 }
 
 // Returns a title's open requests, oldest first.

@@ -14,7 +14,7 @@ pub data Commitment { book: Book, branch: Branch, progress: Progress }
 pub type Stage = waiting | suspended | committed(Commitment)
 
 // An open request. `passes` is how often it has been passed over. If it has a copy, `day` is the
-// day of that copy's job.
+// day of that copy's job, and if it's suspended, the day that the suspension ends.
 pub data Hold {
   request: Request,
   pickup: Branch,

@@ -32,7 +32,7 @@ pub type Stock {
     every request: Request { @lists(request) == (old self).lists(request) }
   }
   claim every method { passes_are_counted(old @queue.holds, @queue.holds) }
-  claim every method except [suspend, resume, cancel, fill] {
+  claim every method except [suspend, resume, cancel, fill, begin_day] {
     every request: Request { @is_suspended(request) == (old self).is_suspended(request) }
   }
   // Only a scan brings in a copy.
@@ -307,7 +307,13 @@ pub fn Stock.scan(
   [Order { action: :shelve, book, branch }]
 }
 
-pub fn Stock.suspend(edit self, route: Route, request: Request, today: Day = 0) -> List<Order> {
+pub fn Stock.suspend(
+  edit self,
+  route: Route,
+  request: Request,
+  end: Day = 0,
+  today: Day = 0,
+) -> List<Order> {
   proved require @is_on(route) and @lists(request)
   claim @is_on(route)
   claim every other: Request {
@@ -322,7 +328,7 @@ pub fn Stock.suspend(edit self, route: Route, request: Request, today: Day = 0) 
   var orders = List<Order>()
   at = position(@queue, request)
   hold = @queue.holds[at]
-  @queue.set_stage(at, :suspended)
+  @queue.set_stage(at, :suspended, end)
   free_book_of(hold, edit @shelved, edit @errands, today, edit orders)
   settle(edit @queue, edit @shelved, route, today, edit orders)
   orders

@@ -15,15 +15,12 @@ fn report(edit router: Router, event: Event) -> List<Order> fails Refusal {
   match event {
     :request(request, title, pickup) => router.request(request, title, pickup)
     :scan(book, title, branch, home) => router.scan(book, title, branch, home)
-    :suspend(request) => router.suspend(request)
+    :suspend(request, end) => router.suspend(request, end)
     :resume(request) => router.resume(request)
     :cancel(request) => router.cancel(request)
     :fill(request, book) => router.fill(request, book)
     :remove_book(book) => router.remove_book(book)
-    :begin_day(day) => {
-      router.begin_day(day)
-      []
-    }
+    :begin_day(day) => router.begin_day(day)
   }
 }
 
@@ -37,7 +34,7 @@ fn draw_event(edit rng: random.Rng, requests: Int, books: Int, today: Int) -> Ev
     0..=3 => :request(request, title, branch)
     4..=7 => :scan(book, title, branch, none)
     8..=9 => :scan(book, title, branch, draw_branch(edit rng))
-    10 => :suspend(request)
+    10 => :suspend(request, if rng.below(3) == 0 { 0 } else { today - 2 + rng.below(8) })
     11..=12 => :resume(request)
     13 => :cancel(request)
     14 => :fill(request, book)
@@ -119,7 +116,7 @@ fn draw_work(
     }
 
     passes = if rng.below(3) == 0 { rng.below(max_passes + 1) } else { 0 }
-    day = if stage is :committed(_) { rng.below(6) } else { 0 }
+    day = if stage is :waiting { 0 } else { rng.below(6) }
     hold = Hold { request: Request(number), pickup, passes, stage, day }
     open.push(OpenRequest { title: draw_title(edit rng), hold })
   }

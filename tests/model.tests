@@ -10,7 +10,7 @@ import ../start { BadStart, FreeCopy, OpenRequest }
 pub type Event =
   | request(Request, Title, Branch)
   | scan(Book, Title, Branch, Branch?)
-  | suspend(Request)
+  | suspend(Request, Int)
   | resume(Request)
   | cancel(Request)
   | fill(Request, Book)
@@ -99,6 +99,7 @@ pub fn Model.holds(self, title: Title) -> List<Hold> {
 }
 
 fn Model.day_of(self, hold: Hold) -> Day {
+  if hold.stage is :suspended { return hold.day }
   @jobs.first_where(job => job.order.request == hold.request)?.day else 0
 }
 
@@ -118,10 +119,12 @@ pub fn Model.report(edit self, event: Event) -> List<Order> fails Refusal {
       @check_title(book, title)
       @scan(book, title, branch, home else branch)
     }
-    :suspend(request) => {
+    :suspend(request, end) => {
       at = @find(request)
+      if end < 0 { fail :bad_day }
       @release(at)
       @readers[at].hold.stage = :suspended
+      @readers[at].hold.day = end
     }
     :resume(request) => {
       edit hold = @readers[@find(request)].hold
@@ -149,6 +152,12 @@ fn Model.begin_day(edit self, day: Int) fails Refusal {
   @today = day
   for edit job in @jobs {
     if job.day == 0 { job.day = day }
+  }
+
+  for request in @readers.sorted_by(reader => reader.title).map(reader => reader.hold.request) {
+    edit hold = @readers[@find(request)].hold
+    if hold.stage is :suspended and hold.day != 0 and hold.day <= day { hold.stage = :waiting }
+    for at in 0..@readers.size { @pull_for(at) }
   }
 }
 

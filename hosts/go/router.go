@@ -138,9 +138,14 @@ func (r *Router) Scan(book Book, title Title, at Branch, home *Branch) ([]Order,
 }
 
 // Suspend stops giving a request copies, and releases any that it has. It keeps its place.
-func (r *Router) Suspend(request Request) ([]Order, error) {
+// The suspension has no end day, even if an earlier one had.
+func (r *Router) Suspend(request Request) ([]Order, error) { return r.SuspendUntil(request, 0) }
+
+// SuspendUntil is like Suspend, but the next report of the end day or a later one resumes the
+// request. It replaces any earlier end, and 0 is no end.
+func (r *Router) SuspendUntil(request Request, end Day) ([]Order, error) {
 	return r.report(func(result *outcome) status {
-		return C.holdrouter_try_Router_suspend(r.heap, r.handle, C.int64_t(request), result)
+		return C.holdrouter_try_Router_suspend(r.heap, r.handle, C.int64_t(request), C.int64_t(end), result)
 	})
 }
 

@@ -139,6 +139,18 @@ func TestASuspendedRequestKeepsItsPlace(t *testing.T) {
 	gives(t, "ship copy 101 to branch 2 (request 10)")(router.Scan(101, 7, 1, nil))
 }
 
+func TestASuspensionsEndIsReplacedOrRemoved(t *testing.T) {
+	router := start(t, van, ofTitle(7, Hold{Request: 10, Pickup: 2, Stage: Suspended, Day: -1, Until: 20}), nil)
+	wantHolds(t, router, 7, Hold{Request: 10, Pickup: 2, Stage: Suspended, Until: 20})
+	gives(t)(router.SuspendUntil(10, 9))
+	wantHolds(t, router, 7, Hold{Request: 10, Pickup: 2, Stage: Suspended, Until: 9})
+	gives(t)(router.Resume(10))
+	wantHolds(t, router, 7, Hold{Request: 10, Pickup: 2, Stage: Waiting})
+	gives(t)(router.SuspendUntil(10, 30))
+	gives(t)(router.Suspend(10))
+	wantHolds(t, router, 7, Hold{Request: 10, Pickup: 2, Stage: Suspended})
+}
+
 func TestRequestsEndAndCopiesGoMissing(t *testing.T) {
 	router := newRouter(t)
 	gives(t)(router.Request(10, 7, 2))

@@ -91,13 +91,14 @@ type Hold struct {
 	Book     Book   // Only set if HasBook is true.
 	LastSeen Branch // Where Book was last scanned.
 	Day      Day    // The day of Book's job.
+	Until    Day    // When its suspension ends, if it's Suspended.
 }
 
 // HasBook reports whether a copy is committed to the request.
 func (h Hold) HasBook() bool { return h.Stage != Waiting && h.Stage != Suspended }
 
 // An OpenRequest is a request that a router starts with. Book, LastSeen and Day are ignored if
-// it's Waiting or Suspended.
+// it's Waiting or Suspended, and Until is ignored unless it's Suspended.
 type OpenRequest struct {
 	Title Title
 	Hold
@@ -194,7 +195,7 @@ func holdFromC(hold C.holdrouter_Hold) Hold {
 	case C.holdrouter_Stage_waiting:
 		result.Stage = Waiting
 	case C.holdrouter_Stage_suspended:
-		result.Stage = Suspended
+		result.Stage, result.Until = Suspended, Day(hold.day)
 	case C.holdrouter_Stage_committed:
 		commitment := (*C.holdrouter_Commitment)(unsafe.Pointer(&hold.stage.anon0))
 		result.Stage = lookUp(committedStages, commitment.progress)
@@ -224,6 +225,7 @@ func holdToC(hold Hold) (C.holdrouter_Hold, error) {
 		result.stage.kind = C.holdrouter_Stage_waiting
 	case Suspended:
 		result.stage.kind = C.holdrouter_Stage_suspended
+		result.day = C.int64_t(hold.Until)
 	default:
 		progress, ok := progressOfStages[hold.Stage]
 		if !ok {
