@@ -9,7 +9,7 @@ part laws, proofs/start
 import bytes { Bytes }
 import crc
 import ./ids { Book, Branch, Day, Request, Title }
-import ./jobs { Job }
+import ./jobs { Allowances, Chase, Job }
 import ./orders { Order, announces, handles_only, is_ready, release_first }
 import ./queue { Commitment, Hold, passes_are_counted, same_places, same_places_without }
 import ./route { BadRoute, Route }
@@ -34,6 +34,8 @@ pub type Refusal =
   | bad_day
   // The day is before the last one that was reported.
   | earlier_day
+  // An allowance is below 1.
+  | bad_allowance
 
 // The bytes aren't a whole snapshot, or what they describe breaks a rule.
 pub type BadSnapshot = damaged
@@ -69,7 +71,7 @@ pub type Router {
     every title: Title { passes_are_counted((old self).holds(title), @holds(title)) }
   }
   // Nobody's place changes, unless somebody joins or leaves.
-  claim every method except [request, cancel, fill] {
+  claim every method except [request, cancel, fill, begin_day] {
     every title: Title { same_places((old self).holds(title), @holds(title)) }
   }
   // No other event suspends a request, or ends its suspension.
@@ -342,16 +344,24 @@ export fn Router.remove_book(edit self, book: Book) -> List<Order> fails Refusal
   orders
 }
 
-// Begins a day, which may be the same as the last. Each job that has no day takes this one, and
-// suspensions end, title by title from the lowest number.
-export fn Router.begin_day(edit self, day: Int) -> List<Order> fails Refusal {
+// Begins a day, which may be the same as the last. Each job that has no day takes this one. Overdue
+// work is chased and suspensions end, title by title from the lowest number.
+export fn Router.begin_day(edit self, day: Int, allowances: Allowances) -> Chase fails Refusal {
   if day < 1 { fail :bad_day }
+  if allowances.pull < 1 or allowances.van < 1 or allowances.hold_shelf < 1 { fail :bad_allowance }
   if day < @today { fail :earlier_day }
 
   @today = day
-  var orders = List<Order>()
-  for title in @stocks.keys().sorted() { orders += @stocks[title].begin_day(@route, day) }
-  orders
+  var orders = List<Order>(), expired = List<Request>()
+  for title in @stocks.keys().sorted() {
+    chase = @stocks[title].begin_day(@route, day, allowances)
+    orders += chase.orders
+    expired += chase.expired
+  }
+
+  for request in expired { @request_titles.swap_remove(request) }
+  releases = orders.filter(order => order.action is :release)
+  Chase { orders: releases + orders.filter(order => order.action is not :release), expired }
 }
 
 // Returns a title's open requests, oldest first.

@@ -16,6 +16,9 @@ pub type Action =
   // it's on the van, it's redirected at its next scan. A copy that has strayed from the hold shelf
   // is released too, and the next order ships it back for the same request.
   | release
+  // Find the copy, which was last seen at the branch, and scan it or report it missing. It's never
+  // for a request.
+  | search
 
 // `request` is the one that the copy is committed to or released from, if there is one.
 pub data Order { action: Action, book: Book, branch: Branch, request: Request? = none }
@@ -34,7 +37,8 @@ pub spec fn announces(orders: [Order], before: [Hold], after: [Hold]) -> Bool {
 spec fn follow_commitments(orders: [Order], holds: [Hold]) -> Bool {
   every order in orders {
     if order.request is none {
-      order.action is :shelve | :pull | :ship and every hold in holds { hold.book() != order.book }
+      order.action is :shelve | :pull | :ship | :search
+        and every hold in holds { hold.book() != order.book }
     } else {
       order.action is :release or any hold in holds { directs(order, hold) }
     }

@@ -47,9 +47,9 @@ pub type Queue { pub readonly max_passes: Size, pub readonly holds: List<Hold> =
   claim every hold in @holds { hold.passes <= @max_passes }
   claim every method { @max_passes == old @max_passes }
   // Nobody's place changes, unless somebody joins or leaves.
-  claim every method except [join, leave] { same_places(old @holds, @holds) }
+  claim every method except [join, leave, leave_where] { same_places(old @holds, @holds) }
   // Only `commit`, which counts the passes, can give a request a copy.
-  claim every method except [join, leave, commit] {
+  claim every method except [join, leave, leave_where, commit] {
     every i in 0..@holds.size {
       @holds[i].passes == (old @holds)[i].passes
         and (@holds[i].book() is none or @holds[i].book() == (old @holds)[i].book())
@@ -152,6 +152,13 @@ pub fn Queue.leave(edit self, at: Int) {
   claim @holds == (old @holds)[..at] + (old @holds)[at + 1..]
 
   @holds.remove(at)
+}
+
+// Takes out any number of requests at once, and returns them in the order that they had.
+pub fn Queue.leave_where(edit self, is_leaving: fn(Hold) -> Bool) -> List<Request> {
+  leavers = @holds.filter(is_leaving).map(hold => hold.request)
+  @holds.retain(hold => not is_leaving(hold))
+  leavers
 }
 
 // Gives a request a copy, in place of any that it had. A caller that knows of nobody waiting ahead

@@ -4,7 +4,7 @@ part day, first_pulls, proofs/fill
 
 import bytes { Bytes }
 import ./ids { Book, Branch, Day, Request, Title }
-import ./jobs { Errand, Job }
+import ./jobs { Allowances, Chase, Errand, Job }
 import ./orders { Order, announces, directs, handles_only, has_ended }
 import ./queue {
   Commitment, Hold, Progress, Queue, passes_are_counted, same_places, same_places_without,
@@ -27,8 +27,10 @@ pub type Stock {
   // Nobody waits while a copy sits unclaimed on a shelf.
   claim @shelved.is_empty() or every hold in @queue.holds { hold.stage is not :waiting }
   claim every method { @queue.max_passes == old @queue.max_passes }
-  claim every method except [request, cancel, fill] { same_places(old @queue.holds, @queue.holds) }
-  claim every method except [request, cancel, fill] {
+  claim every method except [request, cancel, fill, begin_day] {
+    same_places(old @queue.holds, @queue.holds)
+  }
+  claim every method except [request, cancel, fill, begin_day] {
     every request: Request { @lists(request) == (old self).lists(request) }
   }
   claim every method { passes_are_counted(old @queue.holds, @queue.holds) }

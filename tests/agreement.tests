@@ -2,17 +2,17 @@
 import random
 import ../holdrouter { Refusal, Router }
 import ../ids { Book, Branch, Request, Title }
-import ../orders { Order }
+import ../jobs { Allowances, Chase }
 import ../queue { Commitment, Hold, Progress, Stage }
 import ../start { BadStart, FreeCopy, OpenRequest }
 import ./model { Event, Model }
 
 const van: List<Branch> = [2, 0, 3, 1]
 
-type Outcome = orders(List<Order>) | refused(Refusal)
+type Outcome = answer(Chase) | refused(Refusal)
 
-fn report(edit router: Router, event: Event) -> List<Order> fails Refusal {
-  match event {
+fn report(edit router: Router, event: Event) -> Chase fails Refusal {
+  orders = match event {
     :request(request, title, pickup) => router.request(request, title, pickup)
     :scan(book, title, branch, home) => router.scan(book, title, branch, home)
     :suspend(request, end) => router.suspend(request, end)
@@ -20,8 +20,10 @@ fn report(edit router: Router, event: Event) -> List<Order> fails Refusal {
     :cancel(request) => router.cancel(request)
     :fill(request, book) => router.fill(request, book)
     :remove_book(book) => router.remove_book(book)
-    :begin_day(day) => router.begin_day(day)
+    :begin_day(day, allowances) => return router.begin_day(day, allowances)
   }
+
+  Chase { orders }
 }
 
 // Numbers are few, so that events keep meeting.
@@ -38,9 +40,16 @@ fn draw_event(edit rng: random.Rng, requests: Int, books: Int, today: Int) -> Ev
     11..=12 => :resume(request)
     13 => :cancel(request)
     14 => :fill(request, book)
-    15..=16 => :begin_day(today - 1 + rng.below(4))
+    15..=16 => :begin_day(today - 1 + rng.below(4), draw_allowances(edit rng))
     else => :remove_book(book)
   }
+}
+
+// A few are refused. Some are long enough that work carries on as if there were no days.
+fn draw_allowances(edit rng: random.Rng) -> Allowances {
+  most = if rng.below(2) == 0 { 4 } else { 40 }
+  days = List.filled_by(3, _ => if rng.below(40) == 0 { 0 } else { 1 + rng.below(most) })
+  Allowances { pull: days[0], van: days[1], hold_shelf: days[2] }
 }
 
 // It's mostly the same one, so that its queue is long.
@@ -80,8 +89,8 @@ fn compare(
     if rng.below(20) == 0 { router = Router.load(router.save()) }
 
     event = draw_event(edit rng, requests, books, model.today)
-    actual = Outcome.orders(report(edit router, event)) catch refusal { :refused(refusal) }
-    expected = Outcome.orders(model.report(event)) catch refusal { :refused(refusal) }
+    actual = Outcome.answer(report(edit router, event)) catch refusal { :refused(refusal) }
+    expected = Outcome.answer(model.report(event)) catch refusal { :refused(refusal) }
     expect actual == expected
     expect router.holds(0) == model.holds(0) and router.holds(1) == model.holds(1)
     for branch in van { expect router.jobs(branch) == model.jobs_at(branch) }

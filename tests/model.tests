@@ -2,7 +2,7 @@
 // and calls none of its code. All titles are in one list, and nothing is indexed.
 import ../holdrouter { Refusal }
 import ../ids { Book, Branch, Day, Request, Title }
-import ../jobs { Job }
+import ../jobs { Allowances, Chase, Job }
 import ../orders { Action, Order }
 import ../queue { Commitment, Hold, Progress }
 import ../start { BadStart, FreeCopy, OpenRequest }
@@ -15,7 +15,7 @@ pub type Event =
   | cancel(Request)
   | fill(Request, Book)
   | remove_book(Book)
-  | begin_day(Int)
+  | begin_day(Int, Allowances)
 
 data Reader { title: Title, hold: Hold }
 data Copy { book: Book, title: Title, shelved_at: Branch? = none }
@@ -107,7 +107,7 @@ pub fn Model.jobs_at(self, branch: Branch) -> List<Job> {
   @jobs.filter(job => job.order.branch == branch).sorted_by(job => job.order.book)
 }
 
-pub fn Model.report(edit self, event: Event) -> List<Order> fails Refusal {
+pub fn Model.report(edit self, event: Event) -> Chase fails Refusal {
   match event {
     :request(request, title, pickup) => {
       if not @route.has(pickup) { fail :unknown_branch }
@@ -138,27 +138,58 @@ pub fn Model.report(edit self, event: Event) -> List<Order> fails Refusal {
       @close(at)
     }
     :remove_book(book) => @remove_book(book)
-    :begin_day(day) => @begin_day(day)
+    :begin_day(day, allowances) => return @begin_day(day, allowances)
   }
 
   @scanned = []
   for at in 0..@readers.size { @pull_for(at) }
-  replace(edit @orders, [])
+  Chase { orders: replace(edit @orders, []) }
 }
 
-fn Model.begin_day(edit self, day: Int) fails Refusal {
+fn Model.begin_day(edit self, day: Int, allowances: Allowances) -> Chase fails Refusal {
   if day < 1 { fail :bad_day }
+  if [allowances.pull, allowances.van, allowances.hold_shelf].any(days => days < 1) {
+    fail :bad_allowance
+  }
+
   if day < @today { fail :earlier_day }
   @today = day
   for edit job in @jobs {
     if job.day == 0 { job.day = day }
   }
 
-  for request in @readers.sorted_by(reader => reader.title).map(reader => reader.hold.request) {
-    edit hold = @readers[@find(request)].hold
-    if hold.stage is :suspended and hold.day != 0 and hold.day <= day { hold.stage = :waiting }
-    for at in 0..@readers.size { @pull_for(at) }
+  var expired = List<Request>()
+  for reader in @readers.sorted_by(each => each.title) {
+    request = reader.hold.request
+    at = @find(request)
+    since = @day_of(@readers[at].hold)
+    match @readers[at].hold.stage {
+      :waiting => {}
+      :suspended => if since != 0 and since <= day { @readers[at].hold.stage = :waiting }
+      :committed(held) => match held.progress {
+        :set_aside => if day >= since + allowances.hold_shelf {
+          @close(at)
+          expired.push(request)
+        }
+        :traveling => if day >= since + allowances.van { @search(at, held) }
+        :pulling => if day >= since + allowances.pull
+            and @free_copies().any(free => free.title == reader.title) {
+          @search(at, held)
+        }
+      }
+    }
+
+    for each_at in 0..@readers.size { @pull_for(each_at) }
   }
+
+  orders = replace(edit @orders, []).sorted_by(order => order.action is not :release)
+  Chase { orders, expired }
+}
+
+fn Model.search(edit self, at: Int, held: Commitment) {
+  @release(at, is_gone: true)
+  @end_job(held.book)
+  @give(Order { action: :search, book: held.book, branch: held.branch })
 }
 
 fn Model.find(self, request: Request) -> Int fails Refusal {

@@ -179,6 +179,31 @@ func (r *Router) RemoveBook(book Book) ([]Order, error) {
 	})
 }
 
+// BeginDay reports that a day begins, which may be the same as the last. It chases overdue work and
+// ends suspensions. It returns the orders, and the requests that have expired, whose readers should
+// be told.
+func (r *Router) BeginDay(day Day, allowances Allowances) (orders []Order, expired []Request, err error) {
+	days := C.holdrouter_Allowances{pull: C.int64_t(allowances.Pull), van: C.int64_t(allowances.Van), hold_shelf: C.int64_t(allowances.HoldShelf)}
+	err = r.locked(func() error {
+		var result C.holdrouter_ChaseOrRefusal
+		if err := r.check(C.holdrouter_try_Router_begin_day(r.heap, r.handle, C.int64_t(day), &days, &result)); err != nil {
+			return err
+		}
+		if result.kind != C.holdrouter_ChaseOrRefusal_ok {
+			return lookUp(refusals, *(*C.holdrouter_Refusal)(unsafe.Pointer(&result.anon0)))
+		}
+		chase := (*C.holdrouter_Chase)(unsafe.Pointer(&result.anon0))
+		for _, order := range unsafe.Slice(chase.orders.data, chase.orders.size) {
+			orders = append(orders, orderFromC(order))
+		}
+		for _, request := range unsafe.Slice(chase.expired.data, chase.expired.size) {
+			expired = append(expired, Request(request))
+		}
+		return r.check(C.holdrouter_try_drop_Chase(r.heap, chase))
+	})
+	return orders, expired, err
+}
+
 // Holds returns a title's open requests, oldest first.
 func (r *Router) Holds(title Title) ([]Hold, error) {
 	var holds []Hold

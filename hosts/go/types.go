@@ -37,6 +37,9 @@ const (
 	// pickup notice. If it's on the van, it's redirected at its next scan. A copy that has strayed
 	// from the hold shelf is released too, and the next order ships it back for the same request.
 	Release Action = C.holdrouter_Action_release
+	// Search has the copy found and scanned, or reported missing. The branch is where it was last
+	// seen, and it's never for a request.
+	Search Action = C.holdrouter_Action_search
 )
 
 // An Order is something for the circulation system to do with a copy.
@@ -54,6 +57,7 @@ var actionFormats = map[Action]string{
 	Pull:     "pull copy %d at branch %d",
 	Ship:     "ship copy %d to branch %d",
 	Release:  "release copy %d, last seen at branch %d",
+	Search:   "search for copy %d at branch %d",
 }
 
 func (o Order) String() string {
@@ -69,6 +73,11 @@ type Job struct {
 	Order Order
 	Title Title
 	Day   Day // When it was ordered.
+}
+
+// Allowances are how many days a request's job may take before it's overdue.
+type Allowances struct {
+	Pull, Van, HoldShelf int64
 }
 
 // A Stage is how far a request has got.
@@ -126,6 +135,7 @@ var (
 	ErrReadyElsewhere   = errors.New("holdrouter: a ready copy was last seen away from its pickup branch")
 	ErrBadDay           = errors.New("holdrouter: a day is out of range")
 	ErrEarlierDay       = errors.New("holdrouter: the day is before the last one reported")
+	ErrBadAllowance     = errors.New("holdrouter: an allowance is below 1")
 	ErrBadSnapshot      = errors.New("holdrouter: the snapshot is damaged")
 	ErrClosed           = errors.New("holdrouter: the router is closed")
 )
@@ -153,6 +163,7 @@ var refusals = map[C.holdrouter_Refusal]error{
 	C.holdrouter_Refusal_wrong_title:       ErrWrongTitle,
 	C.holdrouter_Refusal_bad_day:           ErrBadDay,
 	C.holdrouter_Refusal_earlier_day:       ErrEarlierDay,
+	C.holdrouter_Refusal_bad_allowance:     ErrBadAllowance,
 }
 
 var committedStages = map[C.holdrouter_Progress]Stage{
