@@ -1,0 +1,241 @@
+package holdrouter_test
+
+import (
+	"bytes"
+	"encoding/hex"
+	"math"
+	"slices"
+	"testing"
+
+	. "holdrouter"
+)
+
+var allowances = Allowances{Pull: 2, Van: 4, HoldShelf: 7}
+
+// beginDay reports a day, and checks who has expired and what's ordered.
+func beginDay(t *testing.T, router *Router, day Day, wantExpired []Request, want ...string) {
+	t.Helper()
+	orders, expired, err := router.BeginDay(day, allowances)
+	gives(t, want...)(orders, err)
+	if !slices.Equal(expired, wantExpired) {
+		t.Fatalf("on day %d, %v expired, want %v", day, expired, wantExpired)
+	}
+}
+
+func load(t *testing.T, snapshot []byte) *Router {
+	t.Helper()
+	router, err := Load(snapshot)
+	if err != nil {
+		t.Fatal(err)
+	}
+	t.Cleanup(router.Close)
+	return router
+}
+
+func TestAnUncollectedHoldExpires(t *testing.T) {
+	router := newRouter(t)
+	beginDay(t, router, 1, nil)
+	gives(t)(router.Request(10, 7, 3))
+	gives(t, "set aside copy 100 at branch 3 (request 10)")(router.Scan(100, 7, 3, nil))
+	gives(t)(router.Request(11, 7, 2))
+	beginDay(t, router, 5, nil)
+	gives(t, "set aside copy 100 at branch 3 (request 10)")(router.Scan(100, 7, 3, nil))
+	beginDay(t, router, 7, nil)
+	wantJobs(t, router, 3, "set aside copy 100 at branch 3 (request 10), title 7, day 1")
+	beginDay(t, router, 8, []Request{10},
+		"release copy 100, last seen at branch 3 (request 10)",
+		"pull copy 100 at branch 3",
+	)
+	wantJobs(t, router, 3, "pull copy 100 at branch 3, title 7, day 8")
+	wantHolds(t, router, 7, Hold{Request: 11, Pickup: 2, Stage: Waiting})
+	gives(t, "ship copy 100 to branch 2 (request 11)")(router.Scan(100, 7, 3, nil))
+	wantJobs(t, router, 3)
+	wantJobs(t, router, 2, "ship copy 100 to branch 2 (request 11), title 7, day 8")
+
+	// It's closed, so its number is free again.
+	refused(t, ErrUnknownRequest)(router.Cancel(10))
+	gives(t)(router.Request(10, 8, 1))
+}
+
+func TestACopyThatStraysGetsTheWholeAllowanceAgain(t *testing.T) {
+	router := newRouter(t)
+	beginDay(t, router, 1, nil)
+	gives(t)(router.Request(10, 7, 3))
+	gives(t, "set aside copy 100 at branch 3 (request 10)")(router.Scan(100, 7, 3, nil))
+	beginDay(t, router, 6, nil)
+	gives(t,
+		"release copy 100, last seen at branch 3 (request 10)",
+		"ship copy 100 to branch 3 (request 10)",
+	)(router.Scan(100, 7, 2, nil))
+	beginDay(t, router, 8, nil)
+	gives(t, "set aside copy 100 at branch 3 (request 10)")(router.Scan(100, 7, 3, nil))
+	beginDay(t, router, 14, nil)
+	beginDay(t, router, 15, []Request{10},
+		"release copy 100, last seen at branch 3 (request 10)",
+		"pull copy 100 at branch 3",
+	)
+}
+
+func TestAnOverduePullStandsUntilAnotherCopyIsFree(t *testing.T) {
+	router := newRouter(t)
+	beginDay(t, router, 1, nil)
+	gives(t, "shelve copy 100 at branch 2")(router.Scan(100, 7, 2, nil))
+	gives(t, "pull copy 100 at branch 2 (request 10)")(router.Request(10, 7, 3))
+	beginDay(t, router, 3, nil)
+	wantHolds(t, router, 7, Hold{Request: 10, Pickup: 3, Stage: Pulling, Book: 100, LastSeen: 2, Day: 1})
+	gives(t, "shelve copy 101 at branch 4")(router.Scan(101, 7, 4, nil))
+	beginDay(t, router, 3, nil,
+		"release copy 100, last seen at branch 2 (request 10)",
+		"search for copy 100 at branch 2",
+		"pull copy 101 at branch 4 (request 10)",
+	)
+	gives(t)(router.Request(11, 7, 2))
+	gives(t, "set aside copy 100 at branch 2 (request 11)")(router.Scan(100, 7, 2, nil))
+	wantJobs(t, router, 2, "set aside copy 100 at branch 2 (request 11), title 7, day 3")
+}
+
+func TestAnOverdueShipmentIsSearchedForWhereItWasLastSeen(t *testing.T) {
+	router := newRouter(t)
+	beginDay(t, router, 1, nil)
+	gives(t)(router.Request(10, 7, 3))
+	gives(t, "ship copy 100 to branch 3 (request 10)")(router.Scan(100, 7, 1, nil))
+	gives(t)(router.Request(11, 7, 4))
+	beginDay(t, router, 3, nil)
+	gives(t, "ship copy 100 to branch 3 (request 10)")(router.Scan(100, 7, 2, nil))
+	beginDay(t, router, 4, nil)
+	beginDay(t, router, 5, nil,
+		"release copy 100, last seen at branch 2 (request 10)",
+		"search for copy 100 at branch 2",
+	)
+	wantHolds(t, router, 7, Hold{Request: 10, Pickup: 3}, Hold{Request: 11, Pickup: 4})
+	wantJobs(t, router, 3)
+	wantJobs(t, router, 2, "search for copy 100 at branch 2, title 7, day 5")
+	gives(t)(router.RemoveBook(100))
+	wantJobs(t, router, 2)
+}
+
+func TestADayHandlesRequestsInTurnAndReleasesFirst(t *testing.T) {
+	pulling := Hold{Request: 11, Pickup: 2, Stage: Pulling, Book: 100, LastSeen: 1, Day: 18}
+	router := start(t, van, []OpenRequest{
+		{7, Hold{Request: 10, Pickup: 1, Stage: Suspended, Until: 20}},
+		{7, pulling},
+		{7, Hold{Request: 12, Pickup: 3, Stage: Traveling, Book: 101, LastSeen: 4, Day: 16}},
+		{6, Hold{Request: 30, Pickup: 4, Stage: Ready, Book: 300, LastSeen: 4, Day: 13}},
+	}, []FreeCopy{{102, 7, 3}})
+	beginDay(t, router, 19, nil)
+	beginDay(t, router, 20, []Request{30},
+		"release copy 300, last seen at branch 4 (request 30)",
+		"release copy 101, last seen at branch 4 (request 12)",
+		"pull copy 300 at branch 4",
+		"pull copy 102 at branch 3 (request 10)",
+		"search for copy 101 at branch 4",
+	)
+	wantHolds(t, router, 7,
+		Hold{Request: 10, Pickup: 1, Stage: Pulling, Book: 102, LastSeen: 3, Day: 20},
+		pulling,
+		Hold{Request: 12, Pickup: 3, Stage: Waiting},
+	)
+	beginDay(t, router, 20, nil)
+}
+
+func TestJobsWithNoRequestStayListed(t *testing.T) {
+	router, home := newRouter(t), Branch(3)
+	beginDay(t, router, 1, nil)
+	gives(t)(router.Request(10, 7, 3))
+	gives(t, "ship copy 100 to branch 3 (request 10)")(router.Scan(100, 7, 1, nil))
+	beginDay(t, router, 2, nil)
+	gives(t,
+		"release copy 100, last seen at branch 1 (request 10)",
+		"set aside copy 101 at branch 3 (request 10)",
+	)(router.Scan(101, 7, 3, nil))
+	gives(t, "ship copy 102 to branch 3")(router.Scan(102, 7, 1, &home))
+	released, homeward := "ship copy 100 to branch 3, title 7, day 1", "ship copy 102 to branch 3, title 7, day 2"
+	wantJobs(t, router, 3, released, "set aside copy 101 at branch 3 (request 10), title 7, day 2", homeward)
+	gives(t, "release copy 101, last seen at branch 3 (request 10)")(router.Fill(10, 101))
+	beginDay(t, router, 50, nil)
+
+	router = load(t, save(t, router))
+	wantJobs(t, router, 3, released, homeward)
+	_, _, err := router.BeginDay(49, allowances)
+	refused(t, ErrEarlierDay)(nil, err)
+	gives(t, "shelve copy 100 at branch 4")(router.Scan(100, 7, 4, nil))
+	wantJobs(t, router, 3, homeward)
+
+	// A scan on the way repeats the shipment, unless the copy has another home.
+	gives(t, "ship copy 102 to branch 3")(router.Scan(102, 7, 2, &home))
+	wantJobs(t, router, 3, homeward)
+	home = 4
+	gives(t, "ship copy 102 to branch 4")(router.Scan(102, 7, 2, &home))
+	wantJobs(t, router, 3)
+	wantJobs(t, router, 4, "ship copy 102 to branch 4, title 7, day 50")
+}
+
+func TestAnOlderSnapshotsJobsTakeTheNextDay(t *testing.T) {
+	// The last version without days saved this.
+	snapshot, err := hex.DecodeString("852b37bb4e0654048da1fc02640a070b07621864078106074401020304620782674c03928" +
+		"22b37b77002a20477121837dd9960b0c1b66d83ac4b4e85c28f1864c07c08030a0300c09c380b0200608435f95e")
+	if err != nil {
+		t.Fatal(err)
+	}
+	router := load(t, snapshot)
+	wantJobs(t, router, 3, "set aside copy 100 at branch 3 (request 10), title 7, day 0")
+	beginDay(t, router, 100, nil)
+	wantJobs(t, router, 3, "set aside copy 100 at branch 3 (request 10), title 7, day 100")
+	gives(t)(router.SuspendUntil(11, 103))
+	gives(t)(router.Suspend(11))
+	beginDay(t, router, 106, nil)
+	wantHolds(t, router, 7,
+		Hold{Request: 10, Pickup: 3, Stage: Ready, Book: 100, LastSeen: 3, Day: 100},
+		Hold{Request: 11, Pickup: 2, Stage: Suspended},
+	)
+	gives(t)(router.SuspendUntil(11, 104))
+	beginDay(t, router, 107, []Request{10},
+		"release copy 100, last seen at branch 3 (request 10)",
+		"pull copy 100 at branch 3",
+	)
+	wantHolds(t, router, 7, Hold{Request: 11, Pickup: 2, Stage: Waiting})
+}
+
+// readyOnDay5 returns a router whose last day is 5, on which it set a copy aside for request 10.
+func readyOnDay5(t *testing.T) *Router {
+	router := newRouter(t)
+	beginDay(t, router, 5, nil)
+	gives(t)(router.Request(10, 7, 3))
+	gives(t, "set aside copy 100 at branch 3 (request 10)")(router.Scan(100, 7, 3, nil))
+	return router
+}
+
+func TestBadDaysAreRefusedAndChangeNothing(t *testing.T) {
+	refuses := func(want error, router *Router, day Day, allowances Allowances) {
+		t.Helper()
+		_, _, err := router.BeginDay(day, allowances)
+		refused(t, want)(nil, err)
+	}
+	router := readyOnDay5(t)
+	before := save(t, router)
+	refuses(ErrEarlierDay, router, 4, allowances)
+	refuses(ErrBadDay, router, math.MinInt64, allowances)
+	for _, bad := range []Allowances{{0, 4, 7}, {2, 0, 7}, {2, 4, 0}, {2, 4, math.MinInt64}} {
+		refuses(ErrBadAllowance, router, 6, bad)
+	}
+	refused(t, ErrBadDay)(router.SuspendUntil(10, -1))
+	refused(t, ErrUnknownBranch)(router.Jobs(9))
+	if !bytes.Equal(save(t, router), before) {
+		t.Fatal("a refused call changed the router")
+	}
+	refuses(ErrBadDay, newRouter(t), 0, allowances)
+}
+
+func TestTheLargestDaysAndAllowancesDoNotOverflow(t *testing.T) {
+	router := readyOnDay5(t)
+	for _, day := range []Day{6, math.MaxInt64} {
+		orders, expired, err := router.BeginDay(day, Allowances{math.MaxInt64, math.MaxInt64, math.MaxInt64})
+		if orders != nil || expired != nil || err != nil {
+			t.Fatalf("day %d gave %v, %v and error %v", day, orders, expired, err)
+		}
+	}
+	beginDay(t, router, math.MaxInt64, []Request{10},
+		"release copy 100, last seen at branch 3 (request 10)",
+		"pull copy 100 at branch 3",
+	)
+}
