@@ -5,6 +5,7 @@ import (
 	"math/rand/v2"
 	"slices"
 	"sync"
+	"sync/atomic"
 	"testing"
 	"time"
 
@@ -120,6 +121,50 @@ func TestARouterIsSavedAndClosedWhileDesksReport(t *testing.T) {
 	}
 }
 
+// Each reader's hold is either borrowed or expires, whichever call comes first, and never both.
+func TestDaysBeginWhileDesksLendAndList(t *testing.T) {
+	const desks, each = 4, 500
+	router, ok := newRouter(t), accepted(t)
+	var closed [desks * each]atomic.Int32
+	var today atomic.Int64
+	nextDay := func() {
+		_, expired, err := router.BeginDay(Day(today.Add(1)), Allowances{1, 1, 1})
+		if err != nil && !errors.Is(err, ErrEarlierDay) { // Another desk may have got ahead.
+			t.Error(err)
+		}
+		for _, request := range expired {
+			closed[request].Add(1)
+		}
+	}
+
+	var group sync.WaitGroup
+	for desk := range desks {
+		group.Add(1)
+		go func() {
+			defer group.Done()
+			branch := Branch(1 + desk)
+			for id := desk * each; id < (desk+1)*each; id++ {
+				ok(router.Request(Request(id), Title(desk), branch))
+				ok(router.Scan(Book(id), Title(desk), branch, nil))
+				nextDay()
+				if jobs, err := router.Jobs(branch); err != nil || len(jobs) != 1 || jobs[0].Order.Book != Book(id) {
+					t.Errorf("got %v and error %v, want one job for copy %d", jobs, err, id)
+				}
+				if _, err := router.Fill(Request(id), Book(id)); err == nil {
+					closed[id].Add(1)
+				}
+				ok(router.RemoveBook(Book(id)))
+			}
+		}()
+	}
+	group.Wait()
+	for id := range closed {
+		if times := closed[id].Load(); times != 1 {
+			t.Fatalf("request %d was closed %d times", id, times)
+		}
+	}
+}
+
 // This is a large city: 90 branches, 2 million copies of 400,000 titles, 200,000 open requests, and
 // a bestseller with 600 copies and 5,000 readers waiting.
 func TestALargeCity(t *testing.T) {
@@ -205,6 +250,60 @@ func TestALargeCityStarts(t *testing.T) {
 		t.Logf("%+v: %v", shape, took)
 		if len(orders) != requests || took > 20*time.Second {
 			t.Fatalf("%+v: %d orders, after %v", shape, len(orders), took)
+		}
+	}
+}
+
+// The same city has every request fall due on one day, whether at one stage or at each in turn.
+func TestALargeCityBeginsADay(t *testing.T) {
+	const branches, books, requests = 90, 2_000_000, 200_000
+	var route []Branch
+	for branch := range Branch(branches) {
+		route = append(route, branch)
+	}
+	ordersFor := map[Stage]int{Suspended: 1, Pulling: 3, Traveling: 3, Ready: 2}
+	mixed := []Stage{Suspended, Pulling, Traveling, Ready}
+	for _, shape := range []struct {
+		titles, shelves int
+		stages          []Stage
+	}{{400_000, branches, mixed}, {1000, branches, mixed}, {1, branches, mixed}, {1, 1, []Stage{Pulling}}, {1, 1, []Stage{Ready}}} {
+		rng := rand.New(rand.NewPCG(1, 2))
+		var free []FreeCopy
+		for _, book := range rng.Perm(books - requests) {
+			free = append(free, FreeCopy{Book(requests + book), Title(book % shape.titles), Branch(rng.IntN(shape.shelves))})
+		}
+		open, wantOrders, wantJobs := make([]OpenRequest, requests), 0, 0
+		for i := range open {
+			stage, pickup := shape.stages[rng.IntN(len(shape.stages))], Branch(rng.IntN(branches))
+			hold := Hold{Request: Request(i), Pickup: pickup, Stage: stage, Book: Book(i), LastSeen: pickup, Day: 1, Until: 8}
+			open[i] = OpenRequest{Title(i % shape.titles), hold}
+			wantOrders += ordersFor[stage]
+			wantJobs += max(1, ordersFor[stage]-1) // Each order but a release begins a job.
+		}
+		router, _, err := Start(route, 3, open, free)
+		if err != nil {
+			t.Fatal(err)
+		}
+
+		began := time.Now()
+		orders, _, err := router.BeginDay(8, allowances)
+		took := time.Since(began)
+		if err != nil || len(orders) != wantOrders || took > 10*time.Second {
+			t.Fatalf("%+v: %d orders and error %v, after %v", shape, len(orders), err, took)
+		}
+		listed, slowest := 0, time.Duration(0)
+		for _, branch := range route {
+			began := time.Now()
+			jobs, err := router.Jobs(branch)
+			if err != nil {
+				t.Fatal(err)
+			}
+			listed, slowest = listed+len(jobs), max(slowest, time.Since(began))
+		}
+		router.Close()
+		t.Logf("%+v: a day takes %v, and a list up to %v", shape, took, slowest)
+		if listed != wantJobs || slowest > 10*time.Second {
+			t.Fatalf("%+v: %d jobs, and a list took %v", shape, listed, slowest)
 		}
 	}
 }
