@@ -1,5 +1,6 @@
 // Desk is a small caller of the router. It reads one event from each line of its input, and prints
-// the orders. Its van drives round branches 1 to 4, and a reader may be passed over twice.
+// the orders. A line may also ask for a branch's jobs. Its van drives round branches 1 to 4, and a
+// reader may be passed over twice.
 package main
 
 import (
@@ -16,7 +17,8 @@ import (
 )
 
 var errUsage = errors.New("expected one of: request REQUEST TITLE PICKUP, scan COPY TITLE BRANCH [HOME], " +
-	"suspend REQUEST, resume REQUEST, cancel REQUEST, fill REQUEST COPY, missing COPY, lent COPY")
+	"suspend REQUEST [END], resume REQUEST, cancel REQUEST, fill REQUEST COPY, missing COPY, lent COPY, " +
+	"day DAY PULL VAN SHELF, jobs BRANCH")
 
 func main() {
 	log.SetFlags(0)
@@ -45,13 +47,13 @@ func run(input io.Reader, output io.Writer) error {
 		if len(words) == 0 {
 			continue
 		}
-		orders, err := report(router, words[0], words[1:])
+		replies, err := answer(router, words[0], words[1:])
 		if err != nil {
 			return fmt.Errorf("line %d: %w", number, err)
 		}
 		text := fmt.Sprintln(strings.Join(words, " "))
-		for _, order := range orders {
-			text += fmt.Sprintln("  ->", order)
+		for _, reply := range replies {
+			text += fmt.Sprintln("  ->", reply)
 		}
 		if _, err := io.WriteString(output, text); err != nil {
 			return fmt.Errorf("line %d: %w", number, err)
@@ -60,7 +62,8 @@ func run(input io.Reader, output io.Writer) error {
 	return nil
 }
 
-func report(router *holdrouter.Router, event string, args []string) ([]holdrouter.Order, error) {
+// answer carries out a line, and returns what to print below it.
+func answer(router *holdrouter.Router, event string, args []string) ([]string, error) {
 	var ids []int64
 	for _, arg := range args {
 		id, err := strconv.ParseInt(arg, 10, 64)
@@ -70,6 +73,35 @@ func report(router *holdrouter.Router, event string, args []string) ([]holdroute
 		ids = append(ids, id)
 	}
 
+	switch {
+	case event == "day" && len(ids) == 4:
+		orders, expired, err := router.BeginDay(holdrouter.Day(ids[0]), holdrouter.Allowances{Pull: ids[1], Van: ids[2], HoldShelf: ids[3]})
+		replies := describe(orders)
+		for _, request := range expired {
+			replies = append(replies, fmt.Sprintf("request %d has expired", request))
+		}
+		return replies, err
+	case event == "jobs" && len(ids) == 1:
+		jobs, err := router.Jobs(holdrouter.Branch(ids[0]))
+		var replies []string
+		for _, job := range jobs {
+			replies = append(replies, fmt.Sprintf("%v, title %d, day %d", job.Order, job.Title, job.Day))
+		}
+		return replies, err
+	}
+	orders, err := report(router, event, ids)
+	return describe(orders), err
+}
+
+func describe(orders []holdrouter.Order) []string {
+	var replies []string
+	for _, order := range orders {
+		replies = append(replies, order.String())
+	}
+	return replies
+}
+
+func report(router *holdrouter.Router, event string, ids []int64) ([]holdrouter.Order, error) {
 	switch {
 	case event == "request" && len(ids) == 3:
 		return router.Request(holdrouter.Request(ids[0]), holdrouter.Title(ids[1]), holdrouter.Branch(ids[2]))
@@ -81,6 +113,8 @@ func report(router *holdrouter.Router, event string, args []string) ([]holdroute
 		return router.Scan(holdrouter.Book(ids[0]), holdrouter.Title(ids[1]), holdrouter.Branch(ids[2]), home)
 	case event == "suspend" && len(ids) == 1:
 		return router.Suspend(holdrouter.Request(ids[0]))
+	case event == "suspend" && len(ids) == 2:
+		return router.SuspendUntil(holdrouter.Request(ids[0]), holdrouter.Day(ids[1]))
 	case event == "resume" && len(ids) == 1:
 		return router.Resume(holdrouter.Request(ids[0]))
 	case event == "cancel" && len(ids) == 1:

@@ -19,6 +19,10 @@ func TestABadLineStopsTheRun(t *testing.T) {
 		"request 10 7 9": holdrouter.ErrUnknownBranch,
 		"scan 100 7 1 9": holdrouter.ErrUnknownBranch,
 		"cancel 10":      holdrouter.ErrUnknownRequest,
+		"day 1":          errUsage,
+		"day 0 2 4 7":    holdrouter.ErrBadDay,
+		"day 1 2 0 7":    holdrouter.ErrBadAllowance,
+		"jobs 9":         holdrouter.ErrUnknownBranch,
 	} {
 		if err := run(strings.NewReader(input), io.Discard); !errors.Is(err, want) {
 			t.Errorf("%q: got %v, want %v", input, err, want)
@@ -153,4 +157,43 @@ func Example() {
 	// resume 11
 	// scan 100 7 3
 	//   -> ship copy 100 to branch 4 (request 11)
+}
+
+func Example_week() {
+	week, err := os.Open("week.txt")
+	if err != nil {
+		log.Fatal(err)
+	}
+	defer week.Close()
+	if err := run(week, os.Stdout); err != nil {
+		log.Fatal(err)
+	}
+	// Output:
+	// day 1 2 4 7
+	// request 10 7 3
+	// scan 100 7 3
+	//   -> set aside copy 100 at branch 3 (request 10)
+	// request 11 7 4
+	// scan 101 7 1
+	//   -> ship copy 101 to branch 4 (request 11)
+	// request 12 7 2
+	// suspend 12 8
+	// jobs 4
+	//   -> ship copy 101 to branch 4 (request 11), title 7, day 1
+	// day 5 2 4 7
+	//   -> release copy 101, last seen at branch 1 (request 11)
+	//   -> search for copy 101 at branch 1
+	// jobs 1
+	//   -> search for copy 101 at branch 1, title 7, day 5
+	// scan 101 7 1
+	//   -> ship copy 101 to branch 4 (request 11)
+	// scan 102 7 1
+	//   -> shelve copy 102 at branch 1
+	// day 8 2 4 7
+	//   -> release copy 100, last seen at branch 3 (request 10)
+	//   -> pull copy 100 at branch 3
+	//   -> pull copy 102 at branch 1 (request 12)
+	//   -> request 10 has expired
+	// jobs 3
+	//   -> pull copy 100 at branch 3, title 7, day 8
 }
