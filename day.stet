@@ -5,37 +5,239 @@
 // nobody is waiting, so it goes to the request that's being handled, and nobody is passed over.
 part of stock
 
+// What a new day promises of one title, whatever the order of its orders.
+pub spec fn begins_day(
+  orders: [Order],
+  before: Stock,
+  after: Stock,
+  today: Day,
+  allowances: Allowances,
+) -> Bool {
+  chases_requests(before, after, today, allowances)
+    and announces_in_any_order(orders, before.queue.holds, after.queue.holds)
+    and sends_for_copies(orders, before, after, today)
+    and every order in orders { order.action is :release | :pull | :search }
+}
+
+// Only uncollected requests leave the queue. The rest keep their order, and are chased.
+pub spec fn chases_requests(
+  before: Stock,
+  after: Stock,
+  today: Day,
+  allowances: Allowances,
+) -> Bool {
+  opaque
+  kept = staying(before.queue.holds, today, allowances)
+  after.queue.holds.size == kept.size and every i in 0..kept.size {
+    is_chased(
+      kept[i],
+      after.queue.holds[i],
+      before.shelved,
+      after.shelved.is_empty(),
+      today,
+      allowances,
+    )
+  }
+}
+
+pub spec fn staying(holds: [Hold], today: Day, allowances: Allowances) -> [Hold] {
+  holds.filter(hold => not is_uncollected(hold, today, allowances))
+}
+
+pub spec fn is_uncollected(hold: Hold, today: Day, allowances: Allowances) -> Bool {
+  is_overdue(hold, :set_aside, today, allowances.hold_shelf)
+}
+
+spec fn is_overdue(hold: Hold, progress: Progress, today: Day, allowance: Int) -> Bool {
+  hold.stage is :committed(commitment)
+    and commitment.progress == progress
+    and hold.day != 0
+    and today >= hold.day + allowance
+}
+
+// A request that's due has one of the copies that were `free` pulled. If none is left, an overdue
+// pull stands and any other request waits. One that isn't due is as it was, but its job has a day.
+spec fn is_chased(
+  was: Hold,
+  hold: Hold,
+  free: Map<Book, Branch>,
+  none_is_left: Bool,
+  today: Day,
+  allowances: Allowances,
+) -> Bool {
+  is_served = hold.stage is :committed(has)
+    and has.progress is :pulling
+    and free.get(has.book) == has.branch
+    and hold.day == today
+  hold.request == was.request
+    and hold.pickup == was.pickup
+    and hold.passes == was.passes
+    and if is_overdue(was, :pulling, today, allowances.pull) {
+      is_served or (none_is_left and hold == was)
+    } else if is_overdue(was, :traveling, today, allowances.van)
+        or (was.stage is :suspended and 0 < was.day <= today) {
+          is_served or (none_is_left and hold.stage is :waiting)
+        } else {
+          hold.stage == was.stage
+            and hold.day
+              == if was.stage is :committed(_) and was.day == 0 { today } else { was.day }
+        }
+}
+
+// The only orders with no request send for the copies that were released, and each begins a job.
+// Every other such job stays, and has a day. Only a copy that's searched for leaves the shelves.
+spec fn sends_for_copies(orders: [Order], before: Stock, after: Stock, today: Day) -> Bool {
+  opaque
+  (every order: Order {
+    (orders.has(order) and order.request is none) == any was in before.queue.holds {
+      has_ended(was, after.queue.holds) and sends_for(order, was)
+    }
+  })
+    and adds_errands(orders, before.errands, after.errands, today)
+    and every book: Book {
+      every branch: Branch {
+        after.has_on_shelf(book, branch)
+          == (before.has_on_shelf(book, branch)
+            and not orders.has(Order { action: :search, book, branch }))
+      }
+    }
+}
+
+// A copy is pulled from the hold shelf, or else searched for where it was last seen.
+spec fn sends_for(order: Order, was: Hold) -> Bool {
+  was.stage is :committed(had)
+    and order == Order {
+      action: if is_ready(was) { :pull } else { :search },
+      book: had.book,
+      branch: had.branch,
+    }
+}
+
+spec fn adds_errands(
+  orders: [Order],
+  had: Map<Book, Errand>,
+  has: Map<Book, Errand>,
+  today: Day,
+) -> Bool {
+  (every order in orders {
+    if order.request is none {
+      has.get(order.book) == Errand { action: order.action, branch: order.branch, day: today }
+    }
+  })
+    and every book: Book {
+      has.get(book) == dated(had.get(book), today)
+        or any order in orders { order.book == book and order.request is none }
+    }
+}
+
+spec fn dated(errand: Errand?, today: Day) -> Errand? {
+  if errand is some(undated) and undated.day == 0 {
+    Errand { ..undated, day: today }
+  } else {
+    errand
+  }
+}
+
 // Gives this day to each job that has none, and handles each request in turn. The orders are in the
 // order that they arose, so the releases aren't yet first.
 pub fn Stock.begin_day(edit self, route: Route, today: Day, allowances: Allowances) -> Chase {
-  proved require @is_on(route)
-
-  for _, edit errand in @errands {
-    if errand.day == 0 { errand.day = today }
+  proved require @is_on(route) and allowances.hold_shelf >= 1
+  claim @is_on(route)
+  claim begins_day(result.orders, old self, self, today, allowances)
+  claim every order in result.orders { (old self).knows(order.book) }
+  claim every request: Request {
+    result.expired.has(request) == any was in old @queue.holds {
+      was.request == request and is_uncollected(was, today, allowances)
+    }
   }
 
-  if @queue.holds.is_empty() { return Chase {} }
+  claim every request: Request {
+    @lists(request) == ((old self).lists(request) and not result.expired.has(request))
+  }
 
-  var orders = List<Order>(), books = BookSearch.new(@shelved, route)
-  for at in 0..@queue.holds.size {
-    hold = @queue.holds[at]
+  date_errands(edit @errands, today)
+  orders = handle_all(
+    edit @queue,
+    edit @shelved,
+    edit @errands,
+    route,
+    today,
+    allowances,
+    proof_only(old self),
+  )
+  spec handled = @queue.holds
+  expired = @queue.leave_where(hold => expires(hold, today, allowances))
+  proof filter_same(
+    handled,
+    hold => not expires(hold, today, allowances),
+    hold => not is_uncollected(hold, today, allowances),
+  )
+  proof day_keeps_rules(
+    old self,
+    handled,
+    @queue,
+    @shelved,
+    @errands,
+    orders,
+    route,
+    today,
+    allowances,
+  )
+  proof day_is_announced(old self, handled, self, orders, today, allowances)
+  Chase { orders, expired }
+}
+
+fn date_errands(edit errands: Map<Book, Errand>, today: Day) {
+  claim every book: Book { errands.get(book) == dated((old errands).get(book), today) }
+
+  for _, edit errand in errands {
+    if errand.day == 0 { errand.day = today }
+  }
+}
+
+// Those who expire are left in the queue, since taking each out would move all of those behind.
+fn handle_all(
+  edit queue: Queue,
+  edit shelved: Map<Book, Branch>,
+  edit errands: Map<Book, Errand>,
+  route: Route,
+  today: Day,
+  allowances: Allowances,
+  before: ProofOnly<Stock>,
+) -> List<Order> {
+  proved require before.is_on(route)
+    and queue == before.queue
+    and identical(shelved, before.shelved)
+  proved require adds_errands([], before.errands, errands, today)
+  claim queue.max_passes == old queue.max_passes
+  claim are_handled(before, queue.holds.size, queue.holds, shelved, result, today, allowances)
+  claim adds_errands(result, before.errands, errands, today)
+
+  if queue.holds.is_empty() { return [] }
+
+  var orders = List<Order>(), books = BookSearch.new(shelved, route)
+  for at in 0..queue.holds.size {
+    invariant books.covers(shelved) and queue.max_passes == old queue.max_passes
+    invariant are_handled(before, at, queue.holds, shelved, orders, today, allowances)
+    invariant adds_errands(orders, before.errands, errands, today)
+
+    hold = queue.holds[at]
     if hold.stage is :committed(_) and hold.day == 0 {
-      @queue.set_stage(at, hold.stage, today)
+      queue.set_stage(at, hold.stage, today)
     } else if expires(hold, today, allowances) {
-      free_book_of(hold, edit @shelved, edit @errands, today, edit orders)
-    } else if is_due(hold, today, allowances) and not (is_pulling(hold) and @shelved.is_empty()) {
-      search_for_book_of(hold, edit @errands, today, edit orders)
-      @queue.set_stage(at, :waiting)
-      book = books.nearest(@shelved, route, hold.pickup) else continue
-      commitment = Commitment { book, branch: @shelved[book], progress: :pulling }
-      @shelved.swap_remove(book)
-      @queue.commit(at, commitment, today, first: at)
+      free_book_of(hold, edit shelved, edit errands, today, edit orders)
+    } else if is_due(hold, today, allowances) and not (is_pulling(hold) and shelved.is_empty()) {
+      search_for_book_of(hold, edit errands, today, edit orders)
+      queue.set_stage(at, :waiting)
+      book = books.nearest(shelved, route, hold.pickup) else continue
+      commitment = Commitment { book, branch: shelved[book], progress: :pulling }
+      shelved.swap_remove(book)
+      queue.commit(at, commitment, today, first: at)
       orders.push(order_for(hold, commitment))
     }
   }
 
-  expired = @queue.leave_where(hold => expires(hold, today, allowances))
-  Chase { orders, expired }
+  orders
 }
 
 // Its job is overdue, or its suspension has ended.

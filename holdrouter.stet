@@ -4,13 +4,13 @@
 must not panic
 must terminate
 
-part laws, proofs/start
+part laws, proofs/begin_day, proofs/laws, proofs/start
 
 import bytes { Bytes }
 import crc
 import ./ids { Book, Branch, Day, Request, Title }
-import ./jobs { Allowances, Chase, Job }
-import ./orders { Order, announces, handles_only, is_ready, release_first }
+import ./jobs { Allowances, Chase, Job, keeps_ends }
+import ./orders { Order, announces, announces_in_any_order, handles_only, is_ready, release_first }
 import ./queue { Commitment, Hold, passes_are_counted, same_places, same_places_without }
 import ./route { BadRoute, Route }
 import ./start {
@@ -18,7 +18,10 @@ import ./start {
   are_started, file_books, file_requests, files_books, files_requests, holds_are_listed, is_started,
   start_stocks,
 }
-import ./stock { Stock, chooses_reader, keeps_copies, places_copy, tracks_shelves }
+import ./stock {
+  Stock, any_order_will_do, begins_day, chases_requests, chooses_reader, is_uncollected,
+  keeps_copies, places_copy, staying, tracks_jobs, tracks_shelves,
+}
 
 // Why a report was refused. A refused report changes nothing.
 pub type Refusal =
@@ -49,8 +52,6 @@ pub type Router {
   // The last day that was reported.
   today: Day = 0,
 }
-  // Each request and each copy belongs to one title, so what holds in every queue holds overall.
-  claim every title, stock in @stocks { is_filed(stock, title, @request_titles, @book_titles) }
   claim every _, stock in @stocks { stock.queue.max_passes == @max_passes }
   // Every branch that it has recorded is on the van's route.
   claim every _, stock in @stocks { stock.is_on(@route) }
@@ -59,7 +60,11 @@ pub type Router {
     @stocks.get(title) is some(stock) and stock.lists(request)
   }
   claim every _, title in @book_titles { @stocks.has(title) }
+  // Each request and each copy belongs to one title, so what holds in every queue holds overall.
+  // The proof of `load` is only found if this comes after the claims above.
+  claim every title, stock in @stocks { is_filed(stock, title, @request_titles, @book_titles) }
   claim every method { @route == old @route and @max_passes == old @max_passes }
+  claim every method except [begin_day] { @today == old @today }
   // A copy's title is only recorded by a scan, and only forgotten once it's lent or missing.
   claim every method except [scan, fill, remove_book] { @book_titles == old @book_titles }
   // A refused report changes nothing.
@@ -78,6 +83,10 @@ pub type Router {
   claim every method except [suspend, resume, cancel, fill, begin_day] {
     every request: Request { @is_suspended(request) == (old self).is_suspended(request) }
   }
+  // Only suspending a request changes when its suspension ends.
+  claim every method except [suspend] {
+    every title: Title { keeps_ends((old self).holds(title), @holds(title), none) }
+  }
 
 Router is Bytes
 
@@ -92,22 +101,56 @@ spec fn is_filed(
       if hold.book() is some(book) { book_titles.get(book) == title }
     })
     and (every book, _ in stock.shelved { book_titles.get(book) == title })
+    and (every book, _ in stock.errands { book_titles.get(book) == title })
 }
 
 // A title that has never been reported has no requests and no copies.
 spec fn Router.stock(self, title: Title) -> Stock { @stocks.get(title) else Stock.new(@max_passes) }
 
 // What every event promises. Its orders announce each change to this title's commitments, none of
-// those ends without cause, the record of the shelves follows the orders, and no other title has
+// those ends without cause, the shelves and the jobs follow the orders, and no other title has
 // changed. `book` is the copy that the event was about, if any. No other can be in hand.
 spec fn reports(orders: [Order], before: Router, after: Router, title: Title, book: Book?) -> Bool {
   announces(orders, before.holds(title), after.holds(title))
     and handles_only(orders, book)
     and keeps_copies(before.holds(title), after.holds(title), book)
     and tracks_shelves(orders, before.stock(title), after.stock(title), book)
+    and tracks_jobs(orders, before.stock(title), after.stock(title), book, before.today)
     and every other: Title {
       other == title or identical(after.stocks.get(other), before.stocks.get(other))
     }
+}
+
+// What a new day promises. Each order is for one title, and the releases of all titles come first.
+spec fn reports_day(
+  orders: [Order],
+  before: Router,
+  after: Router,
+  allowances: Allowances,
+) -> Bool {
+  release_first(orders)
+    and after.book_titles == before.book_titles
+    and (every order in orders { before.book_titles.has(order.book) })
+    and every title: Title {
+      begins_day(
+        before.orders_for(orders, title),
+        before.stock(title),
+        after.stock(title),
+        after.today,
+        allowances,
+      )
+    }
+}
+
+spec fn Router.orders_for(self, orders: [Order], title: Title) -> [Order] {
+  orders.filter(order => @book_titles.get(order.book) == title)
+}
+
+// The request's copy has been on the hold shelf for the whole allowance.
+spec fn Router.is_uncollected(self, request: Request, today: Day, allowances: Allowances) -> Bool {
+  @request_titles.get(request) is some(title) and any hold in @stock(title).queue.holds {
+    hold.request == request and is_uncollected(hold, today, allowances)
+  }
 }
 
 // The request is in some title's queue.
@@ -122,6 +165,10 @@ spec fn Router.is_suspended(self, request: Request) -> Bool {
     and stock.is_suspended(request)
 }
 
+spec fn Router.has_job(self, job: Job) -> Bool {
+  @stocks.get(job.title) is some(stock) and stock.has_job(job.order, job.day)
+}
+
 // The copy's title is now this one, or is forgotten, and every other copy's is as it was.
 spec fn files_book(before: Router, after: Router, book: Book, title: Title?) -> Bool {
   every each: Book {
@@ -134,7 +181,7 @@ spec fn files_book(before: Router, after: Router, book: Book, title: Title?) -> 
 export fn Router.new(branches: [Branch], max_passes: Size) -> Router fails BadRoute {
   claim succeeds == (branches.size > 0 and branches.all_distinct(branch => branch))
   claim if succeeds {
-    result.route.branches == branches and result.max_passes == max_passes
+    result.route.branches == branches and result.max_passes == max_passes and result.today == 0
   }
 
   claim if succeeds { result.stocks.is_empty() and result.book_titles.is_empty() }
@@ -157,7 +204,9 @@ export fn Router.start(
       and are_sound_requests(requests, branches, max_passes)
       and are_sound_copies(requests, copies, branches))
   claim if succeeds {
-    result.0.route.branches == branches and result.0.max_passes == max_passes
+    result.0.route.branches == branches
+      and result.0.max_passes == max_passes
+      and result.0.today == 0
   }
 
   claim if succeeds { files_books(result.0.book_titles, requests, copies) }
@@ -239,9 +288,18 @@ export fn Router.suspend(edit self, request: Request, end: Int = 0) -> List<Orde
     reports(result, old self, self, (old @request_titles)[request], none)
   }
 
+  claim every title: Title { keeps_ends((old self).holds(title), @holds(title), request) }
+  claim if succeeds {
+    every hold in @holds(@request_titles[request]) {
+      if hold.request == request { hold.day == end }
+    }
+  }
+
   title = @request_titles.get(request) else fail :unknown_request
   if end < 0 { fail :bad_day }
-  @stocks[title].suspend(@route, request, end, @today)
+  orders = @stocks[title].suspend(@route, request, end, @today)
+  prove every other, stock in @stocks { is_filed(stock, other, @request_titles, @book_titles) }
+  orders
 }
 
 // Ends a request's suspension, if it's suspended.
@@ -347,21 +405,34 @@ export fn Router.remove_book(edit self, book: Book) -> List<Order> fails Refusal
 // Begins a day, which may be the same as the last. Each job that has no day takes this one. Overdue
 // work is chased and suspensions end, title by title from the lowest number.
 export fn Router.begin_day(edit self, day: Int, allowances: Allowances) -> Chase fails Refusal {
+  claim succeeds
+    == (day >= 1
+      and day >= old @today
+      and allowances.pull >= 1
+      and allowances.van >= 1
+      and allowances.hold_shelf >= 1)
+  claim if succeeds {
+    @today == day and reports_day(result.orders, old self, self, allowances)
+  }
+
+  claim if succeeds {
+    every request: Request {
+      result.expired.has(request) == (old self).is_uncollected(request, day, allowances)
+    }
+  }
+
   if day < 1 { fail :bad_day }
   if allowances.pull < 1 or allowances.van < 1 or allowances.hold_shelf < 1 { fail :bad_allowance }
   if day < @today { fail :earlier_day }
 
   @today = day
-  var orders = List<Order>(), expired = List<Request>()
-  for title in @stocks.keys().sorted() {
-    chase = @stocks[title].begin_day(@route, day, allowances)
-    orders += chase.orders
-    expired += chase.expired
-  }
-
-  for request in expired { @request_titles.swap_remove(request) }
-  releases = orders.filter(order => order.action is :release)
-  Chase { orders: releases + orders.filter(order => order.action is not :release), expired }
+  Chase { orders, expired } =
+    chase_titles(edit @stocks, @route, day, allowances, proof_only(old self))
+  forget_requests(edit @request_titles, expired)
+  proof day_is_filed(old self, @stocks, @request_titles, orders, day, allowances)
+  reordered = move_releases_first(orders)
+  proof day_is_reported(old self, self, orders, reordered, allowances)
+  Chase { orders: reordered, expired }
 }
 
 // Returns a title's open requests, oldest first.
@@ -375,10 +446,29 @@ export fn Router.holds(self, title: Title) -> List<Hold> {
 
 // Returns the jobs whose orders name this branch, lowest copy first.
 export fn Router.jobs(self, branch: Branch) -> List<Job> fails Refusal {
+  claim succeeds == @route.has(branch)
+  claim if succeeds {
+    every job: Job {
+      result.has(job) == (job.order.branch == branch and @has_job(job))
+    }
+  }
+
+  claim if succeeds {
+    every i in 1..result.size { result[i - 1].order.book < result[i].order.book }
+  }
+
   if not @route.has(branch) { fail :unknown_branch }
 
   var jobs = List<Job>()
-  for title, stock in @stocks { jobs += stock.jobs(title, branch) }
+  for title, stock in @stocks {
+    invariant jobs.all_distinct(job => job.order.book)
+    invariant every job: Job {
+      jobs.has(job) == (job.order.branch == branch and @has_job(job) and not _rest.has(job.title))
+    }
+
+    jobs += stock.jobs(title, branch)
+  }
+
   jobs.sorted_by(job => job.order.book)
 }
 
@@ -416,4 +506,79 @@ spec fn is_snapshot_of(snapshot: [u8], router: Router) -> Bool {
 
 fn Router.is_other_title(self, book: Book, title: Title) -> Bool {
   @book_titles.get(book) is some(known) and known != title
+}
+
+// Begins a day for each title, from the lowest number.
+fn chase_titles(
+  edit stocks: Map<Title, Stock>,
+  route: Route,
+  today: Day,
+  allowances: Allowances,
+  before: ProofOnly<Router>,
+) -> Chase {
+  proved require identical(stocks, before.stocks)
+    and route == before.route
+    and allowances.hold_shelf >= 1
+  claim have_begun_day(before, stocks, result.orders, today, allowances)
+  claim every request: Request {
+    result.expired.has(request) == before.is_uncollected(request, today, allowances)
+  }
+
+  titles = stocks.keys().sorted()
+  var orders = List<Order>(), expired = List<Request>()
+  for at, title in titles {
+    invariant every each: Title { stocks.has(each) == before.stocks.has(each) }
+    invariant every order in orders {
+      before.book_titles.get(order.book) is some(each) and titles[..at].has(each)
+    }
+
+    invariant every each, stock in stocks {
+      if titles[..at].has(each) {
+        has_begun_day(
+          before.stocks[each],
+          stock,
+          route,
+          before.orders_for(orders, each),
+          today,
+          allowances,
+        )
+      } else {
+        identical(stock, before.stocks[each])
+      }
+    }
+
+    invariant every request: Request {
+      expired.has(request)
+        == (before.is_uncollected(request, today, allowances)
+          and titles[..at].has(before.request_titles[request]))
+    }
+
+    prove not titles[..at].has(title)
+    chase = stocks[title].begin_day(route, today, allowances)
+    prove has_begun_day(before.stocks[title], stocks[title], route, chase.orders, today, allowances)
+    prove every order in chase.orders { before.stocks[title].knows(order.book) }
+    proof known_are_filed(before, title)
+    proof orders_are_apart(before, orders, chase.orders, title)
+    orders += chase.orders
+    expired += chase.expired
+  }
+
+  Chase { orders, expired }
+}
+
+fn forget_requests(edit titles: Map<Request, Title>, requests: [Request]) {
+  claim every request: Request {
+    titles.get(request) == if requests.has(request) { none } else { (old titles).get(request) }
+  }
+
+  for request in requests { titles.swap_remove(request) }
+}
+
+// Moves the releases to the front, and otherwise keeps the orders as they arose.
+fn move_releases_first(orders: [Order]) -> List<Order> {
+  claim release_first(result)
+  claim every order: Order { result.has(order) == orders.has(order) }
+
+  orders.filter(order => order.action is :release)
+    + orders.filter(order => order.action is not :release)
 }

@@ -1,7 +1,7 @@
 // The orders that have yet to be carried out.
-import ./ids { Branch, Day, Request, Title }
-import ./orders { Action, Order }
-import ./queue { Progress }
+import ./ids { Book, Branch, Day, Request, Title }
+import ./orders { Action, Order, has_ended }
+import ./queue { Commitment, Hold, Progress }
 
 // An outstanding order, and the day that it was given. It belongs to the branch that the order
 // names.
@@ -23,3 +23,82 @@ pub fn Allowances.of(self, progress: Progress) -> Int {
 
 // What a new day has done. `expired` has the requests that it closed, in the order handled.
 pub data Chase { orders: List<Order> = [], expired: List<Request> = [] }
+
+// A request's job has today's date, unless the request already had that job, which keeps its day.
+pub spec fn dates_jobs(before: [Hold], after: [Hold], today: Day) -> Bool {
+  opaque
+  every hold in after {
+    (every was in before {
+      if is_same_job(was, hold) { hold.day == was.day }
+    })
+      and (hold.book() is none or hold.day == today or any was in before { is_same_job(was, hold) })
+  }
+}
+
+spec fn is_same_job(was: Hold, hold: Hold) -> Bool {
+  was.request == hold.request
+    and was.stage is :committed(had)
+    and hold.stage is :committed(has)
+    and had.book == has.book
+    and had.progress == has.progress
+}
+
+// Apart from the request that has `just_suspended`, each suspension is an old one, with its old
+// end.
+pub spec fn keeps_ends(before: [Hold], after: [Hold], just_suspended: Request?) -> Bool {
+  opaque
+  every hold in after {
+    if hold.stage is :suspended and hold.request != just_suspended {
+      any was in before {
+        was.request == hold.request and was.stage is :suspended and was.day == hold.day
+      }
+    }
+  }
+}
+
+// An order with no request begins a job today, unless it's to shelve or repeats one. Otherwise the
+// copy that was `reported` has none, one that's released on the van keeps its shipment, and every
+// other copy's is as it was.
+pub spec fn tracks_errands(
+  orders: [Order],
+  before: [Hold],
+  after: [Hold],
+  had: Map<Book, Errand>,
+  has: Map<Book, Errand>,
+  reported: Book?,
+  today: Day,
+) -> Bool {
+  opaque
+  (every order in orders {
+    if begins_errand(order) {
+      spec day = if had.get(order.book) is some(errand)
+          and errand.action == order.action
+          and errand.branch == order.branch {
+        errand.day
+      } else {
+        today
+      }
+
+      has.get(order.book) == Errand { action: order.action, branch: order.branch, day }
+    }
+  })
+    and (every was in before {
+      if was.book() is some(book) and book != reported and is_left_on_van(was, after) {
+        has.get(book) == Errand { action: :ship, branch: was.pickup, day: was.day }
+      }
+    })
+    and every book: Book {
+      (any order in orders { order.book == book and begins_errand(order) })
+        or (book != reported
+          and any was in before { was.book() == book and is_left_on_van(was, after) })
+        or has.get(book) == if book == reported { none } else { had.get(book) }
+    }
+}
+
+pub spec fn begins_errand(order: Order) -> Bool {
+  order.request is none and order.action is not :shelve
+}
+
+spec fn is_left_on_van(was: Hold, after: [Hold]) -> Bool {
+  was.stage is :committed(Commitment { progress: :traveling, .. }) and has_ended(was, after)
+}

@@ -28,30 +28,34 @@ spec fn believes(start: Router, done: [Order], book: Book, request: Request) -> 
   believes(start, done[..done.size - 1], book, request)
 }
 
-// A caller that agreed with the router before an event agrees with it afterwards.
+// A caller that agreed with the router before an event or a new day agrees with it afterwards.
 pub proof fn caller_keeps_up(
   before: Router,
   after: Router,
   title: Title,
   reported: Book?,
+  allowances: Allowances,
   orders: [Order],
   book: Book,
   request: Request,
 ) {
   require reports(orders, before, after, title, reported)
+    or reports_day(orders, before, after, allowances)
 
   claim believes(before, orders, book, request) == after.commits(book, request)
 
+  orders_tell(before, after, title, reported, allowances, orders, book, request)
   beliefs_are_told(before, orders, book, request)
 }
 
-// However far the caller has got through an event's orders, it hasn't promised one copy to two
-// readers, or two copies to one.
+// However far the caller has got through an event's or a day's orders, it hasn't promised one copy
+// to two readers, or two copies to one.
 pub proof fn caller_never_promises_twice(
   before: Router,
   after: Router,
   title: Title,
   reported: Book?,
+  allowances: Allowances,
   orders: [Order],
   done: Int,
   book: Book,
@@ -59,7 +63,9 @@ pub proof fn caller_never_promises_twice(
   other_book: Book,
   other_request: Request,
 ) {
-  require reports(orders, before, after, title, reported) and 0 <= done <= orders.size
+  require reports(orders, before, after, title, reported)
+    or reports_day(orders, before, after, allowances)
+  require 0 <= done <= orders.size
   require believes(before, orders[..done], book, request)
   require believes(before, orders[..done], other_book, other_request)
 
@@ -79,8 +85,8 @@ pub proof fn caller_never_promises_twice(
     beliefs_are_told(before, orders, other_book, other_request)
     prove believes(before, orders, book, request)
     prove believes(before, orders, other_book, other_request)
-    caller_keeps_up(before, after, title, reported, orders, book, request)
-    caller_keeps_up(before, after, title, reported, orders, other_book, other_request)
+    caller_keeps_up(before, after, title, reported, allowances, orders, book, request)
+    caller_keeps_up(before, after, title, reported, allowances, orders, other_book, other_request)
     commits_one_to_one(after, book, request, other_book, other_request)
   }
 }
@@ -130,20 +136,24 @@ spec fn has_notice(start: Router, done: [Order], book: Book, request: Request) -
   has_notice(start, done[..done.size - 1], book, request)
 }
 
-// After any event, a reader has a notice if their copy is on the hold shelf, and only then.
+// After any event or new day, a reader has a notice if their copy is on the hold shelf, and only
+// then.
 pub proof fn notices_are_true(
   before: Router,
   after: Router,
   title: Title,
   reported: Book?,
+  allowances: Allowances,
   orders: [Order],
   book: Book,
   request: Request,
 ) {
   require reports(orders, before, after, title, reported)
+    or reports_day(orders, before, after, allowances)
 
   claim has_notice(before, orders, book, request) == after.has_ready(book, request)
 
+  orders_tell(before, after, title, reported, allowances, orders, book, request)
   notices_are_told(before, orders, book, request)
 }
 
@@ -170,6 +180,43 @@ pub proof fn no_copy_sits_unclaimed(router: Router, title: Title, book: Book, br
   require any hold in router.holds(title) { hold.stage is :waiting }
 
   claim any hold in router.holds(title) { hold.book() == book }
+}
+
+// A new day only closes a request whose copy has been on the hold shelf for the whole allowance. It
+// costs nobody else a place or a pass, and a reader whose copy was being pulled still has one.
+pub proof fn a_day_does_no_harm(
+  before: Router,
+  after: Router,
+  allowances: Allowances,
+  orders: [Order],
+  title: Title,
+  was: Hold,
+) {
+  require reports_day(orders, before, after, allowances) and before.holds(title).has(was)
+
+  claim after.stock(title).lists(was.request)
+    or (is_ready(was) and was.day > 0 and after.today - was.day >= allowances.hold_shelf)
+  claim same_places(staying(before.holds(title), after.today, allowances), after.holds(title))
+  claim every hold in after.holds(title) {
+    if hold.request == was.request {
+      hold.passes == was.passes
+        and if was.stage is :committed(Commitment { progress: :pulling, .. }) {
+          hold.book() is not none
+        }
+    }
+  }
+
+  prove chases_requests(before.stock(title), after.stock(title), after.today, allowances)
+  prove is_uncollected(was, after.today, allowances)
+    or staying(before.holds(title), after.today, allowances).has(was)
+}
+
+// Each job names a branch on the route, so it's on that branch's list. No copy has another.
+pub proof fn jobs_are_listed_once(router: Router, job: Job, other: Job) {
+  require router.has_job(job) and router.has_job(other)
+
+  claim router.route.has(job.order.branch)
+  claim if job.order.book == other.order.book { job == other }
 }
 
 // A queue that an event leaves alone has passed nobody over.

@@ -32,6 +32,14 @@ pub spec fn announces(orders: [Order], before: [Hold], after: [Hold]) -> Bool {
     and release_first(orders)
 }
 
+// The same, apart from where the releases come.
+pub spec fn announces_in_any_order(orders: [Order], before: [Hold], after: [Hold]) -> Bool {
+  opaque
+  follow_commitments(orders, after)
+    and announce_beginnings(orders, before, after)
+    and announce_endings(orders, before, after)
+}
+
 // Apart from releases, an order for a request is the next step for the copy that's committed to it,
 // and an order for no request is for a copy that isn't committed.
 spec fn follow_commitments(orders: [Order], holds: [Hold]) -> Bool {
@@ -69,7 +77,7 @@ spec fn announce_endings(orders: [Order], before: [Hold], after: [Hold]) -> Bool
     }
 }
 
-spec fn needs_release(was: Hold, after: [Hold]) -> Bool {
+pub spec fn needs_release(was: Hold, after: [Hold]) -> Bool {
   has_ended(was, after)
     or (is_ready(was) and every hold in after { hold.request != was.request or not is_ready(hold) })
 }
@@ -110,7 +118,7 @@ pub spec fn directs(order: Order, hold: Hold) -> Bool {
   }
 }
 
-spec fn releases(order: Order, hold: Hold) -> Bool {
+pub spec fn releases(order: Order, hold: Hold) -> Bool {
   hold.stage is :committed(commitment)
     and order.action is :release
     and order.book == commitment.book

@@ -197,7 +197,7 @@ pub spec fn are_started(
 }
 
 // The stock has taken over its title's requests. Its shelves have the copies that were listed as
-// free or as yet to be pulled, and no others.
+// free or as yet to be pulled, and no others. Its only jobs are its requests'.
 pub spec fn is_started(
   stock: Stock,
   title: Title,
@@ -205,14 +205,17 @@ pub spec fn is_started(
   copies: [FreeCopy],
 ) -> Bool {
   opaque
-  takes_over(holds_of(requests, title), stock.queue.holds) and every book: Book {
-    every branch: Branch {
-      stock.has_on_shelf(book, branch)
-        == (copies.has(FreeCopy { book, title, branch }) or any hold in holds_of(requests, title) {
-          hold.stage == :committed(Commitment { book, branch, progress: :pulling })
-        })
+  takes_over(holds_of(requests, title), stock.queue.holds)
+    and stock.errands.is_empty()
+    and every book: Book {
+      every branch: Branch {
+        stock.has_on_shelf(book, branch)
+          == (copies.has(FreeCopy { book, title, branch })
+            or any hold in holds_of(requests, title) {
+              hold.stage == :committed(Commitment { book, branch, progress: :pulling })
+            })
+      }
     }
-  }
 }
 
 // Each commitment that begins at the start has its order, and there are no other orders.

@@ -1,11 +1,14 @@
 // Routes the copies of one title among the readers who want it.
 
-part day, first_pulls, proofs/fill
+part day, first_pulls, proofs/day, proofs/fill
 
 import bytes { Bytes }
 import ./ids { Book, Branch, Day, Request, Title }
-import ./jobs { Allowances, Chase, Errand, Job }
-import ./orders { Order, announces, directs, handles_only, has_ended }
+import ./jobs { Allowances, Chase, Errand, Job, dates_jobs, keeps_ends, tracks_errands }
+import ./orders {
+  Order, announces, announces_in_any_order, directs, handles_only, has_ended, is_ready,
+  needs_release, release_first, releases,
+}
 import ./queue {
   Commitment, Hold, Progress, Queue, passes_are_counted, same_places, same_places_without,
 }
@@ -24,6 +27,9 @@ pub type Stock {
   pub readonly errands: Map<Book, Errand> = Map(),
 }
   claim are_apart(@queue, @shelved)
+  // No copy has two jobs, and none that has a job is free.
+  claim errands_are_apart(@queue, @shelved, @errands)
+  claim every _, errand in @errands { errand.action is :pull | :ship | :search }
   // Nobody waits while a copy sits unclaimed on a shelf.
   claim @shelved.is_empty() or every hold in @queue.holds { hold.stage is not :waiting }
   claim every method { @queue.max_passes == old @queue.max_passes }
@@ -37,6 +43,7 @@ pub type Stock {
   claim every method except [suspend, resume, cancel, fill, begin_day] {
     every request: Request { @is_suspended(request) == (old self).is_suspended(request) }
   }
+  claim every method except [suspend] { keeps_ends(old @queue.holds, @queue.holds, none) }
   // Only a scan brings in a copy.
   claim every method except [scan] {
     every book: Book {
@@ -46,7 +53,9 @@ pub type Stock {
 
 pub Stock is Bytes
 
-pub spec fn Stock.knows(self, book: Book) -> Bool { is_known(@queue, @shelved, book) }
+pub spec fn Stock.knows(self, book: Book) -> Bool {
+  is_known(@queue, @shelved, book) or @errands.has(book)
+}
 
 pub spec fn Stock.lists(self, request: Request) -> Bool {
   any hold in @queue.holds { hold.request == request }
@@ -54,6 +63,13 @@ pub spec fn Stock.lists(self, request: Request) -> Bool {
 
 pub spec fn Stock.is_suspended(self, request: Request) -> Bool {
   any hold in @queue.holds { hold.request == request and hold.stage is :suspended }
+}
+
+// The order is outstanding, and has been since this day.
+pub spec fn Stock.has_job(self, order: Order, day: Day) -> Bool {
+  (any hold in @queue.holds { directs(order, hold) and hold.day == day })
+    or (order.request is none
+      and @errands.get(order.book) == Errand { action: order.action, branch: order.branch, day })
 }
 
 // The copy is on the open shelves at this branch, whether it's free or has yet to be pulled.
@@ -85,6 +101,20 @@ pub spec fn tracks_shelves(orders: [Order], before: Stock, after: Stock, reporte
         orders.has(Order { action: :pull, book, branch })
       }
     }
+}
+
+// Jobs begin, end and are dated as the orders say.
+pub spec fn tracks_jobs(
+  orders: [Order],
+  before: Stock,
+  after: Stock,
+  reported: Book?,
+  today: Day,
+) -> Bool {
+  dates_jobs(before.queue.holds, after.queue.holds, today)
+    and tracks_errands(
+      orders, before.queue.holds, after.queue.holds, before.errands, after.errands, reported, today,
+    )
 }
 
 // A request that stays open keeps its copy, unless that's the one `reported`, or the request is
@@ -157,13 +187,14 @@ spec fn is_local_choice(holds: [Hold], at: Int, limit: Int, branch: Branch) -> B
     and every i in 0..at { holds[i].stage is not :waiting or holds[i].passes < limit }
 }
 
-// Everybody has the place that they were `given`, and the same suspension or copy. A reader who was
-// waiting may be having a copy pulled, and then those who are left waiting ahead have counted a
-// pass.
+// Everybody has the place that they were `given`, and the same suspension or copy, with its day. A
+// reader who was waiting may be having a copy pulled, and then those who are left waiting ahead
+// have counted a pass.
 pub spec fn takes_over(given: [Hold], after: [Hold]) -> Bool {
   same_places(given, after)
     and only_served(given, after)
     and passes_have_cause(given, after)
+    and dates_served(given, after, 0)
     and every i in 0..after.size {
       after[i].stage == given[i].stage
         or after[i].stage is :committed(Commitment { progress: :pulling, .. })
@@ -179,7 +210,9 @@ spec fn passes_have_cause(before: [Hold], after: [Hold]) -> Bool {
   }
 }
 
-pub spec fn Stock.is_on(self, route: Route) -> Bool { are_on(route, @queue, @shelved) }
+pub spec fn Stock.is_on(self, route: Route) -> Bool {
+  are_on(route, @queue, @shelved) and every _, errand in @errands { route.has(errand.branch) }
+}
 
 // Every branch that's recorded is on the route.
 spec fn are_on(route: Route, queue: Queue, shelved: Map<Book, Branch>) -> Bool {
@@ -200,6 +233,17 @@ spec fn are_apart(queue: Queue, shelved: Map<Book, Branch>) -> Bool {
   }
 }
 
+// A copy that has a job with no request is neither committed nor free.
+spec fn errands_are_apart(
+  queue: Queue,
+  shelved: Map<Book, Branch>,
+  errands: Map<Book, Errand>,
+) -> Bool {
+  (every book, _ in errands { not shelved.has(book) }) and every hold in queue.holds {
+    if hold.book() is some(book) { not errands.has(book) }
+  }
+}
+
 pub fn Stock.new(max_passes: Size) -> Stock { Stock { queue: Queue.new(max_passes) } }
 
 // Takes over work that's under way, and has free copies pulled for those who are waiting.
@@ -210,6 +254,7 @@ pub fn Stock.start(
 ) -> (Stock, List<Order>) {
   proved require are_on(route, queue, shelved) and are_apart(queue, shelved)
   claim result.0.is_on(route) and result.0.queue.max_passes == old queue.max_passes
+  claim result.0.errands.is_empty()
   claim takes_over(old queue.holds, result.0.queue.holds)
   claim adds_pulls([], result.1, old queue.holds, result.0.queue.holds, old shelved)
   claim every book, branch in result.0.shelved { (old shelved).get(book) == branch }
@@ -236,6 +281,7 @@ pub fn Stock.request(
   claim announces(result, old @queue.holds, @queue.holds)
   claim handles_only(result, none)
   claim tracks_shelves(result, old self, self, none)
+  claim tracks_jobs(result, old self, self, none, today)
   claim keeps_copies(old @queue.holds, @queue.holds, none)
   claim same_places(old @queue.holds + [Hold { request, pickup }], @queue.holds)
 
@@ -253,11 +299,12 @@ pub fn Stock.scan(
   home: Branch?,
   today: Day = 0,
 ) -> List<Order> {
-  proved require @is_on(route) and route.has(branch)
+  proved require @is_on(route) and route.has(branch) and route.has(home else branch)
   claim @is_on(route)
   claim announces(result, old @queue.holds, @queue.holds)
   claim handles_only(result, book)
   claim tracks_shelves(result, old self, self, book)
+  claim tracks_jobs(result, old self, self, book, today)
   claim keeps_copies(old @queue.holds, @queue.holds, book)
   claim places_copy(result, @queue.holds, book, branch, home else branch)
   claim chooses_reader(old @queue.holds, @queue.holds, @queue.max_passes, book, branch)
@@ -322,9 +369,15 @@ pub fn Stock.suspend(
     @is_suspended(other) == (other == request or (old self).is_suspended(other))
   }
 
+  claim keeps_ends(old @queue.holds, @queue.holds, request)
+  claim every hold in @queue.holds {
+    if hold.request == request { hold.day == end }
+  }
+
   claim announces(result, old @queue.holds, @queue.holds)
   claim handles_only(result, none)
   claim tracks_shelves(result, old self, self, none)
+  claim tracks_jobs(result, old self, self, none, today)
   claim keeps_copies(old @queue.holds, @queue.holds, none)
 
   var orders = List<Order>()
@@ -346,6 +399,7 @@ pub fn Stock.resume(edit self, route: Route, request: Request, today: Day = 0) -
   claim announces(result, old @queue.holds, @queue.holds)
   claim handles_only(result, none)
   claim tracks_shelves(result, old self, self, none)
+  claim tracks_jobs(result, old self, self, none, today)
   claim keeps_copies(old @queue.holds, @queue.holds, none)
 
   var orders = List<Order>()
@@ -365,6 +419,7 @@ pub fn Stock.cancel(edit self, route: Route, request: Request, today: Day = 0) -
   claim announces(result, old @queue.holds, @queue.holds)
   claim handles_only(result, none)
   claim tracks_shelves(result, old self, self, none)
+  claim tracks_jobs(result, old self, self, none, today)
   claim keeps_copies(old @queue.holds, @queue.holds, none)
   claim same_places_without(request, old @queue.holds, @queue.holds)
   claim every other: Request {
@@ -394,6 +449,7 @@ pub fn Stock.fill(
   claim announces(result, old @queue.holds, @queue.holds)
   claim handles_only(result, none)
   claim tracks_shelves(result, old self, self, book)
+  claim tracks_jobs(result, old self, self, book, today)
   claim keeps_copies(old @queue.holds, @queue.holds, book)
   claim same_places_without(request, old @queue.holds, @queue.holds)
   claim every other: Request {
@@ -404,6 +460,7 @@ pub fn Stock.fill(
 
   var orders = List<Order>()
   forget(edit @queue, edit @shelved, edit @errands, book, edit orders)
+  spec closed = @queue.holds[position(@queue, request)]
   close(edit @queue, edit @shelved, edit @errands, request, today, edit orders)
   prove same_places_without(request, old @queue.holds, @queue.holds)
   prove every hold in @queue.holds {
@@ -423,12 +480,14 @@ pub fn Stock.fill(
     if is_known(@queue, @shelved, other) { other != book and (old self).knows(other) }
   }
 
-  prove only_frees(orders, old self, @queue, @shelved, book)
+  proof closing_only_frees(old self, closed, @queue, @shelved, @errands, orders, book, route, today)
   spec freed = @queue
   spec free = @shelved
-  spec releases = orders
+  spec earlier = orders
   settle(edit @queue, edit @shelved, route, today, edit orders)
-  proof settling_is_announced(old self, freed, free, self, releases, orders, book)
+  proof settling_keeps_errands_apart(freed, free, @queue, @shelved, @errands)
+  proof settling_is_announced(old self, freed, free, self, earlier, orders, book)
+  proof settling_keeps_jobs(old self, freed, free, self, earlier, orders, book, today)
   orders
 }
 
@@ -439,6 +498,7 @@ pub fn Stock.remove_book(edit self, route: Route, book: Book, today: Day = 0) ->
   claim announces(result, old @queue.holds, @queue.holds)
   claim handles_only(result, none)
   claim tracks_shelves(result, old self, self, book)
+  claim tracks_jobs(result, old self, self, book, today)
   claim keeps_copies(old @queue.holds, @queue.holds, book)
   claim not @knows(book)
 
@@ -450,14 +510,38 @@ pub fn Stock.remove_book(edit self, route: Route, book: Book, today: Day = 0) ->
 
 // Returns the jobs that belong to a branch, given this stock's title.
 pub fn Stock.jobs(self, title: Title, branch: Branch) -> List<Job> {
+  claim every job: Job {
+    result.has(job)
+      == (job.title == title and job.order.branch == branch and @has_job(job.order, job.day))
+  }
+
+  claim result.all_distinct(job => job.order.book)
+
   var jobs = List<Job>()
-  for hold in @queue.holds {
+  for at, hold in @queue.holds {
+    invariant jobs.all_distinct(job => job.order.book)
+    invariant every job: Job {
+      jobs.has(job)
+        == (job.title == title and job.order.branch == branch and any i in 0..at {
+          directs(job.order, @queue.holds[i]) and @queue.holds[i].day == job.day
+        })
+    }
+
     :committed(commitment) = hold.stage else continue
     order = order_for(hold, commitment)
     if order.branch == branch { jobs.push(Job { order, title, day: hold.day }) }
   }
 
   for book, errand in @errands {
+    invariant jobs.all_distinct(job => job.order.book)
+    invariant every job: Job {
+      jobs.has(job)
+        == (job.title == title
+          and job.order.branch == branch
+          and @has_job(job.order, job.day)
+          and not _rest.has(job.order.book))
+    }
+
     order = Order { action: errand.action, book, branch: errand.branch }
     if order.branch == branch { jobs.push(Job { order, title, day: errand.day }) }
   }
@@ -562,6 +646,7 @@ fn settle(
   claim shelved.is_empty() or every hold in queue.holds { hold.stage is not :waiting }
   claim queue.max_passes == old queue.max_passes and same_places(old queue.holds, queue.holds)
   claim only_served(old queue.holds, queue.holds)
+  claim dates_served(old queue.holds, queue.holds, today)
   claim adds_pulls(old orders, orders, old queue.holds, queue.holds, old shelved)
   claim every book: Book {
     every branch: Branch {
@@ -576,6 +661,7 @@ fn settle(
   loop {
     // Each turn gives one waiting request one of the copies that were free at the start.
     invariant only_served(old queue.holds, queue.holds)
+    invariant dates_served(old queue.holds, queue.holds, today)
     invariant are_apart(queue, shelved)
     invariant adds_pulls(old orders, orders, old queue.holds, queue.holds, old shelved)
     invariant every book: Book {
@@ -611,6 +697,13 @@ spec fn only_served(before: [Hold], after: [Hold]) -> Bool {
           after[i].passes > before[i].passes
         }
       }
+  }
+}
+
+// Those who were served have a job with this day, and no other day has changed.
+spec fn dates_served(before: [Hold], after: [Hold], today: Day) -> Bool {
+  after.size == before.size and every i in 0..after.size {
+    after[i].day == if after[i].stage == before[i].stage { before[i].day } else { today }
   }
 }
 

@@ -3,7 +3,7 @@ part of stock
 
 // What a request becomes once this copy is gone.
 spec fn without_book(hold: Hold, book: Book) -> Hold {
-  if hold.book() == book { Hold { ..hold, stage: :waiting } } else { hold }
+  if hold.book() == book { Hold { ..hold, stage: :waiting, day: 0 } } else { hold }
 }
 
 // Some commitments have ended and been announced, and none has begun.
@@ -38,6 +38,93 @@ spec fn only_frees(
     }
 }
 
+// That's so once this copy is gone and the request that was `closed` has freed any other.
+proof fn closing_only_frees(
+  before: Stock,
+  closed: Hold,
+  queue: Queue,
+  shelved: Map<Book, Branch>,
+  errands: Map<Book, Errand>,
+  orders: [Order],
+  book: Book,
+  route: Route,
+  today: Day,
+) {
+  spec given = before.queue.holds
+
+  require before.is_on(route) and any was in given { closed == without_book(was, book) }
+  require every hold in queue.holds {
+    hold.request != closed.request and any was in given { hold == without_book(was, book) }
+  }
+
+  require every was in given {
+    was.request == closed.request or any hold in queue.holds { hold == without_book(was, book) }
+  }
+
+  require release_first(orders)
+  require every order in orders {
+    (any was in given { was.book() == book and releases(order, was) })
+      or releases(order, closed)
+      or (is_ready(closed) and sends_for(order, closed))
+  }
+
+  require every was in given {
+    was.book() != book or any order in orders { releases(order, was) }
+  }
+
+  require closed.book() is none or any order in orders { releases(order, closed) }
+  require not is_ready(closed) or any order in orders { sends_for(order, closed) }
+  require not shelved.has(book) and not errands.has(book)
+  require every other: Book {
+    other == book
+      or other == closed.book()
+      or (shelved.get(other) == before.shelved.get(other)
+        and errands.get(other) == before.errands.get(other))
+  }
+
+  require if closed.stage is :committed(had) {
+    match had.progress {
+      :pulling => shelved.get(had.book) == had.branch and not errands.has(had.book)
+      :traveling => not shelved.has(had.book)
+        and errands.get(had.book)
+          == Errand { action: :ship, branch: closed.pickup, day: closed.day }
+      :set_aside => not shelved.has(had.book)
+        and errands.get(had.book) == Errand { action: :pull, branch: had.branch, day: today }
+    }
+  }
+
+  claim only_frees(orders, before, queue, shelved, book)
+  claim tracks_errands(orders, given, queue.holds, before.errands, errands, book, today)
+  claim errands_are_apart(queue, shelved, errands)
+  claim every other, errand in errands {
+    before.knows(other) and route.has(errand.branch) and errand.action is :pull | :ship | :search
+  }
+
+  prove every was in given {
+    has_ended(was, queue.holds)
+      == (was.book() == book or (was == closed and was.book() is not none))
+  }
+
+  prove every was in given {
+    needs_release(was, queue.holds) == has_ended(was, queue.holds)
+  }
+}
+
+proof fn settling_keeps_errands_apart(
+  freed: Queue,
+  free: Map<Book, Branch>,
+  queue: Queue,
+  shelved: Map<Book, Branch>,
+  errands: Map<Book, Errand>,
+) {
+  require errands_are_apart(freed, free, errands)
+  require every book: Book {
+    if is_known(queue, shelved, book) { is_known(freed, free, book) }
+  }
+
+  claim errands_are_apart(queue, shelved, errands)
+}
+
 // The pulls that `settle` then orders leave those announcements true.
 proof fn settling_is_announced(
   before: Stock,
@@ -60,6 +147,38 @@ proof fn settling_is_announced(
 
   claim announces(orders, before.queue.holds, after.queue.holds)
   claim tracks_shelves(orders, before, after, reported)
+
+  prove every was in before.queue.holds {
+    has_ended(was, after.queue.holds) == has_ended(was, queue.holds)
+  }
+}
+
+// They begin jobs for requests, and leave all other jobs alone.
+proof fn settling_keeps_jobs(
+  before: Stock,
+  queue: Queue,
+  shelved: Map<Book, Branch>,
+  after: Stock,
+  earlier: [Order],
+  orders: [Order],
+  reported: Book,
+  today: Day,
+) {
+  require every hold in queue.holds {
+    any was in before.queue.holds { hold == without_book(was, reported) }
+  }
+
+  require not shelved.has(reported)
+  require tracks_errands(
+    earlier, before.queue.holds, queue.holds, before.errands, after.errands, reported, today,
+  )
+  require same_places(queue.holds, after.queue.holds)
+    and dates_served(queue.holds, after.queue.holds, today)
+  require only_served(queue.holds, after.queue.holds)
+  require adds_pulls(earlier, orders, queue.holds, after.queue.holds, shelved)
+
+  claim tracks_jobs(orders, before, after, reported, today)
+  claim keeps_ends(before.queue.holds, after.queue.holds, none)
 
   prove every was in before.queue.holds {
     has_ended(was, after.queue.holds) == has_ended(was, queue.holds)

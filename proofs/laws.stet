@@ -1,0 +1,157 @@
+// Helps to prove the laws about a caller that follows the orders.
+part of holdrouter
+
+// Whether the request has the copy, and has it on the hold shelf, follows from whether it `had` it,
+// whether it `was_ready`, and the orders.
+spec fn tell(
+  orders: [Order],
+  book: Book,
+  request: Request,
+  had: Bool,
+  has: Bool,
+  was_ready: Bool,
+  ready: Bool,
+) -> Bool {
+  has
+      == ((any order in orders {
+        order.book == book and order.request == request and order.action is not :release
+      }) or (had and every order in orders { order.book != book or order.request != request }))
+    and ready
+      == ((any order in orders {
+        order.book == book and order.request == request and order.action is :set_aside
+      })
+        or (was_ready and every order in orders {
+          order.book != book or order.request != request or order.action is not :release
+        }))
+}
+
+spec fn tell_of_routers(
+  orders: [Order],
+  before: Router,
+  after: Router,
+  book: Book,
+  request: Request,
+) -> Bool {
+  tell(
+    orders,
+    book,
+    request,
+    before.commits(book, request),
+    after.commits(book, request),
+    before.has_ready(book, request),
+    after.has_ready(book, request),
+  )
+}
+
+spec fn queue_commits(holds: [Hold], book: Book, request: Request) -> Bool {
+  any hold in holds { hold.request == request and hold.book() == book }
+}
+
+spec fn queue_has_ready(holds: [Hold], book: Book, request: Request) -> Bool {
+  any hold in holds {
+    hold.request == request and hold.book() == book and is_ready(hold)
+  }
+}
+
+proof fn orders_tell(
+  before: Router,
+  after: Router,
+  title: Title,
+  reported: Book?,
+  allowances: Allowances,
+  orders: [Order],
+  book: Book,
+  request: Request,
+) {
+  require reports(orders, before, after, title, reported)
+    or reports_day(orders, before, after, allowances)
+
+  claim release_first(orders) and tell_of_routers(orders, before, after, book, request)
+
+  if reports_day(orders, before, after, allowances) {
+    day_tells(before, after, allowances, orders, book, request)
+  } else {
+    event_tells(before, after, title, reported, orders, book, request)
+  }
+}
+
+proof fn event_tells(
+  before: Router,
+  after: Router,
+  title: Title,
+  reported: Book?,
+  orders: [Order],
+  book: Book,
+  request: Request,
+) {
+  require reports(orders, before, after, title, reported)
+
+  claim tell_of_routers(orders, before, after, book, request)
+
+  queue_tells(orders, before.stock(title), after.stock(title), book, request)
+  request_is_filed(before, book, request, title)
+  request_is_filed(after, book, request, title)
+  if before.request_titles.get(request) is some(other) {
+    request_is_filed(after, book, request, other)
+  }
+
+  if after.request_titles.get(request) is some(other) {
+    request_is_filed(before, book, request, other)
+  }
+}
+
+// A day's orders for a copy are all among its title's, which announce what became of it.
+proof fn day_tells(
+  before: Router,
+  after: Router,
+  allowances: Allowances,
+  orders: [Order],
+  book: Book,
+  request: Request,
+) {
+  require reports_day(orders, before, after, allowances)
+
+  claim tell_of_routers(orders, before, after, book, request)
+
+  book_is_filed(before, book, request)
+  book_is_filed(after, book, request)
+  if before.book_titles.get(book) is some(title) {
+    own = before.orders_for(orders, title)
+    prove announces_in_any_order(own, before.holds(title), after.holds(title))
+    prove every order in orders { order.book != book or own.has(order) }
+    prove every order in own { orders.has(order) }
+    queue_tells(own, before.stock(title), after.stock(title), book, request)
+  }
+}
+
+proof fn queue_tells(orders: [Order], before: Stock, after: Stock, book: Book, request: Request) {
+  spec was = before.queue.holds
+  spec now = after.queue.holds
+
+  require announces_in_any_order(orders, was, now)
+
+  claim tell(
+    orders,
+    book,
+    request,
+    queue_commits(was, book, request),
+    queue_commits(now, book, request),
+    queue_has_ready(was, book, request),
+    queue_has_ready(now, book, request),
+  )
+}
+
+proof fn book_is_filed(router: Router, book: Book, request: Request) {
+  claim router.commits(book, request)
+    == (router.book_titles.get(book) is some(title)
+      and queue_commits(router.holds(title), book, request))
+  claim router.has_ready(book, request)
+    == (router.book_titles.get(book) is some(title)
+      and queue_has_ready(router.holds(title), book, request))
+}
+
+proof fn request_is_filed(router: Router, book: Book, request: Request, title: Title) {
+  claim if queue_commits(router.holds(title), book, request) {
+    router.request_titles.get(request) == title
+  }
+}
