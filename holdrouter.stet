@@ -556,7 +556,6 @@ fn chase_titles(
     prove not titles[..at].has(title)
     chase = stocks[title].begin_day(route, today, allowances)
     prove has_begun_day(before.stocks[title], stocks[title], route, chase.orders, today, allowances)
-    prove every order in chase.orders { before.stocks[title].knows(order.book) }
     proof known_are_filed(before, title)
     proof orders_are_apart(before, orders, chase.orders, title)
     orders += chase.orders

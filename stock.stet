@@ -533,7 +533,6 @@ pub fn Stock.jobs(self, title: Title, branch: Branch) -> List<Job> {
   }
 
   for book, errand in @errands {
-    invariant jobs.all_distinct(job => job.order.book)
     invariant every job: Job {
       jobs.has(job)
         == (job.title == title

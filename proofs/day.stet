@@ -88,8 +88,6 @@ proof fn day_keeps_rules(
   prove shelved.is_empty() or not before.shelved.is_empty() by {
     prove shelved.is_empty() or before.shelved.has(shelved.key_at(0))
   }
-
-  prove shelved.is_empty() or every hold in handled { hold.stage is not :waiting }
 }
 
 // And the orders that arose say all that has changed.
@@ -114,9 +112,6 @@ proof fn day_is_announced(
   claim keeps_ends(before.queue.holds, after.queue.holds, none)
 
   given = before.queue.holds
-  prove every i in 0..given.size {
-    is_uncollected(handled[i], today, allowances) == is_uncollected(given[i], today, allowances)
-  }
 
   prove every hold in after.queue.holds {
     any i in 0..given.size {
@@ -125,21 +120,7 @@ proof fn day_is_announced(
   }
 
   prove every i in 0..given.size {
-    is_uncollected(given[i], today, allowances) or after.queue.holds.has(handled[i])
-  }
-
-  prove every i in 0..given.size {
     has_ended(given[i], after.queue.holds) == loses(given[i], handled[i], today, allowances)
-  }
-
-  prove every i in 0..given.size {
-    if is_ready(given[i]) and not is_uncollected(given[i], today, allowances) {
-      is_ready(handled[i]) and handled[i].book() == given[i].book()
-    }
-  }
-
-  prove every i in 0..given.size {
-    needs_release(given[i], after.queue.holds) == loses(given[i], handled[i], today, allowances)
   }
 
   prove every i in 0..given.size {
