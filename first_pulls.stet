@@ -80,6 +80,9 @@ fn BookSearch.nearest(
   claim @books == old @books
   claim if result is some(book) { shelved.has(book) } else { shelved.is_empty() }
 
+  // A day goes on asking once the copies have run out, and each such search would go right round.
+  if shelved.is_empty() { return none }
+
   ride = route.stops(pickup, route.branches[0])
   from = @last_found.get(pickup) else @books.partition_point(entry => entry.0 < ride)
   at = try find_around(@books, from, entry => shelved.has(entry.1))

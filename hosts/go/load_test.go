@@ -307,3 +307,19 @@ func TestALargeCityBeginsADay(t *testing.T) {
 		}
 	}
 }
+
+// Half of the readers who are due find that the last free copy has just been taken.
+func TestADayRunsOutOfFreeCopies(t *testing.T) {
+	const requests = 200_000
+	open, free := make([]OpenRequest, requests), make([]FreeCopy, requests/2)
+	for i := range open {
+		open[i] = OpenRequest{7, Hold{Request: Request(i), Pickup: van[i%4], Stage: Suspended, Until: 8}}
+		free[i/2] = FreeCopy{Book(i / 2), 7, van[i/2%4]}
+	}
+	router := start(t, van, open, free)
+	began := time.Now()
+	orders, _, err := router.BeginDay(8, allowances)
+	if took := time.Since(began); err != nil || len(orders) != len(free) || took > 10*time.Second {
+		t.Fatalf("%d orders and error %v, after %v", len(orders), err, took)
+	}
+}
