@@ -101,6 +101,17 @@ fn with_checksum(contents: [u8]) -> List<u8> {
 // Makes every kind of report about everything that a router has, and so empties it.
 fn work_through(take router: Router) {
   var orders = List<Order>()
+  for branch in router.route.branches { orders += router.jobs(branch).map(job => job.order) }
+  expect Set.of(orders.map(each => each.book)).size == orders.size
+
+  // A copy of it has all of its work fall due.
+  var chased = copy router
+  for day in [max(router.today, 1), Int.max_value()] {
+    orders += chased.begin_day(day, Allowances { pull: 1, van: 1, hold_shelf: 1 }).orders
+  }
+
+  expect Router.load(chased.save()) == chased
+
   for request in router.request_titles.keys() {
     orders += router.suspend(request)
     orders += router.resume(request)
@@ -114,7 +125,7 @@ fn work_through(take router: Router) {
   for book in router.book_titles.keys() { orders += router.remove_book(book) }
   expect orders.all(order => router.route.has(order.branch))
   expect router.request_titles.is_empty()
-  expect router.stocks.all((_, stock) => stock.shelved.is_empty())
+  expect router.stocks.all((_, stock) => stock.shelved.is_empty() and stock.errands.is_empty())
 }
 
 test "a snapshot with any byte changed and a good checksum is refused, or else works" {
@@ -154,6 +165,10 @@ test "a snapshot that has a branch off its route is refused" {
   expect Router.load(with_route(router, [1, 3, 4])) fails :damaged
   expect Router.load(with_route(router, [1, 2, 4])) fails :damaged
   expect Router.load(with_route(router, [1, 2, 3])).holds(7) == router.holds(7)
+
+  // That one is needed once a copy is on its way home there.
+  _ = router.scan(102, 9, 3, 4)
+  expect Router.load(with_route(router, [1, 2, 3])) fails :damaged
 }
 
 test "a snapshot whose route is empty or repeats a branch is refused" {
