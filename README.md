@@ -1,5 +1,5 @@
 # Library Hold Router
-Decides where each returned book should go and which branch should pull a copy, cutting van trips without letting distant readers wait forever. It's a Stet library with a Go package around it. The circulation system reports each event, and gets back orders to shelve, set aside, pull or ship a copy.
+Decides where each returned book should go and which branch should pull a copy, cutting van trips without letting distant readers wait forever. It's a Stet library with a Go package around it. The circulation system reports each event, and gets back orders to shelve, set aside, pull, ship or search for a copy.
 
 ## Try it
 You need Stet, Go 1.24 or later, and a C compiler for cgo.
@@ -9,7 +9,7 @@ You need Stet, Go 1.24 or later, and a C compiler for cgo.
     go run ./cmd/desk < cmd/desk/day.txt
     go test ./...
 
-cmd/desk is a small caller, and day.txt is a day's events with comments. To use the package from your own module, add `require holdrouter v0.0.0` and `replace holdrouter => PATH/hosts/go` to its go.mod.
+cmd/desk is a small caller, and day.txt is a day's events with comments. week.txt, beside it, has days, a suspension that ends, and branches' lists. To use the package from your own module, add `require holdrouter v0.0.0` and `replace holdrouter => PATH/hosts/go` to its go.mod.
 
 ```go
 package main
@@ -58,12 +58,12 @@ func main() {
 
 ## Starting, and changing the route
 Branches, titles, copies and requests are your own int64 numbers. To begin, call `Start` with the route, the limit and the work that's under way:
-- **The open requests,** each with its title, pickup branch, count of passes and stage. One that's `Pulling`, `Traveling` or `Ready` also has its copy, and where that was last seen. A title's requests come oldest first, and titles may be mixed.
-- **The free copies on the open shelves,** each with its title and branch, in any order. A copy that's being pulled goes with its request, and not here. Leave out any other copy, such as one that's on loan, or on the van for nobody, and it's routed at its next scan.
+- **The open requests,** each with its title, pickup branch, count of passes and stage. One that's `Pulling`, `Traveling` or `Ready` also has its copy, where that was last seen, and the `Day` of its job. One that's `Suspended` may have an end, in `Until`. A title's requests come oldest first, and titles may be mixed.
+- **The free copies on the open shelves,** each with its title and branch, in any order. A copy that's being pulled goes with its request, and not here. Leave out any other copy, such as one that's on loan, being searched for, or on the van for nobody, and it's routed at its next scan.
 
-Carry out the orders that it returns. They pull free copies for waiting readers, as after any event, title by title from the lowest number. The commitments that you gave are taken as already announced, so they have no orders and count no passes. If the work breaks a rule in NOTES.md, you get an error that says which, and no router. `New` is the same as a `Start` with no work.
+Carry out the orders that it returns. They pull free copies for waiting readers, as after any event, title by title from the lowest number. The commitments that you gave are taken as already announced, so they have no orders and count no passes. If the work breaks a rule in NOTES.md, you get an error that says which, and no router. The router begins on day 0, with jobs only for requests. `New` is the same as a `Start` with no work.
 
-To change the route, stop reporting, and `Start` another router from each title's `Holds` and your own list of the free copies. Then close the old one. Every reader keeps their place, count of passes, suspension and copy.
+To change the route, stop reporting, and `Start` another router from each title's `Holds` and your own list of the free copies. Then close the old one. Every reader keeps their place, count of passes, suspension and copy, with their days. Jobs with no request aren't carried over, so list them first.
 
 ## Events and orders
 | Call | Report it when |
@@ -71,9 +71,11 @@ To change the route, stop reporting, and `Start` another router from each title'
 | `Request(request, title, pickup)` | A reader asks for a title. |
 | `Scan(book, title, branch, home)` | A copy is in hand: returned, pulled, off the van, found or new. |
 | `Suspend(request)`, `Resume(request)` | A reader goes away, or comes back. |
-| `Cancel(request)` | A request is withdrawn, or isn't collected. |
+| `SuspendUntil(request, end)` | A reader goes away until a known day. Suspending again replaces or removes the end. |
+| `Cancel(request)` | A request is withdrawn, or you close one that isn't collected. |
 | `Fill(request, book)` | A reader with a request borrows any copy of its title. |
 | `RemoveBook(book)` | A copy is missing, withdrawn, or lent to somebody with no request. |
+| `BeginDay(day, allowances)` | A day begins. Report it before that day's other events. |
 
 | Order | What to do |
 |-|-|
@@ -81,13 +83,27 @@ To change the route, stop reporting, and `Start` another router from each title'
 | `SetAside` | Put it on the hold shelf, and tell the reader. |
 | `Pull` | Fetch it and scan it, or report it missing. With no request, it's on the hold shelf. |
 | `Ship` | Put it on the van, bound for the order's branch. |
+| `Search` | Find it and scan it, or report it missing. It was last seen at the order's branch, and isn't free meanwhile. |
 | `Release` | It's no longer held for this request, so withdraw any pull slip or pickup notice. If it has strayed from the hold shelf, the next order ships it back for the same request. |
 
-`Holds(title)` lists a title's queue. `Save` and `Load` carry the router over a restart. The same events always give the same orders, so you can keep a log and replay what came after the last snapshot.
+`Holds(title)` lists a title's queue, with each request's job day or end of suspension. `Save` and `Load` carry the router over a restart. Older snapshots load, but a version from before days can't load a newer one. The same events always give the same orders, so you can keep a log and replay what came after the last snapshot.
 
 Any number of goroutines may call a router, and their calls take turns. One call's orders can undo another's, so if several report on the same title, hold a lock of your own until each call's orders are recorded.
 
-The router has no clock. A request keeps its copy until you say otherwise, so report a pull or a shipment that's overdue as missing.
+## Jobs and days
+A **job** is an outstanding order to pull, ship, set aside or search for a copy, with or without a request. `Jobs(branch)` lists those whose orders name that branch, lowest copy first, each with its title and day. So a shipment is listed at its destination.
+
+A job ends when its copy is scanned, lent, missing or released. But a scan that repeats it, with the same kind, branch and request, keeps its day. And a copy that's released on the van keeps its job and day, for no request, unless it's missing, lent or to be searched for.
+
+The router has no clock, so a job has the last day that you reported. If you never report one, nothing is chased. Day 0 means no day. Jobs have it before the first report, and so do an older snapshot's, and they take the next day that's reported.
+
+`BeginDay` takes the day's number, and allowances in days for a pull, the van and the hold shelf. The same day may be reported again. A job is overdue once the day is at least its own plus its allowance. Requests are handled one at a time, lowest title first and then in queue order:
+- **Overdue on the hold shelf:** the request expires, as if canceled.
+- **Overdue on the van:** the copy is released, and searched for where it was last seen. The reader waits again in their place, and any free copy is pulled as usual.
+- **An overdue pull:** the same, but only if the title has a free copy at that moment. Otherwise the pull stands, with its day.
+- **A suspension whose end is this day or earlier:** the request is resumed.
+
+It returns all the releases and then the other orders, each in the order that they arose. It also returns the expired requests, so that you can tell their readers. Jobs with no request are never chased, and stay listed.
 
 ## How it decides
 - **A scanned copy that's committed** stays with its request. It's set aside at the pickup branch, and shipped there from any other. If it was on the hold shelf, a `Release` withdraws its notice before that `Ship`, and no count of passes changes.
@@ -95,32 +111,35 @@ The router has no clock. A request keeps its copy until you say otherwise, so re
 - **Each reader who's left waiting ahead is passed over once.** While a reader who has reached the limit is waiting, nobody behind them gets a copy.
 - **A request that finds copies on the shelves** has the one with the shortest ride along the van's loop pulled. A copy whose pull is called off is offered to those waiting, with local readers first and the same limit.
 
-In the tests' simulated city, allowing 3 passes takes about 2,900 van trips for 4,950 loans, where a strict queue takes 4,100. With 2 million copies and 200,000 requests, an event takes about a microsecond, or a few on a title with 5,000 readers waiting, and a snapshot is 38 MB and loads in about half a second. Starting with that many takes a second or two, even if they're all of one title. Each pass that a start counts adds to that, so it took half a minute with 200,000 readers waiting for one title, all its copies at one branch of four, and a limit too high to reach.
+In the tests' simulated city, allowing 3 passes takes about 2,900 van trips for 4,950 loans, where a strict queue takes 4,100. With 2 million copies and 200,000 requests, an event takes about a microsecond, or a few on a title with 5,000 readers waiting, and a snapshot is 39 MB and loads in about half a second. A new day takes under a second, even if every request is due, and so does a list of 2 million jobs. Starting with that many takes a second or two, even if they're all of one title. Each pass that a start counts adds to that, so it took half a minute with 200,000 readers waiting for one title, all its copies at one branch of four, and a limit too high to reach.
 
 ## What's proved
-For every sequence of events, whether the router came from `New`, `Start` or `Load`:
+For every sequence of events and days, whether the router came from `New`, `Start` or `Load`:
 - **No double promises.** A copy is committed to at most one request, and a request to at most one copy, across all titles.
 - **The orders tell the whole story.** Each commitment that begins or moves on has a `Pull`, `Ship` or `SetAside` for the right branch, each one that ends or strays from the hold shelf has a `Release`, and no other order names a request. Releases come first. So a caller that only follows the orders agrees with the router after each event, and even partway through one it never has a copy promised to two readers, or two copies to one.
 - **A reader is only sent for a copy that's there.** `SetAside` is only ordered for the copy that has just been scanned, at the reader's pickup branch. After every event, a notice stands just if the router has that copy on the hold shelf, so one that's scanned at another branch has its notice withdrawn.
 - **Passing over is limited.** Whenever an event leaves you waiting while a later request gains a copy, your count rises. It never falls, and never exceeds the limit.
-- **Places are kept.** A new request goes to the back, and only its own `Cancel` or `Fill` takes it out. Nothing reorders a queue, so suspending a request never loses its place.
-- **Suspension holds.** A request is suspended from its `Suspend` until it's resumed or closed, and at no other time. Meanwhile it has no copy.
-- **Your copy stays yours** until you suspend or close the request, the copy is lent or missing, or another is set aside for you before it arrives.
-- **No copy sits unclaimed.** The router has a copy as on a shelf from its `Shelve` order until it's next scanned, lent or missing, and while anybody is waiting for its title, it's being pulled. A scanned copy is only shelved or sent home if nobody is waiting, and one that's released on the hold shelf is ordered pulled, unless it's lent or missing.
+- **Places are kept.** A new request goes to the back, and only its own `Cancel`, `Fill` or expiry takes it out. Nothing reorders a queue, so suspending a request never loses its place.
+- **Suspension holds.** A request is suspended from its `Suspend` until it's resumed or closed, or a day that's at least its end is reported, and at no other time. Meanwhile it has no copy, and only suspending it again changes its end.
+- **Your copy stays yours** until you suspend or close the request, the copy is lent or missing, its job is overdue on a new day, or another is set aside for you before it arrives.
+- **No copy sits unclaimed.** The router has a copy as on a shelf from its `Shelve` order until it's next scanned, lent, missing or searched for, and while anybody is waiting for its title, it's being pulled. A scanned copy is only shelved or sent home if nobody is waiting, and one that's released on the hold shelf is ordered pulled, unless it's lent or missing.
 - **A scanned copy goes to the reader that "How it decides" says.**
-- **Refusals are exact.** A report or a start is refused for the reasons in NOTES.md and no others, and then changes nothing.
-- **A start keeps what it's given.** Each request has its place, and its suspension or copy. Its count of passes only changes if it was waiting and a later request gains a copy. The shelves have just the copies that were listed as free or being pulled. Each order pulls a free copy for a reader who was waiting for its title, and each such commitment has its order.
+- **A request never expires early.** It expires just when a day is reported that's at least the whole allowance after its job's day. That's the last day reported when its copy reached the hold shelf, or the one given to `Start`, or with neither, the next day reported.
+- **A new day costs nothing else.** Every other request keeps its place and its count of passes, and a reader whose copy was being pulled still has one. Each request is left as "Jobs and days" says, and each copy that's released is pulled from the hold shelf or searched for.
+- **Every job is on exactly one branch's list until it ends,** and no copy has two. Jobs begin, end and are dated as "Jobs and days" says, and a list has the lowest copy first.
+- **Refusals are exact.** A report, a list or a start is refused for the reasons in NOTES.md and no others, and then changes nothing.
+- **A start keeps what it's given.** Each request has its place, and its suspension or copy, with its day. Its count of passes only changes if it was waiting and a later request gains a copy. The shelves have just the copies that were listed as free or being pulled. Each order pulls a free copy for a reader who was waiting for its title, and each such commitment has its order.
 - **A restart loses nothing.** What `Save` returns always loads, as an equal router.
 - **No call into the Stet library panics or loops forever,** even on a router from a forged snapshot.
 
 **Where the proofs stop:**
-- They take the reports and the starting work as true, and the orders as carried out in the order that the router gave them. A copy that's released on the van or the hold shelf is idle until you scan it, and nothing is proved about how long a reader waits.
+- They take the reports and the starting work as true, and the orders as carried out in the order that the router gave them. They only know the days that you report, so if you skip one, that day's jobs are dated earlier and fall due sooner. A copy that's released on the van or the hold shelf, or searched for, is idle until you scan it, and nothing is proved about how long a reader waits.
 - They assume that memory doesn't run out. If it did, the call would return `ErrStopped` and close the router.
-- They end at the Stet library's exports. It's the Go code that refuses an unknown stage, or a limit or count that's negative or over 2^56.
+- They end at the Stet library's exports. It's the Go code that refuses an unknown stage, a negative day in a start, or a limit or count that's negative or over 2^56, and that ignores the days that a stage doesn't have.
 
-**Only tested:** which free copy is pulled and for which waiting reader, the order of a start's pulls, that a router's own `Holds` are accepted by `Start`, that a count rises by exactly the number of passes, that no needless or repeated order is given, which error a refusal has, that a damaged snapshot fails its checksum, that a snapshot from the first version loads, that "Try it" works on a fresh copy and after `go mod vendor`, speed, and all of the Go code. The tests compare the router with a plain model on random starts and events, try every one-byte forgery of a snapshot, run a simulated city until every reader is served, and report, save and close from several goroutines at once.
+**Only tested:** which free copy is pulled and for which waiting reader, the order of a start's pulls, the order in which a day handles requests and lists its orders and expired requests, that a router's own `Holds` are accepted by `Start`, that a count rises by exactly the number of passes, that no needless or repeated order is given, which error a refusal has, that a damaged snapshot fails its checksum, that snapshots from earlier versions load, that "Try it" works on a fresh copy and after `go mod vendor`, speed, and all of the Go code. The tests compare the router with a plain model on random starts, events and days, try every one-byte forgery of a snapshot, run a simulated city until every reader is served, and report, list, save and close from several goroutines at once.
 
-**Checked at run time:** `Load` tests a snapshot's checksum, and all that the proofs assume of a router: the rules on commitments, counts and free copies, that its route is valid and has every branch that it mentions, and that each request and copy is filed under its title. The checksum isn't a signature, so a forgery that keeps those rules is accepted.
+**Checked at run time:** `Load` tests a snapshot's checksum, and all that the proofs assume of a router: the rules on commitments, counts, jobs and free copies, that its route is valid and has every branch that it mentions, and that each request and copy is filed under its title. The checksum isn't a signature, so a forgery that keeps those rules is accepted.
 
 ## Files
 | File | What it has |
@@ -128,12 +147,14 @@ For every sequence of events, whether the router came from `New`, `Start` or `Lo
 | holdrouter.stet | The exports, which check each report and find its title |
 | stock.stet | The routing of one title's copies |
 | start.stet | The work that a router starts from, and its checks |
-| first_pulls.stet | A faster search, for the many pulls of a start |
+| first_pulls.stet | A faster search, for the many pulls of a start or a day |
+| day.stet | What a new day does to one title |
+| jobs.stet | Jobs and allowances, and how jobs have to follow the orders |
 | queue.stet | One title's requests, and the rules that any routing has to keep |
 | orders.stet | The orders, and what they have to announce |
 | route.stet, ids.stet | The van's loop, and the kinds of number |
 | laws.stet | What follows from the exports' claims, for a caller and a reader |
-| proofs/ | Lemmas for `Stock.fill` and `Router.start`, and proofs that Stet has saved |
+| proofs/ | Lemmas for `Stock.fill`, a start, a day and the laws, and proofs that Stet has saved |
 | saved/ | The types that snapshots hold, as `stet accept` recorded them. A release needs it up to date |
 | test/readme.sh | Follows "Try it" on a fresh copy. `stet test --scripts` runs it |
 | tests/ | The plain model, the comparison with it, and examples of starts |
