@@ -2,7 +2,6 @@
 
 ## Open questions
 1. Should a start refuse a negative day that the request's stage doesn't have? For now it's ignored, as a waiting request's branch is.
-2. Should a suspension whose end has already come be refused, or end at once? For now it lasts until the next report of a day, as in the ticket's case 7, and the request loses any copy that it had.
 
 ## Rules that must always hold
 1. A copy is never promised to two readers.
@@ -39,7 +38,7 @@
 - Every commitment ends with a `Release` order, even when its reader borrows the copy. The only `Release` for a copy that its request keeps is the one in rule 13, which comes before the `Ship` and changes no count of passes.
 - Scanning a committed copy again at the same branch repeats its `Ship` or `SetAside`, so the caller shouldn't send a second notice for it.
 - Among copies that are equally near, the one with the lowest number is pulled.
-- Suspending again only replaces or removes the end. An end of 0 is no end. Resuming a request that isn't suspended, and removing an unknown copy, do nothing.
+- Suspending again only replaces or removes the end. An end of 0 is no end, and one that has already come takes effect at the next report of a day. Resuming a request that isn't suspended, and removing an unknown copy, do nothing.
 - A report is refused if it names a branch that's off the route, opens a request that's already open, or names one that isn't. So is a suspension with a negative end, and a list for a branch that's off the route.
 - A day is refused if it or an allowance is below 1, or it's before the last one reported.
 - Only the allowances in a day's own report count, however old the job is. Reporting the same day again chases whatever is overdue by then.
