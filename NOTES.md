@@ -1,7 +1,7 @@
 # Notes
 
 ## Open questions
-1. Should a start refuse a negative day that the request's stage doesn't have? For now it's ignored, as a waiting request's branch is.
+1. When a reader changes their pickup branch, should a copy that's already on the hold shelf be shipped at once, or pulled and scanned first? For now its notice is withdrawn and it's shipped, as in rule 13, so the job is on the new branch's list and not the old one's. A request's pull is always from the open shelves, so pulling it would need a new stage.
 
 ## Rules that must always hold
 1. A copy is never promised to two readers.
@@ -22,6 +22,8 @@
 16. My request never expires until my copy has been on the hold shelf for the whole allowance.
 17. Unless my request expires, a new day never costs me my place or a pass, and an overdue pull never leaves me without a copy.
 18. Every job is on exactly one branch's list until it ends, and no copy has two.
+19. Changing my pickup branch never costs me my place, a pass or my copy.
+20. Changing my pickup branch never changes another reader's place, passes or copy.
 
 ## Other rules
 - "Nearer" means picking up at the branch where the copy is. Nobody is passed over for any other reader, even one that the van reaches first. The van's route only decides which branch pulls.
@@ -29,13 +31,16 @@
 - The caller says with each scan whether a copy that nobody wants goes home. With no home it's shelved where it is.
 - A router's route and limit stay as they were when it was made, and a snapshot keeps both.
 - A start is refused if `New` would refuse its route or limit, a branch is off the route, a request or a copy is listed twice under any titles, a count of passes is negative or above the limit, a stage is unknown, a job's day or a suspension's end is negative, or a ready copy was last seen away from its pickup branch. If several are wrong, it gives any one of their errors.
-- A start ignores the copy and branch of a waiting or suspended request, and any day that a request's stage doesn't have. The commitments that it's given have no orders and count no passes. Its only orders pull free copies for waiting readers, as after any event, title by title from the lowest number.
+- A start ignores the copy and branch of a waiting or suspended request, and any day that a request's stage doesn't have, even a negative one. The commitments that it's given have no orders and count no passes. Its only orders pull free copies for waiting readers, as after any event, title by title from the lowest number.
 - A request can be suspended at any stage. Its copy is released, even from the hold shelf, and its count of passes stays.
+- A reader can change their pickup branch at any stage, and as often as they like. A suspension stays, with its end. Naming the branch that they already have changes nothing.
+- After a change of pickup branch, a pull stands, with its day. A copy on the van gets no order until its next scan, even if it was last seen at the new branch, and its shipment moves to the new branch's list with a new job's day.
+- A change of pickup branch withdraws the notice of a copy on the hold shelf, and ships it to the new branch, where it gets the whole allowance again. Changing back doesn't restore the notice until the copy is scanned.
 - A copy that's released on the van or the hold shelf isn't offered to anyone until its next scan, and nor is one that's being searched for. Meanwhile it has a job with no request, which is listed and never chased. An older snapshot has no such jobs, and a start takes none.
 - Only a scanned copy replaces a reader's pull from afar. One that's freed on the shelves of their own branch doesn't, so the van still makes the trip.
 - A return replaces a pull even at the same branch. That saves no trip, and counts as a pass for those waiting ahead, who are passed over again if the freed copy goes to another reader there.
 - A reader who resumes, or whose copy goes missing, doesn't take a copy that's already committed to a later request.
-- Every commitment ends with a `Release` order, even when its reader borrows the copy. The only `Release` for a copy that its request keeps is the one in rule 13, which comes before the `Ship` and changes no count of passes.
+- Every commitment ends with a `Release` order, even when its reader borrows the copy. A request only keeps a released copy if that leaves the hold shelf, as in rule 13 or for a new pickup branch. That `Release` comes before the `Ship`, and changes no count of passes.
 - Scanning a committed copy again at the same branch repeats its `Ship` or `SetAside`, so the caller shouldn't send a second notice for it.
 - Among copies that are equally near, the one with the lowest number is pulled.
 - Suspending again only replaces or removes the end. An end of 0 is no end, and one that has already come takes effect at the next report of a day. Resuming a request that isn't suspended, and removing an unknown copy, do nothing.
