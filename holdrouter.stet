@@ -76,7 +76,7 @@ pub type Router {
     every title: Title { passes_are_counted((old self).holds(title), @holds(title)) }
   }
   // Nobody's place changes, unless somebody joins or leaves.
-  claim every method except [request, cancel, fill, begin_day] {
+  claim every method except [request, change_pickup, cancel, fill, begin_day] {
     every title: Title { same_places((old self).holds(title), @holds(title)) }
   }
   // No other event suspends a request, or ends its suspension.
@@ -317,6 +317,17 @@ export fn Router.resume(edit self, request: Request) -> List<Order> fails Refusa
 
   title = @request_titles.get(request) else fail :unknown_request
   @stocks[title].resume(@route, request, @today)
+}
+
+// Has a request collected at another branch. It keeps its place, its count of passes, and any
+// suspension or copy. The only orders are for a copy on the hold shelf, which is sent after it.
+export fn Router.change_pickup(edit self, request: Request, pickup: Branch) -> List<Order>
+    fails Refusal {
+  claim succeeds == (@route.has(pickup) and (old self).is_open(request))
+
+  if not @route.has(pickup) { fail :unknown_branch }
+  title = @request_titles.get(request) else fail :unknown_request
+  @stocks[title].change_pickup(request, pickup, @today)
 }
 
 // Closes a request that's no longer wanted, or wasn't collected, and releases any copy that it has.

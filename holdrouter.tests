@@ -26,6 +26,8 @@ test "a report that contradicts what's known is refused" {
   expect router.request(10, 8, 1) fails :duplicate_request
   expect router.suspend(11) fails :unknown_request
   expect router.resume(11) fails :unknown_request
+  expect router.change_pickup(11, 1) fails :unknown_request
+  expect router.change_pickup(10, 5) fails :unknown_branch
   expect router.scan(101, 7, 5, none) fails :unknown_branch
   expect router.scan(101, 7, 1, 5) fails :unknown_branch
   expect router.scan(100, 8, 1, none) fails :wrong_title
@@ -111,6 +113,14 @@ fn work_through(take router: Router) {
   }
 
   expect Router.load(chased.save()) == chased
+
+  // In another, every reader moves to the first branch.
+  var moved = copy router
+  for request in router.request_titles.keys() {
+    orders += moved.change_pickup(request, router.route.branches[0])
+  }
+
+  expect Router.load(moved.save()) == moved
 
   for request in router.request_titles.keys() {
     orders += router.suspend(request)

@@ -47,7 +47,9 @@ pub type Queue { pub readonly max_passes: Size, pub readonly holds: List<Hold> =
   claim every hold in @holds { hold.passes <= @max_passes }
   claim every method { @max_passes == old @max_passes }
   // Nobody's place changes, unless somebody joins or leaves.
-  claim every method except [join, leave, leave_where] { same_places(old @holds, @holds) }
+  claim every method except [join, leave, leave_where, set_pickup] {
+    same_places(old @holds, @holds)
+  }
   // Only `commit`, which counts the passes, can give a request a copy.
   claim every method except [join, leave, leave_where, commit] {
     every i in 0..@holds.size {
@@ -185,6 +187,16 @@ pub fn Queue.commit(edit self, at: Int, commitment: Commitment, day: Day = 0, fi
 
   @holds[at].stage = :committed(commitment)
   @holds[at].day = day
+}
+
+// Changes where a request is collected, and nothing else.
+pub fn Queue.set_pickup(edit self, at: Int, pickup: Branch) {
+  require 0 <= at < @holds.size
+  claim @holds.size == old @holds.size and every i in 0..@holds.size {
+    @holds[i] == if i == at { Hold { ..(old @holds)[i], pickup } } else { (old @holds)[i] }
+  }
+
+  @holds[at].pickup = pickup
 }
 
 // Changes a request's stage and day, without giving it a copy that it doesn't already have.

@@ -33,7 +33,7 @@ pub type Stock {
   // Nobody waits while a copy sits unclaimed on a shelf.
   claim @shelved.is_empty() or every hold in @queue.holds { hold.stage is not :waiting }
   claim every method { @queue.max_passes == old @queue.max_passes }
-  claim every method except [request, cancel, fill, begin_day] {
+  claim every method except [request, change_pickup, cancel, fill, begin_day] {
     same_places(old @queue.holds, @queue.holds)
   }
   claim every method except [request, cancel, fill, begin_day] {
@@ -407,6 +407,32 @@ pub fn Stock.resume(edit self, route: Route, request: Request, today: Day = 0) -
   if @queue.holds[at].stage is :suspended { @queue.set_stage(at, :waiting) }
   settle(edit @queue, edit @shelved, route, today, edit orders)
   orders
+}
+
+pub fn Stock.change_pickup(
+  edit self,
+  request: Request,
+  pickup: Branch,
+  today: Day = 0,
+) -> List<Order> {
+  proved require @lists(request)
+
+  at = position(@queue, request)
+  hold = @queue.holds[at]
+  if hold.pickup == pickup { return [] }
+
+  @queue.set_pickup(at, pickup)
+  :committed(had) = hold.stage else return []
+  if had.progress is :pulling { return [] }
+
+  // The copy's shipment begins again, since it may have further to go.
+  shipment = Commitment { ..had, progress: :traveling }
+  @queue.set_stage(at, :committed(shipment), today)
+  if had.progress is :traveling { return [] }
+
+  // It's on the wrong hold shelf now, so its notice is withdrawn. It isn't pulled, because a pull
+  // that's called off leaves its copy free on the open shelves.
+  [release_order(hold, had), order_for(@queue.holds[at], shipment)]
 }
 
 pub fn Stock.cancel(edit self, route: Route, request: Request, today: Day = 0) -> List<Order> {

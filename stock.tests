@@ -141,6 +141,28 @@ test "suspending releases a copy, wherever it has got to" {
   expect stock.suspend(van, 11) == [order(:release, 100, 3, 11), order(:pull, 100, 3)]
 }
 
+test "a reader who changes branch keeps their place and passes, and is local to the new one" {
+  var stock = waiting_at([3, 2, 4])
+  _ = stock.scan(van, 100, 4, none)
+  expect stock.change_pickup(10, 1) == []
+  expect stock.queue.holds[0] == Hold { request: 10, pickup: 1, passes: 1 }
+  expect stock.scan(van, 101, 1, none) == [order(:set_aside, 101, 1, 10)]
+}
+
+test "changing branch only gives orders for a copy on the hold shelf" {
+  var stock = Stock.new(2)
+  _ = stock.scan(van, 100, 1, none)
+  _ = stock.request(van, 10, 2)
+  expect stock.change_pickup(10, 3) == []
+  expect stock.scan(van, 100, 1, none) == [order(:ship, 100, 3, 10)]
+  expect stock.change_pickup(10, 4) == []
+  expect stock.scan(van, 100, 3, none) == [order(:ship, 100, 4, 10)]
+  expect stock.scan(van, 100, 4, none) == [order(:set_aside, 100, 4, 10)]
+  expect stock.change_pickup(10, 4) == []
+  expect stock.change_pickup(10, 2) == [order(:release, 100, 4, 10), order(:ship, 100, 2, 10)]
+  expect stock.scan(van, 100, 2, none) == [order(:set_aside, 100, 2, 10)]
+}
+
 test "a missing copy is replaced by the next nearest" {
   var stock = Stock.new(2)
   _ = stock.scan(van, 100, 1, none)

@@ -17,6 +17,7 @@ fn report(edit router: Router, event: Event) -> Chase fails Refusal {
     :scan(book, title, branch, home) => router.scan(book, title, branch, home)
     :suspend(request, end) => router.suspend(request, end)
     :resume(request) => router.resume(request)
+    :change_pickup(request, pickup) => router.change_pickup(request, pickup)
     :cancel(request) => router.cancel(request)
     :fill(request, book) => router.fill(request, book)
     :remove_book(book) => router.remove_book(book)
@@ -32,7 +33,7 @@ fn draw_event(edit rng: random.Rng, requests: Int, books: Int, today: Int) -> Ev
   book = Book(rng.below(books))
   title = draw_title(edit rng)
   branch = draw_branch(edit rng)
-  match rng.below(18) {
+  match rng.below(20) {
     0..=3 => :request(request, title, branch)
     4..=7 => :scan(book, title, branch, none)
     8..=9 => :scan(book, title, branch, draw_branch(edit rng))
@@ -41,6 +42,7 @@ fn draw_event(edit rng: random.Rng, requests: Int, books: Int, today: Int) -> Ev
     13 => :cancel(request)
     14 => :fill(request, book)
     15..=16 => :begin_day(today - 1 + rng.below(4), draw_allowances(edit rng))
+    17..=18 => :change_pickup(request, branch)
     else => :remove_book(book)
   }
 }

@@ -12,6 +12,7 @@ pub type Event =
   | scan(Book, Title, Branch, Branch?)
   | suspend(Request, Int)
   | resume(Request)
+  | change_pickup(Request, Branch)
   | cancel(Request)
   | fill(Request, Book)
   | remove_book(Book)
@@ -130,6 +131,10 @@ pub fn Model.report(edit self, event: Event) -> Chase fails Refusal {
       edit hold = @readers[@find(request)].hold
       if hold.stage is :suspended { hold.stage = :waiting }
     }
+    :change_pickup(request, pickup) => {
+      if not @route.has(pickup) { fail :unknown_branch }
+      @change_pickup(@find(request), pickup)
+    }
     :cancel(request) => @close(@find(request))
     :fill(request, book) => {
       at = @find(request)
@@ -184,6 +189,25 @@ fn Model.begin_day(edit self, day: Int, allowances: Allowances) -> Chase fails R
 
   orders = replace(edit @orders, []).sorted_by(order => order.action is not :release)
   Chase { orders, expired }
+}
+
+fn Model.change_pickup(edit self, at: Int, pickup: Branch) {
+  hold = @readers[at].hold
+  @readers[at].hold.pickup = pickup
+  if pickup == hold.pickup { return }
+
+  // A shipment moves to the new branch's list, with no order.
+  for edit job in @jobs {
+    if job.order.request == hold.request and job.order.action is :ship {
+      job.order.branch = pickup
+      job.day = @today
+    }
+  }
+
+  if hold.stage is :committed(Commitment { book, branch, progress: :set_aside }) {
+    @release(at, is_gone: true)
+    @commit(at, Commitment { book, branch, progress: :traveling }, :ship, pickup)
+  }
 }
 
 fn Model.search(edit self, at: Int, held: Commitment) {
