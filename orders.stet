@@ -13,8 +13,9 @@ pub type Action =
   // Put the copy on the van, bound for the branch.
   | ship
   // The copy is no longer held for this request, so withdraw any pull slip or pickup notice. If
-  // it's on the van, it's redirected at its next scan. A copy that has strayed from the hold shelf
-  // is released too, and the next order ships it back for the same request.
+  // it's on the van, it's redirected at its next scan. A copy that has strayed from the hold shelf,
+  // or whose reader has changed branch since it was set aside, is released too, and the next order
+  // ships it for the same request.
   | release
   // Find the copy, which was last seen at the branch, and scan it or report it missing. It's never
   // for a request.

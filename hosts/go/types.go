@@ -35,7 +35,8 @@ const (
 	Ship Action = C.holdrouter_Action_ship
 	// Release says that the copy is no longer held for the request, so withdraw any pull slip or
 	// pickup notice. If it's on the van, it's redirected at its next scan. A copy that has strayed
-	// from the hold shelf is released too, and the next order ships it back for the same request.
+	// from the hold shelf, or whose reader has changed branch since it was set aside, is released
+	// too, and the next order ships it for the same request.
 	Release Action = C.holdrouter_Action_release
 	// Search has the copy found and scanned, or reported missing. The branch is where it was last
 	// seen, and it's never for a request.
