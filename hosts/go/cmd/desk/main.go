@@ -17,8 +17,8 @@ import (
 )
 
 var errUsage = errors.New("expected one of: request REQUEST TITLE PICKUP, scan COPY TITLE BRANCH [HOME], " +
-	"suspend REQUEST [END], resume REQUEST, cancel REQUEST, fill REQUEST COPY, missing COPY, lent COPY, " +
-	"day DAY PULL VAN SHELF, jobs BRANCH")
+	"suspend REQUEST [END], resume REQUEST, pickup REQUEST BRANCH, cancel REQUEST, fill REQUEST COPY, " +
+	"missing COPY, lent COPY, day DAY PULL VAN SHELF, jobs BRANCH")
 
 func main() {
 	log.SetFlags(0)
@@ -117,6 +117,8 @@ func report(router *holdrouter.Router, event string, ids []int64) ([]holdrouter.
 		return router.SuspendUntil(holdrouter.Request(ids[0]), holdrouter.Day(ids[1]))
 	case event == "resume" && len(ids) == 1:
 		return router.Resume(holdrouter.Request(ids[0]))
+	case event == "pickup" && len(ids) == 2:
+		return router.ChangePickup(holdrouter.Request(ids[0]), holdrouter.Branch(ids[1]))
 	case event == "cancel" && len(ids) == 1:
 		return router.Cancel(holdrouter.Request(ids[0]))
 	case event == "fill" && len(ids) == 2:

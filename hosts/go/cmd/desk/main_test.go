@@ -19,6 +19,8 @@ func TestABadLineStopsTheRun(t *testing.T) {
 		"request 10 7 9": holdrouter.ErrUnknownBranch,
 		"scan 100 7 1 9": holdrouter.ErrUnknownBranch,
 		"cancel 10":      holdrouter.ErrUnknownRequest,
+		"pickup 10":      errUsage,
+		"pickup 10 2":    holdrouter.ErrUnknownRequest,
 		"day 1":          errUsage,
 		"day 0 2 4 7":    holdrouter.ErrBadDay,
 		"day 1 2 0 7":    holdrouter.ErrBadAllowance,
@@ -196,4 +198,12 @@ func Example_week() {
 	//   -> request 10 has expired
 	// jobs 3
 	//   -> pull copy 100 at branch 3, title 7, day 8
+	// pickup 11 2
+	// jobs 2
+	//   -> ship copy 101 to branch 2 (request 11), title 7, day 8
+	// scan 101 7 2
+	//   -> set aside copy 101 at branch 2 (request 11)
+	// pickup 11 1
+	//   -> release copy 101, last seen at branch 2 (request 11)
+	//   -> ship copy 101 to branch 1 (request 11)
 }

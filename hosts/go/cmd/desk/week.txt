@@ -15,3 +15,8 @@ scan 102 7 1
 
 day 8 2 4 7       # Request 10 expires, and request 12 is resumed.
 jobs 3
+
+pickup 11 2       # This reader changes branch while their copy is on the van,
+jobs 2
+scan 101 7 2
+pickup 11 1       # and again once it's on the hold shelf.
