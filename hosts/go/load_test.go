@@ -165,6 +165,49 @@ func TestDaysBeginWhileDesksLendAndList(t *testing.T) {
 	}
 }
 
+// Every desk changes each reader's branch to its own, and scans their copy there. Whichever calls
+// come last, each reader has their place and copy, and is only sent to where that copy is.
+func TestDesksChangeBranchesAtTheSameTime(t *testing.T) {
+	const readers = 500
+	router, ok := newRouter(t), accepted(t)
+	for id := range readers {
+		ok(router.Request(Request(id), 7, 1))
+		ok(router.Scan(Book(id), 7, 1, nil))
+	}
+
+	var notices [readers]atomic.Int32 // How many more were sent than withdrawn, after the first.
+	obey := func(orders []Order, err error) {
+		ok(orders, err)
+		for _, order := range orders {
+			notices[order.Request].Add(map[Action]int32{SetAside: 1, Release: -1}[order.Action])
+		}
+	}
+	var group sync.WaitGroup
+	for _, branch := range van[1:] {
+		group.Add(1)
+		go func() {
+			defer group.Done()
+			for id := range readers {
+				obey(router.ChangePickup(Request(id), branch))
+				obey(router.Scan(Book(id), 7, branch, nil))
+			}
+		}()
+	}
+	group.Wait()
+
+	holds, err := router.Holds(7)
+	if err != nil || len(holds) != readers {
+		t.Fatalf("%d holds, and error %v", len(holds), err)
+	}
+	for id, hold := range holds {
+		isKept := hold.Request == Request(id) && hold.Passes == 0 && hold.HasBook() && hold.Book == Book(id)
+		isReady, hasNotice := hold.Stage == Ready, notices[id].Load() == 0
+		if !isKept || hold.Pickup == 1 || isReady != hasNotice || isReady && hold.LastSeen != hold.Pickup {
+			t.Fatalf("place %d has %+v, and its notices changed by %d", id, hold, notices[id].Load())
+		}
+	}
+}
+
 // This is a large city: 90 branches, 2 million copies of 400,000 titles, 200,000 open requests, and
 // a bestseller with 600 copies and 5,000 readers waiting.
 func TestALargeCity(t *testing.T) {
@@ -198,6 +241,10 @@ func TestALargeCity(t *testing.T) {
 	timed("bestseller loan and return", 600, func(i int) {
 		ok(router.Fill(Request(requests+i), Book(books+i)))
 		ok(router.Scan(Book(books+i), bestseller, Branch(i%branches), nil))
+	})
+	timed("change of branch", requests, func(i int) { ok(router.ChangePickup(Request(i), Branch((i+1)%branches))) })
+	timed("bestseller change of branch", 4400, func(i int) {
+		ok(router.ChangePickup(Request(requests+600+i), Branch(i%branches)))
 	})
 
 	var snapshot []byte
