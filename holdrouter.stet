@@ -11,7 +11,9 @@ import crc
 import ./ids { Book, Branch, Day, Request, Title }
 import ./jobs { Allowances, Chase, Job, keeps_ends }
 import ./orders { Order, announces, announces_in_any_order, handles_only, is_ready, release_first }
-import ./queue { Commitment, Hold, passes_are_counted, same_places, same_places_without }
+import ./queue {
+  Commitment, Hold, costs_nothing, passes_are_counted, same_places, same_places_without,
+}
 import ./route { BadRoute, Route }
 import ./start {
   BadStart, FreeCopy, OpenRequest, are_first_pulls, are_sound_copies, are_sound_requests,
@@ -20,7 +22,7 @@ import ./start {
 }
 import ./stock {
   Stock, any_order_will_do, begins_day, chases_requests, chooses_reader, is_uncollected,
-  keeps_copies, places_copy, staying, tracks_jobs, tracks_shelves,
+  keeps_copies, places_copy, redirects, staying, tracks_jobs, tracks_shelves,
 }
 
 // Why a report was refused. A refused report changes nothing.
@@ -324,9 +326,24 @@ export fn Router.resume(edit self, request: Request) -> List<Order> fails Refusa
 export fn Router.change_pickup(edit self, request: Request, pickup: Branch) -> List<Order>
     fails Refusal {
   claim succeeds == (@route.has(pickup) and (old self).is_open(request))
+  claim every title: Title {
+    costs_nothing(request, (old self).holds(title), @holds(title))
+  }
+
+  claim if succeeds {
+    spec title = (old @request_titles)[request]
+    redirects(result, (old self).holds(title), @holds(title), request, pickup, @today)
+      and reports(result, old self, self, title, result.first()?.book)
+  }
+
+  // Naming the branch that it already has changes nothing.
+  claim every title: Title {
+    if (old self).stock(title).picks_up(request, pickup) { identical(self, old self) }
+  }
 
   if not @route.has(pickup) { fail :unknown_branch }
   title = @request_titles.get(request) else fail :unknown_request
+  proof idle_queues_count_passes(self)
   @stocks[title].change_pickup(request, pickup, @today)
 }
 

@@ -35,12 +35,14 @@ pub spec fn dates_jobs(before: [Hold], after: [Hold], today: Day) -> Bool {
   }
 }
 
+// A shipment to another branch is another job.
 spec fn is_same_job(was: Hold, hold: Hold) -> Bool {
   was.request == hold.request
     and was.stage is :committed(had)
     and hold.stage is :committed(has)
     and had.book == has.book
     and had.progress == has.progress
+    and (has.progress is not :traveling or was.pickup == hold.pickup)
 }
 
 // Apart from the request that has `just_suspended`, each suspension is an old one, with its old

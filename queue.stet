@@ -74,6 +74,16 @@ pub spec fn same_places_without(request: Request, before: [Hold], after: [Hold])
   same_places(before[..at] + before[at + 1..], after)
 }
 
+// This request has the place, count of passes and copy that it had, and every other is untouched.
+pub spec fn costs_nothing(request: Request, before: [Hold], after: [Hold]) -> Bool {
+  after.size == before.size and every i in 0..before.size {
+    after[i].request == before[i].request
+      and after[i].passes == before[i].passes
+      and after[i].book() == before[i].book()
+      and (before[i].request == request or after[i] == before[i])
+  }
+}
+
 // Nobody's count of passes fell, and it rose for each reader who's left waiting ahead of a request
 // that gained a copy. Counts have a limit, so this limits how often that can happen to anyone.
 pub spec fn passes_are_counted(before: [Hold], after: [Hold]) -> Bool {

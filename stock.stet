@@ -10,7 +10,8 @@ import ./orders {
   needs_release, release_first, releases,
 }
 import ./queue {
-  Commitment, Hold, Progress, Queue, passes_are_counted, same_places, same_places_without,
+  Commitment, Hold, Progress, Queue, Stage, costs_nothing, passes_are_counted, same_places,
+  same_places_without,
 }
 import ./route { Route }
 
@@ -63,6 +64,10 @@ pub spec fn Stock.lists(self, request: Request) -> Bool {
 
 pub spec fn Stock.is_suspended(self, request: Request) -> Bool {
   any hold in @queue.holds { hold.request == request and hold.stage is :suspended }
+}
+
+pub spec fn Stock.picks_up(self, request: Request, pickup: Branch) -> Bool {
+  any hold in @queue.holds { hold.request == request and hold.pickup == pickup }
 }
 
 // The order is outstanding, and has been since this day.
@@ -185,6 +190,40 @@ spec fn is_local_choice(holds: [Hold], at: Int, limit: Int, branch: Branch) -> B
     and holds[at].pickup == branch
     and holds[at].stage is :waiting | :committed(Commitment { progress: :pulling | :traveling, .. })
     and every i in 0..at { holds[i].stage is not :waiting or holds[i].passes < limit }
+}
+
+// The request is now for `pickup`. If that's another branch, a copy on the van or the hold shelf is
+// bound there from today, and only the latter has orders. Any other stage stays, with its day.
+pub spec fn redirects(
+  orders: [Order],
+  before: [Hold],
+  after: [Hold],
+  request: Request,
+  pickup: Branch,
+  today: Day,
+) -> Bool {
+  opaque
+  after.size == before.size and every i in 0..before.size {
+    spec was = before[i]
+    if was.request == request {
+      if was.pickup != pickup
+          and was.stage is :committed(Commitment { book, branch, progress })
+          and progress is not :pulling {
+        spec stage: Stage = :committed(Commitment { book, branch, progress: :traveling })
+        after[i] == Hold { ..was, pickup, stage, day: today }
+          and if progress is :set_aside {
+            orders == [
+              Order { action: :release, book, branch, request },
+              Order { action: :ship, book, branch: pickup, request },
+            ]
+          } else {
+            orders.is_empty()
+          }
+      } else {
+        after[i] == Hold { ..was, pickup } and orders.is_empty()
+      }
+    }
+  }
 }
 
 // Everybody has the place that they were `given`, and the same suspension or copy, with its day. A
@@ -416,6 +455,18 @@ pub fn Stock.change_pickup(
   today: Day = 0,
 ) -> List<Order> {
   proved require @lists(request)
+  claim costs_nothing(request, old @queue.holds, @queue.holds)
+  claim redirects(result, old @queue.holds, @queue.holds, request, pickup, today)
+  claim if (old self).picks_up(request, pickup) { identical(self, old self) }
+  claim every route: Route {
+    if (old self).is_on(route) and route.has(pickup) { @is_on(route) }
+  }
+
+  claim announces(result, old @queue.holds, @queue.holds)
+  claim handles_only(result, result.first()?.book)
+  claim tracks_shelves(result, old self, self, result.first()?.book)
+  claim tracks_jobs(result, old self, self, result.first()?.book, today)
+  claim keeps_copies(old @queue.holds, @queue.holds, result.first()?.book)
 
   at = position(@queue, request)
   hold = @queue.holds[at]
