@@ -36,7 +36,7 @@
 - A reader can change their pickup branch at any stage, and as often as they like. A suspension stays, with its end. Naming the branch that they already have changes nothing.
 - After a change of pickup branch, a pull stands, with its day. A copy on the van gets no order until its next scan, even if it was last seen at the new branch, and its shipment moves to the new branch's list with a new job's day.
 - A change of pickup branch withdraws the notice of a copy on the hold shelf, and ships it to the new branch, where it gets the whole allowance again. Changing back doesn't restore the notice until the copy is scanned.
-- A copy that's released on the van or the hold shelf isn't offered to anyone until its next scan, and nor is one that's being searched for. Meanwhile it has a job with no request, which is listed and never chased. An older snapshot has no such jobs, and a start takes none.
+- A copy that's released on the van or the hold shelf, and left with no request, isn't offered to anyone until its next scan, and nor is one that's being searched for. Meanwhile it has a job with no request, which is listed and never chased. An older snapshot has no such jobs, and a start takes none.
 - Only a scanned copy replaces a reader's pull from afar. One that's freed on the shelves of their own branch doesn't, so the van still makes the trip.
 - A return replaces a pull even at the same branch. That saves no trip, and counts as a pass for those waiting ahead, who are passed over again if the freed copy goes to another reader there.
 - A reader who resumes, or whose copy goes missing, doesn't take a copy that's already committed to a later request.

@@ -9,7 +9,7 @@ You need Stet, Go 1.24 or later, and a C compiler for cgo.
     go run ./cmd/desk < cmd/desk/day.txt
     go test ./...
 
-cmd/desk is a small caller, and day.txt is a day's events with comments. week.txt, beside it, has days, a suspension that ends, and branches' lists. To use the package from your own module, add `require holdrouter v0.0.0` and `replace holdrouter => PATH/hosts/go` to its go.mod.
+cmd/desk is a small caller, and day.txt is a day's events with comments. week.txt, beside it, has days, a suspension that ends, branches' lists, and a reader who changes branch. To use the package from your own module, add `require holdrouter v0.0.0` and `replace holdrouter => PATH/hosts/go` to its go.mod.
 
 ```go
 package main
@@ -72,6 +72,7 @@ To change the route, stop reporting, and `Start` another router from each title'
 | `Scan(book, title, branch, home)` | A copy is in hand: returned, pulled, off the van, found or new. |
 | `Suspend(request)`, `Resume(request)` | A reader goes away, or comes back. |
 | `SuspendUntil(request, end)` | A reader goes away until a known day. Suspending again replaces or removes the end. |
+| `ChangePickup(request, pickup)` | A reader asks to collect their book at another branch. |
 | `Cancel(request)` | A request is withdrawn, or you close one that isn't collected. |
 | `Fill(request, book)` | A reader with a request borrows any copy of its title. |
 | `RemoveBook(book)` | A copy is missing, withdrawn, or lent to somebody with no request. |
@@ -82,13 +83,19 @@ To change the route, stop reporting, and `Start` another router from each title'
 | `Shelve` | Put the copy on the open shelves. |
 | `SetAside` | Put it on the hold shelf, and tell the reader. |
 | `Pull` | Fetch it and scan it, or report it missing. With no request, it's on the hold shelf. |
-| `Ship` | Put it on the van, bound for the order's branch. |
+| `Ship` | Put it on the van, bound for the order's branch. After `ChangePickup`, first take it off the hold shelf at the branch that its `Release` names. |
 | `Search` | Find it and scan it, or report it missing. It was last seen at the order's branch, and isn't free meanwhile. |
-| `Release` | It's no longer held for this request, so withdraw any pull slip or pickup notice. If it has strayed from the hold shelf, the next order ships it back for the same request. |
+| `Release` | It's no longer held for this request, so withdraw any pull slip or pickup notice. If it has strayed from the hold shelf, or its reader has changed branch since it was set aside, the next order ships it for the same request. |
 
 `Holds(title)` lists a title's queue, with each request's job day or end of suspension. `Save` and `Load` carry the router over a restart. Older snapshots load, but a version from before days can't load a newer one. The same events always give the same orders, so you can keep a log and replay what came after the last snapshot.
 
 Any number of goroutines may call a router, and their calls take turns. One call's orders can undo another's, so if several report on the same title, hold a lock of your own until each call's orders are recorded.
+
+## Changing a pickup branch
+A reader can change branch at any stage, and as often as they like. They keep their place, their count of passes, any suspension with its end, and any copy. Naming the branch that they already have changes nothing. Otherwise:
+- **A copy that's being pulled** is still pulled where it is, and the job keeps its day. There's no order.
+- **A copy on the van** has no order until its next scan, which redirects it. Its shipment moves to the new branch's list, with the day that a new job would have.
+- **A copy on the hold shelf** has a `Release`, which withdraws the notice, and a `Ship` to the new branch. From then on it counts as on the van, and it gets the whole allowance again once it's set aside. Nobody has it in hand, and its shipment is only on the new branch's list, so give both orders to the old branch. If it's left there, it's searched for when the van is overdue.
 
 ## Jobs and days
 A **job** is an outstanding order to pull, ship, set aside or search for a copy, with or without a request. `Jobs(branch)` lists those whose orders name that branch, lowest copy first, each with its title and day. So a shipment is listed at its destination.
@@ -116,28 +123,29 @@ In the tests' simulated city, allowing 3 passes takes about 2,900 van trips for 
 ## What's proved
 For every sequence of events and days, whether the router came from `New`, `Start` or `Load`:
 - **No double promises.** A copy is committed to at most one request, and a request to at most one copy, across all titles.
-- **The orders tell the whole story.** Each commitment that begins or moves on has a `Pull`, `Ship` or `SetAside` for the right branch, each one that ends or strays from the hold shelf has a `Release`, and no other order names a request. Releases come first. So a caller that only follows the orders agrees with the router after each event, and even partway through one it never has a copy promised to two readers, or two copies to one.
-- **A reader is only sent for a copy that's there.** `SetAside` is only ordered for the copy that has just been scanned, at the reader's pickup branch. After every event, a notice stands just if the router has that copy on the hold shelf, so one that's scanned at another branch has its notice withdrawn.
+- **The orders tell the whole story.** Each commitment that begins or moves on has a `Pull`, `Ship` or `SetAside` for the right branch, each one that ends or leaves the hold shelf has a `Release`, and no other order names a request. Releases come first. So a caller that only follows the orders agrees with the router after each event, and even partway through one it never has a copy promised to two readers, or two copies to one.
+- **A reader is only sent for a copy that's there.** `SetAside` is only ordered for the copy that has just been scanned, at the reader's pickup branch. After every event, a notice stands just if the router has that copy on the hold shelf, so one that's scanned at another branch, or whose reader changes branch, has its notice withdrawn.
 - **Passing over is limited.** Whenever an event leaves you waiting while a later request gains a copy, your count rises. It never falls, and never exceeds the limit.
 - **Places are kept.** A new request goes to the back, and only its own `Cancel`, `Fill` or expiry takes it out. Nothing reorders a queue, so suspending a request never loses its place.
 - **Suspension holds.** A request is suspended from its `Suspend` until it's resumed or closed, or a day that's at least its end is reported, and at no other time. Meanwhile it has no copy, and only suspending it again changes its end.
 - **Your copy stays yours** until you suspend or close the request, the copy is lent or missing, its job is overdue on a new day, or another is set aside for you before it arrives.
-- **No copy sits unclaimed.** The router has a copy as on a shelf from its `Shelve` order until it's next scanned, lent, missing or searched for, and while anybody is waiting for its title, it's being pulled. A scanned copy is only shelved or sent home if nobody is waiting, and one that's released on the hold shelf is ordered pulled, unless it's lent or missing.
+- **Changing your pickup branch costs nobody anything.** You keep your place, your count of passes and your copy, and no other request changes at all. Your request and its orders are just as "Changing a pickup branch" says.
+- **No copy sits unclaimed.** The router has a copy as on a shelf from its `Shelve` order until it's next scanned, lent, missing or searched for, and while anybody is waiting for its title, it's being pulled. A scanned copy is only shelved or sent home if nobody is waiting, and one that's released on the hold shelf is ordered pulled, unless it's lent, missing or shipped for the same request.
 - **A scanned copy goes to the reader that "How it decides" says.**
 - **A request never expires early.** It expires just when a day is reported that's at least the whole allowance after its job's day. That's the last day reported when its copy reached the hold shelf, or the one given to `Start`, or with neither, the next day reported.
 - **A new day costs nothing else.** Every other request keeps its place and its count of passes, and a reader whose copy was being pulled still has one. Each request is left as "Jobs and days" says, and each copy that's released is pulled from the hold shelf or searched for.
-- **Every job is on exactly one branch's list until it ends,** and no copy has two. Jobs begin, end and are dated as "Jobs and days" says, and a list has the lowest copy first.
+- **Every job is on exactly one branch's list until it ends,** and no copy has two. Jobs begin, move, end and are dated as "Jobs and days" and "Changing a pickup branch" say, and a list has the lowest copy first.
 - **Refusals are exact.** A report, a list or a start is refused for the reasons in NOTES.md and no others, and then changes nothing.
 - **A start keeps what it's given.** Each request has its place, and its suspension or copy, with its day. Its count of passes only changes if it was waiting and a later request gains a copy. The shelves have just the copies that were listed as free or being pulled. Each order pulls a free copy for a reader who was waiting for its title, and each such commitment has its order.
 - **A restart loses nothing.** What `Save` returns always loads, as an equal router.
 - **No call into the Stet library panics or loops forever,** even on a router from a forged snapshot.
 
 **Where the proofs stop:**
-- They take the reports and the starting work as true, and the orders as carried out in the order that the router gave them. They only know the days that you report, so if you skip one, that day's jobs are dated earlier and fall due sooner. A copy that's released on the van or the hold shelf, or searched for, is idle until you scan it, and nothing is proved about how long a reader waits.
+- They take the reports and the starting work as true, and the orders as carried out in the order that the router gave them. They only know the days that you report, so if you skip one, that day's jobs are dated earlier and fall due sooner. A copy that's released on the van or the hold shelf and left with no request, or searched for, is idle until you scan it, and nothing is proved about how long a reader waits.
 - They assume that memory doesn't run out. If it did, the call would return `ErrStopped` and close the router.
 - They end at the Stet library's exports. It's the Go code that refuses an unknown stage, a negative day in a start, or a limit or count that's negative or over 2^56, and that ignores the days that a stage doesn't have.
 
-**Only tested:** which free copy is pulled and for which waiting reader, the order of a start's pulls, the order in which a day handles requests and lists its orders and expired requests, that a router's own `Holds` are accepted by `Start`, that a count rises by exactly the number of passes, that no needless or repeated order is given, which error a refusal has, that a damaged snapshot fails its checksum, that snapshots from earlier versions load, that "Try it" works on a fresh copy and after `go mod vendor`, speed, and all of the Go code. The tests compare the router with a plain model on random starts, events and days, try every one-byte forgery of a snapshot, run a simulated city until every reader is served, and report, list, save and close from several goroutines at once.
+**Only tested:** which free copy is pulled and for which waiting reader, the order of a start's pulls, the order in which a day handles requests and lists its orders and expired requests, that a router's own `Holds` are accepted by `Start`, that a count rises by exactly the number of passes, that no needless or repeated order is given, which error a refusal has, that a damaged snapshot fails its checksum, that snapshots from earlier versions load, that "Try it" works on a fresh copy and after `go mod vendor`, speed, and all of the Go code. The tests compare the router with a plain model on random starts, events and days, try every one-byte forgery of a snapshot, run a simulated city until every reader is served, and report, change branches, list, save and close from several goroutines at once.
 
 **Checked at run time:** `Load` tests a snapshot's checksum, and all that the proofs assume of a router: the rules on commitments, counts, jobs and free copies, that its route is valid and has every branch that it mentions, and that each request and copy is filed under its title. The checksum isn't a signature, so a forgery that keeps those rules is accepted.
 
