@@ -95,7 +95,7 @@ Any number of goroutines may call a router, and their calls take turns. One call
 A reader can change branch at any stage, and as often as they like. They keep their place, their count of passes, any suspension with its end, and any copy. Naming the branch that they already have changes nothing. Otherwise:
 - **A copy that's being pulled** is still pulled where it is, and the job keeps its day. There's no order.
 - **A copy on the van** has no order until its next scan, which redirects it. Its shipment moves to the new branch's list, with the day that a new job would have.
-- **A copy on the hold shelf** has a `Release`, which withdraws the notice, and a `Ship` to the new branch. From then on it counts as on the van, and it gets the whole allowance again once it's set aside. Nobody has it in hand, and its shipment is only on the new branch's list, so give both orders to the old branch. If it's left there, it's searched for when the van is overdue.
+- **A copy on the hold shelf** has a `Release`, which withdraws the notice, and a `Ship` to the new branch. From then on it counts as on the van, and it gets the whole allowance again once it's set aside. Nobody has it in hand, and its shipment is only on the new branch's list, so give both orders to the old branch. If it's left there, it's searched for when the van is overdue, but only if the request still has it then.
 
 ## Jobs and days
 A **job** is an outstanding order to pull, ship, set aside or search for a copy, with or without a request. `Jobs(branch)` lists those whose orders name that branch, lowest copy first, each with its title and day. So a shipment is listed at its destination.
@@ -123,17 +123,18 @@ In the tests' simulated city, allowing 3 passes takes about 2,900 van trips for 
 ## What's proved
 For every sequence of events and days, whether the router came from `New`, `Start` or `Load`:
 - **No double promises.** A copy is committed to at most one request, and a request to at most one copy, across all titles.
-- **The orders tell the whole story.** Each commitment that begins or moves on has a `Pull`, `Ship` or `SetAside` for the right branch, each one that ends or leaves the hold shelf has a `Release`, and no other order names a request. Releases come first. So a caller that only follows the orders agrees with the router after each event, and even partway through one it never has a copy promised to two readers, or two copies to one.
-- **A reader is only sent for a copy that's there.** `SetAside` is only ordered for the copy that has just been scanned, at the reader's pickup branch. After every event, a notice stands just if the router has that copy on the hold shelf, so one that's scanned at another branch, or whose reader changes branch, has its notice withdrawn.
-- **Passing over is limited.** Whenever an event leaves you waiting while a later request gains a copy, your count rises. It never falls, and never exceeds the limit.
+- **The orders say who has which copy.** Each commitment that begins or moves on has a `Pull`, `Ship` or `SetAside` for the right branch, each one that ends or leaves the hold shelf has a `Release`, and no other order names a request. So a caller that only follows the orders knows who has which copy after each event. Releases come first, so even partway through one it never has a copy promised to two readers, or two copies to one. The orders don't always say where a copy is bound: if it's on the van when its reader changes branch, it has none until its next scan.
+- **A reader is only sent for a copy that's there.** `SetAside` is only ordered for the copy that has just been scanned, at the reader's pickup branch. After every event, a reader has a notice if the router has their copy on the hold shelf, and only then. So the notice is withdrawn if the copy is scanned at another branch, or the reader changes branch.
+- **Passing over is limited while you have no copy.** Whenever a later request gains a copy, and you're left with none and aren't suspended, your count rises. It never falls, and never exceeds the limit.
 - **Places are kept.** A new request goes to the back, and only its own `Cancel`, `Fill` or expiry takes it out. Nothing reorders a queue, so suspending a request never loses its place.
 - **Suspension holds.** A request is suspended from its `Suspend` until it's resumed or closed, or a day that's at least its end is reported, and at no other time. Meanwhile it has no copy, and only suspending it again changes its end.
 - **Your copy stays yours** until you suspend or close the request, the copy is lent or missing, its job is overdue on a new day, or another is set aside for you before it arrives.
-- **Changing your pickup branch costs nobody anything.** You keep your place, your count of passes and your copy, and no other request changes at all. Your request and its orders are just as "Changing a pickup branch" says.
-- **No copy sits unclaimed.** The router has a copy as on a shelf from its `Shelve` order until it's next scanned, lent, missing or searched for, and while anybody is waiting for its title, it's being pulled. A scanned copy is only shelved or sent home if nobody is waiting, and one that's released on the hold shelf is ordered pulled, unless it's lent, missing or shipped for the same request.
+- **Changing your pickup branch keeps your place, your count of passes and your copy.** No other request changes at all. Your request and its orders are just as "Changing a pickup branch" says.
+- **No copy sits unclaimed on the open shelves.** While anybody is waiting for a title, each copy of it there is being pulled. A copy counts as there from its `Shelve` order until it's next scanned, lent, missing or searched for. A scanned copy is only shelved or sent home if nobody is waiting.
+- **A copy that's released on the hold shelf is ordered pulled,** unless it's lent, missing or shipped for the same request.
 - **A scanned copy goes to the reader that "How it decides" says.**
-- **A request never expires early.** It expires just when a day is reported that's at least the whole allowance after its job's day. That's the last day reported when its copy reached the hold shelf, or the one given to `Start`, or with neither, the next day reported.
-- **A new day costs nothing else.** Every other request keeps its place and its count of passes, and a reader whose copy was being pulled still has one. Each request is left as "Jobs and days" says, and each copy that's released is pulled from the hold shelf or searched for.
+- **A request never expires early.** It expires when you report a day that's at least the whole allowance after its copy was set aside, and only then. The allowance runs from the last day that you had reported at that time, or from the day given to `Start`. With neither, it runs from the next day that you report.
+- **Unless your request expires, a new day keeps your place and your count of passes.** If your copy was being pulled, you still have one. If it's overdue on the van, you may be left waiting again. Each request is left as "Jobs and days" says, and each copy that's released is pulled from the hold shelf or searched for.
 - **Every job is on exactly one branch's list until it ends,** and no copy has two. Jobs begin, move, end and are dated as "Jobs and days" and "Changing a pickup branch" say, and a list has the lowest copy first.
 - **Refusals are exact.** A report, a list or a start is refused for the reasons in NOTES.md and no others, and then changes nothing.
 - **A start keeps what it's given.** Each request has its place, and its suspension or copy, with its day. Its count of passes only changes if it was waiting and a later request gains a copy. The shelves have just the copies that were listed as free or being pulled. Each order pulls a free copy for a reader who was waiting for its title, and each such commitment has its order.
@@ -141,7 +142,11 @@ For every sequence of events and days, whether the router came from `New`, `Star
 - **No call into the Stet library panics or loops forever,** even on a router from a forged snapshot.
 
 **Where the proofs stop:**
-- They take the reports and the starting work as true, and the orders as carried out in the order that the router gave them. They only know the days that you report, so if you skip one, that day's jobs are dated earlier and fall due sooner. A copy that's released on the van or the hold shelf and left with no request, or searched for, is idle until you scan it, and nothing is proved about how long a reader waits.
+- They take the reports and the starting work as true, and the orders as carried out in the order that the router gave them. They only know the days that you report, so if you skip one, that day's jobs are dated earlier and fall due sooner.
+- Nothing is proved about how long a reader waits, and REVIEWS.md has cases where there's no limit:
+  - While your copy is being pulled or is on the van, any number of later readers may be served first, even if your pull is long overdue.
+  - A copy whose job has no request, such as one that's released on the van or the hold shelf, or searched for, is idle until it's scanned.
+  - A reader who keeps changing branch, or suspending and resuming, restarts their allowance each time, and so can keep a copy from those behind.
 - They assume that memory doesn't run out. If it did, the call would return `ErrStopped` and close the router.
 - They end at the Stet library's exports. It's the Go code that refuses an unknown stage, a negative day in a start, or a limit or count that's negative or over 2^56, and that ignores the days that a stage doesn't have.
 
