@@ -94,6 +94,46 @@ func TestAnOverduePullStandsUntilAnotherCopyIsFree(t *testing.T) {
 	wantJobs(t, router, 2, "set aside copy 100 at branch 2 (request 11), title 7, day 3")
 }
 
+// ignoredUntilDay3 returns a router whose only copy was never pulled for request 10, and whose
+// requests 11 to 14 are waiting at branch 2.
+func ignoredUntilDay3(t *testing.T) *Router {
+	router := newRouter(t)
+	beginDay(t, router, 1, nil)
+	gives(t, "shelve copy 100 at branch 1")(router.Scan(100, 7, 1, nil))
+	gives(t, "pull copy 100 at branch 1 (request 10)")(router.Request(10, 7, 3))
+	holds := []Hold{{Request: 10, Pickup: 3, Stage: Waiting}}
+	for request := Request(11); request <= 14; request++ {
+		gives(t)(router.Request(request, 7, 2))
+		holds = append(holds, Hold{Request: request, Pickup: 2, Stage: Waiting})
+	}
+	beginDay(t, router, 2, nil)
+	beginDay(t, router, 3, nil,
+		"release copy 100, last seen at branch 1 (request 10)",
+		"search for copy 100 at branch 1",
+	)
+	wantHolds(t, router, 7, holds...)
+	return router
+}
+
+func TestAReaderWhosePullIsIgnoredGetsTheNextReturn(t *testing.T) {
+	gives(t, "ship copy 101 to branch 3 (request 10)")(ignoredUntilDay3(t).Scan(101, 7, 4, nil))
+}
+
+func TestAReaderWhosePullIsIgnoredIsOnlyPassedOverUpToTheLimit(t *testing.T) {
+	router := ignoredUntilDay3(t)
+	gives(t, "set aside copy 101 at branch 2 (request 11)")(router.Scan(101, 7, 2, nil))
+	gives(t, "set aside copy 102 at branch 2 (request 12)")(router.Scan(102, 7, 2, nil))
+	wantHolds(t, router, 7,
+		Hold{Request: 10, Pickup: 3, Stage: Waiting, Passes: 2},
+		Hold{Request: 11, Pickup: 2, Stage: Ready, Book: 101, LastSeen: 2, Day: 3},
+		Hold{Request: 12, Pickup: 2, Stage: Ready, Book: 102, LastSeen: 2, Day: 3},
+		Hold{Request: 13, Pickup: 2, Stage: Waiting},
+		Hold{Request: 14, Pickup: 2, Stage: Waiting},
+	)
+	gives(t, "ship copy 103 to branch 3 (request 10)")(router.Scan(103, 7, 2, nil))
+	gives(t, "ship copy 100 to branch 2 (request 13)")(router.Scan(100, 7, 1, nil))
+}
+
 func TestAnOverdueShipmentIsSearchedForWhereItWasLastSeen(t *testing.T) {
 	router := newRouter(t)
 	beginDay(t, router, 1, nil)
