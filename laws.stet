@@ -211,6 +211,29 @@ pub proof fn a_day_does_no_harm(
     or staying(before.holds(title), after.today, allowances).has(was)
 }
 
+// After a day's report, each request's job has a day and is within its allowance. So nobody is kept
+// from other copies by one that isn't coming.
+pub proof fn no_job_is_left_overdue(
+  before: Router,
+  after: Router,
+  allowances: Allowances,
+  orders: [Order],
+  job: Job,
+) {
+  require reports_day(orders, before, after, allowances) and after.today >= 1
+  require allowances.pull >= 1 and allowances.van >= 1 and allowances.hold_shelf >= 1
+  require after.has_job(job) and job.order.request is not none
+
+  claim job.day >= 1
+  claim after.today - job.day < match job.order.action {
+    :ship => allowances.van
+    :set_aside => allowances.hold_shelf
+    else => allowances.pull
+  }
+
+  prove chases_requests(before.stock(job.title), after.stock(job.title), after.today, allowances)
+}
+
 // Each job names a branch on the route, so it's on that branch's list. No copy has another.
 pub proof fn jobs_are_listed_once(router: Router, job: Job, other: Job) {
   require router.has_job(job) and router.has_job(other)
