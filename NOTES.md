@@ -20,10 +20,11 @@
 14. Moving to a new router keeps my place, my count of passes, my suspension and my copy, with their days.
 15. A router that's started from work under way keeps every rule that any other router keeps.
 16. My request never expires until my copy has been on the hold shelf for the whole allowance.
-17. Unless my request expires, a new day never costs me my place or a pass, and an overdue pull never leaves me without a copy.
+17. Unless my request expires, a new day never costs me my place or a pass.
 18. Every job is on exactly one branch's list until it ends, and no copy has two.
 19. Changing my pickup branch never costs me my place, a pass or my copy.
 20. Changing my pickup branch never changes another reader's place, passes or copy.
+21. After a day's report, no request has an overdue job.
 
 ## Other rules
 - "Nearer" means picking up at the branch where the copy is. Nobody is passed over for any other reader, even one that the van reaches first. The van's route only decides which branch pulls.

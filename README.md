@@ -106,8 +106,7 @@ The router has no clock, so a job has the last day that you reported. If you nev
 
 `BeginDay` takes the day's number, and allowances in days for a pull, the van and the hold shelf. The same day may be reported again. A job is overdue once the day is at least its own plus its allowance. Requests are handled one at a time, lowest title first and then in queue order:
 - **Overdue on the hold shelf:** the request expires, as if canceled.
-- **Overdue on the van:** the copy is released, and searched for where it was last seen. The reader waits again in their place, and any free copy is pulled as usual.
-- **An overdue pull:** the same, but only if the title has a free copy at that moment. Otherwise the pull stands, with its day.
+- **An overdue pull, or overdue on the van:** the copy is released, and searched for where it was last seen. The reader waits again in their place, with no pass counted, and any free copy is pulled as usual.
 - **A suspension whose end is this day or earlier:** the request is resumed.
 
 It returns all the releases and then the other orders, each in the order that they arose. It also returns the expired requests, so that you can tell their readers. Jobs with no request are never chased, and stay listed.
@@ -134,7 +133,8 @@ For every sequence of events and days, whether the router came from `New`, `Star
 - **A copy that's released on the hold shelf is ordered pulled,** unless it's lent, missing or shipped for the same request.
 - **A scanned copy goes to the reader that "How it decides" says.**
 - **A request never expires early.** It expires when you report a day that's at least the whole allowance after its copy was set aside, and only then. The allowance runs from the last day that you had reported at that time, or from the day given to `Start`. With neither, it runs from the next day that you report.
-- **Unless your request expires, a new day keeps your place and your count of passes.** If your copy was being pulled, you still have one. If it's overdue on the van, you may be left waiting again. Each request is left as "Jobs and days" says, and each copy that's released is pulled from the hold shelf or searched for.
+- **Unless your request expires, a new day keeps your place and your count of passes.** If your pull or shipment is overdue, you may be left waiting again. Each request is left as "Jobs and days" says, and each copy that's released is pulled from the hold shelf or searched for.
+- **After a day's report, no request has an overdue job,** by that report's allowances.
 - **Every job is on exactly one branch's list until it ends,** and no copy has two. Jobs begin, move, end and are dated as "Jobs and days" and "Changing a pickup branch" say, and a list has the lowest copy first.
 - **Refusals are exact.** A report, a list or a start is refused for the reasons in NOTES.md and no others, and then changes nothing.
 - **A start keeps what it's given.** Each request has its place, and its suspension or copy, with its day. Its count of passes only changes if it was waiting and a later request gains a copy. The shelves have just the copies that were listed as free or being pulled. Each order pulls a free copy for a reader who was waiting for its title, and each such commitment has its order.
@@ -144,7 +144,7 @@ For every sequence of events and days, whether the router came from `New`, `Star
 **Where the proofs stop:**
 - They take the reports and the starting work as true, and the orders as carried out in the order that the router gave them. They only know the days that you report, so if you skip one, that day's jobs are dated earlier and fall due sooner.
 - Nothing is proved about how long a reader waits, and REVIEWS.md has cases where there's no limit:
-  - While your copy is being pulled or is on the van, any number of later readers may be served first, even if your pull is long overdue.
+  - While your copy is being pulled or is on the van, any number of later readers may be served first. That ends once a day finds its job overdue.
   - A copy whose job has no request, such as one that's released on the van or the hold shelf, or searched for, is idle until it's scanned.
   - A reader who keeps changing branch, or suspending and resuming, restarts their allowance each time, and so can keep a copy from those behind.
 - They assume that memory doesn't run out. If it did, the call would return `ErrStopped` and close the router.

@@ -55,8 +55,8 @@ spec fn is_overdue(hold: Hold, progress: Progress, today: Day, allowance: Int) -
     and today >= hold.day + allowance
 }
 
-// A request that's due has one of the copies that were `free` pulled. If none is left, an overdue
-// pull stands and any other request waits. One that isn't due is as it was, but its job has a day.
+// A request that's due has one of the copies that were `free` pulled. If none is left, it waits.
+// One that isn't due is as it was, but its job has a day.
 spec fn is_chased(
   was: Hold,
   hold: Hold,
@@ -69,19 +69,18 @@ spec fn is_chased(
     and has.progress is :pulling
     and free.get(has.book) == has.branch
     and hold.day == today
+  is_handled = is_overdue(was, :pulling, today, allowances.pull)
+    or is_overdue(was, :traveling, today, allowances.van)
+    or (was.stage is :suspended and 0 < was.day <= today)
   hold.request == was.request
     and hold.pickup == was.pickup
     and hold.passes == was.passes
-    and if is_overdue(was, :pulling, today, allowances.pull) {
-      is_served or (none_is_left and hold == was)
-    } else if is_overdue(was, :traveling, today, allowances.van)
-        or (was.stage is :suspended and 0 < was.day <= today) {
-          is_served or (none_is_left and hold.stage is :waiting)
-        } else {
-          hold.stage == was.stage
-            and hold.day
-              == if was.stage is :committed(_) and was.day == 0 { today } else { was.day }
-        }
+    and if is_handled {
+      is_served or (none_is_left and hold.stage is :waiting)
+    } else {
+      hold.stage == was.stage
+        and hold.day == if was.stage is :committed(_) and was.day == 0 { today } else { was.day }
+    }
 }
 
 // The only orders with no request send for the copies that were released, and each begins a job.
@@ -226,7 +225,7 @@ fn handle_all(
       queue.set_stage(at, hold.stage, today)
     } else if expires(hold, today, allowances) {
       free_book_of(hold, edit shelved, edit errands, today, edit orders)
-    } else if is_due(hold, today, allowances) and not (is_pulling(hold) and shelved.is_empty()) {
+    } else if is_due(hold, today, allowances) {
       search_for_book_of(hold, edit errands, today, edit orders)
       queue.set_stage(at, :waiting)
       book = books.nearest(shelved, route, hold.pickup) else continue
@@ -254,10 +253,6 @@ fn is_due(hold: Hold, today: Day, allowances: Allowances) -> Bool {
 fn expires(hold: Hold, today: Day, allowances: Allowances) -> Bool {
   hold.stage is :committed(Commitment { progress: :set_aside, .. })
     and is_due(hold, today, allowances)
-}
-
-fn is_pulling(hold: Hold) -> Bool {
-  hold.stage is :committed(Commitment { progress: :pulling, .. })
 }
 
 // Releases any copy that `hold` has, and has it searched for where it was last seen.

@@ -183,7 +183,7 @@ pub proof fn no_copy_sits_unclaimed(router: Router, title: Title, book: Book, br
 }
 
 // A new day only closes a request whose copy has been on the hold shelf for the whole allowance. It
-// costs nobody else a place or a pass, and a reader whose copy was being pulled still has one.
+// costs nobody else a place or a pass.
 pub proof fn a_day_does_no_harm(
   before: Router,
   after: Router,
@@ -198,12 +198,7 @@ pub proof fn a_day_does_no_harm(
     or (is_ready(was) and was.day > 0 and after.today - was.day >= allowances.hold_shelf)
   claim same_places(staying(before.holds(title), after.today, allowances), after.holds(title))
   claim every hold in after.holds(title) {
-    if hold.request == was.request {
-      hold.passes == was.passes
-        and if was.stage is :committed(Commitment { progress: :pulling, .. }) {
-          hold.book() is not none
-        }
-    }
+    if hold.request == was.request { hold.passes == was.passes }
   }
 
   prove chases_requests(before.stock(title), after.stock(title), after.today, allowances)

@@ -177,10 +177,7 @@ fn Model.begin_day(edit self, day: Int, allowances: Allowances) -> Chase fails R
           expired.push(request)
         }
         :traveling => if day >= since + allowances.van { @search(at, held) }
-        :pulling => if day >= since + allowances.pull
-            and @free_copies().any(free => free.title == reader.title) {
-          @search(at, held)
-        }
+        :pulling => if day >= since + allowances.pull { @search(at, held) }
       }
     }
 

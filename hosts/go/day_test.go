@@ -76,12 +76,12 @@ func TestACopyThatStraysGetsTheWholeAllowanceAgain(t *testing.T) {
 	)
 }
 
-func TestAnOverduePullStandsUntilAnotherCopyIsFree(t *testing.T) {
+func TestAnOverduePullIsReplacedByAFreeCopy(t *testing.T) {
 	router := newRouter(t)
 	beginDay(t, router, 1, nil)
 	gives(t, "shelve copy 100 at branch 2")(router.Scan(100, 7, 2, nil))
 	gives(t, "pull copy 100 at branch 2 (request 10)")(router.Request(10, 7, 3))
-	beginDay(t, router, 3, nil)
+	beginDay(t, router, 2, nil)
 	wantHolds(t, router, 7, Hold{Request: 10, Pickup: 3, Stage: Pulling, Book: 100, LastSeen: 2, Day: 1})
 	gives(t, "shelve copy 101 at branch 4")(router.Scan(101, 7, 4, nil))
 	beginDay(t, router, 3, nil,
@@ -155,24 +155,25 @@ func TestAnOverdueShipmentIsSearchedForWhereItWasLastSeen(t *testing.T) {
 }
 
 func TestADayHandlesRequestsInTurnAndReleasesFirst(t *testing.T) {
-	pulling := Hold{Request: 11, Pickup: 2, Stage: Pulling, Book: 100, LastSeen: 1, Day: 18}
 	router := start(t, van, []OpenRequest{
 		{7, Hold{Request: 10, Pickup: 1, Stage: Suspended, Until: 20}},
-		{7, pulling},
+		{7, Hold{Request: 11, Pickup: 2, Stage: Pulling, Book: 100, LastSeen: 1, Day: 18}},
 		{7, Hold{Request: 12, Pickup: 3, Stage: Traveling, Book: 101, LastSeen: 4, Day: 16}},
 		{6, Hold{Request: 30, Pickup: 4, Stage: Ready, Book: 300, LastSeen: 4, Day: 13}},
 	}, []FreeCopy{{102, 7, 3}})
 	beginDay(t, router, 19, nil)
 	beginDay(t, router, 20, []Request{30},
 		"release copy 300, last seen at branch 4 (request 30)",
+		"release copy 100, last seen at branch 1 (request 11)",
 		"release copy 101, last seen at branch 4 (request 12)",
 		"pull copy 300 at branch 4",
 		"pull copy 102 at branch 3 (request 10)",
+		"search for copy 100 at branch 1",
 		"search for copy 101 at branch 4",
 	)
 	wantHolds(t, router, 7,
 		Hold{Request: 10, Pickup: 1, Stage: Pulling, Book: 102, LastSeen: 3, Day: 20},
-		pulling,
+		Hold{Request: 11, Pickup: 2, Stage: Waiting},
 		Hold{Request: 12, Pickup: 3, Stage: Waiting},
 	)
 	beginDay(t, router, 20, nil)
