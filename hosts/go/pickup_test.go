@@ -191,3 +191,12 @@ func TestACopyThatIsLeftOnTheOldHoldShelfIsSearchedForThere(t *testing.T) {
 	)
 	gives(t, "set aside copy 100 at branch 3 (request 11)")(router.Scan(100, 7, 3, nil))
 }
+
+func TestACopyIsStillSentForIfItsReaderChangesBranchAndCancels(t *testing.T) {
+	router, ok := readyOnDay5(t), accepted(t)
+	ok(router.Request(11, 7, 3))
+	ok(router.ChangePickup(10, 1))
+	ok(router.Cancel(10))
+	wantJobs(t, router, 3, "pull copy 100 at branch 3, title 7, day 5")
+	wantJobs(t, router, 1)
+}
