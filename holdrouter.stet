@@ -21,8 +21,9 @@ import ./start {
   start_stocks,
 }
 import ./stock {
-  Stock, any_order_will_do, begins_day, chases_requests, chooses_reader, is_uncollected,
-  keeps_copies, places_copy, redirects, staying, tracks_jobs, tracks_shelves,
+  Stock, any_order_will_do, begins_day, chases_requests, chooses_reader, day_keeps_held,
+  event_keeps_held, is_uncollected, keeps_copies, places_copy, redirects, staying, tracks_jobs,
+  tracks_shelves,
 }
 
 // Why a report was refused. A refused report changes nothing.
@@ -333,7 +334,7 @@ export fn Router.change_pickup(edit self, request: Request, pickup: Branch) -> L
   claim if succeeds {
     spec title = (old @request_titles)[request]
     redirects(result, (old self).holds(title), @holds(title), request, pickup, @today)
-      and reports(result, old self, self, title, result.first()?.book)
+      and reports(result, old self, self, title, none)
   }
 
   // Naming the branch that it already has changes nothing.

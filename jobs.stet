@@ -89,6 +89,7 @@ pub spec fn tracks_errands(
         has.get(book) == Errand { action: :ship, branch: was.pickup, day: was.day }
       }
     })
+    and (every book, errand in had { book == reported or has.get(book) == errand })
     and every book: Book {
       (any order in orders { order.book == book and begins_errand(order) })
         or (book != reported

@@ -182,6 +182,46 @@ pub proof fn no_copy_sits_unclaimed(router: Router, title: Title, book: Book, br
   claim any hold in router.holds(title) { hold.book() == book }
 }
 
+// A copy that's set aside is held at that branch, and stays so through every day, and every event
+// but its own scan, loan or loss.
+pub proof fn held_copies_stay_held(
+  before: Router,
+  after: Router,
+  title: Title,
+  reported: Book?,
+  allowances: Allowances,
+  orders: [Order],
+  book_title: Title,
+  book: Book,
+  branch: Branch,
+) {
+  require reports(orders, before, after, title, reported)
+    or reports_day(orders, before, after, allowances)
+  require before.stock(book_title).is_held_at(book, branch) and book != reported
+
+  claim after.stock(book_title).is_held_at(book, branch)
+
+  was = before.stock(book_title)
+  now = after.stock(book_title)
+  if reports_day(orders, before, after, allowances) {
+    own = before.orders_for(orders, book_title)
+    day_keeps_held(own, was, now, after.today, allowances, book, branch)
+  } else if book_title == title {
+    event_keeps_held(orders, was, now, reported, before.today, book, branch)
+  }
+}
+
+// Meanwhile it's on that branch's list, and isn't free.
+pub proof fn held_copies_are_listed(router: Router, title: Title, book: Book, branch: Branch) {
+  require router.stock(title).is_held_at(book, branch)
+
+  claim router.stock(title).job_of(title, book) is some(job)
+    and router.has_job(job)
+    and job.order.book == book
+    and job.order.branch == branch
+  claim every shelf: Branch { not router.stock(title).has_on_shelf(book, shelf) }
+}
+
 // A new day only closes a request whose copy has been on the hold shelf for the whole allowance. It
 // costs nobody else a place or a pass.
 pub proof fn a_day_does_no_harm(

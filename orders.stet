@@ -99,7 +99,7 @@ pub spec fn release_first(orders: [Order]) -> Bool {
 }
 
 // Only the copy that's in hand is shelved, shipped or set aside. So no reader is sent for a copy
-// that's still on the van. One that's sent on from the hold shelf counts as in hand.
+// that's still on the van.
 pub spec fn handles_only(orders: [Order], in_hand: Book?) -> Bool {
   every order in orders { order.action is :pull | :release or order.book == in_hand }
 }

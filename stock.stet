@@ -1,6 +1,6 @@
 // Routes the copies of one title among the readers who want it.
 
-part day, first_pulls, proofs/day, proofs/fill
+part day, first_pulls, proofs/day, proofs/fill, proofs/held
 
 import bytes { Bytes }
 import ./ids { Book, Branch, Day, Request, Title }
@@ -28,6 +28,8 @@ pub type Stock {
   pub readonly errands: Map<Book, Errand> = Map(),
 }
   claim are_apart(@queue, @shelved)
+  // A copy that's set aside is at its reader's branch, which is the one that lists it.
+  claim every hold in @queue.holds { is_in_place(hold) }
   // No copy has two jobs, and none that has a job is free.
   claim errands_are_apart(@queue, @shelved, @errands)
   claim every _, errand in @errands { errand.action is :pull | :ship | :search }
@@ -75,6 +77,20 @@ pub spec fn Stock.has_job(self, order: Order, day: Day) -> Bool {
   (any hold in @queue.holds { directs(order, hold) and hold.day == day })
     or (order.request is none
       and @errands.get(order.book) == Errand { action: order.action, branch: order.branch, day })
+}
+
+// The copy's job is on this branch's list, and is neither a shipment nor a pull from the open
+// shelves. So it's set aside there, or staff are to fetch it from the hold shelf or search for it.
+pub spec fn Stock.is_held_at(self, book: Book, branch: Branch) -> Bool {
+  (any hold in @queue.holds {
+    hold.stage is :committed(has)
+      and has.book == book
+      and has.branch == branch
+      and has.progress is not :pulling | :traveling
+  })
+    or (@errands.get(book) is some(errand)
+      and errand.branch == branch
+      and errand.action is not :ship)
 }
 
 // The copy is on the open shelves at this branch, whether it's free or has yet to be pulled.
@@ -265,6 +281,12 @@ spec fn is_known(queue: Queue, shelved: Map<Book, Branch>, book: Book) -> Bool {
   shelved.has(book) or any hold in queue.holds { hold.book() == book }
 }
 
+pub spec fn is_in_place(hold: Hold) -> Bool {
+  if hold.stage is :committed(Commitment { branch, progress: :set_aside, .. }) {
+    branch == hold.pickup
+  }
+}
+
 // No copy is both committed and free.
 spec fn are_apart(queue: Queue, shelved: Map<Book, Branch>) -> Bool {
   every hold in queue.holds {
@@ -292,6 +314,7 @@ pub fn Stock.start(
   take shelved: Map<Book, Branch>,
 ) -> (Stock, List<Order>) {
   proved require are_on(route, queue, shelved) and are_apart(queue, shelved)
+  proved require every hold in queue.holds { is_in_place(hold) }
   claim result.0.is_on(route) and result.0.queue.max_passes == old queue.max_passes
   claim result.0.errands.is_empty()
   claim takes_over(old queue.holds, result.0.queue.holds)
@@ -463,10 +486,10 @@ pub fn Stock.change_pickup(
   }
 
   claim announces(result, old @queue.holds, @queue.holds)
-  claim handles_only(result, result.first()?.book)
-  claim tracks_shelves(result, old self, self, result.first()?.book)
-  claim tracks_jobs(result, old self, self, result.first()?.book, today)
-  claim keeps_copies(old @queue.holds, @queue.holds, result.first()?.book)
+  claim handles_only(result, none)
+  claim tracks_shelves(result, old self, self, none)
+  claim tracks_jobs(result, old self, self, none, today)
+  claim keeps_copies(old @queue.holds, @queue.holds, none)
 
   at = position(@queue, request)
   hold = @queue.holds[at]

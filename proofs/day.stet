@@ -76,7 +76,7 @@ proof fn day_keeps_rules(
 
   claim are_apart(queue, shelved) and errands_are_apart(queue, shelved, errands)
   claim shelved.is_empty() or every hold in queue.holds { hold.stage is not :waiting }
-  claim are_on(route, queue, shelved)
+  claim are_on(route, queue, shelved) and every hold in queue.holds { is_in_place(hold) }
   claim every _, errand in errands {
     route.has(errand.branch) and errand.action is :pull | :ship | :search
   }
