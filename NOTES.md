@@ -1,7 +1,7 @@
 # Notes
 
 ## Open questions
-1. When a reader changes their pickup branch, should a copy that's already on the hold shelf be shipped at once, or pulled and scanned first? For now its notice is withdrawn and it's shipped, as in rule 13, so the job is on the new branch's list and not the old one's. A request's pull is always from the open shelves, so pulling it would need a new stage.
+None.
 
 ## Rules that must always hold
 1. A copy is never promised to two readers.
@@ -25,6 +25,7 @@
 19. Changing my pickup branch never costs me my place, a pass or my copy.
 20. Changing my pickup branch never changes another reader's place, passes or copy.
 21. After a day's report, no request has an overdue job.
+22. A copy that's set aside stays on that branch's list until it's scanned, lent or missing, and is never free meanwhile.
 
 ## Other rules
 - "Nearer" means picking up at the branch where the copy is. Nobody is passed over for any other reader, even one that the van reaches first. The van's route only decides which branch pulls.
@@ -35,13 +36,14 @@
 - A start ignores the copy and branch of a waiting or suspended request, and any day that a request's stage doesn't have, even a negative one. The commitments that it's given have no orders and count no passes. Its only orders pull free copies for waiting readers, as after any event, title by title from the lowest number.
 - A request can be suspended at any stage. Its copy is released, even from the hold shelf, and its count of passes stays.
 - A reader can change their pickup branch at any stage, and as often as they like. A suspension stays, with its end. Naming the branch that they already have changes nothing.
-- After a change of pickup branch, a pull stands, with its day. A copy on the van gets no order until its next scan, even if it was last seen at the new branch, and its shipment moves to the new branch's list with a new job's day.
-- A change of pickup branch withdraws the notice of a copy on the hold shelf, and ships it to the new branch, where it gets the whole allowance again. Changing back doesn't restore the notice until the copy is scanned.
+- After a change of pickup branch, a pull from either shelf stands, with its day. A copy on the van gets no order until its next scan, even if it was last seen at the new branch, and its shipment moves to the new branch's list with a new job's day.
+- A change of pickup branch withdraws the notice of a copy on the hold shelf, and has it pulled from there for the same request, as a new job. Changing back doesn't restore the notice until the copy is scanned. If it's released first, and isn't lent, missing or to be searched for, it's pulled with no request, as a new job. A shipment that an older snapshot has in its place stays a shipment.
+- A reader who changes branch, or suspends and resumes, gets a new allowance each time. The circulation system can limit that, or cancel.
 - A copy that's released on the van or the hold shelf, and left with no request, isn't offered to anyone until its next scan, and nor is one that's being searched for. Meanwhile it has a job with no request, which is listed and never chased. An older snapshot has no such jobs, and a start takes none.
 - Only a scanned copy replaces a reader's pull from afar. One that's freed on the shelves of their own branch doesn't, so the van still makes the trip.
 - A return replaces a pull even at the same branch. That saves no trip, and counts as a pass for those waiting ahead, who are passed over again if the freed copy goes to another reader there.
 - A reader who resumes, or whose copy goes missing, doesn't take a copy that's already committed to a later request.
-- Every commitment ends with a `Release` order, even when its reader borrows the copy. A request only keeps a released copy if that leaves the hold shelf, as in rule 13 or for a new pickup branch. That `Release` comes before the `Ship`, and changes no count of passes.
+- Every commitment ends with a `Release` order, even when its reader borrows the copy. A request only keeps a released copy if that has left the hold shelf, as in rule 13, or is to leave it for a new pickup branch. That `Release` comes before the `Ship` or `PullFromHoldShelf`, and changes no count of passes.
 - Scanning a committed copy again at the same branch repeats its `Ship` or `SetAside`, so the caller shouldn't send a second notice for it.
 - Among copies that are equally near, the one with the lowest number is pulled.
 - Suspending again only replaces or removes the end. An end of 0 is no end, and one that has already come takes effect at the next report of a day. Resuming a request that isn't suspended, and removing an unknown copy, do nothing.

@@ -58,7 +58,7 @@ func main() {
 
 ## Starting, and changing the route
 Branches, titles, copies and requests are your own int64 numbers. To begin, call `Start` with the route, the limit and the work that's under way:
-- **The open requests,** each with its title, pickup branch, count of passes and stage. One that's `Pulling`, `Traveling` or `Ready` also has its copy, where that was last seen, and the `Day` of its job. One that's `Suspended` may have an end, in `Until`. A title's requests come oldest first, and titles may be mixed.
+- **The open requests,** each with its title, pickup branch, count of passes and stage. One that's `Pulling`, `PullingFromHoldShelf`, `Traveling` or `Ready` also has its copy, where that was last seen, and the `Day` of its job. One that's `Suspended` may have an end, in `Until`. A title's requests come oldest first, and titles may be mixed.
 - **The free copies on the open shelves,** each with its title and branch, in any order. A copy that's being pulled goes with its request, and not here. Leave out any other copy, such as one that's on loan, being searched for, or on the van for nobody, and it's routed at its next scan.
 
 Carry out the orders that it returns. They pull free copies for waiting readers, as after any event, title by title from the lowest number. The commitments that you gave are taken as already announced, so they have no orders and count no passes. If the work breaks a rule in NOTES.md, you get an error that says which, and no router. The router begins on day 0, with jobs only for requests. `New` is the same as a `Start` with no work.
@@ -83,19 +83,22 @@ To change the route, stop reporting, and `Start` another router from each title'
 | `Shelve` | Put the copy on the open shelves. |
 | `SetAside` | Put it on the hold shelf, and tell the reader. |
 | `Pull` | Fetch it and scan it, or report it missing. With no request, it's on the hold shelf. |
-| `Ship` | Put it on the van, bound for the order's branch. After `ChangePickup`, first take it off the hold shelf at the branch that its `Release` names. |
+| `PullFromHoldShelf` | The same, for a request whose reader has changed branch since the copy was set aside. |
+| `Ship` | Put it on the van, bound for the order's branch. |
 | `Search` | Find it and scan it, or report it missing. It was last seen at the order's branch, and isn't free meanwhile. |
-| `Release` | It's no longer held for this request, so withdraw any pull slip or pickup notice. If it has strayed from the hold shelf, or its reader has changed branch since it was set aside, the next order ships it for the same request. |
+| `Release` | It's no longer held for this request, so withdraw any pull slip or pickup notice. If it has strayed from the hold shelf, or its reader has changed branch since it was set aside, the next order ships or pulls it for the same request. |
 
-`Holds(title)` lists a title's queue, with each request's job day or end of suspension. `Save` and `Load` carry the router over a restart. Older snapshots load, but a version from before days can't load a newer one. The same events always give the same orders, so you can keep a log and replay what came after the last snapshot.
+`Holds(title)` lists a title's queue, with each request's job day or end of suspension. `Save` and `Load` carry the router over a restart. Older snapshots load. A version from before days can't load a newer one, and one from before `PullFromHoldShelf` can't load one that has such a pull. The same events always give the same orders, so you can keep a log and replay what came after the last snapshot.
 
 Any number of goroutines may call a router, and their calls take turns. One call's orders can undo another's, so if several report on the same title, hold a lock of your own until each call's orders are recorded.
 
 ## Changing a pickup branch
 A reader can change branch at any stage, and as often as they like. They keep their place, their count of passes, any suspension with its end, and any copy. Naming the branch that they already have changes nothing. Otherwise:
-- **A copy that's being pulled** is still pulled where it is, and the job keeps its day. There's no order.
+- **A copy that's being pulled,** from either shelf, is still pulled where it is, and the job keeps its day. There's no order.
 - **A copy on the van** has no order until its next scan, which redirects it. Its shipment moves to the new branch's list, with the day that a new job would have.
-- **A copy on the hold shelf** has a `Release`, which withdraws the notice, and a `Ship` to the new branch. From then on it counts as on the van, and it gets the whole allowance again once it's set aside. Nobody has it in hand, and its shipment is only on the new branch's list, so give both orders to the old branch. If it's left there, it's searched for when the van is overdue, but only if the request still has it then.
+- **A copy that's ready** has a `Release`, which withdraws the notice, and a `PullFromHoldShelf` at the old branch, with the day that a new job would have. The request is then `PullingFromHoldShelf`.
+
+That pull is like any other. A scan ships the copy or sets it aside, with the whole allowance again, a return at the new branch replaces it, and the pull allowance applies. But the copy never becomes free. If it's released, and isn't lent, missing or to be searched for, it has a `Pull` with no request.
 
 ## Jobs and days
 A **job** is an outstanding order to pull, ship, set aside or search for a copy, with or without a request. `Jobs(branch)` lists those whose orders name that branch, lowest copy first, each with its title and day. So a shipment is listed at its destination.
@@ -112,7 +115,7 @@ The router has no clock, so a job has the last day that you reported. If you nev
 It returns all the releases and then the other orders, each in the order that they arose. It also returns the expired requests, so that you can tell their readers. Jobs with no request are never chased, and stay listed.
 
 ## How it decides
-- **A scanned copy that's committed** stays with its request. It's set aside at the pickup branch, and shipped there from any other. If it was on the hold shelf, a `Release` withdraws its notice before that `Ship`, and no count of passes changes.
+- **A scanned copy that's committed** stays with its request. It's set aside at the pickup branch, and shipped there from any other. If it was ready, a `Release` withdraws its notice before that `Ship`, and no count of passes changes.
 - **Any other scanned copy** goes to the oldest request for pickup at that branch, even one whose own copy is being pulled or is on the van. That other copy is released, and one on the van is redirected at its next scan. With no such request, it's shipped to the oldest one that's waiting. If nobody is waiting, it's shelved, or shipped to its home if you gave one.
 - **Each reader who's left waiting ahead is passed over once.** While a reader who has reached the limit is waiting, nobody behind them gets a copy.
 - **A request that finds copies on the shelves** has the one with the shortest ride along the van's loop pulled. A copy whose pull is called off is offered to those waiting, with local readers first and the same limit.
@@ -122,15 +125,15 @@ In the tests' simulated city, allowing 3 passes takes about 2,900 van trips for 
 ## What's proved
 For every sequence of events and days, whether the router came from `New`, `Start` or `Load`:
 - **No double promises.** A copy is committed to at most one request, and a request to at most one copy, across all titles.
-- **The orders say who has which copy.** Each commitment that begins or moves on has a `Pull`, `Ship` or `SetAside` for the right branch, each one that ends or leaves the hold shelf has a `Release`, and no other order names a request. So a caller that only follows the orders knows who has which copy after each event. Releases come first, so even partway through one it never has a copy promised to two readers, or two copies to one. The orders don't always say where a copy is bound: if it's on the van when its reader changes branch, it has none until its next scan.
-- **A reader is only sent for a copy that's there.** `SetAside` is only ordered for the copy that has just been scanned, at the reader's pickup branch. After every event, a reader has a notice if the router has their copy on the hold shelf, and only then. So the notice is withdrawn if the copy is scanned at another branch, or the reader changes branch.
+- **The orders say who has which copy.** Each commitment that begins or moves on has a `Pull`, `PullFromHoldShelf`, `Ship` or `SetAside` for the right branch, each one that ends or stops being ready has a `Release`, and no other order names a request. So a caller that only follows the orders knows who has which copy after each event. Releases come first, so even partway through one it never has a copy promised to two readers, or two copies to one. The orders don't always say where a copy is bound: if it's on the van when its reader changes branch, it has none until its next scan.
+- **A reader is only sent for a copy that's there.** `SetAside` is only ordered for the copy that has just been scanned, at the reader's pickup branch. After every event, a reader has a notice if the router has their request as ready, and only then. So the notice is withdrawn if the copy is scanned at another branch, or the reader changes branch.
 - **Passing over is limited while you have no copy.** Whenever a later request gains a copy, and you're left with none and aren't suspended, your count rises. It never falls, and never exceeds the limit.
 - **Places are kept.** A new request goes to the back, and only its own `Cancel`, `Fill` or expiry takes it out. Nothing reorders a queue, so suspending a request never loses its place.
 - **Suspension holds.** A request is suspended from its `Suspend` until it's resumed or closed, or a day that's at least its end is reported, and at no other time. Meanwhile it has no copy, and only suspending it again changes its end.
 - **Your copy stays yours** until you suspend or close the request, the copy is lent or missing, its job is overdue on a new day, or another is set aside for you before it arrives.
 - **Changing your pickup branch keeps your place, your count of passes and your copy.** No other request changes at all. Your request and its orders are just as "Changing a pickup branch" says.
 - **No copy sits unclaimed on the open shelves.** While anybody is waiting for a title, each copy of it there is being pulled. A copy counts as there from its `Shelve` order until it's next scanned, lent, missing or searched for. A scanned copy is only shelved or sent home if nobody is waiting.
-- **A copy that's released on the hold shelf is ordered pulled,** unless it's lent, missing or shipped for the same request.
+- **A copy that's set aside stays on that branch's list until it's scanned, lent or missing,** and is never free meanwhile. If its request loses it, it's ordered pulled, or searched for if its pull was overdue.
 - **A scanned copy goes to the reader that "How it decides" says.**
 - **A request never expires early.** It expires when you report a day that's at least the whole allowance after its copy was set aside, and only then. The allowance runs from the last day that you had reported at that time, or from the day given to `Start`. With neither, it runs from the next day that you report.
 - **Unless your request expires, a new day keeps your place and your count of passes.** If your pull or shipment is overdue, you may be left waiting again. Each request is left as "Jobs and days" says, and each copy that's released is pulled from the hold shelf or searched for.
@@ -152,7 +155,7 @@ For every sequence of events and days, whether the router came from `New`, `Star
 
 **Only tested:** which free copy is pulled and for which waiting reader, the order of a start's pulls, the order in which a day handles requests and lists its orders and expired requests, that a router's own `Holds` are accepted by `Start`, that a count rises by exactly the number of passes, that no needless or repeated order is given, which error a refusal has, that a damaged snapshot fails its checksum, that snapshots from earlier versions load, that "Try it" works on a fresh copy and after `go mod vendor`, speed, and all of the Go code. The tests compare the router with a plain model on random starts, events and days, try every one-byte forgery of a snapshot, run a simulated city until every reader is served, and report, change branches, list, save and close from several goroutines at once.
 
-**Checked at run time:** `Load` tests a snapshot's checksum, and all that the proofs assume of a router: the rules on commitments, counts, jobs and free copies, that its route is valid and has every branch that it mentions, and that each request and copy is filed under its title. The checksum isn't a signature, so a forgery that keeps those rules is accepted.
+**Checked at run time:** `Load` tests a snapshot's checksum, and all that the proofs assume of a router: the rules on commitments, counts, jobs and free copies, that a ready copy is at its pickup branch, that its route is valid and has every branch that it mentions, and that each request and copy is filed under its title. The checksum isn't a signature, so a forgery that keeps those rules is accepted.
 
 ## Files
 | File | What it has |

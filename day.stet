@@ -70,6 +70,7 @@ spec fn is_chased(
     and free.get(has.book) == has.branch
     and hold.day == today
   is_handled = is_overdue(was, :pulling, today, allowances.pull)
+    or is_overdue(was, :pulling_from_hold_shelf, today, allowances.pull)
     or is_overdue(was, :traveling, today, allowances.van)
     or (was.stage is :suspended and 0 < was.day <= today)
   hold.request == was.request
@@ -102,7 +103,7 @@ spec fn sends_for_copies(orders: [Order], before: Stock, after: Stock, today: Da
     }
 }
 
-// A copy is pulled from the hold shelf, or else searched for where it was last seen.
+// An uncollected copy is pulled, and any other is searched for where it was last seen.
 spec fn sends_for(order: Order, was: Hold) -> Bool {
   was.stage is :committed(had)
     and order == Order {

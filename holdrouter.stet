@@ -323,7 +323,7 @@ export fn Router.resume(edit self, request: Request) -> List<Order> fails Refusa
 }
 
 // Has a request collected at another branch. It keeps its place, its count of passes, and any
-// suspension or copy. The only orders are for a copy on the hold shelf, which is sent after it.
+// suspension or copy. The only orders are for a copy on the hold shelf, which is pulled for it.
 export fn Router.change_pickup(edit self, request: Request, pickup: Branch) -> List<Order>
     fails Refusal {
   claim succeeds == (@route.has(pickup) and (old self).is_open(request))

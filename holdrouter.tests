@@ -186,6 +186,20 @@ test "a snapshot whose route is empty or repeats a branch is refused" {
   expect Router.load(with_route(new_router(), [1, 2, 1])) fails :damaged
 }
 
+test "a snapshot that has a ready copy away from its pickup branch is refused" {
+  router = busy_router()
+  contents = bytes.encode(router)
+
+  // Request 10 is waiting, and request 11 is ready at branch 3.
+  var queue = copy router.stocks[7].queue
+  saved = bytes.encode(queue)
+  queue.set_pickup(0, 4)
+  expect Router.load(with_checksum(contents.replace(saved, bytes.encode(queue)))).holds(7)
+    == queue.holds
+  queue.set_pickup(1, 4)
+  expect Router.load(with_checksum(contents.replace(saved, bytes.encode(queue)))) fails :damaged
+}
+
 test "a snapshot that the first version saved still loads" {
   saved = [
     "852b37bb4e0654048da1fc026a0a070b070c070d070e086a18640718650818660718670818680981060744010203",

@@ -15,7 +15,7 @@ pub data Allowances { pull: Int, van: Int, hold_shelf: Int }
 
 pub fn Allowances.of(self, progress: Progress) -> Int {
   match progress {
-    :pulling => @pull
+    :pulling | :pulling_from_hold_shelf => @pull
     :traveling => @van
     :set_aside => @hold_shelf
   }

@@ -136,7 +136,7 @@ spec fn has_notice(start: Router, done: [Order], book: Book, request: Request) -
   has_notice(start, done[..done.size - 1], book, request)
 }
 
-// After any event or new day, a reader has a notice if their copy is on the hold shelf, and only
+// After any event or new day, a reader has a notice if their copy is ready to collect, and only
 // then.
 pub proof fn notices_are_true(
   before: Router,

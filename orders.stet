@@ -15,11 +15,14 @@ pub type Action =
   // The copy is no longer held for this request, so withdraw any pull slip or pickup notice. If
   // it's on the van, it's redirected at its next scan. A copy that has strayed from the hold shelf,
   // or whose reader has changed branch since it was set aside, is released too, and the next order
-  // ships it for the same request.
+  // ships or pulls it for the same request.
   | release
   // Find the copy, which was last seen at the branch, and scan it or report it missing. It's never
   // for a request.
   | search
+  // Fetch the copy from the branch's hold shelf, and scan it. It's always for a request, whose
+  // reader has changed branch.
+  | pull_from_hold_shelf
 
 // `request` is the one that the copy is committed to or released from, if there is one.
 pub data Order { action: Action, book: Book, branch: Branch, request: Request? = none }
@@ -83,9 +86,14 @@ pub spec fn needs_release(was: Hold, after: [Hold]) -> Bool {
     or (is_ready(was) and every hold in after { hold.request != was.request or not is_ready(hold) })
 }
 
-// Its copy is on the hold shelf.
+// Its copy is on the hold shelf for the reader to collect.
 pub spec fn is_ready(hold: Hold) -> Bool {
   hold.stage is :committed(Commitment { progress: :set_aside, .. })
+}
+
+// Its copy is on a hold shelf, whether it's to be collected or pulled.
+pub spec fn is_on_hold_shelf(hold: Hold) -> Bool {
+  hold.stage is :committed(Commitment { progress: :set_aside | :pulling_from_hold_shelf, .. })
 }
 
 // Releases come before all other orders, so that those can be carried out one at a time. A later
@@ -101,7 +109,9 @@ pub spec fn release_first(orders: [Order]) -> Bool {
 // Only the copy that's in hand is shelved, shipped or set aside. So no reader is sent for a copy
 // that's still on the van.
 pub spec fn handles_only(orders: [Order], in_hand: Book?) -> Bool {
-  every order in orders { order.action is :pull | :release or order.book == in_hand }
+  every order in orders {
+    order.action is :pull | :pull_from_hold_shelf | :release or order.book == in_hand
+  }
 }
 
 pub spec fn has_ended(was: Hold, after: [Hold]) -> Bool {
@@ -116,6 +126,8 @@ pub spec fn directs(order: Order, hold: Hold) -> Bool {
     :pulling => order.action is :pull and order.branch == commitment.branch
     :traveling => order.action is :ship and order.branch == hold.pickup
     :set_aside => order.action is :set_aside and order.branch == hold.pickup
+    :pulling_from_hold_shelf =>
+      order.action is :pull_from_hold_shelf and order.branch == commitment.branch
   }
 }
 

@@ -5,8 +5,9 @@
 import bytes { Bytes }
 import ./ids { Book, Branch, Day, Request }
 
-// How far a committed copy has got.
-pub type Progress = pulling | traveling | set_aside
+// How far a committed copy has got. It's pulled from the open shelves, unless it was set aside and
+// its reader has since changed branch.
+pub type Progress = pulling | traveling | set_aside | pulling_from_hold_shelf
 
 // A copy that's promised to a request, and the branch where it was last seen.
 pub data Commitment { book: Book, branch: Branch, progress: Progress }

@@ -6,8 +6,8 @@ import bytes { Bytes }
 import ./ids { Book, Branch, Day, Request, Title }
 import ./jobs { Allowances, Chase, Errand, Job, dates_jobs, keeps_ends, tracks_errands }
 import ./orders {
-  Order, announces, announces_in_any_order, directs, handles_only, has_ended, is_ready,
-  needs_release, release_first, releases,
+  Order, announces, announces_in_any_order, directs, handles_only, has_ended, is_on_hold_shelf,
+  is_ready, needs_release, release_first, releases,
 }
 import ./queue {
   Commitment, Hold, Progress, Queue, Stage, costs_nothing, passes_are_counted, same_places,
@@ -86,7 +86,7 @@ pub spec fn Stock.is_held_at(self, book: Book, branch: Branch) -> Bool {
     hold.stage is :committed(has)
       and has.book == book
       and has.branch == branch
-      and has.progress is not :pulling | :traveling
+      and is_on_hold_shelf(hold)
   })
     or (@errands.get(book) is some(errand)
       and errand.branch == branch
@@ -116,7 +116,8 @@ pub spec fn tracks_shelves(orders: [Order], before: Stock, after: Stock, reporte
     }
   })
     and every was in before.queue.holds {
-      if was.stage is :committed(Commitment { book, branch, progress: :set_aside })
+      if was.stage is :committed(Commitment { book, branch, .. })
+          and is_on_hold_shelf(was)
           and book != reported
           and has_ended(was, after.queue.holds) {
         orders.has(Order { action: :pull, book, branch })
@@ -139,7 +140,8 @@ pub spec fn tracks_jobs(
 }
 
 // A request that stays open keeps its copy, unless that's the one `reported`, or the request is
-// suspended, or its copy had yet to arrive and the reported one is set aside for it instead.
+// suspended, or its copy had yet to arrive and the reported one is set aside for it instead. That
+// copy stays at its stage, unless it was set aside and is to be pulled for another branch.
 pub spec fn keeps_copies(before: [Hold], after: [Hold], reported: Book?) -> Bool {
   opaque
   every was in before {
@@ -152,6 +154,9 @@ pub spec fn keeps_copies(before: [Hold], after: [Hold], reported: Book?) -> Bool
             or (has.book == reported
               and has.progress is :set_aside
               and had.progress is not :set_aside)
+            or (hold.pickup != was.pickup
+              and had.progress is :set_aside
+              and has == Commitment { ..had, progress: :pulling_from_hold_shelf })
         }
       }
     }
@@ -179,7 +184,7 @@ pub spec fn places_copy(
 }
 
 // A scanned copy stays with its request. If it has none, it goes to the first reader here who has
-// nothing on the hold shelf and can be reached within the limit, or else the first who's waiting.
+// nothing to collect and can be reached within the limit, or else the first who's waiting.
 pub spec fn chooses_reader(
   before: [Hold],
   after: [Hold],
@@ -204,12 +209,14 @@ pub spec fn chooses_reader(
 spec fn is_local_choice(holds: [Hold], at: Int, limit: Int, branch: Branch) -> Bool {
   0 <= at < holds.size
     and holds[at].pickup == branch
-    and holds[at].stage is :waiting | :committed(Commitment { progress: :pulling | :traveling, .. })
+    and holds[at].stage is not :suspended
+    and not is_ready(holds[at])
     and every i in 0..at { holds[i].stage is not :waiting or holds[i].passes < limit }
 }
 
-// The request is now for `pickup`. If that's another branch, a copy on the van or the hold shelf is
-// bound there from today, and only the latter has orders. Any other stage stays, with its day.
+// The request is now for `pickup`. If that's another branch, a copy on the van is bound there from
+// today, and one that's set aside is to be pulled from today. Only the latter has orders. Any other
+// stage stays, with its day.
 pub spec fn redirects(
   orders: [Order],
   before: [Hold],
@@ -224,13 +231,14 @@ pub spec fn redirects(
     if was.request == request {
       if was.pickup != pickup
           and was.stage is :committed(Commitment { book, branch, progress })
-          and progress is not :pulling {
-        spec stage: Stage = :committed(Commitment { book, branch, progress: :traveling })
+          and progress is :traveling | :set_aside {
+        spec next: Progress = if is_ready(was) { :pulling_from_hold_shelf } else { :traveling }
+        spec stage: Stage = :committed(Commitment { book, branch, progress: next })
         after[i] == Hold { ..was, pickup, stage, day: today }
           and if progress is :set_aside {
             orders == [
               Order { action: :release, book, branch, request },
-              Order { action: :ship, book, branch: pickup, request },
+              Order { action: :pull_from_hold_shelf, book, branch, request },
             ]
           } else {
             orders.is_empty()
@@ -497,16 +505,22 @@ pub fn Stock.change_pickup(
 
   @queue.set_pickup(at, pickup)
   :committed(had) = hold.stage else return []
-  if had.progress is :pulling { return [] }
+  match had.progress {
+    :pulling | :pulling_from_hold_shelf => []
 
-  // The copy's shipment begins again, since it may have further to go.
-  shipment = Commitment { ..had, progress: :traveling }
-  @queue.set_stage(at, :committed(shipment), today)
-  if had.progress is :traveling { return [] }
+    // The copy's shipment begins again, since it may have further to go.
+    :traveling => {
+      @queue.set_stage(at, hold.stage, today)
+      []
+    }
 
-  // It's on the wrong hold shelf now, so its notice is withdrawn. It isn't pulled, because a pull
-  // that's called off leaves its copy free on the open shelves.
-  [release_order(hold, had), order_for(@queue.holds[at], shipment)]
+    // It's on the wrong hold shelf now, so its notice is withdrawn.
+    :set_aside => {
+      pull = Commitment { ..had, progress: :pulling_from_hold_shelf }
+      @queue.set_stage(at, :committed(pull), today)
+      [release_order(hold, had), order_for(hold, pull)]
+    }
+  }
 }
 
 pub fn Stock.cancel(edit self, route: Route, request: Request, today: Day = 0) -> List<Order> {
@@ -721,9 +735,9 @@ fn free_book_of(
   match progress {
     :pulling => shelved[book] = branch
 
-    // These two aren't on the open shelves, so they're routed at their next scan.
+    // These aren't on the open shelves, so they're routed at their next scan.
     :traveling => errands[book] = Errand { action: :ship, branch: hold.pickup, day: hold.day }
-    :set_aside => {
+    :set_aside | :pulling_from_hold_shelf => {
       errands[book] = Errand { action: :pull, branch, day: today }
       orders.push(Order { action: :pull, book, branch })
     }
@@ -852,6 +866,12 @@ fn order_for(hold: Hold, commitment: Commitment) -> Order {
     :pulling => Order { action: :pull, book, branch: commitment.branch, request }
     :traveling => Order { action: :ship, book, branch: hold.pickup, request }
     :set_aside => Order { action: :set_aside, book, branch: hold.pickup, request }
+    :pulling_from_hold_shelf => Order {
+      action: :pull_from_hold_shelf,
+      book,
+      branch: commitment.branch,
+      request,
+    }
   }
 }
 

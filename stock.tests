@@ -159,8 +159,21 @@ test "changing branch only gives orders for a copy on the hold shelf" {
   expect stock.scan(van, 100, 3, none) == [order(:ship, 100, 4, 10)]
   expect stock.scan(van, 100, 4, none) == [order(:set_aside, 100, 4, 10)]
   expect stock.change_pickup(10, 4) == []
-  expect stock.change_pickup(10, 2) == [order(:release, 100, 4, 10), order(:ship, 100, 2, 10)]
+  expect stock.change_pickup(10, 2)
+    == [order(:release, 100, 4, 10), order(:pull_from_hold_shelf, 100, 4, 10)]
+  expect stock.change_pickup(10, 1) == [] and stock.change_pickup(10, 2) == []
   expect stock.scan(van, 100, 2, none) == [order(:set_aside, 100, 2, 10)]
+}
+
+test "a copy that's being pulled from the hold shelf doesn't become free when it's released" {
+  var stock = waiting_at([3, 3])
+  _ = stock.scan(van, 100, 3, none)
+  _ = stock.scan(van, 101, 3, none)
+  _ = stock.change_pickup(10, 1)
+  _ = stock.change_pickup(11, 1)
+  _ = stock.request(van, 12, 3)
+  expect stock.suspend(van, 10) == [order(:release, 100, 3, 10), order(:pull, 100, 3)]
+  expect stock.fill(van, 11, 102) == [order(:release, 101, 3, 11), order(:pull, 101, 3)]
 }
 
 test "a missing copy is replaced by the next nearest" {

@@ -6,6 +6,11 @@ spec fn without_book(hold: Hold, book: Book) -> Hold {
   if hold.book() == book { Hold { ..hold, stage: :waiting, day: 0 } } else { hold }
 }
 
+spec fn pulls_released(order: Order, was: Hold) -> Bool {
+  was.stage is :committed(had)
+    and order == Order { action: :pull, book: had.book, branch: had.branch }
+}
+
 // Some commitments have ended and been announced, and none has begun.
 spec fn only_frees(
   orders: [Order],
@@ -23,7 +28,8 @@ spec fn only_frees(
     and (every was in before.queue.holds {
       if has_ended(was, queue.holds) {
         (was.book() == reported or every hold in queue.holds { hold.request != was.request })
-          and if was.stage is :committed(Commitment { book, branch, progress: :set_aside })
+          and if was.stage is :committed(Commitment { book, branch, .. })
+              and is_on_hold_shelf(was)
               and book != reported {
                 orders.has(Order { action: :pull, book, branch })
               }
@@ -65,7 +71,7 @@ proof fn closing_only_frees(
   require every order in orders {
     (any was in given { was.book() == book and releases(order, was) })
       or releases(order, closed)
-      or (is_ready(closed) and sends_for(order, closed))
+      or (is_on_hold_shelf(closed) and pulls_released(order, closed))
   }
 
   require every was in given {
@@ -73,7 +79,7 @@ proof fn closing_only_frees(
   }
 
   require closed.book() is none or any order in orders { releases(order, closed) }
-  require not is_ready(closed) or any order in orders { sends_for(order, closed) }
+  require not is_on_hold_shelf(closed) or any order in orders { pulls_released(order, closed) }
   require not shelved.has(book) and not errands.has(book)
   require every other: Book {
     other == book
@@ -88,7 +94,7 @@ proof fn closing_only_frees(
       :traveling => not shelved.has(had.book)
         and errands.get(had.book)
           == Errand { action: :ship, branch: closed.pickup, day: closed.day }
-      :set_aside => not shelved.has(had.book)
+      :set_aside | :pulling_from_hold_shelf => not shelved.has(had.book)
         and errands.get(had.book) == Errand { action: :pull, branch: had.branch, day: today }
     }
   }

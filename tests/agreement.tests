@@ -121,7 +121,7 @@ fn draw_work(
     pickup = Branch(rng.below(pickups))
     var stage: Stage = if rng.below(6) == 0 { :suspended } else { :waiting }
     if rng.below(4) == 0 and free.size > books / 2 and free.pop() is some(taken) {
-      progress = Progress.all[rng.below(3)]
+      progress = Progress.all[rng.below(4)]
       branch = if progress is :set_aside { pickup } else { taken.branch }
       stage = :committed(Commitment { book: taken.book, branch, progress })
     }
@@ -168,7 +168,7 @@ test "a start is refused just if it has a fault, and for one that it has" (seed:
     0 => hold.request = Request(rng.below(size + 2))
     1 => hold.pickup = branch
     2 => hold.passes += rng.below(4)
-    3 => hold.stage = :committed(Commitment { book, branch, progress: Progress.all[rng.below(3)] })
+    3 => hold.stage = :committed(Commitment { book, branch, progress: Progress.all[rng.below(4)] })
     else => free.push(FreeCopy { book, title: draw_title(edit rng), branch })
   }
 

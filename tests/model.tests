@@ -69,6 +69,7 @@ pub fn Model.start(edit self, requests: [OpenRequest], copies: [FreeCopy]) -> Li
         :pulling => (Action.pull, held.branch)
         :traveling => (Action.ship, open.hold.pickup)
         :set_aside => (Action.set_aside, open.hold.pickup)
+        :pulling_from_hold_shelf => (Action.pull_from_hold_shelf, held.branch)
       }
 
       order = Order { action, book: held.book, branch, request: open.hold.request }
@@ -177,7 +178,9 @@ fn Model.begin_day(edit self, day: Int, allowances: Allowances) -> Chase fails R
           expired.push(request)
         }
         :traveling => if day >= since + allowances.van { @search(at, held) }
-        :pulling => if day >= since + allowances.pull { @search(at, held) }
+        :pulling | :pulling_from_hold_shelf => if day >= since + allowances.pull {
+          @search(at, held)
+        }
       }
     }
 
@@ -203,7 +206,8 @@ fn Model.change_pickup(edit self, at: Int, pickup: Branch) {
 
   if hold.stage is :committed(Commitment { book, branch, progress: :set_aside }) {
     @release(at, is_gone: true)
-    @commit(at, Commitment { book, branch, progress: :traveling }, :ship, pickup)
+    pull = Commitment { book, branch, progress: :pulling_from_hold_shelf }
+    @commit(at, pull, :pull_from_hold_shelf, branch)
   }
 }
 
@@ -267,7 +271,8 @@ fn Model.choose(edit self, title: Title, branch: Branch, is_in_hand: Bool) -> In
   for at in 0..@readers.size {
     reader = @readers[at]
     if reader.title != title { continue }
-    is_coming = reader.hold.stage is :committed(held) and held.progress is :pulling | :traveling
+    is_coming = reader.hold.stage is :committed(held)
+      and held.progress is :pulling | :pulling_from_hold_shelf | :traveling
     if reader.hold.pickup == branch and (@is_waiting(at, title) or (is_in_hand and is_coming)) {
       for each_at in skipped { @readers[each_at].hold.passes += 1 }
       return at
@@ -315,7 +320,9 @@ fn Model.release(edit self, at: Int, is_gone: Bool = false) {
   @give(Order { action: :release, book, branch, request: @readers[at].hold.request })
   if is_gone { return }
   if progress is :pulling { @put_on_shelf(book, branch) }
-  if progress is :set_aside { @give(Order { action: :pull, book, branch }) }
+  if progress is :set_aside | :pulling_from_hold_shelf {
+    @give(Order { action: :pull, book, branch })
+  }
 }
 
 fn Model.close(edit self, at: Int) {

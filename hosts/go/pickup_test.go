@@ -2,6 +2,7 @@ package holdrouter_test
 
 import (
 	"bytes"
+	"encoding/hex"
 	"testing"
 
 	. "holdrouter"
@@ -133,36 +134,42 @@ func TestNamingTheSameBranchKeepsANotice(t *testing.T) {
 	}
 }
 
-// sentOnDay11 returns a router whose request 10 has moved from branch 3 to 2, with copy 100 on the
-// hold shelf and a day left to collect it. Request 11 is waiting at branch 3.
-func sentOnDay11(t *testing.T) *Router {
-	router := readyOnDay5(t)
-	gives(t)(router.Request(11, 7, 3))
-	beginDay(t, router, 11, nil)
+// changedOnDay3 returns routers whose request 10 has just changed from branch 3 to 1, with copy 100
+// on the hold shelf. One took that report, one is from its snapshot, and one is from its queue.
+func changedOnDay3(t *testing.T) []*Router {
+	router := newRouter(t)
+	beginDay(t, router, 1, nil)
+	gives(t)(router.Request(10, 7, 3))
+	gives(t, "set aside copy 100 at branch 3 (request 10)")(router.Scan(100, 7, 3, nil))
+	beginDay(t, router, 3, nil)
 	gives(t,
 		"release copy 100, last seen at branch 3 (request 10)",
-		"ship copy 100 to branch 2 (request 10)",
-	)(router.ChangePickup(10, 2))
-	return router
+		"pull copy 100 from the hold shelf at branch 3 (request 10)",
+	)(router.ChangePickup(10, 1))
+
+	hold := Hold{Request: 10, Pickup: 1, Stage: PullingFromHoldShelf, Book: 100, LastSeen: 3, Day: 3}
+	routers := []*Router{router, load(t, save(t, router)), start(t, van, ofTitle(7, hold), nil)}
+	for _, router := range routers {
+		wantHolds(t, router, 7, hold)
+		wantJobs(t, router, 3, "pull copy 100 from the hold shelf at branch 3 (request 10), title 7, day 3")
+		wantJobs(t, router, 1)
+		beginDay(t, router, 4, nil)
+	}
+	return routers
 }
 
 func TestACopyOnTheHoldShelfFollowsItsReader(t *testing.T) {
-	holds := []Hold{
-		{Request: 10, Pickup: 2, Stage: Traveling, Book: 100, LastSeen: 3, Day: 11},
-		{Request: 11, Pickup: 3, Stage: Waiting},
-	}
-	sent := sentOnDay11(t)
-	for _, router := range []*Router{sent, load(t, save(t, sent)), start(t, van, ofTitle(7, holds...), nil)} {
-		wantHolds(t, router, 7, holds...)
-		wantJobs(t, router, 3)
-		wantJobs(t, router, 2, "ship copy 100 to branch 2 (request 10), title 7, day 11")
-		beginDay(t, router, 12, nil)
+	for _, router := range changedOnDay3(t) {
+		gives(t)(router.ChangePickup(10, 2))
+		wantJobs(t, router, 3, "pull copy 100 from the hold shelf at branch 3 (request 10), title 7, day 3")
 		gives(t, "ship copy 100 to branch 2 (request 10)")(router.Scan(100, 7, 3, nil))
+		wantJobs(t, router, 2, "ship copy 100 to branch 2 (request 10), title 7, day 4")
+		wantJobs(t, router, 3)
 		gives(t, "set aside copy 100 at branch 2 (request 10)")(router.Scan(100, 7, 2, nil))
 
 		// It gets the whole allowance again.
-		beginDay(t, router, 18, nil)
-		beginDay(t, router, 19, []Request{10},
+		beginDay(t, router, 10, nil)
+		beginDay(t, router, 11, []Request{10},
 			"release copy 100, last seen at branch 2 (request 10)",
 			"pull copy 100 at branch 2",
 		)
@@ -170,26 +177,64 @@ func TestACopyOnTheHoldShelfFollowsItsReader(t *testing.T) {
 }
 
 func TestChangingBackOnlyRestoresANoticeAfterAScan(t *testing.T) {
-	router := sentOnDay11(t)
-	gives(t)(router.ChangePickup(10, 3))
-	wantJobs(t, router, 3, "ship copy 100 to branch 3 (request 10), title 7, day 11")
-	gives(t, "set aside copy 100 at branch 3 (request 10)")(router.Scan(100, 7, 3, nil))
+	for _, router := range changedOnDay3(t) {
+		gives(t)(router.ChangePickup(10, 3))
+		wantJobs(t, router, 3, "pull copy 100 from the hold shelf at branch 3 (request 10), title 7, day 3")
+		gives(t, "set aside copy 100 at branch 3 (request 10)")(router.Scan(100, 7, 3, nil))
+	}
 }
 
-func TestACopyThatWasSentFromTheHoldShelfIsNotFreeUntilItIsScanned(t *testing.T) {
-	router := sentOnDay11(t)
-	gives(t, "release copy 100, last seen at branch 3 (request 10)")(router.Cancel(10))
-	wantJobs(t, router, 2, "ship copy 100 to branch 2, title 7, day 11")
-	gives(t, "ship copy 100 to branch 3 (request 11)")(router.Scan(100, 7, 2, nil))
+func TestACopyOnTheOldHoldShelfIsNotFreeUntilItIsScanned(t *testing.T) {
+	for _, router := range changedOnDay3(t) {
+		gives(t)(router.Request(11, 7, 3))
+		gives(t,
+			"release copy 100, last seen at branch 3 (request 10)",
+			"pull copy 100 at branch 3",
+		)(router.Cancel(10))
+		wantJobs(t, router, 3, "pull copy 100 at branch 3, title 7, day 4")
+		wantHolds(t, router, 7, Hold{Request: 11, Pickup: 3, Stage: Waiting})
+		gives(t, "set aside copy 100 at branch 3 (request 11)")(router.Scan(100, 7, 3, nil))
+	}
+}
+
+func TestAReturnAtTheNewBranchReplacesAPullFromTheHoldShelf(t *testing.T) {
+	for _, router := range changedOnDay3(t) {
+		gives(t)(router.Request(11, 7, 3))
+		gives(t,
+			"release copy 100, last seen at branch 3 (request 10)",
+			"pull copy 100 at branch 3",
+			"set aside copy 101 at branch 1 (request 10)",
+		)(router.Scan(101, 7, 1, nil))
+		wantJobs(t, router, 3, "pull copy 100 at branch 3, title 7, day 4")
+	}
 }
 
 func TestACopyThatIsLeftOnTheOldHoldShelfIsSearchedForThere(t *testing.T) {
-	router := sentOnDay11(t)
-	beginDay(t, router, 15, nil,
-		"release copy 100, last seen at branch 3 (request 10)",
-		"search for copy 100 at branch 3",
+	for _, router := range changedOnDay3(t) {
+		beginDay(t, router, 5, nil,
+			"release copy 100, last seen at branch 3 (request 10)",
+			"search for copy 100 at branch 3",
+		)
+		wantHolds(t, router, 7, Hold{Request: 10, Pickup: 1, Stage: Waiting})
+		wantJobs(t, router, 3, "search for copy 100 at branch 3, title 7, day 5")
+		gives(t, "ship copy 100 to branch 1 (request 10)")(router.Scan(100, 7, 3, nil))
+	}
+}
+
+func TestAnOlderSnapshotsShipmentFromTheHoldShelfStays(t *testing.T) {
+	// The last version that shipped such a copy saved this, once request 10 had changed from 3 to 2.
+	snapshot, err := hex.DecodeString("86bd302b37bb4e0654048da1fc0b02640a070b07621864078106074401020304620783674c" +
+		"0392fffe822b37b77002a20577121837dd9960b0b2c5c1b66d83ac4b4e85c28f1864c0e259030a02000bc072e80b0300006060d1d900ba")
+	if err != nil {
+		t.Fatal(err)
+	}
+	router := load(t, snapshot)
+	wantHolds(t, router, 7,
+		Hold{Request: 10, Pickup: 2, Stage: Traveling, Book: 100, LastSeen: 3, Day: 11},
+		Hold{Request: 11, Pickup: 3, Stage: Waiting},
 	)
-	gives(t, "set aside copy 100 at branch 3 (request 11)")(router.Scan(100, 7, 3, nil))
+	wantJobs(t, router, 2, "ship copy 100 to branch 2 (request 10), title 7, day 11")
+	wantJobs(t, router, 3)
 }
 
 func TestACopyIsStillSentForIfItsReaderChangesBranchAndCancels(t *testing.T) {

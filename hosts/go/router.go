@@ -157,9 +157,8 @@ func (r *Router) Resume(request Request) ([]Order, error) {
 }
 
 // ChangePickup has a request collected at another branch. It keeps its place, its count of passes,
-// and any suspension or copy. The only orders are for a copy on the hold shelf: a Release that
-// withdraws its notice, and a Ship for the same request. That copy isn't in hand, so give both to
-// the branch that the Release names.
+// and any suspension or copy. The only orders are for a copy that's Ready: a Release that
+// withdraws its notice, and a PullFromHoldShelf for the same request.
 func (r *Router) ChangePickup(request Request, pickup Branch) ([]Order, error) {
 	return r.report(func(result *outcome) status {
 		return C.holdrouter_try_Router_change_pickup(r.heap, r.handle, C.int64_t(request), C.int64_t(pickup), result)

@@ -144,7 +144,7 @@ func TestBadStartsAreRefused(t *testing.T) {
 	for _, passes := range []int{3, -1, math.MaxInt, math.MinInt} {
 		refuses(ErrBadPasses, van, 2, ofTitle(7, Hold{Request: 10, Pickup: 3, Passes: passes}))
 	}
-	refuses(ErrUnknownStage, van, 2, ofTitle(7, with(10, Ready+1, 3)))
+	refuses(ErrUnknownStage, van, 2, ofTitle(7, with(10, PullingFromHoldShelf+1, 3)))
 	refuses(ErrReadyElsewhere, van, 2, ofTitle(7, with(10, Ready, 2)))
 	refuses(ErrBadDay, van, 2, ofTitle(7, Hold{Request: 10, Pickup: 3, Stage: Ready, Book: 100, LastSeen: 3, Day: -1}))
 	refuses(ErrBadDay, van, 2, ofTitle(7, Hold{Request: 10, Pickup: 3, Stage: Suspended, Until: -1}))

@@ -36,11 +36,14 @@ const (
 	// Release says that the copy is no longer held for the request, so withdraw any pull slip or
 	// pickup notice. If it's on the van, it's redirected at its next scan. A copy that has strayed
 	// from the hold shelf, or whose reader has changed branch since it was set aside, is released
-	// too, and the next order ships it for the same request.
+	// too, and the next order ships or pulls it for the same request.
 	Release Action = C.holdrouter_Action_release
 	// Search has the copy found and scanned, or reported missing. The branch is where it was last
 	// seen, and it's never for a request.
 	Search Action = C.holdrouter_Action_search
+	// PullFromHoldShelf has the copy fetched from the branch's hold shelf, and scanned. It's always
+	// for a request, whose reader has changed branch.
+	PullFromHoldShelf Action = C.holdrouter_Action_pull_from_hold_shelf
 )
 
 // An Order is something for the circulation system to do with a copy.
@@ -59,6 +62,8 @@ var actionFormats = map[Action]string{
 	Ship:     "ship copy %d to branch %d",
 	Release:  "release copy %d, last seen at branch %d",
 	Search:   "search for copy %d at branch %d",
+
+	PullFromHoldShelf: "pull copy %d from the hold shelf at branch %d",
 }
 
 func (o Order) String() string {
@@ -87,9 +92,13 @@ type Stage uint8
 const (
 	Waiting   Stage = iota // It has no copy yet.
 	Suspended              // It keeps its place, and is given no copy.
-	Pulling                // Its copy has to be fetched from a shelf.
+	Pulling                // Its copy has to be fetched from the open shelves.
 	Traveling              // Its copy has been shipped.
 	Ready                  // Its copy is on the hold shelf.
+
+	// PullingFromHoldShelf means that its reader changed branch once it was Ready, so its copy has to
+	// be fetched from the hold shelf where it was last seen.
+	PullingFromHoldShelf
 )
 
 // A Hold is an open request.
@@ -171,12 +180,16 @@ var committedStages = map[C.holdrouter_Progress]Stage{
 	C.holdrouter_Progress_pulling:   Pulling,
 	C.holdrouter_Progress_traveling: Traveling,
 	C.holdrouter_Progress_set_aside: Ready,
+
+	C.holdrouter_Progress_pulling_from_hold_shelf: PullingFromHoldShelf,
 }
 
 var progressOfStages = map[Stage]C.holdrouter_Progress{
 	Pulling:   C.holdrouter_Progress_pulling,
 	Traveling: C.holdrouter_Progress_traveling,
 	Ready:     C.holdrouter_Progress_set_aside,
+
+	PullingFromHoldShelf: C.holdrouter_Progress_pulling_from_hold_shelf,
 }
 
 // lookUp panics if the library has gained a case that this package doesn't know. A plain lookup

@@ -205,5 +205,5 @@ func Example_week() {
 	//   -> set aside copy 101 at branch 2 (request 11)
 	// pickup 11 1
 	//   -> release copy 101, last seen at branch 2 (request 11)
-	//   -> ship copy 101 to branch 1 (request 11)
+	//   -> pull copy 101 from the hold shelf at branch 2 (request 11)
 }
