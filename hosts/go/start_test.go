@@ -96,6 +96,21 @@ func TestAStartedRouterCarriesOnAndMovesToANewRoute(t *testing.T) {
 	}
 }
 
+func TestAMoveKeepsThePullOfAnUncollectedCopy(t *testing.T) {
+	old := readyOnDay5(t)
+	gives(t)(old.Request(11, 7, 3))
+	beginDay(t, old, 12, []Request{10},
+		"release copy 100, last seen at branch 3 (request 10)",
+		"pull copy 100 at branch 3",
+	)
+	holds, err := old.Holds(7)
+	if err != nil {
+		t.Fatal(err)
+	}
+	moved := start(t, []Branch{1, 2, 3, 4, 5}, ofTitle(7, holds...), nil)
+	wantJobs(t, moved, 3, "pull copy 100 at branch 3, title 7, day 12")
+}
+
 func TestTheFirstPullsComeTitleByTitle(t *testing.T) {
 	start(t, van,
 		[]OpenRequest{{8, Hold{Request: 20, Pickup: 1}}, {7, Hold{Request: 10, Pickup: 1}}},
