@@ -181,7 +181,11 @@ test "a start is refused just if it has a fault, and for one that it has" (seed:
   expect faults == []
 }
 
-test "moving to a new route keeps every request as it was" (seed: u64, requests: Few, books: Few) {
+test "moving to a new route keeps every request and every job" (
+  seed: u64,
+  requests: Few,
+  books: Few,
+) {
   var rng = random.new(seed)
   var router = Router.new(van, 2), model = Model.new(van, 2)
   compare(edit router, edit model, edit rng, requests, books)
@@ -193,4 +197,5 @@ test "moving to a new route keeps every request as it was" (seed: u64, requests:
 
   (moved, orders) = Router.start([0, 1, 4, 2, 3], 2, open, model.free_copies())
   expect orders == [] and moved.holds(0) == router.holds(0) and moved.holds(1) == router.holds(1)
+  for branch in van { expect moved.jobs(branch) == router.jobs(branch) }
 }
