@@ -26,20 +26,22 @@ None.
 20. Changing my pickup branch never changes another reader's place, passes or copy.
 21. After a day's report, no request has an overdue job.
 22. A copy that's set aside stays on that branch's list until it's scanned, lent or missing, and is never free meanwhile.
+23. Moving to a new router loses no job.
 
 ## Other rules
 - "Nearer" means picking up at the branch where the copy is. Nobody is passed over for any other reader, even one that the van reaches first. The van's route only decides which branch pulls.
 - A request is passed over when a copy is committed to a later one while it's waiting. That isn't counted while it's suspended or has a copy of its own, even if that copy later goes missing.
 - The caller says with each scan whether a copy that nobody wants goes home. With no home it's shelved where it is.
 - A router's route and limit stay as they were when it was made, and a snapshot keeps both.
-- A start is refused if `New` would refuse its route or limit, a branch is off the route, a request or a copy is listed twice under any titles, a count of passes is negative or above the limit, a stage is unknown, a job's day or a suspension's end is negative, or a ready copy was last seen away from its pickup branch. If several are wrong, it gives any one of their errors.
+- A start is refused if `New` would refuse its route or limit, a branch is off the route, a request or a copy is listed twice under any titles, a count of passes is negative or above the limit, a stage is unknown, a job's day or a suspension's end is negative, a ready copy was last seen away from its pickup branch, or one of its jobs names a request or isn't a pull, shipment or search. If several are wrong, it gives any one of their errors.
 - A start ignores the copy and branch of a waiting or suspended request, and any day that a request's stage doesn't have, even a negative one. The commitments that it's given have no orders and count no passes. Its only orders pull free copies for waiting readers, as after any event, title by title from the lowest number.
+- The jobs with no request that a start is given have no orders, keep their days, and behave like any such job. A `PullFromHoldShelf` among them is listed as a `Pull`, which means the same with no request. A job only names a request if `ForRequest` is set.
 - A request can be suspended at any stage. Its copy is released, even from the hold shelf, and its count of passes stays.
 - A reader can change their pickup branch at any stage, and as often as they like. A suspension stays, with its end. Naming the branch that they already have changes nothing.
 - After a change of pickup branch, a pull from either shelf stands, with its day. A copy on the van gets no order until its next scan, even if it was last seen at the new branch, and its shipment moves to the new branch's list with a new job's day.
 - A change of pickup branch withdraws the notice of a copy on the hold shelf, and has it pulled from there for the same request, as a new job. Changing back doesn't restore the notice until the copy is scanned. If it's released first, and isn't lent, missing or to be searched for, it's pulled with no request, as a new job. A shipment that an older snapshot has in its place stays a shipment.
 - A reader who changes branch, or suspends and resumes, gets a new allowance each time. The circulation system can limit that, or cancel.
-- A copy that's released on the van or the hold shelf, and left with no request, isn't offered to anyone until its next scan, and nor is one that's being searched for. Meanwhile it has a job with no request, which is listed and never chased. An older snapshot has no such jobs, and a start takes none.
+- A copy that's released on the van or the hold shelf, and left with no request, isn't offered to anyone until its next scan, and nor is one that's being searched for. Meanwhile it has a job with no request, which is listed and never chased. A snapshot from before days has no such jobs.
 - Only a scanned copy replaces a reader's pull from afar. One that's freed on the shelves of their own branch doesn't, so the van still makes the trip.
 - A return replaces a pull even at the same branch. That saves no trip, and counts as a pass for those waiting ahead, who are passed over again if the freed copy goes to another reader there.
 - A reader who resumes, or whose copy goes missing, doesn't take a copy that's already committed to a later request.

@@ -59,11 +59,14 @@ func main() {
 ## Starting, and changing the route
 Branches, titles, copies and requests are your own int64 numbers. To begin, call `Start` with the route, the limit and the work that's under way:
 - **The open requests,** each with its title, pickup branch, count of passes and stage. One that's `Pulling`, `PullingFromHoldShelf`, `Traveling` or `Ready` also has its copy, where that was last seen, and the `Day` of its job. One that's `Suspended` may have an end, in `Until`. A title's requests come oldest first, and titles may be mixed.
-- **The free copies on the open shelves,** each with its title and branch, in any order. A copy that's being pulled goes with its request, and not here. Leave out any other copy, such as one that's on loan, being searched for, or on the van for nobody, and it's routed at its next scan.
+- **The free copies on the open shelves,** each with its title and branch, in any order. A copy that's being pulled goes with its request, and not here.
+- **Any jobs with no request,** as the last arguments, in any order. Each is a pull, a shipment or a search, as `Jobs` lists it. They give no orders, and keep their days.
 
-Carry out the orders that it returns. They pull free copies for waiting readers, as after any event, title by title from the lowest number. The commitments that you gave are taken as already announced, so they have no orders and count no passes. If the work breaks a rule in NOTES.md, you get an error that says which, and no router. The router begins on day 0, with jobs only for requests. `New` is the same as a `Start` with no work.
+List each copy once. Leave out any other, such as one that's on loan, and it's routed at its next scan.
 
-To change the route, stop reporting, and `Start` another router from each title's `Holds` and your own list of the free copies. Then close the old one. Every reader keeps their place, count of passes, suspension and copy, with their days. Jobs with no request aren't carried over, so list them first.
+Carry out the orders that it returns. They pull free copies for waiting readers, as after any event, title by title from the lowest number. The commitments that you gave are taken as already announced, so they have no orders and count no passes. If the work breaks a rule in NOTES.md, you get an error that says which, and no router. The router begins on day 0. `New` is the same as a `Start` with no work.
+
+To change the route, stop reporting, and `Start` another router from each title's `Holds`, your own list of the free copies, and those of each branch's `Jobs` that aren't `ForRequest`. Then close the old one. Every reader keeps their place, count of passes, suspension and copy, with their days, and no job is lost. If a branch leaves the route, first finish or move any work that names it, or the start is refused.
 
 ## Events and orders
 | Call | Report it when |
@@ -140,7 +143,8 @@ For every sequence of events and days, whether the router came from `New`, `Star
 - **After a day's report, no request has an overdue job,** by that report's allowances.
 - **Every job is on exactly one branch's list until it ends,** and no copy has two. Jobs begin, move, end and are dated as "Jobs and days" and "Changing a pickup branch" say, and a list has the lowest copy first.
 - **Refusals are exact.** A report, a list or a start is refused for the reasons in NOTES.md and no others, and then changes nothing.
-- **A start keeps what it's given.** Each request has its place, and its suspension or copy, with its day. Its count of passes only changes if it was waiting and a later request gains a copy. The shelves have just the copies that were listed as free or being pulled. Each order pulls a free copy for a reader who was waiting for its title, and each such commitment has its order.
+- **A start keeps what it's given.** Each request has its place, and its suspension or copy, with its day. Its count of passes only changes if it was waiting and a later request gains a copy. The open shelves have just the copies that were listed as free or `Pulling`, and the jobs with no request are just those that were listed, with their days. Each order pulls a free copy for a reader who was waiting for its title, and each such commitment has its order.
+- **Moving to a new router loses no job,** if you give `Start` every queue and every job with no request, and it accepts them.
 - **A restart loses nothing.** What `Save` returns always loads, as an equal router.
 - **No call into the Stet library panics or loops forever,** even on a router from a forged snapshot.
 
@@ -151,9 +155,9 @@ For every sequence of events and days, whether the router came from `New`, `Star
   - A copy whose job has no request, such as one that's released on the van or the hold shelf, or searched for, is idle until it's scanned.
   - A reader who keeps changing branch, or suspending and resuming, restarts their allowance each time, and so can keep a copy from those behind.
 - They assume that memory doesn't run out. If it did, the call would return `ErrStopped` and close the router.
-- They end at the Stet library's exports. It's the Go code that refuses an unknown stage, a negative day in a start, or a limit or count that's negative or over 2^56, and that ignores the days that a stage doesn't have.
+- They end at the Stet library's exports. It's the Go code that refuses an unknown stage or action, a negative day in a start, or a limit or count that's negative or over 2^56, and that ignores the days that a stage doesn't have.
 
-**Only tested:** which free copy is pulled and for which waiting reader, the order of a start's pulls, the order in which a day handles requests and lists its orders and expired requests, that a router's own `Holds` are accepted by `Start`, that a count rises by exactly the number of passes, that no needless or repeated order is given, which error a refusal has, that a damaged snapshot fails its checksum, that snapshots from earlier versions load, that "Try it" works on a fresh copy and after `go mod vendor`, speed, and all of the Go code. The tests compare the router with a plain model on random starts, events and days, try every one-byte forgery of a snapshot, run a simulated city until every reader is served, and report, change branches, list, save and close from several goroutines at once.
+**Only tested:** which free copy is pulled and for which waiting reader, the order of a start's pulls, the order in which a day handles requests and lists its orders and expired requests, that a router's own `Holds` and jobs are accepted by `Start`, that a count rises by exactly the number of passes, that no needless or repeated order is given, which error a refusal has, that a damaged snapshot fails its checksum, that snapshots from earlier versions load, that "Try it" works on a fresh copy and after `go mod vendor`, speed, and all of the Go code. The tests compare the router with a plain model on random starts, events and days, try every one-byte forgery of a snapshot, run a simulated city until every reader is served, and report, change branches, list, save and close from several goroutines at once.
 
 **Checked at run time:** `Load` tests a snapshot's checksum, and all that the proofs assume of a router: the rules on commitments, counts, jobs and free copies, that a ready copy is at its pickup branch, that its route is valid and has every branch that it mentions, and that each request and copy is filed under its title. The checksum isn't a signature, so a forgery that keeps those rules is accepted.
 

@@ -16,9 +16,9 @@ import ./queue {
 }
 import ./route { BadRoute, Route }
 import ./start {
-  BadStart, FreeCopy, OpenRequest, are_first_pulls, are_sound_copies, are_sound_requests,
-  are_started, file_books, file_requests, files_books, files_requests, holds_are_listed, is_started,
-  start_stocks,
+  BadStart, FreeCopy, OpenRequest, are_first_pulls, are_sound_copies, are_sound_jobs,
+  are_sound_requests, are_started, file_books, file_requests, files_books, files_requests,
+  holds_are_listed, holds_of, is_started, start_stocks,
 }
 import ./stock {
   Stock, any_order_will_do, begins_day, chases_requests, chooses_reader, day_keeps_held,
@@ -194,36 +194,41 @@ export fn Router.new(branches: [Branch], max_passes: Size) -> Router fails BadRo
 
 // Makes a router from work that's under way, and returns its first orders. Each title's requests
 // come oldest first. Their commitments are taken as already announced, so the only orders pull free
-// copies for waiting readers, title by title from the lowest number.
+// copies for waiting readers, title by title from the lowest number. `jobs` has those with no
+// request, in any order.
 export fn Router.start(
   branches: [Branch],
   max_passes: Size,
   requests: [OpenRequest],
   copies: [FreeCopy],
+  jobs: [Job] = [],
 ) -> (Router, List<Order>) fails BadRoute | BadStart {
   claim succeeds
     == (branches.size > 0
       and branches.all_distinct(branch => branch)
       and are_sound_requests(requests, branches, max_passes)
-      and are_sound_copies(requests, copies, branches))
+      and are_sound_copies(requests, copies, branches)
+      and are_sound_jobs(requests, copies, jobs, branches))
   claim if succeeds {
     result.0.route.branches == branches
       and result.0.max_passes == max_passes
       and result.0.today == 0
   }
 
-  claim if succeeds { files_books(result.0.book_titles, requests, copies) }
+  claim if succeeds { files_books(result.0.book_titles, requests, copies, jobs) }
   claim if succeeds {
-    every title: Title { is_started(result.0.stock(title), title, requests, copies) }
+    every title: Title {
+      is_started(result.0.stock(title), title, requests, copies, jobs)
+    }
   }
 
   claim if succeeds { are_first_pulls(result.1, result.0.stocks, requests, copies) }
 
   route = Route.new(branches)
   request_titles = file_requests(requests, route, max_passes)
-  book_titles = file_books(requests, copies, route)
-  (stocks, orders) = start_stocks(route, max_passes, requests, copies)
-  proof start_is_filed(stocks, request_titles, book_titles, requests, copies)
+  book_titles = file_books(requests, copies, jobs, route)
+  (stocks, orders) = start_stocks(route, max_passes, requests, copies, jobs)
+  proof start_is_filed(stocks, request_titles, book_titles, requests, copies, jobs)
   (Router { route, max_passes, stocks, request_titles, book_titles }, orders)
 }
 

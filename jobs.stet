@@ -10,6 +10,12 @@ pub data Job { order: Order, title: Title, day: Day }
 // What's recorded of a job with no request. A request's job is read from its commitment.
 pub data Errand { action: Action, branch: Branch, day: Day }
 
+// A pull with no request is always from the hold shelf, so there's only one kind.
+pub fn Errand.of(job: Job) -> Errand {
+  action: Action = if job.order.action is :pull_from_hold_shelf { :pull } else { job.order.action }
+  Errand { action, branch: job.order.branch, day: job.day }
+}
+
 // How many days a request's job may take before it's overdue.
 pub data Allowances { pull: Int, van: Int, hold_shelf: Int }
 

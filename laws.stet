@@ -277,6 +277,23 @@ pub proof fn jobs_are_listed_once(router: Router, job: Job, other: Job) {
   claim if job.order.book == other.order.book { job == other }
 }
 
+// A router that's started from another's queues, and from the jobs with no request that its
+// branches list, has every job that the other had, with its day.
+pub proof fn a_move_loses_no_job(
+  before: Router,
+  after: Router,
+  requests: [OpenRequest],
+  copies: [FreeCopy],
+  jobs: [Job],
+  job: Job,
+) {
+  require is_started(after.stock(job.title), job.title, requests, copies, jobs)
+  require holds_of(requests, job.title) == before.holds(job.title)
+  require before.has_job(job) and (job.order.request is not none or jobs.has(job))
+
+  claim after.has_job(job)
+}
+
 // A queue that an event leaves alone has passed nobody over.
 proof fn idle_queues_count_passes(router: Router) {
   claim every title: Title { passes_are_counted(router.holds(title), router.holds(title)) }

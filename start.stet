@@ -1,5 +1,6 @@
 // The work that's under way when a router starts, and what can be wrong with it.
 import ./ids { Book, Branch, Request, Title }
+import ./jobs { Errand, Job }
 import ./orders { Order, directs }
 import ./queue { Commitment, Hold, Queue, are_distinct }
 import ./route { Route }
@@ -15,12 +16,14 @@ pub type BadStart =
   | unknown_branch
   // A request is listed twice, under any titles.
   | duplicate_request
-  // A copy is listed twice, whether free or committed, under any titles.
+  // A copy is listed twice, whether it's free, committed or in a job, under any titles.
   | duplicate_book
   // A count of passes is above the limit.
   | too_many_passes
   // A copy that's on the hold shelf was last seen away from its pickup branch.
   | ready_elsewhere
+  // A job names a request, or isn't a pull, a shipment or a search.
+  | bad_job
 
 // A title's requests, in the order that they're listed.
 pub spec fn holds_of(requests: [OpenRequest], title: Title) -> [Hold] {
@@ -57,6 +60,22 @@ pub spec fn are_sound_copies(
   }
 }
 
+// Each job could be one with no request on this route, and its copy is listed nowhere else.
+pub spec fn are_sound_jobs(
+  requests: [OpenRequest],
+  copies: [FreeCopy],
+  jobs: [Job],
+  branches: [Branch],
+) -> Bool {
+  jobs.all_distinct(job => job.order.book) and every job in jobs {
+    job.order.request is none
+      and job.order.action is :pull | :pull_from_hold_shelf | :ship | :search
+      and branches.has(job.order.branch)
+      and (every open in requests { open.hold.book() != job.order.book })
+      and every free in copies { free.book != job.order.book }
+  }
+}
+
 spec fn commit_once(requests: [OpenRequest]) -> Bool {
   every i in 0..requests.size {
     every j in 0..i {
@@ -70,14 +89,17 @@ pub spec fn files_books(
   titles: Map<Book, Title>,
   requests: [OpenRequest],
   copies: [FreeCopy],
+  jobs: [Job],
 ) -> Bool {
   (every open in requests {
     if open.hold.book() is some(book) { titles.get(book) == open.title }
   })
     and (every free in copies { titles.get(free.book) == free.title })
+    and (every job in jobs { titles.get(job.order.book) == job.title })
     and every book, title in titles {
       (any open in requests { open.hold.book() == book and open.title == title })
-        or any free in copies { free.book == book and free.title == title }
+        or (any free in copies { free.book == book and free.title == title })
+        or any job in jobs { job.order.book == book and job.title == title }
     }
 }
 
@@ -119,15 +141,21 @@ fn check_hold(hold: Hold, route: Route, max_passes: Size) fails BadStart {
   }
 }
 
-// Checks each copy, whether committed or free, and returns its title.
-pub fn file_books(requests: [OpenRequest], copies: [FreeCopy], route: Route) -> Map<Book, Title>
-    fails BadStart {
-  claim succeeds == are_sound_copies(requests, copies, route.branches)
-  claim if succeeds { files_books(result, requests, copies) }
+// Checks each copy, whether it's committed, free or in a job, and returns its title.
+pub fn file_books(
+  requests: [OpenRequest],
+  copies: [FreeCopy],
+  jobs: [Job],
+  route: Route,
+) -> Map<Book, Title> fails BadStart {
+  claim succeeds
+    == (are_sound_copies(requests, copies, route.branches)
+      and are_sound_jobs(requests, copies, jobs, route.branches))
+  claim if succeeds { files_books(result, requests, copies, jobs) }
 
   var titles = Map<Book, Title>()
   for at, open in requests {
-    invariant commit_once(requests[..at]) and files_books(titles, requests[..at], [])
+    invariant commit_once(requests[..at]) and files_books(titles, requests[..at], [], [])
 
     book = open.hold.book() else continue
     if titles.has(book) { fail :duplicate_book }
@@ -136,11 +164,23 @@ pub fn file_books(requests: [OpenRequest], copies: [FreeCopy], route: Route) -> 
 
   for at, free in copies {
     invariant are_sound_copies(requests, copies[..at], route.branches)
-    invariant files_books(titles, requests, copies[..at])
+    invariant files_books(titles, requests, copies[..at], [])
 
     if not route.has(free.branch) { fail :unknown_branch }
     if titles.has(free.book) { fail :duplicate_book }
     titles[free.book] = free.title
+  }
+
+  for at, job in jobs {
+    invariant are_sound_jobs(requests, copies, jobs[..at], route.branches)
+    invariant files_books(titles, requests, copies, jobs[..at])
+
+    order = job.order
+    if order.request is not none { fail :bad_job }
+    if order.action is not :pull | :pull_from_hold_shelf | :ship | :search { fail :bad_job }
+    if not route.has(order.branch) { fail :unknown_branch }
+    if titles.has(order.book) { fail :duplicate_book }
+    titles[order.book] = job.title
   }
 
   titles
@@ -152,14 +192,16 @@ pub fn start_stocks(
   max_passes: Size,
   requests: [OpenRequest],
   copies: [FreeCopy],
+  jobs: [Job],
 ) -> (Map<Title, Stock>, List<Order>) {
   proved require are_sound_requests(requests, route.branches, max_passes)
   proved require are_sound_copies(requests, copies, route.branches)
+  proved require are_sound_jobs(requests, copies, jobs, route.branches)
   claim every _, stock in result.0 { stock.is_on(route) and stock.queue.max_passes == max_passes }
-  claim are_started(result.0, requests, copies)
+  claim are_started(result.0, requests, copies, jobs)
   claim are_first_pulls(result.1, result.0, requests, copies)
 
-  listings = list_by_title(requests, copies)
+  listings = list_by_title(requests, copies, jobs)
   titles = listings.keys().sorted()
   var stocks = Map<Title, Stock>(), orders = List<Order>()
   for at, title in titles {
@@ -168,14 +210,15 @@ pub fn start_stocks(
       stock.is_on(route) and stock.queue.max_passes == max_passes
     }
 
-    invariant every each, stock in stocks { is_started(stock, each, requests, copies) }
+    invariant every each, stock in stocks { is_started(stock, each, requests, copies, jobs) }
     invariant are_first_pulls(orders, stocks, requests, copies)
 
     proof holds_are_listed(requests, title)
     listing = listings[title]
-    (stock, pulls) = Stock.start(route, Queue.of(max_passes, listing.holds), listing.shelved)
+    queue = Queue.of(max_passes, listing.holds)
+    (stock, pulls) = Stock.start(route, queue, listing.shelved, listing.errands)
     prove not stocks.has(title)
-    prove is_started(stock, title, requests, copies)
+    prove is_started(stock, title, requests, copies, jobs)
     prove every order in pulls { is_first_pull(order, stock, title, requests, copies) }
     prove announces_pulls(pulls, holds_of(requests, title), stock.queue.holds)
     stocks[title] = stock
@@ -190,23 +233,26 @@ pub spec fn are_started(
   stocks: Map<Title, Stock>,
   requests: [OpenRequest],
   copies: [FreeCopy],
+  jobs: [Job],
 ) -> Bool {
   (every open in requests { stocks.has(open.title) })
     and (every free in copies { stocks.has(free.title) })
-    and every title, stock in stocks { is_started(stock, title, requests, copies) }
+    and (every job in jobs { stocks.has(job.title) })
+    and every title, stock in stocks { is_started(stock, title, requests, copies, jobs) }
 }
 
 // The stock has taken over its title's requests. Its shelves have the copies that were listed as
-// free or as yet to be pulled, and no others. Its only jobs are its requests'.
+// free or as yet to be pulled, and no others. So too with its jobs that have no request.
 pub spec fn is_started(
   stock: Stock,
   title: Title,
   requests: [OpenRequest],
   copies: [FreeCopy],
+  jobs: [Job],
 ) -> Bool {
   opaque
   takes_over(holds_of(requests, title), stock.queue.holds)
-    and stock.errands.is_empty()
+    and records_jobs(stock.errands, title, jobs)
     and every book: Book {
       every branch: Branch {
         stock.has_on_shelf(book, branch)
@@ -214,6 +260,18 @@ pub spec fn is_started(
             or any hold in holds_of(requests, title) {
               hold.stage == :committed(Commitment { book, branch, progress: :pulling })
             })
+      }
+    }
+}
+
+// These are the title's jobs, with their days, and no others.
+spec fn records_jobs(errands: Map<Book, Errand>, title: Title, jobs: [Job]) -> Bool {
+  (every job in jobs {
+    if job.title == title { errands.get(job.order.book) == Errand.of(job) }
+  })
+    and every book, errand in errands {
+      any job in jobs {
+        job.title == title and job.order.book == book and Errand.of(job) == errand
       }
     }
 }
@@ -258,29 +316,45 @@ spec fn is_first_pull(
 }
 
 // One title's part of the work.
-data Listing { holds: List<Hold> = [], shelved: Map<Book, Branch> = Map() }
+data Listing {
+  holds: List<Hold> = [],
+  shelved: Map<Book, Branch> = Map(),
+  errands: Map<Book, Errand> = Map(),
+}
 
-fn list_by_title(requests: [OpenRequest], copies: [FreeCopy]) -> Map<Title, Listing> {
+fn list_by_title(requests: [OpenRequest], copies: [FreeCopy], jobs: [Job]) -> Map<Title, Listing> {
   proved require copies.all_distinct(free => free.book)
-  claim lists(result, requests, copies)
+  proved require jobs.all_distinct(job => job.order.book)
+  claim lists(result, requests, copies, jobs)
 
   var listings = Map<Title, Listing>()
   for at, open in requests {
-    invariant lists(listings, requests[..at], [])
+    invariant lists(listings, requests[..at], [], [])
 
     listings.get_or_insert(open.title, Listing {}).holds.push(open.hold)
   }
 
   for at, free in copies {
-    invariant lists(listings, requests, copies[..at])
+    invariant lists(listings, requests, copies[..at], [])
 
     listings.get_or_insert(free.title, Listing {}).shelved[free.book] = free.branch
+  }
+
+  for at, job in jobs {
+    invariant lists(listings, requests, copies, jobs[..at])
+
+    listings.get_or_insert(job.title, Listing {}).errands[job.order.book] = Errand.of(job)
   }
 
   listings
 }
 
-spec fn lists(listings: Map<Title, Listing>, requests: [OpenRequest], copies: [FreeCopy]) -> Bool {
+spec fn lists(
+  listings: Map<Title, Listing>,
+  requests: [OpenRequest],
+  copies: [FreeCopy],
+  jobs: [Job],
+) -> Bool {
   (every title: Title {
     if listings.get(title) is some(listing) {
       listing.holds == holds_of(requests, title)
@@ -291,6 +365,8 @@ spec fn lists(listings: Map<Title, Listing>, requests: [OpenRequest], copies: [F
     and (every free in copies {
       listings.get(free.title) is some(listing) and listing.shelved.get(free.book) == free.branch
     })
+    and (every job in jobs { listings.has(job.title) })
+    and (every title, listing in listings { records_jobs(listing.errands, title, jobs) })
     and every title, listing in listings {
       every book, branch in listing.shelved { copies.has(FreeCopy { book, title, branch }) }
     }

@@ -320,11 +320,17 @@ pub fn Stock.start(
   route: Route,
   take queue: Queue,
   take shelved: Map<Book, Branch>,
+  take errands: Map<Book, Errand>,
 ) -> (Stock, List<Order>) {
   proved require are_on(route, queue, shelved) and are_apart(queue, shelved)
   proved require every hold in queue.holds { is_in_place(hold) }
+  proved require errands_are_apart(queue, shelved, errands)
+  proved require every _, errand in errands {
+    route.has(errand.branch) and errand.action is :pull | :ship | :search
+  }
+
   claim result.0.is_on(route) and result.0.queue.max_passes == old queue.max_passes
-  claim result.0.errands.is_empty()
+  claim identical(result.0.errands, old errands)
   claim takes_over(old queue.holds, result.0.queue.holds)
   claim adds_pulls([], result.1, old queue.holds, result.0.queue.holds, old shelved)
   claim every book, branch in result.0.shelved { (old shelved).get(book) == branch }
@@ -335,7 +341,7 @@ pub fn Stock.start(
   }
 
   orders = pull_for_all(edit queue, edit shelved, route)
-  (Stock { queue, shelved }, orders)
+  (Stock { queue, shelved, errands }, orders)
 }
 
 pub fn Stock.request(

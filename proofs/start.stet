@@ -8,9 +8,11 @@ proof fn start_is_filed(
   book_titles: Map<Book, Title>,
   requests: [OpenRequest],
   copies: [FreeCopy],
+  jobs: [Job],
 ) {
-  require are_started(stocks, requests, copies)
-  require files_requests(request_titles, requests) and files_books(book_titles, requests, copies)
+  require are_started(stocks, requests, copies, jobs)
+  require files_requests(request_titles, requests)
+    and files_books(book_titles, requests, copies, jobs)
 
   claim every title, stock in stocks { is_filed(stock, title, request_titles, book_titles) }
   claim every request, title in request_titles {
@@ -24,7 +26,7 @@ proof fn start_is_filed(
       if open.title == title { stock.lists(open.hold.request) }
     }
   } by {
-    stock_is_filed(stock, title, request_titles, book_titles, requests, copies)
+    stock_is_filed(stock, title, request_titles, book_titles, requests, copies, jobs)
   }
 }
 
@@ -35,9 +37,11 @@ proof fn stock_is_filed(
   book_titles: Map<Book, Title>,
   requests: [OpenRequest],
   copies: [FreeCopy],
+  jobs: [Job],
 ) {
-  require is_started(stock, title, requests, copies)
-  require files_requests(request_titles, requests) and files_books(book_titles, requests, copies)
+  require is_started(stock, title, requests, copies, jobs)
+  require files_requests(request_titles, requests)
+    and files_books(book_titles, requests, copies, jobs)
 
   claim is_filed(stock, title, request_titles, book_titles)
   claim every open in requests {
@@ -46,9 +50,16 @@ proof fn stock_is_filed(
 
   holds_are_listed(requests, title)
   prove every book, branch in stock.shelved { stock.has_on_shelf(book, branch) }
-  prove every hold in stock.queue.holds {
-    if hold.stage is :committed(Commitment { book, branch, progress: :pulling }) {
-      stock.has_on_shelf(book, branch)
+  given = holds_of(requests, title)
+  prove every i in 0..stock.queue.holds.size {
+    if stock.queue.holds[i].book() is some(book) { book_titles.get(book) == title }
+  } by {
+    if stock.queue.holds[i].stage is :committed(Commitment { book, branch, progress: :pulling }) {
+      prove stock.has_on_shelf(book, branch)
+      prove book_titles.get(book) == title
+    } else {
+      prove stock.queue.holds[i].stage == given[i].stage
+      prove requests.has(OpenRequest { title, hold: given[i] })
     }
   }
 }

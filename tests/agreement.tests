@@ -2,7 +2,8 @@
 import random
 import ../holdrouter { Refusal, Router }
 import ../ids { Book, Branch, Request, Title }
-import ../jobs { Allowances, Chase }
+import ../jobs { Allowances, Chase, Job }
+import ../orders { Action, Order }
 import ../queue { Commitment, Hold, Progress, Stage }
 import ../start { BadStart, FreeCopy, OpenRequest }
 import ./model { Event, Model }
@@ -99,13 +100,14 @@ fn compare(
   }
 }
 
-// Draws work that has no faults. Up to half of the copies are committed, and the rest are free.
+// Draws work that has no faults. Up to half of the copies are committed, some have jobs with no
+// request, and the rest are free.
 fn draw_work(
   edit rng: random.Rng,
   max_passes: Int,
   requests: Int,
   books: Int,
-) -> (List<OpenRequest>, List<FreeCopy>) {
+) -> (List<OpenRequest>, List<FreeCopy>, List<Job>) {
   // Each kind of place is sometimes scarce, so that copies have to travel.
   pickups = 1 + rng.below(4)
   shelves = 1 + rng.below(4)
@@ -133,7 +135,14 @@ fn draw_work(
   }
 
   rng.shuffle(edit open)
-  (open, free)
+  var jobs = List<Job>()
+  while rng.below(4) != 0 and free.pop() is some(taken) {
+    action = [Action.pull, Action.ship, Action.search][rng.below(3)]
+    order = Order { action, book: taken.book, branch: Branch(rng.below(4)) }
+    jobs.push(Job { order, title: taken.title, day: rng.below(6) })
+  }
+
+  (open, free, jobs)
 }
 
 type Some = Int where 1 <= it <= 40
@@ -145,10 +154,10 @@ test "a started router agrees with the model" (
   books: Some,
 ) {
   var rng = random.new(seed)
-  (open, free) = draw_work(edit rng, max_passes, requests, books)
+  (open, free, jobs) = draw_work(edit rng, max_passes, requests, books)
   var model = Model.new(van, max_passes)
-  (started, orders) = Router.start(van, max_passes, open, free)
-  expect orders == model.start(open, free)
+  (started, orders) = Router.start(van, max_passes, open, free, jobs)
+  expect orders == model.start(open, free, jobs)
   expect started.holds(0) == model.holds(0) and started.holds(1) == model.holds(1)
 
   var router = started
@@ -157,23 +166,29 @@ test "a started router agrees with the model" (
 
 test "a start is refused just if it has a fault, and for one that it has" (seed: u64, size: Few) {
   var rng = random.new(seed)
-  (good_open, good_free) = draw_work(edit rng, 2, size, size)
-  var open = good_open, free = good_free
+  (good_open, good_free, good_jobs) = draw_work(edit rng, 2, size, size)
+  var open = good_open, free = good_free, jobs = good_jobs
 
   // Each of these changes may or may not make a fault.
   edit hold = open[rng.below(size)].hold
   book = Book(rng.below(size + 2))
   branch = Branch(rng.below(5))
-  match rng.below(5) {
+  match rng.below(7) {
     0 => hold.request = Request(rng.below(size + 2))
     1 => hold.pickup = branch
     2 => hold.passes += rng.below(4)
     3 => hold.stage = :committed(Commitment { book, branch, progress: Progress.all[rng.below(4)] })
-    else => free.push(FreeCopy { book, title: draw_title(edit rng), branch })
+    4 => free.push(FreeCopy { book, title: draw_title(edit rng), branch })
+    else => {
+      action = Action.all[rng.below(Action.all.size)]
+      request: Request? = if rng.below(4) == 0 { Request(rng.below(size + 2)) } else { none }
+      order = Order { action, book: Book(rng.below(2 * size)), branch, request }
+      jobs.push(Job { order, title: draw_title(edit rng), day: 1 })
+    }
   }
 
-  faults = Model.new(van, 2).faults(open, free)
-  _ = Router.start(van, 2, open, free) catch BadStart(fault) {
+  faults = Model.new(van, 2).faults(open, free, jobs)
+  _ = Router.start(van, 2, open, free, jobs) catch BadStart(fault) {
     expect faults.has(fault)
     return
   }
@@ -195,7 +210,9 @@ test "moving to a new route keeps every request and every job" (
     open += router.holds(title).map(hold => OpenRequest { title, hold })
   }
 
-  (moved, orders) = Router.start([0, 1, 4, 2, 3], 2, open, model.free_copies())
+  var jobs = van.flat_map(branch => router.jobs(branch)).filter(job => job.order.request is none)
+  rng.shuffle(edit jobs)
+  (moved, orders) = Router.start([0, 1, 4, 2, 3], 2, open, model.free_copies(), jobs)
   expect orders == [] and moved.holds(0) == router.holds(0) and moved.holds(1) == router.holds(1)
   for branch in van { expect moved.jobs(branch) == router.jobs(branch) }
 }

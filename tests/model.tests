@@ -36,7 +36,12 @@ pub type Model {
 pub fn Model.new(route: [Branch], max_passes: Int) -> Model { Model { route, max_passes } }
 
 // Returns everything that's wrong with a start.
-pub fn Model.faults(self, requests: [OpenRequest], copies: [FreeCopy]) -> List<BadStart> {
+pub fn Model.faults(
+  self,
+  requests: [OpenRequest],
+  copies: [FreeCopy],
+  jobs: [Job],
+) -> List<BadStart> {
   var faults = List<BadStart>()
   var branches = copies.map(free => free.branch), books = copies.map(free => free.book)
   for open in requests {
@@ -53,13 +58,26 @@ pub fn Model.faults(self, requests: [OpenRequest], copies: [FreeCopy]) -> List<B
     if held.progress is :set_aside and held.branch != hold.pickup { faults.push(:ready_elsewhere) }
   }
 
+  for job in jobs {
+    branches.push(job.order.branch)
+    books.push(job.order.book)
+    if job.order.request is not none or job.order.action is :shelve | :set_aside | :release {
+      faults.push(:bad_job)
+    }
+  }
+
   if branches.any(branch => not @route.has(branch)) { faults.push(:unknown_branch) }
   if books.any(book => books.count(other => other == book) > 1) { faults.push(:duplicate_book) }
   faults
 }
 
 // Starts again from work that has no faults.
-pub fn Model.start(edit self, requests: [OpenRequest], copies: [FreeCopy]) -> List<Order> {
+pub fn Model.start(
+  edit self,
+  requests: [OpenRequest],
+  copies: [FreeCopy],
+  jobs: [Job],
+) -> List<Order> {
   @readers = requests.map(open => Reader { title: open.title, hold: open.hold })
   @copies = copies.map(free => Copy { book: free.book, title: free.title, shelved_at: free.branch })
   for open in requests {
@@ -75,6 +93,11 @@ pub fn Model.start(edit self, requests: [OpenRequest], copies: [FreeCopy]) -> Li
       order = Order { action, book: held.book, branch, request: open.hold.request }
       @jobs.push(Job { order, title: open.title, day: open.hold.day })
     }
+  }
+
+  for job in jobs {
+    @copies.push(Copy { book: job.order.book, title: job.title })
+    @jobs.push(job)
   }
 
   for title in requests.map(open => open.title).sorted() {

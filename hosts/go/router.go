@@ -53,11 +53,11 @@ func New(route []Branch, maxPasses int) (*Router, error) {
 
 // Start returns a router that takes over work that's under way, and its first orders. The route and
 // maxPasses are as for New. A title's requests come oldest first, and titles may be mixed. The free
-// copies may be in any order.
+// copies may be in any order. So may the jobs, which are those with no request, as Jobs lists them.
 //
 // The requests' commitments are taken as already announced, so the only orders pull free copies for
 // waiting readers, title by title from the lowest number.
-func Start(route []Branch, maxPasses int, requests []OpenRequest, free []FreeCopy) (*Router, []Order, error) {
+func Start(route []Branch, maxPasses int, requests []OpenRequest, free []FreeCopy, jobs ...Job) (*Router, []Order, error) {
 	if !isSize(maxPasses) {
 		return nil, nil, ErrBadMaxPasses
 	}
@@ -65,10 +65,14 @@ func Start(route []Branch, maxPasses int, requests []OpenRequest, free []FreeCop
 	if err != nil {
 		return nil, nil, err
 	}
+	openJobs, err := jobsToC(jobs)
+	if err != nil {
+		return nil, nil, err
+	}
 	var orders []Order
 	router, err := open(func(r *Router) (err error) {
 		var result C.holdrouter_RouterOrderListTupleOrBadRouteOrBadStart
-		if err := r.check(C.holdrouter_try_Router_start(r.heap, routeToC(route), C.int64_t(maxPasses), openRequests, copiesToC(free), &result)); err != nil {
+		if err := r.check(C.holdrouter_try_Router_start(r.heap, routeToC(route), C.int64_t(maxPasses), openRequests, copiesToC(free), openJobs, &result)); err != nil {
 			return err
 		}
 		if result.kind != C.holdrouter_RouterOrderListTupleOrBadRouteOrBadStart_ok {
@@ -353,4 +357,15 @@ func copiesToC(copies []FreeCopy) C.holdrouter_FreeCopySlice {
 		list[i] = C.holdrouter_FreeCopy{book: C.int64_t(free.Book), title: C.int64_t(free.Title), branch: C.int64_t(free.Branch)}
 	}
 	return C.holdrouter_FreeCopySlice{data: unsafe.SliceData(list), size: C.size_t(len(list))}
+}
+
+func jobsToC(jobs []Job) (C.holdrouter_JobSlice, error) {
+	list := make([]C.holdrouter_Job, len(jobs))
+	for i, job := range jobs {
+		var err error
+		if list[i], err = jobToC(job); err != nil {
+			return C.holdrouter_JobSlice{}, err
+		}
+	}
+	return C.holdrouter_JobSlice{data: unsafe.SliceData(list), size: C.size_t(len(list))}, nil
 }

@@ -96,19 +96,81 @@ func TestAStartedRouterCarriesOnAndMovesToANewRoute(t *testing.T) {
 	}
 }
 
-func TestAMoveKeepsThePullOfAnUncollectedCopy(t *testing.T) {
-	old := readyOnDay5(t)
+// startWithJobs is like start, for work that has jobs with no request and needs no first pulls.
+func startWithJobs(t *testing.T, route []Branch, requests []OpenRequest, jobs ...Job) *Router {
+	t.Helper()
+	router, orders, err := Start(route, 2, requests, nil, jobs...)
+	gives(t)(orders, err)
+	t.Cleanup(router.Close)
+	return router
+}
+
+func TestAMoveKeepsTheJobsWithNoRequest(t *testing.T) {
+	old, home := newRouter(t), Branch(2)
+	beginDay(t, old, 1, nil)
+	gives(t)(old.Request(10, 7, 3))
 	gives(t)(old.Request(11, 7, 3))
-	beginDay(t, old, 12, []Request{10},
+	gives(t, "set aside copy 100 at branch 3 (request 10)")(old.Scan(100, 7, 3, nil))
+	beginDay(t, old, 8, []Request{10},
 		"release copy 100, last seen at branch 3 (request 10)",
 		"pull copy 100 at branch 3",
 	)
+	gives(t, "ship copy 200 to branch 2")(old.Scan(200, 8, 1, &home))
+
 	holds, err := old.Holds(7)
 	if err != nil {
 		t.Fatal(err)
 	}
-	moved := start(t, []Branch{1, 2, 3, 4, 5}, ofTitle(7, holds...), nil)
-	wantJobs(t, moved, 3, "pull copy 100 at branch 3, title 7, day 12")
+	jobs := []Job{{Order: Order{Action: Search, Book: 300, Branch: 4}, Title: 7}}
+	for _, branch := range van {
+		listed, err := old.Jobs(branch)
+		if err != nil {
+			t.Fatal(err)
+		}
+		jobs = append(jobs, listed...)
+	}
+	moved := startWithJobs(t, []Branch{1, 2, 3, 4, 5}, ofTitle(7, holds...), jobs...)
+	for _, router := range []*Router{moved, load(t, save(t, moved))} {
+		wantHolds(t, router, 7, Hold{Request: 11, Pickup: 3, Stage: Waiting})
+		beginDay(t, router, 9, nil)
+		wantJobs(t, router, 3, "pull copy 100 at branch 3, title 7, day 8")
+		wantJobs(t, router, 2, "ship copy 200 to branch 2, title 8, day 8")
+		wantJobs(t, router, 4, "search for copy 300 at branch 4, title 7, day 9")
+		refused(t, ErrWrongTitle)(router.Scan(200, 7, 2, nil))
+		gives(t, "set aside copy 100 at branch 3 (request 11)")(router.Scan(100, 7, 3, nil))
+	}
+}
+
+func TestAStartListsAPullFromTheHoldShelfLikeAnyPullWithNoRequest(t *testing.T) {
+	router := startWithJobs(t, van, nil, Job{Order{Action: PullFromHoldShelf, Book: 100, Branch: 3}, 7, 5})
+	wantJobs(t, router, 3, "pull copy 100 at branch 3, title 7, day 5")
+}
+
+func TestBadJobsAreRefused(t *testing.T) {
+	refuses := func(want error, requests []OpenRequest, free []FreeCopy, jobs ...Job) {
+		t.Helper()
+		if router, orders, err := Start(van, 2, requests, free, jobs...); router != nil || orders != nil || !errors.Is(err, want) {
+			t.Errorf("got %v, %v and error %v, want %v", router, orders, err, want)
+		}
+	}
+	job := func(action Action, branch Branch, day Day) Job {
+		return Job{Order{Action: action, Book: 100, Branch: branch}, 7, day}
+	}
+	search := job(Search, 1, 5)
+	wantJobs(t, startWithJobs(t, van, nil, search), 1, "search for copy 100 at branch 1, title 7, day 5")
+
+	for _, request := range []Request{10, 0} {
+		refuses(ErrBadJob, nil, nil, Job{Order{Search, 100, 1, request, true}, 7, 5})
+	}
+	for _, action := range []Action{Shelve, SetAside, Release, PullFromHoldShelf + 1, math.MaxUint8} {
+		refuses(ErrBadJob, nil, nil, job(action, 1, 5))
+	}
+	refuses(ErrUnknownBranch, nil, nil, job(Search, 9, 5))
+	refuses(ErrBadDay, nil, nil, job(Search, 1, -1))
+	refuses(ErrDuplicateBook, nil, nil, search, search)
+	refuses(ErrDuplicateBook, nil, nil, search, job(Ship, 2, 5))
+	refuses(ErrDuplicateBook, nil, []FreeCopy{{100, 8, 1}}, search)
+	refuses(ErrDuplicateBook, ofTitle(7, Hold{Request: 10, Pickup: 3, Stage: Pulling, Book: 100, LastSeen: 1}), nil, search)
 }
 
 func TestTheFirstPullsComeTitleByTitle(t *testing.T) {

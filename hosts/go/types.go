@@ -143,6 +143,7 @@ var (
 	ErrBadPasses        = errors.New("holdrouter: a count of passes is negative or above the limit")
 	ErrUnknownStage     = errors.New("holdrouter: a request's stage is unknown")
 	ErrReadyElsewhere   = errors.New("holdrouter: a ready copy was last seen away from its pickup branch")
+	ErrBadJob           = errors.New("holdrouter: a job names a request, or isn't a pull, shipment or search")
 	ErrBadDay           = errors.New("holdrouter: a day is out of range")
 	ErrEarlierDay       = errors.New("holdrouter: the day is before the last one reported")
 	ErrBadAllowance     = errors.New("holdrouter: an allowance is below 1")
@@ -164,6 +165,7 @@ var startErrors = map[C.holdrouter_BadStart]error{
 	C.holdrouter_BadStart_duplicate_book:    ErrDuplicateBook,
 	C.holdrouter_BadStart_too_many_passes:   ErrBadPasses,
 	C.holdrouter_BadStart_ready_elsewhere:   ErrReadyElsewhere,
+	C.holdrouter_BadStart_bad_job:           ErrBadJob,
 }
 
 var refusals = map[C.holdrouter_Refusal]error{
@@ -265,6 +267,21 @@ func holdToC(hold Hold) (C.holdrouter_Hold, error) {
 		return result, ErrBadDay
 	}
 	return result, nil
+}
+
+// jobToC does the same for a job.
+func jobToC(job Job) (C.holdrouter_Job, error) {
+	if _, ok := actionFormats[job.Order.Action]; !ok {
+		return C.holdrouter_Job{}, ErrBadJob
+	}
+	if job.Day < 0 {
+		return C.holdrouter_Job{}, ErrBadDay
+	}
+	order := C.holdrouter_Order{action: C.holdrouter_Action(job.Order.Action), book: C.int64_t(job.Order.Book), branch: C.int64_t(job.Order.Branch)}
+	if job.Order.ForRequest {
+		order.request = optionalToC(&job.Order.Request)
+	}
+	return C.holdrouter_Job{order: order, title: C.int64_t(job.Title), day: C.int64_t(job.Day)}, nil
 }
 
 func optionalToC[T ~int64](value *T) C.holdrouter_IntOrNone {
