@@ -280,3 +280,34 @@ func TestTheLargestDaysAndAllowancesDoNotOverflow(t *testing.T) {
 		"pull copy 100 at branch 3",
 	)
 }
+
+func TestAMistypedDayIsRefused(t *testing.T) {
+	first := newRouter(t)
+	beginDay(t, first, 100, nil)
+	gives(t)(first.Request(10, 7, 3))
+	gives(t, "set aside copy 100 at branch 3 (request 10)")(first.Scan(100, 7, 3, nil))
+	for _, router := range []*Router{first, load(t, save(t, first))} {
+		refuses := func(day Day) {
+			t.Helper()
+			if _, expired, err := router.BeginDay(day, allowances); err == nil {
+				t.Fatalf("day %d was accepted, and %v expired", day, expired)
+			}
+		}
+		refuses(1001)
+		refuses(115)
+		wantHolds(t, router, 7, Hold{Request: 10, Pickup: 3, Stage: Ready, Book: 100, LastSeen: 3, Day: 100})
+		beginDay(t, router, 101, nil)
+		beginDay(t, router, 115, []Request{10},
+			"release copy 100, last seen at branch 3 (request 10)",
+			"pull copy 100 at branch 3",
+		)
+		refuses(math.MaxInt64)
+	}
+}
+
+func TestANewOrStartedRouterTakesAnyFirstDay(t *testing.T) {
+	for _, router := range []*Router{newRouter(t), start(t, van, ofTitle(7, Hold{Request: 10, Pickup: 3}), nil)} {
+		beginDay(t, router, math.MaxInt64, nil)
+		beginDay(t, router, math.MaxInt64, nil)
+	}
+}
