@@ -68,6 +68,8 @@ pub type Router {
   claim every title, stock in @stocks { is_filed(stock, title, @request_titles, @book_titles) }
   claim every method { @route == old @route and @max_passes == old @max_passes }
   claim every method except [begin_day] { @today == old @today }
+  // Once it has a day, no call moves that back, or on by more than two weeks.
+  claim every method { old @today == 0 or old @today <= @today <= old @today + 14 }
   // A copy's title is only recorded by a scan, and only forgotten once it's lent or missing.
   claim every method except [scan, fill, remove_book] { @book_titles == old @book_titles }
   // A refused report changes nothing.
