@@ -41,7 +41,8 @@ None.
 - After a change of pickup branch, a pull from either shelf stands, with its day. A copy on the van gets no order until its next scan, even if it was last seen at the new branch, and its shipment moves to the new branch's list with a new job's day.
 - A change of pickup branch withdraws the notice of a copy on the hold shelf, and has it pulled from there for the same request, as a new job. Changing back doesn't restore the notice until the copy is scanned. If it's released first, and isn't lent, missing or to be searched for, it's pulled with no request, as a new job. A shipment that an older snapshot has in its place stays a shipment.
 - A reader who changes branch, or suspends and resumes, gets a new allowance each time. The circulation system can limit that, or cancel.
-- A copy that's released on the van or the hold shelf, and left with no request, isn't offered to anyone until its next scan, and nor is one that's being searched for. Meanwhile it has a job with no request, which is listed and never chased. A snapshot from before days has no such jobs.
+- A copy that's released on the van or the hold shelf, and left with no request, isn't offered to anyone until its next scan, and nor is one that's being searched for. Meanwhile it has a job with no request, which a snapshot from before days doesn't have.
+- A job with no request is listed, and never chased.
 - Only a scanned copy replaces a reader's pull from afar. One that's freed on the shelves of their own branch doesn't, so the van still makes the trip.
 - A return replaces a pull even at the same branch. That saves no trip, and counts as a pass for those waiting ahead, who are passed over again if the freed copy goes to another reader there.
 - A reader who resumes, or whose copy goes missing, doesn't take a copy that's already committed to a later request.
@@ -50,9 +51,11 @@ None.
 - Among copies that are equally near, the one with the lowest number is pulled.
 - Suspending again only replaces or removes the end. An end of 0 is no end, and one that has already come takes effect at the next report of a day. Resuming a request that isn't suspended, and removing an unknown copy, do nothing.
 - A report is refused if it names a branch that's off the route, opens a request that's already open, or names one that isn't. So is a suspension with a negative end, and a list for a branch that's off the route.
-- A day is refused if it or an allowance is below 1, or it's before the last one reported.
+- A day is refused if it or an allowance is below 1, or it's before the last one reported or more than 14 after it. A new or started router takes any first day, and so does a snapshot that has had none.
+- A job has the last day reported, even if days were skipped.
 - Only the allowances in a day's own report count, however old the job is. Reporting the same day again chases whatever is overdue by then.
 - A job that a start was given keeps its day, even if that's after the next one reported.
 - A copy is refused under a second title, until `RemoveBook` or `Fill` has taken it from the first.
 - The van's route lists each branch once, and has at least one.
+- Running out of memory closes the router, even in a call that only reads.
 - cmd/desk stops at the first line that's refused, or that it can't read whole or print, and exits with 1.

@@ -110,7 +110,9 @@ A job ends when its copy is scanned, lent, missing or released. But a scan that 
 
 The router has no clock, so a job has the last day that you reported. If you never report one, nothing is chased. Day 0 means no day. Jobs have it before the first report, and so do an older snapshot's, and they take the next day that's reported.
 
-`BeginDay` takes the day's number, and allowances in days for a pull, the van and the hold shelf. The same day may be reported again. A job is overdue once the day is at least its own plus its allowance. Requests are handled one at a time, lowest title first and then in queue order:
+A new or started router takes any first day. After that, a day may be the same as the last or up to 14 later, and one that's further on is refused with `ErrDistantDay`. After a longer closure, report days on the way. A smaller slip, such as day 110 for 101, isn't caught, and can't be taken back except by an earlier snapshot and a replay.
+
+`BeginDay` takes the day's number, and allowances in days for a pull, the van and the hold shelf. A job is overdue once the day is at least its own plus its allowance. Requests are handled one at a time, lowest title first and then in queue order:
 - **Overdue on the hold shelf:** the request expires, as if canceled.
 - **An overdue pull, or overdue on the van:** the copy is released, and searched for where it was last seen. The reader waits again in their place, with no pass counted, and any free copy is pulled as usual.
 - **A suspension whose end is this day or earlier:** the request is resumed.
@@ -140,6 +142,7 @@ For every sequence of events and days, whether the router came from `New`, `Star
 - **A scanned copy goes to the reader that "How it decides" says.**
 - **A request never expires early.** It expires when you report a day that's at least the whole allowance after its copy was set aside, and only then. The allowance runs from the last day that you had reported at that time, or from the day given to `Start`. With neither, it runs from the next day that you report.
 - **Unless your request expires, a new day keeps your place and your count of passes.** If your pull or shipment is overdue, you may be left waiting again. Each request is left as "Jobs and days" says, and each copy that's released is pulled from the hold shelf or searched for.
+- **Once a router has a day, no call moves that back, or on by more than 14.**
 - **After a day's report, no request has an overdue job,** by that report's allowances.
 - **Every job is on exactly one branch's list until it ends,** and no copy has two. Jobs begin, move, end and are dated as "Jobs and days" and "Changing a pickup branch" say, and a list has the lowest copy first.
 - **Refusals are exact.** A report, a list or a start is refused for the reasons in NOTES.md and no others, and then changes nothing.

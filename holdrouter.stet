@@ -26,6 +26,9 @@ import ./stock {
   tracks_shelves,
 }
 
+// A day can't be taken back, so one that's further than this after the last is taken for a slip.
+const max_day_step = 14
+
 // Why a report was refused. A refused report changes nothing.
 pub type Refusal =
   // The branch isn't on the van's route.
@@ -42,6 +45,8 @@ pub type Refusal =
   | earlier_day
   // An allowance is below 1.
   | bad_allowance
+  // The day is more than 14 after the last one that was reported.
+  | distant_day
 
 // The bytes aren't a whole snapshot, or what they describe breaks a rule.
 pub type BadSnapshot = damaged
@@ -443,7 +448,7 @@ export fn Router.remove_book(edit self, book: Book) -> List<Order> fails Refusal
 export fn Router.begin_day(edit self, day: Int, allowances: Allowances) -> Chase fails Refusal {
   claim succeeds
     == (day >= 1
-      and day >= old @today
+      and (old @today == 0 or old @today <= day <= old @today + 14)
       and allowances.pull >= 1
       and allowances.van >= 1
       and allowances.hold_shelf >= 1)
@@ -460,6 +465,7 @@ export fn Router.begin_day(edit self, day: Int, allowances: Allowances) -> Chase
   if day < 1 { fail :bad_day }
   if allowances.pull < 1 or allowances.van < 1 or allowances.hold_shelf < 1 { fail :bad_allowance }
   if day < @today { fail :earlier_day }
+  if @today != 0 and day - @today > max_day_step { fail :distant_day }
 
   @today = day
   Chase { orders, expired } =

@@ -109,6 +109,8 @@ fn work_through(take router: Router) {
   // A copy of it has all of its work fall due.
   var chased = copy router
   for day in [max(router.today, 1), Int.max_value()] {
+    // The last day is too far off to report each one on the way.
+    if day - chased.today > max_day_step { chased.today = day - max_day_step }
     orders += chased.begin_day(day, Allowances { pull: 1, van: 1, hold_shelf: 1 }).orders
   }
 

@@ -42,10 +42,15 @@ fn draw_event(edit rng: random.Rng, requests: Int, books: Int, today: Int) -> Ev
     11..=12 => :resume(request)
     13 => :cancel(request)
     14 => :fill(request, book)
-    15..=16 => :begin_day(today - 1 + rng.below(4), draw_allowances(edit rng))
+    15..=16 => :begin_day(draw_day(edit rng, today), draw_allowances(edit rng))
     17..=18 => :change_pickup(request, branch)
     else => :remove_book(book)
   }
+}
+
+// It's mostly close to today, and otherwise on either side of the furthest that's allowed.
+fn draw_day(edit rng: random.Rng, today: Int) -> Int {
+  today + rng.below(4) + if rng.below(10) == 0 { 13 } else { -1 }
 }
 
 // A few are refused. Some are long enough that work carries on as if there were no days.

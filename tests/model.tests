@@ -182,6 +182,7 @@ fn Model.begin_day(edit self, day: Int, allowances: Allowances) -> Chase fails R
   }
 
   if day < @today { fail :earlier_day }
+  if @today > 0 and day > @today + 14 { fail :distant_day }
   @today = day
   for edit job in @jobs {
     if job.day == 0 { job.day = day }

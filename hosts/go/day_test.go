@@ -193,7 +193,9 @@ func TestJobsWithNoRequestStayListed(t *testing.T) {
 	released, homeward := "ship copy 100 to branch 3, title 7, day 1", "ship copy 102 to branch 3, title 7, day 2"
 	wantJobs(t, router, 3, released, "set aside copy 101 at branch 3 (request 10), title 7, day 2", homeward)
 	gives(t, "release copy 101, last seen at branch 3 (request 10)")(router.Fill(10, 101))
-	beginDay(t, router, 50, nil)
+	for _, day := range []Day{16, 30, 44, 50} {
+		beginDay(t, router, day, nil)
+	}
 
 	router = load(t, save(t, router))
 	wantJobs(t, router, 3, released, homeward)
@@ -255,6 +257,7 @@ func TestBadDaysAreRefusedAndChangeNothing(t *testing.T) {
 	router := readyOnDay5(t)
 	before := save(t, router)
 	refuses(ErrEarlierDay, router, 4, allowances)
+	refuses(ErrDistantDay, router, 20, allowances)
 	refuses(ErrBadDay, router, math.MinInt64, allowances)
 	for _, bad := range []Allowances{{0, 4, 7}, {2, 0, 7}, {2, 4, 0}, {2, 4, math.MinInt64}} {
 		refuses(ErrBadAllowance, router, 6, bad)
@@ -268,14 +271,15 @@ func TestBadDaysAreRefusedAndChangeNothing(t *testing.T) {
 }
 
 func TestTheLargestDaysAndAllowancesDoNotOverflow(t *testing.T) {
-	router := readyOnDay5(t)
-	for _, day := range []Day{6, math.MaxInt64} {
+	// Only a started router can have a job that's this much older than its day.
+	started := start(t, van, ofTitle(7, Hold{Request: 10, Pickup: 3, Stage: Ready, Book: 100, LastSeen: 3, Day: 5}), nil)
+	for day, router := range map[Day]*Router{6: readyOnDay5(t), math.MaxInt64: started} {
 		orders, expired, err := router.BeginDay(day, Allowances{math.MaxInt64, math.MaxInt64, math.MaxInt64})
 		if orders != nil || expired != nil || err != nil {
 			t.Fatalf("day %d gave %v, %v and error %v", day, orders, expired, err)
 		}
 	}
-	beginDay(t, router, math.MaxInt64, []Request{10},
+	beginDay(t, started, math.MaxInt64, []Request{10},
 		"release copy 100, last seen at branch 3 (request 10)",
 		"pull copy 100 at branch 3",
 	)
@@ -289,9 +293,8 @@ func TestAMistypedDayIsRefused(t *testing.T) {
 	for _, router := range []*Router{first, load(t, save(t, first))} {
 		refuses := func(day Day) {
 			t.Helper()
-			if _, expired, err := router.BeginDay(day, allowances); err == nil {
-				t.Fatalf("day %d was accepted, and %v expired", day, expired)
-			}
+			_, _, err := router.BeginDay(day, allowances)
+			refused(t, ErrDistantDay)(nil, err)
 		}
 		refuses(1001)
 		refuses(115)

@@ -192,9 +192,9 @@ func (r *Router) RemoveBook(book Book) ([]Order, error) {
 	})
 }
 
-// BeginDay reports that a day begins, which may be the same as the last. It chases overdue work and
-// ends suspensions. It returns the orders, and the requests that have expired, whose readers should
-// be told.
+// BeginDay reports that a day begins. After the first, it may be the same as the last, or up to 14
+// later. It chases overdue work and ends suspensions. It returns the orders, and the requests that
+// have expired, whose readers should be told.
 func (r *Router) BeginDay(day Day, allowances Allowances) (orders []Order, expired []Request, err error) {
 	days := C.holdrouter_Allowances{pull: C.int64_t(allowances.Pull), van: C.int64_t(allowances.Van), hold_shelf: C.int64_t(allowances.HoldShelf)}
 	err = r.locked(func() error {

@@ -146,6 +146,7 @@ var (
 	ErrBadJob           = errors.New("holdrouter: a job names a request, or isn't a pull, shipment or search")
 	ErrBadDay           = errors.New("holdrouter: a day is out of range")
 	ErrEarlierDay       = errors.New("holdrouter: the day is before the last one reported")
+	ErrDistantDay       = errors.New("holdrouter: the day is more than 14 after the last one reported")
 	ErrBadAllowance     = errors.New("holdrouter: an allowance is below 1")
 	ErrBadSnapshot      = errors.New("holdrouter: the snapshot is damaged")
 	ErrClosed           = errors.New("holdrouter: the router is closed")
@@ -176,6 +177,7 @@ var refusals = map[C.holdrouter_Refusal]error{
 	C.holdrouter_Refusal_bad_day:           ErrBadDay,
 	C.holdrouter_Refusal_earlier_day:       ErrEarlierDay,
 	C.holdrouter_Refusal_bad_allowance:     ErrBadAllowance,
+	C.holdrouter_Refusal_distant_day:       ErrDistantDay,
 }
 
 var committedStages = map[C.holdrouter_Progress]Stage{

@@ -25,6 +25,8 @@ func TestABadLineStopsTheRun(t *testing.T) {
 		"day 0 2 4 7":    holdrouter.ErrBadDay,
 		"day 1 2 0 7":    holdrouter.ErrBadAllowance,
 		"jobs 9":         holdrouter.ErrUnknownBranch,
+
+		"day 1 2 4 7\nday 16 2 4 7": holdrouter.ErrDistantDay,
 	} {
 		if err := run(strings.NewReader(input), io.Discard); !errors.Is(err, want) {
 			t.Errorf("%q: got %v, want %v", input, err, want)
