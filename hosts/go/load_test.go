@@ -308,8 +308,8 @@ func TestALargeCityBeginsADay(t *testing.T) {
 	for branch := range Branch(branches) {
 		route = append(route, branch)
 	}
-	ordersFor := map[Stage]int{Suspended: 1, Pulling: 3, Traveling: 3, Ready: 2}
-	mixed := []Stage{Suspended, Pulling, Traveling, Ready}
+	ordersFor := map[Stage]int{Suspended: 1, Pulling: 3, PullingFromHoldShelf: 3, Traveling: 3, Ready: 2}
+	mixed := []Stage{Suspended, Pulling, PullingFromHoldShelf, Traveling, Ready}
 	for _, shape := range []struct {
 		titles, shelves int
 		stages          []Stage
@@ -368,5 +368,54 @@ func TestADayRunsOutOfFreeCopies(t *testing.T) {
 	orders, _, err := router.BeginDay(8, allowances)
 	if took := time.Since(began); err != nil || len(orders) != len(free) || took > 10*time.Second {
 		t.Fatalf("%d orders and error %v, after %v", len(orders), err, took)
+	}
+}
+
+// Every copy in the city has a job, so none is free when 200,000 pulls are called off. The city then
+// moves to a new route, with 2 million jobs that have no request.
+func TestALargeCityCallsOffItsPullsAndMoves(t *testing.T) {
+	const books, requests = 2_000_000, 200_000
+	allJobs := func(router *Router) (all []Job) {
+		for _, branch := range van {
+			jobs, err := router.Jobs(branch)
+			if err != nil {
+				t.Fatal(err)
+			}
+			all = append(all, jobs...)
+		}
+		return all
+	}
+	for _, titles := range []int{400_000, 1} {
+		var open []OpenRequest
+		var jobs []Job
+		for _, i := range rand.New(rand.NewPCG(1, 2)).Perm(books) {
+			if i < requests {
+				hold := Hold{Request: Request(i), Pickup: 1, Stage: Pulling, Book: Book(i), LastSeen: van[i%4], Day: 1}
+				open = append(open, OpenRequest{Title(i % titles), hold})
+			} else {
+				jobs = append(jobs, Job{Order{Action: Ship, Book: Book(i), Branch: van[i%4]}, Title(i % titles), 1})
+			}
+		}
+		old := startWithJobs(t, van, open, jobs...)
+		began := time.Now()
+		orders, _, err := old.BeginDay(3, allowances)
+		dayTook := time.Since(began)
+		if err != nil || len(orders) != 2*requests || dayTook > 10*time.Second {
+			t.Fatalf("%d titles: %d orders and error %v, after %v", titles, len(orders), err, dayTook)
+		}
+
+		jobs = allJobs(old)
+		old.Close()
+		for i := range open {
+			open[i].Stage = Waiting
+		}
+		began = time.Now()
+		moved := startWithJobs(t, []Branch{1, 2, 3, 4, 5}, open, jobs...)
+		moveTook := time.Since(began)
+		t.Logf("%d titles: the day takes %v, and the move %v", titles, dayTook, moveTook)
+		if len(jobs) != books || !slices.Equal(allJobs(moved), jobs) || moveTook > 20*time.Second {
+			t.Fatalf("%d titles: the lists of %d jobs changed, or a move took %v", titles, len(jobs), moveTook)
+		}
+		moved.Close()
 	}
 }
