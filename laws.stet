@@ -182,8 +182,14 @@ pub proof fn no_copy_sits_unclaimed(router: Router, title: Title, book: Book, br
   claim any hold in router.holds(title) { hold.book() == book }
 }
 
-// A copy that's set aside is held at that branch, and stays so through every day, and every event
-// but its own scan, loan or loss.
+// A copy that's set aside is held at the branch that lists it.
+pub proof fn set_aside_copies_are_held(router: Router, job: Job) {
+  require router.has_job(job) and job.order.action is :set_aside
+
+  claim router.stock(job.title).is_held_at(job.order.book, job.order.branch)
+}
+
+// It stays so through every day, and every event but its own scan, loan or loss.
 pub proof fn held_copies_stay_held(
   before: Router,
   after: Router,
