@@ -86,7 +86,7 @@ To change the route, stop reporting, and `Start` another router from each title'
 | `Shelve` | Put the copy on the open shelves. |
 | `SetAside` | Put it on the hold shelf, and tell the reader. |
 | `Pull` | Fetch it and scan it, or report it missing. With no request, it's on the hold shelf. |
-| `PullFromHoldShelf` | The same, for a request whose reader has changed branch since the copy was set aside. |
+| `PullFromHoldShelf` | Fetch it from the hold shelf and scan it, or report it missing. It's for a request whose reader has changed branch. |
 | `Ship` | Put it on the van, bound for the order's branch. |
 | `Search` | Find it and scan it, or report it missing. It was last seen at the order's branch, and isn't free meanwhile. |
 | `Release` | It's no longer held for this request, so withdraw any pull slip or pickup notice. If it has strayed from the hold shelf, or its reader has changed branch since it was set aside, the next order ships or pulls it for the same request. |
@@ -110,7 +110,7 @@ A job ends when its copy is scanned, lent, missing or released. But a scan that 
 
 The router has no clock, so a job has the last day that you reported. If you never report one, nothing is chased. Day 0 means no day. Jobs have it before the first report, and so do an older snapshot's, and they take the next day that's reported.
 
-A new or started router takes any first day. After that, a day may be the same as the last or up to 14 later, and one that's further on is refused with `ErrDistantDay`. After a longer closure, report days on the way. A smaller slip, such as day 110 for 101, isn't caught, and can't be taken back except by an earlier snapshot and a replay.
+A new or started router takes any first day. After that, a day may be the same as the last or up to 14 later, and one that's further on is refused with `ErrDistantDay`. After a longer closure, report days on the way. A smaller slip, such as day 110 for 101, isn't caught, and nor is one in a router's first day. Only an earlier snapshot and a replay undo it.
 
 `BeginDay` takes the day's number, and allowances in days for a pull, the van and the hold shelf. A job is overdue once the day is at least its own plus its allowance. Requests are handled one at a time, lowest title first and then in queue order:
 - **Overdue on the hold shelf:** the request expires, as if canceled.
@@ -153,7 +153,7 @@ For every sequence of events and days, whether the router came from `New`, `Star
 
 **Where the proofs stop:**
 - They take the reports and the starting work as true, and the orders as carried out in the order that the router gave them. They only know the days that you report, so if you skip one, that day's jobs are dated earlier and fall due sooner.
-- Nothing is proved about how long a reader waits, and REVIEWS.md has cases where there's no limit:
+- Nothing is proved about how long a reader waits, and in these cases there's no limit:
   - While your copy is being pulled or is on the van, any number of later readers may be served first. That ends once a day finds its job overdue.
   - A copy whose job has no request, such as one that's released on the van or the hold shelf, or searched for, is idle until it's scanned.
   - A reader who keeps changing branch, or suspending and resuming, restarts their allowance each time, and so can keep a copy from those behind.

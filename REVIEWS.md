@@ -68,3 +68,6 @@ These are numbered on from the five above, which are still open, and are written
    - Input: any router, with `malloc` made to fail during `Save`, `Jobs` or `Holds`.
    - The call returns `ErrStopped`, and later ones `ErrClosed`, as README.md says. These calls only read, yet everything since the last snapshot is lost unless the caller keeps a log.
    - Should the router outlast a failed call that only reads?
+
+## What the owner decided
+Gaps 1, 2, 6 and 7 have been fixed, so their inputs now give other answers. Gaps 3, 4, 5 and 8 stay, as rules in NOTES.md.
