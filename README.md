@@ -157,7 +157,7 @@ For every sequence of events and days, whether the router came from `New`, `Star
   - While your copy is being pulled or is on the van, any number of later readers may be served first. That ends once a day finds its job overdue.
   - A copy whose job has no request, such as one that's released on the van or the hold shelf, or searched for, is idle until it's scanned.
   - A reader who keeps changing branch, or suspending and resuming, restarts their allowance each time, and so can keep a copy from those behind.
-- They assume that memory doesn't run out. If it did, the call would return `ErrStopped` and close the router.
+- They assume that memory doesn't run out. If it did, even a call that only reads would return `ErrStopped` and close the router.
 - They end at the Stet library's exports. It's the Go code that refuses an unknown stage or action, a negative day in a start, or a limit or count that's negative or over 2^56, and that ignores the days that a stage doesn't have.
 
 **Only tested:** which free copy is pulled and for which waiting reader, the order of a start's pulls, the order in which a day handles requests and lists its orders and expired requests, that a router's own `Holds` and jobs are accepted by `Start`, that a count rises by exactly the number of passes, that no needless or repeated order is given, which error a refusal has, that a damaged snapshot fails its checksum, that snapshots from earlier versions load, that "Try it" works on a fresh copy and after `go mod vendor`, speed, and all of the Go code. The tests compare the router with a plain model on random starts, events and days, try every one-byte forgery of a snapshot, run a simulated city until every reader is served, and report, change branches, list, save and close from several goroutines at once.
