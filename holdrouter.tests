@@ -77,8 +77,7 @@ test "a snapshot that commits a copy twice is refused, even with a good checksum
     forged.find_bytes(bytes.encode(router.stocks[7].queue)) else panic("the queue is saved")
   at = forged[queue_at..].find_bytes(bytes.encode(123)) else panic("the copy is saved")
   forged[queue_at + at + 1] = 100
-  forged.put_be32(crc.crc32(0, forged))
-  expect Router.load(forged) fails :damaged
+  expect Router.load(with_checksum(forged)) fails :damaged
 }
 
 // Has a request at each stage, a free copy, and a title whose only copy is on its way home.

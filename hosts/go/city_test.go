@@ -167,11 +167,7 @@ func (c *city) act(r *reader) {
 // runCity takes requests for a year, about as fast as they can be filled, and then carries on
 // until everybody has been served.
 func runCity(t *testing.T, maxPasses int) *city {
-	var route []Branch
-	for branch := range Branch(cityBranches) {
-		route = append(route, branch)
-	}
-	router, err := New(route, maxPasses)
+	router, err := New(routeOf(cityBranches), maxPasses)
 	if err != nil {
 		t.Fatal(err)
 	}

@@ -4,33 +4,10 @@ import (
 	"bytes"
 	"encoding/hex"
 	"math"
-	"slices"
 	"testing"
 
 	. "holdrouter"
 )
-
-var allowances = Allowances{Pull: 2, Van: 4, HoldShelf: 7}
-
-// beginDay reports a day, and checks who has expired and what's ordered.
-func beginDay(t *testing.T, router *Router, day Day, wantExpired []Request, want ...string) {
-	t.Helper()
-	orders, expired, err := router.BeginDay(day, allowances)
-	gives(t, want...)(orders, err)
-	if !slices.Equal(expired, wantExpired) {
-		t.Fatalf("on day %d, %v expired, want %v", day, expired, wantExpired)
-	}
-}
-
-func load(t *testing.T, snapshot []byte) *Router {
-	t.Helper()
-	router, err := Load(snapshot)
-	if err != nil {
-		t.Fatal(err)
-	}
-	t.Cleanup(router.Close)
-	return router
-}
 
 func TestAnUncollectedHoldExpires(t *testing.T) {
 	router := newRouter(t)
@@ -155,12 +132,12 @@ func TestAnOverdueShipmentIsSearchedForWhereItWasLastSeen(t *testing.T) {
 }
 
 func TestADayHandlesRequestsInTurnAndReleasesFirst(t *testing.T) {
-	router := start(t, van, []OpenRequest{
+	router := started(t)(Start(van, 2, []OpenRequest{
 		{7, Hold{Request: 10, Pickup: 1, Stage: Suspended, Until: 20}},
 		{7, Hold{Request: 11, Pickup: 2, Stage: Pulling, Book: 100, LastSeen: 1, Day: 18}},
 		{7, Hold{Request: 12, Pickup: 3, Stage: Traveling, Book: 101, LastSeen: 4, Day: 16}},
 		{6, Hold{Request: 30, Pickup: 4, Stage: Ready, Book: 300, LastSeen: 4, Day: 13}},
-	}, []FreeCopy{{102, 7, 3}})
+	}, []FreeCopy{{102, 7, 3}}))
 	beginDay(t, router, 19, nil)
 	beginDay(t, router, 20, []Request{30},
 		"release copy 300, last seen at branch 4 (request 30)",
@@ -199,8 +176,7 @@ func TestJobsWithNoRequestStayListed(t *testing.T) {
 
 	router = load(t, save(t, router))
 	wantJobs(t, router, 3, released, homeward)
-	_, _, err := router.BeginDay(49, allowances)
-	refused(t, ErrEarlierDay)(nil, err)
+	dayRefused(t, ErrEarlierDay)(router.BeginDay(49, allowances))
 	gives(t, "shelve copy 100 at branch 4")(router.Scan(100, 7, 4, nil))
 	wantJobs(t, router, 3, homeward)
 
@@ -239,47 +215,33 @@ func TestAnOlderSnapshotsJobsTakeTheNextDay(t *testing.T) {
 	wantHolds(t, router, 7, Hold{Request: 11, Pickup: 2, Stage: Waiting})
 }
 
-// readyOnDay5 returns a router whose last day is 5, on which it set a copy aside for request 10.
-func readyOnDay5(t *testing.T) *Router {
-	router := newRouter(t)
-	beginDay(t, router, 5, nil)
-	gives(t)(router.Request(10, 7, 3))
-	gives(t, "set aside copy 100 at branch 3 (request 10)")(router.Scan(100, 7, 3, nil))
-	return router
-}
-
 func TestBadDaysAreRefusedAndChangeNothing(t *testing.T) {
-	refuses := func(want error, router *Router, day Day, allowances Allowances) {
-		t.Helper()
-		_, _, err := router.BeginDay(day, allowances)
-		refused(t, want)(nil, err)
-	}
 	router := readyOnDay5(t)
 	before := save(t, router)
-	refuses(ErrEarlierDay, router, 4, allowances)
-	refuses(ErrDistantDay, router, 20, allowances)
-	refuses(ErrBadDay, router, math.MinInt64, allowances)
+	dayRefused(t, ErrEarlierDay)(router.BeginDay(4, allowances))
+	dayRefused(t, ErrDistantDay)(router.BeginDay(20, allowances))
+	dayRefused(t, ErrBadDay)(router.BeginDay(math.MinInt64, allowances))
 	for _, bad := range []Allowances{{0, 4, 7}, {2, 0, 7}, {2, 4, 0}, {2, 4, math.MinInt64}} {
-		refuses(ErrBadAllowance, router, 6, bad)
+		dayRefused(t, ErrBadAllowance)(router.BeginDay(6, bad))
 	}
 	refused(t, ErrBadDay)(router.SuspendUntil(10, -1))
 	refused(t, ErrUnknownBranch)(router.Jobs(9))
 	if !bytes.Equal(save(t, router), before) {
 		t.Fatal("a refused call changed the router")
 	}
-	refuses(ErrBadDay, newRouter(t), 0, allowances)
+	dayRefused(t, ErrBadDay)(newRouter(t).BeginDay(0, allowances))
 }
 
 func TestTheLargestDaysAndAllowancesDoNotOverflow(t *testing.T) {
 	// Only a started router can have a job that's this much older than its day.
-	started := start(t, van, ofTitle(7, Hold{Request: 10, Pickup: 3, Stage: Ready, Book: 100, LastSeen: 3, Day: 5}), nil)
-	for day, router := range map[Day]*Router{6: readyOnDay5(t), math.MaxInt64: started} {
+	older := started(t)(Start(van, 2, ofTitle(7, Hold{Request: 10, Pickup: 3, Stage: Ready, Book: 100, LastSeen: 3, Day: 5}), nil))
+	for day, router := range map[Day]*Router{6: readyOnDay5(t), math.MaxInt64: older} {
 		orders, expired, err := router.BeginDay(day, Allowances{math.MaxInt64, math.MaxInt64, math.MaxInt64})
 		if orders != nil || expired != nil || err != nil {
 			t.Fatalf("day %d gave %v, %v and error %v", day, orders, expired, err)
 		}
 	}
-	beginDay(t, started, math.MaxInt64, []Request{10},
+	beginDay(t, older, math.MaxInt64, []Request{10},
 		"release copy 100, last seen at branch 3 (request 10)",
 		"pull copy 100 at branch 3",
 	)
@@ -291,25 +253,20 @@ func TestAMistypedDayIsRefused(t *testing.T) {
 	gives(t)(first.Request(10, 7, 3))
 	gives(t, "set aside copy 100 at branch 3 (request 10)")(first.Scan(100, 7, 3, nil))
 	for _, router := range []*Router{first, load(t, save(t, first))} {
-		refuses := func(day Day) {
-			t.Helper()
-			_, _, err := router.BeginDay(day, allowances)
-			refused(t, ErrDistantDay)(nil, err)
-		}
-		refuses(1001)
-		refuses(115)
+		dayRefused(t, ErrDistantDay)(router.BeginDay(1001, allowances))
+		dayRefused(t, ErrDistantDay)(router.BeginDay(115, allowances))
 		wantHolds(t, router, 7, Hold{Request: 10, Pickup: 3, Stage: Ready, Book: 100, LastSeen: 3, Day: 100})
 		beginDay(t, router, 101, nil)
 		beginDay(t, router, 115, []Request{10},
 			"release copy 100, last seen at branch 3 (request 10)",
 			"pull copy 100 at branch 3",
 		)
-		refuses(math.MaxInt64)
+		dayRefused(t, ErrDistantDay)(router.BeginDay(math.MaxInt64, allowances))
 	}
 }
 
 func TestANewOrStartedRouterTakesAnyFirstDay(t *testing.T) {
-	for _, router := range []*Router{newRouter(t), start(t, van, ofTitle(7, Hold{Request: 10, Pickup: 3}), nil)} {
+	for _, router := range []*Router{newRouter(t), started(t)(Start(van, 2, ofTitle(7, Hold{Request: 10, Pickup: 3}), nil))} {
 		beginDay(t, router, math.MaxInt64, nil)
 		beginDay(t, router, math.MaxInt64, nil)
 	}

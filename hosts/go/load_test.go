@@ -12,14 +12,6 @@ import (
 	. "holdrouter"
 )
 
-func accepted(t *testing.T) func([]Order, error) {
-	return func(_ []Order, err error) {
-		if err != nil {
-			t.Error(err)
-		}
-	}
-}
-
 func TestDesksReportAtTheSameTime(t *testing.T) {
 	const desks, each = 8, 200
 	router, ok := newRouter(t), accepted(t)
@@ -98,14 +90,7 @@ func TestARouterIsSavedAndClosedWhileDesksReport(t *testing.T) {
 
 	// Each snapshot has every desk's requests so far, in order.
 	for range 50 {
-		snapshot, err := router.Save()
-		if err != nil {
-			t.Fatal(err)
-		}
-		restored, err := Load(snapshot)
-		if err != nil {
-			t.Fatal(err)
-		}
+		restored := load(t, save(t, router))
 		for desk := range desks {
 			holds, err := restored.Holds(Title(desk))
 			if err != nil || len(holds) == 0 {
@@ -212,11 +197,7 @@ func TestDesksChangeBranchesAtTheSameTime(t *testing.T) {
 // a bestseller with 600 copies and 5,000 readers waiting.
 func TestALargeCity(t *testing.T) {
 	const branches, books, titles, requests, bestseller = 90, 2_000_000, 400_000, 200_000, -1
-	var route []Branch
-	for branch := range Branch(branches) {
-		route = append(route, branch)
-	}
-	router, err := New(route, 3)
+	router, err := New(routeOf(branches), 3)
 	if err != nil {
 		t.Fatal(err)
 	}
@@ -271,10 +252,7 @@ func TestALargeCity(t *testing.T) {
 // all the copies are at one branch, every pull looks for a reader there.
 func TestALargeCityStarts(t *testing.T) {
 	const branches, books, requests = 90, 2_000_000, 200_000
-	var route []Branch
-	for branch := range Branch(branches) {
-		route = append(route, branch)
-	}
+	route := routeOf(branches)
 	for _, shape := range []struct{ titles, shelves int }{{400_000, branches}, {1000, branches}, {1, branches}, {1, 1}} {
 		rng := rand.New(rand.NewPCG(1, 2))
 		free := make([]FreeCopy, books)
@@ -304,10 +282,7 @@ func TestALargeCityStarts(t *testing.T) {
 // The same city has every request fall due on one day, whether at one stage or at each in turn.
 func TestALargeCityBeginsADay(t *testing.T) {
 	const branches, books, requests = 90, 2_000_000, 200_000
-	var route []Branch
-	for branch := range Branch(branches) {
-		route = append(route, branch)
-	}
+	route := routeOf(branches)
 	ordersFor := map[Stage]int{Suspended: 1, Pulling: 3, PullingFromHoldShelf: 3, Traveling: 3, Ready: 2}
 	mixed := []Stage{Suspended, Pulling, PullingFromHoldShelf, Traveling, Ready}
 	for _, shape := range []struct {
@@ -363,7 +338,7 @@ func TestADayRunsOutOfFreeCopies(t *testing.T) {
 		open[i] = OpenRequest{7, Hold{Request: Request(i), Pickup: van[i%4], Stage: Suspended, Until: 8}}
 		free[i/2] = FreeCopy{Book(i / 2), 7, van[i/2%4]}
 	}
-	router := start(t, van, open, free)
+	router := started(t)(Start(van, 2, open, free))
 	began := time.Now()
 	orders, _, err := router.BeginDay(8, allowances)
 	if took := time.Since(began); err != nil || len(orders) != len(free) || took > 10*time.Second {
@@ -375,16 +350,6 @@ func TestADayRunsOutOfFreeCopies(t *testing.T) {
 // moves to a new route, with 2 million jobs that have no request.
 func TestALargeCityCallsOffItsPullsAndMoves(t *testing.T) {
 	const books, requests = 2_000_000, 200_000
-	allJobs := func(router *Router) (all []Job) {
-		for _, branch := range van {
-			jobs, err := router.Jobs(branch)
-			if err != nil {
-				t.Fatal(err)
-			}
-			all = append(all, jobs...)
-		}
-		return all
-	}
 	for _, titles := range []int{400_000, 1} {
 		var open []OpenRequest
 		var jobs []Job
@@ -396,7 +361,7 @@ func TestALargeCityCallsOffItsPullsAndMoves(t *testing.T) {
 				jobs = append(jobs, Job{Order{Action: Ship, Book: Book(i), Branch: van[i%4]}, Title(i % titles), 1})
 			}
 		}
-		old := startWithJobs(t, van, open, jobs...)
+		old := started(t)(Start(van, 2, open, nil, jobs...))
 		began := time.Now()
 		orders, _, err := old.BeginDay(3, allowances)
 		dayTook := time.Since(began)
@@ -404,16 +369,16 @@ func TestALargeCityCallsOffItsPullsAndMoves(t *testing.T) {
 			t.Fatalf("%d titles: %d orders and error %v, after %v", titles, len(orders), err, dayTook)
 		}
 
-		jobs = allJobs(old)
+		jobs = allJobs(t, old)
 		old.Close()
 		for i := range open {
 			open[i].Stage = Waiting
 		}
 		began = time.Now()
-		moved := startWithJobs(t, []Branch{1, 2, 3, 4, 5}, open, jobs...)
+		moved := started(t)(Start([]Branch{1, 2, 3, 4, 5}, 2, open, nil, jobs...))
 		moveTook := time.Since(began)
 		t.Logf("%d titles: the day takes %v, and the move %v", titles, dayTook, moveTook)
-		if len(jobs) != books || !slices.Equal(allJobs(moved), jobs) || moveTook > 20*time.Second {
+		if len(jobs) != books || !slices.Equal(allJobs(t, moved), jobs) || moveTook > 20*time.Second {
 			t.Fatalf("%d titles: the lists of %d jobs changed, or a move took %v", titles, len(jobs), moveTook)
 		}
 		moved.Close()

@@ -148,7 +148,7 @@ func changedOnDay3(t *testing.T) []*Router {
 	)(router.ChangePickup(10, 1))
 
 	hold := Hold{Request: 10, Pickup: 1, Stage: PullingFromHoldShelf, Book: 100, LastSeen: 3, Day: 3}
-	routers := []*Router{router, load(t, save(t, router)), start(t, van, ofTitle(7, hold), nil)}
+	routers := []*Router{router, load(t, save(t, router)), started(t)(Start(van, 2, ofTitle(7, hold), nil))}
 	for _, router := range routers {
 		wantHolds(t, router, 7, hold)
 		wantJobs(t, router, 3, "pull copy 100 from the hold shelf at branch 3 (request 10), title 7, day 3")

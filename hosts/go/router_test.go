@@ -3,7 +3,6 @@ package holdrouter_test
 import (
 	"bytes"
 	"encoding/binary"
-	"errors"
 	"hash/crc32"
 	"math"
 	"slices"
@@ -11,52 +10,6 @@ import (
 
 	. "holdrouter"
 )
-
-// Branches are numbered from 1, titles from 7, requests from 10 and copies from 100.
-func newRouter(t *testing.T) *Router {
-	t.Helper()
-	return newRouterOn(t, 1, 2, 3, 4)
-}
-
-func newRouterOn(t *testing.T, route ...Branch) *Router {
-	t.Helper()
-	router, err := New(route, 2)
-	if err != nil {
-		t.Fatal(err)
-	}
-	t.Cleanup(router.Close)
-	return router
-}
-
-// gives returns a function that checks a report's orders, so that a call can be passed to it.
-func gives(t *testing.T, want ...string) func([]Order, error) {
-	return func(orders []Order, err error) {
-		t.Helper()
-		var got []string
-		for _, order := range orders {
-			got = append(got, order.String())
-		}
-		if err != nil || !slices.Equal(got, want) {
-			t.Fatalf("got %q and error %v, want %q", got, err, want)
-		}
-	}
-}
-
-func refused(t *testing.T, want error) func(any, error) {
-	return func(_ any, err error) {
-		t.Helper()
-		if !errors.Is(err, want) {
-			t.Fatalf("got error %v, want %v", err, want)
-		}
-	}
-}
-
-func wantHolds(t *testing.T, router *Router, title Title, want ...Hold) {
-	t.Helper()
-	if got, err := router.Holds(title); err != nil || !slices.Equal(got, want) {
-		t.Fatalf("got %+v and error %v, want %+v", got, err, want)
-	}
-}
 
 func TestACopyIsPulledShippedAndSetAside(t *testing.T) {
 	router := newRouter(t)
@@ -140,7 +93,7 @@ func TestASuspendedRequestKeepsItsPlace(t *testing.T) {
 }
 
 func TestASuspensionsEndIsReplacedOrRemoved(t *testing.T) {
-	router := start(t, van, ofTitle(7, Hold{Request: 10, Pickup: 2, Stage: Suspended, Day: -1, Until: 20}), nil)
+	router := started(t)(Start(van, 2, ofTitle(7, Hold{Request: 10, Pickup: 2, Stage: Suspended, Day: -1, Until: 20}), nil))
 	wantHolds(t, router, 7, Hold{Request: 10, Pickup: 2, Stage: Suspended, Until: 20})
 	gives(t)(router.SuspendUntil(10, 9))
 	wantHolds(t, router, 7, Hold{Request: 10, Pickup: 2, Stage: Suspended, Until: 9})
@@ -177,19 +130,12 @@ func TestPlacesAndPassesOutlastARestart(t *testing.T) {
 	gives(t)(router.Request(10, 7, 2))
 	gives(t)(router.Request(11, 7, 3))
 	gives(t, "set aside copy 100 at branch 3 (request 11)")(router.Scan(100, 7, 3, nil))
-	snapshot, err := router.Save()
-	if err != nil {
-		t.Fatal(err)
-	}
+	snapshot := save(t, router)
 	router.Close()
 
 	refused(t, ErrBadSnapshot)(Load(nil))
 	refused(t, ErrBadSnapshot)(Load(snapshot[1:]))
-	restored, err := Load(snapshot)
-	if err != nil {
-		t.Fatal(err)
-	}
-	defer restored.Close()
+	restored := load(t, snapshot)
 	clear(snapshot)
 	wantHolds(t, restored, 7,
 		Hold{Request: 10, Pickup: 2, Stage: Waiting, Passes: 1},
@@ -203,15 +149,7 @@ func TestASuspensionOutlastsARestart(t *testing.T) {
 	gives(t)(router.Request(11, 7, 1))
 	gives(t, "set aside copy 100 at branch 1 (request 11)")(router.Scan(100, 7, 1, nil))
 	gives(t)(router.Suspend(10))
-	snapshot, err := router.Save()
-	if err != nil {
-		t.Fatal(err)
-	}
-	restored, err := Load(snapshot)
-	if err != nil {
-		t.Fatal(err)
-	}
-	defer restored.Close()
+	restored := load(t, save(t, router))
 
 	wantHolds(t, restored, 7,
 		Hold{Request: 10, Pickup: 3, Stage: Suspended, Passes: 1},
@@ -224,21 +162,14 @@ func TestASuspensionOutlastsARestart(t *testing.T) {
 func TestASnapshotWithABranchOffItsRouteIsRefused(t *testing.T) {
 	router := newRouter(t)
 	gives(t, "shelve copy 100 at branch 4")(router.Scan(100, 7, 4, nil))
-	snapshot, err := router.Save()
-	if err != nil {
-		t.Fatal(err)
-	}
+	snapshot := save(t, router)
 	withRoute := func(route ...byte) []byte {
 		forged := bytes.Replace(snapshot[:len(snapshot)-4], []byte{1, 2, 3, 4}, route, 1)
 		return binary.BigEndian.AppendUint32(forged, crc32.ChecksumIEEE(forged))
 	}
 
 	refused(t, ErrBadSnapshot)(Load(withRoute(1, 2, 3, 5)))
-	restored, err := Load(withRoute(1, 2, 5, 4))
-	if err != nil {
-		t.Fatal(err)
-	}
-	defer restored.Close()
+	restored := load(t, withRoute(1, 2, 5, 4))
 	gives(t, "pull copy 100 at branch 4 (request 10)")(restored.Request(10, 7, 5))
 }
 
@@ -264,15 +195,7 @@ func TestAnyNumberCanNameAnything(t *testing.T) {
 		givesOrder(Order{Shelve, book, home, 0, false})(router.Scan(book, title, home, &home))
 		givesOrder(Order{Pull, book, home, request, true})(router.Request(request, title, home))
 
-		snapshot, err := router.Save()
-		if err != nil {
-			t.Fatal(err)
-		}
-		restored, err := Load(snapshot)
-		if err != nil {
-			t.Fatal(err)
-		}
-		defer restored.Close()
+		restored := load(t, save(t, router))
 		wantHolds(t, restored, title, Hold{Request: request, Pickup: home, Stage: Pulling, Book: book, LastSeen: home})
 		givesOrder(Order{Release, book, home, request, true})(restored.Fill(request, book))
 	}
