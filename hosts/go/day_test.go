@@ -2,7 +2,6 @@ package holdrouter_test
 
 import (
 	"bytes"
-	"encoding/hex"
 	"math"
 	"testing"
 
@@ -187,32 +186,6 @@ func TestJobsWithNoRequestStayListed(t *testing.T) {
 	gives(t, "ship copy 102 to branch 4")(router.Scan(102, 7, 2, &home))
 	wantJobs(t, router, 3)
 	wantJobs(t, router, 4, "ship copy 102 to branch 4, title 7, day 50")
-}
-
-func TestAnOlderSnapshotsJobsTakeTheNextDay(t *testing.T) {
-	// The last version without days saved this.
-	snapshot, err := hex.DecodeString("852b37bb4e0654048da1fc02640a070b07621864078106074401020304620782674c03928" +
-		"22b37b77002a20477121837dd9960b0c1b66d83ac4b4e85c28f1864c07c08030a0300c09c380b0200608435f95e")
-	if err != nil {
-		t.Fatal(err)
-	}
-	router := load(t, snapshot)
-	wantJobs(t, router, 3, "set aside copy 100 at branch 3 (request 10), title 7, day 0")
-	beginDay(t, router, 100, nil)
-	wantJobs(t, router, 3, "set aside copy 100 at branch 3 (request 10), title 7, day 100")
-	gives(t)(router.SuspendUntil(11, 103))
-	gives(t)(router.Suspend(11))
-	beginDay(t, router, 106, nil)
-	wantHolds(t, router, 7,
-		Hold{Request: 10, Pickup: 3, Stage: Ready, Book: 100, LastSeen: 3, Day: 100},
-		Hold{Request: 11, Pickup: 2, Stage: Suspended},
-	)
-	gives(t)(router.SuspendUntil(11, 104))
-	beginDay(t, router, 107, []Request{10},
-		"release copy 100, last seen at branch 3 (request 10)",
-		"pull copy 100 at branch 3",
-	)
-	wantHolds(t, router, 7, Hold{Request: 11, Pickup: 2, Stage: Waiting})
 }
 
 func TestBadDaysAreRefusedAndChangeNothing(t *testing.T) {

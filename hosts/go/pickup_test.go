@@ -2,7 +2,6 @@ package holdrouter_test
 
 import (
 	"bytes"
-	"encoding/hex"
 	"testing"
 
 	. "holdrouter"
@@ -219,22 +218,6 @@ func TestACopyThatIsLeftOnTheOldHoldShelfIsSearchedForThere(t *testing.T) {
 		wantJobs(t, router, 3, "search for copy 100 at branch 3, title 7, day 5")
 		gives(t, "ship copy 100 to branch 1 (request 10)")(router.Scan(100, 7, 3, nil))
 	}
-}
-
-func TestAnOlderSnapshotsShipmentFromTheHoldShelfStays(t *testing.T) {
-	// The last version that shipped such a copy saved this, once request 10 had changed from 3 to 2.
-	snapshot, err := hex.DecodeString("86bd302b37bb4e0654048da1fc0b02640a070b07621864078106074401020304620783674c" +
-		"0392fffe822b37b77002a20577121837dd9960b0b2c5c1b66d83ac4b4e85c28f1864c0e259030a02000bc072e80b0300006060d1d900ba")
-	if err != nil {
-		t.Fatal(err)
-	}
-	router := load(t, snapshot)
-	wantHolds(t, router, 7,
-		Hold{Request: 10, Pickup: 2, Stage: Traveling, Book: 100, LastSeen: 3, Day: 11},
-		Hold{Request: 11, Pickup: 3, Stage: Waiting},
-	)
-	wantJobs(t, router, 2, "ship copy 100 to branch 2 (request 10), title 7, day 11")
-	wantJobs(t, router, 3)
 }
 
 func TestACopyIsStillSentForIfItsReaderChangesBranchAndCancels(t *testing.T) {

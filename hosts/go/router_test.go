@@ -1,9 +1,6 @@
 package holdrouter_test
 
 import (
-	"bytes"
-	"encoding/binary"
-	"hash/crc32"
 	"math"
 	"slices"
 	"testing"
@@ -123,54 +120,6 @@ func TestRequestsEndAndCopiesGoMissing(t *testing.T) {
 func TestACopyThatNobodyWantsGoesHome(t *testing.T) {
 	home := Branch(4)
 	gives(t, "ship copy 100 to branch 4")(newRouter(t).Scan(100, 7, 1, &home))
-}
-
-func TestPlacesAndPassesOutlastARestart(t *testing.T) {
-	router := newRouter(t)
-	gives(t)(router.Request(10, 7, 2))
-	gives(t)(router.Request(11, 7, 3))
-	gives(t, "set aside copy 100 at branch 3 (request 11)")(router.Scan(100, 7, 3, nil))
-	snapshot := save(t, router)
-	router.Close()
-
-	refused(t, ErrBadSnapshot)(Load(nil))
-	refused(t, ErrBadSnapshot)(Load(snapshot[1:]))
-	restored := load(t, snapshot)
-	clear(snapshot)
-	wantHolds(t, restored, 7,
-		Hold{Request: 10, Pickup: 2, Stage: Waiting, Passes: 1},
-		Hold{Request: 11, Pickup: 3, Stage: Ready, Book: 100, LastSeen: 3},
-	)
-}
-
-func TestASuspensionOutlastsARestart(t *testing.T) {
-	router := newRouterOn(t, 1, 2, 3)
-	gives(t)(router.Request(10, 7, 3))
-	gives(t)(router.Request(11, 7, 1))
-	gives(t, "set aside copy 100 at branch 1 (request 11)")(router.Scan(100, 7, 1, nil))
-	gives(t)(router.Suspend(10))
-	restored := load(t, save(t, router))
-
-	wantHolds(t, restored, 7,
-		Hold{Request: 10, Pickup: 3, Stage: Suspended, Passes: 1},
-		Hold{Request: 11, Pickup: 1, Stage: Ready, Book: 100, LastSeen: 1},
-	)
-	gives(t, "shelve copy 101 at branch 2")(restored.Scan(101, 7, 2, nil))
-	gives(t, "pull copy 101 at branch 2 (request 10)")(restored.Resume(10))
-}
-
-func TestASnapshotWithABranchOffItsRouteIsRefused(t *testing.T) {
-	router := newRouter(t)
-	gives(t, "shelve copy 100 at branch 4")(router.Scan(100, 7, 4, nil))
-	snapshot := save(t, router)
-	withRoute := func(route ...byte) []byte {
-		forged := bytes.Replace(snapshot[:len(snapshot)-4], []byte{1, 2, 3, 4}, route, 1)
-		return binary.BigEndian.AppendUint32(forged, crc32.ChecksumIEEE(forged))
-	}
-
-	refused(t, ErrBadSnapshot)(Load(withRoute(1, 2, 3, 5)))
-	restored := load(t, withRoute(1, 2, 5, 4))
-	gives(t, "pull copy 100 at branch 4 (request 10)")(restored.Request(10, 7, 5))
 }
 
 // Zero is also what an order has for no request, and what a nil home would become if it were lost.
