@@ -155,6 +155,46 @@ func TestADayHandlesRequestsInTurnAndReleasesFirst(t *testing.T) {
 	beginDay(t, router, 20, nil)
 }
 
+func TestTheSameDayIsReportedAgainWithShorterAllowances(t *testing.T) {
+	router := newRouter(t)
+	beginDay(t, router, 1, nil)
+	gives(t)(router.Request(10, 7, 3))
+	gives(t, "set aside copy 100 at branch 3 (request 10)")(router.Scan(100, 7, 3, nil))
+	gives(t)(router.Request(11, 7, 4))
+	gives(t, "ship copy 101 to branch 4 (request 11)")(router.Scan(101, 7, 1, nil))
+	gives(t)(router.Request(12, 7, 2))
+	beginDay(t, router, 4, nil)
+	gives(t)(router.SuspendUntil(12, 4))
+	gives(t, "shelve copy 102 at branch 1")(router.Scan(102, 7, 1, nil))
+
+	shorter := Allowances{Pull: 2, Van: 3, HoldShelf: 3}
+	dayGives(t, []Request{10},
+		"release copy 100, last seen at branch 3 (request 10)",
+		"release copy 101, last seen at branch 1 (request 11)",
+		"pull copy 100 at branch 3",
+		"search for copy 101 at branch 1",
+		"pull copy 102 at branch 1 (request 11)",
+	)(router.BeginDay(4, shorter))
+	wantHolds(t, router, 7,
+		Hold{Request: 11, Pickup: 4, Stage: Pulling, Book: 102, LastSeen: 1, Day: 4},
+		Hold{Request: 12, Pickup: 2, Stage: Waiting},
+	)
+	dayGives(t, nil)(router.BeginDay(4, shorter))
+}
+
+func TestAStartedJobKeepsADayThatHasYetToCome(t *testing.T) {
+	ready := Hold{Request: 10, Pickup: 3, Stage: Ready, Book: 100, LastSeen: 3, Day: 20}
+	router := started(t)(Start(van, 2, ofTitle(7, ready), nil))
+	beginDay(t, router, 10, nil)
+	wantJobs(t, router, 3, "set aside copy 100 at branch 3 (request 10), title 7, day 20")
+	beginDay(t, router, 24, nil)
+	beginDay(t, router, 26, nil)
+	beginDay(t, router, 27, []Request{10},
+		"release copy 100, last seen at branch 3 (request 10)",
+		"pull copy 100 at branch 3",
+	)
+}
+
 func TestJobsWithNoRequestStayListed(t *testing.T) {
 	router, home := newRouter(t), Branch(3)
 	beginDay(t, router, 1, nil)

@@ -79,13 +79,20 @@ func load(t *testing.T, snapshot []byte) *Router {
 	return router
 }
 
-// beginDay reports a day, and checks who has expired and what's ordered.
+// beginDay reports a day with the usual allowances, and checks it as dayGives does.
 func beginDay(t *testing.T, router *Router, day Day, wantExpired []Request, want ...string) {
 	t.Helper()
-	orders, expired, err := router.BeginDay(day, allowances)
-	gives(t, want...)(orders, err)
-	if !slices.Equal(expired, wantExpired) {
-		t.Fatalf("on day %d, %v expired, want %v", day, expired, wantExpired)
+	dayGives(t, wantExpired, want...)(router.BeginDay(day, allowances))
+}
+
+// dayGives checks who has expired on a day, and what's ordered.
+func dayGives(t *testing.T, wantExpired []Request, want ...string) func([]Order, []Request, error) {
+	return func(orders []Order, expired []Request, err error) {
+		t.Helper()
+		gives(t, want...)(orders, err)
+		if !slices.Equal(expired, wantExpired) {
+			t.Fatalf("%v expired, want %v", expired, wantExpired)
+		}
 	}
 }
 

@@ -32,3 +32,17 @@ func TestAStartTakesTheDayOfEachJob(t *testing.T) {
 		"pull copy 101 at branch 3 (request 11), title 7, day 0",
 	)
 }
+
+func TestAShipmentOutlastsItsRequestAndAnotherHasANewDay(t *testing.T) {
+	router, home := newRouter(t), Branch(2)
+	beginDay(t, router, 1, nil)
+	gives(t)(router.Request(10, 7, 3))
+	gives(t, "ship copy 100 to branch 3 (request 10)")(router.Scan(100, 7, 1, &home))
+	beginDay(t, router, 2, nil)
+	gives(t, "release copy 100, last seen at branch 1 (request 10)")(router.Cancel(10))
+	wantJobs(t, router, 3, "ship copy 100 to branch 3, title 7, day 1")
+	beginDay(t, router, 3, nil)
+	gives(t, "ship copy 100 to branch 2")(router.Scan(100, 7, 3, &home))
+	wantJobs(t, router, 2, "ship copy 100 to branch 2, title 7, day 3")
+	wantJobs(t, router, 3)
+}

@@ -228,3 +228,21 @@ func TestACopyIsStillSentForIfItsReaderChangesBranchAndCancels(t *testing.T) {
 	wantJobs(t, router, 3, "pull copy 100 at branch 3, title 7, day 5")
 	wantJobs(t, router, 1)
 }
+
+func TestACopyThatIsMissingFromTheOldHoldShelfIsReplaced(t *testing.T) {
+	router := newRouter(t)
+	beginDay(t, router, 1, nil)
+	gives(t)(router.Request(10, 7, 3))
+	gives(t, "set aside copy 100 at branch 3 (request 10)")(router.Scan(100, 7, 3, nil))
+	gives(t, "shelve copy 101 at branch 4")(router.Scan(101, 7, 4, nil))
+	beginDay(t, router, 3, nil)
+	accepted(t)(router.ChangePickup(10, 1))
+	beginDay(t, router, 4, nil)
+	gives(t,
+		"release copy 100, last seen at branch 3 (request 10)",
+		"pull copy 101 at branch 4 (request 10)",
+	)(router.RemoveBook(100))
+	wantJobs(t, router, 3)
+	wantJobs(t, router, 4, "pull copy 101 at branch 4 (request 10), title 7, day 4")
+	gives(t, "shelve copy 100 at branch 3")(router.Scan(100, 8, 3, nil))
+}

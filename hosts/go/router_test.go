@@ -117,6 +117,65 @@ func TestRequestsEndAndCopiesGoMissing(t *testing.T) {
 	wantHolds(t, router, 7)
 }
 
+func TestAReaderBorrowsTheCopyThatWasSetAsideForAnother(t *testing.T) {
+	router := newRouter(t)
+	beginDay(t, router, 1, nil)
+	gives(t)(router.Request(10, 7, 3))
+	gives(t)(router.Request(11, 7, 3))
+	gives(t, "set aside copy 100 at branch 3 (request 10)")(router.Scan(100, 7, 3, nil))
+	gives(t, "set aside copy 101 at branch 3 (request 11)")(router.Scan(101, 7, 3, nil))
+	gives(t, "shelve copy 102 at branch 1")(router.Scan(102, 7, 1, nil))
+	beginDay(t, router, 2, nil)
+	gives(t,
+		"release copy 100, last seen at branch 3 (request 10)",
+		"release copy 101, last seen at branch 3 (request 11)",
+		"pull copy 101 at branch 3",
+		"pull copy 102 at branch 1 (request 10)",
+	)(router.Fill(11, 100))
+	gives(t,
+		"release copy 102, last seen at branch 1 (request 10)",
+		"set aside copy 101 at branch 3 (request 10)",
+	)(router.Scan(101, 7, 3, nil))
+	gives(t, "pull copy 102 at branch 1 (request 12)")(router.Request(12, 7, 4))
+}
+
+func TestOnlyAScannedCopyReplacesAPullFromAfar(t *testing.T) {
+	router := newRouter(t)
+	gives(t, "shelve copy 100 at branch 3")(router.Scan(100, 7, 3, nil))
+	gives(t, "shelve copy 101 at branch 1")(router.Scan(101, 7, 1, nil))
+	gives(t, "pull copy 100 at branch 3 (request 10)")(router.Request(10, 7, 3))
+	gives(t, "pull copy 101 at branch 1 (request 11)")(router.Request(11, 7, 3))
+	gives(t, "release copy 100, last seen at branch 3 (request 10)")(router.Cancel(10))
+	wantHolds(t, router, 7, Hold{Request: 11, Pickup: 3, Stage: Pulling, Book: 101, LastSeen: 1})
+	gives(t,
+		"release copy 101, last seen at branch 1 (request 11)",
+		"set aside copy 100 at branch 3 (request 11)",
+	)(router.Scan(100, 7, 3, nil))
+}
+
+func TestAReturnThatReplacesALocalPullCanCountTwoPasses(t *testing.T) {
+	router := newRouter(t)
+	gives(t)(router.Request(10, 7, 1))
+	gives(t)(router.Suspend(10))
+	gives(t, "shelve copy 100 at branch 3")(router.Scan(100, 7, 3, nil))
+	gives(t, "pull copy 100 at branch 3 (request 11)")(router.Request(11, 7, 3))
+	gives(t)(router.Resume(10))
+	gives(t)(router.Request(12, 7, 3))
+	gives(t)(router.Request(13, 7, 3))
+	gives(t,
+		"release copy 100, last seen at branch 3 (request 11)",
+		"set aside copy 101 at branch 3 (request 11)",
+		"pull copy 100 at branch 3 (request 12)",
+	)(router.Scan(101, 7, 3, nil))
+	wantHolds(t, router, 7,
+		Hold{Request: 10, Pickup: 1, Stage: Waiting, Passes: 2},
+		Hold{Request: 11, Pickup: 3, Stage: Ready, Book: 101, LastSeen: 3},
+		Hold{Request: 12, Pickup: 3, Stage: Pulling, Book: 100, LastSeen: 3},
+		Hold{Request: 13, Pickup: 3, Stage: Waiting},
+	)
+	gives(t, "ship copy 102 to branch 1 (request 10)")(router.Scan(102, 7, 3, nil))
+}
+
 func TestACopyThatNobodyWantsGoesHome(t *testing.T) {
 	home := Branch(4)
 	gives(t, "ship copy 100 to branch 4")(newRouter(t).Scan(100, 7, 1, &home))

@@ -104,3 +104,35 @@ func TestAnOlderSnapshotsShipmentFromTheHoldShelfStays(t *testing.T) {
 	wantJobs(t, router, 2, "ship copy 100 to branch 2 (request 10), title 7, day 11")
 	wantJobs(t, router, 3)
 }
+
+func TestASnapshotWithEveryKindOfDayLoadsAndIsSavedAlike(t *testing.T) {
+	// The first version that had PullFromHoldShelf saved this, on day 5.
+	snapshot := fromHex(t, "86bd302b37bb4e0654048da1fc0502660a070b070c076818640718650718660718c8088106074401"+
+		"020304640783674c0392fffe822b37b77002a30577121837dd9960b0b2c5c1b66d83ac4b4e85c28f1864c021b3030a010005"+
+		"c09c380b020109c1b66d83ac4b4e85c28f1865c07c08040c04000562186602600883674c0392fffe822b37b7700260606218c883c28fb2c59bea0305c0295d959763d1")
+	router := load(t, snapshot)
+	if !bytes.Equal(save(t, router), snapshot) {
+		t.Fatal("the snapshot's format has changed")
+	}
+	ready := Hold{Request: 12, Pickup: 4, Stage: Ready, Book: 101, LastSeen: 4, Day: 5}
+	wantHolds(t, router, 7,
+		Hold{Request: 10, Pickup: 1, Stage: PullingFromHoldShelf, Book: 100, LastSeen: 3, Day: 5},
+		Hold{Request: 11, Pickup: 2, Stage: Suspended, Passes: 1, Until: 9},
+		ready,
+	)
+	wantJobs(t, router, 3,
+		"pull copy 100 from the hold shelf at branch 3 (request 10), title 7, day 5",
+		"ship copy 200 to branch 3, title 8, day 5",
+	)
+	dayRefused(t, ErrDistantDay)(router.BeginDay(20, allowances))
+	beginDay(t, router, 9, nil,
+		"release copy 100, last seen at branch 3 (request 10)",
+		"search for copy 100 at branch 3",
+		"pull copy 102 at branch 2 (request 10)",
+	)
+	wantHolds(t, router, 7,
+		Hold{Request: 10, Pickup: 1, Stage: Pulling, Book: 102, LastSeen: 2, Day: 9},
+		Hold{Request: 11, Pickup: 2, Stage: Waiting, Passes: 1},
+		ready,
+	)
+}
