@@ -170,7 +170,8 @@ For every sequence of events and days, whether the router came from `New`, `Star
 | holdrouter.stet | The exports, which check each report and find its title |
 | stock.stet | The routing of one title's copies |
 | start.stet | The work that a router starts from, and its checks |
-| first_pulls.stet | A faster search, for the many pulls of a start or a day |
+| choices.stet | The routing rules: which reader gets a copy, and which free copy is pulled |
+| pulls.stet | The pulling of free copies for readers who are waiting |
 | day.stet | What a new day does to one title |
 | jobs.stet | Jobs and allowances, and how jobs have to follow the orders |
 | queue.stet | One title's requests, and the rules that any routing has to keep |
