@@ -230,10 +230,7 @@ fn handle_all(
       search_for_book_of(hold, edit errands, today, edit orders)
       queue.set_stage(at, :waiting)
       book = books.nearest(shelved, route, hold.pickup) else continue
-      commitment = Commitment { book, branch: shelved[book], progress: :pulling }
-      shelved.swap_remove(book)
-      queue.commit(at, commitment, today, first: at)
-      orders.push(order_for(hold, commitment))
+      order_pull(edit queue, edit shelved, book, at, today, edit orders, first: at)
     }
   }
 

@@ -1,6 +1,27 @@
 // Has free copies pulled for readers who are waiting. choices.stet says which, and for whom.
 part of stock
 
+// Takes a free copy off the shelves, commits it to the waiting request at `at`, and orders it
+// pulled. Every pull from the open shelves is ordered here. `first` is as for `Queue.commit`.
+fn order_pull(
+  edit queue: Queue,
+  edit shelved: Map<Book, Branch>,
+  book: Book,
+  at: Int,
+  today: Day,
+  edit orders: List<Order>,
+  first: Size = 0,
+) {
+  proved require shelved.has(book) and every hold in queue.holds { hold.book() != book }
+  proved require first <= at < queue.reach() and queue.holds[at].stage is :waiting
+  proved require every i in 0..first { queue.holds[i].stage is not :waiting }
+
+  branch = shelved.swap_remove(book) else panic("the copy is free")
+  commitment = Commitment { book, branch, progress: :pulling }
+  queue.commit(at, commitment, today, first)
+  orders.push(order_for(queue.holds[at], commitment))
+}
+
 // Has free copies pulled until there are none left, or nobody is waiting.
 fn settle(
   edit queue: Queue,
@@ -9,96 +30,79 @@ fn settle(
   today: Day,
   edit orders: List<Order>,
 ) {
-  proved require are_on(route, queue, shelved)
-  proved require are_apart(queue, shelved)
-  claim are_on(route, queue, shelved)
-  claim are_apart(queue, shelved)
-  claim shelved.is_empty() or every hold in queue.holds { hold.stage is not :waiting }
-  claim queue.max_passes == old queue.max_passes and same_places(old queue.holds, queue.holds)
-  claim only_served(old queue.holds, queue.holds)
-  claim dates_served(old queue.holds, queue.holds, today)
-  claim adds_pulls(old orders, orders, old queue.holds, queue.holds, old shelved)
-  claim every book: Book {
-    every branch: Branch {
-      is_on_shelf(queue, shelved, book, branch) == is_on_shelf(old queue, old shelved, book, branch)
-    }
-  }
-
+  proved require are_on(route, queue, shelved) and are_apart(queue, shelved)
+  claim are_settled(route, old queue, queue, shelved)
+  claim only_pulls(old orders, orders, old queue, queue, old shelved, shelved, today)
   claim every book: Book {
     if is_known(queue, shelved, book) { is_known(old queue, old shelved, book) }
   }
 
   loop {
-    // Each turn gives one waiting request one of the copies that were free at the start.
-    invariant only_served(old queue.holds, queue.holds)
-    invariant dates_served(old queue.holds, queue.holds, today)
     invariant are_apart(queue, shelved)
-    invariant adds_pulls(old orders, orders, old queue.holds, queue.holds, old shelved)
-    invariant every book: Book {
-      every branch: Branch {
-        is_on_shelf(queue, shelved, book, branch)
-          == is_on_shelf(old queue, old shelved, book, branch)
-      }
-    }
-
-    invariant every book, branch in shelved { (old shelved).get(book) == branch }
-
+    invariant only_pulls(old orders, orders, old queue, queue, old shelved, shelved, today)
     decreases shelved.size
 
     first = queue.holds.first_where(is_waiting) else return
     book = nearest_book(shelved, route, first.pickup) else return
-    branch = shelved[book]
-    at = choose_reader(queue, branch, is_waiting) else panic("somebody is waiting")
-    commitment = Commitment { book, branch, progress: :pulling }
-    shelved.swap_remove(book)
-    queue.commit(at, commitment, today)
-    orders.push(order_for(queue.holds[at], commitment))
+    at = choose_reader(queue, shelved[book], is_waiting) else panic("somebody is waiting")
+    order_pull(edit queue, edit shelved, book, at, today, edit orders)
   }
 }
 
-// Orders the pulls that `settle` would, by the faster searches that a start needs.
+// Orders the pulls that `settle` would, by the faster searches that a start needs. A router that's
+// starting has had no day, so they're dated 0.
 fn pull_for_all(edit queue: Queue, edit shelved: Map<Book, Branch>, route: Route) -> List<Order> {
-  proved require are_on(route, queue, shelved)
-  proved require are_apart(queue, shelved)
-  claim are_on(route, queue, shelved)
-  claim are_apart(queue, shelved)
-  claim shelved.is_empty() or every hold in queue.holds { hold.stage is not :waiting }
-  claim queue.max_passes == old queue.max_passes and takes_over(old queue.holds, queue.holds)
-  claim every book, branch in shelved { (old shelved).get(book) == branch }
-  claim adds_pulls([], result, old queue.holds, queue.holds, old shelved)
-  claim every book: Book {
-    every branch: Branch {
-      is_on_shelf(queue, shelved, book, branch) == is_on_shelf(old queue, old shelved, book, branch)
-    }
-  }
+  proved require are_on(route, queue, shelved) and are_apart(queue, shelved)
+  claim are_settled(route, old queue, queue, shelved)
+  claim only_pulls([], result, old queue, queue, old shelved, shelved, 0)
+  claim takes_over(old queue.holds, queue.holds)
 
   var orders = List<Order>(), books = BookSearch.new(shelved, route), readers = ReaderSearch {}
   var first = 0
   loop {
+    invariant are_apart(queue, shelved)
+    invariant only_pulls([], orders, old queue, queue, old shelved, shelved, 0)
     invariant every i in 0..first { queue.holds[i].stage is not :waiting }
     invariant books.covers(shelved) and readers.fits(queue)
-    invariant are_apart(queue, shelved)
-    invariant adds_pulls([], orders, old queue.holds, queue.holds, old shelved)
-    invariant every book: Book {
-      every branch: Branch {
-        is_on_shelf(queue, shelved, book, branch)
-          == is_on_shelf(old queue, old shelved, book, branch)
-      }
-    }
-
-    invariant every book, branch in shelved { (old shelved).get(book) == branch }
-
     decreases shelved.size
 
     first += queue.holds[first..].find_where(is_waiting) else return orders
     book = books.nearest(shelved, route, queue.holds[first].pickup) else return orders
-    branch = shelved[book]
-    at = readers.choose(queue, first, branch)
-    commitment = Commitment { book, branch, progress: :pulling }
-    shelved.swap_remove(book)
-    queue.commit(at, commitment, first: first)
-    orders.push(order_for(queue.holds[at], commitment))
+    at = readers.choose(queue, first, shelved[book])
+    order_pull(edit queue, edit shelved, book, at, 0, edit orders, first)
   }
+}
+
+// Nobody waits while a copy is free, everybody has the place that they had `before`, and all that
+// was required of the queue and the shelves still holds.
+spec fn are_settled(route: Route, before: Queue, queue: Queue, shelved: Map<Book, Branch>) -> Bool {
+  (shelved.is_empty() or every hold in queue.holds { hold.stage is not :waiting })
+    and queue.max_passes == before.max_passes
+    and same_places(before.holds, queue.holds)
+    and are_on(route, queue, shelved)
+    and are_apart(queue, shelved)
+}
+
+// Some of the copies that were `free` are being pulled for readers who were waiting, by orders that
+// follow the `earlier` ones. Nothing else has changed, and each copy is on the shelf that it was.
+spec fn only_pulls(
+  earlier: [Order],
+  orders: [Order],
+  before: Queue,
+  after: Queue,
+  free: Map<Book, Branch>,
+  still_free: Map<Book, Branch>,
+  today: Day,
+) -> Bool {
+  only_served(before.holds, after.holds)
+    and dates_served(before.holds, after.holds, today)
+    and adds_pulls(earlier, orders, before.holds, after.holds, free)
+    and (every book, branch in still_free { free.get(book) == branch })
+    and every book: Book {
+      every branch: Branch {
+        is_on_shelf(after, still_free, book, branch) == is_on_shelf(before, free, book, branch)
+      }
+    }
 }
 
 // The only changes are that waiting requests got copies, and those ahead counted a pass.
