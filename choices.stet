@@ -8,7 +8,7 @@
 //
 // To change a rule, change both versions, and then:
 // - `handle_all` in day.stet, which needn't choose a reader since only one can be waiting;
-// - `chooses_reader`, which is the claim about who gets a scanned copy;
+// - `chooses_reader` in promises.stet, which is the claim about who gets a scanned copy;
 // - `Model.choose` and `Model.pull_for` in tests/model.tests, which both versions are tested
 //   against;
 // - "How it decides" in README.md, and "Routing" in NOTES.md.
