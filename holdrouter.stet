@@ -22,8 +22,7 @@ import ./start {
 }
 import ./stock {
   Stock, any_order_will_do, begins_day, chases_requests, chooses_reader, day_keeps_held,
-  event_keeps_held, is_uncollected, keeps_copies, places_copy, redirects, staying, tracks_jobs,
-  tracks_shelves,
+  event_keeps_held, is_uncollected, places_copy, redirects, staying, title_keeps_event_promises,
 }
 
 // A day can't be taken back, so one that's further than this after the last is taken for a slip.
@@ -117,15 +116,10 @@ spec fn is_filed(
 // A title that has never been reported has no requests and no copies.
 spec fn Router.stock(self, title: Title) -> Stock { @stocks.get(title) else Stock.new(@max_passes) }
 
-// What every event promises. Its orders announce each change to this title's commitments, none of
-// those ends without cause, the shelves and the jobs follow the orders, and no other title has
-// changed. `book` is the copy that the event was about, if any. No other can be in hand.
+// An event has kept its promises for this title, and no other title has changed. `book` is the copy
+// that it was about, if any.
 spec fn reports(orders: [Order], before: Router, after: Router, title: Title, book: Book?) -> Bool {
-  announces(orders, before.holds(title), after.holds(title))
-    and handles_only(orders, book)
-    and keeps_copies(before.holds(title), after.holds(title), book)
-    and tracks_shelves(orders, before.stock(title), after.stock(title), book)
-    and tracks_jobs(orders, before.stock(title), after.stock(title), book, before.today)
+  title_keeps_event_promises(orders, before.stock(title), after.stock(title), book, before.today)
     and every other: Title {
       other == title or identical(after.stocks.get(other), before.stocks.get(other))
     }

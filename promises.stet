@@ -1,9 +1,26 @@
 // What each event and a start promise of one title. day.stet has what a new day does.
 part of stock
 
+// What every event promises. Its orders announce each change to the title's commitments, none of
+// those ends without cause, and the shelves and the jobs follow the orders. `reported` is the copy
+// that the event was about, if any. No other can be in hand.
+pub spec fn title_keeps_event_promises(
+  orders: [Order],
+  before: Stock,
+  after: Stock,
+  reported: Book?,
+  today: Day,
+) -> Bool {
+  announces(orders, before.queue.holds, after.queue.holds)
+    and handles_only(orders, reported)
+    and keeps_copies(before.queue.holds, after.queue.holds, reported)
+    and tracks_shelves(orders, before, after, reported)
+    and tracks_jobs(orders, before, after, reported, today)
+}
+
 // The record of what's on the shelves is what the caller was told to put there, less any copy that
 // it `reported` as in hand, lent or missing. A copy that's released on the hold shelf is sent for.
-pub spec fn tracks_shelves(orders: [Order], before: Stock, after: Stock, reported: Book?) -> Bool {
+spec fn tracks_shelves(orders: [Order], before: Stock, after: Stock, reported: Book?) -> Bool {
   opaque
   (every book: Book {
     every branch: Branch {
@@ -23,7 +40,7 @@ pub spec fn tracks_shelves(orders: [Order], before: Stock, after: Stock, reporte
 }
 
 // Jobs begin, end and are dated as the orders say.
-pub spec fn tracks_jobs(
+spec fn tracks_jobs(
   orders: [Order],
   before: Stock,
   after: Stock,
@@ -39,7 +56,7 @@ pub spec fn tracks_jobs(
 // A request that stays open keeps its copy, unless that's the one `reported`, or the request is
 // suspended, or its copy had yet to arrive and the reported one is set aside for it instead. That
 // copy stays at its stage, unless it was set aside and is to be pulled for another branch.
-pub spec fn keeps_copies(before: [Hold], after: [Hold], reported: Book?) -> Bool {
+spec fn keeps_copies(before: [Hold], after: [Hold], reported: Book?) -> Bool {
   opaque
   every was in before {
     every hold in after {

@@ -98,11 +98,7 @@ pub fn Stock.request(
   proved require @is_on(route) and route.has(pickup)
   proved require every hold in @queue.holds { hold.request != request }
   claim @is_on(route)
-  claim announces(result, old @queue.holds, @queue.holds)
-  claim handles_only(result, none)
-  claim tracks_shelves(result, old self, self, none)
-  claim tracks_jobs(result, old self, self, none, today)
-  claim keeps_copies(old @queue.holds, @queue.holds, none)
+  claim title_keeps_event_promises(result, old self, self, none, today)
   claim same_places(old @queue.holds + [Hold { request, pickup }], @queue.holds)
 
   var orders = List<Order>()
@@ -121,11 +117,7 @@ pub fn Stock.scan(
 ) -> List<Order> {
   proved require @is_on(route) and route.has(branch) and route.has(home else branch)
   claim @is_on(route)
-  claim announces(result, old @queue.holds, @queue.holds)
-  claim handles_only(result, book)
-  claim tracks_shelves(result, old self, self, book)
-  claim tracks_jobs(result, old self, self, book, today)
-  claim keeps_copies(old @queue.holds, @queue.holds, book)
+  claim title_keeps_event_promises(result, old self, self, book, today)
   claim places_copy(result, @queue.holds, book, branch, home else branch)
   claim chooses_reader(old @queue.holds, @queue.holds, @queue.max_passes, book, branch)
   claim every other: Book {
@@ -194,11 +186,7 @@ pub fn Stock.suspend(
     if hold.request == request { hold.day == end }
   }
 
-  claim announces(result, old @queue.holds, @queue.holds)
-  claim handles_only(result, none)
-  claim tracks_shelves(result, old self, self, none)
-  claim tracks_jobs(result, old self, self, none, today)
-  claim keeps_copies(old @queue.holds, @queue.holds, none)
+  claim title_keeps_event_promises(result, old self, self, none, today)
 
   var orders = List<Order>()
   at = position(@queue, request)
@@ -216,11 +204,7 @@ pub fn Stock.resume(edit self, route: Route, request: Request, today: Day = 0) -
     @is_suspended(other) == (other != request and (old self).is_suspended(other))
   }
 
-  claim announces(result, old @queue.holds, @queue.holds)
-  claim handles_only(result, none)
-  claim tracks_shelves(result, old self, self, none)
-  claim tracks_jobs(result, old self, self, none, today)
-  claim keeps_copies(old @queue.holds, @queue.holds, none)
+  claim title_keeps_event_promises(result, old self, self, none, today)
 
   var orders = List<Order>()
   at = position(@queue, request)
@@ -243,11 +227,7 @@ pub fn Stock.change_pickup(
     if (old self).is_on(route) and route.has(pickup) { @is_on(route) }
   }
 
-  claim announces(result, old @queue.holds, @queue.holds)
-  claim handles_only(result, none)
-  claim tracks_shelves(result, old self, self, none)
-  claim tracks_jobs(result, old self, self, none, today)
-  claim keeps_copies(old @queue.holds, @queue.holds, none)
+  claim title_keeps_event_promises(result, old self, self, none, today)
 
   at = position(@queue, request)
   hold = @queue.holds[at]
@@ -280,11 +260,7 @@ pub fn Stock.cancel(edit self, route: Route, request: Request, today: Day = 0) -
     @is_suspended(other) == (other != request and (old self).is_suspended(other))
   }
 
-  claim announces(result, old @queue.holds, @queue.holds)
-  claim handles_only(result, none)
-  claim tracks_shelves(result, old self, self, none)
-  claim tracks_jobs(result, old self, self, none, today)
-  claim keeps_copies(old @queue.holds, @queue.holds, none)
+  claim title_keeps_event_promises(result, old self, self, none, today)
   claim same_places_without(request, old @queue.holds, @queue.holds)
   claim every other: Request {
     @lists(other) == (other != request and (old self).lists(other))
@@ -310,11 +286,8 @@ pub fn Stock.fill(
     @is_suspended(other) == (other != request and (old self).is_suspended(other))
   }
 
-  claim announces(result, old @queue.holds, @queue.holds)
+  claim title_keeps_event_promises(result, old self, self, book, today)
   claim handles_only(result, none)
-  claim tracks_shelves(result, old self, self, book)
-  claim tracks_jobs(result, old self, self, book, today)
-  claim keeps_copies(old @queue.holds, @queue.holds, book)
   claim same_places_without(request, old @queue.holds, @queue.holds)
   claim every other: Request {
     @lists(other) == (other != request and (old self).lists(other))
@@ -359,11 +332,8 @@ pub fn Stock.fill(
 pub fn Stock.remove_book(edit self, route: Route, book: Book, today: Day = 0) -> List<Order> {
   proved require @is_on(route)
   claim @is_on(route)
-  claim announces(result, old @queue.holds, @queue.holds)
+  claim title_keeps_event_promises(result, old self, self, book, today)
   claim handles_only(result, none)
-  claim tracks_shelves(result, old self, self, book)
-  claim tracks_jobs(result, old self, self, book, today)
-  claim keeps_copies(old @queue.holds, @queue.holds, book)
   claim not @knows(book)
 
   var orders = List<Order>()

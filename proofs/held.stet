@@ -24,9 +24,7 @@ pub proof fn event_keeps_held(
   book: Book,
   branch: Branch,
 ) {
-  require keeps_copies(before.queue.holds, after.queue.holds, reported)
-  require tracks_shelves(orders, before, after, reported)
-  require tracks_jobs(orders, before, after, reported, today)
+  require title_keeps_event_promises(orders, before, after, reported, today)
   require before.is_held_at(book, branch) and book != reported
 
   claim after.is_held_at(book, branch)
