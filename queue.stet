@@ -176,7 +176,7 @@ pub fn Queue.leave_where(edit self, is_leaving: fn(Hold) -> Bool) -> List<Reques
 
 // Gives a request a copy, in place of any that it had. A caller that knows of nobody waiting ahead
 // of position `first` can say so, to save looking there.
-pub fn Queue.commit(edit self, at: Int, commitment: Commitment, day: Day = 0, first: Size = 0) {
+pub fn Queue.commit(edit self, at: Int, commitment: Commitment, day: Day, first: Size = 0) {
   require first <= at < @holds.size
   proved require every i in 0..first { @holds[i].stage is not :waiting }
   proved require at < @reach() and @holds[at].stage is not :suspended

@@ -8,9 +8,9 @@ fn pulling(book: Book) -> Commitment { Commitment { book, branch: 0, progress: :
 
 test "only the readers who are waiting ahead are passed over" {
   var queue = queue_of(5, 3)
-  queue.commit(0, pulling(100))
+  queue.commit(0, pulling(100), day: 0)
   queue.set_stage(1, :suspended)
-  queue.commit(3, pulling(101))
+  queue.commit(3, pulling(101), day: 0)
   expect queue.holds.map(hold => hold.passes) == [0, 0, 1, 0, 0]
   expect queue.find_holder(101) == 3 and queue.find_holder(102) is none
 }
@@ -18,7 +18,7 @@ test "only the readers who are waiting ahead are passed over" {
 test "a reader at the limit blocks those behind, while waiting" {
   var queue = queue_of(3, 1)
   expect queue.reach() == 3
-  queue.commit(1, pulling(100))
+  queue.commit(1, pulling(100), day: 0)
   expect queue.reach() == 1
   queue.set_stage(0, :suspended)
   expect queue.reach() == 3

@@ -93,7 +93,7 @@ pub fn Stock.request(
   route: Route,
   request: Request,
   pickup: Branch,
-  today: Day = 0,
+  today: Day,
 ) -> List<Order> {
   proved require @is_on(route) and route.has(pickup)
   proved require every hold in @queue.holds { hold.request != request }
@@ -113,7 +113,7 @@ pub fn Stock.scan(
   book: Book,
   branch: Branch,
   home: Branch?,
-  today: Day = 0,
+  today: Day,
 ) -> List<Order> {
   proved require @is_on(route) and route.has(branch) and route.has(home else branch)
   claim @is_on(route)
@@ -172,8 +172,8 @@ pub fn Stock.suspend(
   edit self,
   route: Route,
   request: Request,
-  end: Day = 0,
-  today: Day = 0,
+  end: Day,
+  today: Day,
 ) -> List<Order> {
   proved require @is_on(route) and @lists(request)
   claim @is_on(route)
@@ -197,7 +197,7 @@ pub fn Stock.suspend(
   orders
 }
 
-pub fn Stock.resume(edit self, route: Route, request: Request, today: Day = 0) -> List<Order> {
+pub fn Stock.resume(edit self, route: Route, request: Request, today: Day) -> List<Order> {
   proved require @is_on(route) and @lists(request)
   claim @is_on(route)
   claim every other: Request {
@@ -213,12 +213,7 @@ pub fn Stock.resume(edit self, route: Route, request: Request, today: Day = 0) -
   orders
 }
 
-pub fn Stock.change_pickup(
-  edit self,
-  request: Request,
-  pickup: Branch,
-  today: Day = 0,
-) -> List<Order> {
+pub fn Stock.change_pickup(edit self, request: Request, pickup: Branch, today: Day) -> List<Order> {
   proved require @lists(request)
   claim costs_nothing(request, old @queue.holds, @queue.holds)
   claim redirects(result, old @queue.holds, @queue.holds, request, pickup, today)
@@ -253,7 +248,7 @@ pub fn Stock.change_pickup(
   }
 }
 
-pub fn Stock.cancel(edit self, route: Route, request: Request, today: Day = 0) -> List<Order> {
+pub fn Stock.cancel(edit self, route: Route, request: Request, today: Day) -> List<Order> {
   proved require @is_on(route) and @lists(request)
   claim @is_on(route)
   claim every other: Request {
@@ -278,7 +273,7 @@ pub fn Stock.fill(
   route: Route,
   request: Request,
   book: Book,
-  today: Day = 0,
+  today: Day,
 ) -> List<Order> {
   proved require @is_on(route) and @lists(request)
   claim @is_on(route)
@@ -329,7 +324,7 @@ pub fn Stock.fill(
 }
 
 // Does without a copy that's missing, or lent to somebody with no request.
-pub fn Stock.remove_book(edit self, route: Route, book: Book, today: Day = 0) -> List<Order> {
+pub fn Stock.remove_book(edit self, route: Route, book: Book, today: Day) -> List<Order> {
   proved require @is_on(route)
   claim @is_on(route)
   claim title_keeps_event_promises(result, old self, self, book, today)
