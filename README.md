@@ -170,6 +170,7 @@ For every sequence of events and days, whether the router came from `New`, `Star
 | holdrouter.stet | The exports, which check each report and find its title |
 | stock.stet | The routing of one title's copies |
 | start.stet | The work that a router starts from, and its checks |
+| scan.stet | Where a scanned copy goes |
 | stock_terms.stet, promises.stet | The spec functions that its claims use |
 | choices.stet | The routing rules: which reader gets a copy, and which free copy is pulled |
 | pulls.stet | The pulling of free copies for readers who are waiting |

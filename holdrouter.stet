@@ -10,7 +10,7 @@ import bytes { Bytes }
 import crc
 import ./ids { Book, Branch, Day, Request, Title }
 import ./jobs { Allowances, Chase, Job, keeps_ends }
-import ./orders { Order, announces, announces_in_any_order, handles_only, is_ready, release_first }
+import ./orders { Order, announces_in_any_order, is_ready, release_first }
 import ./queue {
   Commitment, Hold, costs_nothing, passes_are_counted, same_places, same_places_without,
 }

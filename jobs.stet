@@ -16,6 +16,8 @@ pub fn Errand.of(job: Job) -> Errand {
   Errand { action, branch: job.order.branch, day: job.day }
 }
 
+pub fn Errand.order(self, book: Book) -> Order { Order { action: @action, book, branch: @branch } }
+
 // How many days a request's job may take before it's overdue.
 pub data Allowances { pull: Int, van: Int, hold_shelf: Int }
 

@@ -1,6 +1,7 @@
-// Routes the copies of one title among the readers who want it.
+// Routes the copies of one title among the readers who want it. Its events are here, apart from a
+// scan and a new day, which have scan.stet and day.stet.
 
-part choices, day, promises, pulls, stock_terms
+part choices, day, promises, pulls, scan, stock_terms
 part proofs/day, proofs/fill, proofs/held
 
 import bytes { Bytes }
@@ -105,67 +106,6 @@ pub fn Stock.request(
   @queue.join(request, pickup)
   settle(edit @queue, edit @shelved, route, today, edit orders)
   orders
-}
-
-pub fn Stock.scan(
-  edit self,
-  route: Route,
-  book: Book,
-  branch: Branch,
-  home: Branch?,
-  today: Day,
-) -> List<Order> {
-  proved require @is_on(route) and route.has(branch) and route.has(home else branch)
-  claim @is_on(route)
-  claim title_keeps_event_promises(result, old self, self, book, today)
-  claim places_copy(result, @queue.holds, book, branch, home else branch)
-  claim chooses_reader(old @queue.holds, @queue.holds, @queue.max_passes, book, branch)
-  claim every other: Book {
-    if other != book and @knows(other) { (old self).knows(other) }
-  }
-
-  @shelved.swap_remove(book)
-  errand = @errands.swap_remove(book)
-  if @queue.find_holder(book) is some(at) {
-    hold = @queue.holds[at]
-    commitment = in_hand(book, branch, hold.pickup)
-
-    // A scan that repeats a job keeps its day.
-    is_repeat = hold.stage is :committed(had) and had.progress == commitment.progress
-    @queue.set_stage(at, :committed(commitment), if is_repeat { hold.day } else { today })
-
-    // A copy that has strayed from the hold shelf keeps its reader, whose notice is withdrawn.
-    if hold.stage is :committed(had) and had.progress is :set_aside and branch != hold.pickup {
-      return [release_order(hold, had), order_for(hold, commitment)]
-    }
-
-    return [order_for(hold, commitment)]
-  }
-
-  if choose_reader(@queue, branch, can_take_return) is some(at) {
-    var orders = List<Order>()
-    hold = @queue.holds[at]
-    commitment = in_hand(book, branch, hold.pickup)
-    @queue.commit(at, commitment, today)
-    free_book_of(hold, edit @shelved, edit @errands, today, edit orders)
-    orders.push(order_for(hold, commitment))
-    settle(edit @queue, edit @shelved, route, today, edit orders)
-    return orders
-  }
-
-  if home is some(owner) and owner != branch {
-    day = if errand is some(had) and had.action is :ship and had.branch == owner {
-      had.day
-    } else {
-      today
-    }
-
-    @errands[book] = Errand { action: :ship, branch: owner, day }
-    return [Order { action: :ship, book, branch: owner }]
-  }
-
-  @shelved[book] = branch
-  [Order { action: :shelve, book, branch }]
 }
 
 pub fn Stock.suspend(
@@ -370,7 +310,7 @@ pub fn Stock.jobs(self, title: Title, branch: Branch) -> List<Job> {
           and not _rest.has(job.order.book))
     }
 
-    order = Order { action: errand.action, book, branch: errand.branch }
+    order = errand.order(book)
     if order.branch == branch { jobs.push(Job { order, title, day: errand.day }) }
   }
 
@@ -438,11 +378,6 @@ fn free_book_of(
       orders.push(Order { action: :pull, book, branch })
     }
   }
-}
-
-// The commitment of a copy that has just been scanned at `branch`.
-fn in_hand(book: Book, branch: Branch, pickup: Branch) -> Commitment {
-  Commitment { book, branch, progress: if branch == pickup { :set_aside } else { :traveling } }
 }
 
 fn order_for(hold: Hold, commitment: Commitment) -> Order {

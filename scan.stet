@@ -1,0 +1,104 @@
+// Where a copy goes when it's scanned.
+part of stock
+
+// A copy that's committed stays with its request. Any other goes to a reader, or else home.
+pub fn Stock.scan(
+  edit self,
+  route: Route,
+  book: Book,
+  branch: Branch,
+  home: Branch?,
+  today: Day,
+) -> List<Order> {
+  proved require @is_on(route) and route.has(branch) and route.has(home else branch)
+  claim @is_on(route)
+  claim title_keeps_event_promises(result, old self, self, book, today)
+  claim places_copy(result, @queue.holds, book, branch, home else branch)
+  claim chooses_reader(old @queue.holds, @queue.holds, @queue.max_passes, book, branch)
+  claim every other: Book {
+    if other != book and @knows(other) { (old self).knows(other) }
+  }
+
+  @shelved.swap_remove(book)
+  errand = @errands.swap_remove(book)
+  if @queue.find_holder(book) is some(at) {
+    move_on(edit @queue, at, branch, today)
+  } else if choose_reader(@queue, branch, can_take_return) is some(at) {
+    var orders = give_to_reader(edit @queue, edit @shelved, edit @errands, at, book, branch, today)
+    settle(edit @queue, edit @shelved, route, today, edit orders)
+    orders
+  } else {
+    [send_home(edit @shelved, edit @errands, book, branch, home else branch, errand, today)]
+  }
+}
+
+// Sets aside or ships the copy that's already committed to the request at `at`.
+fn move_on(edit queue: Queue, at: Int, branch: Branch, today: Day) -> List<Order> {
+  proved require 0 <= at < queue.holds.size and queue.holds[at].book() is not none
+
+  hold = queue.holds[at]
+  :committed(had) = hold.stage else panic("the request has a copy")
+  commitment = in_hand(had.book, branch, hold.pickup)
+  order = order_for(hold, commitment)
+  day = date_job(order, (order_for(hold, had), hold.day), today)
+  queue.set_stage(at, :committed(commitment), day)
+
+  // A copy that has strayed from the hold shelf keeps its reader, whose notice is withdrawn.
+  has_strayed = had.progress is :set_aside and branch != hold.pickup
+  if has_strayed { [release_order(hold, had), order] } else { [order] }
+}
+
+// Commits the copy to the request at `at`, and frees any other that was on its way to that reader.
+fn give_to_reader(
+  edit queue: Queue,
+  edit shelved: Map<Book, Branch>,
+  edit errands: Map<Book, Errand>,
+  at: Int,
+  book: Book,
+  branch: Branch,
+  today: Day,
+) -> List<Order> {
+  proved require 0 <= at < queue.reach() and queue.holds[at].stage is not :suspended
+  proved require every hold in queue.holds { hold.book() != book }
+
+  var orders = List<Order>()
+  hold = queue.holds[at]
+  commitment = in_hand(book, branch, hold.pickup)
+  queue.commit(at, commitment, today)
+  free_book_of(hold, edit shelved, edit errands, today, edit orders)
+  orders.push(order_for(hold, commitment))
+  orders
+}
+
+// Shelves a copy that nobody wants if it's at home, and otherwise ships it there. `had` is the job
+// that it had until this scan.
+fn send_home(
+  edit shelved: Map<Book, Branch>,
+  edit errands: Map<Book, Errand>,
+  book: Book,
+  branch: Branch,
+  home: Branch,
+  had: Errand?,
+  today: Day,
+) -> Order {
+  if branch == home {
+    shelved[book] = branch
+    return Order { action: :shelve, book, branch }
+  }
+
+  order = Order { action: :ship, book, branch: home }
+  day = date_job(order, had.map(job => (job.order(book), job.day)), today)
+  errands[book] = Errand { action: :ship, branch: home, day }
+  order
+}
+
+// Returns the day of the job that a scan orders, given the order and day of any that the copy
+// `had`. A scan that repeats a job keeps its day.
+fn date_job(order: Order, had: (Order, Day)?, today: Day) -> Day {
+  if had is some((earlier, day)) and earlier == order { day } else { today }
+}
+
+// The commitment of a copy that has just been scanned at `branch`.
+fn in_hand(book: Book, branch: Branch, pickup: Branch) -> Commitment {
+  Commitment { book, branch, progress: if branch == pickup { :set_aside } else { :traveling } }
+}
