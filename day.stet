@@ -51,8 +51,8 @@ pub spec fn is_uncollected(hold: Hold, today: Day, allowances: Allowances) -> Bo
 spec fn is_overdue(hold: Hold, progress: Progress, today: Day, allowance: Int) -> Bool {
   hold.stage is :committed(commitment)
     and commitment.progress == progress
-    and hold.day != 0
-    and today >= hold.day + allowance
+    and hold.job_day() != 0
+    and today >= hold.job_day() + allowance
 }
 
 // A request that's due has one of the copies that were `free` pulled. If none is left, it waits.
@@ -68,11 +68,11 @@ spec fn is_chased(
   is_served = hold.stage is :committed(has)
     and has.progress is :pulling
     and free.get(has.book) == has.branch
-    and hold.day == today
+    and hold.job_day() == today
   is_handled = is_overdue(was, :pulling, today, allowances.pull)
     or is_overdue(was, :pulling_from_hold_shelf, today, allowances.pull)
     or is_overdue(was, :traveling, today, allowances.van)
-    or (was.stage is :suspended and 0 < was.day <= today)
+    or 0 < was.suspension_end() <= today
   hold.request == was.request
     and hold.pickup == was.pickup
     and hold.passes == was.passes
@@ -222,13 +222,13 @@ fn handle_all(
     invariant adds_errands(orders, before.errands, errands, today)
 
     hold = queue.holds[at]
-    if hold.stage is :committed(_) and hold.day == 0 {
-      queue.set_stage(at, hold.stage, today)
+    if hold.stage is :committed(had) and hold.job_day() == 0 {
+      queue.set_job(at, had, today)
     } else if expires(hold, today, allowances) {
       free_book_of(hold, edit shelved, edit errands, today, edit orders)
     } else if is_due(hold, today, allowances) {
       search_for_book_of(hold, edit errands, today, edit orders)
-      queue.set_stage(at, :waiting)
+      queue.set_waiting(at)
       book = books.nearest(shelved, route, hold.pickup) else continue
       order_pull(edit queue, edit shelved, book, at, today, edit orders, first: at)
     }
@@ -239,12 +239,13 @@ fn handle_all(
 
 // Its job is overdue, or its suspension has ended.
 fn is_due(hold: Hold, today: Day, allowances: Allowances) -> Bool {
-  hold.day > 0 and match hold.stage {
+  match hold.stage {
     :waiting => false
-    :suspended => today >= hold.day
+    :suspended => 0 < hold.suspension_end() <= today
 
     // Adding an allowance to a day could overflow.
-    :committed(commitment) => today - hold.day >= allowances.of(commitment.progress)
+    :committed(commitment) =>
+      hold.job_day() > 0 and today - hold.job_day() >= allowances.of(commitment.progress)
   }
 }
 

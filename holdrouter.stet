@@ -300,7 +300,7 @@ export fn Router.suspend(edit self, request: Request, end: Int = 0) -> List<Orde
   claim every title: Title { keeps_ends((old self).holds(title), @holds(title), request) }
   claim if succeeds {
     every hold in @holds(@request_titles[request]) {
-      if hold.request == request { hold.day == end }
+      if hold.request == request { hold.suspension_end() == end }
     }
   }
 

@@ -37,9 +37,11 @@ pub spec fn dates_jobs(before: [Hold], after: [Hold], today: Day) -> Bool {
   opaque
   every hold in after {
     (every was in before {
-      if is_same_job(was, hold) { hold.day == was.day }
+      if is_same_job(was, hold) { hold.job_day() == was.job_day() }
     })
-      and (hold.book() is none or hold.day == today or any was in before { is_same_job(was, hold) })
+      and (hold.book() is none
+        or hold.job_day() == today
+        or any was in before { is_same_job(was, hold) })
   }
 }
 
@@ -60,7 +62,9 @@ pub spec fn keeps_ends(before: [Hold], after: [Hold], just_suspended: Request?) 
   every hold in after {
     if hold.stage is :suspended and hold.request != just_suspended {
       any was in before {
-        was.request == hold.request and was.stage is :suspended and was.day == hold.day
+        was.request == hold.request
+          and was.stage is :suspended
+          and was.suspension_end() == hold.suspension_end()
       }
     }
   }
@@ -94,7 +98,7 @@ pub spec fn tracks_errands(
   })
     and (every was in before {
       if was.book() is some(book) and book != reported and is_left_on_van(was, after) {
-        has.get(book) == Errand { action: :ship, branch: was.pickup, day: was.day }
+        has.get(book) == Errand { action: :ship, branch: was.pickup, day: was.job_day() }
       }
     })
     and (every book, errand in had { book == reported or has.get(book) == errand })

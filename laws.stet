@@ -241,7 +241,9 @@ pub proof fn a_day_does_no_harm(
   require reports_day(orders, before, after, allowances) and before.holds(title).has(was)
 
   claim after.stock(title).lists(was.request)
-    or (is_ready(was) and was.day > 0 and after.today - was.day >= allowances.hold_shelf)
+    or (is_ready(was)
+      and was.job_day() > 0
+      and after.today - was.job_day() >= allowances.hold_shelf)
   claim same_places(staying(before.holds(title), after.today, allowances), after.holds(title))
   claim every hold in after.holds(title) {
     if hold.request == was.request { hold.passes == was.passes }

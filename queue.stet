@@ -14,8 +14,10 @@ pub data Commitment { book: Book, branch: Branch, progress: Progress }
 
 pub type Stage = waiting | suspended | committed(Commitment)
 
-// An open request. `passes` is how often it has been passed over. If it has a copy, `day` is the
-// day of that copy's job, and if it's suspended, the day that the suspension ends.
+// An open request. `passes` is how often it has been passed over.
+//
+// A request never has both a job and a suspension, and snapshots store the day of either as `day`.
+// So read it by `job_day` or `suspension_end`, unless you mean whichever it is.
 pub data Hold {
   request: Request,
   pickup: Branch,
@@ -29,6 +31,21 @@ pub fn Hold.book(self) -> Book? {
   claim if @stage is :committed(commitment) { result == commitment.book } else { result is none }
 
   if @stage is :committed(commitment) { commitment.book } else { none }
+}
+
+// Returns the day of its copy's job, or 0 if it has no copy.
+pub fn Hold.job_day(self) -> Day {
+  // Claims read days through this and `suspension_end`, so they mustn't hide one.
+  claim result == if @book() is none { 0 } else { @day }
+
+  if @stage is :committed(_) { @day } else { 0 }
+}
+
+// Returns the day that its suspension ends, or 0 if that has no end or it isn't suspended.
+pub fn Hold.suspension_end(self) -> Day {
+  claim result == if @stage is :suspended { @day } else { 0 }
+
+  if @stage is :suspended { @day } else { 0 }
 }
 
 pub type Queue { pub readonly max_passes: Size, pub readonly holds: List<Hold> = [] }
@@ -176,12 +193,12 @@ pub fn Queue.leave_where(edit self, is_leaving: fn(Hold) -> Bool) -> List<Reques
 
 // Gives a request a copy, in place of any that it had. A caller that knows of nobody waiting ahead
 // of position `first` can say so, to save looking there.
-pub fn Queue.commit(edit self, at: Int, commitment: Commitment, day: Day, first: Size = 0) {
+pub fn Queue.commit(edit self, at: Int, commitment: Commitment, job_day: Day, first: Size = 0) {
   require first <= at < @holds.size
   proved require every i in 0..first { @holds[i].stage is not :waiting }
   proved require at < @reach() and @holds[at].stage is not :suspended
   proved require every hold in @holds { hold.book() != commitment.book }
-  claim @holds[at] == Hold { ..(old @holds)[at], stage: :committed(commitment), day }
+  claim @holds[at] == Hold { ..(old @holds)[at], stage: :committed(commitment), day: job_day }
 
   // Each reader who's waiting ahead of it is passed over once, and nobody else is.
   claim every i in 0..@holds.size {
@@ -197,7 +214,7 @@ pub fn Queue.commit(edit self, at: Int, commitment: Commitment, day: Day, first:
   }
 
   @holds[at].stage = :committed(commitment)
-  @holds[at].day = day
+  @holds[at].day = job_day
 }
 
 // Changes where a request is collected, and nothing else.
@@ -210,8 +227,30 @@ pub fn Queue.set_pickup(edit self, at: Int, pickup: Branch) {
   @holds[at].pickup = pickup
 }
 
+// Has a request wait, with no copy.
+pub fn Queue.set_waiting(edit self, at: Int) {
+  require 0 <= at < @holds.size
+
+  @set_stage(at, :waiting, 0)
+}
+
+// Suspends a request, with no copy, until the day `end`.
+pub fn Queue.set_suspended(edit self, at: Int, end: Day) {
+  require 0 <= at < @holds.size
+
+  @set_stage(at, :suspended, end)
+}
+
+// Records how far a request's own copy has got, and the day of that job.
+pub fn Queue.set_job(edit self, at: Int, commitment: Commitment, job_day: Day) {
+  require 0 <= at < @holds.size
+  proved require @holds[at].book() == commitment.book
+
+  @set_stage(at, :committed(commitment), job_day)
+}
+
 // Changes a request's stage and day, without giving it a copy that it doesn't already have.
-pub fn Queue.set_stage(edit self, at: Int, stage: Stage, day: Day = 0) {
+fn Queue.set_stage(edit self, at: Int, stage: Stage, day: Day) {
   require 0 <= at < @holds.size
   proved require if stage is :committed(commitment) { @holds[at].book() == commitment.book }
   claim every i in 0..@holds.size {

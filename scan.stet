@@ -40,8 +40,8 @@ fn move_on(edit queue: Queue, at: Int, branch: Branch, today: Day) -> List<Order
   :committed(had) = hold.stage else panic("the request has a copy")
   commitment = in_hand(had.book, branch, hold.pickup)
   order = order_for(hold, commitment)
-  day = date_job(order, (order_for(hold, had), hold.day), today)
-  queue.set_stage(at, :committed(commitment), day)
+  day = date_job(order, (order_for(hold, had), hold.job_day()), today)
+  queue.set_job(at, commitment, day)
 
   // A copy that has strayed from the hold shelf keeps its reader, whose notice is withdrawn.
   has_strayed = had.progress is :set_aside and branch != hold.pickup

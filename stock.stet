@@ -123,7 +123,7 @@ pub fn Stock.suspend(
 
   claim keeps_ends(old @queue.holds, @queue.holds, request)
   claim every hold in @queue.holds {
-    if hold.request == request { hold.day == end }
+    if hold.request == request { hold.suspension_end() == end }
   }
 
   claim title_keeps_event_promises(result, old self, self, none, today)
@@ -131,7 +131,7 @@ pub fn Stock.suspend(
   var orders = List<Order>()
   at = position(@queue, request)
   hold = @queue.holds[at]
-  @queue.set_stage(at, :suspended, end)
+  @queue.set_suspended(at, end)
   free_book_of(hold, edit @shelved, edit @errands, today, edit orders)
   settle(edit @queue, edit @shelved, route, today, edit orders)
   orders
@@ -148,7 +148,7 @@ pub fn Stock.resume(edit self, route: Route, request: Request, today: Day) -> Li
 
   var orders = List<Order>()
   at = position(@queue, request)
-  if @queue.holds[at].stage is :suspended { @queue.set_stage(at, :waiting) }
+  if @queue.holds[at].stage is :suspended { @queue.set_waiting(at) }
   settle(edit @queue, edit @shelved, route, today, edit orders)
   orders
 }
@@ -175,14 +175,14 @@ pub fn Stock.change_pickup(edit self, request: Request, pickup: Branch, today: D
 
     // The copy's shipment begins again, since it may have further to go.
     :traveling => {
-      @queue.set_stage(at, hold.stage, today)
+      @queue.set_job(at, had, today)
       []
     }
 
     // It's on the wrong hold shelf now, so its notice is withdrawn.
     :set_aside => {
       pull = Commitment { ..had, progress: :pulling_from_hold_shelf }
-      @queue.set_stage(at, :committed(pull), today)
+      @queue.set_job(at, pull, today)
       [release_order(hold, had), order_for(hold, pull)]
     }
   }
@@ -292,13 +292,13 @@ pub fn Stock.jobs(self, title: Title, branch: Branch) -> List<Job> {
     invariant every job: Job {
       jobs.has(job)
         == (job.title == title and job.order.branch == branch and any i in 0..at {
-          directs(job.order, @queue.holds[i]) and @queue.holds[i].day == job.day
+          directs(job.order, @queue.holds[i]) and @queue.holds[i].job_day() == job.day
         })
     }
 
     :committed(commitment) = hold.stage else continue
     order = order_for(hold, commitment)
-    if order.branch == branch { jobs.push(Job { order, title, day: hold.day }) }
+    if order.branch == branch { jobs.push(Job { order, title, day: hold.job_day() }) }
   }
 
   for book, errand in @errands {
@@ -348,7 +348,7 @@ fn forget(
     orders.push(release_order(queue.holds[at], commitment))
   }
 
-  queue.set_stage(at, :waiting)
+  queue.set_waiting(at)
 }
 
 fn position(queue: Queue, request: Request) -> Int {
@@ -372,7 +372,7 @@ fn free_book_of(
     :pulling => shelved[book] = branch
 
     // These aren't on the open shelves, so they're routed at their next scan.
-    :traveling => errands[book] = Errand { action: :ship, branch: hold.pickup, day: hold.day }
+    :traveling => errands[book] = Errand { action: :ship, branch: hold.pickup, day: hold.job_day() }
     :set_aside | :pulling_from_hold_shelf => {
       errands[book] = Errand { action: :pull, branch, day: today }
       orders.push(Order { action: :pull, book, branch })

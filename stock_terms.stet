@@ -24,7 +24,7 @@ spec fn is_known(queue: Queue, shelved: Map<Book, Branch>, book: Book) -> Bool {
 
 // The order is outstanding, and has been since this day.
 pub spec fn Stock.has_job(self, order: Order, day: Day) -> Bool {
-  (any hold in @queue.holds { directs(order, hold) and hold.day == day })
+  (any hold in @queue.holds { directs(order, hold) and hold.job_day() == day })
     or (order.request is none
       and @errands.get(order.book) == Errand { action: order.action, branch: order.branch, day })
 }

@@ -93,7 +93,7 @@ proof fn closing_only_frees(
       :pulling => shelved.get(had.book) == had.branch and not errands.has(had.book)
       :traveling => not shelved.has(had.book)
         and errands.get(had.book)
-          == Errand { action: :ship, branch: closed.pickup, day: closed.day }
+          == Errand { action: :ship, branch: closed.pickup, day: closed.job_day() }
       :set_aside | :pulling_from_hold_shelf => not shelved.has(had.book)
         and errands.get(had.book) == Errand { action: :pull, branch: had.branch, day: today }
     }

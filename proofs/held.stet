@@ -4,7 +4,7 @@ part of stock
 pub spec fn Stock.job_of(self, title: Title, book: Book) -> Job? {
   if @queue.holds.first_where(hold => hold.book() == book) is some(hold)
       and hold.stage is :committed(commitment) {
-    return Job { order: order_for(hold, commitment), title, day: hold.day }
+    return Job { order: order_for(hold, commitment), title, day: hold.job_day() }
   }
 
   errand = try @errands.get(book)
