@@ -93,7 +93,7 @@ spec fn sends_for_copies(orders: [Order], before: Stock, after: Stock, today: Da
       has_ended(was, after.queue.holds) and sends_for(order, was)
     }
   })
-    and adds_errands(orders, before.errands, after.errands, today)
+    and adds_no_request_jobs(orders, before.no_request_jobs, after.no_request_jobs, today)
     and every book: Book {
       every branch: Branch {
         after.has_on_shelf(book, branch)
@@ -113,15 +113,15 @@ spec fn sends_for(order: Order, was: Hold) -> Bool {
     }
 }
 
-spec fn adds_errands(
+spec fn adds_no_request_jobs(
   orders: [Order],
-  had: Map<Book, Errand>,
-  has: Map<Book, Errand>,
+  had: Map<Book, NoRequestJob>,
+  has: Map<Book, NoRequestJob>,
   today: Day,
 ) -> Bool {
   (every order in orders {
     if order.request is none {
-      has.get(order.book) == Errand { action: order.action, branch: order.branch, day: today }
+      has.get(order.book) == NoRequestJob { action: order.action, branch: order.branch, day: today }
     }
   })
     and every book: Book {
@@ -130,11 +130,11 @@ spec fn adds_errands(
     }
 }
 
-spec fn dated(errand: Errand?, today: Day) -> Errand? {
-  if errand is some(undated) and undated.day == 0 {
-    Errand { ..undated, day: today }
+spec fn dated(job: NoRequestJob?, today: Day) -> NoRequestJob? {
+  if job is some(undated) and undated.day == 0 {
+    NoRequestJob { ..undated, day: today }
   } else {
-    errand
+    job
   }
 }
 
@@ -155,11 +155,11 @@ pub fn Stock.begin_day(edit self, route: Route, today: Day, allowances: Allowanc
     @lists(request) == ((old self).lists(request) and not result.expired.has(request))
   }
 
-  date_errands(edit @errands, today)
+  date_no_request_jobs(edit @no_request_jobs, today)
   orders = handle_all(
     edit @queue,
     edit @shelved,
-    edit @errands,
+    edit @no_request_jobs,
     route,
     today,
     allowances,
@@ -177,7 +177,7 @@ pub fn Stock.begin_day(edit self, route: Route, today: Day, allowances: Allowanc
     handled,
     @queue,
     @shelved,
-    @errands,
+    @no_request_jobs,
     orders,
     route,
     today,
@@ -187,11 +187,13 @@ pub fn Stock.begin_day(edit self, route: Route, today: Day, allowances: Allowanc
   Chase { orders, expired }
 }
 
-fn date_errands(edit errands: Map<Book, Errand>, today: Day) {
-  claim every book: Book { errands.get(book) == dated((old errands).get(book), today) }
+fn date_no_request_jobs(edit no_request_jobs: Map<Book, NoRequestJob>, today: Day) {
+  claim every book: Book {
+    no_request_jobs.get(book) == dated((old no_request_jobs).get(book), today)
+  }
 
-  for _, edit errand in errands {
-    if errand.day == 0 { errand.day = today }
+  for _, edit job in no_request_jobs {
+    if job.day == 0 { job.day = today }
   }
 }
 
@@ -199,7 +201,7 @@ fn date_errands(edit errands: Map<Book, Errand>, today: Day) {
 fn handle_all(
   edit queue: Queue,
   edit shelved: Map<Book, Branch>,
-  edit errands: Map<Book, Errand>,
+  edit no_request_jobs: Map<Book, NoRequestJob>,
   route: Route,
   today: Day,
   allowances: Allowances,
@@ -208,10 +210,10 @@ fn handle_all(
   proved require before.is_on(route)
     and queue == before.queue
     and identical(shelved, before.shelved)
-  proved require adds_errands([], before.errands, errands, today)
+  proved require adds_no_request_jobs([], before.no_request_jobs, no_request_jobs, today)
   claim queue.max_passes == old queue.max_passes
   claim are_handled(before, queue.holds.size, queue.holds, shelved, result, today, allowances)
-  claim adds_errands(result, before.errands, errands, today)
+  claim adds_no_request_jobs(result, before.no_request_jobs, no_request_jobs, today)
 
   if queue.holds.is_empty() { return [] }
 
@@ -219,15 +221,15 @@ fn handle_all(
   for at in 0..queue.holds.size {
     invariant books.covers(shelved) and queue.max_passes == old queue.max_passes
     invariant are_handled(before, at, queue.holds, shelved, orders, today, allowances)
-    invariant adds_errands(orders, before.errands, errands, today)
+    invariant adds_no_request_jobs(orders, before.no_request_jobs, no_request_jobs, today)
 
     hold = queue.holds[at]
     if hold.stage is :committed(had) and hold.job_day() == 0 {
       queue.set_job(at, had, today)
     } else if expires(hold, today, allowances) {
-      free_book_of(hold, edit shelved, edit errands, today, edit orders)
+      free_book_of(hold, edit shelved, edit no_request_jobs, today, edit orders)
     } else if is_due(hold, today, allowances) {
-      search_for_book_of(hold, edit errands, today, edit orders)
+      search_for_book_of(hold, edit no_request_jobs, today, edit orders)
       queue.set_waiting(at)
       book = books.nearest(shelved, route, hold.pickup) else continue
       order_pull(edit queue, edit shelved, book, at, today, edit orders, first: at)
@@ -257,12 +259,16 @@ fn expires(hold: Hold, today: Day, allowances: Allowances) -> Bool {
 // Releases any copy that `hold` has, and has it searched for where it was last seen.
 fn search_for_book_of(
   hold: Hold,
-  edit errands: Map<Book, Errand>,
+  edit no_request_jobs: Map<Book, NoRequestJob>,
   today: Day,
   edit orders: List<Order>,
 ) {
   :committed(commitment) = hold.stage else return
   orders.push(release_order(hold, commitment))
   orders.push(Order { action: :search, book: commitment.book, branch: commitment.branch })
-  errands[commitment.book] = Errand { action: :search, branch: commitment.branch, day: today }
+  no_request_jobs[commitment.book] = NoRequestJob {
+    action: :search,
+    branch: commitment.branch,
+    day: today,
+  }
 }

@@ -110,7 +110,7 @@ spec fn is_filed(
       if hold.book() is some(book) { book_titles.get(book) == title }
     })
     and (every book, _ in stock.shelved { book_titles.get(book) == title })
-    and (every book, _ in stock.errands { book_titles.get(book) == title })
+    and (every book, _ in stock.no_request_jobs { book_titles.get(book) == title })
 }
 
 // A title that has never been reported has no requests and no copies.

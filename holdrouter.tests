@@ -136,7 +136,9 @@ fn work_through(take router: Router) {
   for book in router.book_titles.keys() { orders += router.remove_book(book) }
   expect orders.all(order => router.route.has(order.branch))
   expect router.request_titles.is_empty()
-  expect router.stocks.all((_, stock) => stock.shelved.is_empty() and stock.errands.is_empty())
+  expect router.stocks.all(
+    (_, stock) => stock.shelved.is_empty() and stock.no_request_jobs.is_empty()
+  )
 }
 
 test "a snapshot with any byte changed and a good checksum is refused, or else works" {

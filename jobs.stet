@@ -8,15 +8,17 @@ import ./queue { Commitment, Hold, Progress }
 pub data Job { order: Order, title: Title, day: Day }
 
 // What's recorded of a job with no request. A request's job is read from its commitment.
-pub data Errand { action: Action, branch: Branch, day: Day }
+pub data NoRequestJob { action: Action, branch: Branch, day: Day }
 
 // A pull with no request is always from the hold shelf, so there's only one kind.
-pub fn Errand.of(job: Job) -> Errand {
+pub fn NoRequestJob.of(job: Job) -> NoRequestJob {
   action: Action = if job.order.action is :pull_from_hold_shelf { :pull } else { job.order.action }
-  Errand { action, branch: job.order.branch, day: job.day }
+  NoRequestJob { action, branch: job.order.branch, day: job.day }
 }
 
-pub fn Errand.order(self, book: Book) -> Order { Order { action: @action, book, branch: @branch } }
+pub fn NoRequestJob.order(self, book: Book) -> Order {
+  Order { action: @action, book, branch: @branch }
+}
 
 // How many days a request's job may take before it's overdue.
 pub data Allowances { pull: Int, van: Int, hold_shelf: Int }
@@ -73,44 +75,44 @@ pub spec fn keeps_ends(before: [Hold], after: [Hold], just_suspended: Request?) 
 // An order with no request begins a job today, unless it's to shelve or repeats one. Otherwise the
 // copy that was `reported` has none, one that's released on the van keeps its shipment, and every
 // other copy's is as it was.
-pub spec fn tracks_errands(
+pub spec fn tracks_no_request_jobs(
   orders: [Order],
   before: [Hold],
   after: [Hold],
-  had: Map<Book, Errand>,
-  has: Map<Book, Errand>,
+  had: Map<Book, NoRequestJob>,
+  has: Map<Book, NoRequestJob>,
   reported: Book?,
   today: Day,
 ) -> Bool {
   opaque
   (every order in orders {
-    if begins_errand(order) {
-      spec day = if had.get(order.book) is some(errand)
-          and errand.action == order.action
-          and errand.branch == order.branch {
-        errand.day
+    if begins_no_request_job(order) {
+      spec day = if had.get(order.book) is some(job)
+          and job.action == order.action
+          and job.branch == order.branch {
+        job.day
       } else {
         today
       }
 
-      has.get(order.book) == Errand { action: order.action, branch: order.branch, day }
+      has.get(order.book) == NoRequestJob { action: order.action, branch: order.branch, day }
     }
   })
     and (every was in before {
       if was.book() is some(book) and book != reported and is_left_on_van(was, after) {
-        has.get(book) == Errand { action: :ship, branch: was.pickup, day: was.job_day() }
+        has.get(book) == NoRequestJob { action: :ship, branch: was.pickup, day: was.job_day() }
       }
     })
-    and (every book, errand in had { book == reported or has.get(book) == errand })
+    and (every book, job in had { book == reported or has.get(book) == job })
     and every book: Book {
-      (any order in orders { order.book == book and begins_errand(order) })
+      (any order in orders { order.book == book and begins_no_request_job(order) })
         or (book != reported
           and any was in before { was.book() == book and is_left_on_van(was, after) })
         or has.get(book) == if book == reported { none } else { had.get(book) }
     }
 }
 
-pub spec fn begins_errand(order: Order) -> Bool {
+pub spec fn begins_no_request_job(order: Order) -> Bool {
   order.request is none and order.action is not :shelve
 }
 

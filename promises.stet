@@ -48,8 +48,9 @@ spec fn tracks_jobs(
   today: Day,
 ) -> Bool {
   dates_jobs(before.queue.holds, after.queue.holds, today)
-    and tracks_errands(
-      orders, before.queue.holds, after.queue.holds, before.errands, after.errands, reported, today,
+    and tracks_no_request_jobs(
+      orders, before.queue.holds, after.queue.holds, before.no_request_jobs, after.no_request_jobs,
+      reported, today,
     )
 }
 

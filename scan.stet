@@ -20,15 +20,16 @@ pub fn Stock.scan(
   }
 
   @shelved.swap_remove(book)
-  errand = @errands.swap_remove(book)
+  had = @no_request_jobs.swap_remove(book)
   if @queue.find_holder(book) is some(at) {
     move_on(edit @queue, at, branch, today)
   } else if choose_reader(@queue, branch, can_take_return) is some(at) {
-    var orders = give_to_reader(edit @queue, edit @shelved, edit @errands, at, book, branch, today)
+    var orders =
+      give_to_reader(edit @queue, edit @shelved, edit @no_request_jobs, at, book, branch, today)
     settle(edit @queue, edit @shelved, route, today, edit orders)
     orders
   } else {
-    [send_home(edit @shelved, edit @errands, book, branch, home else branch, errand, today)]
+    [send_home(edit @shelved, edit @no_request_jobs, book, branch, home else branch, had, today)]
   }
 }
 
@@ -52,7 +53,7 @@ fn move_on(edit queue: Queue, at: Int, branch: Branch, today: Day) -> List<Order
 fn give_to_reader(
   edit queue: Queue,
   edit shelved: Map<Book, Branch>,
-  edit errands: Map<Book, Errand>,
+  edit no_request_jobs: Map<Book, NoRequestJob>,
   at: Int,
   book: Book,
   branch: Branch,
@@ -65,7 +66,7 @@ fn give_to_reader(
   hold = queue.holds[at]
   commitment = in_hand(book, branch, hold.pickup)
   queue.commit(at, commitment, today)
-  free_book_of(hold, edit shelved, edit errands, today, edit orders)
+  free_book_of(hold, edit shelved, edit no_request_jobs, today, edit orders)
   orders.push(order_for(hold, commitment))
   orders
 }
@@ -74,11 +75,11 @@ fn give_to_reader(
 // that it had until this scan.
 fn send_home(
   edit shelved: Map<Book, Branch>,
-  edit errands: Map<Book, Errand>,
+  edit no_request_jobs: Map<Book, NoRequestJob>,
   book: Book,
   branch: Branch,
   home: Branch,
-  had: Errand?,
+  had: NoRequestJob?,
   today: Day,
 ) -> Order {
   if branch == home {
@@ -88,7 +89,7 @@ fn send_home(
 
   order = Order { action: :ship, book, branch: home }
   day = date_job(order, had.map(job => (job.order(book), job.day)), today)
-  errands[book] = Errand { action: :ship, branch: home, day }
+  no_request_jobs[book] = NoRequestJob { action: :ship, branch: home, day }
   order
 }
 

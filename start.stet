@@ -1,6 +1,6 @@
 // The work that's under way when a router starts, and what can be wrong with it.
 import ./ids { Book, Branch, Request, Title }
-import ./jobs { Errand, Job }
+import ./jobs { Job, NoRequestJob }
 import ./orders { Order, directs }
 import ./queue { Commitment, Hold, Queue, are_distinct }
 import ./route { Route }
@@ -216,7 +216,7 @@ pub fn start_stocks(
     proof holds_are_listed(requests, title)
     listing = listings[title]
     queue = Queue.of(max_passes, listing.holds)
-    (stock, pulls) = Stock.start(route, queue, listing.shelved, listing.errands)
+    (stock, pulls) = Stock.start(route, queue, listing.shelved, listing.no_request_jobs)
     prove not stocks.has(title)
     prove is_started(stock, title, requests, copies, jobs)
     prove every order in pulls { is_first_pull(order, stock, title, requests, copies) }
@@ -252,7 +252,7 @@ pub spec fn is_started(
 ) -> Bool {
   opaque
   takes_over(holds_of(requests, title), stock.queue.holds)
-    and records_jobs(stock.errands, title, jobs)
+    and records_jobs(stock.no_request_jobs, title, jobs)
     and every book: Book {
       every branch: Branch {
         stock.has_on_shelf(book, branch)
@@ -265,13 +265,13 @@ pub spec fn is_started(
 }
 
 // These are the title's jobs, with their days, and no others.
-spec fn records_jobs(errands: Map<Book, Errand>, title: Title, jobs: [Job]) -> Bool {
+spec fn records_jobs(no_request_jobs: Map<Book, NoRequestJob>, title: Title, jobs: [Job]) -> Bool {
   (every job in jobs {
-    if job.title == title { errands.get(job.order.book) == Errand.of(job) }
+    if job.title == title { no_request_jobs.get(job.order.book) == NoRequestJob.of(job) }
   })
-    and every book, errand in errands {
+    and every book, stored in no_request_jobs {
       any job in jobs {
-        job.title == title and job.order.book == book and Errand.of(job) == errand
+        job.title == title and job.order.book == book and NoRequestJob.of(job) == stored
       }
     }
 }
@@ -319,7 +319,7 @@ spec fn is_first_pull(
 data Listing {
   holds: List<Hold> = [],
   shelved: Map<Book, Branch> = Map(),
-  errands: Map<Book, Errand> = Map(),
+  no_request_jobs: Map<Book, NoRequestJob> = Map(),
 }
 
 fn list_by_title(requests: [OpenRequest], copies: [FreeCopy], jobs: [Job]) -> Map<Title, Listing> {
@@ -343,7 +343,8 @@ fn list_by_title(requests: [OpenRequest], copies: [FreeCopy], jobs: [Job]) -> Ma
   for at, job in jobs {
     invariant lists(listings, requests, copies, jobs[..at])
 
-    listings.get_or_insert(job.title, Listing {}).errands[job.order.book] = Errand.of(job)
+    listings.get_or_insert(job.title, Listing {}).no_request_jobs[job.order.book] =
+      NoRequestJob.of(job)
   }
 
   listings
@@ -366,7 +367,7 @@ spec fn lists(
       listings.get(free.title) is some(listing) and listing.shelved.get(free.book) == free.branch
     })
     and (every job in jobs { listings.has(job.title) })
-    and (every title, listing in listings { records_jobs(listing.errands, title, jobs) })
+    and (every title, listing in listings { records_jobs(listing.no_request_jobs, title, jobs) })
     and every title, listing in listings {
       every book, branch in listing.shelved { copies.has(FreeCopy { book, title, branch }) }
     }

@@ -6,7 +6,9 @@ part proofs/day, proofs/fill, proofs/held
 
 import bytes { Bytes }
 import ./ids { Book, Branch, Day, Request, Title }
-import ./jobs { Allowances, Chase, Errand, Job, dates_jobs, keeps_ends, tracks_errands }
+import ./jobs {
+  Allowances, Chase, Job, NoRequestJob, dates_jobs, keeps_ends, tracks_no_request_jobs,
+}
 import ./orders {
   Order, announces, announces_in_any_order, directs, handles_only, has_ended, is_on_hold_shelf,
   is_ready, needs_release, release_first, releases,
@@ -17,9 +19,9 @@ import ./queue {
 }
 import ./route { Route }
 
-// `shelved` has the copies that are free to be pulled, and `errands` those that have a job with no
-// request. Any other copy that isn't committed, such as one on loan, is unknown until its next
-// scan.
+// `shelved` has the copies that are free to be pulled, and `no_request_jobs` those that have a job
+// with no request. Any other copy that isn't committed, such as one on loan, is unknown until its
+// next scan.
 //
 // Each event changes the queue and the shelves, and then calls `settle`. They're only out of
 // balance in between, so the helpers take the fields and not a Stock. `today` is the day that an
@@ -27,14 +29,14 @@ import ./route { Route }
 pub type Stock {
   pub readonly queue: Queue,
   pub readonly shelved: Map<Book, Branch> = Map(),
-  pub readonly errands: Map<Book, Errand> = Map(),
+  pub readonly no_request_jobs: Map<Book, NoRequestJob> = Map(),
 }
   claim are_apart(@queue, @shelved)
   // A copy that's set aside is at its reader's branch, which is the one that lists it.
   claim every hold in @queue.holds { is_in_place(hold) }
   // No copy has two jobs, and none that has a job is free.
-  claim errands_are_apart(@queue, @shelved, @errands)
-  claim every _, errand in @errands { errand.action is :pull | :ship | :search }
+  claim jobs_are_apart(@queue, @shelved, @no_request_jobs)
+  claim every _, job in @no_request_jobs { job.action is :pull | :ship | :search }
   // Nobody waits while a copy sits unclaimed on a shelf.
   claim @shelved.is_empty() or every hold in @queue.holds { hold.stage is not :waiting }
   claim every method { @queue.max_passes == old @queue.max_passes }
@@ -56,7 +58,8 @@ pub type Stock {
     }
   }
 
-pub Stock is Bytes
+// "errands" is the name that snapshots have always stored these jobs under.
+pub Stock is Bytes { no_request_jobs as "errands" }
 
 pub fn Stock.new(max_passes: Size) -> Stock { Stock { queue: Queue.new(max_passes) } }
 
@@ -65,17 +68,17 @@ pub fn Stock.start(
   route: Route,
   take queue: Queue,
   take shelved: Map<Book, Branch>,
-  take errands: Map<Book, Errand>,
+  take no_request_jobs: Map<Book, NoRequestJob>,
 ) -> (Stock, List<Order>) {
   proved require are_on(route, queue, shelved) and are_apart(queue, shelved)
   proved require every hold in queue.holds { is_in_place(hold) }
-  proved require errands_are_apart(queue, shelved, errands)
-  proved require every _, errand in errands {
-    route.has(errand.branch) and errand.action is :pull | :ship | :search
+  proved require jobs_are_apart(queue, shelved, no_request_jobs)
+  proved require every _, job in no_request_jobs {
+    route.has(job.branch) and job.action is :pull | :ship | :search
   }
 
   claim result.0.is_on(route) and result.0.queue.max_passes == old queue.max_passes
-  claim identical(result.0.errands, old errands)
+  claim identical(result.0.no_request_jobs, old no_request_jobs)
   claim takes_over(old queue.holds, result.0.queue.holds)
   claim adds_pulls([], result.1, old queue.holds, result.0.queue.holds, old shelved)
   claim every book, branch in result.0.shelved { (old shelved).get(book) == branch }
@@ -86,7 +89,7 @@ pub fn Stock.start(
   }
 
   orders = pull_for_all(edit queue, edit shelved, route)
-  (Stock { queue, shelved, errands }, orders)
+  (Stock { queue, shelved, no_request_jobs }, orders)
 }
 
 pub fn Stock.request(
@@ -132,7 +135,7 @@ pub fn Stock.suspend(
   at = position(@queue, request)
   hold = @queue.holds[at]
   @queue.set_suspended(at, end)
-  free_book_of(hold, edit @shelved, edit @errands, today, edit orders)
+  free_book_of(hold, edit @shelved, edit @no_request_jobs, today, edit orders)
   settle(edit @queue, edit @shelved, route, today, edit orders)
   orders
 }
@@ -202,7 +205,7 @@ pub fn Stock.cancel(edit self, route: Route, request: Request, today: Day) -> Li
   }
 
   var orders = List<Order>()
-  close(edit @queue, edit @shelved, edit @errands, request, today, edit orders)
+  close(edit @queue, edit @shelved, edit @no_request_jobs, request, today, edit orders)
   settle(edit @queue, edit @shelved, route, today, edit orders)
   orders
 }
@@ -231,9 +234,9 @@ pub fn Stock.fill(
   claim not @knows(book)
 
   var orders = List<Order>()
-  forget(edit @queue, edit @shelved, edit @errands, book, edit orders)
+  forget(edit @queue, edit @shelved, edit @no_request_jobs, book, edit orders)
   spec closed = @queue.holds[position(@queue, request)]
-  close(edit @queue, edit @shelved, edit @errands, request, today, edit orders)
+  close(edit @queue, edit @shelved, edit @no_request_jobs, request, today, edit orders)
   prove same_places_without(request, old @queue.holds, @queue.holds)
   prove every hold in @queue.holds {
     hold.request != request and any was in old @queue.holds { hold == without_book(was, book) }
@@ -252,12 +255,22 @@ pub fn Stock.fill(
     if is_known(@queue, @shelved, other) { other != book and (old self).knows(other) }
   }
 
-  proof closing_only_frees(old self, closed, @queue, @shelved, @errands, orders, book, route, today)
+  proof closing_only_frees(
+    old self,
+    closed,
+    @queue,
+    @shelved,
+    @no_request_jobs,
+    orders,
+    book,
+    route,
+    today,
+  )
   spec freed = @queue
   spec free = @shelved
   spec earlier = orders
   settle(edit @queue, edit @shelved, route, today, edit orders)
-  proof settling_keeps_errands_apart(freed, free, @queue, @shelved, @errands)
+  proof settling_keeps_jobs_apart(freed, free, @queue, @shelved, @no_request_jobs)
   proof settling_is_announced(old self, freed, free, self, earlier, orders, book)
   proof settling_keeps_jobs(old self, freed, free, self, earlier, orders, book, today)
   orders
@@ -272,7 +285,7 @@ pub fn Stock.remove_book(edit self, route: Route, book: Book, today: Day) -> Lis
   claim not @knows(book)
 
   var orders = List<Order>()
-  forget(edit @queue, edit @shelved, edit @errands, book, edit orders)
+  forget(edit @queue, edit @shelved, edit @no_request_jobs, book, edit orders)
   settle(edit @queue, edit @shelved, route, today, edit orders)
   orders
 }
@@ -301,7 +314,7 @@ pub fn Stock.jobs(self, title: Title, branch: Branch) -> List<Job> {
     if order.branch == branch { jobs.push(Job { order, title, day: hold.job_day() }) }
   }
 
-  for book, errand in @errands {
+  for book, stored in @no_request_jobs {
     invariant every job: Job {
       jobs.has(job)
         == (job.title == title
@@ -310,8 +323,8 @@ pub fn Stock.jobs(self, title: Title, branch: Branch) -> List<Job> {
           and not _rest.has(job.order.book))
     }
 
-    order = errand.order(book)
-    if order.branch == branch { jobs.push(Job { order, title, day: errand.day }) }
+    order = stored.order(book)
+    if order.branch == branch { jobs.push(Job { order, title, day: stored.day }) }
   }
 
   jobs
@@ -320,7 +333,7 @@ pub fn Stock.jobs(self, title: Title, branch: Branch) -> List<Job> {
 fn close(
   edit queue: Queue,
   edit shelved: Map<Book, Branch>,
-  edit errands: Map<Book, Errand>,
+  edit no_request_jobs: Map<Book, NoRequestJob>,
   request: Request,
   today: Day,
   edit orders: List<Order>,
@@ -330,19 +343,19 @@ fn close(
   at = position(queue, request)
   hold = queue.holds[at]
   queue.leave(at)
-  free_book_of(hold, edit shelved, edit errands, today, edit orders)
+  free_book_of(hold, edit shelved, edit no_request_jobs, today, edit orders)
 }
 
 // Forgets a copy. A request that had it goes back to waiting, in its place.
 fn forget(
   edit queue: Queue,
   edit shelved: Map<Book, Branch>,
-  edit errands: Map<Book, Errand>,
+  edit no_request_jobs: Map<Book, NoRequestJob>,
   book: Book,
   edit orders: List<Order>,
 ) {
   shelved.swap_remove(book)
-  errands.swap_remove(book)
+  no_request_jobs.swap_remove(book)
   at = queue.find_holder(book) else return
   if queue.holds[at].stage is :committed(commitment) {
     orders.push(release_order(queue.holds[at], commitment))
@@ -361,7 +374,7 @@ fn position(queue: Queue, request: Request) -> Int {
 fn free_book_of(
   hold: Hold,
   edit shelved: Map<Book, Branch>,
-  edit errands: Map<Book, Errand>,
+  edit no_request_jobs: Map<Book, NoRequestJob>,
   today: Day,
   edit orders: List<Order>,
 ) {
@@ -372,9 +385,13 @@ fn free_book_of(
     :pulling => shelved[book] = branch
 
     // These aren't on the open shelves, so they're routed at their next scan.
-    :traveling => errands[book] = Errand { action: :ship, branch: hold.pickup, day: hold.job_day() }
+    :traveling => no_request_jobs[book] = NoRequestJob {
+      action: :ship,
+      branch: hold.pickup,
+      day: hold.job_day(),
+    }
     :set_aside | :pulling_from_hold_shelf => {
-      errands[book] = Errand { action: :pull, branch, day: today }
+      no_request_jobs[book] = NoRequestJob { action: :pull, branch, day: today }
       orders.push(Order { action: :pull, book, branch })
     }
   }

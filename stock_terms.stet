@@ -15,7 +15,7 @@ pub spec fn Stock.picks_up(self, request: Request, pickup: Branch) -> Bool {
 }
 
 pub spec fn Stock.knows(self, book: Book) -> Bool {
-  is_known(@queue, @shelved, book) or @errands.has(book)
+  is_known(@queue, @shelved, book) or @no_request_jobs.has(book)
 }
 
 spec fn is_known(queue: Queue, shelved: Map<Book, Branch>, book: Book) -> Bool {
@@ -26,7 +26,8 @@ spec fn is_known(queue: Queue, shelved: Map<Book, Branch>, book: Book) -> Bool {
 pub spec fn Stock.has_job(self, order: Order, day: Day) -> Bool {
   (any hold in @queue.holds { directs(order, hold) and hold.job_day() == day })
     or (order.request is none
-      and @errands.get(order.book) == Errand { action: order.action, branch: order.branch, day })
+      and @no_request_jobs.get(order.book)
+        == NoRequestJob { action: order.action, branch: order.branch, day })
 }
 
 // The copy's job is on this branch's list, and is neither a shipment nor a pull from the open
@@ -38,9 +39,9 @@ pub spec fn Stock.is_held_at(self, book: Book, branch: Branch) -> Bool {
       and has.branch == branch
       and is_on_hold_shelf(hold)
   })
-    or (@errands.get(book) is some(errand)
-      and errand.branch == branch
-      and errand.action is not :ship)
+    or (@no_request_jobs.get(book) is some(job)
+      and job.branch == branch
+      and job.action is not :ship)
 }
 
 // The copy is on the open shelves at this branch, whether it's free or has yet to be pulled.
@@ -55,7 +56,7 @@ spec fn is_on_shelf(queue: Queue, shelved: Map<Book, Branch>, book: Book, branch
 }
 
 pub spec fn Stock.is_on(self, route: Route) -> Bool {
-  are_on(route, @queue, @shelved) and every _, errand in @errands { route.has(errand.branch) }
+  are_on(route, @queue, @shelved) and every _, job in @no_request_jobs { route.has(job.branch) }
 }
 
 // Every branch that's recorded is on the route.
@@ -80,12 +81,12 @@ spec fn are_apart(queue: Queue, shelved: Map<Book, Branch>) -> Bool {
 }
 
 // A copy that has a job with no request is neither committed nor free.
-spec fn errands_are_apart(
+spec fn jobs_are_apart(
   queue: Queue,
   shelved: Map<Book, Branch>,
-  errands: Map<Book, Errand>,
+  no_request_jobs: Map<Book, NoRequestJob>,
 ) -> Bool {
-  (every book, _ in errands { not shelved.has(book) }) and every hold in queue.holds {
-    if hold.book() is some(book) { not errands.has(book) }
+  (every book, _ in no_request_jobs { not shelved.has(book) }) and every hold in queue.holds {
+    if hold.book() is some(book) { not no_request_jobs.has(book) }
   }
 }

@@ -63,7 +63,7 @@ proof fn day_keeps_rules(
   handled: [Hold],
   queue: Queue,
   shelved: Map<Book, Branch>,
-  errands: Map<Book, Errand>,
+  no_request_jobs: Map<Book, NoRequestJob>,
   orders: [Order],
   route: Route,
   today: Day,
@@ -71,18 +71,18 @@ proof fn day_keeps_rules(
 ) {
   require before.is_on(route) and allowances.hold_shelf >= 1
   require are_handled(before, handled.size, handled, shelved, orders, today, allowances)
-  require adds_errands(orders, before.errands, errands, today)
+  require adds_no_request_jobs(orders, before.no_request_jobs, no_request_jobs, today)
   require queue.holds == staying(handled, today, allowances)
 
-  claim are_apart(queue, shelved) and errands_are_apart(queue, shelved, errands)
+  claim are_apart(queue, shelved) and jobs_are_apart(queue, shelved, no_request_jobs)
   claim shelved.is_empty() or every hold in queue.holds { hold.stage is not :waiting }
   claim are_on(route, queue, shelved) and every hold in queue.holds { is_in_place(hold) }
-  claim every _, errand in errands {
-    route.has(errand.branch) and errand.action is :pull | :ship | :search
+  claim every _, job in no_request_jobs {
+    route.has(job.branch) and job.action is :pull | :ship | :search
   }
 
   claim every book: Book {
-    if is_known(queue, shelved, book) or errands.has(book) { before.knows(book) }
+    if is_known(queue, shelved, book) or no_request_jobs.has(book) { before.knows(book) }
   }
 
   prove shelved.is_empty() or not before.shelved.is_empty() by {
@@ -101,7 +101,7 @@ proof fn day_is_announced(
 ) {
   require allowances.hold_shelf >= 1
   require are_handled(before, handled.size, handled, after.shelved, orders, today, allowances)
-  require adds_errands(orders, before.errands, after.errands, today)
+  require adds_no_request_jobs(orders, before.no_request_jobs, after.no_request_jobs, today)
   require after.queue.holds == staying(handled, today, allowances)
 
   claim chases_requests(before, after, today, allowances)

@@ -50,7 +50,7 @@ proof fn closing_only_frees(
   closed: Hold,
   queue: Queue,
   shelved: Map<Book, Branch>,
-  errands: Map<Book, Errand>,
+  no_request_jobs: Map<Book, NoRequestJob>,
   orders: [Order],
   book: Book,
   route: Route,
@@ -80,30 +80,33 @@ proof fn closing_only_frees(
 
   require closed.book() is none or any order in orders { releases(order, closed) }
   require not is_on_hold_shelf(closed) or any order in orders { pulls_released(order, closed) }
-  require not shelved.has(book) and not errands.has(book)
+  require not shelved.has(book) and not no_request_jobs.has(book)
   require every other: Book {
     other == book
       or other == closed.book()
       or (shelved.get(other) == before.shelved.get(other)
-        and errands.get(other) == before.errands.get(other))
+        and no_request_jobs.get(other) == before.no_request_jobs.get(other))
   }
 
   require if closed.stage is :committed(had) {
     match had.progress {
-      :pulling => shelved.get(had.book) == had.branch and not errands.has(had.book)
+      :pulling => shelved.get(had.book) == had.branch and not no_request_jobs.has(had.book)
       :traveling => not shelved.has(had.book)
-        and errands.get(had.book)
-          == Errand { action: :ship, branch: closed.pickup, day: closed.job_day() }
+        and no_request_jobs.get(had.book)
+          == NoRequestJob { action: :ship, branch: closed.pickup, day: closed.job_day() }
       :set_aside | :pulling_from_hold_shelf => not shelved.has(had.book)
-        and errands.get(had.book) == Errand { action: :pull, branch: had.branch, day: today }
+        and no_request_jobs.get(had.book)
+          == NoRequestJob { action: :pull, branch: had.branch, day: today }
     }
   }
 
   claim only_frees(orders, before, queue, shelved, book)
-  claim tracks_errands(orders, given, queue.holds, before.errands, errands, book, today)
-  claim errands_are_apart(queue, shelved, errands)
-  claim every other, errand in errands {
-    before.knows(other) and route.has(errand.branch) and errand.action is :pull | :ship | :search
+  claim tracks_no_request_jobs(
+    orders, given, queue.holds, before.no_request_jobs, no_request_jobs, book, today,
+  )
+  claim jobs_are_apart(queue, shelved, no_request_jobs)
+  claim every other, job in no_request_jobs {
+    before.knows(other) and route.has(job.branch) and job.action is :pull | :ship | :search
   }
 
   prove every was in given {
@@ -116,19 +119,19 @@ proof fn closing_only_frees(
   }
 }
 
-proof fn settling_keeps_errands_apart(
+proof fn settling_keeps_jobs_apart(
   freed: Queue,
   free: Map<Book, Branch>,
   queue: Queue,
   shelved: Map<Book, Branch>,
-  errands: Map<Book, Errand>,
+  no_request_jobs: Map<Book, NoRequestJob>,
 ) {
-  require errands_are_apart(freed, free, errands)
+  require jobs_are_apart(freed, free, no_request_jobs)
   require every book: Book {
     if is_known(queue, shelved, book) { is_known(freed, free, book) }
   }
 
-  claim errands_are_apart(queue, shelved, errands)
+  claim jobs_are_apart(queue, shelved, no_request_jobs)
 }
 
 // The pulls that `settle` then orders leave those announcements true.
@@ -175,8 +178,9 @@ proof fn settling_keeps_jobs(
   }
 
   require not shelved.has(reported)
-  require tracks_errands(
-    earlier, before.queue.holds, queue.holds, before.errands, after.errands, reported, today,
+  require tracks_no_request_jobs(
+    earlier, before.queue.holds, queue.holds, before.no_request_jobs, after.no_request_jobs,
+    reported, today,
   )
   require same_places(queue.holds, after.queue.holds)
     and dates_served(queue.holds, after.queue.holds, today)

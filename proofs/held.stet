@@ -7,12 +7,8 @@ pub spec fn Stock.job_of(self, title: Title, book: Book) -> Job? {
     return Job { order: order_for(hold, commitment), title, day: hold.job_day() }
   }
 
-  errand = try @errands.get(book)
-  Job {
-    order: Order { action: errand.action, book, branch: errand.branch },
-    title,
-    day: errand.day,
-  }
+  job = try @no_request_jobs.get(book)
+  Job { order: Order { action: job.action, book, branch: job.branch }, title, day: job.day }
 }
 
 pub proof fn event_keeps_held(
