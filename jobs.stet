@@ -10,6 +10,14 @@ pub data Job { order: Order, title: Title, day: Day }
 // What's recorded of a job with no request. A request's job is read from its commitment.
 pub data NoRequestJob { action: Action, branch: Branch, day: Day }
 
+// These are the kinds of job that a copy can have with no request.
+pub spec fn can_lack_request(action: Action) -> Bool { action is :pull | :ship | :search }
+
+// Checks that a job that's given to a start names no request, and is of one of those kinds.
+pub fn NoRequestJob.can_record(job: Job) -> Bool {
+  job.order.request is none and NoRequestJob.of(job).action is :pull | :ship | :search
+}
+
 // A pull with no request is always from the hold shelf, so there's only one kind.
 pub fn NoRequestJob.of(job: Job) -> NoRequestJob {
   action: Action = if job.order.action is :pull_from_hold_shelf { :pull } else { job.order.action }

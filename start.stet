@@ -1,6 +1,6 @@
 // The work that's under way when a router starts, and what can be wrong with it.
 import ./ids { Book, Branch, Request, Title }
-import ./jobs { Job, NoRequestJob }
+import ./jobs { Job, NoRequestJob, can_lack_request }
 import ./orders { Order, directs }
 import ./queue { Commitment, Hold, Queue, are_distinct }
 import ./route { Route }
@@ -69,7 +69,7 @@ pub spec fn are_sound_jobs(
 ) -> Bool {
   jobs.all_distinct(job => job.order.book) and every job in jobs {
     job.order.request is none
-      and job.order.action is :pull | :pull_from_hold_shelf | :ship | :search
+      and (can_lack_request(job.order.action) or job.order.action is :pull_from_hold_shelf)
       and branches.has(job.order.branch)
       and (every open in requests { open.hold.book() != job.order.book })
       and every free in copies { free.book != job.order.book }
@@ -176,8 +176,7 @@ pub fn file_books(
     invariant files_books(titles, requests, copies, jobs[..at])
 
     order = job.order
-    if order.request is not none { fail :bad_job }
-    if order.action is not :pull | :pull_from_hold_shelf | :ship | :search { fail :bad_job }
+    if not NoRequestJob.can_record(job) { fail :bad_job }
     if not route.has(order.branch) { fail :unknown_branch }
     if titles.has(order.book) { fail :duplicate_book }
     titles[order.book] = job.title

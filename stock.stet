@@ -7,7 +7,8 @@ part proofs/day, proofs/fill, proofs/held
 import bytes { Bytes }
 import ./ids { Book, Branch, Day, Request, Title }
 import ./jobs {
-  Allowances, Chase, Job, NoRequestJob, dates_jobs, keeps_ends, tracks_no_request_jobs,
+  Allowances, Chase, Job, NoRequestJob, can_lack_request, dates_jobs, keeps_ends,
+  tracks_no_request_jobs,
 }
 import ./orders {
   Order, announces, announces_in_any_order, directs, handles_only, has_ended, is_on_hold_shelf,
@@ -36,7 +37,7 @@ pub type Stock {
   claim every hold in @queue.holds { is_in_place(hold) }
   // No copy has two jobs, and none that has a job is free.
   claim jobs_are_apart(@queue, @shelved, @no_request_jobs)
-  claim every _, job in @no_request_jobs { job.action is :pull | :ship | :search }
+  claim every _, job in @no_request_jobs { can_lack_request(job.action) }
   // Nobody waits while a copy sits unclaimed on a shelf.
   claim @shelved.is_empty() or every hold in @queue.holds { hold.stage is not :waiting }
   claim every method { @queue.max_passes == old @queue.max_passes }
@@ -74,7 +75,7 @@ pub fn Stock.start(
   proved require every hold in queue.holds { is_in_place(hold) }
   proved require jobs_are_apart(queue, shelved, no_request_jobs)
   proved require every _, job in no_request_jobs {
-    route.has(job.branch) and job.action is :pull | :ship | :search
+    route.has(job.branch) and can_lack_request(job.action)
   }
 
   claim result.0.is_on(route) and result.0.queue.max_passes == old queue.max_passes

@@ -77,9 +77,7 @@ proof fn day_keeps_rules(
   claim are_apart(queue, shelved) and jobs_are_apart(queue, shelved, no_request_jobs)
   claim shelved.is_empty() or every hold in queue.holds { hold.stage is not :waiting }
   claim are_on(route, queue, shelved) and every hold in queue.holds { is_in_place(hold) }
-  claim every _, job in no_request_jobs {
-    route.has(job.branch) and job.action is :pull | :ship | :search
-  }
+  claim every _, job in no_request_jobs { route.has(job.branch) and can_lack_request(job.action) }
 
   claim every book: Book {
     if is_known(queue, shelved, book) or no_request_jobs.has(book) { before.knows(book) }

@@ -106,7 +106,7 @@ proof fn closing_only_frees(
   )
   claim jobs_are_apart(queue, shelved, no_request_jobs)
   claim every other, job in no_request_jobs {
-    before.knows(other) and route.has(job.branch) and job.action is :pull | :ship | :search
+    before.knows(other) and route.has(job.branch) and can_lack_request(job.action)
   }
 
   prove every was in given {
