@@ -140,7 +140,7 @@ spec fn dated(job: NoRequestJob?, today: Day) -> NoRequestJob? {
 
 // Gives this day to each job that has none, and handles each request in turn. The orders are in the
 // order that they arose, so the releases aren't yet first.
-pub fn Stock.begin_day(edit self, route: Route, today: Day, allowances: Allowances) -> Chase {
+pub fn Stock.begin_day(edit self, route: Route, today: Day, allowances: Allowances) -> DayResult {
   proved require @is_on(route) and allowances.hold_shelf >= 1
   claim @is_on(route)
   claim begins_day(result.orders, old self, self, today, allowances)
@@ -184,7 +184,7 @@ pub fn Stock.begin_day(edit self, route: Route, today: Day, allowances: Allowanc
     allowances,
   )
   proof day_is_announced(old self, handled, self, orders, today, allowances)
-  Chase { orders, expired }
+  DayResult { orders, expired }
 }
 
 fn date_no_request_jobs(edit no_request_jobs: Map<Book, NoRequestJob>, today: Day) {

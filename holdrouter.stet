@@ -9,7 +9,7 @@ part laws, proofs/begin_day, proofs/laws, proofs/start
 import bytes { Bytes }
 import crc
 import ./ids { Book, Branch, Day, Request, Title }
-import ./jobs { Allowances, Chase, Job, keeps_ends }
+import ./jobs { Allowances, DayResult, Job, keeps_ends }
 import ./orders { Order, announces_in_any_order, is_ready, release_first }
 import ./queue {
   Commitment, Hold, costs_nothing, passes_are_counted, same_places, same_places_without,
@@ -439,7 +439,7 @@ export fn Router.remove_book(edit self, book: Book) -> List<Order> fails Refusal
 
 // Begins a day, which may be the same as the last. Each job that has no day takes this one. Overdue
 // work is chased and suspensions end, title by title from the lowest number.
-export fn Router.begin_day(edit self, day: Int, allowances: Allowances) -> Chase fails Refusal {
+export fn Router.begin_day(edit self, day: Int, allowances: Allowances) -> DayResult fails Refusal {
   claim succeeds
     == (day >= 1
       and (old @today == 0 or old @today <= day <= old @today + 14)
@@ -462,13 +462,13 @@ export fn Router.begin_day(edit self, day: Int, allowances: Allowances) -> Chase
   if @today != 0 and day - @today > max_day_step { fail :distant_day }
 
   @today = day
-  Chase { orders, expired } =
+  DayResult { orders, expired } =
     chase_titles(edit @stocks, @route, day, allowances, proof_only(old self))
   forget_requests(edit @request_titles, expired)
   proof day_is_filed(old self, @stocks, @request_titles, orders, day, allowances)
   reordered = move_releases_first(orders)
   proof day_is_reported(old self, self, orders, reordered, allowances)
-  Chase { orders: reordered, expired }
+  DayResult { orders: reordered, expired }
 }
 
 // Returns a title's open requests, oldest first.
@@ -551,7 +551,7 @@ fn chase_titles(
   today: Day,
   allowances: Allowances,
   before: ProofOnly<Router>,
-) -> Chase {
+) -> DayResult {
   proved require identical(stocks, before.stocks)
     and route == before.route
     and allowances.hold_shelf >= 1
@@ -590,15 +590,15 @@ fn chase_titles(
     }
 
     prove not titles[..at].has(title)
-    chase = stocks[title].begin_day(route, today, allowances)
-    prove has_begun_day(before.stocks[title], stocks[title], route, chase.orders, today, allowances)
+    done = stocks[title].begin_day(route, today, allowances)
+    prove has_begun_day(before.stocks[title], stocks[title], route, done.orders, today, allowances)
     proof known_are_filed(before, title)
-    proof orders_are_apart(before, orders, chase.orders, title)
-    orders += chase.orders
-    expired += chase.expired
+    proof orders_are_apart(before, orders, done.orders, title)
+    orders += done.orders
+    expired += done.expired
   }
 
-  Chase { orders, expired }
+  DayResult { orders, expired }
 }
 
 fn forget_requests(edit titles: Map<Request, Title>, requests: [Request]) {

@@ -40,7 +40,7 @@ pub fn Allowances.of(self, progress: Progress) -> Int {
 }
 
 // What a new day has done. `expired` has the requests that it closed, in the order handled.
-pub data Chase { orders: List<Order> = [], expired: List<Request> = [] }
+pub data DayResult { orders: List<Order> = [], expired: List<Request> = [] }
 
 // A request's job has today's date, unless the request already had that job, which keeps its day.
 pub spec fn dates_jobs(before: [Hold], after: [Hold], today: Day) -> Bool {

@@ -7,7 +7,7 @@ part proofs/day, proofs/fill, proofs/held
 import bytes { Bytes }
 import ./ids { Book, Branch, Day, Request, Title }
 import ./jobs {
-  Allowances, Chase, Job, NoRequestJob, can_lack_request, dates_jobs, keeps_ends,
+  Allowances, DayResult, Job, NoRequestJob, can_lack_request, dates_jobs, keeps_ends,
   tracks_no_request_jobs,
 }
 import ./orders {

@@ -2,7 +2,7 @@
 import random
 import ../holdrouter { Refusal, Router }
 import ../ids { Book, Branch, Request, Title }
-import ../jobs { Allowances, Chase, Job }
+import ../jobs { Allowances, DayResult, Job }
 import ../orders { Action, Order }
 import ../queue { Commitment, Hold, Progress, Stage }
 import ../start { BadStart, FreeCopy, OpenRequest }
@@ -10,9 +10,9 @@ import ./model { Event, Model }
 
 const van: List<Branch> = [2, 0, 3, 1]
 
-type Outcome = answer(Chase) | refused(Refusal)
+type Outcome = answer(DayResult) | refused(Refusal)
 
-fn report(edit router: Router, event: Event) -> Chase fails Refusal {
+fn report(edit router: Router, event: Event) -> DayResult fails Refusal {
   orders = match event {
     :request(request, title, pickup) => router.request(request, title, pickup)
     :scan(book, title, branch, home) => router.scan(book, title, branch, home)
@@ -25,7 +25,7 @@ fn report(edit router: Router, event: Event) -> Chase fails Refusal {
     :begin_day(day, allowances) => return router.begin_day(day, allowances)
   }
 
-  Chase { orders }
+  DayResult { orders }
 }
 
 // Numbers are few, so that events keep meeting.

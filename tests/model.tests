@@ -2,7 +2,7 @@
 // and calls none of its code. All titles are in one list, and nothing is indexed.
 import ../holdrouter { Refusal }
 import ../ids { Book, Branch, Day, Request, Title }
-import ../jobs { Allowances, Chase, Job }
+import ../jobs { Allowances, DayResult, Job }
 import ../orders { Action, Order }
 import ../queue { Commitment, Hold, Progress }
 import ../start { BadStart, FreeCopy, OpenRequest }
@@ -132,7 +132,7 @@ pub fn Model.jobs_at(self, branch: Branch) -> List<Job> {
   @jobs.filter(job => job.order.branch == branch).sorted_by(job => job.order.book)
 }
 
-pub fn Model.report(edit self, event: Event) -> Chase fails Refusal {
+pub fn Model.report(edit self, event: Event) -> DayResult fails Refusal {
   match event {
     :request(request, title, pickup) => {
       if not @route.has(pickup) { fail :unknown_branch }
@@ -172,10 +172,10 @@ pub fn Model.report(edit self, event: Event) -> Chase fails Refusal {
 
   @scanned = []
   for at in 0..@readers.size { @pull_for(at) }
-  Chase { orders: replace(edit @orders, []) }
+  DayResult { orders: replace(edit @orders, []) }
 }
 
-fn Model.begin_day(edit self, day: Int, allowances: Allowances) -> Chase fails Refusal {
+fn Model.begin_day(edit self, day: Int, allowances: Allowances) -> DayResult fails Refusal {
   if day < 1 { fail :bad_day }
   if [allowances.pull, allowances.van, allowances.hold_shelf].any(days => days < 1) {
     fail :bad_allowance
@@ -212,7 +212,7 @@ fn Model.begin_day(edit self, day: Int, allowances: Allowances) -> Chase fails R
   }
 
   orders = replace(edit @orders, []).sorted_by(order => order.action is not :release)
-  Chase { orders, expired }
+  DayResult { orders, expired }
 }
 
 fn Model.change_pickup(edit self, at: Int, pickup: Branch) {

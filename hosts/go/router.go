@@ -198,21 +198,21 @@ func (r *Router) RemoveBook(book Book) ([]Order, error) {
 func (r *Router) BeginDay(day Day, allowances Allowances) (orders []Order, expired []Request, err error) {
 	days := C.holdrouter_Allowances{pull: C.int64_t(allowances.Pull), van: C.int64_t(allowances.Van), hold_shelf: C.int64_t(allowances.HoldShelf)}
 	err = r.locked(func() error {
-		var result C.holdrouter_ChaseOrRefusal
+		var result C.holdrouter_DayResultOrRefusal
 		if err := r.check(C.holdrouter_try_Router_begin_day(r.heap, r.handle, C.int64_t(day), &days, &result)); err != nil {
 			return err
 		}
-		if result.kind != C.holdrouter_ChaseOrRefusal_ok {
+		if result.kind != C.holdrouter_DayResultOrRefusal_ok {
 			return lookUp(refusals, *(*C.holdrouter_Refusal)(unsafe.Pointer(&result.anon0)))
 		}
-		chase := (*C.holdrouter_Chase)(unsafe.Pointer(&result.anon0))
-		for _, order := range unsafe.Slice(chase.orders.data, chase.orders.size) {
+		done := (*C.holdrouter_DayResult)(unsafe.Pointer(&result.anon0))
+		for _, order := range unsafe.Slice(done.orders.data, done.orders.size) {
 			orders = append(orders, orderFromC(order))
 		}
-		for _, request := range unsafe.Slice(chase.expired.data, chase.expired.size) {
+		for _, request := range unsafe.Slice(done.expired.data, done.expired.size) {
 			expired = append(expired, Request(request))
 		}
-		return r.check(C.holdrouter_try_drop_Chase(r.heap, chase))
+		return r.check(C.holdrouter_try_drop_DayResult(r.heap, done))
 	})
 	return orders, expired, err
 }
