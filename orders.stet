@@ -28,20 +28,16 @@ pub type Action =
 pub data Order { action: Action, book: Book, branch: Branch, request: Request? = none }
 
 // The orders tell the circulation system exactly how a queue's commitments changed.
-pub spec fn announces(orders: [Order], before: [Hold], after: [Hold]) -> Bool {
-  opaque
-  follow_commitments(orders, after)
-    and announce_beginnings(orders, before, after)
-    and announce_endings(orders, before, after)
-    and release_first(orders)
-}
-
-// The same, apart from where the releases come.
 pub spec fn announces_in_any_order(orders: [Order], before: [Hold], after: [Hold]) -> Bool {
   opaque
   follow_commitments(orders, after)
     and announce_beginnings(orders, before, after)
     and announce_endings(orders, before, after)
+}
+
+// They do so with the releases first, so that they can be carried out one at a time.
+pub spec fn announces(orders: [Order], before: [Hold], after: [Hold]) -> Bool {
+  announces_in_any_order(orders, before, after) and release_first(orders)
 }
 
 // Apart from releases, an order for a request is the next step for the copy that's committed to it,
