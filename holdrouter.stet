@@ -4,7 +4,7 @@
 must not panic
 must terminate
 
-part laws, proofs/begin_day, proofs/laws, proofs/start
+part laws, proofs/begin_day, proofs/events, proofs/laws, proofs/start
 
 import bytes { Bytes }
 import crc

@@ -1,4 +1,7 @@
 // What follows from the router's claims, in the words of those who rely on it.
+//
+// Each `proof fn` is a law. Its `claim` lines are guaranteed wherever its `require` lines hold, and
+// the lines below those only guide the prover. The lemmas that they call are in proofs/.
 part of holdrouter
 
 // Across all titles, no request is open twice and no copy is committed twice.
@@ -91,34 +94,6 @@ pub proof fn caller_never_promises_twice(
   }
 }
 
-proof fn commits_one_to_one(
-  router: Router,
-  book: Book,
-  request: Request,
-  other_book: Book,
-  other_request: Request,
-) {
-  require router.commits(book, request) and router.commits(other_book, other_request)
-
-  claim (book == other_book) == (request == other_request)
-}
-
-// A promise stands if an order has made it, or if it stood at the start and none has withdrawn it.
-proof fn beliefs_are_told(start: Router, done: [Order], book: Book, request: Request) {
-  require release_first(done)
-
-  claim believes(start, done, book, request)
-    == ((any order in done {
-      order.book == book and order.request == request and order.action is not :release
-    })
-      or (start.commits(book, request)
-        and every order in done { order.book != book or order.request != request }))
-
-  if done.size > 0 {
-    beliefs_are_told(start, done[..done.size - 1], book, request)
-  }
-}
-
 spec fn Router.has_ready(self, book: Book, request: Request) -> Bool {
   @request_titles.get(request) is some(title) and any hold in @holds(title) {
     hold.request == request and hold.book() == book and is_ready(hold)
@@ -155,23 +130,6 @@ pub proof fn notices_are_true(
 
   orders_tell(before, after, title, reported, allowances, orders, book, request)
   notices_are_told(before, orders, book, request)
-}
-
-// A notice stands if an order has sent it, or if it stood at the start and none has withdrawn it.
-proof fn notices_are_told(start: Router, done: [Order], book: Book, request: Request) {
-  require release_first(done)
-
-  claim has_notice(start, done, book, request)
-    == ((any order in done {
-      order.book == book and order.request == request and order.action is :set_aside
-    })
-      or (start.has_ready(book, request) and every order in done {
-        order.book != book or order.request != request or order.action is not :release
-      }))
-
-  if done.size > 0 {
-    notices_are_told(start, done[..done.size - 1], book, request)
-  }
 }
 
 // While anybody is waiting for a title, each copy of it that's on a shelf is being pulled.
@@ -300,9 +258,4 @@ pub proof fn a_move_loses_no_job(
   require before.has_job(job) and (job.order.request is not none or jobs.has(job))
 
   claim after.has_job(job)
-}
-
-// A queue that an event leaves alone has passed nobody over.
-proof fn idle_queues_count_passes(router: Router) {
-  claim every title: Title { passes_are_counted(router.holds(title), router.holds(title)) }
 }

@@ -1,46 +1,31 @@
 // Helps to prove the laws about a caller that follows the orders.
 part of holdrouter
 
-// Whether the request has the copy, and has it on the hold shelf, follows from whether it `had` it,
-// whether it `was_ready`, and the orders.
-spec fn tell(
-  orders: [Order],
-  book: Book,
-  request: Request,
-  had: Bool,
-  has: Bool,
-  was_ready: Bool,
-  ready: Bool,
-) -> Bool {
-  has
-      == ((any order in orders {
-        order.book == book and order.request == request and order.action is not :release
-      }) or (had and every order in orders { order.book != book or order.request != request }))
-    and ready
-      == ((any order in orders {
-        order.book == book and order.request == request and order.action is :set_aside
-      })
-        or (was_ready and every order in orders {
-          order.book != book or order.request != request or order.action is not :release
-        }))
+// A promise stands if an order has made it, or if it `stood` at the start and none has withdrawn
+// it.
+spec fn promise_stands(orders: [Order], book: Book, request: Request, stood: Bool) -> Bool {
+  (any order in orders {
+    order.book == book and order.request == request and order.action is not :release
+  }) or (stood and every order in orders { order.book != book or order.request != request })
 }
 
-spec fn tell_of_routers(
-  orders: [Order],
-  before: Router,
-  after: Router,
-  book: Book,
-  request: Request,
-) -> Bool {
-  tell(
-    orders,
-    book,
-    request,
-    before.commits(book, request),
-    after.commits(book, request),
-    before.has_ready(book, request),
-    after.has_ready(book, request),
-  )
+// A notice stands if an order has sent it, or if it `stood` at the start and none has withdrawn it.
+spec fn notice_stands(orders: [Order], book: Book, request: Request, stood: Bool) -> Bool {
+  (any order in orders {
+    order.book == book and order.request == request and order.action is :set_aside
+  })
+    or (stood and every order in orders {
+      order.book != book or order.request != request or order.action is not :release
+    })
+}
+
+// Whether the request has the copy, and has it ready, follows from the orders and what it had
+// before.
+spec fn tell(orders: [Order], before: Router, after: Router, book: Book, request: Request) -> Bool {
+  after.commits(book, request)
+      == promise_stands(orders, book, request, stood: before.commits(book, request))
+    and after.has_ready(book, request)
+      == notice_stands(orders, book, request, stood: before.has_ready(book, request))
 }
 
 spec fn queue_commits(holds: [Hold], book: Book, request: Request) -> Bool {
@@ -66,7 +51,7 @@ proof fn orders_tell(
   require reports(orders, before, after, title, reported)
     or reports_day(orders, before, after, allowances)
 
-  claim release_first(orders) and tell_of_routers(orders, before, after, book, request)
+  claim release_first(orders) and tell(orders, before, after, book, request)
 
   if reports_day(orders, before, after, allowances) {
     day_tells(before, after, allowances, orders, book, request)
@@ -86,7 +71,7 @@ proof fn event_tells(
 ) {
   require reports(orders, before, after, title, reported)
 
-  claim tell_of_routers(orders, before, after, book, request)
+  claim tell(orders, before, after, book, request)
 
   queue_tells(orders, before.stock(title), after.stock(title), book, request)
   request_is_filed(before, book, request, title)
@@ -111,7 +96,7 @@ proof fn day_tells(
 ) {
   require reports_day(orders, before, after, allowances)
 
-  claim tell_of_routers(orders, before, after, book, request)
+  claim tell(orders, before, after, book, request)
 
   book_is_filed(before, book, request)
   book_is_filed(after, book, request)
@@ -130,15 +115,10 @@ proof fn queue_tells(orders: [Order], before: Stock, after: Stock, book: Book, r
 
   require announces_in_any_order(orders, was, now)
 
-  claim tell(
-    orders,
-    book,
-    request,
-    queue_commits(was, book, request),
-    queue_commits(now, book, request),
-    queue_has_ready(was, book, request),
-    queue_has_ready(now, book, request),
-  )
+  claim queue_commits(now, book, request)
+    == promise_stands(orders, book, request, stood: queue_commits(was, book, request))
+  claim queue_has_ready(now, book, request)
+    == notice_stands(orders, book, request, stood: queue_has_ready(was, book, request))
 }
 
 proof fn book_is_filed(router: Router, book: Book, request: Request) {
@@ -154,4 +134,40 @@ proof fn request_is_filed(router: Router, book: Book, request: Request, title: T
   claim if queue_commits(router.holds(title), book, request) {
     router.request_titles.get(request) == title
   }
+}
+
+// Carrying the orders out one at a time leaves the caller with just the promises that stand.
+proof fn beliefs_are_told(start: Router, done: [Order], book: Book, request: Request) {
+  require release_first(done)
+
+  claim believes(start, done, book, request)
+    == promise_stands(done, book, request, stood: start.commits(book, request))
+
+  if done.size > 0 {
+    beliefs_are_told(start, done[..done.size - 1], book, request)
+  }
+}
+
+// So too with its notices.
+proof fn notices_are_told(start: Router, done: [Order], book: Book, request: Request) {
+  require release_first(done)
+
+  claim has_notice(start, done, book, request)
+    == notice_stands(done, book, request, stood: start.has_ready(book, request))
+
+  if done.size > 0 {
+    notices_are_told(start, done[..done.size - 1], book, request)
+  }
+}
+
+proof fn commits_one_to_one(
+  router: Router,
+  book: Book,
+  request: Request,
+  other_book: Book,
+  other_request: Request,
+) {
+  require router.commits(book, request) and router.commits(other_book, other_request)
+
+  claim (book == other_book) == (request == other_request)
 }
