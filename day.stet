@@ -6,7 +6,7 @@
 part of stock
 
 // What a new day promises of one title, whatever the order of its orders.
-pub spec fn begins_day(
+pub spec fn title_keeps_day_promises(
   orders: [Order],
   before: Stock,
   after: Stock,
@@ -143,7 +143,7 @@ spec fn dated(job: NoRequestJob?, today: Day) -> NoRequestJob? {
 pub fn Stock.begin_day(edit self, route: Route, today: Day, allowances: Allowances) -> DayResult {
   proved require @is_on(route) and allowances.hold_shelf >= 1
   claim @is_on(route)
-  claim begins_day(result.orders, old self, self, today, allowances)
+  claim title_keeps_day_promises(result.orders, old self, self, today, allowances)
   claim every order in result.orders { (old self).knows(order.book) }
   claim every request: Request {
     result.expired.has(request) == any was in old @queue.holds {

@@ -4,7 +4,7 @@
 must not panic
 must terminate
 
-part laws, proofs/begin_day, proofs/events, proofs/laws, proofs/start
+part laws, proofs/events, proofs/laws, proofs/router_day, proofs/start
 
 import bytes { Bytes }
 import crc
@@ -21,8 +21,9 @@ import ./start {
   holds_are_listed, holds_of, is_started, start_stocks,
 }
 import ./stock {
-  Stock, any_order_will_do, begins_day, chases_requests, chooses_reader, day_keeps_held,
-  event_keeps_held, is_uncollected, places_copy, redirects, staying, title_keeps_event_promises,
+  Stock, any_order_will_do, chases_requests, chooses_reader, day_keeps_held, event_keeps_held,
+  is_uncollected, places_copy, redirects, staying, title_keeps_day_promises,
+  title_keeps_event_promises,
 }
 
 // A day can't be taken back, so one that's further than this after the last is taken for a slip.
@@ -118,15 +119,22 @@ spec fn Router.stock(self, title: Title) -> Stock { @stocks.get(title) else Stoc
 
 // An event has kept its promises for this title, and no other title has changed. `book` is the copy
 // that it was about, if any.
-spec fn reports(orders: [Order], before: Router, after: Router, title: Title, book: Book?) -> Bool {
+spec fn router_keeps_event_promises(
+  orders: [Order],
+  before: Router,
+  after: Router,
+  title: Title,
+  book: Book?,
+) -> Bool {
   title_keeps_event_promises(orders, before.stock(title), after.stock(title), book, before.today)
     and every other: Title {
       other == title or identical(after.stocks.get(other), before.stocks.get(other))
     }
 }
 
-// What a new day promises. Each order is for one title, and the releases of all titles come first.
-spec fn reports_day(
+// A new day has kept its promises for every title. Each order is for one title, and the releases of
+// all titles come first.
+spec fn router_keeps_day_promises(
   orders: [Order],
   before: Router,
   after: Router,
@@ -136,7 +144,7 @@ spec fn reports_day(
     and after.book_titles == before.book_titles
     and (every order in orders { before.book_titles.has(order.book) })
     and every title: Title {
-      begins_day(
+      title_keeps_day_promises(
         before.orders_for(orders, title),
         before.stock(title),
         after.stock(title),
@@ -237,7 +245,10 @@ export fn Router.start(
 export fn Router.request(edit self, request: Request, title: Title, pickup: Branch) -> List<Order>
     fails Refusal {
   claim succeeds == (@route.has(pickup) and not (old self).is_open(request))
-  claim if succeeds { reports(result, old self, self, title, none) }
+  claim if succeeds {
+    router_keeps_event_promises(result, old self, self, title, none)
+  }
+
   claim if succeeds {
     same_places((old self).holds(title) + [Hold { request, pickup }], @holds(title))
   }
@@ -268,7 +279,10 @@ export fn Router.scan(
       and @route.has(home else branch)
       and ((old @book_titles).get(book) else title) == title)
   claim if succeeds { files_book(old self, self, book, title) }
-  claim if succeeds { reports(result, old self, self, title, book) }
+  claim if succeeds {
+    router_keeps_event_promises(result, old self, self, title, book)
+  }
+
   claim if succeeds {
     places_copy(result, @holds(title), book, branch, home else branch)
       and chooses_reader((old self).holds(title), @holds(title), @max_passes, book, branch)
@@ -294,7 +308,7 @@ export fn Router.suspend(edit self, request: Request, end: Int = 0) -> List<Orde
   }
 
   claim if succeeds {
-    reports(result, old self, self, (old @request_titles)[request], none)
+    router_keeps_event_promises(result, old self, self, (old @request_titles)[request], none)
   }
 
   claim every title: Title { keeps_ends((old self).holds(title), @holds(title), request) }
@@ -321,7 +335,7 @@ export fn Router.resume(edit self, request: Request) -> List<Order> fails Refusa
   }
 
   claim if succeeds {
-    reports(result, old self, self, (old @request_titles)[request], none)
+    router_keeps_event_promises(result, old self, self, (old @request_titles)[request], none)
   }
 
   title = @request_titles.get(request) else fail :unknown_request
@@ -340,7 +354,7 @@ export fn Router.change_pickup(edit self, request: Request, pickup: Branch) -> L
   claim if succeeds {
     spec title = (old @request_titles)[request]
     redirects(result, (old self).holds(title), @holds(title), request, pickup, @today)
-      and reports(result, old self, self, title, none)
+      and router_keeps_event_promises(result, old self, self, title, none)
   }
 
   // Naming the branch that it already has changes nothing.
@@ -364,7 +378,7 @@ export fn Router.cancel(edit self, request: Request) -> List<Order> fails Refusa
   }
 
   claim if succeeds {
-    reports(result, old self, self, (old @request_titles)[request], none)
+    router_keeps_event_promises(result, old self, self, (old @request_titles)[request], none)
   }
 
   claim if succeeds {
@@ -396,7 +410,7 @@ export fn Router.fill(edit self, request: Request, book: Book) -> List<Order> fa
   }
 
   claim if succeeds {
-    reports(result, old self, self, (old @request_titles)[request], book)
+    router_keeps_event_promises(result, old self, self, (old @request_titles)[request], book)
   }
 
   claim if succeeds {
@@ -424,7 +438,7 @@ export fn Router.remove_book(edit self, book: Book) -> List<Order> fails Refusal
   claim succeeds and files_book(old self, self, book, none)
   claim succeeds
     and if (old @book_titles).get(book) is some(title) {
-      reports(result, old self, self, title, book)
+      router_keeps_event_promises(result, old self, self, title, book)
     } else {
       result.is_empty() and identical(self, old self)
     }
@@ -447,7 +461,7 @@ export fn Router.begin_day(edit self, day: Int, allowances: Allowances) -> DayRe
       and allowances.van >= 1
       and allowances.hold_shelf >= 1)
   claim if succeeds {
-    @today == day and reports_day(result.orders, old self, self, allowances)
+    @today == day and router_keeps_day_promises(result.orders, old self, self, allowances)
   }
 
   claim if succeeds {
@@ -555,7 +569,7 @@ fn chase_titles(
   proved require identical(stocks, before.stocks)
     and route == before.route
     and allowances.hold_shelf >= 1
-  claim have_begun_day(before, stocks, result.orders, today, allowances)
+  claim all_stocks_meet_day_claims(before, stocks, result.orders, today, allowances)
   claim every request: Request {
     result.expired.has(request) == before.is_uncollected(request, today, allowances)
   }
@@ -570,7 +584,7 @@ fn chase_titles(
 
     invariant every each, stock in stocks {
       if titles[..at].has(each) {
-        has_begun_day(
+        stock_meets_day_claims(
           before.stocks[each],
           stock,
           route,
@@ -591,7 +605,14 @@ fn chase_titles(
 
     prove not titles[..at].has(title)
     done = stocks[title].begin_day(route, today, allowances)
-    prove has_begun_day(before.stocks[title], stocks[title], route, done.orders, today, allowances)
+    prove stock_meets_day_claims(
+      before.stocks[title],
+      stocks[title],
+      route,
+      done.orders,
+      today,
+      allowances,
+    )
     proof known_are_filed(before, title)
     proof orders_are_apart(before, orders, done.orders, title)
     orders += done.orders

@@ -42,8 +42,8 @@ pub proof fn caller_keeps_up(
   book: Book,
   request: Request,
 ) {
-  require reports(orders, before, after, title, reported)
-    or reports_day(orders, before, after, allowances)
+  require router_keeps_event_promises(orders, before, after, title, reported)
+    or router_keeps_day_promises(orders, before, after, allowances)
 
   claim believes(before, orders, book, request) == after.commits(book, request)
 
@@ -66,8 +66,8 @@ pub proof fn caller_never_promises_twice(
   other_book: Book,
   other_request: Request,
 ) {
-  require reports(orders, before, after, title, reported)
-    or reports_day(orders, before, after, allowances)
+  require router_keeps_event_promises(orders, before, after, title, reported)
+    or router_keeps_day_promises(orders, before, after, allowances)
   require 0 <= done <= orders.size
   require believes(before, orders[..done], book, request)
   require believes(before, orders[..done], other_book, other_request)
@@ -123,8 +123,8 @@ pub proof fn notices_are_true(
   book: Book,
   request: Request,
 ) {
-  require reports(orders, before, after, title, reported)
-    or reports_day(orders, before, after, allowances)
+  require router_keeps_event_promises(orders, before, after, title, reported)
+    or router_keeps_day_promises(orders, before, after, allowances)
 
   claim has_notice(before, orders, book, request) == after.has_ready(book, request)
 
@@ -159,15 +159,15 @@ pub proof fn held_copies_stay_held(
   book: Book,
   branch: Branch,
 ) {
-  require reports(orders, before, after, title, reported)
-    or reports_day(orders, before, after, allowances)
+  require router_keeps_event_promises(orders, before, after, title, reported)
+    or router_keeps_day_promises(orders, before, after, allowances)
   require before.stock(book_title).is_held_at(book, branch) and book != reported
 
   claim after.stock(book_title).is_held_at(book, branch)
 
   was = before.stock(book_title)
   now = after.stock(book_title)
-  if reports_day(orders, before, after, allowances) {
+  if router_keeps_day_promises(orders, before, after, allowances) {
     own = before.orders_for(orders, book_title)
     day_keeps_held(own, was, now, after.today, allowances, book, branch)
   } else if book_title == title {
@@ -196,7 +196,8 @@ pub proof fn a_day_does_no_harm(
   title: Title,
   was: Hold,
 ) {
-  require reports_day(orders, before, after, allowances) and before.holds(title).has(was)
+  require router_keeps_day_promises(orders, before, after, allowances)
+    and before.holds(title).has(was)
 
   claim after.stock(title).lists(was.request)
     or (is_ready(was)
@@ -221,7 +222,7 @@ pub proof fn no_job_is_left_overdue(
   orders: [Order],
   job: Job,
 ) {
-  require reports_day(orders, before, after, allowances) and after.today >= 1
+  require router_keeps_day_promises(orders, before, after, allowances) and after.today >= 1
   require allowances.pull >= 1 and allowances.van >= 1 and allowances.hold_shelf >= 1
   require after.has_job(job) and job.order.request is not none
 

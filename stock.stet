@@ -2,7 +2,7 @@
 // scan and a new day, which have scan.stet and day.stet.
 
 part choices, day, promises, pulls, scan, stock_terms
-part proofs/day, proofs/fill, proofs/held
+part proofs/fill, proofs/held, proofs/stock_day
 
 import bytes { Bytes }
 import ./ids { Book, Branch, Day, Request, Title }

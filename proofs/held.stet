@@ -35,7 +35,8 @@ pub proof fn day_keeps_held(
   book: Book,
   branch: Branch,
 ) {
-  require begins_day(orders, before, after, today, allowances) and before.is_held_at(book, branch)
+  require title_keeps_day_promises(orders, before, after, today, allowances)
+    and before.is_held_at(book, branch)
 
   claim after.is_held_at(book, branch)
 

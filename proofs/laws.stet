@@ -48,12 +48,12 @@ proof fn orders_tell(
   book: Book,
   request: Request,
 ) {
-  require reports(orders, before, after, title, reported)
-    or reports_day(orders, before, after, allowances)
+  require router_keeps_event_promises(orders, before, after, title, reported)
+    or router_keeps_day_promises(orders, before, after, allowances)
 
   claim release_first(orders) and tell(orders, before, after, book, request)
 
-  if reports_day(orders, before, after, allowances) {
+  if router_keeps_day_promises(orders, before, after, allowances) {
     day_tells(before, after, allowances, orders, book, request)
   } else {
     event_tells(before, after, title, reported, orders, book, request)
@@ -69,7 +69,7 @@ proof fn event_tells(
   book: Book,
   request: Request,
 ) {
-  require reports(orders, before, after, title, reported)
+  require router_keeps_event_promises(orders, before, after, title, reported)
 
   claim tell(orders, before, after, book, request)
 
@@ -94,7 +94,7 @@ proof fn day_tells(
   book: Book,
   request: Request,
 ) {
-  require reports_day(orders, before, after, allowances)
+  require router_keeps_day_promises(orders, before, after, allowances)
 
   claim tell(orders, before, after, book, request)
 

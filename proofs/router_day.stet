@@ -1,8 +1,8 @@
 // Helps to prove Router.begin_day.
 part of holdrouter
 
-// All that Stock.begin_day claims.
-spec fn has_begun_day(
+// All that Stock.begin_day claims, which is the title's promises and what Router's own claims need.
+spec fn stock_meets_day_claims(
   was: Stock,
   stock: Stock,
   route: Route,
@@ -11,7 +11,7 @@ spec fn has_begun_day(
   allowances: Allowances,
 ) -> Bool {
   opaque
-  begins_day(orders, was, stock, today, allowances)
+  title_keeps_day_promises(orders, was, stock, today, allowances)
     and stock.is_on(route)
     and stock.queue.max_passes == was.queue.max_passes
     and passes_are_counted(was.queue.holds, stock.queue.holds)
@@ -26,7 +26,9 @@ spec fn has_begun_day(
     }
 }
 
-spec fn have_begun_day(
+// That's so of every stock. It holds partway through Router.begin_day, before the expired requests
+// are forgotten and the releases are moved to the front.
+spec fn all_stocks_meet_day_claims(
   before: Router,
   stocks: Map<Title, Stock>,
   orders: [Order],
@@ -36,7 +38,7 @@ spec fn have_begun_day(
   (every title: Title { stocks.has(title) == before.stocks.has(title) })
     and (every order in orders { before.book_titles.has(order.book) })
     and every title, stock in stocks {
-      has_begun_day(
+      stock_meets_day_claims(
         before.stock(title),
         stock,
         before.route,
@@ -75,7 +77,7 @@ proof fn day_is_filed(
   today: Day,
   allowances: Allowances,
 ) {
-  require have_begun_day(before, stocks, orders, today, allowances)
+  require all_stocks_meet_day_claims(before, stocks, orders, today, allowances)
   require every request: Request {
     request_titles.get(request)
       == if before.is_uncollected(request, today, allowances) {
@@ -113,18 +115,18 @@ proof fn day_is_reported(
   reordered: [Order],
   allowances: Allowances,
 ) {
-  require have_begun_day(before, after.stocks, orders, after.today, allowances)
+  require all_stocks_meet_day_claims(before, after.stocks, orders, after.today, allowances)
     and after.max_passes == before.max_passes
   require after.book_titles == before.book_titles
   require release_first(reordered)
     and every order: Order { reordered.has(order) == orders.has(order) }
 
-  claim reports_day(reordered, before, after, allowances)
+  claim router_keeps_day_promises(reordered, before, after, allowances)
   claim every title: Title { passes_are_counted(before.holds(title), after.holds(title)) }
   claim every title: Title { keeps_ends(before.holds(title), after.holds(title), none) }
 
   prove every title: Title {
-    begins_day(
+    title_keeps_day_promises(
       before.orders_for(reordered, title),
       before.stock(title),
       after.stock(title),
@@ -132,7 +134,7 @@ proof fn day_is_reported(
       allowances,
     )
   } by {
-    prove begins_day(
+    prove title_keeps_day_promises(
       before.orders_for(orders, title),
       before.stock(title),
       after.stock(title),

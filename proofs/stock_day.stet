@@ -170,8 +170,8 @@ pub proof fn any_order_will_do(
   today: Day,
   allowances: Allowances,
 ) {
-  require begins_day(orders, before, after, today, allowances)
+  require title_keeps_day_promises(orders, before, after, today, allowances)
   require every order: Order { reordered.has(order) == orders.has(order) }
 
-  claim begins_day(reordered, before, after, today, allowances)
+  claim title_keeps_day_promises(reordered, before, after, today, allowances)
 }
