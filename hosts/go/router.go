@@ -334,38 +334,3 @@ func (r *Router) free() {
 	C.free(unsafe.Pointer(r.handle))
 	r.heap, r.handle = nil, nil
 }
-
-func routeToC(route []Branch) C.holdrouter_IntSlice {
-	return C.holdrouter_IntSlice{data: (*C.int64_t)(unsafe.Pointer(unsafe.SliceData(route))), size: C.size_t(len(route))}
-}
-
-func requestsToC(requests []OpenRequest) (C.holdrouter_OpenRequestSlice, error) {
-	list := make([]C.holdrouter_OpenRequest, len(requests))
-	for i, request := range requests {
-		hold, err := holdToC(request.Hold)
-		if err != nil {
-			return C.holdrouter_OpenRequestSlice{}, err
-		}
-		list[i] = C.holdrouter_OpenRequest{title: C.int64_t(request.Title), hold: hold}
-	}
-	return C.holdrouter_OpenRequestSlice{data: unsafe.SliceData(list), size: C.size_t(len(list))}, nil
-}
-
-func copiesToC(copies []FreeCopy) C.holdrouter_FreeCopySlice {
-	list := make([]C.holdrouter_FreeCopy, len(copies))
-	for i, free := range copies {
-		list[i] = C.holdrouter_FreeCopy{book: C.int64_t(free.Book), title: C.int64_t(free.Title), branch: C.int64_t(free.Branch)}
-	}
-	return C.holdrouter_FreeCopySlice{data: unsafe.SliceData(list), size: C.size_t(len(list))}
-}
-
-func jobsToC(jobs []Job) (C.holdrouter_JobSlice, error) {
-	list := make([]C.holdrouter_Job, len(jobs))
-	for i, job := range jobs {
-		var err error
-		if list[i], err = jobToC(job); err != nil {
-			return C.holdrouter_JobSlice{}, err
-		}
-	}
-	return C.holdrouter_JobSlice{data: unsafe.SliceData(list), size: C.size_t(len(list))}, nil
-}
