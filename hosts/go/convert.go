@@ -64,12 +64,34 @@ func lookUp[K comparable, V any](table map[K]V, key K) V {
 	return value
 }
 
+// unwrap returns the value in a result's union if the call succeeded, and otherwise its refusal.
+func unwrap[T any](succeeded bool, union unsafe.Pointer) (*T, error) {
+	if !succeeded {
+		return nil, lookUp(refusals, *(*C.holdrouter_Refusal)(union))
+	}
+	return (*T)(union), nil
+}
+
 func startErrorFromC(failure *C.holdrouter_BadRouteOrBadStart) error {
 	if failure.kind == C.holdrouter_BadRouteOrBadStart_BadRoute {
 		return lookUp(routeErrors, *(*C.holdrouter_BadRoute)(unsafe.Pointer(&failure.anon0)))
 	}
 	return lookUp(startErrors, *(*C.holdrouter_BadStart)(unsafe.Pointer(&failure.anon0)))
 }
+
+// listFromC copies a list out of the library's memory. An empty one is nil.
+func listFromC[From, To any](data *From, size C.size_t, convert func(From) To) []To {
+	if size == 0 {
+		return nil
+	}
+	list := make([]To, size)
+	for i, item := range unsafe.Slice(data, size) {
+		list[i] = convert(item)
+	}
+	return list
+}
+
+func requestFromC(request C.int64_t) Request { return Request(request) }
 
 func orderFromC(order C.holdrouter_Order) Order {
 	result := Order{Action: Action(order.action), Book: Book(order.book), Branch: Branch(order.branch)}
@@ -184,7 +206,7 @@ func jobsToC(jobs []Job) (cSlice[C.holdrouter_Job], error) {
 
 // jobToC likewise refuses only what the library's types can't hold.
 func jobToC(job Job) (C.holdrouter_Job, error) {
-	if _, ok := actionFormats[job.Order.Action]; !ok {
+	if job.Order.Action > lastAction {
 		return C.holdrouter_Job{}, ErrBadJob
 	}
 	if job.Day < 0 {

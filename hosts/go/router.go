@@ -202,16 +202,12 @@ func (r *Router) BeginDay(day Day, allowances Allowances) (orders []Order, expir
 		if err := r.check(C.holdrouter_try_Router_begin_day(r.heap, r.handle, C.int64_t(day), &days, &result)); err != nil {
 			return err
 		}
-		if result.kind != C.holdrouter_DayResultOrRefusal_ok {
-			return lookUp(refusals, *(*C.holdrouter_Refusal)(unsafe.Pointer(&result.anon0)))
+		done, err := unwrap[C.holdrouter_DayResult](result.kind == C.holdrouter_DayResultOrRefusal_ok, unsafe.Pointer(&result.anon0))
+		if err != nil {
+			return err
 		}
-		done := (*C.holdrouter_DayResult)(unsafe.Pointer(&result.anon0))
-		for _, order := range unsafe.Slice(done.orders.data, done.orders.size) {
-			orders = append(orders, orderFromC(order))
-		}
-		for _, request := range unsafe.Slice(done.expired.data, done.expired.size) {
-			expired = append(expired, Request(request))
-		}
+		orders = listFromC(done.orders.data, done.orders.size, orderFromC)
+		expired = listFromC(done.expired.data, done.expired.size, requestFromC)
 		return r.check(C.holdrouter_try_drop_DayResult(r.heap, done))
 	})
 	return orders, expired, err
@@ -225,9 +221,7 @@ func (r *Router) Holds(title Title) ([]Hold, error) {
 		if err := r.check(C.holdrouter_try_Router_holds(r.heap, r.handle, C.int64_t(title), &list)); err != nil {
 			return err
 		}
-		for _, hold := range unsafe.Slice(list.data, list.size) {
-			holds = append(holds, holdFromC(hold))
-		}
+		holds = listFromC(list.data, list.size, holdFromC)
 		return r.check(C.holdrouter_try_drop_HoldList(r.heap, &list))
 	})
 	return holds, err
@@ -242,13 +236,11 @@ func (r *Router) Jobs(branch Branch) ([]Job, error) {
 		if err := r.check(C.holdrouter_try_Router_jobs(r.heap, r.handle, C.int64_t(branch), &result)); err != nil {
 			return err
 		}
-		if result.kind != C.holdrouter_JobListOrRefusal_ok {
-			return lookUp(refusals, *(*C.holdrouter_Refusal)(unsafe.Pointer(&result.anon0)))
+		list, err := unwrap[C.holdrouter_JobList](result.kind == C.holdrouter_JobListOrRefusal_ok, unsafe.Pointer(&result.anon0))
+		if err != nil {
+			return err
 		}
-		list := (*C.holdrouter_JobList)(unsafe.Pointer(&result.anon0))
-		for _, job := range unsafe.Slice(list.data, list.size) {
-			jobs = append(jobs, jobFromC(job))
-		}
+		jobs = listFromC(list.data, list.size, jobFromC)
 		return r.check(C.holdrouter_try_drop_JobList(r.heap, list))
 	})
 	return jobs, err
@@ -262,15 +254,16 @@ type (
 // report makes a call that reports an event, and returns its orders.
 func (r *Router) report(call func(*outcome) status) ([]Order, error) {
 	var orders []Order
-	err := r.locked(func() (err error) {
+	err := r.locked(func() error {
 		var result outcome
 		if err := r.check(call(&result)); err != nil {
 			return err
 		}
-		if result.kind != C.holdrouter_OrderListOrRefusal_ok {
-			return lookUp(refusals, *(*C.holdrouter_Refusal)(unsafe.Pointer(&result.anon0)))
+		list, err := unwrap[C.holdrouter_OrderList](result.kind == C.holdrouter_OrderListOrRefusal_ok, unsafe.Pointer(&result.anon0))
+		if err != nil {
+			return err
 		}
-		orders, err = r.takeOrders((*C.holdrouter_OrderList)(unsafe.Pointer(&result.anon0)))
+		orders, err = r.takeOrders(list)
 		return err
 	})
 	return orders, err
@@ -278,10 +271,7 @@ func (r *Router) report(call func(*outcome) status) ([]Order, error) {
 
 // takeOrders copies a list of orders out of the library, and frees it.
 func (r *Router) takeOrders(list *C.holdrouter_OrderList) ([]Order, error) {
-	var orders []Order
-	for _, order := range unsafe.Slice(list.data, list.size) {
-		orders = append(orders, orderFromC(order))
-	}
+	orders := listFromC(list.data, list.size, orderFromC)
 	return orders, r.check(C.holdrouter_try_drop_OrderList(r.heap, list))
 }
 

@@ -43,6 +43,9 @@ const (
 	// PullFromHoldShelf has the copy fetched from the branch's hold shelf, and scanned. It's always
 	// for a request, whose reader has changed branch.
 	PullFromHoldShelf Action = C.holdrouter_Action_pull_from_hold_shelf
+
+	// The library numbers its actions from 0 to this, and can't be given any other.
+	lastAction = PullFromHoldShelf
 )
 
 // An Order is something for the circulation system to do with a copy.
