@@ -29,7 +29,6 @@ pub data Order { action: Action, book: Book, branch: Branch, request: Request? =
 
 // The orders tell the circulation system exactly how a queue's commitments changed.
 pub spec fn announces_in_any_order(orders: [Order], before: [Hold], after: [Hold]) -> Bool {
-  opaque
   follow_commitments(orders, after)
     and announce_beginnings(orders, before, after)
     and announce_endings(orders, before, after)
@@ -37,6 +36,7 @@ pub spec fn announces_in_any_order(orders: [Order], before: [Hold], after: [Hold
 
 // They do so with the releases first, so that they can be carried out one at a time.
 pub spec fn announces(orders: [Order], before: [Hold], after: [Hold]) -> Bool {
+  opaque
   announces_in_any_order(orders, before, after) and release_first(orders)
 }
 

@@ -230,33 +230,44 @@ pub fn Queue.set_pickup(edit self, at: Int, pickup: Branch) {
 // Has a request wait, with no copy.
 pub fn Queue.set_waiting(edit self, at: Int) {
   require 0 <= at < @holds.size
+  claim every i in 0..@holds.size {
+    @holds[i]
+      == if i == at { Hold { ..(old @holds)[i], stage: :waiting, day: 0 } } else { (old @holds)[i] }
+  }
 
-  @set_stage(at, :waiting, 0)
+  @holds[at].stage = :waiting
+  @holds[at].day = 0
 }
 
 // Suspends a request, with no copy, until the day `end`.
 pub fn Queue.set_suspended(edit self, at: Int, end: Day) {
   require 0 <= at < @holds.size
+  claim every i in 0..@holds.size {
+    @holds[i]
+      == if i == at {
+        Hold { ..(old @holds)[i], stage: :suspended, day: end }
+      } else {
+        (old @holds)[i]
+      }
+  }
 
-  @set_stage(at, :suspended, end)
+  @holds[at].stage = :suspended
+  @holds[at].day = end
 }
 
 // Records how far a request's own copy has got, and the day of that job.
 pub fn Queue.set_job(edit self, at: Int, commitment: Commitment, job_day: Day) {
   require 0 <= at < @holds.size
   proved require @holds[at].book() == commitment.book
-
-  @set_stage(at, :committed(commitment), job_day)
-}
-
-// Changes a request's stage and day, without giving it a copy that it doesn't already have.
-fn Queue.set_stage(edit self, at: Int, stage: Stage, day: Day) {
-  require 0 <= at < @holds.size
-  proved require if stage is :committed(commitment) { @holds[at].book() == commitment.book }
   claim every i in 0..@holds.size {
-    @holds[i] == if i == at { Hold { ..(old @holds)[i], stage, day } } else { (old @holds)[i] }
+    @holds[i]
+      == if i == at {
+        Hold { ..(old @holds)[i], stage: :committed(commitment), day: job_day }
+      } else {
+        (old @holds)[i]
+      }
   }
 
-  @holds[at].stage = stage
-  @holds[at].day = day
+  @holds[at].stage = :committed(commitment)
+  @holds[at].day = job_day
 }
