@@ -14,17 +14,23 @@ pub spec fn title_keeps_event_promises(
   announces(orders, before.queue.holds, after.queue.holds)
     and handles_only(orders, reported)
     and keeps_copies(before.queue.holds, after.queue.holds, reported)
-    and tracks_shelves(orders, before, after, reported)
-    and tracks_jobs(orders, before, after, reported, today)
+    and tracks_shelves(orders, before, after.queue, after.shelved, reported)
+    and tracks_jobs(orders, before, after.queue, after.no_request_jobs, reported, today)
 }
 
 // The record of what's on the shelves is what the caller was told to put there, less any copy that
 // it `reported` as in hand, lent or missing. A copy that's released on the hold shelf is sent for.
-spec fn tracks_shelves(orders: [Order], before: Stock, after: Stock, reported: Book?) -> Bool {
+spec fn tracks_shelves(
+  orders: [Order],
+  before: Stock,
+  queue: Queue,
+  shelved: Map<Book, Branch>,
+  reported: Book?,
+) -> Bool {
   opaque
   (every book: Book {
     every branch: Branch {
-      after.has_on_shelf(book, branch)
+      is_on_shelf(queue, shelved, book, branch)
         == (orders.has(Order { action: :shelve, book, branch })
           or (book != reported and before.has_on_shelf(book, branch)))
     }
@@ -33,7 +39,7 @@ spec fn tracks_shelves(orders: [Order], before: Stock, after: Stock, reported: B
       if was.stage is :committed(Commitment { book, branch, .. })
           and is_on_hold_shelf(was)
           and book != reported
-          and has_ended(was, after.queue.holds) {
+          and has_ended(was, queue.holds) {
         orders.has(Order { action: :pull, book, branch })
       }
     }
@@ -43,14 +49,15 @@ spec fn tracks_shelves(orders: [Order], before: Stock, after: Stock, reported: B
 spec fn tracks_jobs(
   orders: [Order],
   before: Stock,
-  after: Stock,
+  queue: Queue,
+  no_request_jobs: Map<Book, NoRequestJob>,
   reported: Book?,
   today: Day,
 ) -> Bool {
-  dates_jobs(before.queue.holds, after.queue.holds, today)
+  dates_jobs(before.queue.holds, queue.holds, today)
     and tracks_no_request_jobs(
-      orders, before.queue.holds, after.queue.holds, before.no_request_jobs, after.no_request_jobs,
-      reported, today,
+      orders, before.queue.holds, queue.holds, before.no_request_jobs, no_request_jobs, reported,
+      today,
     )
 }
 

@@ -2,7 +2,7 @@
 // scan and a new day, which have scan.stet and day.stet.
 
 part choices, day, promises, pulls, scan, stock_terms
-part proofs/fill, proofs/held, proofs/stock_day
+part proofs/fill, proofs/held, proofs/settle, proofs/stock_day
 
 import bytes { Bytes }
 import ./ids { Book, Branch, Day, Request, Title }
@@ -53,7 +53,7 @@ pub type Stock {
   }
   claim every method except [suspend] { keeps_ends(old @queue.holds, @queue.holds, none) }
   // Only a scan brings in a copy.
-  claim every method except [scan] {
+  claim every method except [scan, give_to_reader, send_home] {
     every book: Book {
       if @knows(book) { (old self).knows(book) }
     }
@@ -236,44 +236,11 @@ pub fn Stock.fill(
 
   var orders = List<Order>()
   forget(edit @queue, edit @shelved, edit @no_request_jobs, book, edit orders)
-  spec closed = @queue.holds[position(@queue, request)]
   close(edit @queue, edit @shelved, edit @no_request_jobs, request, today, edit orders)
-  prove same_places_without(request, old @queue.holds, @queue.holds)
-  prove every hold in @queue.holds {
-    hold.request != request and any was in old @queue.holds { hold == without_book(was, book) }
-  }
-
-  prove every was in old @queue.holds {
-    was.request == request or any hold in @queue.holds { hold == without_book(was, book) }
-  }
-
-  prove every other: Request {
-    (any hold in @queue.holds { hold.request == other })
-      == (other != request and (old self).lists(other))
-  }
-
-  prove every other: Book {
-    if is_known(@queue, @shelved, other) { other != book and (old self).knows(other) }
-  }
-
-  proof closing_only_frees(
-    old self,
-    closed,
-    @queue,
-    @shelved,
-    @no_request_jobs,
-    orders,
-    book,
-    route,
-    today,
-  )
-  spec freed = @queue
-  spec free = @shelved
-  spec earlier = orders
+  spec midway = @event_state(orders)
+  proof closing_keeps_promises(old self, midway, request, book, route, today)
   settle(edit @queue, edit @shelved, route, today, edit orders)
-  proof settling_keeps_jobs_apart(freed, free, @queue, @shelved, @no_request_jobs)
-  proof settling_is_announced(old self, freed, free, self, earlier, orders, book)
-  proof settling_keeps_jobs(old self, freed, free, self, earlier, orders, book, today)
+  proof settling_keeps_promises(old self, midway, @event_state(orders), book, today)
   orders
 }
 

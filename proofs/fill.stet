@@ -11,62 +11,31 @@ spec fn pulls_released(order: Order, was: Hold) -> Bool {
     and order == Order { action: :pull, book: had.book, branch: had.branch }
 }
 
-// Some commitments have ended and been announced, and none has begun.
-spec fn only_frees(
-  orders: [Order],
+// The event has kept its promises once this copy is gone, and the request has left the queue and
+// freed any other.
+proof fn closing_keeps_promises(
   before: Stock,
-  queue: Queue,
-  shelved: Map<Book, Branch>,
-  reported: Book,
-) -> Bool {
-  opaque
-  announces(orders, before.queue.holds, queue.holds)
-    and (every order in orders {
-      order.action is :release
-        or (order.action is :pull and order.request is none and not shelved.has(order.book))
-    })
-    and (every was in before.queue.holds {
-      if has_ended(was, queue.holds) {
-        (was.book() == reported or every hold in queue.holds { hold.request != was.request })
-          and if was.stage is :committed(Commitment { book, branch, .. })
-              and is_on_hold_shelf(was)
-              and book != reported {
-                orders.has(Order { action: :pull, book, branch })
-              }
-      }
-    })
-    and not shelved.has(reported)
-    and every book: Book {
-      every branch: Branch {
-        is_on_shelf(queue, shelved, book, branch)
-          == (book != reported and before.has_on_shelf(book, branch))
-      }
-    }
-}
-
-// That's so once this copy is gone and the request that was `closed` has freed any other.
-proof fn closing_only_frees(
-  before: Stock,
-  closed: Hold,
-  queue: Queue,
-  shelved: Map<Book, Branch>,
-  no_request_jobs: Map<Book, NoRequestJob>,
-  orders: [Order],
+  midway: EventState,
+  request: Request,
   book: Book,
   route: Route,
   today: Day,
 ) {
   spec given = before.queue.holds
+  spec holds = midway.queue.holds
+  spec shelved = midway.shelved
+  spec jobs = midway.no_request_jobs
+  spec orders = midway.orders
 
-  require before.is_on(route) and any was in given { closed == without_book(was, book) }
-  require every hold in queue.holds {
-    hold.request != closed.request and any was in given { hold == without_book(was, book) }
-  }
+  // This is what `forget` and then `close` have done.
+  require before.is_on(route) and before.lists(request)
 
-  require every was in given {
-    was.request == closed.request or any hold in queue.holds { hold == without_book(was, book) }
-  }
+  spec at = position(before.queue, request)
+  spec closed = without_book(given[at], book)
 
+  require holds.size == given.size - 1
+  require every i in 0..at { holds[i] == without_book(given[i], book) }
+  require every i in at + 1..given.size { holds[i - 1] == without_book(given[i], book) }
   require release_first(orders)
   require every order in orders {
     (any was in given { was.book() == book and releases(order, was) })
@@ -80,117 +49,54 @@ proof fn closing_only_frees(
 
   require closed.book() is none or any order in orders { releases(order, closed) }
   require not is_on_hold_shelf(closed) or any order in orders { pulls_released(order, closed) }
-  require not shelved.has(book) and not no_request_jobs.has(book)
+  require not shelved.has(book) and not jobs.has(book)
   require every other: Book {
     other == book
       or other == closed.book()
       or (shelved.get(other) == before.shelved.get(other)
-        and no_request_jobs.get(other) == before.no_request_jobs.get(other))
+        and jobs.get(other) == before.no_request_jobs.get(other))
   }
 
   require if closed.stage is :committed(had) {
     match had.progress {
-      :pulling => shelved.get(had.book) == had.branch and not no_request_jobs.has(had.book)
+      :pulling => shelved.get(had.book) == had.branch and not jobs.has(had.book)
       :traveling => not shelved.has(had.book)
-        and no_request_jobs.get(had.book)
+        and jobs.get(had.book)
           == NoRequestJob { action: :ship, branch: closed.pickup, day: closed.job_day() }
       :set_aside | :pulling_from_hold_shelf => not shelved.has(had.book)
-        and no_request_jobs.get(had.book)
-          == NoRequestJob { action: :pull, branch: had.branch, day: today }
+        and jobs.get(had.book) == NoRequestJob { action: :pull, branch: had.branch, day: today }
     }
   }
 
-  claim only_frees(orders, before, queue, shelved, book)
-  claim tracks_no_request_jobs(
-    orders, given, queue.holds, before.no_request_jobs, no_request_jobs, book, today,
-  )
-  claim jobs_are_apart(queue, shelved, no_request_jobs)
-  claim every other, job in no_request_jobs {
-    before.knows(other) and route.has(job.branch) and can_lack_request(job.action)
+  claim midway.keeps_promises(before, book, today)
+  claim same_places_without(request, given, holds)
+  claim every other: Request {
+    (any hold in holds { hold.request == other }) == (other != request and before.lists(other))
   }
 
-  prove every was in given {
-    has_ended(was, queue.holds)
-      == (was.book() == book or (was == closed and was.book() is not none))
-  }
-
-  prove every was in given {
-    needs_release(was, queue.holds) == has_ended(was, queue.holds)
-  }
-}
-
-proof fn settling_keeps_jobs_apart(
-  freed: Queue,
-  free: Map<Book, Branch>,
-  queue: Queue,
-  shelved: Map<Book, Branch>,
-  no_request_jobs: Map<Book, NoRequestJob>,
-) {
-  require jobs_are_apart(freed, free, no_request_jobs)
-  require every book: Book {
-    if is_known(queue, shelved, book) { is_known(freed, free, book) }
-  }
-
-  claim jobs_are_apart(queue, shelved, no_request_jobs)
-}
-
-// The pulls that `settle` then orders leave those announcements true.
-proof fn settling_is_announced(
-  before: Stock,
-  queue: Queue,
-  shelved: Map<Book, Branch>,
-  after: Stock,
-  earlier: [Order],
-  orders: [Order],
-  reported: Book,
-) {
-  require only_frees(earlier, before, queue, shelved, reported)
-  require same_places(queue.holds, after.queue.holds)
-    and only_served(queue.holds, after.queue.holds)
-  require adds_pulls(earlier, orders, queue.holds, after.queue.holds, shelved)
-  require every book: Book {
-    every branch: Branch {
-      after.has_on_shelf(book, branch) == is_on_shelf(queue, shelved, book, branch)
+  claim every other: Book {
+    if is_known(midway.queue, shelved, other) or jobs.has(other) {
+      other != book and before.knows(other)
     }
   }
 
-  claim announces(orders, before.queue.holds, after.queue.holds)
-  claim tracks_shelves(orders, before, after, reported)
+  claim every _, job in jobs { route.has(job.branch) and can_lack_request(job.action) }
 
-  prove every was in before.queue.holds {
-    has_ended(was, after.queue.holds) == has_ended(was, queue.holds)
-  }
-}
-
-// They begin jobs for requests, and leave all other jobs alone.
-proof fn settling_keeps_jobs(
-  before: Stock,
-  queue: Queue,
-  shelved: Map<Book, Branch>,
-  after: Stock,
-  earlier: [Order],
-  orders: [Order],
-  reported: Book,
-  today: Day,
-) {
-  require every hold in queue.holds {
-    any was in before.queue.holds { hold == without_book(was, reported) }
+  prove every hold in holds {
+    hold.request != request and any was in given { hold == without_book(was, book) }
   }
 
-  require not shelved.has(reported)
-  require tracks_no_request_jobs(
-    earlier, before.queue.holds, queue.holds, before.no_request_jobs, after.no_request_jobs,
-    reported, today,
-  )
-  require same_places(queue.holds, after.queue.holds)
-    and dates_served(queue.holds, after.queue.holds, today)
-  require only_served(queue.holds, after.queue.holds)
-  require adds_pulls(earlier, orders, queue.holds, after.queue.holds, shelved)
-
-  claim tracks_jobs(orders, before, after, reported, today)
-  claim keeps_ends(before.queue.holds, after.queue.holds, none)
-
-  prove every was in before.queue.holds {
-    has_ended(was, after.queue.holds) == has_ended(was, queue.holds)
+  prove every was in given {
+    was.request == request or any hold in holds { hold == without_book(was, book) }
   }
+
+  prove every was in given {
+    has_ended(was, holds)
+      == (was.book() == book or (was.request == request and was.book() is not none))
+  }
+
+  prove every was in given { needs_release(was, holds) == has_ended(was, holds) }
+  prove announces(orders, given, holds)
+  prove tracks_shelves(orders, before, midway.queue, shelved, book)
+  prove tracks_jobs(orders, before, midway.queue, jobs, book, today)
 }
