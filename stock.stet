@@ -137,7 +137,9 @@ pub fn Stock.suspend(
   hold = @queue.holds[at]
   @queue.set_suspended(at, end)
   free_book_of(hold, edit @shelved, edit @no_request_jobs, today, edit orders)
+  spec midway = @event_state(orders)
   settle(edit @queue, edit @shelved, route, today, edit orders)
+  proof settling_keeps_promises(old self, midway, @event_state(orders), none, today)
   orders
 }
 
@@ -207,7 +209,9 @@ pub fn Stock.cancel(edit self, route: Route, request: Request, today: Day) -> Li
 
   var orders = List<Order>()
   close(edit @queue, edit @shelved, edit @no_request_jobs, request, today, edit orders)
+  spec midway = @event_state(orders)
   settle(edit @queue, edit @shelved, route, today, edit orders)
+  proof settling_keeps_promises(old self, midway, @event_state(orders), none, today)
   orders
 }
 

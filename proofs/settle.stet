@@ -14,15 +14,15 @@ spec fn Stock.event_state(self, orders: [Order]) -> EventState {
   EventState { queue: @queue, shelved: @shelved, no_request_jobs: @no_request_jobs, orders }
 }
 
-// The event has kept its promises so far, and the copy that it's about isn't free.
-spec fn EventState.keeps_promises(self, before: Stock, book: Book, today: Day) -> Bool {
+// The event has kept its promises so far, and any copy that it's about isn't free.
+spec fn EventState.keeps_promises(self, before: Stock, reported: Book?, today: Day) -> Bool {
   announces(@orders, before.queue.holds, @queue.holds)
-    and handles_only(@orders, book)
-    and keeps_copies(before.queue.holds, @queue.holds, book)
-    and tracks_shelves(@orders, before, @queue, @shelved, book)
-    and tracks_jobs(@orders, before, @queue, @no_request_jobs, book, today)
+    and handles_only(@orders, reported)
+    and keeps_copies(before.queue.holds, @queue.holds, reported)
+    and tracks_shelves(@orders, before, @queue, @shelved, reported)
+    and tracks_jobs(@orders, before, @queue, @no_request_jobs, reported, today)
     and jobs_are_apart(@queue, @shelved, @no_request_jobs)
-    and not @shelved.has(book)
+    and if reported is some(book) { not @shelved.has(book) }
 }
 
 // The pulls that `settle` then after.orders leave those promises kept.
@@ -30,17 +30,17 @@ proof fn settling_keeps_promises(
   before: Stock,
   midway: EventState,
   after: EventState,
-  book: Book,
+  reported: Book?,
   today: Day,
 ) {
-  require midway.keeps_promises(before, book, today)
+  require midway.keeps_promises(before, reported, today)
   require only_pulls(
     midway.orders, after.orders, midway.queue, after.queue, midway.shelved, after.shelved, today,
   )
   require same_places(midway.queue.holds, after.queue.holds)
   require identical(after.no_request_jobs, midway.no_request_jobs)
 
-  claim after.keeps_promises(before, book, today)
+  claim after.keeps_promises(before, reported, today)
 
   prove every was in before.queue.holds {
     has_ended(was, after.queue.holds) == has_ended(was, midway.queue.holds)
@@ -55,7 +55,7 @@ proof fn settling_keeps_promises(
   }
 
   prove announces(after.orders, before.queue.holds, after.queue.holds)
-  prove keeps_copies(before.queue.holds, after.queue.holds, book)
-  prove tracks_shelves(after.orders, before, after.queue, after.shelved, book)
-  prove tracks_jobs(after.orders, before, after.queue, after.no_request_jobs, book, today)
+  prove keeps_copies(before.queue.holds, after.queue.holds, reported)
+  prove tracks_shelves(after.orders, before, after.queue, after.shelved, reported)
+  prove tracks_jobs(after.orders, before, after.queue, after.no_request_jobs, reported, today)
 }
