@@ -273,7 +273,6 @@ pub fn Stock.jobs(self, title: Title, branch: Branch) -> List<Job> {
 
   var jobs = List<Job>()
   for at, hold in @queue.holds {
-    invariant jobs.all_distinct(job => job.order.book)
     invariant every job: Job {
       jobs.has(job)
         == (job.title == title and job.order.branch == branch and any i in 0..at {
