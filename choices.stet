@@ -7,7 +7,8 @@
 // wait.
 //
 // To change a rule, change both versions, and then:
-// - `handle_all` in day.stet, which needn't choose a reader since only one can be waiting;
+// - `handle_all` in day.stet, which chooses no reader, as nobody else waits while a copy is free;
+// - `Queue.reach` and `Queue.commit` in queue.stet, if the rule is about passes;
 // - `chooses_reader` in promises.stet, which is the claim about who gets a scanned copy;
 // - `Model.choose` and `Model.pull_for` in tests/model.tests, which both versions are tested
 //   against;

@@ -25,8 +25,8 @@ import ./route { Route }
 // next scan.
 //
 // Each event changes the queue and the shelves, and then calls `settle`. They're only out of
-// balance in between, so the helpers take the fields and not a Stock. `today` is the day that an
-// event's new jobs have.
+// balance in between, so the helpers that run then take the fields and not a Stock. `today` is the
+// day that an event's new jobs have.
 pub type Stock {
   pub readonly queue: Queue,
   pub readonly shelved: Map<Book, Branch> = Map(),

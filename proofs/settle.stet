@@ -25,7 +25,7 @@ spec fn EventState.keeps_promises(self, before: Stock, reported: Book?, today: D
     and if reported is some(book) { not @shelved.has(book) }
 }
 
-// The pulls that `settle` then after.orders leave those promises kept.
+// The pulls that `settle` then orders leave those promises kept.
 proof fn settling_keeps_promises(
   before: Stock,
   midway: EventState,
