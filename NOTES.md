@@ -49,7 +49,7 @@ None.
 ### Refusals
 - A report is refused if it names a branch that's off the route, opens a request that's already open, or names one that isn't. So is a suspension with a negative end, and a list for a branch that's off the route.
 - A copy is refused under a second title, until `RemoveBook` or `Fill` has taken it from the first.
-- A day is refused if it or an allowance is below 1, or it's before the last one reported or more than 14 after it. A snapshot that has had no day takes any first one, as a new router does.
+- A day is refused if it or an allowance is below 1, or it's outside the range in README.md's "Jobs and days". A snapshot that has had no day takes any first one, as a new router does.
 - `New` is refused if its route is empty or repeats a branch, or its limit is negative or over 2^56.
 - A start is refused if `New` would refuse its route or limit, a branch is off the route, a request or a copy is listed twice under any titles, a count of passes is negative or above the limit, a stage is unknown, a job's day or a suspension's end is negative, a ready copy was last seen away from its pickup branch, or one of its jobs names a request or isn't a pull, shipment or search. If several are wrong, it gives any one of their errors.
 - cmd/desk stops at the first line that's refused, or that it can't read whole or print, and exits with 1.

@@ -1,15 +1,17 @@
 # Library Hold Router
-Decides where each returned book should go and which branch should pull a copy, cutting van trips without letting distant readers wait forever. It's a Stet library with a Go package around it. The circulation system reports each event, and gets back orders to shelve, set aside, pull, ship or search for a copy.
+A city library has many copies of a title, many readers waiting for it and one van. This router decides where each returned copy should go, and which branch should pull one from its shelves. It saves van trips by serving a reader at the same branch first, but it only passes over a distant reader as many times as you allow.
+
+It's a Stet library with a Go package around it. Your circulation system reports each event, such as a request or a scan, and carries out the orders that it gets back.
 
 ## Try it
-You need Stet, Go 1.24 or later, and a C compiler for cgo.
+You need Stet, Go 1.24 or later, and a C compiler for cgo. These commands build the library, run a small caller on a day's events, and run the Go tests.
 
     stet release holdrouter.stet --lib c -o hosts/go/lib
     cd hosts/go
     go run ./cmd/desk < cmd/desk/day.txt
     go test ./...
 
-cmd/desk is a small caller, and day.txt is a day's events with comments. week.txt, beside it, has days, a suspension that ends, branches' lists, and a reader who changes branch. To use the package from your own module, add `require holdrouter v0.0.0` and `replace holdrouter => PATH/hosts/go` to its go.mod.
+To use the package from your own module, add `require holdrouter v0.0.0` and `replace holdrouter => PATH/hosts/go` to its go.mod. This program makes a router, and serves one request.
 
 ```go
 package main
@@ -23,58 +25,99 @@ import (
 
 func main() {
 	// The van drives round branches 1, 2 and 3. A reader may be passed over twice.
-	route, maxPasses := []holdrouter.Branch{1, 2, 3}, 2
-
-	// Copy 200 of title 8 is on the hold shelf for request 9, and copy 201 is on the open shelves.
-	ready := holdrouter.Hold{Request: 9, Pickup: 2, Stage: holdrouter.Ready, Book: 200, LastSeen: 2}
-	requests := []holdrouter.OpenRequest{{Title: 8, Hold: ready}}
-	free := []holdrouter.FreeCopy{{Book: 201, Title: 8, Branch: 1}}
-
-	router, firstOrders, err := holdrouter.Start(route, maxPasses, requests, free)
+	router, err := holdrouter.New([]holdrouter.Branch{1, 2, 3}, 2)
 	if err != nil {
 		log.Fatal(err)
 	}
 	defer router.Close()
 
-	obey := func(orders []holdrouter.Order, err error) {
-		if err != nil {
-			log.Fatal(err)
-		}
-		for _, order := range orders {
-			fmt.Println(order)
-		}
-	}
-
-	obey(firstOrders, nil) // There are none, since nobody is waiting.
-
 	const title = 7
-	obey(router.Scan(100, title, 1, nil)) // shelve copy 100 at branch 1
-	obey(router.Request(10, title, 3))    // pull copy 100 at branch 1 (request 10)
-	obey(router.Scan(100, title, 1, nil)) // ship copy 100 to branch 3 (request 10)
-	obey(router.Scan(101, title, 3, nil)) // release copy 100, ... and set aside copy 101 at branch 3
-	obey(router.Scan(100, title, 2, nil)) // shelve copy 100 at branch 2
+	obey(router.Scan(100, title, 1, nil)) // Copy 100 is returned at branch 1.
+	obey(router.Request(10, title, 3))    // A reader asks to pick the title up at branch 3.
+	obey(router.Scan(100, title, 1, nil)) // Staff fetch copy 100, and it goes on the van.
+	obey(router.Scan(101, title, 3, nil)) // Copy 101 is returned at branch 3, so the reader gets that.
+	obey(router.Scan(100, title, 2, nil)) // Copy 100 is no longer needed at its next stop.
+}
+
+func obey(orders []holdrouter.Order, err error) {
+	if err != nil {
+		log.Fatal(err)
+	}
+	for _, order := range orders {
+		fmt.Println(order)
+	}
 }
 ```
 
-## Starting, and changing the route
-Branches, titles, copies and requests are your own int64 numbers. To begin, call `Start` with the route, the limit and the work that's under way:
-- **The open requests,** each with its title, pickup branch, count of passes and stage. One that's `Pulling`, `PullingFromHoldShelf`, `Traveling` or `Ready` also has its copy, where that was last seen, and the `Day` of its job. One that's `Suspended` may have an end, in `Until`. A title's requests come oldest first, and titles may be mixed.
-- **The free copies on the open shelves,** each with its title and branch, in any order. A copy that's being pulled goes with its request, and not here.
-- **Any jobs with no request,** as the last arguments, in any order. Each is a pull, a shipment or a search, as `Jobs` lists it. They give no orders, and keep their days.
+It prints these orders:
 
-List each copy once. Leave out any other, such as one that's on loan, and it's routed at its next scan.
+```text
+shelve copy 100 at branch 1
+pull copy 100 at branch 1 (request 10)
+ship copy 100 to branch 3 (request 10)
+release copy 100, last seen at branch 1 (request 10)
+set aside copy 101 at branch 3 (request 10)
+shelve copy 100 at branch 2
+```
 
-Carry out the orders that it returns. They pull free copies for waiting readers, as after any event, title by title from the lowest number. The commitments that you gave are taken as already announced, so they have no orders and count no passes. If the work breaks a rule in NOTES.md, you get an error that says which, and no router. The router begins on day 0. `New` is the same as a `Start` with no work.
+For a longer example, with overdue work, a suspension and a change of branch, give the caller cmd/desk/week.txt.
 
-To change the route, stop reporting, and `Start` another router from each title's `Holds`, your own list of the free copies, and those of each branch's `Jobs` that aren't `ForRequest`. Then close the old one. Every reader keeps their place, count of passes, suspension and copy, with their days, and no job is lost. If a branch leaves the route, first finish or move any work that names it, or the start is refused.
+## What's proved
+Stet proves these for every sequence of events and days, whether the router came from `New`, `Start` or `Load`.
 
-## Events and orders
+**For a reader**
+- A copy is committed to at most one request, and a request to at most one copy.
+- While you're waiting with no copy, you're never passed over more than the limit.
+- Only your own cancellation, loan or expiry costs you your place. A new day or a change of branch keeps your count of passes too.
+- Nobody waits while a copy sits unclaimed on the open shelves.
+- You have a pickup notice just when your copy is ready, after a scan at your branch.
+- Your request never expires before its copy has had the whole allowance on the hold shelf.
+- A suspension lasts until you resume or close the request, or its end day is reported. You have no copy meanwhile.
+- Your copy stays yours until you suspend or close the request, the copy is lent, missing or overdue, or another is set aside for you first.
+
+**For the circulation system**
+- The orders alone tell you who has which copy. Even partway through them, nothing is promised twice.
+- Every job is on exactly one branch's list until it ends, and no request's job is overdue after a day's report.
+- A copy that's set aside stays on that branch's list, and is never free, until it's scanned, lent or missing.
+- A scanned copy goes where the reference below says. Jobs are dated as it says too, and a change of branch or a new day leaves each request as it says.
+- Once a router has a day, no call moves that back, or on by more than 14.
+- A call is refused for the reasons in NOTES.md and no others, and then changes nothing.
+- A start keeps the work that it's given, and a saved router always loads as an equal one.
+- No call into the Stet library panics or loops forever, even on a router from a forged snapshot.
+
+The exact statements are the claims in holdrouter.stet and laws.stet.
+
+### Where the proofs stop
+- They take your reports and your starting work as true, and the orders as carried out in the order given. They only know the days that you report, so allowances are counted in those.
+- They end at the Stet library's exports, and assume that memory doesn't run out. It's the Go code that refuses an unknown stage or action, a negative day in a start, or a limit or count that's negative or over 2^56, and that ignores the days that a stage doesn't have.
+- A move to a new router is proved to lose no job only if you give `Start` every queue and every job with no request, and it accepts them.
+- The orders don't always say where a copy on the van is bound, since its reader may have changed branch.
+- Nothing is proved about how long a reader waits, and three things have no limit:
+  - While your copy is being pulled or is on the van, later readers may be served first, until a day finds it overdue.
+  - A copy whose job has no request is idle until somebody scans it.
+  - A reader who keeps changing branch, or suspending and resuming, gets a new allowance each time, and so can keep a copy from those behind. The circulation system can limit that, or cancel.
+
+### What's only tested
+- The tests check which free copy is pulled and for which waiting reader, that a count rises by exactly the number of passes, and that no order is needless or repeated.
+- They check the order of a start's pulls and of a day's results, and which error a refusal has.
+- They check that `Start` accepts a router's own queues and jobs, that a damaged snapshot fails its checksum, and that older snapshots load.
+- All of the Go code is only tested, and so are speed and "Try it", which also has to work after `go mod vendor`.
+
+The tests compare the router with a plain model on random work, try every one-byte forgery of a snapshot, run a simulated city until every reader is served, and call one router from several goroutines at once.
+
+### What's checked at run time
+`Load` tests a snapshot's checksum, and every rule that the proofs assume of a router. The checksum isn't a signature, so a forgery that keeps those rules is accepted.
+
+## Reference
+Branches, titles, copies and requests are your own int64 numbers. A copy is **committed** while it's promised to a request, and **free** while it's on the open shelves and promised to nobody. NOTES.md has the finer rules.
+
+### Events and orders
 | Call | Report it when |
 |-|-|
-| `Request(request, title, pickup)` | A reader asks for a title. |
+| `Request(request, title, pickup)` | A reader asks for a title. They join the back of its queue. |
 | `Scan(book, title, branch, home)` | A copy is in hand: returned, pulled, off the van, found or new. |
 | `Suspend(request)`, `Resume(request)` | A reader goes away, or comes back. |
-| `SuspendUntil(request, end)` | A reader goes away until a known day. Suspending again replaces or removes the end. |
+| `SuspendUntil(request, end)` | A reader goes away until a known day. Suspending again only replaces or removes the end. |
 | `ChangePickup(request, pickup)` | A reader asks to collect their book at another branch. |
 | `Cancel(request)` | A request is withdrawn, or you close one that isn't collected. |
 | `Fill(request, book)` | A reader with a request borrows any copy of its title. |
@@ -86,102 +129,93 @@ To change the route, stop reporting, and `Start` another router from each title'
 | `Shelve` | Put the copy on the open shelves. |
 | `SetAside` | Put it on the hold shelf, and tell the reader. |
 | `Pull` | Fetch it and scan it, or report it missing. With no request, it's on the hold shelf. |
-| `PullFromHoldShelf` | Fetch it from the hold shelf and scan it, or report it missing. It's for a request whose reader has changed branch. |
+| `PullFromHoldShelf` | Do the same from the hold shelf, for a reader who has changed branch. |
 | `Ship` | Put it on the van, bound for the order's branch. |
-| `Search` | Find it and scan it, or report it missing. It was last seen at the order's branch, and isn't free meanwhile. |
-| `Release` | It's no longer held for this request, so withdraw any pull slip or pickup notice. If it has strayed from the hold shelf, or its reader has changed branch since it was set aside, the next order ships or pulls it for the same request. |
+| `Search` | Find it and scan it, or report it missing. It was last seen at the order's branch. |
+| `Release` | Withdraw any pull slip or pickup notice. The request has lost the copy, unless the next order ships or pulls it for the same request. |
 
-`Holds(title)` lists a title's queue, with each request's job day or end of suspension. `Save` and `Load` carry the router over a restart. Older snapshots load. A version from before days can't load a newer one, and one from before `PullFromHoldShelf` can't load one that has such a pull. The same events always give the same orders, so you can keep a log and replay what came after the last snapshot.
+`Holds(title)` lists a title's queue, and `Jobs(branch)` lists a branch's outstanding orders.
 
-Any number of goroutines may call a router, and their calls take turns. One call's orders can undo another's, so if several report on the same title, hold a lock of your own until each call's orders are recorded.
+Any number of goroutines may call a router, and their calls take turns. One call's orders can undo another's, so if several report on the same title, hold a lock of your own until each call's orders are recorded. If memory runs out, even in a call that only reads, you get `ErrStopped` and the router is closed.
 
-## Changing a pickup branch
-A reader can change branch at any stage, and as often as they like. They keep their place, their count of passes, any suspension with its end, and any copy. Naming the branch that they already have changes nothing. Otherwise:
-- **A copy that's being pulled,** from either shelf, is still pulled where it is, and the job keeps its day. There's no order.
-- **A copy on the van** has no order until its next scan, which redirects it. Its shipment moves to the new branch's list, with the day that a new job would have.
-- **A copy that's ready** has a `Release`, which withdraws the notice, and a `PullFromHoldShelf` at the old branch, with the day that a new job would have. The request is then `PullingFromHoldShelf`.
+### How it decides
+- **A scanned copy that's committed** stays with its request. It's set aside at the pickup branch, and shipped there from any other. If it was ready, a `Release` withdraws its notice before that `Ship`, and no count of passes changes.
+- **Any other scanned copy** goes to the oldest request for pickup at that branch, even one whose own copy is being pulled or is on the van. That other copy is released. With no such request, it's shipped to the oldest one that's waiting. If nobody is waiting, it's shelved, or shipped to its home if you gave one.
+- **Each reader who's left waiting ahead is passed over once.** While a reader who has reached the limit is waiting, nobody behind them gets a copy.
+- **A request that finds free copies** has the one with the shortest ride along the van's loop pulled.
+- **A copy that's released on the open shelves** is offered to those waiting, with local readers first and the same limit. One on the van is redirected at its next scan, and one on a hold shelf gets a `Pull` with no request. Neither is offered to anyone until it's scanned, and nor is one that's being searched for.
 
-That pull is like any other. A scan ships the copy or sets it aside, with the whole allowance again, a return at the new branch replaces it, and the pull allowance applies. But the copy never becomes free. If it's released, and isn't lent, missing or to be searched for, it has a `Pull` with no request.
+In the tests' simulated city, allowing 3 passes takes about 2,900 van trips for 4,950 loans, where a strict queue takes 4,100.
 
-## Jobs and days
-A **job** is an outstanding order to pull, ship, set aside or search for a copy, with or without a request. `Jobs(branch)` lists those whose orders name that branch, lowest copy first, each with its title and day. So a shipment is listed at its destination.
+### Changing a pickup branch
+A reader can change branch at any stage, and as often as they like. They keep any copy, and any suspension with its end, and no other request changes. Naming the branch that they already have does nothing.
+- **A copy that's being pulled,** from either shelf, is still pulled where it is. The job keeps its day, and there's no order.
+- **A copy on the van** has no order until its next scan. Its shipment moves to the new branch's list, and is dated as a new job.
+- **A copy that's ready** gets a `Release`, and then a `PullFromHoldShelf` at the old branch, so the request is `PullingFromHoldShelf`. That's a new job, and behaves like any other pull, except that the copy never becomes free.
 
-A job ends when its copy is scanned, lent, missing or released. But a scan that repeats it, with the same kind, branch and request, keeps its day. And a copy that's released on the van keeps its job and day, for no request, unless it's missing, lent or to be searched for.
+### Jobs and days
+A **job** is an outstanding order to pull, ship, set aside or search for a copy, with or without a request. It's listed at the branch that its order names, lowest copy first, so a shipment is listed at its destination. It ends when its copy is scanned, lent, missing or released, with two exceptions:
+- A scan that repeats a job, with the same kind, branch and request, keeps its day.
+- A copy that's released on the van keeps its job and day, for no request, unless it's missing, lent or to be searched for.
 
-The router has no clock, so a job has the last day that you reported. If you never report one, nothing is chased. Day 0 means no day. Jobs have it before the first report, and so do an older snapshot's, and they take the next day that's reported.
+The router has no clock, so a job has the last day that you reported. If you skip a day's report, that day's jobs fall due sooner. Day 0 means no day. Jobs have it before your first report, or if their snapshot is from before days, and they take the next day that you report.
 
-A new or started router takes any first day. After that, a day may be the same as the last or up to 14 later, and one that's further on is refused with `ErrDistantDay`. After a longer closure, report days on the way. A smaller slip, such as day 110 for 101, isn't caught, and nor is one in a router's first day. Only an earlier snapshot and a replay undo it.
-
-`BeginDay` takes the day's number, and allowances in days for a pull, the van and the hold shelf. A job is overdue once the day is at least its own plus its allowance. Requests are handled one at a time, lowest title first and then in queue order:
-- **Overdue on the hold shelf:** the request expires, as if canceled.
-- **An overdue pull, or overdue on the van:** the copy is released, and searched for where it was last seen. The reader waits again in their place, with no pass counted, and any free copy is pulled as usual.
-- **A suspension whose end is this day or earlier:** the request is resumed.
+`BeginDay` takes allowances in days for a pull, the van and the hold shelf. A job is overdue once the day is at least its own plus its allowance. Requests are handled lowest title first, and then in queue order:
+- **If a copy is overdue on the hold shelf,** the request expires, as if canceled.
+- **If a pull or a shipment is overdue,** the copy is released, and searched for where it was last seen. The reader waits again, and any free copy is pulled as usual.
+- **If a suspension ends on this day or earlier,** the request is resumed.
 
 It returns all the releases and then the other orders, each in the order that they arose. It also returns the expired requests, so that you can tell their readers. Jobs with no request are never chased, and stay listed.
 
-## How it decides
-- **A scanned copy that's committed** stays with its request. It's set aside at the pickup branch, and shipped there from any other. If it was ready, a `Release` withdraws its notice before that `Ship`, and no count of passes changes.
-- **Any other scanned copy** goes to the oldest request for pickup at that branch, even one whose own copy is being pulled or is on the van. That other copy is released, and one on the van is redirected at its next scan. With no such request, it's shipped to the oldest one that's waiting. If nobody is waiting, it's shelved, or shipped to its home if you gave one.
-- **Each reader who's left waiting ahead is passed over once.** While a reader who has reached the limit is waiting, nobody behind them gets a copy.
-- **A request that finds copies on the shelves** has the one with the shortest ride along the van's loop pulled. A copy whose pull is called off is offered to those waiting, with local readers first and the same limit.
+A new or started router takes any first day. After that, a day may be the same as the last or up to 14 later, so after a longer closure, report days on the way. A smaller slip, such as day 110 for 101, isn't caught, and nor is one in the first day. Only an earlier snapshot and a replay undo it.
 
-In the tests' simulated city, allowing 3 passes takes about 2,900 van trips for 4,950 loans, where a strict queue takes 4,100. With 2 million copies and 200,000 requests, an event takes about a microsecond, or a few on a title with 5,000 readers waiting, and a snapshot is 39 MB and loads in about half a second. A new day takes under a second, even if every request is due, and so does a list of 2 million jobs. Starting with that many takes a second or two, even if they're all of one title. Each pass that a start counts adds to that, so it took half a minute with 200,000 readers waiting for one title, all its copies at one branch of four, and a limit too high to reach.
+### Saving and loading
+`Save` and `Load` carry a router over a restart. The same events always give the same orders, so you can keep a log and replay what came after the last snapshot. If you roll back, a version from before days can't load a newer snapshot, and one from before `PullFromHoldShelf` can't load one that has such a pull.
 
-## What's proved
-For every sequence of events and days, whether the router came from `New`, `Start` or `Load`:
-- **No double promises.** A copy is committed to at most one request, and a request to at most one copy, across all titles.
-- **The orders say who has which copy.** Each commitment that begins or moves on has a `Pull`, `PullFromHoldShelf`, `Ship` or `SetAside` for the right branch, each one that ends or stops being ready has a `Release`, and no other order names a request. So a caller that only follows the orders knows who has which copy after each event. Releases come first, so even partway through one it never has a copy promised to two readers, or two copies to one. The orders don't always say where a copy is bound: if it's on the van when its reader changes branch, it has none until its next scan.
-- **A reader is only sent for a copy that's there.** `SetAside` is only ordered for the copy that has just been scanned, at the reader's pickup branch. After every event, a reader has a notice if the router has their request as ready, and only then. So the notice is withdrawn if the copy is scanned at another branch, or the reader changes branch.
-- **Passing over is limited while you have no copy.** Whenever a later request gains a copy, and you're left with none and aren't suspended, your count rises. It never falls, and never exceeds the limit.
-- **Places are kept.** A new request goes to the back, and only its own `Cancel`, `Fill` or expiry takes it out. Nothing reorders a queue, so suspending a request never loses its place.
-- **Suspension holds.** A request is suspended from its `Suspend` until it's resumed or closed, or a day that's at least its end is reported, and at no other time. Meanwhile it has no copy, and only suspending it again changes its end.
-- **Your copy stays yours** until you suspend or close the request, the copy is lent or missing, its job is overdue on a new day, or another is set aside for you before it arrives.
-- **Changing your pickup branch keeps your place, your count of passes and your copy.** No other request changes at all. Your request and its orders are just as "Changing a pickup branch" says.
-- **No copy sits unclaimed on the open shelves.** While anybody is waiting for a title, each copy of it there is being pulled. A copy counts as there from its `Shelve` order until it's next scanned, lent, missing or searched for. A scanned copy is only shelved or sent home if nobody is waiting.
-- **A copy that's set aside stays on that branch's list until it's scanned, lent or missing,** and is never free meanwhile. If its request loses it, it's ordered pulled, or searched for if its pull was overdue.
-- **A scanned copy goes to the reader that "How it decides" says.**
-- **A request never expires early.** It expires when you report a day that's at least the whole allowance after its copy was set aside, and only then. The allowance runs from the last day that you had reported at that time, or from the day given to `Start`. With neither, it runs from the next day that you report.
-- **Unless your request expires, a new day keeps your place and your count of passes.** If your pull or shipment is overdue, you may be left waiting again. Each request is left as "Jobs and days" says, and each copy that's released is pulled from the hold shelf or searched for.
-- **Once a router has a day, no call moves that back, or on by more than 14.**
-- **After a day's report, no request has an overdue job,** by that report's allowances.
-- **Every job is on exactly one branch's list until it ends,** and no copy has two. Jobs begin, move, end and are dated as "Jobs and days" and "Changing a pickup branch" say, and a list has the lowest copy first.
-- **Refusals are exact.** A report, a list or a start is refused for the reasons in NOTES.md and no others, and then changes nothing.
-- **A start keeps what it's given.** Each request has its place, and its suspension or copy, with its day. Its count of passes only changes if it was waiting and a later request gains a copy. The open shelves have just the copies that were listed as free or `Pulling`, and the jobs with no request are just those that were listed, with their days. Each order pulls a free copy for a reader who was waiting for its title, and each such commitment has its order.
-- **Moving to a new router loses no job,** if you give `Start` every queue and every job with no request, and it accepts them.
-- **A restart loses nothing.** What `Save` returns always loads, as an equal router.
-- **No call into the Stet library panics or loops forever,** even on a router from a forged snapshot.
+### Starting from work under way
+If the library already has requests, call `Start` in place of `New`, which is a start with no work. Besides the route and the limit, `Start` takes these:
+- **The open requests,** each with its title, pickup branch, count of passes and stage. One that has a copy also says where that was last seen, and the `Day` of its job. One that's `Suspended` may have an end, in `Until`. A title's requests come oldest first, and titles may be mixed.
+- **The free copies,** each with its title and branch, in any order. A copy that's being pulled goes with its request, and not here.
+- **Any jobs with no request,** in any order, as `Jobs` lists them. They keep their days.
 
-**Where the proofs stop:**
-- They take the reports and the starting work as true, and the orders as carried out in the order that the router gave them. They only know the days that you report, so if you skip one, that day's jobs are dated earlier and fall due sooner.
-- Nothing is proved about how long a reader waits, and in these cases there's no limit:
-  - While your copy is being pulled or is on the van, any number of later readers may be served first. That ends once a day finds its job overdue.
-  - A copy whose job has no request, such as one that's released on the van or the hold shelf, or searched for, is idle until it's scanned.
-  - A reader who keeps changing branch, or suspending and resuming, restarts their allowance each time, and so can keep a copy from those behind.
-- They assume that memory doesn't run out. If it did, even a call that only reads would return `ErrStopped` and close the router.
-- They end at the Stet library's exports. It's the Go code that refuses an unknown stage or action, a negative day in a start, or a limit or count that's negative or over 2^56, and that ignores the days that a stage doesn't have.
+List each copy once. Leave out any other, such as one that's on loan, and it's routed at its next scan.
 
-**Only tested:** which free copy is pulled and for which waiting reader, the order of a start's pulls, the order in which a day handles requests and lists its orders and expired requests, that a router's own `Holds` and jobs are accepted by `Start`, that a count rises by exactly the number of passes, that no needless or repeated order is given, which error a refusal has, that a damaged snapshot fails its checksum, that snapshots from earlier versions load, that "Try it" works on a fresh copy and after `go mod vendor`, speed, and all of the Go code. The tests compare the router with a plain model on random starts, events and days, try every one-byte forgery of a snapshot, run a simulated city until every reader is served, and report, change branches, list, save and close from several goroutines at once.
+The router begins on day 0. The work that you gave has no orders and counts no passes. So the only orders that `Start` returns pull free copies for waiting readers, as after any event, title by title from the lowest number.
 
-**Checked at run time:** `Load` tests a snapshot's checksum, and all that the proofs assume of a router: the rules on commitments, counts, jobs and free copies, that a ready copy is at its pickup branch, that its route is valid and has every branch that it mentions, and that each request and copy is filed under its title. The checksum isn't a signature, so a forgery that keeps those rules is accepted.
+To change the route, stop reporting, and `Start` another router from each title's `Holds`, your own list of the free copies, and those of each branch's `Jobs` that aren't `ForRequest`. Then close the old one. If a branch leaves the route, first finish or move any work that names it, or the start is refused.
+
+### Speed and memory
+These were measured for a city with 2 million copies and 200,000 requests.
+
+| Call | Time |
+|-|-|
+| An event | About a microsecond, or a few on a title with 5,000 readers waiting |
+| `BeginDay` | Under a second, even if every request is due |
+| `Jobs` | Under a second, even for 2 million jobs |
+| `Start` | A second or two, even if all of the work is for one title |
+| `Load` | About half a second, for a snapshot of 39 MB |
+
+Four costs can grow well beyond that:
+- `Load` slows with the square of one title's committed requests, to about 6 s for 50,000.
+- A request slows with its title's free copies, to about 0.3 ms for 5,000 on 300 branches.
+- `Start` slows with each pass that it counts. It took about 40 s with 200,000 readers waiting for one title, all its copies at one branch of four, and a limit too high to reach.
+- A title is never forgotten. Even with no copies or requests, it keeps about 430 bytes, and 20 in a snapshot.
 
 ## Files
 | File | What it has |
 |-|-|
 | holdrouter.stet | The exports, which check each report and find its title |
-| stock.stet | The routing of one title's copies |
-| start.stet | The work that a router starts from, and its checks |
-| scan.stet | Where a scanned copy goes |
-| stock_terms.stet, promises.stet | The spec functions that its claims use |
-| choices.stet | The routing rules: which reader gets a copy, and which free copy is pulled |
-| pulls.stet | The pulling of free copies for readers who are waiting |
-| day.stet | What a new day does to one title |
-| jobs.stet | Jobs and allowances, and how jobs have to follow the orders |
-| queue.stet | One title's requests, and the rules that any routing has to keep |
-| orders.stet | The orders, and what they have to announce |
-| route.stet, ids.stet | The van's loop, and the kinds of number |
 | laws.stet | What follows from the exports' claims, for a caller and a reader |
-| proofs/ | Lemmas for `Stock.fill`, a start, a day and the laws, and proofs that Stet has saved |
-| saved/ | The types that snapshots hold, as `stet accept` recorded them. A release needs it up to date |
-| test/readme.sh | Follows "Try it" on a fresh copy. `stet test --scripts` runs it |
+| stock.stet, scan.stet, day.stet | What each event, a scan and a new day do to one title |
+| choices.stet | The routing rules, and a list of all that a change to one has to touch |
+| pulls.stet | The pulling of free copies for readers who are waiting |
+| promises.stet, stock_terms.stet | What events promise of one title, and the words that those claims use |
+| start.stet | The work that a router starts from, and its checks |
+| queue.stet | One title's requests, and the rules that any routing has to keep |
+| orders.stet, jobs.stet | The orders and jobs, and how they have to follow each change |
+| route.stet, ids.stet | The van's loop, and the kinds of number |
+| proofs/ | Lemmas, and proofs that Stet has saved |
+| saved/ | The types that snapshots hold, as `stet accept` recorded them |
 | tests/ | The plain model, the comparison with it, and examples of starts |
-| hosts/go/ | The Go package, its caller and its tests, which test/hosts.sh runs |
+| test/ | Scripts that follow "Try it" and run the Go tests, for `stet test --scripts` |
+| hosts/go/ | The Go package, with its API in router.go and types.go, its caller and its tests |

@@ -1,6 +1,6 @@
 #!/bin/sh
-# Does what "Try it" in README.md says, on a fresh copy. The commands, the lines for go.mod and the
-# example are all read from README.md. It runs in the package's folder.
+# Does what "Try it" in README.md says, on a fresh copy. The commands, the lines for go.mod, the
+# example and its output are all read from README.md. It runs in the package's folder.
 set -eu
 
 fail() {
@@ -49,6 +49,9 @@ release copy 100, last seen at branch 1 (request 10)
 set aside copy 101 at branch 3 (request 10)
 shelve copy 100 at branch 2
 END
+
+# README.md shows just what it prints.
+try_it | sed -n '/^```text$/,/^```$/p' | grep -v '^```' | diff -u - "$work/orders"
 
 changed=$(git -C "$copy" ls-files --modified --others --exclude-standard)
 [ -z "$changed" ] || fail "following README.md left these to commit: $changed"
